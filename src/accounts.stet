@@ -1,0 +1,48 @@
+// Joining, logging in and granting roles. Anyone may join, but can do nothing without a role.
+// Accounts are never deleted, since rulings and signatures name them.
+import error
+import json { Json }
+import server/http { Anyone, NoLimit, Request, Response, SignedIn, Staff }
+import server/members
+import server/verbs { Verbs }
+import ./access { Role }
+import ./state { database }
+
+pub fn add_routes(edit router: http.Router<Text>) {
+  router.write("POST /logout", log_out)
+  router.write("PUT /members/:id/roles", set_roles)
+
+  // These hash a password, so they get a longer time limit.
+  router.with(members.slow, group => {
+    group.write("POST /join", join)
+    group.write("POST /login", log_in)
+  })
+}
+
+// server/members limits the rate of these two itself.
+fn join(_: Anyone<NoLimit>, request: Request) -> Response {
+  members.sign_up_by_name(request, database)
+}
+
+fn log_in(_: Anyone<NoLimit>, request: Request) -> Response {
+  members.log_in_by_name(request, database)
+}
+
+fn log_out(caller: SignedIn<Text>, request: Request) -> Response {
+  members.log_out(request, caller, database)
+}
+
+data MemberView is Json { id: Text, name: Text, roles: List<Role> }
+data NewRoles is Json { roles: List<Role> }
+
+fn set_roles(admin: Staff<Text>, request: Request, id: Str, new: NewRoles) -> Response {
+  database.write(request, admin, (state, tx) => {
+    member = error.found(tx.members.get(id))
+    roles = Role.all.filter(role => new.roles.has(role))
+    state.roles.put(id, roles)
+
+    // Otherwise an old idempotency key would still fetch a reply that they may no longer see.
+    tx.withhold_stored_responses(id)
+    http.json_of(200, MemberView { id, name: member.name, roles })
+  })
+}
