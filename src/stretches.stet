@@ -1,0 +1,178 @@
+// Finds the stretches of time in which a simulated channel can't be said to agree with a recorded
+// one. Both are already aligned, and use the units of traces.stet.
+import json { Json }
+import ./traces { Line, Trace }
+
+// If both traces are missing, it's a `gap`, since a new simulation wouldn't mend it.
+pub type Kind = outside_band | gap | not_simulated
+pub Kind is Json
+
+// `worst` is the simulated value less the recorded one where they differ most, and is only known
+// outside the band.
+pub data Stretch { kind: Kind, from: Int, to: Int, worst: Int? = none }
+
+// Two aligned traces, and how closely they have to match from time 0 to `end`.
+pub data Pair { recorded: Trace, simulated: Trace, end: Int, tolerance: Int, max_step: Int }
+
+pub fn find(pair: Pair) -> List<Stretch> {
+  // Every microsecond that isn't in a stretch was recorded, simulated and inside the band.
+  claim every at in 0..pair.end { is_listed(result, at) or agrees(pair, at) }
+
+  // Every microsecond that wasn't recorded is listed as a gap, and so not as something to rule on.
+  claim every at in 0..pair.end { is_recorded(pair, at) or is_listed_as_gap(result, at) }
+
+  var found = List<Stretch>(), from = 0
+  while from < pair.end {
+    invariant from >= 0
+    invariant if found.last() is some(last) { last.from <= last.to }
+    invariant every at in 0..from { is_listed(found, at) or agrees(pair, at) }
+    invariant every at in 0..from { is_recorded(pair, at) or is_listed_as_gap(found, at) }
+
+    step = step_from(pair, from)
+    if step.finding is some(finding) { add(edit found, from, step.to, finding) }
+    from = step.to
+  }
+
+  found
+}
+
+// `follows_agreement` says that the step starts inside the band. It then begins a stretch of its
+// own, even if one has just ended, so that two excursions never share a ruling.
+data Finding { kind: Kind, worst: Int? = none, follows_agreement: Bool = false }
+
+// The time up to the next sample of either trace. Both are straight during it.
+data Step { to: Int, finding: Finding? }
+
+fn step_from(pair: Pair, from: Int) -> Step {
+  require from < pair.end
+  claim from < result.to <= pair.end
+  claim if result.finding is none {
+    every at in from..result.to { agrees(pair, at) }
+  }
+
+  claim result.finding?.kind == :gap or every at in from..result.to { is_recorded(pair, at) }
+
+  next_recorded = pair.recorded.samples.partition_point(sample => sample.at <= from)
+  next_simulated = pair.simulated.samples.partition_point(sample => sample.at <= from)
+  var to = pair.end
+  if pair.recorded.samples.get(next_recorded) is some(sample) { to = min(to, sample.at) }
+  if pair.simulated.samples.get(next_simulated) is some(sample) { to = min(to, sample.at) }
+
+  recorded = pair.recorded.line_to(next_recorded, pair.max_step)
+    else return Step { to, finding: Finding { kind: :gap } }
+  simulated = pair.simulated.line_to(next_simulated, pair.max_step)
+    else return Step { to, finding: Finding { kind: :not_simulated } }
+  Step { to, finding: excursion(recorded, simulated, from, to, pair.tolerance) }
+}
+
+// Two lines are farthest apart at one end of a step, so only the ends need testing.
+fn excursion(recorded: Line, simulated: Line, from: Int, to: Int, tolerance: Int) -> Finding? {
+  require recorded.from <= from < to <= recorded.to, simulated.from <= from < to <= simulated.to
+  claim if result is none {
+    every at in from..=to { is_in_band(recorded, simulated, at, tolerance) }
+  }
+
+  // Differences are multiplied by both lines' lengths, so that nothing has to be rounded.
+  scale = length(recorded) * length(simulated)
+  at_start = scaled_difference(recorded, simulated, from)
+  at_end = scaled_difference(recorded, simulated, to)
+  worst = if at_start.abs() >= at_end.abs() { at_start } else { at_end }
+  if worst.abs() <= scale * tolerance {
+    prove every at in from..=to { is_in_band(recorded, simulated, at, tolerance) } by {
+      ends_decide(recorded, simulated, from, at, to, tolerance)
+    }
+
+    return none
+  }
+
+  Finding {
+    kind: :outside_band,
+    worst: Int(worst / scale),
+    follows_agreement: at_start.abs() <= scale * tolerance,
+  }
+}
+
+fn length(line: Line) -> i128 { i128(line.to) - line.from }
+
+fn scaled_difference(recorded: Line, simulated: Line, at: Int) -> i128 {
+  scaled_value(simulated, at) * length(recorded) - scaled_value(recorded, at) * length(simulated)
+}
+
+fn scaled_value(line: Line, at: Int) -> i128 {
+  i128(line.first) * (line.to - at) + i128(line.last) * (at - line.from)
+}
+
+// Lengthens the last stretch if this step continues it, and otherwise starts a new one.
+fn add(edit found: List<Stretch>, from: Int, to: Int, finding: Finding) {
+  if edit found.last() is some(last)
+      and last.to == from
+      and last.kind == finding.kind
+      and not finding.follows_agreement {
+    last.to = to
+    if finding.worst is some(new) and last.worst is some(known) and new.abs() > known.abs() {
+      last.worst = new
+    }
+
+    return
+  }
+
+  found.push(Stretch { kind: finding.kind, from, to, worst: finding.worst })
+}
+
+// The terms of the claims. Each is about the microsecond from `at` to `at + 1`.
+
+spec fn is_listed(found: [Stretch], at: Int) -> Bool {
+  any stretch in found { stretch.from <= at < stretch.to }
+}
+
+spec fn is_listed_as_gap(found: [Stretch], at: Int) -> Bool {
+  any stretch in found { stretch.kind is :gap and stretch.from <= at < stretch.to }
+}
+
+spec fn spans(trace: Trace, line: Line, at: Int, max_step: Int) -> Bool {
+  line.from <= at < line.to and any index: Int { trace.has_line(index, line, max_step) }
+}
+
+spec fn is_recorded(pair: Pair, at: Int) -> Bool {
+  any line: Line { spans(pair.recorded, line, at, pair.max_step) }
+}
+
+spec fn agrees(pair: Pair, at: Int) -> Bool {
+  any recorded: Line {
+    any simulated: Line {
+      spans(pair.recorded, recorded, at, pair.max_step)
+        and spans(pair.simulated, simulated, at, pair.max_step)
+        and is_in_band(recorded, simulated, at, pair.tolerance)
+        and is_in_band(recorded, simulated, at + 1, pair.tolerance)
+    }
+  }
+}
+
+// A line's value at a time is `height / width`. This compares two such fractions.
+spec fn is_in_band(recorded: Line, simulated: Line, at: Int, tolerance: Int) -> Bool {
+  limit = tolerance * width(recorded) * width(simulated)
+  -limit <= apart(recorded, simulated, at) <= limit
+}
+
+spec fn apart(recorded: Line, simulated: Line, at: Int) -> Int {
+  height(simulated, at) * width(recorded) - height(recorded, at) * width(simulated)
+}
+
+spec fn width(line: Line) -> Int { line.to - line.from }
+
+spec fn height(line: Line, at: Int) -> Int {
+  line.first * width(line) + (line.last - line.first) * (at - line.from)
+}
+
+proof fn ends_decide(recorded: Line, simulated: Line, from: Int, at: Int, to: Int, tolerance: Int) {
+  require from <= at <= to
+  require is_in_band(recorded, simulated, from, tolerance)
+  require is_in_band(recorded, simulated, to, tolerance)
+  claim is_in_band(recorded, simulated, at, tolerance)
+
+  slope = apart(recorded, simulated, 1) - apart(recorded, simulated, 0)
+  prove apart(recorded, simulated, at) == apart(recorded, simulated, from) + slope * (at - from)
+  prove apart(recorded, simulated, to) == apart(recorded, simulated, at) + slope * (to - at)
+  prove if slope >= 0 { slope * (at - from) >= 0 and slope * (to - at) >= 0 }
+  prove if slope < 0 { slope * (at - from) <= 0 and slope * (to - at) <= 0 }
+}
