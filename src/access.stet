@@ -1,5 +1,8 @@
 // Who may do what. All members work for one carmaker, so access depends on roles alone.
+import error
 import json { Json }
+import server/saved_state { Tx }
+import ./state { State }
 
 // The admin is the account library's staff, and has none of the roles below unless granted them.
 pub const admin_rank = 1
@@ -7,3 +10,37 @@ pub const admin_rank = 1
 // A reader is someone from another team, who asks what is covered.
 pub type Role = modeler | specialist | lead | reader
 pub Role is Json
+
+pub type Action = see_evidence | set_criteria
+
+table allows(role: Role, action: Action) -> Bool {
+  :modeler or :specialist or :lead | :see_evidence => true
+  :specialist                      | :set_criteria => true
+  _                                | _             => false
+}
+
+pub fn may(state: State, member: Str, action: Action) -> Bool {
+  state.roles.get(member) is some(roles) and roles.any(role => allows(role, action))
+}
+
+pub fn permit(state: State, member: Str, action: Action) {
+  if not may(state, member, action) {
+    fail error.forbidden("your roles don't allow this", code: "not_allowed")
+  }
+}
+
+// Who did something, and when.
+pub data Stamp { member: Text, name: Text, at: Moment }
+pub Stamp is Json
+
+// Fails unless the change's author may take this action.
+pub fn stamp(state: State, tx: Tx, action: Action) -> Stamp {
+  permit(state, tx.user_id, action)
+  member = tx.members.get(tx.user_id) else panic("accounts are never deleted")
+  Stamp { member: tx.user_id, name: member.name, at: tx.now }
+}
+
+// Whether a stamp names this change's author and time, and they may take the action.
+pub fn is_true_stamp(stamp: Stamp, state: State, tx: Tx, action: Action) -> Bool {
+  stamp.member == tx.user_id and stamp.at == tx.now and may(state, tx.user_id, action)
+}

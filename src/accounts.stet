@@ -6,10 +6,13 @@ import server/http { Anyone, NoLimit, Request, Response, SignedIn, Staff }
 import server/members
 import server/verbs { Verbs }
 import ./access { Role }
+import ./pages
 import ./state { database }
 
 pub fn add_routes(edit router: http.Router<Text>) {
   router.write("POST /logout", log_out)
+  router.read("GET /me", show_self)
+  router.read("GET /members", list)
   router.write("PUT /members/:id/roles", set_roles)
 
   // These hash a password, so they get a longer time limit.
@@ -33,6 +36,21 @@ fn log_out(caller: SignedIn<Text>, request: Request) -> Response {
 }
 
 data MemberView is Json { id: Text, name: Text, roles: List<Role> }
+
+fn view(member: members.Member) -> MemberView {
+  roles = database.state().roles.get(member.id) else []
+  MemberView { id: member.id, name: member.name, roles }
+}
+
+fn show_self(caller: SignedIn<Text>) -> MemberView {
+  view(error.found(database.members().get(caller.id)))
+}
+
+fn list(_: Staff<Text>, wanted: pages.Wanted) -> pages.Page<MemberView> {
+  page = database.members().list(wanted.from, wanted.limit)
+  pages.Page { items: page.items.map(member => view(member)), next: page.next }
+}
+
 data NewRoles is Json { roles: List<Role> }
 
 fn set_roles(admin: Staff<Text>, request: Request, id: Str, new: NewRoles) -> Response {

@@ -11,10 +11,12 @@ import server/members
 import server/saved_state
 import ./access
 import ./accounts
+import ./criteria
 import ./state { database }
 
 fn add_routes(edit router: http.Router<Text>) {
   accounts.add_routes(edit router)
+  criteria.add_routes(edit router)
   router.health("/healthz", () => true)
 }
 

@@ -18,3 +18,34 @@ pub fn log_in(name: Str) -> TestClient { enter("/login", name).client }
 pub fn grant(by: TestClient, person: Person, roles: [Str]) -> Reply {
   by.put("/members/{person.id}/roles", json.object().put("roles", roles).finish())
 }
+
+pub data Team { modeler: TestClient, specialist: TestClient, lead: TestClient, reader: TestClient }
+
+pub fn hire(admin: TestClient, name: Str, roles: [Str]) -> Person {
+  person = join(name)
+  expect grant(admin, person, roles).status() == 200
+  person
+}
+
+// Both maneuvers start when `pedal` reaches 0.5, and `decel` has to stay within 1 for four seconds.
+pub const usual_criteria = """
+  \{"trigger": \{"channel": "pedal", "threshold": 0.5}, "min_duration_s": 4, "max_step_s": 1,
+   "bands": [\{"channel": "decel", "tolerance": 1}]}
+  """
+
+// One person in each role, with the usual criteria in place.
+pub fn new_team(prefix: Str = "") -> Team {
+  admin = log_in("admin")
+  team = Team {
+    modeler: hire(admin, "{prefix}mo", ["modeler"]).client,
+    specialist: hire(admin, "{prefix}sam", ["specialist"]).client,
+    lead: hire(admin, "{prefix}lee", ["lead"]).client,
+    reader: hire(admin, "{prefix}rita", ["reader"]).client,
+  }
+
+  for maneuver in ["braking", "steering"] {
+    expect team.specialist.put("/criteria/{maneuver}", usual_criteria).status() == 200
+  }
+
+  team
+}

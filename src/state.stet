@@ -2,9 +2,11 @@
 import server/saved_state { Tx }
 import server/store
 import ./access { Role }
+import ./criteria { Standard }
 
 pub type State {
-  pub roles: store.Table<Text, List<Role>> = store.Table(),  // by member
+  pub roles: store.Table<Text, List<Role>> = store.Table(),    // by member
+  pub standards: store.Table<Text, Standard> = store.Table(),  // by maneuver
 }
 
 pub State is store.Tables
@@ -17,9 +19,15 @@ pub State is saved_state.Stored {
   // Routes refuse with their own statuses first. These are for the day that one has a bug.
   fn rules(before: State, after: State, edit tx: Tx) {
     // A new table won't compile until it's listed here.
-    State { roles } = after
+    State { roles, standards } = after
 
     by_admin = roles.all_changes(before.roles, (_, _, _) => tx.role >= access.admin_rank)
     tx.guard_rule("only an admin grants roles", by_admin)
+
+    criteria_by_specialist = standards.all_changes(before.standards, (_, _, new) => {
+      new is some(standard) and access.is_true_stamp(standard.set, before, tx, :set_criteria)
+    })
+
+    tx.guard_rule("only a specialist sets criteria", criteria_by_specialist)
   }
 }

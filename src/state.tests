@@ -1,5 +1,9 @@
 // These tests break each rule in `State.rules` on purpose. The routes never do, so nothing else
 // would notice if a rule were weakened or removed.
+import json
+import ./access { Stamp }
+import ./criteria { Criteria }
+import ./scenes { usual_criteria }
 
 fn is_allowed(before: State, user_id: Str, make_edit: fn(edit State), rank: Int = 0) -> Bool {
   var after = copy before, tx = saved_state.fake_tx(user_id, Moment.epoch(), rank)
@@ -11,4 +15,24 @@ fn is_allowed(before: State, user_id: Str, make_edit: fn(edit State), rank: Int 
 test "only an admin grants roles" {
   expect is_allowed(State {}, "admin", state => state.roles.put("ann", [:lead]), rank: 1)
   expect not is_allowed(State {}, "ann", state => state.roles.put("ann", [:lead]))
+}
+
+fn stamp_of(member: Str) -> Stamp { Stamp { member, name: member, at: Moment.epoch() } }
+
+// Each member is named after their one role.
+fn staffed() -> State {
+  var state = State {}
+  for role in Role.all { state.roles.put(role.name, [role]) }
+  state
+}
+
+fn standard_by(member: Str) -> Standard {
+  Standard { criteria: json.decode<Criteria>(usual_criteria), set: stamp_of(member) }
+}
+
+test "only a specialist sets criteria, under their own name" {
+  (author, named) = (each(Role.all).name, each(Role.all).name)
+  standard = standard_by(named)
+  expect is_allowed(staffed(), author, state => state.standards.put("braking", standard))
+    == (author == "specialist" and named == author)
 }

@@ -1,0 +1,58 @@
+// How closely a simulation has to match, for each maneuver. Specialists set this, so that modelers
+// don't choose their own band.
+import error
+import json { Json }
+import server/http { Request, Response, SignedIn }
+import server/verbs { Verbs }
+import ./access { Stamp }
+import ./conditions { Maneuver }
+import ./state { database }
+import ./units { Magnitude, Name, Seconds, max_channels }
+
+// Runs are aligned where this channel, which is the driver's input, first reaches the threshold.
+pub data Trigger { channel: Name, threshold: Threshold }
+pub type Threshold = Magnitude where it > 0
+
+pub data Band { channel: Name, tolerance: Magnitude }
+
+pub type Bands = List<Band>
+  where 1 <= it.size <= max_channels
+      and it.all(band => it.count(other => other.channel == band.channel) == 1),
+    "must list 1 to 16 different channels"
+
+pub data Criteria {
+  trigger: Trigger,
+  bands: Bands,
+  min_duration_s: Seconds,  // A recording that ends sooner after its trigger has a gap.
+  max_step_s: Seconds,      // Samples that are farther apart have a gap between them.
+}
+
+pub Criteria is Json
+
+pub data Standard { criteria: Criteria, set: Stamp }
+pub Standard is Json
+
+pub fn add_routes(edit router: http.Router<Text>) {
+  router.read("GET /criteria/:maneuver", show)
+  router.write("PUT /criteria/:maneuver", set)
+}
+
+fn show(caller: SignedIn<Text>, request: Request, maneuver: Maneuver) -> Standard {
+  database.read(request, state => {
+    access.permit(state, caller.id, :see_evidence)
+    error.found(state.standards.get(maneuver.name))
+  })
+}
+
+fn set(
+  caller: SignedIn<Text>,
+  request: Request,
+  maneuver: Maneuver,
+  criteria: Criteria,
+) -> Response {
+  database.write(request, caller, (state, tx) => {
+    standard = Standard { criteria, set: access.stamp(state, tx, :set_criteria) }
+    state.standards.put(maneuver.name, standard)
+    http.json_of(200, standard)
+  })
+}

@@ -1,0 +1,9 @@
+// Lists are sent a page at a time. `from` is the previous page's `next`.
+import json { Json }
+import server/http
+
+pub type PageSize = Int where 1 <= it <= 200
+pub data Wanted is http.Query { from: Text = "", limit: PageSize = 50 }
+
+pub data Page<T> { items: List<T>, next: Text? }
+pub Page<T: Json> is Json { writes_null = true }
