@@ -11,12 +11,13 @@ pub const admin_rank = 1
 pub type Role = modeler | specialist | lead | reader
 pub Role is Json
 
-pub type Action = see_evidence | set_criteria
+pub type Action = see_evidence | set_criteria | add_recording
 
 table allows(role: Role, action: Action) -> Bool {
-  :modeler or :specialist or :lead | :see_evidence => true
-  :specialist                      | :set_criteria => true
-  _                                | _             => false
+  :modeler or :specialist or :lead | :see_evidence  => true
+  :specialist                      | :set_criteria  => true
+  :modeler or :specialist          | :add_recording => true
+  _                                | _              => false
 }
 
 pub fn may(state: State, member: Str, action: Action) -> Bool {

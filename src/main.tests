@@ -1,5 +1,8 @@
-import server/scenarios { anonymous }
-import ./scenes { admin_settings, grant, hire, join, log_in, new_team, usual_criteria }
+import server/scenarios { anonymous, power_loss, start }
+import ./scenes {
+  admin_settings, grant, hire, join, log_in, new_team, usual_criteria, dry_100, real_stop, record,
+  run_of,
+}
 
 with scenarios
 
@@ -53,5 +56,31 @@ test "criteria that would compare nothing, or can't be applied, are refused" {
       body = usual_criteria.replace(good, bad)
       expect team.specialist.put("/criteria/braking", body).status() == 400
     }
+  })
+}
+
+test "a recording is kept with its dropouts, and outlasts a power loss" {
+  with_server(() => {
+    team = new_team()
+    id = record(team.modeler, dry_100, run_of([0.0, none, 8.5])).text_at("id")
+    power_loss()
+    start([])
+
+    expect team.lead.get("/recordings").text_at("items.0.id") == id
+    expect team.lead.get("/recordings/{id}").int_at("condition.speed_kmh") == 100
+    expect team.lead.get("/recordings/{id}/series").json_at("channels.decel")
+      == "[0.000000,null,8.500000]"
+    expect team.reader.get("/recordings/{id}/series").status() == 403
+  })
+}
+
+test "a bad recording is refused, and the reply says where it's wrong" {
+  with_server(() => {
+    team = new_team()
+    expect record(team.reader, dry_100, run_of(real_stop)).status() == 403
+
+    refused = record(team.specialist, dry_100, run_of([0.0, 1e12]))
+    expect refused.status() == 400 and refused.text_at("field") == "series.channels.decel"
+    expect team.lead.get("/recordings").int_at("items.size") == 0
   })
 }

@@ -1,6 +1,8 @@
 // Steps that the scenes share. A scene runs the real server on a simulated network, disk and clock.
 import json
 import server/scenarios { Reply, TestClient, anonymous, as_user }
+import ./conditions { Condition }
+import ./series { Upload }
 
 pub const admin_settings: List<Text> = ["ADMIN_NAME=admin", "ADMIN_PASSWORD=admin password"]
 
@@ -48,4 +50,22 @@ pub fn new_team(prefix: Str = "") -> Team {
   }
 
   team
+}
+
+pub const dry_100 = Condition { maneuver: :braking, surface: "dry", speed_kmh: 100 }
+
+// A run with a sample each second, whose pedal reaches its threshold at the second one.
+pub fn run_of(decel: [F64?], start: F64 = 0.0) -> Upload {
+  pedal = List.filled_by<F64?>(decel.size, i => min(F64(i) / 2.0, 1.0))
+  Upload {
+    times_s: List.filled_by(decel.size, i => start + F64(i)),
+    channels: Map.of_pairs([("pedal", pedal), ("decel", copy decel)]),
+  }
+}
+
+pub const real_stop: List<F64?> = [0.0, 2.0, 8.0, 8.0, 8.0, 3.0]
+
+pub fn record(by: TestClient, condition: Condition, series: Upload, vehicle: Str = "P1") -> Reply {
+  body = json.object().put("vehicle", vehicle).put("condition", condition).put("series", series)
+  by.post("/recordings", body.finish())
 }

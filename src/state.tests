@@ -3,7 +3,7 @@
 import json
 import ./access { Stamp }
 import ./criteria { Criteria }
-import ./scenes { usual_criteria }
+import ./scenes { dry_100, real_stop, run_of, usual_criteria }
 
 fn is_allowed(before: State, user_id: Str, make_edit: fn(edit State), rank: Int = 0) -> Bool {
   var after = copy before, tx = saved_state.fake_tx(user_id, Moment.epoch(), rank)
@@ -35,4 +35,16 @@ test "only a specialist sets criteria, under their own name" {
   standard = standard_by(named)
   expect is_allowed(staffed(), author, state => state.standards.put("braking", standard))
     == (author == "specialist" and named == author)
+}
+
+test "a recording is never changed or removed" {
+  var before = staffed()
+  recording = Recording { vehicle: "P1", condition: dry_100, uploaded: stamp_of("modeler") }
+  before.recordings.put("r", recording)
+  before.recorded_series.put("r", Series(run_of(real_stop)))
+
+  other = Series(run_of([0.0, 0.0]))
+  expect is_allowed(before, "modeler", state => state.recorded_series.put("new", other))
+  expect not is_allowed(before, "modeler", state => state.recorded_series.put("r", other))
+  expect not is_allowed(before, "modeler", state => state.recordings.remove("r"))
 }

@@ -14,3 +14,5 @@ pub type Name = Text
     "must be 1 to 64 lower-case letters, digits or underscores"
 
 pub const max_channels = 16
+
+pub type Label = Text where it.size <= 200 and not it.is_blank(), "must be 1 to 200 bytes of text"
