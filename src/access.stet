@@ -11,12 +11,14 @@ pub const admin_rank = 1
 pub type Role = modeler | specialist | lead | reader
 pub Role is Json
 
-pub type Action = see_evidence | set_criteria | add_recording
+pub type Action = see_approvals | see_evidence | set_criteria | add_recording | submit
 
 table allows(role: Role, action: Action) -> Bool {
+  _                                | :see_approvals => true
   :modeler or :specialist or :lead | :see_evidence  => true
   :specialist                      | :set_criteria  => true
   :modeler or :specialist          | :add_recording => true
+  :modeler                         | :submit        => true
   _                                | _              => false
 }
 

@@ -13,12 +13,14 @@ import server/saved_state_disk
 import ./access
 import ./accounts
 import ./criteria
+import ./models
 import ./recordings
 import ./state { database }
 
 fn add_routes(edit router: http.Router<Text>) {
   accounts.add_routes(edit router)
   criteria.add_routes(edit router)
+  models.add_routes(edit router)
   recordings.add_routes(edit router)
   router.health("/healthz", () => true)
 }

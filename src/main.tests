@@ -1,7 +1,7 @@
 import server/scenarios { anonymous, power_loss, start }
 import ./scenes {
   admin_settings, grant, hire, join, log_in, new_team, usual_criteria, dry_100, real_stop, record,
-  run_of,
+  register, run_of,
 }
 
 with scenarios
@@ -82,5 +82,20 @@ test "a bad recording is refused, and the reply says where it's wrong" {
     refused = record(team.specialist, dry_100, run_of([0.0, 1e12]))
     expect refused.status() == 400 and refused.text_at("field") == "series.channels.decel"
     expect team.lead.get("/recordings").int_at("items.size") == 0
+  })
+}
+
+test "each version of a model is registered once, and every role can find it" {
+  with_server(() => {
+    team = new_team()
+    id = register(team.modeler).text_at("id")
+    expect register(team.modeler).status() == 409
+    expect register(team.modeler, "2").status() == 201
+    expect register(team.modeler, " ").status() == 400
+    expect register(team.lead, "3").status() == 403
+
+    expect team.reader.get("/models").int_at("items.size") == 2
+    expect team.reader.get("/models/{id}").text_at("vehicle") == "P1"
+    expect join("stranger").client.get("/models").status() == 403
   })
 }

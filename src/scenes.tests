@@ -69,3 +69,10 @@ pub fn record(by: TestClient, condition: Condition, series: Upload, vehicle: Str
   body = json.object().put("vehicle", vehicle).put("condition", condition).put("series", series)
   by.post("/recordings", body.finish())
 }
+
+pub fn register(by: TestClient, version: Str = "1") -> Reply {
+  by.post(
+    "/models",
+    json.object().put("name", "sedan").put("version", version).put("vehicle", "P1").finish(),
+  )
+}

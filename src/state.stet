@@ -3,12 +3,14 @@ import server/saved_state { Tx }
 import server/store
 import ./access { Role }
 import ./criteria { Standard }
+import ./models { Model, ModelIndexes }
 import ./recordings { Recording }
 import ./series { Series }
 
 pub type State {
   pub roles: store.Table<Text, List<Role>> = store.Table(),    // by member
   pub standards: store.Table<Text, Standard> = store.Table(),  // by maneuver
+  pub models: store.Table<Text, Model, store.InMemory, ModelIndexes> = store.Table(),
   pub recordings: store.Table<Text, Recording> = store.Table(),
 
   // Samples are large and seldom read, so they stay on disk.
@@ -25,7 +27,7 @@ pub State is saved_state.Stored {
   // Routes refuse with their own statuses first. These are for the day that one has a bug.
   fn rules(before: State, after: State, edit tx: Tx) {
     // A new table won't compile until it's listed here.
-    State { roles, standards, recordings, recorded_series } = after
+    State { roles, standards, models, recordings, recorded_series } = after
 
     by_admin = roles.all_changes(before.roles, (_, _, _) => tx.role >= access.admin_rank)
     tx.guard_rule("only an admin grants roles", by_admin)
@@ -36,7 +38,8 @@ pub State is saved_state.Stored {
 
     tx.guard_rule("only a specialist sets criteria", criteria_by_specialist)
 
-    uploads_are_fixed = recordings.all_old_rows(before.recordings, _ => false)
+    uploads_are_fixed = models.all_old_rows(before.models, _ => false)
+      and recordings.all_old_rows(before.recordings, _ => false)
       and recorded_series.all_old_rows(before.recorded_series, _ => false)
     tx.guard_rule("an upload is never changed or removed", uploads_are_fixed)
   }

@@ -48,3 +48,12 @@ test "a recording is never changed or removed" {
   expect not is_allowed(before, "modeler", state => state.recorded_series.put("r", other))
   expect not is_allowed(before, "modeler", state => state.recordings.remove("r"))
 }
+
+test "a model is never changed or removed" {
+  var before = staffed()
+  model = Model { name: "sedan", version: "1", vehicle: "P1", registered: stamp_of("modeler") }
+  before.models.put("m", model)
+  next_version = Model { ..model, version: "2" }
+  expect not is_allowed(before, "modeler", state => state.models.put("m", next_version))
+  expect not is_allowed(before, "modeler", state => state.models.remove("m"))
+}
