@@ -1,0 +1,108 @@
+import json
+import ./criteria { Band }
+import ./scenes { real_stop, run_of, usual_criteria }
+import ./series { Upload }
+
+const second = 1_000_000
+
+fn usual() -> Criteria { json.decode<Criteria>(usual_criteria) }
+
+fn compared(recorded: Upload, simulated: Upload) -> Findings {
+  compare(Series(recorded), Series(simulated), usual())
+}
+
+fn in_decel(kind: Kind, from: Int, to: Int, worst: Int? = none) -> Finding {
+  Finding {
+    channel: "decel",
+    stretch: Stretch { kind, from: from * second, to: to * second, worst },
+  }
+}
+
+test "runs on different clocks are aligned at the trigger" {
+  found = compared(run_of(real_stop, start: 1_800_000_000.0), run_of(real_stop, start: -7.25))
+  expect found == Findings {
+    recorded_onset: 1_800_000_001 * second,
+    simulated_onset: -6_250_000,
+    duration: 4 * second,
+    items: [],
+  }
+}
+
+test "a model that responds late isn't shifted until it fits" {
+  found = compared(run_of(real_stop), run_of([0.0, 0.0, 2.0, 8.0, 8.0, 8.0, 3.0]))
+  expect found.items
+    == [in_decel(:outside_band, 0, 2, -6_000_000), in_decel(:outside_band, 3, 4, 5_000_000)]
+}
+
+test "a spike between two recorded samples is found" {
+  simulated = json.decode<Upload>(
+    `{"times_s": [0, 1, 2, 2.5, 3, 4, 5], "channels": {"pedal": [0, 0.5, 1, 1, 1, 1, 1], "decel": [0, 2, 8, 20, 8, 8, 3]}}`
+  )
+  expect compared(run_of(real_stop), simulated).items == [in_decel(:outside_band, 1, 2, 12_000_000)]
+}
+
+test "two runs that both stop early don't agree about the rest" {
+  found = compared(run_of(real_stop[..3]), run_of(real_stop[..3]))
+  expect found.items == [in_decel(:gap, 1, 4)]
+  expect found.time_in("decel", :gap) == 3 * second and found.time_agreeing("decel") == second
+}
+
+test "samples that are left out make a gap, as nulls do" {
+  var sparse = run_of(real_stop)
+  _ = sparse.times_s.remove(3)
+  for _, edit values in sparse.channels { _ = values.remove(3) }
+  expect compared(sparse, run_of(real_stop)).items == [in_decel(:gap, 1, 3)]
+}
+
+test "all of a long recording has to be simulated" {
+  long = run_of(real_stop + [0.0, 0.0])
+  expect compared(long, run_of(real_stop)).items == [in_decel(:not_simulated, 4, 6)]
+  expect compared(run_of(real_stop), long).items.is_empty()
+}
+
+test "each channel has its own band and its own stretches" {
+  bands = [Band { channel: "decel", tolerance: 1 }, Band { channel: "pedal", tolerance: 0.1 }]
+  var simulated = run_of([0.0, 2.0, 8.0, 8.5, 8.0, 3.0])
+  simulated.channels["pedal"] = [0.0, 0.5, 1.0, 1.5, 1.0, 1.0]
+  found =
+    compare(Series(run_of(real_stop)), Series(simulated), Criteria { ..usual(), bands: copy bands })
+  expect found.items == [Finding { ..in_decel(:outside_band, 1, 3, 500_000), channel: "pedal" }]
+  expect found.time_agreeing("decel") == 4 * second and found.time_agreeing("pedal") == 2 * second
+}
+
+fn refusal(recorded: Upload, simulated: Upload) -> Text {
+  _ = compared(recorded, simulated) catch error.Error(e) { return copy e.client_code() }
+  "none"
+}
+
+test "runs that can't be aligned or lack a channel aren't compared" {
+  var lost_onset = run_of(real_stop), no_decel = run_of(real_stop)
+  lost_onset.channels["pedal"] = [0.0, none, 1.0, 1.0, 1.0, 1.0]
+  _ = no_decel.channels.swap_remove("decel")
+  for (bad, code) in [(lost_onset, "no_onset"), (no_decel, "missing_channel")] {
+    expect refusal(bad, run_of(real_stop)) == code and refusal(run_of(real_stop), bad) == code
+  }
+}
+
+test "too many stretches are refused, and none is dropped" {
+  for (count, code) in [(2_000, "none"), (2_001, "too_many_stretches")] {
+    flat = List.filled<F64?>(2 * count + 2, 0.0)
+    noisy = List.filled_by<F64?>(flat.size, i => if i % 2 == 0 { 5.0 } else { 0.0 })
+    expect refusal(run_of(flat), run_of(noisy)) == code
+  }
+}
+
+test "the extremes of every range can be compared" {
+  criteria = Criteria {
+    ..usual(),
+    bands: [Band { channel: "decel", tolerance: 1_000_000_000 }],
+    min_duration_s: 3_600,
+    max_step_s: 3_600,
+  }
+
+  var high = run_of([1e9, 1e9, 1e9]), low = run_of([-1e9, -1e9, -1e9])
+  high.times_s = [-4e9, -4e9 + 3600.0, -4e9 + 7200.0]
+  low.times_s = [4e9 - 7200.0, 4e9 - 3600.0, 4e9]
+  expect compare(Series(high), Series(low), criteria).items
+    == [in_decel(:outside_band, 0, 3_600, -2_000_000_000_000_000)]
+}
