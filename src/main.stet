@@ -12,6 +12,7 @@ import server/saved_state
 import server/saved_state_disk
 import ./access
 import ./accounts
+import ./comparisons
 import ./criteria
 import ./models
 import ./recordings
@@ -22,6 +23,7 @@ fn add_routes(edit router: http.Router<Text>) {
   criteria.add_routes(edit router)
   models.add_routes(edit router)
   recordings.add_routes(edit router)
+  comparisons.add_routes(edit router)
   router.health("/healthz", () => true)
 }
 

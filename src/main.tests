@@ -1,7 +1,8 @@
 import server/scenarios { anonymous, power_loss, start }
+import ./conditions { Condition }
 import ./scenes {
   admin_settings, grant, hire, join, log_in, new_team, usual_criteria, dry_100, real_stop, record,
-  register, run_of,
+  stop_with_dropout, submit, two_misses, register, run_of,
 }
 
 with scenarios
@@ -97,5 +98,75 @@ test "each version of a model is registered once, and every role can find it" {
     expect team.reader.get("/models").int_at("items.size") == 2
     expect team.reader.get("/models/{id}").text_at("vehicle") == "P1"
     expect join("stranger").client.get("/models").status() == 403
+  })
+}
+
+test "a comparison shows its alignment, and each stretch outside the band" {
+  with_server(() => {
+    team = new_team()
+    model = register(team.modeler).text_at("id")
+    id = team.compare(model, dry_100, two_misses).text_at("id")
+
+    report = team.specialist.get("/comparisons/{id}")
+    expect report.json_at("recording_onset_s") == "31.000000"
+    expect report.json_at("simulation_onset_s") == "1.000000"
+    expect report.json_at("channels.0.agreeing_s") == "1.000000"
+    expect report.int_at("stretches.size") == 2
+    expect report.json_at("stretches.1")
+      == `{"number":1,"channel":"decel","kind":"outside_band","from_s":3.000000,"to_s":4.000000,"worst_difference":1.500000}`
+
+    expect team.lead.get("/models/{model}/comparisons").text_at("items.0.id") == id
+    expect team.lead.get("/comparisons/{id}/series").json_at("channels.decel.5") == "4.500000"
+    expect team.reader.get("/comparisons/{id}").status() == 403
+  })
+}
+
+test "a gap is reported apart from the time that agrees" {
+  with_server(() => {
+    team = new_team()
+    report =
+      team.compare(register(team.modeler).text_at("id"), dry_100, real_stop, stop_with_dropout)
+    expect report.text_at("stretches.0.kind") == "gap"
+    expect report.json_at("channels.0.gap_s") == "2.000000"
+    expect report.json_at("channels.0.agreeing_s") == "2.000000"
+  })
+}
+
+test "a simulation is only compared with a recording of its vehicle and condition" {
+  with_server(() => {
+    (team, run) = (new_team(), run_of(real_stop))
+    model = register(team.modeler).text_at("id")
+    ours = record(team.modeler, dry_100, run).text_at("id")
+    theirs = record(team.modeler, dry_100, run, vehicle: "P2").text_at("id")
+    faster = Condition { ..dry_100, speed_kmh: 130 }
+
+    expect submit(team.modeler, model, ours, faster, run).text_at("error") == "other_condition"
+    expect submit(team.modeler, model, theirs, dry_100, run).text_at("error") == "other_vehicle"
+    expect submit(team.modeler, model, "no", dry_100, run).text_at("error") == "unknown_recording"
+    expect submit(team.modeler, "no", ours, dry_100, run).status() == 404
+    expect submit(team.specialist, model, ours, dry_100, run).status() == 403
+    expect team.lead.get("/models/{model}/comparisons").int_at("items.size") == 0
+  })
+}
+
+test "nothing is compared until its maneuver has criteria" {
+  with_server(() => {
+    (modeler, run) = (hire(log_in("admin"), "mo", ["modeler"]).client, run_of(real_stop))
+    (model, recording) =
+      (register(modeler).text_at("id"), record(modeler, dry_100, run).text_at("id"))
+    expect submit(modeler, model, recording, dry_100, run).text_at("error") == "no_criteria"
+  })
+}
+
+test "new criteria apply to later comparisons alone" {
+  with_server(() => {
+    team = new_team()
+    model = register(team.modeler).text_at("id")
+    earlier = team.compare(model, dry_100, two_misses)
+    wider = usual_criteria.replace(`"tolerance": 1`, `"tolerance": 2`)
+    expect team.specialist.put("/criteria/braking", wider).status() == 200
+
+    expect team.compare(model, dry_100, two_misses).int_at("stretches.size") == 1
+    expect team.lead.get("/comparisons/{earlier.text_at("id")}").body == earlier.body
   })
 }

@@ -76,3 +76,33 @@ pub fn register(by: TestClient, version: Str = "1") -> Reply {
     json.object().put("name", "sedan").put("version", version).put("vehicle", "P1").finish(),
   )
 }
+
+// Outside the band around 1 s after the trigger, and again at 4 s.
+pub const two_misses: List<F64?> = [0.0, 2.0, 5.0, 8.0, 8.0, 4.5]
+
+pub const stop_with_dropout: List<F64?> = [0.0, 2.0, 8.0, none, 8.0, 3.0]
+
+pub fn submit(
+  by: TestClient,
+  model: Str,
+  recording: Str,
+  condition: Condition,
+  series: Upload,
+) -> Reply {
+  body = json.object().put("recording", recording).put("condition", condition).put("series", series)
+  by.post("/models/{model}/comparisons", body.finish())
+}
+
+// Uploads a recording and a simulation of it, and returns the comparison's report.
+pub fn Team.compare(
+  self,
+  model: Str,
+  condition: Condition,
+  simulated: [F64?],
+  recorded: [F64?] = real_stop,
+) -> Reply {
+  recording = record(@modeler, condition, run_of(recorded, start: 30.0)).text_at("id")
+  reply = submit(@modeler, model, recording, condition, run_of(simulated))
+  expect reply.status() == 201
+  reply
+}

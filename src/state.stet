@@ -3,6 +3,7 @@ import server/saved_state { Tx }
 import server/store
 import ./access { Role }
 import ./criteria { Standard }
+import ./evidence { Comparison, ComparisonIndexes }
 import ./models { Model, ModelIndexes }
 import ./recordings { Recording }
 import ./series { Series }
@@ -12,9 +13,11 @@ pub type State {
   pub standards: store.Table<Text, Standard> = store.Table(),  // by maneuver
   pub models: store.Table<Text, Model, store.InMemory, ModelIndexes> = store.Table(),
   pub recordings: store.Table<Text, Recording> = store.Table(),
+  pub comparisons: store.Table<Text, Comparison, store.InMemory, ComparisonIndexes> = store.Table(),
 
   // Samples are large and seldom read, so they stay on disk.
-  pub recorded_series: store.Table<Text, Series, store.OnDisk> = store.Table(),  // by recording
+  pub recorded_series: store.Table<Text, Series, store.OnDisk> = store.Table(),   // by recording
+  pub simulated_series: store.Table<Text, Series, store.OnDisk> = store.Table(),  // by comparison
 }
 
 pub State is store.Tables
@@ -27,7 +30,8 @@ pub State is saved_state.Stored {
   // Routes refuse with their own statuses first. These are for the day that one has a bug.
   fn rules(before: State, after: State, edit tx: Tx) {
     // A new table won't compile until it's listed here.
-    State { roles, standards, models, recordings, recorded_series } = after
+    State { roles, standards, models, recordings, comparisons, recorded_series, simulated_series } =
+      after
 
     by_admin = roles.all_changes(before.roles, (_, _, _) => tx.role >= access.admin_rank)
     tx.guard_rule("only an admin grants roles", by_admin)
@@ -41,6 +45,23 @@ pub State is saved_state.Stored {
     uploads_are_fixed = models.all_old_rows(before.models, _ => false)
       and recordings.all_old_rows(before.recordings, _ => false)
       and recorded_series.all_old_rows(before.recorded_series, _ => false)
+      and simulated_series.all_old_rows(before.simulated_series, _ => false)
     tx.guard_rule("an upload is never changed or removed", uploads_are_fixed)
+
+    like_with_like = comparisons.all_changes(before.comparisons, (_, earlier, new) => {
+      earlier is not none or (new is some(comparison) and after.fits_its_recording(comparison))
+    })
+
+    tx.guard_rule("a comparison has its recording's vehicle and condition", like_with_like)
+
+    findings_are_fixed = comparisons.all_old_rows(before.comparisons, _ => false)
+    tx.guard_rule("findings are never changed or removed", findings_are_fixed)
   }
+}
+
+fn State.fits_its_recording(self, comparison: Comparison) -> Bool {
+  @recordings.get(comparison.recording) is some(recording)
+    and @models.get(comparison.model) is some(model)
+    and recording.condition == comparison.condition
+    and recording.vehicle == model.vehicle
 }

@@ -2,8 +2,10 @@
 // would notice if a rule were weakened or removed.
 import json
 import ./access { Stamp }
+import ./conditions { Condition }
 import ./criteria { Criteria }
-import ./scenes { dry_100, real_stop, run_of, usual_criteria }
+import ./findings
+import ./scenes { two_misses, dry_100, real_stop, run_of, usual_criteria }
 
 fn is_allowed(before: State, user_id: Str, make_edit: fn(edit State), rank: Int = 0) -> Bool {
   var after = copy before, tx = saved_state.fake_tx(user_id, Moment.epoch(), rank)
@@ -56,4 +58,46 @@ test "a model is never changed or removed" {
   next_version = Model { ..model, version: "2" }
   expect not is_allowed(before, "modeler", state => state.models.put("m", next_version))
   expect not is_allowed(before, "modeler", state => state.models.remove("m"))
+}
+
+// A comparison of model "m" with recording "r", which has two stretches outside the band.
+fn unruled() -> Comparison {
+  criteria = standard_by("specialist").criteria
+  Comparison {
+    model: "m",
+    recording: "r",
+    condition: dry_100,
+    criteria,
+    findings: findings.compare(Series(run_of(real_stop)), Series(run_of(two_misses)), criteria),
+    submitted: stamp_of("modeler"),
+  }
+}
+
+// Has `comparison` as "c", and its model and recording.
+fn state_with(comparison: Comparison) -> State {
+  var state = staffed()
+  stamp = stamp_of("modeler")
+  state.models.put("m", Model { name: "sedan", version: "1", vehicle: "P1", registered: stamp })
+  state.models.put("van", Model { name: "van", version: "1", vehicle: "P2", registered: stamp })
+  state.recordings.put("r", Recording { vehicle: "P1", condition: dry_100, uploaded: stamp })
+  state.comparisons.put("c", comparison)
+  state
+}
+
+fn may_save(before: State, author: Str, id: Str, comparison: Comparison) -> Bool {
+  is_allowed(before, author, state => state.comparisons.put(id, comparison))
+}
+
+test "a comparison has its recording's vehicle and condition" {
+  (before, icy) = (state_with(unruled()), Condition { ..dry_100, surface: "ice" })
+  expect may_save(before, "modeler", "new", unruled())
+  expect not may_save(before, "modeler", "new", Comparison { ..unruled(), condition: icy })
+  expect not may_save(before, "modeler", "new", Comparison { ..unruled(), model: "van" })
+}
+
+test "findings are never changed or removed" {
+  var cleaned = unruled()
+  cleaned.findings.items.clear()
+  expect not may_save(state_with(unruled()), "specialist", "c", cleaned)
+  expect not is_allowed(state_with(unruled()), "lead", state => state.comparisons.remove("c"))
 }

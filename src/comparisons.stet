@@ -1,0 +1,105 @@
+// The routes for submitting a simulation and reading what was found.
+import error
+import json { Json }
+import server/http { Created, Later, Reply, Request, Response, SignedIn }
+import server/verbs { Verbs }
+import ./access
+import ./conditions { Condition }
+import ./criteria { Criteria }
+import ./evidence { Comparison }
+import ./findings
+import ./pages { Page, Wanted }
+import ./reports { Report, Summary }
+import ./series { Series, Upload, large_requests }
+import ./state { State, database }
+
+pub fn add_routes(edit router: http.Router<Text>) {
+  router.read("GET /models/:id/comparisons", list)
+  router.read("GET /comparisons/:id", show)
+  router.with(large_requests, group => {
+    group.write("POST /models/:id/comparisons", create)
+    group.read("GET /comparisons/:id/series", show_series)
+  })
+}
+
+// `condition` is what was simulated, so that naming the wrong recording is noticed.
+data Submission is Json { recording: Text, condition: Condition, series: Upload }
+
+fn create(caller: SignedIn<Text>, request: Request, id: Str, body: Later<Submission>) -> Response {
+  // Someone without the role shouldn't get a large body parsed.
+  access.permit(database.state(), caller.id, :submit)
+  new = body.read()
+  (recorded, criteria) = database.read(request, state => reference_for(state, id, new))
+  simulated = request.compute(() => Series(new.series))
+  found = request.compute(() => findings.compare(recorded, simulated, criteria))
+
+  database.write(request, caller, (state, tx) => {
+    submitted = access.stamp(state, tx, :submit)
+
+    // Models and recordings never change, but criteria may have while the runs were compared.
+    if criteria_for(state, new.condition) != criteria {
+      fail error.conflict("the criteria have just changed, so send it again", code: "try_again")
+    }
+
+    comparison = Comparison {
+      model: id,
+      recording: new.recording,
+      condition: new.condition,
+      criteria,
+      findings: found,
+      submitted,
+    }
+
+    comparison_id = tx.new_id()
+    state.comparisons.insert(comparison_id, comparison)
+    state.simulated_series.insert(comparison_id, simulated)
+    Created(reports.report(comparison_id, comparison)).respond()
+  })
+}
+
+// What a submission is to be compared with, and how.
+fn reference_for(state: State, model_id: Str, new: Submission) -> (Series, Criteria) {
+  model = error.found(state.models.get(model_id))
+  recording = state.recordings.get(new.recording)
+    else fail error.new(422, "there's no such recording", code: "unknown_recording")
+  if recording.vehicle != model.vehicle {
+    fail error.new(422, "the recording is of another vehicle", code: "other_vehicle")
+  }
+
+  if recording.condition != new.condition {
+    fail error.new(422, "the recording is of another condition", code: "other_condition")
+  }
+
+  recorded = state.recorded_series.get(new.recording) else panic("a recording has its series")
+  (recorded, criteria_for(state, new.condition))
+}
+
+fn criteria_for(state: State, condition: Condition) -> Criteria {
+  standard = state.standards.get(condition.maneuver.name)
+    else fail error.conflict("{condition.maneuver} has no criteria yet", code: "no_criteria")
+  standard.criteria
+}
+
+fn list(caller: SignedIn<Text>, request: Request, id: Str, wanted: Wanted) -> Page<Summary> {
+  database.read(request, state => {
+    access.permit(state, caller.id, :see_evidence)
+    _ = error.found(state.models.get(id))
+    rows = state.comparisons.all_with_key(it => it.model, id)
+    page = rows.page(wanted.from, wanted.limit, (key, row) => reports.summary(key, row))
+    Page { items: page.items, next: page.next }
+  })
+}
+
+fn show(caller: SignedIn<Text>, request: Request, id: Str) -> Report {
+  database.read(request, state => {
+    access.permit(state, caller.id, :see_evidence)
+    reports.report(id, error.found(state.comparisons.get(id)))
+  })
+}
+
+fn show_series(caller: SignedIn<Text>, request: Request, id: Str) -> Series {
+  database.read(request, state => {
+    access.permit(state, caller.id, :see_evidence)
+    error.found(state.simulated_series.get(id))
+  })
+}

@@ -1,0 +1,84 @@
+// How a comparison is shown. Times are in seconds after the trigger.
+import format
+import json { Json }
+import ./access { Stamp }
+import ./conditions { Condition }
+import ./criteria { Criteria }
+import ./evidence { Comparison }
+import ./stretches { Kind }
+import ./units { Fixed }
+
+pub data Summary { id: Text, model: Text, recording: Text, condition: Condition, submitted: Stamp }
+pub Summary is Json
+
+pub fn summary(id: Str, comparison: Comparison) -> Summary {
+  Summary {
+    id,
+    model: comparison.model,
+    recording: comparison.recording,
+    condition: comparison.condition,
+    submitted: comparison.submitted,
+  }
+}
+
+pub data ChannelTimes {
+  channel: Text,
+  agreeing_s: Fixed,
+  outside_band_s: Fixed,
+  gap_s: Fixed,
+  not_simulated_s: Fixed,
+}
+
+pub data StretchView {
+  number: Int,
+  channel: Text,
+  kind: Kind,
+  from_s: Fixed,
+  to_s: Fixed,
+  worst_difference: Fixed?,
+}
+
+pub data Report {
+  summary: format.Flat<Summary>,
+  criteria: Criteria,
+  recording_onset_s: Fixed,
+  simulation_onset_s: Fixed,
+  duration_s: Fixed,
+  channels: List<ChannelTimes>,
+  stretches: List<StretchView>,
+}
+
+pub Report is Json
+
+pub fn report(id: Str, comparison: Comparison) -> Report {
+  found = comparison.findings
+  channels = comparison.criteria.bands.map(band => ChannelTimes {
+    channel: band.channel,
+    agreeing_s: Fixed.units(found.time_agreeing(band.channel)),
+    outside_band_s: Fixed.units(found.time_in(band.channel, :outside_band)),
+    gap_s: Fixed.units(found.time_in(band.channel, :gap)),
+    not_simulated_s: Fixed.units(found.time_in(band.channel, :not_simulated)),
+  })
+
+  Report {
+    summary: format.Flat(summary(id, comparison)),
+    criteria: comparison.criteria,
+    recording_onset_s: Fixed.units(found.recorded_onset),
+    simulation_onset_s: Fixed.units(found.simulated_onset),
+    duration_s: Fixed.units(found.duration),
+    channels,
+    stretches: List.filled_by(found.items.size, number => stretch(comparison, number)),
+  }
+}
+
+fn stretch(comparison: Comparison, number: Int) -> StretchView {
+  item = comparison.findings.items[number]
+  StretchView {
+    number,
+    channel: item.channel,
+    kind: item.stretch.kind,
+    from_s: Fixed.units(item.stretch.from),
+    to_s: Fixed.units(item.stretch.to),
+    worst_difference: item.stretch.worst.map(worst => Fixed.units(worst)),
+  }
+}
