@@ -11,15 +11,15 @@ pub const admin_rank = 1
 pub type Role = modeler | specialist | lead | reader
 pub Role is Json
 
-pub type Action = see_approvals | see_evidence | set_criteria | add_recording | submit
+pub type Action = see_approvals | see_evidence | set_criteria | add_recording | submit | rule
 
 table allows(role: Role, action: Action) -> Bool {
-  _                                | :see_approvals => true
-  :modeler or :specialist or :lead | :see_evidence  => true
-  :specialist                      | :set_criteria  => true
-  :modeler or :specialist          | :add_recording => true
-  :modeler                         | :submit        => true
-  _                                | _              => false
+  _                                | :see_approvals         => true
+  :modeler or :specialist or :lead | :see_evidence          => true
+  :specialist                      | :set_criteria or :rule => true
+  :modeler or :specialist          | :add_recording         => true
+  :modeler                         | :submit                => true
+  _                                | _                      => false
 }
 
 pub fn may(state: State, member: Str, action: Action) -> Bool {

@@ -1,9 +1,16 @@
-// A comparison of one simulation with one recording.
+// A comparison of one simulation with one recording, and what people have decided about it.
+import error
+import json { Json }
 import server/store
 import ./access { Stamp }
 import ./conditions { Condition }
 import ./criteria { Criteria }
 import ./findings { Findings }
+import ./units { Reason }
+
+pub type Verdict = accept | reject
+pub data Ruling { verdict: Verdict, reason: Reason, by: Stamp }
+pub Ruling is Json
 
 pub data Comparison {
   model: Text,
@@ -12,10 +19,64 @@ pub data Comparison {
   criteria: Criteria,  // as they were when it was submitted
   findings: Findings,
   submitted: Stamp,
+  rulings: Map<Int, Ruling> = Map(),  // by position in `findings.items`
 }
 
 pub data ComparisonIndexes { model: store.Index<Text> }
 
 pub ComparisonIndexes is store.Indexes<Text, Comparison> {
   fn add_keys(edit self, _id: Text, comparison: Comparison) { @model.add(comparison.model) }
+}
+
+// `incomplete` means that part of the run wasn't recorded or wasn't simulated.
+pub type Status = accepted | awaiting_rulings | rejected | incomplete
+pub Status is Json
+
+pub fn Comparison.status(self) -> Status {
+  claim (result is :accepted) == @is_all_accepted()
+  claim (result is :rejected | :awaiting_rulings) == @has_unaccepted_stretch()
+
+  var is_waiting = false, has_hole = false
+  for number, item in @findings.items {
+    match (item.stretch.kind, @rulings.get(number)?.verdict) {
+      (:gap | :not_simulated, _) => has_hole = true
+      (:outside_band, none) => is_waiting = true
+      (:outside_band, some(:reject)) => return :rejected
+      (:outside_band, some(:accept)) => {}
+    }
+  }
+
+  if is_waiting { :awaiting_rulings } else if has_hole { :incomplete } else { :accepted }
+}
+
+// It has no gap, and each stretch has a ruling of its own that accepts it.
+pub spec fn Comparison.is_all_accepted(self) -> Bool {
+  every number, item in @findings.items {
+    item.stretch.kind is :outside_band and @rulings.get(number)?.verdict == :accept
+  }
+}
+
+pub spec fn Comparison.has_unaccepted_stretch(self) -> Bool {
+  any number, item in @findings.items {
+    item.stretch.kind is :outside_band and @rulings.get(number)?.verdict != :accept
+  }
+}
+
+pub fn Comparison.rule(edit self, number: Int, ruling: Ruling) {
+  // A ruling settles one stretch and no other.
+  claim if succeeds { @rulings.get(number) == ruling }
+  claim every other: Int {
+    other == number or @rulings.get(other) == (old @rulings).get(other)
+  }
+
+  item = error.found(@findings.items.get(number))
+  if item.stretch.kind is not :outside_band {
+    fail error.conflict("there's no data here to rule on", code: "no_data")
+  }
+
+  if @rulings.has(number) {
+    fail error.conflict("it already has a ruling", code: "already_ruled")
+  }
+
+  @rulings[number] = ruling
 }

@@ -16,6 +16,7 @@ import ./comparisons
 import ./criteria
 import ./models
 import ./recordings
+import ./rulings
 import ./state { database }
 
 fn add_routes(edit router: http.Router<Text>) {
@@ -24,6 +25,7 @@ fn add_routes(edit router: http.Router<Text>) {
   models.add_routes(edit router)
   recordings.add_routes(edit router)
   comparisons.add_routes(edit router)
+  rulings.add_routes(edit router)
   router.health("/healthz", () => true)
 }
 

@@ -1,8 +1,9 @@
+import tasks
 import server/scenarios { anonymous, power_loss, start }
 import ./conditions { Condition }
 import ./scenes {
   admin_settings, grant, hire, join, log_in, new_team, usual_criteria, dry_100, real_stop, record,
-  stop_with_dropout, submit, two_misses, register, run_of,
+  rule, stop_with_dropout, submit, two_misses, register, run_of,
 }
 
 with scenarios
@@ -168,5 +169,76 @@ test "new criteria apply to later comparisons alone" {
 
     expect team.compare(model, dry_100, two_misses).int_at("stretches.size") == 1
     expect team.lead.get("/comparisons/{earlier.text_at("id")}").body == earlier.body
+  })
+}
+
+test "a comparison is accepted once each stretch has its own ruling" {
+  with_server(() => {
+    team = new_team()
+    model = register(team.modeler).text_at("id")
+    expect team.compare(model, dry_100, real_stop).text_at("status") == "accepted"
+
+    id = team.compare(model, dry_100, two_misses).text_at("id")
+    expect rule(team.specialist, id, 1, "accept").text_at("comparison_status") == "awaiting_rulings"
+    expect rule(team.specialist, id, 1, "accept").text_at("error") == "already_ruled"
+    expect rule(team.specialist, id, 0, "accept").text_at("comparison_status") == "accepted"
+    expect team.modeler.get("/comparisons/{id}").text_at("stretches.0.ruling.by.name") == "sam"
+  })
+}
+
+test "one rejection rejects the comparison for good" {
+  with_server(() => {
+    team = new_team()
+    id = team.compare(register(team.modeler).text_at("id"), dry_100, two_misses).text_at("id")
+    expect rule(team.specialist, id, 1, "reject").text_at("comparison_status") == "rejected"
+    expect rule(team.specialist, id, 1, "accept").status() == 409
+    expect rule(team.specialist, id, 0, "accept").text_at("comparison_status") == "rejected"
+  })
+}
+
+test "a ruling needs a specialist, a stretch and a reason" {
+  with_server(() => {
+    team = new_team()
+    id = team.compare(register(team.modeler).text_at("id"), dry_100, two_misses).text_at("id")
+    for other in [team.modeler, team.lead, team.reader] {
+      expect rule(other, id, 0, "accept").status() == 403
+    }
+
+    for number in [-1, 2] {
+      expect rule(team.specialist, id, number, "accept").status() == 404
+    }
+
+    no_reason = `{"verdict": "accept", "reason": " "}`
+    expect team.specialist.post("/comparisons/{id}/stretches/0/ruling", no_reason).status() == 400
+  })
+}
+
+test "no ruling turns a gap into agreement" {
+  with_server(() => {
+    team = new_team()
+    model = register(team.modeler).text_at("id")
+    id = team.compare(model, dry_100, two_misses, stop_with_dropout).text_at("id")
+    expect rule(team.specialist, id, 0, "accept").status() == 201
+    expect rule(team.specialist, id, 1, "accept").text_at("error") == "no_data"
+    expect rule(team.specialist, id, 2, "accept").text_at("comparison_status") == "incomplete"
+  })
+}
+
+test "when specialists rule at once, each stretch keeps the one ruling that was acknowledged" {
+  with_server(() => {
+    team = new_team()
+    id = team.compare(register(team.modeler).text_at("id"), dry_100, two_misses).text_at("id")
+    specialists = [team.specialist, hire(log_in("admin"), "sue", ["specialist"]).client]
+    replies = simulate(only: [], () => {
+      tasks.map_index(4, i => rule(specialists[i % 2], id, i / 2, ["accept", "reject"][i % 2]))
+    })
+
+    report = team.lead.get("/comparisons/{id}")
+    expect replies.map(reply => reply.status()).sorted() == [201, 201, 409, 409]
+    for i, reply in replies {
+      if reply.status() == 201 {
+        expect report.json_at("stretches.{i / 2}.ruling") == reply.json_at("ruling")
+      }
+    }
   })
 }

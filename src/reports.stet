@@ -4,11 +4,19 @@ import json { Json }
 import ./access { Stamp }
 import ./conditions { Condition }
 import ./criteria { Criteria }
-import ./evidence { Comparison }
+import ./evidence { Comparison, Ruling, Status }
 import ./stretches { Kind }
 import ./units { Fixed }
 
-pub data Summary { id: Text, model: Text, recording: Text, condition: Condition, submitted: Stamp }
+pub data Summary {
+  id: Text,
+  model: Text,
+  recording: Text,
+  condition: Condition,
+  status: Status,
+  submitted: Stamp,
+}
+
 pub Summary is Json
 
 pub fn summary(id: Str, comparison: Comparison) -> Summary {
@@ -17,6 +25,7 @@ pub fn summary(id: Str, comparison: Comparison) -> Summary {
     model: comparison.model,
     recording: comparison.recording,
     condition: comparison.condition,
+    status: comparison.status(),
     submitted: comparison.submitted,
   }
 }
@@ -36,6 +45,7 @@ pub data StretchView {
   from_s: Fixed,
   to_s: Fixed,
   worst_difference: Fixed?,
+  ruling: Ruling?,
 }
 
 pub data Report {
@@ -80,5 +90,6 @@ fn stretch(comparison: Comparison, number: Int) -> StretchView {
     from_s: Fixed.units(item.stretch.from),
     to_s: Fixed.units(item.stretch.to),
     worst_difference: item.stretch.worst.map(worst => Fixed.units(worst)),
+    ruling: comparison.rulings.get(number),
   }
 }

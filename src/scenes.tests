@@ -106,3 +106,8 @@ pub fn Team.compare(
   expect reply.status() == 201
   reply
 }
+
+pub fn rule(by: TestClient, comparison: Str, number: Int, verdict: Str) -> Reply {
+  body = json.object().put("verdict", verdict).put("reason", "looked at the plot").finish()
+  by.post("/comparisons/{comparison}/stretches/{number}/ruling", body)
+}

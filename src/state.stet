@@ -54,8 +54,20 @@ pub State is saved_state.Stored {
 
     tx.guard_rule("a comparison has its recording's vehicle and condition", like_with_like)
 
-    findings_are_fixed = comparisons.all_old_rows(before.comparisons, _ => false)
-    tx.guard_rule("findings are never changed or removed", findings_are_fixed)
+    record_only_grows = comparisons.all_changes(before.comparisons, (_, earlier, new) => {
+      earlier is none or (earlier is some(was) and new is some(now) and only_adds_to(was, now))
+    })
+
+    tx.guard_rule("findings and rulings are never changed or removed", record_only_grows)
+
+    ruled_by_specialist = comparisons.all_changes(before.comparisons, (_, earlier, new) => {
+      comparison = new else return true
+      comparison.rulings.all((number, ruling) => {
+        earlier?.rulings.has(number) == true or access.is_true_stamp(ruling.by, before, tx, :rule)
+      })
+    })
+
+    tx.guard_rule("only a specialist rules", ruled_by_specialist)
   }
 }
 
@@ -64,4 +76,9 @@ fn State.fits_its_recording(self, comparison: Comparison) -> Bool {
     and @models.get(comparison.model) is some(model)
     and recording.condition == comparison.condition
     and recording.vehicle == model.vehicle
+}
+
+fn only_adds_to(was: Comparison, now: Comparison) -> Bool {
+  Comparison { ..was, rulings: now.rulings } == now
+    and was.rulings.all((number, ruling) => now.rulings.get(number) == ruling)
 }

@@ -4,6 +4,7 @@ import json
 import ./access { Stamp }
 import ./conditions { Condition }
 import ./criteria { Criteria }
+import ./evidence { Ruling, Verdict }
 import ./findings
 import ./scenes { two_misses, dry_100, real_stop, run_of, usual_criteria }
 
@@ -100,4 +101,26 @@ test "findings are never changed or removed" {
   cleaned.findings.items.clear()
   expect not may_save(state_with(unruled()), "specialist", "c", cleaned)
   expect not is_allowed(state_with(unruled()), "lead", state => state.comparisons.remove("c"))
+}
+
+fn ruled(verdicts: [Verdict], by: Str = "specialist") -> Comparison {
+  var comparison = unruled()
+  for number, verdict in verdicts {
+    comparison.rule(number, Ruling { verdict, reason: "why", by: stamp_of(by) })
+  }
+
+  comparison
+}
+
+test "only a specialist rules, under their own name" {
+  (author, named, id) = (each(Role.all).name, each(Role.all).name, each("c", "new"))
+  expect may_save(state_with(unruled()), author, id, ruled([:accept], named))
+    == (author == "specialist" and named == author)
+}
+
+test "a ruling is never changed or removed" {
+  before = state_with(ruled([:reject]))
+  expect may_save(before, "specialist", "c", ruled([:reject, :accept]))
+  expect not may_save(before, "specialist", "c", ruled([:accept]))
+  expect not may_save(before, "specialist", "c", unruled())
 }

@@ -16,3 +16,6 @@ pub type Name = Text
 pub const max_channels = 16
 
 pub type Label = Text where it.size <= 200 and not it.is_blank(), "must be 1 to 200 bytes of text"
+
+pub type Reason = Text
+  where it.size <= 2_000 and not it.is_blank(), "must be 1 to 2000 bytes of text"
