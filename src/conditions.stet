@@ -10,3 +10,40 @@ pub type Speed = Int where 0 <= it <= 500
 
 pub data Condition { maneuver: Maneuver, surface: Name, speed_kmh: Speed }
 pub Condition is Json
+
+// A model and a condition, as an index's key.
+pub type CaseKey = (Text, Text, Text, Int)
+
+pub fn Condition.key(self, model: Str) -> CaseKey { (model, @maneuver.name, @surface, @speed_kmh) }
+
+// Every combination of some maneuvers, surfaces and speeds. No list may be empty, or an empty study
+// would count as covered.
+pub data Scope { maneuvers: Maneuvers, surfaces: Surfaces, speeds_kmh: Speeds }
+pub Scope is Json
+
+pub type Maneuvers = List<Maneuver> where is_choice(it, 2), "must list 1 or 2 different maneuvers"
+pub type Surfaces = List<Name> where is_choice(it, 20), "must list 1 to 20 different surfaces"
+pub type Speeds = List<Speed> where is_choice(it, 501), "must list different speeds, at least 1"
+
+fn is_choice<T: Equal>(items: [T], most: Int) -> Bool {
+  1 <= items.size <= most and items.all(item => items.count(other => other == item) == 1)
+}
+
+pub fn Scope.conditions(self) -> List<Condition> {
+  claim every condition: Condition { result.has(condition) == @includes(condition) }
+
+  var all = List<Condition>()
+  for maneuver in @maneuvers {
+    for surface in @surfaces {
+      for speed_kmh in @speeds_kmh { all.push(Condition { maneuver, surface, speed_kmh }) }
+    }
+  }
+
+  all
+}
+
+pub spec fn Scope.includes(self, condition: Condition) -> Bool {
+  @maneuvers.has(condition.maneuver)
+    and @surfaces.has(condition.surface)
+    and @speeds_kmh.has(condition.speed_kmh)
+}

@@ -3,7 +3,7 @@ import error
 import json { Json }
 import server/store
 import ./access { Stamp }
-import ./conditions { Condition }
+import ./conditions { CaseKey, Condition }
 import ./criteria { Criteria }
 import ./findings { Findings }
 import ./units { Reason }
@@ -22,10 +22,13 @@ pub data Comparison {
   rulings: Map<Int, Ruling> = Map(),  // by position in `findings.items`
 }
 
-pub data ComparisonIndexes { model: store.Index<Text> }
+pub data ComparisonIndexes { model: store.Index<Text>, case: store.Index<CaseKey> }
 
 pub ComparisonIndexes is store.Indexes<Text, Comparison> {
-  fn add_keys(edit self, _id: Text, comparison: Comparison) { @model.add(comparison.model) }
+  fn add_keys(edit self, _id: Text, comparison: Comparison) {
+    @model.add(comparison.model)
+    @case.add(comparison.condition.key(comparison.model))
+  }
 }
 
 // `incomplete` means that part of the run wasn't recorded or wasn't simulated.

@@ -12,6 +12,7 @@ import server/saved_state
 import server/saved_state_disk
 import ./access
 import ./accounts
+import ./approvals
 import ./comparisons
 import ./criteria
 import ./models
@@ -26,6 +27,7 @@ fn add_routes(edit router: http.Router<Text>) {
   recordings.add_routes(edit router)
   comparisons.add_routes(edit router)
   rulings.add_routes(edit router)
+  approvals.add_routes(edit router)
   router.health("/healthz", () => true)
 }
 

@@ -1,9 +1,10 @@
+import json
 import tasks
 import server/scenarios { anonymous, power_loss, start }
 import ./conditions { Condition }
 import ./scenes {
   admin_settings, grant, hire, join, log_in, new_team, usual_criteria, dry_100, real_stop, record,
-  rule, stop_with_dropout, submit, two_misses, register, run_of,
+  scope, sign, rule, stop_with_dropout, submit, two_misses, register, run_of,
 }
 
 with scenarios
@@ -240,5 +241,69 @@ test "when specialists rule at once, each stretch keeps the one ruling that was 
         expect report.json_at("stretches.{i / 2}.ruling") == reply.json_at("ruling")
       }
     }
+  })
+}
+
+test "a lead signs for the conditions that have accepted comparisons" {
+  with_server(() => {
+    team = new_team()
+    model = register(team.modeler).text_at("id")
+    id = team.compare(model, dry_100, real_stop).text_at("id")
+    _ = team.compare(model, Condition { ..dry_100, speed_kmh: 60 }, real_stop)
+    expect sign(team.specialist, model).status() == 403 and sign(team.lead, "no").status() == 404
+
+    signed = sign(team.lead, model, scope([60, 100]))
+    expect signed.status() == 201 and signed.text_at("approvals.1.comparisons.0") == id
+    expect sign(team.lead, model).status() == 201
+
+    listed = team.reader.get("/models/{model}/approvals")
+    expect listed.int_at("items.size") == 3 and listed.text_at("items.2.signed.name") == "lee"
+    expect listed.text_at("items.1.ended.reason") == "signed again"
+  })
+}
+
+test "a signature that reaches beyond the evidence signs nothing" {
+  with_server(() => {
+    team = new_team()
+    model = register(team.modeler).text_at("id")
+    _ = team.compare(model, dry_100, real_stop)
+    _ = team.compare(model, Condition { ..dry_100, speed_kmh: 60 }, real_stop)
+    _ = team.compare(model, Condition { ..dry_100, surface: "wet" }, real_stop)
+
+    for (asked, missing) in [
+      (scope([60, 80, 100]), Condition { ..dry_100, speed_kmh: 80 }),
+      (scope([100, 101]), Condition { ..dry_100, speed_kmh: 101 }),
+      (scope([60, 100], ["dry", "wet"]), Condition { ..dry_100, surface: "wet", speed_kmh: 60 }),
+      (
+        scope([100], maneuvers: ["braking", "steering"]),
+        Condition { ..dry_100, maneuver: :steering },
+      ),
+    ] {
+      refused = sign(team.lead, model, asked)
+      expect refused.status() == 409 and refused.int_at("unsupported.size") == 1
+      expect refused.json_at("unsupported.0.condition") == json.encode(missing)
+    }
+
+    for bad in [scope([]), scope([100, 100]), scope([100], [])] {
+      expect sign(team.lead, model, bad).status() == 400
+    }
+
+    expect sign(team.lead, register(team.modeler, "2").text_at("id")).status() == 409
+    expect team.lead.get("/models/{model}/approvals").int_at("items.size") == 0
+  })
+}
+
+test "a run with a gap supports no signature, and a good run doesn't hide a bad one" {
+  with_server(() => {
+    team = new_team()
+    model = register(team.modeler).text_at("id")
+    _ = team.compare(model, dry_100, real_stop, stop_with_dropout)
+    expect sign(team.lead, model).text_at("unsupported.0.reason") == "no_accepted_comparison"
+
+    _ = team.compare(model, dry_100, real_stop)
+    bad = team.compare(model, dry_100, two_misses, stop_with_dropout).text_at("id")
+    expect sign(team.lead, model).text_at("unsupported.0.reason") == "awaiting_rulings"
+    _ = rule(team.specialist, bad, 0, "reject")
+    expect sign(team.lead, model).text_at("unsupported.0.reason") == "rejected_comparison"
   })
 }

@@ -111,3 +111,15 @@ pub fn rule(by: TestClient, comparison: Str, number: Int, verdict: Str) -> Reply
   body = json.object().put("verdict", verdict).put("reason", "looked at the plot").finish()
   by.post("/comparisons/{comparison}/stretches/{number}/ruling", body)
 }
+
+pub fn scope(speeds: [Int], surfaces: [Str] = ["dry"], maneuvers: [Str] = ["braking"]) -> Text {
+  json.object()
+    .put("maneuvers", maneuvers)
+    .put("surfaces", surfaces)
+    .put("speeds_kmh", speeds)
+    .finish()
+}
+
+pub fn sign(by: TestClient, model: Str, conditions: Str = scope([100])) -> Reply {
+  by.post("/models/{model}/approvals", conditions)
+}

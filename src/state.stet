@@ -2,11 +2,13 @@
 import server/saved_state { Tx }
 import server/store
 import ./access { Role }
+import ./approvals { Approval, ApprovalIndexes }
 import ./criteria { Standard }
 import ./evidence { Comparison, ComparisonIndexes }
 import ./models { Model, ModelIndexes }
 import ./recordings { Recording }
 import ./series { Series }
+import ./support
 
 pub type State {
   pub roles: store.Table<Text, List<Role>> = store.Table(),    // by member
@@ -14,6 +16,7 @@ pub type State {
   pub models: store.Table<Text, Model, store.InMemory, ModelIndexes> = store.Table(),
   pub recordings: store.Table<Text, Recording> = store.Table(),
   pub comparisons: store.Table<Text, Comparison, store.InMemory, ComparisonIndexes> = store.Table(),
+  pub approvals: store.Table<Text, Approval, store.InMemory, ApprovalIndexes> = store.Table(),
 
   // Samples are large and seldom read, so they stay on disk.
   pub recorded_series: store.Table<Text, Series, store.OnDisk> = store.Table(),   // by recording
@@ -30,8 +33,16 @@ pub State is saved_state.Stored {
   // Routes refuse with their own statuses first. These are for the day that one has a bug.
   fn rules(before: State, after: State, edit tx: Tx) {
     // A new table won't compile until it's listed here.
-    State { roles, standards, models, recordings, comparisons, recorded_series, simulated_series } =
-      after
+    State {
+      roles,
+      standards,
+      models,
+      recordings,
+      comparisons,
+      approvals,
+      recorded_series,
+      simulated_series,
+    } = after
 
     by_admin = roles.all_changes(before.roles, (_, _, _) => tx.role >= access.admin_rank)
     tx.guard_rule("only an admin grants roles", by_admin)
@@ -68,6 +79,24 @@ pub State is saved_state.Stored {
     })
 
     tx.guard_rule("only a specialist rules", ruled_by_specialist)
+
+    signed_on_evidence = approvals.all_changes(before.approvals, (_, earlier, new) => {
+      (none, some(approval)) = (earlier, new) else return true
+      access.is_true_stamp(approval.signed, before, tx, :sign)
+        and support.at(after, approval.model, approval.condition) == :accepted(approval.comparisons)
+    })
+
+    tx.guard_rule("only a lead signs, and only on accepted comparisons", signed_on_evidence)
+
+    only_ended = approvals.all_changes(before.approvals, (_, earlier, new) => {
+      was = earlier else return true
+      ending = new?.ended else return false
+      was.ended is none
+        and new == Approval { ..was, ended: ending }
+        and access.is_true_stamp(ending.by, before, tx, :sign)
+    })
+
+    tx.guard_rule("an approval only changes by a lead's ending it", only_ended)
   }
 }
 

@@ -2,6 +2,7 @@
 // would notice if a rule were weakened or removed.
 import json
 import ./access { Stamp }
+import ./approvals { Ending }
 import ./conditions { Condition }
 import ./criteria { Criteria }
 import ./evidence { Ruling, Verdict }
@@ -123,4 +124,40 @@ test "a ruling is never changed or removed" {
   expect may_save(before, "specialist", "c", ruled([:reject, :accept]))
   expect not may_save(before, "specialist", "c", ruled([:accept]))
   expect not may_save(before, "specialist", "c", unruled())
+}
+
+fn approval_by(lead: Str) -> Approval {
+  Approval { model: "m", condition: dry_100, comparisons: ["c"], signed: stamp_of(lead) }
+}
+
+fn may_sign(before: State, author: Str, approval: Approval) -> Bool {
+  is_allowed(before, author, state => state.approvals.put("a", approval))
+}
+
+test "only a lead signs, under their own name" {
+  (author, named) = (each(Role.all).name, each(Role.all).name)
+  expect may_sign(state_with(ruled([:accept, :accept])), author, approval_by(named))
+    == (author == "lead" and named == author)
+}
+
+test "an approval needs an accepted comparison of its own model and condition" {
+  (before, good) = (state_with(ruled([:accept, :accept])), approval_by("lead"))
+  expect not may_sign(state_with(ruled([:accept])), "lead", good)
+  expect not may_sign(before, "lead", Approval { ..good, model: "van" })
+  expect not may_sign(before, "lead", Approval { ..good, comparisons: [] })
+  faster = Condition { ..dry_100, speed_kmh: 101 }
+  expect not may_sign(before, "lead", Approval { ..good, condition: faster })
+}
+
+test "an approval can be ended by a lead, and not edited, revived or removed" {
+  var before = staffed()
+  signed = approval_by("lead")
+  ended = Approval { ..signed, ended: Ending { reason: "why", by: stamp_of("lead") } }
+  before.approvals.put("a", signed)
+  expect may_sign(before, "lead", ended) and not may_sign(before, "modeler", ended)
+  expect not may_sign(before, "lead", Approval { ..ended, model: "van" })
+  expect not is_allowed(before, "lead", state => state.approvals.remove("a"))
+
+  before.approvals.put("a", ended)
+  expect not may_sign(before, "lead", signed)
 }

@@ -1,0 +1,117 @@
+// A lead's signature for a model. Each condition that's signed for gets an approval of its own.
+import error
+import json { Json }
+import server/http { Created, Reply, Request, Response, SignedIn }
+import server/store
+import server/verbs { Verbs }
+import ./access { Stamp }
+import ./conditions { CaseKey, Condition, Scope }
+import ./pages { Page, Wanted }
+import ./state { State, database }
+import ./support { Obstacle }
+
+pub data Approval {
+  model: Text,
+  condition: Condition,
+  comparisons: List<Text>,  // those that were accepted when it was signed
+  signed: Stamp,
+  ended: Ending? = none,
+}
+
+pub data Ending { reason: Text, by: Stamp }
+
+pub data ApprovalIndexes { model: store.Index<Text>, current: store.Index<CaseKey> }
+
+pub ApprovalIndexes is store.Indexes<Text, Approval> {
+  fn add_keys(edit self, _id: Text, approval: Approval) {
+    @model.add(approval.model)
+    if approval.ended is none { @current.add_unique(approval.condition.key(approval.model)) }
+  }
+}
+
+pub fn add_routes(edit router: http.Router<Text>) {
+  router.write("POST /models/:id/approvals", sign)
+  router.read("GET /models/:id/approvals", list)
+}
+
+data ApprovalView is Json {
+  id: Text,
+  condition: Condition,
+  comparisons: List<Text>,
+  signed: Stamp,
+  ended: Ending?,
+}
+
+fn Approval.view(self, id: Str) -> ApprovalView {
+  ApprovalView {
+    id,
+    condition: @condition,
+    comparisons: @comparisons,
+    signed: @signed,
+    ended: @ended,
+  }
+}
+
+data Approvals is Json { approvals: List<ApprovalView> }
+data Unsupported { condition: Condition, reason: Obstacle }
+
+data Refusal is Json {
+  error: Text = "beyond_evidence",
+  message: Text = "nothing was signed, since the evidence doesn't support these conditions",
+  unsupported: List<Unsupported>,
+}
+
+fn sign(caller: SignedIn<Text>, request: Request, id: Str, scope: Scope) -> Response {
+  database.write(request, caller, (state, tx) => {
+    signed = access.stamp(state, tx, :sign)
+    _ = error.found(state.models.get(id))
+
+    var supported = List<Approval>(), unsupported = List<Unsupported>()
+    for condition in scope.conditions() {
+      match support.at(state, id, condition) {
+        :accepted(comparisons) =>
+          supported.push(Approval { model: id, condition, comparisons, signed })
+        :lacking(reason) => unsupported.push(Unsupported { condition, reason })
+      }
+    }
+
+    if not unsupported.is_empty() { return http.json(409, json.encode(Refusal { unsupported })) }
+
+    var approvals = List<ApprovalView>()
+    for approval in supported {
+      _ = end_current(edit state, id, approval.condition, Ending {
+        reason: "signed again",
+        by: signed,
+      })
+
+      approval_id = tx.new_id()
+      state.approvals.insert(approval_id, approval)
+      approvals.push(approval.view(approval_id))
+    }
+
+    Created(Approvals { approvals }).respond()
+  })
+}
+
+// Returns the approval that it ended, if there was one.
+fn end_current(
+  edit state: State,
+  model: Str,
+  condition: Condition,
+  ending: Ending,
+) -> ApprovalView? {
+  (id, current) = try state.approvals.find(it => it.current, condition.key(model))
+  ended = Approval { ..current, ended: ending }
+  state.approvals.put(id, ended)
+  ended.view(id)
+}
+
+fn list(caller: SignedIn<Text>, request: Request, id: Str, wanted: Wanted) -> Page<ApprovalView> {
+  database.read(request, state => {
+    access.permit(state, caller.id, :see_approvals)
+    _ = error.found(state.models.get(id))
+    rows = state.approvals.all_with_key(it => it.model, id)
+    page = rows.page(wanted.from, wanted.limit, (key, approval) => approval.view(key))
+    Page { items: page.items, next: page.next }
+  })
+}

@@ -1,0 +1,63 @@
+// Whether a model's comparisons support it at one condition.
+import json { Json }
+import ./conditions { Condition }
+import ./state { State }
+
+pub type Obstacle = no_accepted_comparison | rejected_comparison | awaiting_rulings
+pub Obstacle is Json
+
+// `accepted` has the ids of the accepted comparisons.
+pub type Support = accepted(List<Text>) | lacking(Obstacle)
+
+pub fn at(state: State, model: Str, condition: Condition) -> Support {
+  claim match result {
+    :accepted(ids) => not ids.is_empty()
+      and (every id in ids { backs(state, id, model, condition) })
+      and (every id: Text { ids.has(id) or not backs(state, id, model, condition) })
+      and is_undisputed(state, model, condition)
+    :lacking(_) => not is_undisputed(state, model, condition)
+      or every id: Text { not backs(state, id, model, condition) }
+  }
+
+  ids = state.comparisons.all_with_key(it => it.case, condition.key(model)).keys()
+  prove every id: Text { ids.has(id) or not backs(state, id, model, condition) }
+  prove every id: Text { ids.has(id) or not disputes(state, id, model, condition) }
+
+  var accepted = List<Text>(), is_waiting = false
+  for done, id in ids {
+    invariant every i in 0..done {
+      accepted.has(ids[i]) or not backs(state, ids[i], model, condition)
+    }
+
+    invariant is_waiting or every i in 0..done { not disputes(state, ids[i], model, condition) }
+
+    comparison = state.comparisons.get(id) else panic("an index lists stored rows")
+    match comparison.status() {
+      :accepted => accepted.push(id)
+      :awaiting_rulings => is_waiting = true
+      :rejected => return :lacking(:rejected_comparison)
+      :incomplete => {}
+    }
+  }
+
+  if is_waiting { return :lacking(:awaiting_rulings) }
+  if accepted.is_empty() { :lacking(:no_accepted_comparison) } else { :accepted(accepted) }
+}
+
+pub spec fn backs(state: State, id: Str, model: Str, condition: Condition) -> Bool {
+  state.comparisons.row(id) is some(comparison)
+    and comparison.model == model
+    and comparison.condition == condition
+    and comparison.is_all_accepted()
+}
+
+spec fn disputes(state: State, id: Str, model: Str, condition: Condition) -> Bool {
+  state.comparisons.row(id) is some(comparison)
+    and comparison.model == model
+    and comparison.condition == condition
+    and comparison.has_unaccepted_stretch()
+}
+
+pub spec fn is_undisputed(state: State, model: Str, condition: Condition) -> Bool {
+  every id: Text { not disputes(state, id, model, condition) }
+}
