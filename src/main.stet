@@ -14,6 +14,7 @@ import ./access
 import ./accounts
 import ./approvals
 import ./comparisons
+import ./coverage
 import ./criteria
 import ./models
 import ./recordings
@@ -28,6 +29,7 @@ fn add_routes(edit router: http.Router<Text>) {
   comparisons.add_routes(edit router)
   rulings.add_routes(edit router)
   approvals.add_routes(edit router)
+  coverage.add_routes(edit router)
   router.health("/healthz", () => true)
 }
 

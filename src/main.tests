@@ -4,7 +4,7 @@ import server/scenarios { anonymous, power_loss, start }
 import ./conditions { Condition }
 import ./scenes {
   admin_settings, grant, hire, join, log_in, new_team, usual_criteria, dry_100, real_stop, record,
-  scope, sign, rule, stop_with_dropout, submit, two_misses, register, run_of,
+  ask, scope, sign, rule, stop_with_dropout, submit, two_misses, register, run_of,
 }
 
 with scenarios
@@ -305,5 +305,68 @@ test "a run with a gap supports no signature, and a good run doesn't hide a bad 
     expect sign(team.lead, model).text_at("unsupported.0.reason") == "awaiting_rulings"
     _ = rule(team.specialist, bad, 0, "reject")
     expect sign(team.lead, model).text_at("unsupported.0.reason") == "rejected_comparison"
+  })
+}
+
+test "a study is covered once every stretch is accepted and a lead has signed" {
+  with_server(() => {
+    team = new_team()
+    model = register(team.modeler).text_at("id")
+    expect team.standing(model) == "no_accepted_comparison"
+
+    id = team.compare(model, dry_100, two_misses).text_at("id")
+    for number in 0..2 {
+      expect team.standing(model) == "awaiting_rulings"
+      _ = rule(team.specialist, id, number, "accept")
+    }
+
+    expect team.standing(model) == "not_signed"
+    approval = sign(team.lead, model).text_at("approvals.0.id")
+    expect team.standing(model) == "approved"
+    expect ask(team.reader, model).text_at("conditions.0.approval") == approval
+    expect team.standing(register(team.modeler, "2").text_at("id")) == "no_accepted_comparison"
+  })
+}
+
+test "a study isn't covered if any one of its conditions isn't" {
+  with_server(() => {
+    team = new_team()
+    model = register(team.modeler).text_at("id")
+    for speed_kmh in [60, 100] {
+      _ = team.compare(model, Condition { ..dry_100, speed_kmh }, real_stop)
+    }
+
+    _ = sign(team.lead, model, scope([60, 100]))
+    expect ask(team.reader, model, scope([100, 60])).json_at("covered") == "true"
+    for study in [
+      scope([60, 80]),
+      scope([100], ["dry", "ice"]),
+      scope([100], maneuvers: ["braking", "steering"]),
+    ] {
+      answer = ask(team.reader, model, study)
+      expect answer.json_at("covered") == "false"
+      expect answer.text_at("conditions.0.standing") == "approved"
+      expect answer.text_at("conditions.1.standing") == "no_accepted_comparison"
+    }
+
+    expect ask(team.reader, model, scope([])).status() == 400
+    expect ask(team.reader, "no").status() == 404
+  })
+}
+
+test "a later comparison suspends a signature until its stretches are accepted" {
+  with_server(() => {
+    team = new_team()
+    model = register(team.modeler).text_at("id")
+    _ = team.compare(model, dry_100, real_stop)
+    _ = sign(team.lead, model)
+
+    id = team.compare(model, dry_100, two_misses).text_at("id")
+    _ = rule(team.specialist, id, 0, "accept")
+    expect team.standing(model) == "awaiting_rulings"
+
+    (verdict, standing) = each(("accept", "approved"), ("reject", "rejected_comparison"))
+    _ = rule(team.specialist, id, 1, verdict)
+    expect team.standing(model) == standing
   })
 }

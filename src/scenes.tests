@@ -123,3 +123,15 @@ pub fn scope(speeds: [Int], surfaces: [Str] = ["dry"], maneuvers: [Str] = ["brak
 pub fn sign(by: TestClient, model: Str, conditions: Str = scope([100])) -> Reply {
   by.post("/models/{model}/approvals", conditions)
 }
+
+pub fn ask(by: TestClient, model: Str, study: Str = scope([100])) -> Reply {
+  by.post("/models/{model}/coverage", study)
+}
+
+// How the model stands for braking from 100 km/h on a dry road.
+pub fn Team.standing(self, model: Str) -> Text {
+  answer = ask(@reader, model)
+  standing = answer.text_at("conditions.0.standing")
+  expect answer.json_at("covered") == "{standing == "approved"}"
+  standing
+}

@@ -1,0 +1,74 @@
+// Answers whether a planned study is covered. That's worked out afresh each time, since evidence
+// that arrives after a signature can count against it.
+import error
+import json { Json }
+import server/http { Request, SignedIn }
+import server/verbs { Verbs }
+import ./access
+import ./conditions { Condition, Scope }
+import ./state { State, database }
+import ./support
+
+pub fn add_routes(edit router: http.Router<Text>) { router.read("POST /models/:id/coverage", ask) }
+
+fn ask(caller: SignedIn<Text>, request: Request, id: Str, study: Scope) -> Answer {
+  database.read(request, state => {
+    access.permit(state, caller.id, :see_approvals)
+    _ = error.found(state.models.get(id))
+    answer(state, id, study)
+  })
+}
+
+type Standing =
+  | approved
+  | not_signed
+  | no_accepted_comparison
+  | rejected_comparison
+  | awaiting_rulings
+
+// `approval` is the one in force, and is only given if the condition is `approved`.
+data Entry { condition: Condition, standing: Standing, approval: Text? = none }
+data Answer is Json { covered: Bool, conditions: List<Entry> }
+
+fn answer(state: State, model: Str, study: Scope) -> Answer {
+  claim result.covered == every condition: Condition {
+    if study.includes(condition) { is_covered(state, model, condition) }
+  }
+
+  entries = study.conditions().map(condition => entry(state, model, condition))
+  Answer { covered: entries.all(each => each.standing is :approved), conditions: entries }
+}
+
+fn entry(state: State, model: Str, condition: Condition) -> Entry {
+  claim (result.standing is :approved) == is_covered(state, model, condition)
+
+  accepted = match support.at(state, model, condition) {
+    :accepted(ids) => ids
+    :lacking(:no_accepted_comparison) => return Entry {
+      condition,
+      standing: :no_accepted_comparison,
+    }
+    :lacking(:rejected_comparison) => return Entry { condition, standing: :rejected_comparison }
+    :lacking(:awaiting_rulings) => return Entry { condition, standing: :awaiting_rulings }
+  }
+
+  // A signature stands on the comparisons that it was given for, and not on later ones.
+  if state.approvals.find(it => it.current, condition.key(model)) is some((id, approval))
+      and approval.comparisons.any(signed => accepted.has(signed)) {
+    return Entry { condition, standing: :approved, approval: id }
+  }
+
+  Entry { condition, standing: :not_signed }
+}
+
+// A signature that hasn't ended names a comparison of this very model and condition, whose every
+// stretch was accepted, and no comparison speaks against it.
+spec fn is_covered(state: State, model: Str, condition: Condition) -> Bool {
+  support.is_undisputed(state, model, condition) and any id: Text {
+    state.approvals.row(id) is some(approval)
+      and approval.model == model
+      and approval.condition == condition
+      and approval.ended is none
+      and any signed in approval.comparisons { support.backs(state, signed, model, condition) }
+  }
+}
