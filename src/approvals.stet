@@ -9,6 +9,7 @@ import ./conditions { CaseKey, Condition, Scope }
 import ./pages { Page, Wanted }
 import ./state { State, database }
 import ./support { Obstacle }
+import ./units { Reason }
 
 pub data Approval {
   model: Text,
@@ -31,6 +32,7 @@ pub ApprovalIndexes is store.Indexes<Text, Approval> {
 
 pub fn add_routes(edit router: http.Router<Text>) {
   router.write("POST /models/:id/approvals", sign)
+  router.write("POST /models/:id/revocations", revoke)
   router.read("GET /models/:id/approvals", list)
 }
 
@@ -90,6 +92,28 @@ fn sign(caller: SignedIn<Text>, request: Request, id: Str, scope: Scope) -> Resp
     }
 
     Created(Approvals { approvals }).respond()
+  })
+}
+
+data Revocation is Json { scope: Scope, reason: Reason }
+
+fn revoke(caller: SignedIn<Text>, request: Request, id: Str, asked: Revocation) -> Response {
+  database.write(request, caller, (state, tx) => {
+    ending = Ending { reason: asked.reason, by: access.stamp(state, tx, :sign) }
+    _ = error.found(state.models.get(id))
+    tx.allow_when_full()
+
+    var approvals = List<ApprovalView>()
+    for condition in asked.scope.conditions() {
+      if end_current(edit state, id, condition, ending) is some(ended) { approvals.push(ended) }
+    }
+
+    // This is likely to be a typing mistake, and the lead mustn't think that it worked.
+    if approvals.is_empty() {
+      fail error.conflict("none of that is signed", code: "not_signed")
+    }
+
+    http.json_of(200, Approvals { approvals })
   })
 }
 

@@ -4,7 +4,7 @@ import server/scenarios { anonymous, power_loss, start }
 import ./conditions { Condition }
 import ./scenes {
   admin_settings, grant, hire, join, log_in, new_team, usual_criteria, dry_100, real_stop, record,
-  ask, scope, sign, rule, stop_with_dropout, submit, two_misses, register, run_of,
+  revoke, ask, scope, sign, rule, stop_with_dropout, submit, two_misses, register, run_of,
 }
 
 with scenarios
@@ -368,5 +368,25 @@ test "a later comparison suspends a signature until its stretches are accepted" 
     (verdict, standing) = each(("accept", "approved"), ("reject", "rejected_comparison"))
     _ = rule(team.specialist, id, 1, verdict)
     expect team.standing(model) == standing
+  })
+}
+
+test "a lead can revoke part of a signature, and no earlier one takes its place" {
+  with_server(() => {
+    team = new_team()
+    model = register(team.modeler).text_at("id")
+    for speed_kmh in [60, 100] {
+      _ = team.compare(model, Condition { ..dry_100, speed_kmh }, real_stop)
+    }
+
+    for _ in 0..2 { _ = sign(team.lead, model, scope([60, 100])) }
+    expect revoke(team.specialist, model).status() == 403
+    expect revoke(team.lead, model).text_at("approvals.0.ended.reason") == "new tires"
+    expect team.standing(model) == "not_signed"
+    expect ask(team.reader, model, scope([60])).json_at("covered") == "true"
+    expect revoke(team.lead, model).text_at("error") == "not_signed"
+
+    _ = sign(team.lead, model)
+    expect team.standing(model) == "approved"
   })
 }

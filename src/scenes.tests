@@ -135,3 +135,7 @@ pub fn Team.standing(self, model: Str) -> Text {
   expect answer.json_at("covered") == "{standing == "approved"}"
   standing
 }
+
+pub fn revoke(by: TestClient, model: Str, conditions: Str = scope([100])) -> Reply {
+  by.post("/models/{model}/revocations", `{"reason": "new tires", "scope": ` + conditions + "}")
+}
