@@ -21,6 +21,6 @@ SPEC.md is silent on these. Each has the cautious answer for now.
    accepts it.
 3. A gap in a recording is never counted as agreement.
 4. A good run never hides a bad one: no study is covered at a condition where a comparison has a
-   rejected stretch, or one that awaits its ruling.
+   rejected stretch, or one that awaits its ruling, unless a lead has withdrawn it and said why.
 5. Only a specialist rules and only a lead signs, each under their own name.
 6. What was uploaded, found, ruled or signed is never rewritten or lost.

@@ -11,7 +11,15 @@ pub const admin_rank = 1
 pub type Role = modeler | specialist | lead | reader
 pub Role is Json
 
-pub type Action = see_approvals | see_evidence | set_criteria | add_recording | submit | rule | sign
+pub type Action =
+  | see_approvals
+  | see_evidence
+  | set_criteria
+  | add_recording
+  | submit
+  | rule
+  | sign
+  | withdraw
 
 table allows(role: Role, action: Action) -> Bool {
   _                                | :see_approvals         => true
@@ -19,7 +27,7 @@ table allows(role: Role, action: Action) -> Bool {
   :specialist                      | :set_criteria or :rule => true
   :modeler or :specialist          | :add_recording         => true
   :modeler                         | :submit                => true
-  :lead                            | :sign                  => true
+  :lead                            | :sign or :withdraw     => true
   _                                | _                      => false
 }
 

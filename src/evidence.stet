@@ -12,6 +12,9 @@ pub type Verdict = accept | reject
 pub data Ruling { verdict: Verdict, reason: Reason, by: Stamp }
 pub Ruling is Json
 
+// A lead's decision that a comparison counts neither way, as when a sensor turns out to be faulty.
+pub data Withdrawal { reason: Reason, by: Stamp }
+
 pub data Comparison {
   model: Text,
   recording: Text,
@@ -20,6 +23,7 @@ pub data Comparison {
   findings: Findings,
   submitted: Stamp,
   rulings: Map<Int, Ruling> = Map(),  // by position in `findings.items`
+  withdrawn: Withdrawal? = none,
 }
 
 pub data ComparisonIndexes { model: store.Index<Text>, case: store.Index<CaseKey> }
@@ -32,12 +36,15 @@ pub ComparisonIndexes is store.Indexes<Text, Comparison> {
 }
 
 // `incomplete` means that part of the run wasn't recorded or wasn't simulated.
-pub type Status = accepted | awaiting_rulings | rejected | incomplete
+pub type Status = accepted | awaiting_rulings | rejected | incomplete | withdrawn
 pub Status is Json
 
 pub fn Comparison.status(self) -> Status {
-  claim (result is :accepted) == @is_all_accepted()
-  claim (result is :rejected | :awaiting_rulings) == @has_unaccepted_stretch()
+  claim (result is :accepted) == (@withdrawn is none and @is_all_accepted())
+  claim (result is :rejected | :awaiting_rulings)
+    == (@withdrawn is none and @has_unaccepted_stretch())
+
+  if @withdrawn is not none { return :withdrawn }
 
   var is_waiting = false, has_hole = false
   for number, item in @findings.items {
@@ -73,6 +80,7 @@ pub fn Comparison.rule(edit self, number: Int, ruling: Ruling) {
   }
 
   item = error.found(@findings.items.get(number))
+  @check_not_withdrawn()
   if item.stretch.kind is not :outside_band {
     fail error.conflict("there's no data here to rule on", code: "no_data")
   }
@@ -82,4 +90,15 @@ pub fn Comparison.rule(edit self, number: Int, ruling: Ruling) {
   }
 
   @rulings[number] = ruling
+}
+
+pub fn Comparison.withdraw(edit self, withdrawal: Withdrawal) {
+  @check_not_withdrawn()
+  @withdrawn = withdrawal
+}
+
+fn Comparison.check_not_withdrawn(self) {
+  if @withdrawn is not none {
+    fail error.conflict("it has been withdrawn", code: "withdrawn")
+  }
 }

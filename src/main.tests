@@ -4,7 +4,7 @@ import server/scenarios { anonymous, power_loss, start }
 import ./conditions { Condition }
 import ./scenes {
   admin_settings, grant, hire, join, log_in, new_team, usual_criteria, dry_100, real_stop, record,
-  revoke, ask, scope, sign, rule, stop_with_dropout, submit, two_misses, register, run_of,
+  withdraw, revoke, ask, scope, sign, rule, stop_with_dropout, submit, two_misses, register, run_of,
 }
 
 with scenarios
@@ -388,5 +388,51 @@ test "a lead can revoke part of a signature, and no earlier one takes its place"
 
     _ = sign(team.lead, model)
     expect team.standing(model) == "approved"
+  })
+}
+
+test "a withdrawn comparison stops counting against a model, and stays on record" {
+  with_server(() => {
+    team = new_team()
+    model = register(team.modeler).text_at("id")
+    _ = team.compare(model, dry_100, real_stop)
+    bad = team.compare(model, dry_100, two_misses).text_at("id")
+    _ = rule(team.specialist, bad, 0, "reject")
+
+    expect withdraw(team.modeler, bad).status() == 403
+    expect withdraw(team.lead, bad).text_at("status") == "withdrawn"
+    expect withdraw(team.lead, bad).status() == 409
+    expect rule(team.specialist, bad, 1, "accept").text_at("error") == "withdrawn"
+    expect sign(team.lead, model).status() == 201
+    expect team.lead.get("/comparisons/{bad}").text_at("stretches.0.ruling.verdict") == "reject"
+  })
+}
+
+test "a signature lapses with its evidence, and doesn't pass to a later comparison" {
+  with_server(() => {
+    team = new_team()
+    model = register(team.modeler).text_at("id")
+    signed_for = team.compare(model, dry_100, real_stop).text_at("id")
+    _ = sign(team.lead, model)
+    _ = withdraw(team.lead, signed_for)
+    expect team.standing(model) == "no_accepted_comparison"
+
+    _ = team.compare(model, dry_100, real_stop)
+    expect team.standing(model) == "not_signed"
+  })
+}
+
+test "a signature that races with the withdrawal of its evidence covers nothing" {
+  with_server(() => {
+    team = new_team()
+    model = register(team.modeler).text_at("id")
+    id = team.compare(model, dry_100, real_stop).text_at("id")
+    replies = simulate(only: [], () => {
+      tasks.map_index(2, i => if i == 0 { sign(team.lead, model) } else { withdraw(team.lead, id) })
+    })
+
+    approvals = team.lead.get("/models/{model}/approvals").int_at("items.size")
+    expect replies[0].status() == [409, 201][approvals] and replies[1].status() == 200
+    expect team.standing(model) == "no_accepted_comparison"
   })
 }

@@ -4,7 +4,7 @@ import json { Json }
 import ./access { Stamp }
 import ./conditions { Condition }
 import ./criteria { Criteria }
-import ./evidence { Comparison, Ruling, Status }
+import ./evidence { Comparison, Ruling, Status, Withdrawal }
 import ./stretches { Kind }
 import ./units { Fixed }
 
@@ -15,6 +15,7 @@ pub data Summary {
   condition: Condition,
   status: Status,
   submitted: Stamp,
+  withdrawn: Withdrawal?,
 }
 
 pub Summary is Json
@@ -27,6 +28,7 @@ pub fn summary(id: Str, comparison: Comparison) -> Summary {
     condition: comparison.condition,
     status: comparison.status(),
     submitted: comparison.submitted,
+    withdrawn: comparison.withdrawn,
   }
 }
 

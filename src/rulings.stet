@@ -4,12 +4,14 @@ import json { Json }
 import server/http { Created, Reply, Request, Response, SignedIn }
 import server/verbs { Verbs }
 import ./access
-import ./evidence { Ruling, Status, Verdict }
+import ./evidence { Ruling, Status, Verdict, Withdrawal }
+import ./reports
 import ./state { database }
 import ./units { Reason }
 
 pub fn add_routes(edit router: http.Router<Text>) {
   router.write("POST /comparisons/:id/stretches/:number/ruling", rule)
+  router.write("POST /comparisons/:id/withdrawal", withdraw)
 }
 
 data NewRuling is Json { verdict: Verdict, reason: Reason }
@@ -29,5 +31,18 @@ fn rule(
     comparison_status = comparison.status()
     state.comparisons.put(id, comparison)
     Created(Ruled { ruling, comparison_status }).respond()
+  })
+}
+
+data NewWithdrawal is Json { reason: Reason }
+
+fn withdraw(caller: SignedIn<Text>, request: Request, id: Str, new: NewWithdrawal) -> Response {
+  database.write(request, caller, (state, tx) => {
+    withdrawal = Withdrawal { reason: new.reason, by: access.stamp(state, tx, :withdraw) }
+    tx.allow_when_full()
+    var comparison = error.found(state.comparisons.get(id))
+    comparison.withdraw(withdrawal)
+    state.comparisons.put(id, comparison)
+    http.json_of(200, reports.summary(id, comparison))
   })
 }

@@ -139,3 +139,7 @@ pub fn Team.standing(self, model: Str) -> Text {
 pub fn revoke(by: TestClient, model: Str, conditions: Str = scope([100])) -> Reply {
   by.post("/models/{model}/revocations", `{"reason": "new tires", "scope": ` + conditions + "}")
 }
+
+pub fn withdraw(by: TestClient, comparison: Str) -> Reply {
+  by.post("/comparisons/{comparison}/withdrawal", `{"reason": "the sensor was loose"}`)
+}

@@ -80,6 +80,13 @@ pub State is saved_state.Stored {
 
     tx.guard_rule("only a specialist rules", ruled_by_specialist)
 
+    withdrawn_by_lead = comparisons.all_changes(before.comparisons, (_, earlier, new) => {
+      withdrawal = new?.withdrawn else return true
+      earlier?.withdrawn is not none or access.is_true_stamp(withdrawal.by, before, tx, :withdraw)
+    })
+
+    tx.guard_rule("only a lead withdraws a comparison", withdrawn_by_lead)
+
     signed_on_evidence = approvals.all_changes(before.approvals, (_, earlier, new) => {
       (none, some(approval)) = (earlier, new) else return true
       access.is_true_stamp(approval.signed, before, tx, :sign)
@@ -108,6 +115,6 @@ fn State.fits_its_recording(self, comparison: Comparison) -> Bool {
 }
 
 fn only_adds_to(was: Comparison, now: Comparison) -> Bool {
-  Comparison { ..was, rulings: now.rulings } == now
+  Comparison { ..was, rulings: now.rulings, withdrawn: was.withdrawn else now.withdrawn } == now
     and was.rulings.all((number, ruling) => now.rulings.get(number) == ruling)
 }

@@ -5,7 +5,7 @@ import ./access { Stamp }
 import ./approvals { Ending }
 import ./conditions { Condition }
 import ./criteria { Criteria }
-import ./evidence { Ruling, Verdict }
+import ./evidence { Ruling, Verdict, Withdrawal }
 import ./findings
 import ./scenes { two_misses, dry_100, real_stop, run_of, usual_criteria }
 
@@ -160,4 +160,16 @@ test "an approval can be ended by a lead, and not edited, revived or removed" {
 
   before.approvals.put("a", ended)
   expect not may_sign(before, "lead", signed)
+}
+
+test "only a lead withdraws a comparison, and that's final" {
+  (author, named) = (each(Role.all).name, each(Role.all).name)
+  withdrawn = Comparison {
+    ..unruled(),
+    withdrawn: Withdrawal { reason: "why", by: stamp_of(named) },
+  }
+
+  expect may_save(state_with(unruled()), author, "c", withdrawn)
+    == (author == "lead" and named == author)
+  expect not may_save(state_with(withdrawn), author, "c", unruled())
 }

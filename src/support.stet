@@ -36,7 +36,7 @@ pub fn at(state: State, model: Str, condition: Condition) -> Support {
       :accepted => accepted.push(id)
       :awaiting_rulings => is_waiting = true
       :rejected => return :lacking(:rejected_comparison)
-      :incomplete => {}
+      :incomplete | :withdrawn => {}
     }
   }
 
@@ -48,6 +48,7 @@ pub spec fn backs(state: State, id: Str, model: Str, condition: Condition) -> Bo
   state.comparisons.row(id) is some(comparison)
     and comparison.model == model
     and comparison.condition == condition
+    and comparison.withdrawn is none
     and comparison.is_all_accepted()
 }
 
@@ -55,6 +56,7 @@ spec fn disputes(state: State, id: Str, model: Str, condition: Condition) -> Boo
   state.comparisons.row(id) is some(comparison)
     and comparison.model == model
     and comparison.condition == condition
+    and comparison.withdrawn is none
     and comparison.has_unaccepted_stretch()
 }
 
