@@ -1,10 +1,13 @@
 import json
 import tasks
-import server/scenarios { anonymous, power_loss, start }
-import ./conditions { Condition }
+import server/access_test { Customer }
+import server/request_search
+import server/scenarios { Reply, TestClient, anonymous, power_loss, start }
+import ./conditions { Condition, Scope }
 import ./scenes {
   admin_settings, grant, hire, join, log_in, new_team, usual_criteria, dry_100, real_stop, record,
-  withdraw, revoke, ask, scope, sign, rule, stop_with_dropout, submit, two_misses, register, run_of,
+  Team, withdraw, revoke, ask, scope, sign, rule, stop_with_dropout, submit, two_misses, register,
+  run_of,
 }
 
 with scenarios
@@ -435,4 +438,96 @@ test "a signature that races with the withdrawal of its evidence covers nothing"
     expect replies[0].status() == [409, 201][approvals] and replies[1].status() == 200
     expect team.standing(model) == "no_accepted_comparison"
   })
+}
+
+// This runs many times, with a crash, a power loss, a full disk or a failed sync at each write.
+test "whatever fails, what was acknowledged is kept and a retry doesn't save it twice" {
+  set_time_limit(5m)
+  with_server(() => {
+    team = new_team()
+    model = register(team.modeler).text_at("id")
+    _ = team.compare(model, dry_100, real_stop)
+    wet = Condition { ..dry_100, surface: "wet" }
+    open = team.compare(model, wet, two_misses)
+    (id, recording) = (open.text_at("id"), open.text_at("recording"))
+
+    replies = simulate(() => tasks.map_index(3, i => keyed_write(team, i, model, recording, id)))
+    for i, reply in replies {
+      retry = keyed_write(team, i, model, recording, id)
+      expect retry.status() == 201
+      if reply.end is :status(201) { expect retry.body == reply.body }
+    }
+
+    comparisons = team.lead.get("/models/{model}/comparisons")
+    expect comparisons.int_at("items.size") == 3
+    expect team.lead.get("/comparisons/{comparisons.text_at("items.2.id")}/series").status() == 200
+    expect team.lead.get("/comparisons/{id}").text_at("status") == "rejected"
+    expect team.lead.get("/models/{model}/approvals").int_at("items.size") == 1
+    expect team.standing(model) == "approved"
+  })
+}
+
+// A submission, a ruling or a signature, each with its own idempotency key.
+fn keyed_write(team: Team, which: Int, model: Str, recording: Str, comparison: Str) -> Reply {
+  by = [team.modeler, team.specialist, team.lead][which].with_header(
+    "idempotency-key",
+    "key-{which}",
+  )
+  match which {
+    0 => submit(by, model, recording, Condition { ..dry_100, surface: "wet" }, run_of(real_stop))
+    1 => rule(by, comparison, 0, "reject")
+    else => sign(by, model)
+  }
+}
+
+// A team that has used every route. The next two tests find new routes by themselves.
+fn set_up_team(name: Str) -> Customer {
+  (team, admin) = (new_team(name), log_in("admin"))
+  model = register(team.modeler, name).text_at("id")
+  id = team.compare(model, dry_100, two_misses).text_at("id")
+  for number in 0..2 { _ = rule(team.specialist, id, number, "accept") }
+
+  wide = scope([60, 100], ["dry", "ice"], ["braking", "steering"])
+  conditions = json.try_decode<Scope>(wide)?.conditions() else panic("that's a scope")
+  for condition in conditions { _ = team.compare(model, condition, real_stop) }
+  _ = sign(team.lead, model, wide)
+  _ = revoke(team.lead, model, wide)
+  _ = sign(team.lead, model, wide)
+  _ = ask(team.reader, model, wide)
+  _ = withdraw(team.lead, team.compare(model, dry_100, two_misses).text_at("id"))
+  _ = team.compare(model, Condition { ..dry_100, surface: "wet" }, two_misses)
+
+  people: List<TestClient> = [team.lead, team.specialist, team.modeler, team.reader]
+  var refused: List<(TestClient, Text)> = [
+    (join("{name}stranger").client, "/* except /me /join /login /logout /healthz"),
+    (team.reader, "/* except /me /join /login /logout /healthz /models/*"),
+    (team.reader, "/models/:id/comparisons"),
+    (team.lead, "POST /recordings"),
+  ]
+
+  for (owner, route) in [
+    (team.modeler, "POST /models"),
+    (team.modeler, "POST /models/:id/comparisons"),
+    (team.specialist, "PUT /criteria/:maneuver"),
+    (team.specialist, "POST /comparisons/:id/stretches/:number/ruling"),
+    (team.lead, "POST /comparisons/:id/withdrawal"),
+    (team.lead, "POST /models/:id/approvals"),
+    (team.lead, "POST /models/:id/revocations"),
+  ] {
+    for other in people {
+      if other.name != owner.name { refused.push((other, route)) }
+    }
+  }
+
+  Customer { people, staff: [admin], staff_only: ["/members/*"], refused }
+}
+
+test "each route refuses the roles that may not use it" {
+  set_time_limit(5m)
+  access_test.run(with_server, set_up_team, [:shared("/*")])
+}
+
+test "no sequence of requests breaks a rule or causes a panic" (seed: request_search.Seed) {
+  set_time_limit(5m)
+  request_search.run(with_server, seed, set_up_team)
 }
