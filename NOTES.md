@@ -24,3 +24,21 @@ SPEC.md is silent on these. Each has the cautious answer for now.
    rejected stretch, or one that awaits its ruling, unless a lead has withdrawn it and said why.
 5. Only a specialist rules and only a lead signs, each under their own name.
 6. What was uploaded, found, ruled or signed is never rewritten or lost.
+
+## Other rules
+- A signature is all or nothing. If one condition lacks support, the reply lists it and none is signed.
+- Signing a condition again ends its earlier approval, so one revocation is always enough.
+- A signature stands only on the comparisons that were accepted when it was given. If all of those
+  are withdrawn, a later one needs a new signature.
+- The list of approvals is a history of signatures. Only the coverage route says what holds today.
+- Rulings and withdrawals are final. To undo a wrong ruling, a lead withdraws the comparison and the
+  modeler submits it again.
+- A comparison keeps the criteria that it was made under. New criteria don't reopen it.
+- A stretch runs between the samples on either side of it. One sample inside the band splits an
+  excursion into two stretches, and each channel has its own.
+- Runs aren't compared if either lacks a channel of the criteria, or its trigger is crossed in a gap,
+  before its first sample or never.
+- Channels are matched by name, and their units aren't converted. Surfaces and vehicles have to match
+  exactly.
+- A model's name and version are registered once, and a new version starts with no evidence.
+- Taking away someone's role leaves their rulings and signatures in force.
