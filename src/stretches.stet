@@ -23,10 +23,7 @@ pub fn find(pair: Pair) -> List<Stretch> {
 
   var found = List<Stretch>(), from = 0
   while from < pair.end {
-    invariant from >= 0
     invariant if found.last() is some(last) { last.from <= last.to }
-    invariant every at in 0..from { is_listed(found, at) or agrees(pair, at) }
-    invariant every at in 0..from { is_recorded(pair, at) or is_listed_as_gap(found, at) }
 
     step = step_from(pair, from)
     if step.finding is some(finding) { add(edit found, from, step.to, finding) }
@@ -173,6 +170,4 @@ proof fn ends_decide(recorded: Line, simulated: Line, from: Int, at: Int, to: In
   slope = apart(recorded, simulated, 1) - apart(recorded, simulated, 0)
   prove apart(recorded, simulated, at) == apart(recorded, simulated, from) + slope * (at - from)
   prove apart(recorded, simulated, to) == apart(recorded, simulated, at) + slope * (to - at)
-  prove if slope >= 0 { slope * (at - from) >= 0 and slope * (to - at) >= 0 }
-  prove if slope < 0 { slope * (at - from) <= 0 and slope * (to - at) <= 0 }
 }

@@ -20,7 +20,11 @@ pub fn at(state: State, model: Str, condition: Condition) -> Support {
   }
 
   ids = state.comparisons.all_with_key(it => it.case, condition.key(model)).keys()
+
+  // The index misses no comparison that backs the model,
   prove every id: Text { ids.has(id) or not backs(state, id, model, condition) }
+
+  // and none that disputes it.
   prove every id: Text { ids.has(id) or not disputes(state, id, model, condition) }
 
   var accepted = List<Text>(), is_waiting = false
