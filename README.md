@@ -92,7 +92,8 @@ whole km/h, up to 500, and a scope has up to 20 surfaces.
 ## What's proved, and what's tested
 **Proved**, taking the store's tables and indexes on trust:
 - For one channel of two aligned runs, every microsecond of the window that's in no stretch was
-  recorded, was simulated and is inside the band. Every microsecond that wasn't recorded is in a gap.
+  recorded, was simulated and is inside the band. Every microsecond that wasn't recorded is in a gap,
+  and so is every recorded `null` from time 0 until just before the window's end.
 - A comparison is accepted exactly when it isn't withdrawn, nothing in it is a gap or unsimulated,
   and each stretch has its own accepting ruling. A ruling changes no other stretch's.
 - A study is called covered exactly when each of its conditions has a signature in force that names

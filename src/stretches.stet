@@ -21,6 +21,11 @@ pub fn find(pair: Pair) -> List<Stretch> {
   // Every microsecond that wasn't recorded is listed as a gap, and so not as something to rule on.
   claim every at in 0..pair.end { is_recorded(pair, at) or is_listed_as_gap(result, at) }
 
+  // However the other samples lie, a dropout is never passed over.
+  claim every sample in pair.recorded.samples {
+    if sample.value is none and 0 <= sample.at < pair.end { is_listed_as_gap(result, sample.at) }
+  }
+
   var found = List<Stretch>(), from = 0
   while from < pair.end {
     invariant if found.last() is some(last) { last.from <= last.to }
