@@ -152,18 +152,12 @@ spec fn agrees(pair: Pair, at: Int) -> Bool {
 
 // A line's value at a time is `height / width`. This compares two such fractions.
 spec fn is_in_band(recorded: Line, simulated: Line, at: Int, tolerance: Int) -> Bool {
-  limit = tolerance * width(recorded) * width(simulated)
+  limit = tolerance * recorded.width() * simulated.width()
   -limit <= apart(recorded, simulated, at) <= limit
 }
 
 spec fn apart(recorded: Line, simulated: Line, at: Int) -> Int {
-  height(simulated, at) * width(recorded) - height(recorded, at) * width(simulated)
-}
-
-spec fn width(line: Line) -> Int { line.to - line.from }
-
-spec fn height(line: Line, at: Int) -> Int {
-  line.first * width(line) + (line.last - line.first) * (at - line.from)
+  simulated.height(at) * recorded.width() - recorded.height(at) * simulated.width()
 }
 
 proof fn ends_decide(recorded: Line, simulated: Line, from: Int, at: Int, to: Int, tolerance: Int) {

@@ -10,12 +10,19 @@ pub data Trace { samples: List<Sample> }
 // The signal between two neighboring samples, which is taken to be straight.
 pub data Line { from: Int, to: Int, first: Int, last: Int }
 
+// A line's value at a time is the fraction `height / width`.
+pub spec fn Line.width(self) -> Int { @to - @from }
+
+pub spec fn Line.height(self, at: Int) -> Int {
+  @first * @width() + (@last - @first) * (at - @from)
+}
+
 // The line that ends at a sample, or none if there's a gap before it. That's so if either end is a
 // dropout, or if they're more than `max_step` apart.
 pub fn Trace.line_to(self, index: Int, max_step: Int) -> Line? {
   claim match result {
     some(line) => @has_line(index, line, max_step)
-    none => true
+    none => every line: Line { not @has_line(index, line, max_step) }
   }
 
   earlier = try @samples.get(index - 1)
@@ -36,10 +43,39 @@ pub spec fn Trace.has_line(self, index: Int, line: Line, max_step: Int) -> Bool 
 pub fn Trace.onset(self, threshold: Int, max_step: Int) -> Int? {
   require threshold > 0
 
+  // There's an onset just when a line leads to the first sample that reaches the threshold.
+  claim (result is not none) == any line: Line { @is_first_crossing(line, threshold, max_step) }
+
+  // It's the last whole microsecond at which that line isn't yet past the threshold.
+  claim if result is some(at) {
+    every line: Line {
+      if @is_first_crossing(line, threshold, max_step) { line.passes_at(at, threshold) }
+    }
+  }
+
   index = try @samples.find_where(sample => sample.value is some(v) and v.abs() >= threshold)
   line = try @line_to(index, max_step)
-  level = threshold * line.last.sign()
-  elapsed = (line.to - line.from).mul_div(level - line.first, line.last - line.first, :down)
+
+  // A line that falls is mirrored, so that it rises.
+  (first, last) = if line.last < 0 { (-line.first, -line.last) } else { (line.first, line.last) }
+  elapsed = (line.to - line.from).mul_div(threshold - first, last - first, :floor)
     else panic("the crossing is between the line's ends")
+  prove @is_first_crossing(line, threshold, max_step)
+  prove line.passes_at(line.from + elapsed, threshold)
   line.from + elapsed
+}
+
+pub spec fn Trace.is_first_crossing(self, line: Line, threshold: Int, max_step: Int) -> Bool {
+  reaches(line.last, threshold) and any index in 0..@samples.size {
+    @has_line(index, line, max_step) and every earlier in 0..index {
+      if @samples[earlier].value is some(value) { not reaches(value, threshold) }
+    }
+  }
+}
+
+spec fn reaches(value: Int, threshold: Int) -> Bool { value >= threshold or value <= -threshold }
+
+pub spec fn Line.passes_at(self, at: Int, threshold: Int) -> Bool {
+  limit = threshold * @width()
+  @from <= at <= @to and -limit <= @height(at) <= limit and not (-limit <= @height(at + 1) <= limit)
 }

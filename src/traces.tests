@@ -21,3 +21,45 @@ test "an onset that nobody saw isn't guessed" {
 test "a dropout well before the onset doesn't matter" {
   expect trace_of([none, 0, 8]).onset(4, 10) == 115
 }
+
+// A plain version, which walks from the last sample below the threshold a microsecond at a time.
+fn plain_onset(samples: [Sample], threshold: Int, max_step: Int) -> Int? {
+  var previous: Sample? = none
+  for sample in samples {
+    if sample.value is some(last) and not (-threshold < last < threshold) {
+      (from, first) = (try previous?.at, try previous?.value)
+      wait = sample.at - from
+      if wait > max_step { return none }
+
+      var at = from, scaled = first * wait
+      while (scaled + last - first).abs() <= threshold * wait {
+        at += 1
+        scaled += last - first
+      }
+
+      return at
+    }
+
+    previous = sample
+  }
+
+  none
+}
+
+type Small = Int where 1 <= it <= 9
+type Level = Int where -9 <= it <= 9
+
+test "the onset matches a plain version" (drawn: List<(Small, Level?)>, start: Level) {
+  var samples = List<Sample>(), at = 10 * start
+  for (wait, level) in drawn {
+    at += wait
+    samples.push(Sample { at, value: level })
+  }
+
+  trace = Trace { samples }
+  for threshold in 1..=9 {
+    for max_step in [5, 9] {
+      expect trace.onset(threshold, max_step) == plain_onset(trace.samples, threshold, max_step)
+    }
+  }
+}
