@@ -26,9 +26,17 @@ pub fn find(pair: Pair) -> List<Stretch> {
     if sample.value is none and 0 <= sample.at < pair.end { is_listed_as_gap(result, sample.at) }
   }
 
+  // The stretches are inside the window and in order, and don't overlap.
+  claim is_in_order(result, pair.end)
+
+  // A time that both traces have is never passed off as missing, which would spare it a ruling.
+  claim every stretch in result { has_right_kind(pair, stretch) }
+
   var found = List<Stretch>(), from = 0
   while from < pair.end {
-    invariant if found.last() is some(last) { last.from <= last.to }
+    invariant from >= 0 and (from <= pair.end or found.is_empty())
+    invariant is_in_order(found, from)
+    invariant every stretch in found { has_right_kind(pair, stretch) }
 
     step = step_from(pair, from)
     if step.finding is some(finding) { add(edit found, from, step.to, finding) }
@@ -52,7 +60,9 @@ fn step_from(pair: Pair, from: Int) -> Step {
     every at in from..result.to { agrees(pair, at) }
   }
 
-  claim result.finding?.kind == :gap or every at in from..result.to { is_recorded(pair, at) }
+  claim every at in from..result.to {
+    kind_at(pair, at) == (result.finding?.kind else :outside_band)
+  }
 
   next_recorded = pair.recorded.samples.partition_point(sample => sample.at <= from)
   next_simulated = pair.simulated.samples.partition_point(sample => sample.at <= from)
@@ -60,6 +70,8 @@ fn step_from(pair: Pair, from: Int) -> Step {
   if pair.recorded.samples.get(next_recorded) is some(sample) { to = min(to, sample.at) }
   if pair.simulated.samples.get(next_simulated) is some(sample) { to = min(to, sample.at) }
 
+  proof only_line(pair.recorded, next_recorded, from, to, pair.max_step)
+  proof only_line(pair.simulated, next_simulated, from, to, pair.max_step)
   recorded = pair.recorded.line_to(next_recorded, pair.max_step)
     else return Step { to, finding: Finding { kind: :gap } }
   simulated = pair.simulated.line_to(next_simulated, pair.max_step)
@@ -139,6 +151,25 @@ spec fn is_recorded(pair: Pair, at: Int) -> Bool {
   any line: Line { spans(pair.recorded, line, at, pair.max_step) }
 }
 
+spec fn is_simulated(pair: Pair, at: Int) -> Bool {
+  any line: Line { spans(pair.simulated, line, at, pair.max_step) }
+}
+
+// The only kind of stretch that it may be in.
+spec fn kind_at(pair: Pair, at: Int) -> Kind {
+  if not is_recorded(pair, at) { return :gap }
+  if is_simulated(pair, at) { :outside_band } else { :not_simulated }
+}
+
+spec fn has_right_kind(pair: Pair, stretch: Stretch) -> Bool {
+  every at in stretch.from..stretch.to { kind_at(pair, at) == stretch.kind }
+}
+
+spec fn is_in_order(found: [Stretch], end: Int) -> Bool {
+  (every stretch in found { 0 <= stretch.from < stretch.to <= end })
+    and every i in 1..found.size { found[i - 1].to <= found[i].from }
+}
+
 spec fn agrees(pair: Pair, at: Int) -> Bool {
   any recorded: Line {
     any simulated: Line {
@@ -169,4 +200,19 @@ proof fn ends_decide(recorded: Line, simulated: Line, from: Int, at: Int, to: In
   slope = apart(recorded, simulated, 1) - apart(recorded, simulated, 0)
   prove apart(recorded, simulated, at) == apart(recorded, simulated, from) + slope * (at - from)
   prove apart(recorded, simulated, to) == apart(recorded, simulated, at) + slope * (to - at)
+}
+
+// Between two neighboring samples, no line but theirs spans a time.
+proof fn only_line(trace: Trace, next: Int, from: Int, to: Int, max_step: Int) {
+  require 0 <= next <= trace.samples.size
+  require next == 0 or trace.samples[next - 1].at <= from
+  require next == trace.samples.size or to <= trace.samples[next].at
+  claim every at in from..to {
+    every line: Line {
+      spans(trace, line, at, max_step) == trace.has_line(next, line, max_step)
+    }
+  }
+
+  prove every i in 0..next { trace.samples[i].at <= from }
+  prove every i in next..trace.samples.size { to <= trace.samples[i].at }
 }
