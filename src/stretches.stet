@@ -32,11 +32,33 @@ pub fn find(pair: Pair) -> List<Stretch> {
   // A time that both traces have is never passed off as missing, which would spare it a ruling.
   claim every stretch in result { has_right_kind(pair, stretch) }
 
+  // A stretch runs from one sample to another, unless the window cuts it short.
+  claim every stretch in result { is_edge(pair, stretch.from) and is_edge(pair, stretch.to) }
+
+  // A stretch that's said to be outside the band does leave it,
+  claim every stretch in result {
+    stretch.kind is not :outside_band or leaves_band(pair, stretch)
+  }
+
+  // and ends at the first sample that's back inside, so two excursions never share a ruling.
+  claim every stretch in result { stays_out(pair, stretch) }
+
+  // Nothing else splits a stretch in two.
+  claim every i in 1..result.size { are_separate(pair, result[i - 1], result[i]) }
+
   var found = List<Stretch>(), from = 0
   while from < pair.end {
     invariant from >= 0 and (from <= pair.end or found.is_empty())
     invariant is_in_order(found, from)
     invariant every stretch in found { has_right_kind(pair, stretch) }
+    invariant is_edge(pair, from)
+    invariant every stretch in found { is_edge(pair, stretch.from) and is_edge(pair, stretch.to) }
+    invariant every stretch in found {
+      stretch.kind is not :outside_band or leaves_band(pair, stretch)
+    }
+
+    invariant every stretch in found { stays_out(pair, stretch) }
+    invariant every i in 1..found.size { are_separate(pair, found[i - 1], found[i]) }
 
     step = step_from(pair, from)
     if step.finding is some(finding) { add(edit found, from, step.to, finding) }
@@ -54,7 +76,7 @@ data Finding { kind: Kind, worst: Int? = none, follows_agreement: Bool = false }
 data Step { to: Int, finding: Finding? }
 
 fn step_from(pair: Pair, from: Int) -> Step {
-  require from < pair.end
+  require 0 <= from < pair.end
   claim from < result.to <= pair.end
   claim if result.finding is none {
     every at in from..result.to { agrees(pair, at) }
@@ -63,6 +85,13 @@ fn step_from(pair: Pair, from: Int) -> Step {
   claim every at in from..result.to {
     kind_at(pair, at) == (result.finding?.kind else :outside_band)
   }
+
+  claim is_edge(pair, result.to) and every at in from + 1..result.to { not is_edge(pair, at) }
+  claim if result.finding is some(finding) {
+    finding.follows_agreement == starts_in_band(pair, from)
+  }
+
+  claim result.finding is none or not agrees(pair, from) or not agrees(pair, result.to - 1)
 
   next_recorded = pair.recorded.samples.partition_point(sample => sample.at <= from)
   next_simulated = pair.simulated.samples.partition_point(sample => sample.at <= from)
@@ -84,6 +113,12 @@ fn excursion(recorded: Line, simulated: Line, from: Int, to: Int, tolerance: Int
   require recorded.from <= from < to <= recorded.to, simulated.from <= from < to <= simulated.to
   claim if result is none {
     every at in from..=to { is_in_band(recorded, simulated, at, tolerance) }
+  }
+
+  claim if result is some(finding) {
+    finding.kind is :outside_band
+      and finding.follows_agreement == is_in_band(recorded, simulated, from, tolerance)
+      and not (finding.follows_agreement and is_in_band(recorded, simulated, to, tolerance))
   }
 
   // Differences are multiplied by both lines' lengths, so that nothing has to be rounded.
@@ -109,6 +144,8 @@ fn excursion(recorded: Line, simulated: Line, from: Int, to: Int, tolerance: Int
 fn length(line: Line) -> i128 { i128(line.to) - line.from }
 
 fn scaled_difference(recorded: Line, simulated: Line, at: Int) -> i128 {
+  claim result == apart(recorded, simulated, at)
+
   scaled_value(simulated, at) * length(recorded) - scaled_value(recorded, at) * length(simulated)
 }
 
@@ -170,6 +207,37 @@ spec fn is_in_order(found: [Stretch], end: Int) -> Bool {
     and every i in 1..found.size { found[i - 1].to <= found[i].from }
 }
 
+// Either trace has a sample at this moment, or the window starts or ends.
+spec fn is_edge(pair: Pair, at: Int) -> Bool {
+  at == 0 or at == pair.end or is_sampled(pair.recorded, at) or is_sampled(pair.simulated, at)
+}
+
+spec fn is_sampled(trace: Trace, at: Int) -> Bool {
+  any sample in trace.samples { sample.at == at }
+}
+
+spec fn leaves_band(pair: Pair, stretch: Stretch) -> Bool {
+  any at in stretch.from..stretch.to { not agrees(pair, at) }
+}
+
+spec fn stays_out(pair: Pair, stretch: Stretch) -> Bool {
+  every at in stretch.from + 1..stretch.to { not (is_edge(pair, at) and starts_in_band(pair, at)) }
+}
+
+spec fn are_separate(pair: Pair, earlier: Stretch, later: Stretch) -> Bool {
+  earlier.to < later.from or earlier.kind != later.kind or starts_in_band(pair, later.from)
+}
+
+spec fn starts_in_band(pair: Pair, at: Int) -> Bool {
+  any recorded: Line {
+    any simulated: Line {
+      spans(pair.recorded, recorded, at, pair.max_step)
+        and spans(pair.simulated, simulated, at, pair.max_step)
+        and is_in_band(recorded, simulated, at, pair.tolerance)
+    }
+  }
+}
+
 spec fn agrees(pair: Pair, at: Int) -> Bool {
   any recorded: Line {
     any simulated: Line {
@@ -212,6 +280,8 @@ proof fn only_line(trace: Trace, next: Int, from: Int, to: Int, max_step: Int) {
       spans(trace, line, at, max_step) == trace.has_line(next, line, max_step)
     }
   }
+
+  claim every at in from + 1..to { not is_sampled(trace, at) }
 
   prove every i in 0..next { trace.samples[i].at <= from }
   prove every i in next..trace.samples.size { to <= trace.samples[i].at }

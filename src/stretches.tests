@@ -108,3 +108,84 @@ test "stretches match a plain version" (recorded: List<Drawn>, simulated: List<D
     }
   }
 }
+
+// The stretches, from NOTES.md's words: each microsecond that doesn't agree is in a stretch,
+// which reaches both ways until its kind changes or a sample is inside the band.
+fn plain_stretches(pair: Pair) -> List<Stretch> {
+  limit = 12 * pair.tolerance
+  kinds = List.filled_by(pair.end, at => plain_kind(pair, at))
+  differences = List.filled_by(pair.end, at => plain_differences(pair, at))
+  samples = pair.recorded.samples + pair.simulated.samples
+
+  var all = List<Stretch>(), from = 0
+  for to in 1..=pair.end {
+    is_cut = to == pair.end
+      or kinds[to] != kinds[from]
+      or (samples.any(sample => sample.at == to)
+        and differences[to].first() is some(d)
+        and d.abs() <= limit)
+    if not is_cut { continue }
+
+    is_far = differences[from..to].any(ends => ends.any(difference => difference.abs() > limit))
+    if is_far or kinds[from] is not :outside_band {
+      all.push(Stretch { kind: kinds[from], from, to })
+    }
+
+    from = to
+  }
+
+  all
+}
+
+fn plain_kind(pair: Pair, at: Int) -> Kind {
+  if plain_values(pair.recorded, at) is none { return :gap }
+  if plain_values(pair.simulated, at) is none { :not_simulated } else { :outside_band }
+}
+
+// The differences at both ends of a microsecond, if both traces have it.
+fn plain_differences(pair: Pair, at: Int) -> List<Int> {
+  real = plain_values(pair.recorded, at) else return []
+  model = plain_values(pair.simulated, at) else return []
+  [model.0 - real.0, model.1 - real.1]
+}
+
+type End = Int where 0 <= it <= 40
+
+test "each stretch starts and ends where a plain version's does" (
+  recorded: [Drawn; 12],
+  simulated: [Drawn; 12],
+  end: End,
+) {
+  for tolerance in 0..=4 {
+    pair = Pair {
+      recorded: drawn_trace(recorded),
+      simulated: drawn_trace(simulated),
+      end,
+      tolerance,
+      max_step: 4,
+    }
+
+    found = find(pair)
+    expect found.map(stretch => Stretch { ..stretch, worst: none }) == plain_stretches(pair)
+
+    // Two differences of opposite signs may tie once they're rounded. Either is then the worst.
+    for stretch in found {
+      var seen = List<Int>()
+      for at in stretch.from..stretch.to {
+        seen.append(plain_differences(pair, at).map(twelfths => twelfths / 12))
+      }
+
+      expect stretch.worst?.abs() == seen.map(difference => difference.abs()).max()
+      if stretch.worst is some(worst) { expect seen.has(worst) }
+    }
+  }
+}
+
+test "a sample on the band's edge separates two stretches" {
+  expect found_in([0, 0, 0, 0, 0], [0, 3, 2, 3, 0]).map(stretch => stretch.to) == [20, 40]
+}
+
+test "an excursion beside a gap keeps a stretch of its own" {
+  expect found_in([0, 0, none, 0, 0], [9, 9, 9, 9, 9]).map(stretch => (stretch.kind, stretch.to))
+    == [(:outside_band, 10), (:gap, 30), (:outside_band, 40)]
+}
