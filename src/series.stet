@@ -20,6 +20,9 @@ pub data Series { times_s: List<Fixed>, channels: Map<Name, List<Fixed?>> }
 pub Series is Json
 
 pub fn Series.new(upload: Upload) -> Series {
+  claim succeeds == upload.is_valid()
+  claim if succeeds { result.is_read_from(upload) }
+
   size = upload.times_s.size
   error.check(2 <= size <= max_samples, "a series has 2 to {max_samples} times")
   error.check(
@@ -29,6 +32,10 @@ pub fn Series.new(upload: Upload) -> Series {
 
   var times_s = List<Fixed>()
   for index, seconds in upload.times_s {
+    invariant times_s.size == index
+    invariant every i in 0..index { rounded(upload.times_s[i], max_time) == times_s[i] }
+    invariant every i in 1..index { times_s[i - 1] < times_s[i] }
+
     time =
       rounded(seconds, max_time) else fail error.bad_request("time {index} is beyond {max_time} s")
     if times_s.last() is some(previous) and time <= previous {
@@ -49,6 +56,9 @@ pub fn Series.new(upload: Upload) -> Series {
 }
 
 fn read_channel(sent: [F64?], size: Int) -> List<Fixed?> {
+  claim succeeds == is_valid_channel(sent, size)
+  claim if succeeds { are_read_from(result, sent) }
+
   error.check(sent.size == size, "a channel needs a number or null for each of the {size} times")
 
   var values = List<Fixed?>()
@@ -69,10 +79,62 @@ fn rounded(number: F64, limit: Int) -> Fixed? {
 
 // One channel, with its times counted from `origin`. It's none if there's no such channel.
 pub fn Series.trace(self, channel: Str, origin: Int = 0) -> Trace? {
+  claim (result is not none) == @channels.has(channel)
+  claim if result is some(trace) { @has_trace(channel, origin, trace) }
+
   values = try @channels.get(channel)
   samples = List.filled_by(values.size, index => {
     Sample { at: @times_s[index].units - origin, value: values[index]?.units }
   })
 
   Trace { samples }
+}
+
+// The terms of the claims.
+
+// The trace has each of the channel's samples, dropouts included, and no others.
+pub spec fn Series.has_trace(self, channel: Str, origin: Int, trace: Trace) -> Bool {
+  @channels.get(channel) is some(values)
+    and trace.samples.size == values.size <= @times_s.size
+    and every i, sample in trace.samples {
+      sample.at == @times_s[i].units - origin and sample.value == values[i]?.units
+    }
+}
+
+// Every time, channel and value is in its place, and nothing but rounding has changed it.
+pub spec fn Series.is_read_from(self, upload: Upload) -> Bool {
+  @times_s.size == upload.times_s.size
+    and (every i, time in @times_s { rounded(upload.times_s[i], max_time) == time })
+    and (every name, _ in @channels { upload.channels.has(name) })
+    and every name, sent in upload.channels {
+      @channels.get(name) is some(values) and are_read_from(values, sent)
+    }
+}
+
+// A null stays a dropout, and a number never becomes one.
+spec fn are_read_from(values: [Fixed?], sent: [F64?]) -> Bool {
+  values.size == sent.size and every i, value in values {
+    match sent[i] {
+      some(number) => value is not none and value == rounded(number, max_value)
+      none => value is none
+    }
+  }
+}
+
+pub spec fn Upload.is_valid(self) -> Bool {
+  2 <= @times_s.size <= 100_000
+    and 1 <= @channels.size <= 16
+    and (every seconds in @times_s { rounded(seconds, max_time) is not none })
+    and (every i in 1..@times_s.size { is_before(@times_s[i - 1], @times_s[i]) })
+    and every _, sent in @channels { is_valid_channel(sent, @times_s.size) }
+}
+
+spec fn is_before(earlier: F64, later: F64) -> Bool {
+  rounded(earlier, max_time) is some(a) and rounded(later, max_time) is some(b) and a < b
+}
+
+spec fn is_valid_channel(sent: [F64?], size: Int) -> Bool {
+  sent.size == size and every value in sent {
+    if value is some(number) { rounded(number, max_value) is not none }
+  }
 }

@@ -27,3 +27,33 @@ test "a series needs two times and a channel" {
   expect read("[0]", "[0]") fails error.Error { status: 400, .. }
   expect Series(Upload { times_s: [0.0, 1.0], channels: Map() }) fails error.Error { .. }
 }
+
+// The claims take the JSON reader and `rounded` as they find them, so these tests cover both.
+
+type Millionths = Int where -999_999_999_999_999 <= it <= 999_999_999_999_999
+
+test "numbers of six places and nulls reach the trace as they were written" (
+  drawn: List<(u32, Millionths?)>,
+  start: Millionths,
+) {
+  var samples: List<Sample> = [Sample { at: -1, value: none }, Sample { at: 0, value: 1 }], at = 0
+  for (wait, value) in drawn {
+    at += 1 + Int(wait)
+    samples.push(Sample { at, value })
+  }
+
+  times = json.encode(samples.map(sample => Fixed.units(start + sample.at)))
+  values = json.encode(samples.map(sample => sample.value.map(value => Fixed.units(value))))
+  expect read(times, values).trace("a", origin: start)?.samples == samples
+}
+
+test "a number goes to the nearest millionth, and a tie to the even one" {
+  series = read("[0, 1, 2, 3, 4]", "[1.4e-6, 1.6e-6, -1.6e-6, 1.5e-6, 2.5e-6]")
+  expect series.trace("a")?.samples.filter_map(sample => sample.value) == [1, 2, -2, 2, 2]
+}
+
+test "the ranges end exactly at their limits" {
+  expect read("[-4e9, 4e9]", "[-1e9, 1e9]") succeeds
+  expect read("[0, 4000000000.000001]", "[0, 0]") fails error.Error { status: 400, .. }
+  expect read("[0, 1]", "[0, -1000000000.000001]") fails error.Error { status: 400, .. }
+}
