@@ -3,10 +3,10 @@
 // They're aligned on the driver's input and not by best fit, which would hide a model that responds
 // late.
 import error
-import ./criteria { Criteria }
+import ./criteria { Band, Criteria }
 import ./series { Series }
 import ./stretches { Kind, Pair, Stretch }
-import ./traces { Trace }
+import ./traces { Line, Trace }
 
 // Far more than a specialist could rule on.
 const max_stretches = 2_000
@@ -19,6 +19,10 @@ pub data Findings { recorded_onset: Int, simulated_onset: Int, duration: Int, it
 type Side = recording | simulation
 
 pub fn compare(recorded: Series, simulated: Series, criteria: Criteria) -> Findings {
+  claim if succeeds { result.is_aligned(recorded, simulated, criteria) }
+  claim if succeeds { result.has_whole_window(recorded, criteria) }
+  claim if succeeds { result.has_every_stretch(recorded, simulated, criteria) }
+
   recorded_onset = onset(recorded, :recording, criteria)
   simulated_onset = onset(simulated, :simulation, criteria)
 
@@ -27,7 +31,19 @@ pub fn compare(recorded: Series, simulated: Series, criteria: Criteria) -> Findi
   duration = max(recorded_end.units - recorded_onset, criteria.min_duration_s.units)
 
   var items = List<Finding>()
-  for band in criteria.bands {
+  spec window = Findings { recorded_onset, simulated_onset, duration, items: [] }
+  for done, band in criteria.bands {
+    invariant every item in items {
+      any i in 0..done { criteria.bands[i].channel == item.channel }
+    }
+
+    invariant every i in 0..done {
+      any pair: Pair {
+        window.is_pair(pair, recorded, simulated, criteria, criteria.bands[i])
+          and are_found_in(pair, in_channel(items, criteria.bands[i].channel))
+      }
+    }
+
     pair = Pair {
       recorded: trace(recorded, :recording, band.channel, recorded_onset),
       simulated: trace(simulated, :simulation, band.channel, simulated_onset),
@@ -36,13 +52,27 @@ pub fn compare(recorded: Series, simulated: Series, criteria: Criteria) -> Findi
       max_step: criteria.max_step_s.units,
     }
 
-    for stretch in stretches.find(pair) { items.push(Finding { channel: band.channel, stretch }) }
+    prove window.is_pair(pair, recorded, simulated, criteria, band)
+    prove every i in 0..done { criteria.bands[i].channel != band.channel }
+    prove in_channel(items, band.channel).is_empty()
+    add(edit items, band.channel, stretches.find(pair))
+    prove are_found_in(pair, in_channel(items, band.channel))
     if items.size > max_stretches {
       fail error.new(422, "there are over {max_stretches} stretches", code: "too_many_stretches")
     }
   }
 
   Findings { recorded_onset, simulated_onset, duration, items }
+}
+
+fn add(edit items: List<Finding>, channel: Str, found: [Stretch]) {
+  claim items == old items + found.map(stretch => Finding { channel, stretch })
+  claim in_channel(items, channel) == in_channel(old items, channel) + found
+  claim every other: Text {
+    other == channel or in_channel(items, other) == in_channel(old items, other)
+  }
+
+  for stretch in found { items.push(Finding { channel, stretch }) }
 }
 
 fn trace(series: Series, side: Side, channel: Str, origin: Int) -> Trace {
@@ -53,6 +83,8 @@ fn trace(series: Series, side: Side, channel: Str, origin: Int) -> Trace {
 }
 
 fn onset(series: Series, side: Side, criteria: Criteria) -> Int {
+  claim if succeeds { is_onset(result, series, criteria) }
+
   input = trace(series, side, criteria.trigger.channel, 0)
   input.onset(criteria.trigger.threshold.units, criteria.max_step_s.units)
     else fail error.new(422, "the {side} doesn't show its trigger being crossed", code: "no_onset")
@@ -68,4 +100,76 @@ pub fn Findings.time_in(self, channel: Str, kind: Kind) -> Int {
 // The time that is in no stretch. Rulings don't add to it.
 pub fn Findings.time_agreeing(self, channel: Str) -> Int {
   @duration - Kind.all.sum(kind => @time_in(channel, kind))
+}
+
+// The terms of the claims.
+
+// Each run's time 0 is where its own trigger channel first reaches the threshold.
+pub spec fn Findings.is_aligned(
+  self,
+  recorded: Series,
+  simulated: Series,
+  criteria: Criteria,
+) -> Bool {
+  is_onset(@recorded_onset, recorded, criteria) and is_onset(@simulated_onset, simulated, criteria)
+}
+
+spec fn is_onset(at: Int, series: Series, criteria: Criteria) -> Bool {
+  threshold = criteria.trigger.threshold.units
+  any input: Trace {
+    series.has_trace(criteria.trigger.channel, 0, input) and any line: Line {
+      input.is_first_crossing(line, threshold, criteria.max_step_s.units)
+        and line.passes_at(at, threshold)
+    }
+  }
+}
+
+// The window reaches both the recording's end and the least duration, and no farther.
+pub spec fn Findings.has_whole_window(self, recorded: Series, criteria: Criteria) -> Bool {
+  recorded.times_s.last() is some(last)
+    and @recorded_onset + @duration >= last.units
+    and @duration >= criteria.min_duration_s.units
+    and (@recorded_onset + @duration == last.units or @duration == criteria.min_duration_s.units)
+}
+
+// Each band's channel has just the stretches that were found in it, and no other channel has any.
+pub spec fn Findings.has_every_stretch(
+  self,
+  recorded: Series,
+  simulated: Series,
+  criteria: Criteria,
+) -> Bool {
+  (every item in @items {
+    any band in criteria.bands { band.channel == item.channel }
+  })
+    and every band in criteria.bands {
+      any pair: Pair {
+        @is_pair(pair, recorded, simulated, criteria, band)
+          and are_found_in(pair, in_channel(@items, band.channel))
+      }
+    }
+}
+
+// The pair is this band's channel of both runs, aligned and over the whole window.
+pub spec fn Findings.is_pair(
+  self,
+  pair: Pair,
+  recorded: Series,
+  simulated: Series,
+  criteria: Criteria,
+  band: Band,
+) -> Bool {
+  recorded.has_trace(band.channel, @recorded_onset, pair.recorded)
+    and simulated.has_trace(band.channel, @simulated_onset, pair.simulated)
+    and pair.end == @duration
+    and pair.tolerance == band.tolerance.units
+    and pair.max_step == criteria.max_step_s.units
+}
+
+pub spec fn are_found_in(pair: Pair, listed: [Stretch]) -> Bool {
+  stretches.find(pair) returns _ and listed == stretches.find(pair)
+}
+
+pub spec fn in_channel(items: [Finding], channel: Str) -> [Stretch] {
+  items.filter(item => item.channel == channel).map(item => item.stretch)
 }

@@ -2,6 +2,7 @@ import json
 import ./criteria { Band }
 import ./scenes { real_stop, run_of, usual_criteria }
 import ./series { Upload }
+import ./units { Fixed }
 
 const second = 1_000_000
 
@@ -105,4 +106,87 @@ test "the extremes of every range can be compared" {
   low.times_s = [4e9 - 7200.0, 4e9 - 3600.0, 4e9]
   expect compare(Series(high), Series(low), criteria).items
     == [in_decel(:outside_band, 0, 3_600, -2_000_000_000_000_000)]
+}
+
+test "the limit on stretches is for all of the channels together" {
+  bands: List<Band> = [
+    Band { channel: "decel", tolerance: 1 },
+    Band { channel: "yaw", tolerance: 1 },
+  ]
+  var flat = run_of(List.filled<F64?>(2_004, 0.0)), noisy = copy flat
+  for band in bands {
+    flat.channels[band.channel] = List.filled<F64?>(2_004, 0.0)
+    noisy.channels[band.channel] =
+      List.filled_by<F64?>(2_004, i => if i % 2 == 0 { 5.0 } else { 0.0 })
+  }
+
+  expect compare(Series(flat), Series(noisy), Criteria { ..usual(), bands }) fails error.Error(e)
+    and e.client_code() == "too_many_stretches"
+}
+
+// A plain version, from the uploads to the findings, for runs with a sample each second.
+
+type Level = Int where -2 <= it <= 3  // 3 stands for a null.
+type Few = Int where 1 <= it <= 8
+type Rows = List<[Level; 3]> where 1 <= it.size <= 10
+
+// `rows` start at the trigger, which comes `lead_in` seconds after `start`.
+data Run { start: i16, lead_in: Few, rows: Rows }
+
+fn Run.level(self, channel: Int, at: Int) -> Int? {
+  level = (try @rows.get(at))[channel]
+  if level == 3 { none } else { level }
+}
+
+fn Run.upload(self) -> Upload {
+  times = List.filled_by(@lead_in + @rows.size, i => i - @lead_in)
+  var upload = Upload { times_s: times.map(at => F64(@lead_in + at + @start)), channels: Map() }
+  upload.channels["pedal"] = times.map(at => some(F64(at.sign() + 1) / 2.0))
+  for channel in 0..3 {
+    upload.channels["c{channel}"] = times.map(at => @level(channel, at).map(level => F64(level)))
+  }
+
+  upload
+}
+
+// The kind of stretch that the second from `at` belongs in, if any.
+fn plain_kind(real: Run, model: Run, channel: Int, tolerance: Int, at: Int) -> Kind? {
+  (some(a), some(b)) = (real.level(channel, at), real.level(channel, at + 1)) else return :gap
+  (some(c), some(d)) =
+    (model.level(channel, at), model.level(channel, at + 1)) else return :not_simulated
+  if (c - a).abs() > tolerance or (d - b).abs() > tolerance { :outside_band } else { none }
+}
+
+test "findings match a plain version" (real: Run, model: Run, least: Few) {
+  tolerances = [(2, 0), (0, 2), (1, 1)]
+  criteria = Criteria {
+    ..usual(),
+    bands: tolerances.map(((channel, tolerance)) => Band {
+      channel: "c{channel}",
+      tolerance: Fixed.units(tolerance * second),
+    }),
+    min_duration_s: Fixed.units(least * second),
+  }
+
+  found = compare(Series(real.upload()), Series(model.upload()), criteria)
+  seconds = max(real.rows.size - 1, least)
+  expect found.recorded_onset == (real.lead_in + real.start) * second
+  expect found.simulated_onset == (model.lead_in + model.start) * second
+  expect found.duration == seconds * second
+
+  for (channel, tolerance) in tolerances {
+    name = "c{channel}"
+    kinds = List.filled_by(seconds, at => plain_kind(real, model, channel, tolerance, at))
+    for at, kind in kinds {
+      item = found.items.first_where(
+        it => it.channel == name and it.stretch.from <= at * second < it.stretch.to
+      )
+      expect item?.stretch.kind == kind
+    }
+
+    expect found.time_agreeing(name) == kinds.count(kind => kind is none) * second
+    for kind in Kind.all {
+      expect found.time_in(name, kind) == kinds.count(it => it == kind) * second
+    }
+  }
 }
