@@ -19,9 +19,7 @@ pub data Findings { recorded_onset: Int, simulated_onset: Int, duration: Int, it
 type Side = recording | simulation
 
 pub fn compare(recorded: Series, simulated: Series, criteria: Criteria) -> Findings {
-  claim if succeeds { result.is_aligned(recorded, simulated, criteria) }
-  claim if succeeds { result.has_whole_window(recorded, criteria) }
-  claim if succeeds { result.has_every_stretch(recorded, simulated, criteria) }
+  claim if succeeds { result.are_of(recorded, simulated, criteria) }
 
   recorded_onset = onset(recorded, :recording, criteria)
   simulated_onset = onset(simulated, :simulation, criteria)
@@ -104,13 +102,15 @@ pub fn Findings.time_agreeing(self, channel: Str) -> Int {
 
 // The terms of the claims.
 
+// These are the findings for those two runs under those criteria.
+pub spec fn Findings.are_of(self, recorded: Series, simulated: Series, criteria: Criteria) -> Bool {
+  @is_aligned(recorded, simulated, criteria)
+    and @has_whole_window(recorded, criteria)
+    and @has_every_stretch(recorded, simulated, criteria)
+}
+
 // Each run's time 0 is where its own trigger channel first reaches the threshold.
-pub spec fn Findings.is_aligned(
-  self,
-  recorded: Series,
-  simulated: Series,
-  criteria: Criteria,
-) -> Bool {
+spec fn Findings.is_aligned(self, recorded: Series, simulated: Series, criteria: Criteria) -> Bool {
   is_onset(@recorded_onset, recorded, criteria) and is_onset(@simulated_onset, simulated, criteria)
 }
 
@@ -125,7 +125,7 @@ spec fn is_onset(at: Int, series: Series, criteria: Criteria) -> Bool {
 }
 
 // The window reaches both the recording's end and the least duration, and no farther.
-pub spec fn Findings.has_whole_window(self, recorded: Series, criteria: Criteria) -> Bool {
+spec fn Findings.has_whole_window(self, recorded: Series, criteria: Criteria) -> Bool {
   recorded.times_s.last() is some(last)
     and @recorded_onset + @duration >= last.units
     and @duration >= criteria.min_duration_s.units
@@ -133,7 +133,7 @@ pub spec fn Findings.has_whole_window(self, recorded: Series, criteria: Criteria
 }
 
 // Each band's channel has just the stretches that were found in it, and no other channel has any.
-pub spec fn Findings.has_every_stretch(
+spec fn Findings.has_every_stretch(
   self,
   recorded: Series,
   simulated: Series,

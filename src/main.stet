@@ -16,6 +16,7 @@ import ./approvals
 import ./comparisons
 import ./coverage
 import ./criteria
+import ./harms
 import ./models
 import ./recordings
 import ./rulings

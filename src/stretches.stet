@@ -1,7 +1,7 @@
 // Finds the stretches of time in which a simulated channel can't be said to agree with a recorded
 // one. Both are already aligned, and use the units of traces.stet.
 import json { Json }
-import ./traces { Line, Trace }
+import ./traces { Line, Sample, Trace }
 
 // If both traces are missing, it's a `gap`, since a new simulation wouldn't mend it.
 pub type Kind = outside_band | gap | not_simulated
@@ -24,6 +24,15 @@ pub fn find(pair: Pair) -> List<Stretch> {
   // However the other samples lie, a dropout is never passed over.
   claim every sample in pair.recorded.samples {
     if sample.value is none and 0 <= sample.at < pair.end { is_listed_as_gap(result, sample.at) }
+  }
+
+  // Nor is the time that leads up to one, so that holds at the window's very end too.
+  claim every sample in pair.recorded.samples {
+    if sample.value is none and 0 < sample.at <= pair.end {
+      is_listed_as_gap(result, sample.at - 1)
+    }
+  } by {
+    no_line_ends_in_dropout(pair, sample)
   }
 
   // The stretches are inside the window and in order, and don't overlap.
@@ -184,11 +193,11 @@ spec fn spans(trace: Trace, line: Line, at: Int, max_step: Int) -> Bool {
   line.from <= at < line.to and any index: Int { trace.has_line(index, line, max_step) }
 }
 
-spec fn is_recorded(pair: Pair, at: Int) -> Bool {
+pub spec fn is_recorded(pair: Pair, at: Int) -> Bool {
   any line: Line { spans(pair.recorded, line, at, pair.max_step) }
 }
 
-spec fn is_simulated(pair: Pair, at: Int) -> Bool {
+pub spec fn is_simulated(pair: Pair, at: Int) -> Bool {
   any line: Line { spans(pair.simulated, line, at, pair.max_step) }
 }
 
@@ -238,7 +247,7 @@ spec fn starts_in_band(pair: Pair, at: Int) -> Bool {
   }
 }
 
-spec fn agrees(pair: Pair, at: Int) -> Bool {
+pub spec fn agrees(pair: Pair, at: Int) -> Bool {
   any recorded: Line {
     any simulated: Line {
       spans(pair.recorded, recorded, at, pair.max_step)
@@ -285,4 +294,14 @@ proof fn only_line(trace: Trace, next: Int, from: Int, to: Int, max_step: Int) {
 
   prove every i in 0..next { trace.samples[i].at <= from }
   prove every i in next..trace.samples.size { to <= trace.samples[i].at }
+}
+
+proof fn no_line_ends_in_dropout(pair: Pair, sample: Sample) {
+  claim if pair.recorded.samples.has(sample) and sample.value is none {
+    not is_recorded(pair, sample.at - 1)
+  }
+
+  if pair.recorded.samples.find(sample) is some(index) {
+    only_line(pair.recorded, index, sample.at - 1, sample.at, pair.max_step)
+  }
 }

@@ -1,0 +1,130 @@
+// What must never happen, proved from a comparison's two runs through to its status. Nothing calls
+// these. They join up the other modules' claims, so a hole between two of those shows here.
+import ./criteria { Band }
+import ./evidence { Comparison }
+import ./findings { are_found_in, in_channel }
+import ./series { Series, Upload }
+import ./stretches { Pair, agrees, is_recorded, is_simulated }
+
+// Whatever was simulated and however specialists rule, a comparison isn't accepted if its recording
+// was uploaded with a null in a compared channel, at the trigger or after it.
+pub proof fn a_null_is_never_accepted(
+  upload: Upload,
+  recorded: Series,
+  simulated: Series,
+  comparison: Comparison,
+  band: Band,
+  index: Int,
+) {
+  require upload.is_valid() and recorded.is_read_from(upload)
+  require comparison.findings.are_of(recorded, simulated, comparison.criteria)
+  require comparison.criteria.bands.has(band)
+  require upload.channels.get(band.channel) is some(sent) and sent.get(index) is some(none)
+  require recorded.times_s.get(index) is some(time)
+    and time.units >= comparison.findings.recorded_onset
+  claim comparison.status() is not :accepted
+
+  found = comparison.findings
+  times = recorded.times_s
+  prove every i in 1..times.size { times[i - 1].units < times[i].units }
+  prove every i in index..times.size { times[index].units <= times[i].units }
+  prove every pair: Pair {
+    if found.is_pair(pair, recorded, simulated, comparison.criteria, band)
+        and are_found_in(pair, in_channel(found.items, band.channel)) {
+      any item in found.items { item.stretch.kind is :gap }
+    }
+  } by {
+    prove pair.recorded.samples[index].value is none
+    prove 0 <= pair.recorded.samples[index].at <= pair.end and pair.end > 0
+    prove any stretch in in_channel(found.items, band.channel) { stretch.kind is :gap }
+  }
+}
+
+// In an accepted comparison, each microsecond of each compared channel was recorded and simulated.
+// Either it's inside the band, or a specialist has accepted that channel's stretch around it.
+pub proof fn nothing_is_accepted_unseen(
+  recorded: Series,
+  simulated: Series,
+  comparison: Comparison,
+  band: Band,
+  pair: Pair,
+  at: Int,
+) {
+  require is_channel_of(comparison, recorded, simulated, band, pair) and 0 <= at < pair.end
+  require comparison.status() is :accepted
+  claim is_recorded(pair, at) and is_simulated(pair, at)
+  claim agrees(pair, at) or was_accepted(comparison, band.channel, at)
+
+  has_its_stretches(comparison, recorded, simulated, band, pair)
+}
+
+// A microsecond that's outside the band counts against the model until it's accepted or the
+// comparison is withdrawn, whatever gaps there are elsewhere.
+pub proof fn an_excursion_always_counts(
+  recorded: Series,
+  simulated: Series,
+  comparison: Comparison,
+  band: Band,
+  pair: Pair,
+  at: Int,
+) {
+  require is_channel_of(comparison, recorded, simulated, band, pair) and 0 <= at < pair.end
+  require is_recorded(pair, at) and is_simulated(pair, at) and not agrees(pair, at)
+  require comparison.withdrawn is none and not was_accepted(comparison, band.channel, at)
+  claim comparison.status() is :awaiting_rulings | :rejected
+
+  has_its_stretches(comparison, recorded, simulated, band, pair)
+  prove any stretch in in_channel(comparison.findings.items, band.channel) {
+    stretch.kind is :outside_band and stretch.from <= at < stretch.to
+  }
+
+  prove any item in comparison.findings.items {
+    item.channel == band.channel
+      and item.stretch.kind is :outside_band
+      and item.stretch.from <= at < item.stretch.to
+  }
+
+  prove comparison.has_unaccepted_stretch()
+}
+
+// The comparison is of these two runs, and `pair` is what they have in one of its bands' channels.
+spec fn is_channel_of(
+  comparison: Comparison,
+  recorded: Series,
+  simulated: Series,
+  band: Band,
+  pair: Pair,
+) -> Bool {
+  comparison.findings.are_of(recorded, simulated, comparison.criteria)
+    and comparison.criteria.bands.has(band)
+    and comparison.findings.is_pair(pair, recorded, simulated, comparison.criteria, band)
+}
+
+spec fn was_accepted(comparison: Comparison, channel: Str, at: Int) -> Bool {
+  any number, item in comparison.findings.items {
+    item.channel == channel
+      and item.stretch.from <= at < item.stretch.to
+      and comparison.rulings.get(number)?.verdict == :accept
+  }
+}
+
+// `are_of` speaks of some pair for each band, and there's only one.
+proof fn has_its_stretches(
+  comparison: Comparison,
+  recorded: Series,
+  simulated: Series,
+  band: Band,
+  pair: Pair,
+) {
+  require is_channel_of(comparison, recorded, simulated, band, pair)
+  claim are_found_in(pair, in_channel(comparison.findings.items, band.channel))
+
+  prove every other: Pair {
+    if comparison.findings.is_pair(other, recorded, simulated, comparison.criteria, band) {
+      other == pair
+    }
+  } by {
+    prove other.recorded.samples == pair.recorded.samples
+    prove other.simulated.samples == pair.simulated.samples
+  }
+}
