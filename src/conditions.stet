@@ -31,11 +31,26 @@ fn is_choice<T: Equal>(items: [T], most: Int) -> Bool {
 
 pub fn Scope.conditions(self) -> List<Condition> {
   claim every condition: Condition { result.has(condition) == @includes(condition) }
+  claim are_different(result)
 
+  prove are_different(@maneuvers) and are_different(@surfaces) and are_different(@speeds_kmh)
   var all = List<Condition>()
-  for maneuver in @maneuvers {
-    for surface in @surfaces {
-      for speed_kmh in @speeds_kmh { all.push(Condition { maneuver, surface, speed_kmh }) }
+  for i, maneuver in @maneuvers {
+    invariant are_different(all)
+    invariant every c: Condition {
+      all.has(c) == (@includes(c) and @maneuvers[..i].has(c.maneuver))
+    }
+
+    for j, surface in @surfaces {
+      invariant are_different(all)
+      invariant every c: Condition {
+        all.has(c)
+          == (@includes(c)
+            and (@maneuvers[..i].has(c.maneuver)
+              or (c.maneuver == maneuver and @surfaces[..j].has(c.surface))))
+      }
+
+      all.append(@speeds_kmh.map(speed_kmh => Condition { maneuver, surface, speed_kmh }))
     }
   }
 
@@ -46,4 +61,10 @@ pub spec fn Scope.includes(self, condition: Condition) -> Bool {
   @maneuvers.has(condition.maneuver)
     and @surfaces.has(condition.surface)
     and @speeds_kmh.has(condition.speed_kmh)
+}
+
+spec fn are_different<T: Exact + Equal>(items: [T]) -> Bool {
+  every i, item in items {
+    every earlier in 0..i { items[earlier] != item }
+  }
 }

@@ -35,12 +35,24 @@ fn answer(state: State, model: Str, study: Scope) -> Answer {
     if study.includes(condition) { is_covered(state, model, condition) }
   }
 
+  // It lists each condition that was asked about once, and no other.
+  claim every condition: Condition {
+    study.includes(condition) == any each in result.conditions { each.condition == condition }
+  }
+
+  claim every i, each in result.conditions {
+    every earlier in 0..i { result.conditions[earlier].condition != each.condition }
+  }
+
+  claim every each in result.conditions { each.is_true(state, model) }
+
   entries = study.conditions().map(condition => entry(state, model, condition))
   Answer { covered: entries.all(each => each.standing is :approved), conditions: entries }
 }
 
 fn entry(state: State, model: Str, condition: Condition) -> Entry {
   claim (result.standing is :approved) == is_covered(state, model, condition)
+  claim result.condition == condition and result.is_true(state, model)
 
   accepted = match support.at(state, model, condition) {
     :accepted(ids) => ids
@@ -61,14 +73,33 @@ fn entry(state: State, model: Str, condition: Condition) -> Entry {
   Entry { condition, standing: :not_signed }
 }
 
-// A signature that hasn't ended names a comparison of this very model and condition, whose every
-// stretch was accepted, and no comparison speaks against it.
-spec fn is_covered(state: State, model: Str, condition: Condition) -> Bool {
-  support.is_undisputed(state, model, condition) and any id: Text {
-    state.approvals.row(id) is some(approval)
-      and approval.model == model
-      and approval.condition == condition
-      and approval.ended is none
-      and any signed in approval.comparisons { support.backs(state, signed, model, condition) }
+spec fn Entry.is_true(self, state: State, model: Str) -> Bool {
+  (@approval is not none) == (@standing is :approved) and match @standing {
+    :approved => support.is_undisputed(state, model, @condition)
+      and @approval is some(id)
+      and is_in_force(state, id, model, @condition)
+    :not_signed => support.is_undisputed(state, model, @condition)
+      and (any id: Text { support.backs(state, id, model, @condition) })
+      and not is_covered(state, model, @condition)
+    :no_accepted_comparison =>
+      support.is_obstacle(:no_accepted_comparison, state, model, @condition)
+    :rejected_comparison => support.is_obstacle(:rejected_comparison, state, model, @condition)
+    :awaiting_rulings => support.is_obstacle(:awaiting_rulings, state, model, @condition)
   }
+}
+
+// A signature is in force, and no comparison speaks against it.
+spec fn is_covered(state: State, model: Str, condition: Condition) -> Bool {
+  support.is_undisputed(state, model, condition)
+    and any id: Text { is_in_force(state, id, model, condition) }
+}
+
+// The signature hasn't ended, and names a comparison of this very model and condition, whose every
+// stretch was accepted.
+spec fn is_in_force(state: State, id: Str, model: Str, condition: Condition) -> Bool {
+  state.approvals.row(id) is some(approval)
+    and approval.model == model
+    and approval.condition == condition
+    and approval.ended is none
+    and any signed in approval.comparisons { support.backs(state, signed, model, condition) }
 }

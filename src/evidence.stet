@@ -43,6 +43,8 @@ pub fn Comparison.status(self) -> Status {
   claim (result is :accepted) == (@withdrawn is none and @is_all_accepted())
   claim (result is :rejected | :awaiting_rulings)
     == (@withdrawn is none and @has_unaccepted_stretch())
+  claim (result is :rejected) == (@withdrawn is none and @has_rejected_stretch())
+  claim (result is :withdrawn) == (@withdrawn is not none)
 
   if @withdrawn is not none { return :withdrawn }
 
@@ -69,6 +71,12 @@ pub spec fn Comparison.is_all_accepted(self) -> Bool {
 pub spec fn Comparison.has_unaccepted_stretch(self) -> Bool {
   any number, item in @findings.items {
     item.stretch.kind is :outside_band and @rulings.get(number)?.verdict != :accept
+  }
+}
+
+pub spec fn Comparison.has_rejected_stretch(self) -> Bool {
+  any number, item in @findings.items {
+    item.stretch.kind is :outside_band and @rulings.get(number)?.verdict == :reject
   }
 }
 

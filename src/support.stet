@@ -19,6 +19,8 @@ pub fn at(state: State, model: Str, condition: Condition) -> Support {
       or every id: Text { not backs(state, id, model, condition) }
   }
 
+  claim if result is :lacking(obstacle) { is_obstacle(obstacle, state, model, condition) }
+
   ids = state.comparisons.all_with_key(it => it.case, condition.key(model)).keys()
 
   // The index misses no comparison that backs the model,
@@ -34,6 +36,10 @@ pub fn at(state: State, model: Str, condition: Condition) -> Support {
     }
 
     invariant is_waiting or every i in 0..done { not disputes(state, ids[i], model, condition) }
+
+    invariant every i in 0..done { not rejects(state, ids[i], model, condition) }
+    invariant not (is_waiting and is_undisputed(state, model, condition))
+    invariant every each in accepted { backs(state, each, model, condition) }
 
     comparison = state.comparisons.get(id) else panic("an index lists stored rows")
     match comparison.status() {
@@ -66,4 +72,26 @@ spec fn disputes(state: State, id: Str, model: Str, condition: Condition) -> Boo
 
 pub spec fn is_undisputed(state: State, model: Str, condition: Condition) -> Bool {
   every id: Text { not disputes(state, id, model, condition) }
+}
+
+spec fn rejects(state: State, id: Str, model: Str, condition: Condition) -> Bool {
+  disputes(state, id, model, condition)
+    and state.comparisons.row(id) is some(comparison)
+    and comparison.has_rejected_stretch()
+}
+
+// Whether this is the reason to give. A rejection comes first, and then a missing ruling.
+pub spec fn is_obstacle(
+  obstacle: Obstacle,
+  state: State,
+  model: Str,
+  condition: Condition,
+) -> Bool {
+  match obstacle {
+    :rejected_comparison => any id: Text { rejects(state, id, model, condition) }
+    :awaiting_rulings => not is_undisputed(state, model, condition)
+      and every id: Text { not rejects(state, id, model, condition) }
+    :no_accepted_comparison => is_undisputed(state, model, condition)
+      and every id: Text { not backs(state, id, model, condition) }
+  }
 }
