@@ -47,6 +47,8 @@ pub Stamp is Json
 
 // Fails unless the change's author may take this action.
 pub fn stamp(state: State, tx: Tx, action: Action) -> Stamp {
+  claim if succeeds { is_true_stamp(result, state, tx, action) }
+
   permit(state, tx.user_id, action)
   member = tx.members.get(tx.user_id) else panic("accounts are never deleted")
   Stamp { member: tx.user_id, name: member.name, at: tx.now }

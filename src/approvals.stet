@@ -6,6 +6,7 @@ import server/store
 import server/verbs { Verbs }
 import ./access { Stamp }
 import ./conditions { CaseKey, Condition, Scope }
+import ./evidence { Comparisons }
 import ./pages { Page, Wanted }
 import ./state { State, database }
 import ./support { Obstacle }
@@ -70,7 +71,9 @@ fn sign(caller: SignedIn<Text>, request: Request, id: Str, scope: Scope) -> Resp
 
     var supported = List<Approval>(), unsupported = List<Unsupported>()
     for condition in scope.conditions() {
-      match support.at(state, id, condition) {
+      invariant every approval in supported { approval.is_sound(state.comparisons, signed) }
+
+      match support.at(state.comparisons, id, condition) {
         :accepted(comparisons) =>
           supported.push(Approval { model: id, condition, comparisons, signed })
         :lacking(reason) => unsupported.push(Unsupported { condition, reason })
@@ -80,19 +83,49 @@ fn sign(caller: SignedIn<Text>, request: Request, id: Str, scope: Scope) -> Resp
     if not unsupported.is_empty() { return http.json(409, json.encode(Refusal { unsupported })) }
 
     var approvals = List<ApprovalView>()
+    spec earlier = state.approvals
     for approval in supported {
-      _ = end_current(edit state, id, approval.condition, Ending {
-        reason: "signed again",
-        by: signed,
-      })
+      invariant every key: Text {
+        is_signing(earlier.row(key), state.approvals.row(key), state.comparisons, signed)
+      }
 
       approval_id = tx.new_id()
-      state.approvals.insert(approval_id, approval)
+      replace_current(edit state, approval_id, approval)
       approvals.push(approval.view(approval_id))
     }
 
     Created(Approvals { approvals }).respond()
   })
+}
+
+fn replace_current(edit state: State, id: Str, approval: Approval) {
+  claim (old state).approvals.row(id) is none and state.approvals.row(id) == approval
+  claim every key: Text {
+    key == id or is_kept((old state).approvals.row(key), state.approvals.row(key), approval.signed)
+  }
+
+  ending = Ending { reason: "signed again", by: approval.signed }
+  _ = end_current(edit state, approval.model, approval.condition, ending)
+  state.approvals.insert(id, approval)
+}
+
+// What one signature may do to a row.
+spec fn is_signing(before: Approval?, after: Approval?, all: Comparisons, signed: Stamp) -> Bool {
+  is_kept(before, after, signed)
+    or (before is none and after is some(new) and new.is_sound(all, signed))
+}
+
+// The row is as it was, or has just been ended with this stamp.
+spec fn is_kept(before: Approval?, after: Approval?, by: Stamp) -> Bool {
+  if before == after { return true }
+  (some(was), some(ending)) = (before, after?.ended) else return false
+  was.ended is none and ending.by == by and after == Approval { ..was, ended: ending }
+}
+
+spec fn Approval.is_sound(self, all: Comparisons, signed: Stamp) -> Bool {
+  @signed == signed
+    and support.at(all, @model, @condition) returns _
+    and support.at(all, @model, @condition) == :accepted(@comparisons)
 }
 
 data Revocation is Json { scope: Scope, reason: Reason }

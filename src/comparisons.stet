@@ -36,7 +36,10 @@ fn create(caller: SignedIn<Text>, request: Request, id: Str, body: Later<Submiss
   database.write(request, caller, (state, tx) => {
     submitted = access.stamp(state, tx, :submit)
 
-    // Models and recordings never change, but criteria may have while the runs were compared.
+    // Models and recordings never change, but a proof only knows what this change has read.
+    check_fit(state, id, new)
+
+    // Criteria may have changed while the runs were compared.
     if criteria_for(state, new.condition) != criteria {
       fail error.conflict("the criteria have just changed, so send it again", code: "try_again")
     }
@@ -59,6 +62,12 @@ fn create(caller: SignedIn<Text>, request: Request, id: Str, body: Later<Submiss
 
 // What a submission is to be compared with, and how.
 fn reference_for(state: State, model_id: Str, new: Submission) -> (Series, Criteria) {
+  check_fit(state, model_id, new)
+  recorded = state.recorded_series.get(new.recording) else panic("a recording has its series")
+  (recorded, criteria_for(state, new.condition))
+}
+
+fn check_fit(state: State, model_id: Str, new: Submission) {
   model = error.found(state.models.get(model_id))
   recording = state.recordings.get(new.recording)
     else fail error.new(422, "there's no such recording", code: "unknown_recording")
@@ -69,9 +78,6 @@ fn reference_for(state: State, model_id: Str, new: Submission) -> (Series, Crite
   if recording.condition != new.condition {
     fail error.new(422, "the recording is of another condition", code: "other_condition")
   }
-
-  recorded = state.recorded_series.get(new.recording) else panic("a recording has its series")
-  (recorded, criteria_for(state, new.condition))
 }
 
 fn criteria_for(state: State, condition: Condition) -> Criteria {

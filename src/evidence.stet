@@ -26,6 +26,8 @@ pub data Comparison {
   withdrawn: Withdrawal? = none,
 }
 
+pub type Comparisons = store.Table<Text, Comparison, store.InMemory, ComparisonIndexes>
+
 pub data ComparisonIndexes { model: store.Index<Text>, case: store.Index<CaseKey> }
 
 pub ComparisonIndexes is store.Indexes<Text, Comparison> {

@@ -30,7 +30,8 @@ pub const database = saved_state.Database<State>.new()
 pub State is saved_state.Stored {
   keeps_members = true
 
-  // Routes refuse with their own statuses first. These are for the day that one has a bug.
+  // Routes refuse with their own statuses first. Each rule is proved for every route, and is also
+  // checked at every write.
   fn rules(before: State, after: State, edit tx: Tx) {
     // A new table won't compile until it's listed here.
     State {
@@ -45,31 +46,40 @@ pub State is saved_state.Stored {
     } = after
 
     by_admin = roles.all_changes(before.roles, (_, _, _) => tx.role >= access.admin_rank)
-    tx.guard_rule("only an admin grants roles", by_admin)
+    kept_by_admin = tx.keeps_rule("only an admin grants roles", by_admin)
+    proved require kept_by_admin
 
     criteria_by_specialist = standards.all_changes(before.standards, (_, _, new) => {
       new is some(standard) and access.is_true_stamp(standard.set, before, tx, :set_criteria)
     })
 
-    tx.guard_rule("only a specialist sets criteria", criteria_by_specialist)
+    kept_criteria_by_specialist =
+      tx.keeps_rule("only a specialist sets criteria", criteria_by_specialist)
+    proved require kept_criteria_by_specialist
 
     uploads_are_fixed = models.all_old_rows(before.models, _ => false)
       and recordings.all_old_rows(before.recordings, _ => false)
       and recorded_series.all_old_rows(before.recorded_series, _ => false)
       and simulated_series.all_old_rows(before.simulated_series, _ => false)
-    tx.guard_rule("an upload is never changed or removed", uploads_are_fixed)
+    kept_uploads_are_fixed =
+      tx.keeps_rule("an upload is never changed or removed", uploads_are_fixed)
+    proved require kept_uploads_are_fixed
 
     like_with_like = comparisons.all_changes(before.comparisons, (_, earlier, new) => {
       earlier is not none or (new is some(comparison) and after.fits_its_recording(comparison))
     })
 
-    tx.guard_rule("a comparison has its recording's vehicle and condition", like_with_like)
+    kept_like_with_like =
+      tx.keeps_rule("a comparison has its recording's vehicle and condition", like_with_like)
+    proved require kept_like_with_like
 
     record_only_grows = comparisons.all_changes(before.comparisons, (_, earlier, new) => {
       earlier is none or (earlier is some(was) and new is some(now) and only_adds_to(was, now))
     })
 
-    tx.guard_rule("findings and rulings are never changed or removed", record_only_grows)
+    kept_record_only_grows =
+      tx.keeps_rule("findings and rulings are never changed or removed", record_only_grows)
+    proved require kept_record_only_grows
 
     ruled_by_specialist = comparisons.all_changes(before.comparisons, (_, earlier, new) => {
       comparison = new else return true
@@ -78,22 +88,27 @@ pub State is saved_state.Stored {
       })
     })
 
-    tx.guard_rule("only a specialist rules", ruled_by_specialist)
+    kept_ruled_by_specialist = tx.keeps_rule("only a specialist rules", ruled_by_specialist)
+    proved require kept_ruled_by_specialist
 
     withdrawn_by_lead = comparisons.all_changes(before.comparisons, (_, earlier, new) => {
       withdrawal = new?.withdrawn else return true
       earlier?.withdrawn is not none or access.is_true_stamp(withdrawal.by, before, tx, :withdraw)
     })
 
-    tx.guard_rule("only a lead withdraws a comparison", withdrawn_by_lead)
+    kept_withdrawn_by_lead = tx.keeps_rule("only a lead withdraws a comparison", withdrawn_by_lead)
+    proved require kept_withdrawn_by_lead
 
     signed_on_evidence = approvals.all_changes(before.approvals, (_, earlier, new) => {
       (none, some(approval)) = (earlier, new) else return true
       access.is_true_stamp(approval.signed, before, tx, :sign)
-        and support.at(after, approval.model, approval.condition) == :accepted(approval.comparisons)
+        and support.at(comparisons, approval.model, approval.condition)
+          == :accepted(approval.comparisons)
     })
 
-    tx.guard_rule("only a lead signs, and only on accepted comparisons", signed_on_evidence)
+    kept_signed_on_evidence =
+      tx.keeps_rule("only a lead signs, and only on accepted comparisons", signed_on_evidence)
+    proved require kept_signed_on_evidence
 
     only_ended = approvals.all_changes(before.approvals, (_, earlier, new) => {
       was = earlier else return true
@@ -103,7 +118,8 @@ pub State is saved_state.Stored {
         and access.is_true_stamp(ending.by, before, tx, :sign)
     })
 
-    tx.guard_rule("an approval only changes by a lead's ending it", only_ended)
+    kept_only_ended = tx.keeps_rule("an approval only changes by a lead's ending it", only_ended)
+    proved require kept_only_ended
   }
 }
 

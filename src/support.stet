@@ -1,7 +1,7 @@
 // Whether a model's comparisons support it at one condition.
 import json { Json }
 import ./conditions { Condition }
-import ./state { State }
+import ./evidence { Comparisons }
 
 pub type Obstacle = no_accepted_comparison | rejected_comparison | awaiting_rulings
 pub Obstacle is Json
@@ -9,39 +9,39 @@ pub Obstacle is Json
 // `accepted` has the ids of the accepted comparisons.
 pub type Support = accepted(List<Text>) | lacking(Obstacle)
 
-pub fn at(state: State, model: Str, condition: Condition) -> Support {
+pub fn at(all: Comparisons, model: Str, condition: Condition) -> Support {
   claim match result {
     :accepted(ids) => not ids.is_empty()
-      and (every id in ids { backs(state, id, model, condition) })
-      and (every id: Text { ids.has(id) or not backs(state, id, model, condition) })
-      and is_undisputed(state, model, condition)
-    :lacking(_) => not is_undisputed(state, model, condition)
-      or every id: Text { not backs(state, id, model, condition) }
+      and (every id in ids { backs(all, id, model, condition) })
+      and (every id: Text { ids.has(id) or not backs(all, id, model, condition) })
+      and is_undisputed(all, model, condition)
+    :lacking(_) => not is_undisputed(all, model, condition)
+      or every id: Text { not backs(all, id, model, condition) }
   }
 
-  claim if result is :lacking(obstacle) { is_obstacle(obstacle, state, model, condition) }
+  claim if result is :lacking(obstacle) { is_obstacle(obstacle, all, model, condition) }
 
-  ids = state.comparisons.all_with_key(it => it.case, condition.key(model)).keys()
+  ids = all.all_with_key(it => it.case, condition.key(model)).keys()
 
   // The index misses no comparison that backs the model,
-  prove every id: Text { ids.has(id) or not backs(state, id, model, condition) }
+  prove every id: Text { ids.has(id) or not backs(all, id, model, condition) }
 
   // and none that disputes it.
-  prove every id: Text { ids.has(id) or not disputes(state, id, model, condition) }
+  prove every id: Text { ids.has(id) or not disputes(all, id, model, condition) }
 
   var accepted = List<Text>(), is_waiting = false
   for done, id in ids {
     invariant every i in 0..done {
-      accepted.has(ids[i]) or not backs(state, ids[i], model, condition)
+      accepted.has(ids[i]) or not backs(all, ids[i], model, condition)
     }
 
-    invariant is_waiting or every i in 0..done { not disputes(state, ids[i], model, condition) }
+    invariant is_waiting or every i in 0..done { not disputes(all, ids[i], model, condition) }
 
-    invariant every i in 0..done { not rejects(state, ids[i], model, condition) }
-    invariant not (is_waiting and is_undisputed(state, model, condition))
-    invariant every each in accepted { backs(state, each, model, condition) }
+    invariant every i in 0..done { not rejects(all, ids[i], model, condition) }
+    invariant not (is_waiting and is_undisputed(all, model, condition))
+    invariant every each in accepted { backs(all, each, model, condition) }
 
-    comparison = state.comparisons.get(id) else panic("an index lists stored rows")
+    comparison = all.get(id) else panic("an index lists stored rows")
     match comparison.status() {
       :accepted => accepted.push(id)
       :awaiting_rulings => is_waiting = true
@@ -54,44 +54,44 @@ pub fn at(state: State, model: Str, condition: Condition) -> Support {
   if accepted.is_empty() { :lacking(:no_accepted_comparison) } else { :accepted(accepted) }
 }
 
-pub spec fn backs(state: State, id: Str, model: Str, condition: Condition) -> Bool {
-  state.comparisons.row(id) is some(comparison)
+pub spec fn backs(all: Comparisons, id: Str, model: Str, condition: Condition) -> Bool {
+  all.row(id) is some(comparison)
     and comparison.model == model
     and comparison.condition == condition
     and comparison.withdrawn is none
     and comparison.is_all_accepted()
 }
 
-spec fn disputes(state: State, id: Str, model: Str, condition: Condition) -> Bool {
-  state.comparisons.row(id) is some(comparison)
+spec fn disputes(all: Comparisons, id: Str, model: Str, condition: Condition) -> Bool {
+  all.row(id) is some(comparison)
     and comparison.model == model
     and comparison.condition == condition
     and comparison.withdrawn is none
     and comparison.has_unaccepted_stretch()
 }
 
-pub spec fn is_undisputed(state: State, model: Str, condition: Condition) -> Bool {
-  every id: Text { not disputes(state, id, model, condition) }
+pub spec fn is_undisputed(all: Comparisons, model: Str, condition: Condition) -> Bool {
+  every id: Text { not disputes(all, id, model, condition) }
 }
 
-spec fn rejects(state: State, id: Str, model: Str, condition: Condition) -> Bool {
-  disputes(state, id, model, condition)
-    and state.comparisons.row(id) is some(comparison)
+spec fn rejects(all: Comparisons, id: Str, model: Str, condition: Condition) -> Bool {
+  disputes(all, id, model, condition)
+    and all.row(id) is some(comparison)
     and comparison.has_rejected_stretch()
 }
 
 // Whether this is the reason to give. A rejection comes first, and then a missing ruling.
 pub spec fn is_obstacle(
   obstacle: Obstacle,
-  state: State,
+  all: Comparisons,
   model: Str,
   condition: Condition,
 ) -> Bool {
   match obstacle {
-    :rejected_comparison => any id: Text { rejects(state, id, model, condition) }
-    :awaiting_rulings => not is_undisputed(state, model, condition)
-      and every id: Text { not rejects(state, id, model, condition) }
-    :no_accepted_comparison => is_undisputed(state, model, condition)
-      and every id: Text { not backs(state, id, model, condition) }
+    :rejected_comparison => any id: Text { rejects(all, id, model, condition) }
+    :awaiting_rulings => not is_undisputed(all, model, condition)
+      and every id: Text { not rejects(all, id, model, condition) }
+    :no_accepted_comparison => is_undisputed(all, model, condition)
+      and every id: Text { not backs(all, id, model, condition) }
   }
 }
