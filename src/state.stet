@@ -65,6 +65,42 @@ pub State is saved_state.Stored {
       tx.keeps_rule("an upload is never changed or removed", uploads_are_fixed)
     proved require kept_uploads_are_fixed
 
+    registered_in_role = models.all_changes(before.models, (_, _, new) => {
+      model = new else return true
+      access.is_true_stamp(model.registered, before, tx, :submit)
+    })
+
+    recorded_in_role = recordings.all_changes(before.recordings, (_, _, new) => {
+      recording = new else return true
+      access.is_true_stamp(recording.uploaded, before, tx, :add_recording)
+    })
+
+    submitted_in_role = comparisons.all_changes(before.comparisons, (_, earlier, new) => {
+      (none, some(comparison)) = (earlier, new) else return true
+      access.is_true_stamp(comparison.submitted, before, tx, :submit)
+    })
+
+    uploaded_in_role = registered_in_role and recorded_in_role and submitted_in_role
+    kept_uploaded_in_role = tx.keeps_rule("an upload needs its author's role", uploaded_in_role)
+    proved require kept_uploaded_in_role
+
+    has_samples = recordings.all_changes(before.recordings, (id, _, _) => recorded_series.has(id))
+      and comparisons.all_changes(before.comparisons, (id, earlier, _) => {
+        earlier is not none or simulated_series.has(id)
+      })
+
+    kept_has_samples = tx.keeps_rule("a run is saved with its samples", has_samples)
+    proved require kept_has_samples
+
+    criteria_in_force = comparisons.all_changes(before.comparisons, (_, earlier, new) => {
+      (none, some(comparison)) = (earlier, new) else return true
+      standards.get(comparison.condition.maneuver.name)?.criteria == comparison.criteria
+    })
+
+    kept_criteria_in_force =
+      tx.keeps_rule("a comparison is made under the criteria in force", criteria_in_force)
+    proved require kept_criteria_in_force
+
     like_with_like = comparisons.all_changes(before.comparisons, (_, earlier, new) => {
       earlier is not none or (new is some(comparison) and after.fits_its_recording(comparison))
     })

@@ -82,12 +82,59 @@ fn state_with(comparison: Comparison) -> State {
   state.models.put("m", Model { name: "sedan", version: "1", vehicle: "P1", registered: stamp })
   state.models.put("van", Model { name: "van", version: "1", vehicle: "P2", registered: stamp })
   state.recordings.put("r", Recording { vehicle: "P1", condition: dry_100, uploaded: stamp })
+  state.standards.put("braking", standard_by("specialist"))
   state.comparisons.put("c", comparison)
   state
 }
 
 fn may_save(before: State, author: Str, id: Str, comparison: Comparison) -> Bool {
-  is_allowed(before, author, state => state.comparisons.put(id, comparison))
+  is_allowed(before, author, state => {
+    if not state.comparisons.has(id) { state.simulated_series.put(id, Series(run_of(two_misses))) }
+    state.comparisons.put(id, comparison)
+  })
+}
+
+test "each upload needs its role, and is under its author's name" {
+  (author, named) = (each(Role.all).name, each(Role.all).name)
+  (before, stamp) = (state_with(unruled()), stamp_of(named))
+  model = Model { name: "sedan", version: "2", vehicle: "P1", registered: stamp }
+  expect is_allowed(before, author, state => state.models.put("new", model))
+    == (author == "modeler" and named == author)
+  expect may_save(before, author, "new", Comparison { ..unruled(), submitted: stamp })
+    == (author == "modeler" and named == author)
+
+  may_record = is_allowed(before, author, state => {
+    state.recordings.put("new", Recording { vehicle: "P1", condition: dry_100, uploaded: stamp })
+    state.recorded_series.put("new", Series(run_of(real_stop)))
+  })
+
+  expect may_record == (author is "modeler" | "specialist" and named == author)
+}
+
+test "a run isn't saved without its samples" {
+  before = state_with(unruled())
+  recording = Recording { vehicle: "P1", condition: dry_100, uploaded: stamp_of("modeler") }
+  expect not is_allowed(before, "modeler", state => state.recordings.put("new", recording))
+  expect not is_allowed(before, "modeler", state => state.comparisons.put("new", unruled()))
+}
+
+test "a simulation's samples are never changed or removed" {
+  var before = state_with(unruled())
+  before.simulated_series.put("c", Series(run_of(two_misses)))
+  better = Series(run_of(real_stop))
+  expect not is_allowed(before, "modeler", state => state.simulated_series.put("c", better))
+  expect not is_allowed(before, "modeler", state => state.simulated_series.remove("c"))
+}
+
+test "a new comparison has its own maneuver's criteria, as they are now" {
+  var before = state_with(unruled()), lenient = unruled()
+  lenient.criteria.max_step_s = 60
+  expect not may_save(before, "modeler", "new", lenient)
+
+  before.standards.remove("braking")
+  before.standards.put("steering", standard_by("specialist"))
+  expect not may_save(before, "modeler", "new", unruled())
+  expect may_save(before, "specialist", "c", ruled([:accept]))
 }
 
 test "a comparison has its recording's vehicle and condition" {
@@ -115,8 +162,14 @@ fn ruled(verdicts: [Verdict], by: Str = "specialist") -> Comparison {
 
 test "only a specialist rules, under their own name" {
   (author, named, id) = (each(Role.all).name, each(Role.all).name, each("c", "new"))
-  expect may_save(state_with(unruled()), author, id, ruled([:accept], named))
-    == (author == "specialist" and named == author)
+  var before = state_with(unruled()), comparison = ruled([:accept], named)
+  if id == "new" {
+    // They may submit it, so that only its ruling is in question.
+    for role in Role.all { before.roles.put(role.name, [role, :modeler]) }
+    comparison.submitted = stamp_of(author)
+  }
+
+  expect may_save(before, author, id, comparison) == (author == "specialist" and named == author)
 }
 
 test "a ruling is never changed or removed" {
