@@ -56,5 +56,6 @@ pub fn stamp(state: State, tx: Tx, action: Action) -> Stamp {
 
 // Whether a stamp names this change's author and time, and they may take the action.
 pub fn is_true_stamp(stamp: Stamp, state: State, tx: Tx, action: Action) -> Bool {
+  if tx.members.get(tx.user_id) is some(author) and author.name != stamp.name { return false }
   stamp.member == tx.user_id and stamp.at == tx.now and may(state, tx.user_id, action)
 }

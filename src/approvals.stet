@@ -124,6 +124,7 @@ spec fn is_kept(before: Approval?, after: Approval?, by: Stamp) -> Bool {
 
 spec fn Approval.is_sound(self, all: Comparisons, signed: Stamp) -> Bool {
   @signed == signed
+    and (@ended?.by else signed) == signed
     and support.at(all, @model, @condition) returns _
     and support.at(all, @model, @condition) == :accepted(@comparisons)
 }

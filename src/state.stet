@@ -138,6 +138,7 @@ pub State is saved_state.Stored {
     signed_on_evidence = approvals.all_changes(before.approvals, (_, earlier, new) => {
       (none, some(approval)) = (earlier, new) else return true
       access.is_true_stamp(approval.signed, before, tx, :sign)
+        and (approval.ended?.by else approval.signed) == approval.signed
         and support.at(comparisons, approval.model, approval.condition)
           == :accepted(approval.comparisons)
     })

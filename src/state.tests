@@ -1,6 +1,7 @@
 // These tests break each rule in `State.rules` on purpose. The routes never do, so nothing else
 // would notice if a rule were weakened or removed.
 import json
+import server/members
 import ./access { Stamp }
 import ./approvals { Ending }
 import ./conditions { Condition }
@@ -225,4 +226,26 @@ test "only a lead withdraws a comparison, and that's final" {
   expect may_save(state_with(unruled()), author, "c", withdrawn)
     == (author == "lead" and named == author)
   expect not may_save(state_with(withdrawn), author, "c", unruled())
+}
+
+test "a stamp shows its author's own name" {
+  var joining = saved_state.fake_tx("", Moment.epoch())
+  id = members.add_account(edit joining, "lee", members.no_password(), database).id
+  var tx = saved_state.fake_tx(id, Moment.epoch()), state = State {}
+  tx.members = joining.members
+  state.roles.put(id, [:lead])
+
+  stamp = access.stamp(state, tx, :sign)
+  expect stamp.name == "lee" and access.is_true_stamp(stamp, state, tx, :sign)
+  expect not access.is_true_stamp(Stamp { ..stamp, name: "sam" }, state, tx, :sign)
+  expect not access.is_true_stamp(Stamp { ..stamp, at: stamp.at - 1h }, state, tx, :sign)
+}
+
+test "a new approval can't say that someone else has ended it" {
+  ended = Approval {
+    ..approval_by("lead"),
+    ended: Ending { reason: "why", by: stamp_of("reader") },
+  }
+
+  expect not may_sign(state_with(ruled([:accept, :accept])), "lead", ended)
 }
