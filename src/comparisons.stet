@@ -7,7 +7,7 @@ import ./access
 import ./conditions { Condition }
 import ./criteria { Criteria }
 import ./evidence { Comparison }
-import ./findings
+import ./findings { Compared }
 import ./pages { Page, Wanted }
 import ./reports { Report, Summary }
 import ./series { Series, Upload, large_requests }
@@ -30,8 +30,7 @@ fn create(caller: SignedIn<Text>, request: Request, id: Str, body: Later<Submiss
   access.permit(database.state(), caller.id, :submit)
   new = body.read()
   (recorded, criteria) = database.read(request, state => reference_for(state, id, new))
-  simulated = request.compute(() => Series(new.series))
-  found = request.compute(() => findings.compare(recorded, simulated, criteria))
+  compared = request.compute(() => Compared(recorded, Series(new.series), criteria))
 
   database.write(request, caller, (state, tx) => {
     submitted = access.stamp(state, tx, :submit)
@@ -40,28 +39,47 @@ fn create(caller: SignedIn<Text>, request: Request, id: Str, body: Later<Submiss
     check_fit(state, id, new)
 
     // Criteria may have changed while the runs were compared.
-    if criteria_for(state, new.condition) != criteria {
+    if criteria_for(state, new.condition) != compared.criteria {
       fail error.conflict("the criteria have just changed, so send it again", code: "try_again")
     }
 
-    comparison = Comparison {
-      model: id,
-      recording: new.recording,
-      condition: new.condition,
-      criteria,
-      findings: found,
-      submitted,
-    }
-
     comparison_id = tx.new_id()
-    state.comparisons.insert(comparison_id, comparison)
-    state.simulated_series.insert(comparison_id, simulated)
+    comparison = save(edit state, comparison_id, id, new, compared, submitted)
     Created(reports.report(comparison_id, comparison)).respond()
   })
 }
 
+fn save(
+  edit state: State,
+  id: Str,
+  model: Str,
+  new: Submission,
+  compared: Compared,
+  submitted: access.Stamp,
+) -> Comparison {
+  // The findings that are saved come from the samples and the criteria that are saved with them.
+  claim state.comparisons.row(id) is some(saved) and identical(saved, result)
+  claim state.simulated_series.row(id) is some(simulated)
+    and result.findings.are_of_simulation(simulated, result.criteria)
+
+  comparison = Comparison {
+    model,
+    recording: new.recording,
+    condition: new.condition,
+    criteria: compared.criteria,
+    findings: compared.findings,
+    submitted,
+  }
+
+  state.comparisons.insert(id, comparison)
+  state.simulated_series.insert(id, compared.simulated)
+  comparison
+}
+
 // What a submission is to be compared with, and how.
 fn reference_for(state: State, model_id: Str, new: Submission) -> (Series, Criteria) {
+  claim if succeeds { state.recorded_series.row(new.recording) == result.0 }
+
   check_fit(state, model_id, new)
   recorded = state.recorded_series.get(new.recording) else panic("a recording has its series")
   (recorded, criteria_for(state, new.condition))

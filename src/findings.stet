@@ -16,6 +16,20 @@ pub data Finding { channel: Text, stretch: Stretch }
 // Times are in microseconds. Each onset is on its own run's clock, and the rest count from there.
 pub data Findings { recorded_onset: Int, simulated_onset: Int, duration: Int, items: List<Finding> }
 
+// Findings, together with what they came from. A proof can't see through `request.compute`, so this
+// type's claim is what carries `compare`'s as far as the store.
+pub type Compared {
+  pub readonly simulated: Series,
+  pub readonly criteria: Criteria,
+  pub readonly findings: Findings,
+}
+  claim @findings.are_of_simulation(@simulated, @criteria)
+
+pub fn Compared.new(recorded: Series, take simulated: Series, criteria: Criteria) -> Compared {
+  findings = compare(recorded, simulated, criteria)
+  Compared { simulated, criteria, findings }
+}
+
 type Side = recording | simulation
 
 pub fn compare(recorded: Series, simulated: Series, criteria: Criteria) -> Findings {
@@ -107,6 +121,10 @@ pub spec fn Findings.are_of(self, recorded: Series, simulated: Series, criteria:
   @is_aligned(recorded, simulated, criteria)
     and @has_whole_window(recorded, criteria)
     and @has_every_stretch(recorded, simulated, criteria)
+}
+
+pub spec fn Findings.are_of_simulation(self, simulated: Series, criteria: Criteria) -> Bool {
+  any recorded: Series { @are_of(recorded, simulated, criteria) }
 }
 
 // Each run's time 0 is where its own trigger channel first reaches the threshold.
