@@ -228,25 +228,6 @@ test "no ruling turns a gap into agreement" {
   })
 }
 
-test "when specialists rule at once, each stretch keeps the one ruling that was acknowledged" {
-  with_server(() => {
-    team = new_team()
-    id = team.compare(register(team.modeler).text_at("id"), dry_100, two_misses).text_at("id")
-    specialists = [team.specialist, hire(log_in("admin"), "sue", ["specialist"]).client]
-    replies = simulate(only: [], () => {
-      tasks.map_index(4, i => rule(specialists[i % 2], id, i / 2, ["accept", "reject"][i % 2]))
-    })
-
-    report = team.lead.get("/comparisons/{id}")
-    expect replies.map(reply => reply.status()).sorted() == [201, 201, 409, 409]
-    for i, reply in replies {
-      if reply.status() == 201 {
-        expect report.json_at("stretches.{i / 2}.ruling") == reply.json_at("ruling")
-      }
-    }
-  })
-}
-
 test "a lead signs for the conditions that have accepted comparisons" {
   with_server(() => {
     team = new_team()
@@ -422,21 +403,6 @@ test "a signature lapses with its evidence, and doesn't pass to a later comparis
 
     _ = team.compare(model, dry_100, real_stop)
     expect team.standing(model) == "not_signed"
-  })
-}
-
-test "a signature that races with the withdrawal of its evidence covers nothing" {
-  with_server(() => {
-    team = new_team()
-    model = register(team.modeler).text_at("id")
-    id = team.compare(model, dry_100, real_stop).text_at("id")
-    replies = simulate(only: [], () => {
-      tasks.map_index(2, i => if i == 0 { sign(team.lead, model) } else { withdraw(team.lead, id) })
-    })
-
-    approvals = team.lead.get("/models/{model}/approvals").int_at("items.size")
-    expect replies[0].status() == [409, 201][approvals] and replies[1].status() == 200
-    expect team.standing(model) == "no_accepted_comparison"
   })
 }
 

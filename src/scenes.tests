@@ -143,3 +143,15 @@ pub fn revoke(by: TestClient, model: Str, conditions: Str = scope([100])) -> Rep
 pub fn withdraw(by: TestClient, comparison: Str) -> Reply {
   by.post("/comparisons/{comparison}/withdrawal", `{"reason": "the sensor was loose"}`)
 }
+
+// The admin, with every role and the usual criteria for braking.
+pub fn lone_admin() -> Person {
+  admin = enter("/login", "admin")
+  expect grant(admin.client, admin, ["modeler", "specialist", "lead"]).status() == 200
+  expect admin.client.put("/criteria/braking", usual_criteria).status() == 200
+  admin
+}
+
+pub fn Person.as_team(self) -> Team {
+  Team { modeler: @client, specialist: @client, lead: @client, reader: @client }
+}
