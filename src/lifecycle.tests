@@ -1,0 +1,151 @@
+// Takes generated steps on both the server and a plain version of NOTES.md's rules. The proofs say
+// what is never saved. This says that what should be saved is, under the model that was named.
+import server/scenarios { power_loss, start }
+import ./conditions { Condition }
+import ./main
+import ./scenes {
+  Team, admin_settings, ask, dry_100, lone_admin, real_stop, register, revoke, rule, scope, sign,
+  stop_with_dropout, two_misses, withdraw,
+}
+
+with scenarios
+
+// A model and a speed. The first comes up most, so that its steps build on each other.
+const places: List<(Int, Int)> = [(0, 100), (0, 100), (0, 100), (0, 60), (1, 100)]
+type Place = Int where 0 <= it < 5
+type Age = Int where 0 <= it < 3  // 0 is the latest comparison.
+
+type Step =
+  | good_run(Place)
+  | run(Place, has_misses: Bool, has_gap: Bool)
+  | accept_all(Age)
+  | rule(Age, is_first: Bool, accepts: Bool)
+  | withdraw(Age)
+  | sign(Place)
+  | sign_both_speeds
+  | revoke(Place)
+
+data PlainRun {
+  id: Text,
+  place: (Int, Int),
+  has_gap: Bool,
+  verdicts: List<Bool?>,
+  is_withdrawn: Bool = false,
+}
+
+data PlainSignature { id: Text, runs: List<Text> }
+
+data Plain {
+  models: List<Text>,
+  runs: List<PlainRun> = [],
+  signatures: Map<(Int, Int), PlainSignature> = Map(),
+}
+
+fn Plain.accepted(self, place: (Int, Int)) -> List<Text> {
+  @runs
+    .filter(run => run.place == place and not run.is_withdrawn and not run.has_gap)
+    .filter(run => run.verdicts.all(verdict => verdict == true))
+    .map(run => copy run.id)
+}
+
+fn Plain.standing(self, place: (Int, Int)) -> Text {
+  runs = @runs.filter(run => run.place == place and not run.is_withdrawn)
+  if runs.any(run => run.verdicts.has(false)) { return "rejected_comparison" }
+  if runs.any(run => run.verdicts.has(none)) { return "awaiting_rulings" }
+
+  accepted = @accepted(place)
+  if accepted.is_empty() { return "no_accepted_comparison" }
+  signature = @signatures.get(place) else return "not_signed"
+  if signature.runs.any(id => accepted.has(id)) { "approved" } else { "not_signed" }
+}
+
+fn Plain.follow(edit self, team: Team, step: Step) {
+  match step {
+    :good_run(place) => @compare(team, places[place], has_misses: false, has_gap: false)
+    :run(place, has_misses, has_gap) => @compare(team, places[place], has_misses, has_gap)
+    :accept_all(age) => for is_first in [true, false] {
+      @rule_on(team, age, is_first, accepts: true)
+    }
+    :rule(age, is_first, accepts) => @rule_on(team, age, is_first, accepts)
+    :withdraw(age) => if edit @runs.get(@runs.size - 1 - age) is some(run) {
+      expect withdraw(team.lead, run.id).status() == if run.is_withdrawn { 409 } else { 200 }
+      run.is_withdrawn = true
+    }
+    :sign(place) => @sign_for(team, places[place].0, [places[place].1])
+    :sign_both_speeds => @sign_for(team, 0, [100, 60])
+    :revoke(place) => {
+      (model, speed) = places[place]
+      was_signed = @signatures.swap_remove((model, speed)) is not none
+      expect revoke(team.lead, @models[model], scope([speed])).status()
+        == if was_signed { 200 } else { 409 }
+    }
+  }
+}
+
+fn Plain.compare(edit self, team: Team, place: (Int, Int), has_misses: Bool, has_gap: Bool) {
+  report = team.compare(
+    @models[place.0],
+    Condition { ..dry_100, speed_kmh: place.1 },
+    simulated: if has_misses { two_misses } else { real_stop },
+    recorded: if has_gap { stop_with_dropout } else { real_stop },
+  )
+  verdicts = List.filled<Bool?>(if has_misses { 2 } else { 0 }, none)
+  @runs.push(PlainRun { id: report.text_at("id"), place, has_gap, verdicts })
+}
+
+fn Plain.rule_on(edit self, team: Team, age: Age, is_first: Bool, accepts: Bool) {
+  edit run = @runs.get(@runs.size - 1 - age) else return
+  miss = if is_first { 0 } else { 1 }
+  earlier = run.verdicts.get(miss) else return
+  number = if run.has_gap { 2 * miss } else { miss }  // The gap is between the two misses.
+  is_open = earlier is none and not run.is_withdrawn
+  reply = rule(team.specialist, run.id, number, if accepts { "accept" } else { "reject" })
+  expect reply.status() == if is_open { 201 } else { 409 }
+  if is_open { run.verdicts[miss] = accepts }
+}
+
+fn Plain.sign_for(edit self, team: Team, model: Int, speeds: [Int]) {
+  is_supported = speeds.all(speed => @standing((model, speed)) is "approved" | "not_signed")
+  reply = sign(team.lead, @models[model], scope(speeds))
+  expect reply.status() == if is_supported { 201 } else { 409 }
+  if not is_supported { return }
+
+  for i, speed in speeds {
+    runs = @accepted((model, speed))
+    @signatures[(model, speed)] = PlainSignature { id: reply.text_at("approvals.{i}.id"), runs }
+  }
+}
+
+fn Plain.check_coverage(self, team: Team) {
+  speeds = [100, 60, 80]
+  for model, id in @models {
+    answer = ask(team.reader, id, scope(speeds))
+    for i, speed in speeds {
+      standing = @standing((model, speed))
+      expect answer.int_at("conditions.{i}.condition.speed_kmh") == speed
+      expect answer.text_at("conditions.{i}.standing") == standing
+      if standing == "approved" {
+        expect @signatures.get((model, speed))?.id == answer.text_at("conditions.{i}.approval")
+      }
+    }
+  }
+}
+
+test "coverage follows a plain version of the rules, whatever is done" (steps: [Step; 14]) {
+  set_time_limit(5m)
+  scenarios.run(main.main, settings: admin_settings, () => {
+    team = lone_admin().as_team()
+    var plain = Plain {
+      models: ["1", "2"].map(version => register(team.modeler, version).text_at("id")),
+    }
+
+    for step in steps {
+      plain.follow(team, step)
+      plain.check_coverage(team)
+    }
+
+    power_loss()
+    start([])
+    plain.check_coverage(team)
+  })
+}
