@@ -3,6 +3,7 @@ import tasks
 import server/access_test { Customer }
 import server/request_search
 import server/scenarios { Reply, TestClient, anonymous, power_loss, start }
+import server/two_worlds
 import ./conditions { Condition, Scope }
 import ./scenes {
   admin_settings, grant, hire, join, log_in, new_team, usual_criteria, dry_100, real_stop, record,
@@ -403,6 +404,59 @@ test "a signature lapses with its evidence, and doesn't pass to a later comparis
 
     _ = team.compare(model, dry_100, real_stop)
     expect team.standing(model) == "not_signed"
+  })
+}
+
+test "someone who loses their roles can't fetch an old reply, but their decisions stand" {
+  with_server(() => {
+    (team, admin) = (new_team(), log_in("admin"))
+    ann = hire(admin, "ann", ["specialist", "lead"])
+    keyed = ann.client.with_header("idempotency-key", "first-ruling")
+    model = register(team.modeler).text_at("id")
+    id = team.compare(model, dry_100, two_misses).text_at("id")
+    expect rule(keyed, id, 0, "accept").contains("looked at the plot")
+    _ = rule(ann.client, id, 1, "accept")
+    _ = sign(ann.client, model)
+
+    expect grant(admin, ann, []).status() == 200
+    expect not rule(keyed, id, 0, "accept").contains("looked at the plot")
+    expect revoke(ann.client, model).status() == 403
+    expect team.standing(model) == "approved"
+  })
+}
+
+// The writes whose bodies two_worlds can't make up.
+fn try_writes(outsider: TestClient, model: Str) {
+  _ = record(outsider, dry_100, run_of(real_stop))
+  _ = submit(outsider, model, "unknown", dry_100, run_of(real_stop))
+  _ = sign(outsider, model)
+  _ = revoke(outsider, model)
+}
+
+test "someone with no role can't tell that a model exists" {
+  set_time_limit(5m)
+  two_worlds.run(with_server, worlds => {
+    team = new_team()
+    outsiders = [join("stranger").client, anonymous()]
+    model =
+      worlds.secretly(owner: team.modeler, outsiders, () => register(team.modeler)).text_at("id")
+    for outsider in outsiders { try_writes(outsider, model) }
+  })
+}
+
+test "a reader learns how a condition stands, and nothing of its samples or stretches" {
+  set_time_limit(5m)
+  two_worlds.run(with_server, worlds => {
+    team = new_team()
+    model = register(team.modeler).text_at("id")
+    _ = worlds.secretly_either(
+      owner: team.modeler,
+      outsiders: [team.reader],
+      () => team.compare(model, dry_100, two_misses),
+      () => team.compare(model, dry_100, real_stop, recorded: [0.0, 2.0, 3.0, none, 8.0, 3.0]),
+    )
+    try_writes(team.reader, model)
+    expect team.standing(model) == "awaiting_rulings"
   })
 }
 
