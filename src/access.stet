@@ -32,7 +32,23 @@ table allows(role: Role, action: Action) -> Bool {
 }
 
 pub fn may(state: State, member: Str, action: Action) -> Bool {
+  // The routes and the rules on stored data both ask here, so they'd share a slip in `allows`.
+  claim match action {
+    :set_criteria | :rule => result == has_role(state, member, :specialist)
+    :sign | :withdraw => result == has_role(state, member, :lead)
+    :submit => result == has_role(state, member, :modeler)
+    :add_recording =>
+      result == (has_role(state, member, :modeler) or has_role(state, member, :specialist))
+    :see_evidence => result
+      == any role: Role { role is not :reader and has_role(state, member, role) }
+    :see_approvals => result == any role: Role { has_role(state, member, role) }
+  }
+
   state.roles.get(member) is some(roles) and roles.any(role => allows(role, action))
+}
+
+spec fn has_role(state: State, member: Str, role: Role) -> Bool {
+  state.roles.row(member) is some(roles) and roles.has(role)
 }
 
 pub fn permit(state: State, member: Str, action: Action) {
