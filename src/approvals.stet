@@ -122,6 +122,7 @@ spec fn is_kept(before: Approval?, after: Approval?, by: Stamp) -> Bool {
   was.ended is none and ending.by == by and after == Approval { ..was, ended: ending }
 }
 
+// It has this signature's stamp alone, and names the comparisons that are accepted now.
 spec fn Approval.is_sound(self, all: Comparisons, signed: Stamp) -> Bool {
   @signed == signed
     and (@ended?.by else signed) == signed

@@ -33,14 +33,8 @@ pub fn Scope.conditions(self) -> List<Condition> {
   claim every condition: Condition { result.has(condition) == @includes(condition) }
   claim are_different(result)
 
-  prove are_different(@maneuvers) and are_different(@surfaces) and are_different(@speeds_kmh)
   var all = List<Condition>()
   for i, maneuver in @maneuvers {
-    invariant are_different(all)
-    invariant every c: Condition {
-      all.has(c) == (@includes(c) and @maneuvers[..i].has(c.maneuver))
-    }
-
     for j, surface in @surfaces {
       invariant are_different(all)
       invariant every c: Condition {

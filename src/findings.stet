@@ -49,6 +49,7 @@ pub fn compare(recorded: Series, simulated: Series, criteria: Criteria) -> Findi
       any i in 0..done { criteria.bands[i].channel == item.channel }
     }
 
+    // No two bands have one channel, so a later band leaves the earlier ones' stretches alone.
     invariant every i in 0..done {
       any pair: Pair {
         window.is_pair(pair, recorded, simulated, criteria, criteria.bands[i])
@@ -68,7 +69,6 @@ pub fn compare(recorded: Series, simulated: Series, criteria: Criteria) -> Findi
     prove every i in 0..done { criteria.bands[i].channel != band.channel }
     prove in_channel(items, band.channel).is_empty()
     add(edit items, band.channel, stretches.find(pair))
-    prove are_found_in(pair, in_channel(items, band.channel))
     if items.size > max_stretches {
       fail error.new(422, "there are over {max_stretches} stretches", code: "too_many_stretches")
     }

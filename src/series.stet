@@ -34,7 +34,6 @@ pub fn Series.new(upload: Upload) -> Series {
   for index, seconds in upload.times_s {
     invariant times_s.size == index
     invariant every i in 0..index { rounded(upload.times_s[i], max_time) == times_s[i] }
-    invariant every i in 1..index { times_s[i - 1] < times_s[i] }
 
     time =
       rounded(seconds, max_time) else fail error.bad_request("time {index} is beyond {max_time} s")

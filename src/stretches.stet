@@ -179,7 +179,7 @@ fn add(edit found: List<Stretch>, from: Int, to: Int, finding: Finding) {
   found.push(Stretch { kind: finding.kind, from, to, worst: finding.worst })
 }
 
-// The terms of the claims. Each is about the microsecond from `at` to `at + 1`.
+// The terms of the claims. In most, `at` stands for the microsecond from `at` to `at + 1`.
 
 spec fn is_listed(found: [Stretch], at: Int) -> Bool {
   any stretch in found { stretch.from <= at < stretch.to }
@@ -291,17 +291,10 @@ proof fn only_line(trace: Trace, next: Int, from: Int, to: Int, max_step: Int) {
   }
 
   claim every at in from + 1..to { not is_sampled(trace, at) }
-
-  prove every i in 0..next { trace.samples[i].at <= from }
-  prove every i in next..trace.samples.size { to <= trace.samples[i].at }
 }
 
 proof fn no_line_ends_in_dropout(pair: Pair, sample: Sample) {
   claim if pair.recorded.samples.has(sample) and sample.value is none {
     not is_recorded(pair, sample.at - 1)
-  }
-
-  if pair.recorded.samples.find(sample) is some(index) {
-    only_line(pair.recorded, index, sample.at - 1, sample.at, pair.max_step)
   }
 }

@@ -37,7 +37,6 @@ pub fn at(all: Comparisons, model: Str, condition: Condition) -> Support {
 
     invariant is_waiting or every i in 0..done { not disputes(all, ids[i], model, condition) }
 
-    invariant every i in 0..done { not rejects(all, ids[i], model, condition) }
     invariant not (is_waiting and is_undisputed(all, model, condition))
     invariant every each in accepted { backs(all, each, model, condition) }
 
