@@ -1,8 +1,14 @@
 # Notes
 
 ## Open questions
-SPEC.md is silent on these. Each has the cautious answer for now.
+SPEC.md is silent on these. Each has the answer that holds for now.
 
+- **Is a swing from above the band to below it two stretches?** Only if a sample on the way is inside
+  the band. Otherwise it's one stretch with one ruling, whose report shows the larger difference alone.
+- **Does a gap in the trigger channel count?** Only where the threshold is crossed, or in the window if
+  that channel has a band. An earlier gap is passed over, though it could hide an earlier crossing.
+- **Does a sample count if there's a gap on both sides of it?** No, however far off it is. So a
+  simulation that's sampled too sparsely supports no approval, but doesn't block one either.
 - **Does approval at 60 and at 100 km/h cover 80?** No. Nothing is interpolated between speeds, or
   carried over between surfaces or from braking to steering.
 - **May a specialist accept a gap?** No. A comparison with a gap supports no approval, however short
@@ -24,6 +30,7 @@ SPEC.md is silent on these. Each has the cautious answer for now.
    rejected stretch, or one that awaits its ruling, unless a lead has withdrawn it and said why.
 5. Only a specialist rules and only a lead signs, each under their own name.
 6. What was uploaded, found, ruled or signed is never rewritten or lost.
+7. A comparison is saved only under the criteria that are then in force for its maneuver.
 
 ## Other rules
 - A signature is all or nothing. If one condition lacks support, the reply lists it and none is signed.
@@ -33,7 +40,8 @@ SPEC.md is silent on these. Each has the cautious answer for now.
 - The list of approvals is a history of signatures. Only the coverage route says what holds today.
 - Rulings and withdrawals are final. To undo a wrong ruling, a lead withdraws the comparison and the
   modeler submits it again.
-- A comparison keeps the criteria that it was made under. New criteria don't reopen it.
+- A comparison keeps the criteria that it was made under. New criteria don't reopen it. If they
+  change while a run is being compared, it's refused with 409 `try_again`, and can be sent again.
 - A stretch runs between the samples on either side of it. One sample inside the band splits an
   excursion into two stretches, and each channel has its own.
 - Runs aren't compared if either lacks a channel of the criteria, or its trigger is crossed in a gap,

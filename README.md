@@ -90,20 +90,51 @@ A series has up to 100,000 times and 16 channels, in a body of up to 40 MiB. Val
 whole km/h, up to 500, and a scope has up to 20 surfaces.
 
 ## What's proved, and what's tested
-**Proved**, taking the store's tables and indexes on trust:
-- For one channel of two aligned runs, every microsecond of the window that's in no stretch was
-  recorded, was simulated and is inside the band. Every microsecond that wasn't recorded is in a gap,
-  and so is every recorded `null` from time 0 until just before the window's end.
+The proofs take the store's tables and indexes on trust, and say nothing of a call that panics.
+
+**Proved of a comparison:**
+- A parsed series is taken exactly when it's within the limits and its times rise. Every time, channel
+  and value keeps its place. A `null` stays a dropout, and no number becomes one.
+- Each run's time 0 is where its trigger channel is first seen to reach the threshold, rounded down to
+  a microsecond. The window runs to the recording's end, or for `min_duration_s` if that's longer.
+- In each band's channel, every microsecond of the window that's in no stretch was recorded, was
+  simulated and is inside the band. A time is in a `gap` just when it wasn't recorded, and is
+  `not_simulated` just when only the simulation lacks it.
+- A channel's stretches don't overlap, and run between samples or the window's ends. One that's
+  `outside_band` does leave the band, and never runs past a sample of either run where they're within
+  it. Only such a sample or a change of kind splits a stretch.
+- A comparison has all of every band's stretches, and no others. A submission saves them with the
+  simulation and the criteria that they came from.
 - A comparison is accepted exactly when it isn't withdrawn, nothing in it is a gap or unsimulated,
   and each stretch has its own accepting ruling. A ruling changes no other stretch's.
+- src/harms.stet joins those up. A comparison is never accepted if its recording has a `null` in a
+  band's channel, at time 0 or later. In an accepted one, every microsecond of each band's channel is
+  inside the band or in an accepted stretch. And a time outside the band that nobody has accepted
+  leaves the comparison awaiting rulings or rejected, unless it's withdrawn.
+
+**Proved of a coverage reply:**
 - A study is called covered exactly when each of its conditions has a signature in force that names
   an accepted comparison of that model and condition, and no comparison there, unless it's withdrawn,
   has a stretch outside the band that's rejected or awaits its ruling.
+- It lists each condition that was asked for once, and no other. Each `standing` is true, and is the
+  first that applies of `rejected_comparison`, `awaiting_rulings`, `no_accepted_comparison` and
+  `not_signed`. Only an `approved` one names an approval, which is in force for that condition.
 
-**Checked on every write:** a signature needs accepted comparisons. A comparison has its recording's
-vehicle and condition. Only specialists rule and only leads sign, revoke or withdraw, under their own
-names. Uploads, findings, rulings and signatures are never rewritten or removed.
+**Proved for every route, and also checked on every write:**
+- A signature needs accepted comparisons of its model and condition, and none against it.
+- A new comparison has its recording's vehicle and condition, and the criteria that are in force.
+- Only the admin grants roles, only specialists set criteria or rule, and only leads sign, revoke or
+  withdraw. An upload needs the role that Routes gives. All but a grant bear their author's own name.
+- A run is saved with its samples. Uploads, findings, rulings and signatures are never rewritten or
+  removed.
 
-**Only tested:** reading uploads, alignment, choosing the window, gathering the channels' stretches
-into a comparison, where one stretch ends and the next begins, that there are no false alarms, the
-figures in a report, who may read or upload what, and surviving crashes, retries and races.
+**Only tested:**
+- Reading and writing JSON, and rounding each uploaded number and testing its range.
+- That a route passes on what it was sent: the right recording's samples, the model that was named,
+  the verdict that was given.
+- That a valid request succeeds, and which refusal another gets. That includes runs that can't be
+  compared, and `try_again` for criteria that change while a run is compared.
+- A report's figures, such as `worst_difference`, and the order of a reply's conditions.
+- That each route that reads asks for the right role, and that no reply leaks a model to someone with
+  no role, or samples and stretches to a reader.
+- Surviving crashes, retries and races. Each race has about 300 runs, which isn't every order.
