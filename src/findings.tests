@@ -42,6 +42,13 @@ test "a spike between two recorded samples is found" {
   expect compared(run_of(real_stop), simulated).items == [in_decel(:outside_band, 1, 2, 12_000_000)]
 }
 
+test "a stretch that's only just outside the band isn't reported as inside it" {
+  var simulated = run_of([0.0, 0.0, 0.0, -1.0, 0.0, 0.0, 0.0])
+  simulated.times_s = [0.0, 1.0, 2.0, 2.5, 3.0, 4.0, 5.0]
+  expect compared(run_of([0.0, 0.0, 0.0, 0.000001, 0.0, 0.0]), simulated).items
+    == [in_decel(:outside_band, 1, 2, -1_000_001)]
+}
+
 test "two runs that both stop early don't agree about the rest" {
   found = compared(run_of(real_stop[..3]), run_of(real_stop[..3]))
   expect found.items == [in_decel(:gap, 1, 4)]

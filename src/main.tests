@@ -191,6 +191,20 @@ test "a comparison is accepted once each stretch has its own ruling" {
   })
 }
 
+test "accepting a stretch above the band doesn't accept the one below it that follows" {
+  with_server(() => {
+    team = new_team()
+    model = register(team.modeler).text_at("id")
+    report = team.compare(model, dry_100, [0.0, 2.0, 11.0, 5.1, 8.0, 3.0])
+    id = report.text_at("id")
+
+    expect rule(team.specialist, id, 0, "accept").text_at("comparison_status") == "awaiting_rulings"
+    expect sign(team.lead, model).status() == 409
+    expect report.json_at("stretches.0.worst_difference") == "3.000000"
+    expect report.json_at("stretches.1.worst_difference") == "-2.900000"
+  })
+}
+
 test "one rejection rejects the comparison for good" {
   with_server(() => {
     team = new_team()
