@@ -35,6 +35,10 @@ pub fn find(pair: Pair) -> List<Stretch> {
     no_line_ends_in_dropout(pair, sample)
   }
 
+  // Nothing is hidden from whoever rules. Each moment outside the band is in a stretch that shows a
+  // difference on the same side, and at least as large.
+  claim shows_every_excursion(pair, result, pair.end)
+
   // The stretches are inside the window and in order, and don't overlap.
   claim is_in_order(result, pair.end)
 
@@ -60,6 +64,7 @@ pub fn find(pair: Pair) -> List<Stretch> {
     invariant from >= 0 and (from <= pair.end or found.is_empty())
     invariant is_in_order(found, from)
     invariant every stretch in found { has_right_kind(pair, stretch) }
+    invariant shows_every_excursion(pair, found, from)
     invariant is_edge(pair, from)
     invariant every stretch in found { is_edge(pair, stretch.from) and is_edge(pair, stretch.to) }
     invariant every stretch in found {
@@ -209,6 +214,43 @@ spec fn kind_at(pair: Pair, at: Int) -> Kind {
 
 spec fn has_right_kind(pair: Pair, stretch: Stretch) -> Bool {
   every at in stretch.from..stretch.to { kind_at(pair, at) == stretch.kind }
+}
+
+spec fn shows_every_excursion(pair: Pair, found: [Stretch], end: Int) -> Bool {
+  every at in 0..end {
+    every moment in at..=at + 1 {
+      every difference: Int {
+        if is_out_by(pair, at, moment, difference) {
+          any stretch in found { stretch.shows(moment, difference) }
+        }
+      }
+    }
+  }
+}
+
+pub spec fn Stretch.shows(self, moment: Int, difference: Int) -> Bool {
+  @kind is :outside_band
+    and @from <= moment <= @to
+    and @worst is some(worst)
+    and (0 < difference <= worst or worst <= difference < 0)
+}
+
+// Both traces have the microsecond `at`, and at `moment`, which is one of its ends, they're outside
+// the band by a difference that rounds up to this one or more.
+pub spec fn is_out_by(pair: Pair, at: Int, moment: Int, difference: Int) -> Bool {
+  difference.abs() > pair.tolerance and any recorded: Line {
+    any simulated: Line {
+      spans(pair.recorded, recorded, at, pair.max_step)
+        and spans(pair.simulated, simulated, at, pair.max_step)
+        and differ_by(recorded, simulated, moment, difference)
+    }
+  }
+}
+
+spec fn differ_by(recorded: Line, simulated: Line, at: Int, difference: Int) -> Bool {
+  scale = recorded.width() * simulated.width()
+  (difference > 0 and apart(recorded, simulated, at) > (difference - 1) * scale)
+    or (difference < 0 and apart(recorded, simulated, at) < (difference + 1) * scale)
 }
 
 spec fn is_in_order(found: [Stretch], end: Int) -> Bool {
