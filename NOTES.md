@@ -3,8 +3,6 @@
 ## Open questions
 SPEC.md is silent on these. Each has the answer that holds for now.
 
-- **Is a swing from above the band to below it two stretches?** Only if a sample on the way is inside
-  the band. Otherwise it's one stretch with one ruling, whose report shows the larger difference alone.
 - **Does a gap in the trigger channel count?** Only where the threshold is crossed, or in the window if
   that channel has a band. An earlier gap is passed over, though it could hide an earlier crossing.
 - **Does a sample count if there's a gap on both sides of it?** No, however far off it is. So a
@@ -24,7 +22,7 @@ SPEC.md is silent on these. Each has the answer that holds for now.
 1. A model is never approved, and no study is covered, at a maneuver, surface and speed that has no
    accepted comparison for that model.
 2. A comparison isn't accepted until each of its stretches outside the band has its own ruling that
-   accepts it.
+   accepts it. No ruling covers both sides of the band, or a larger difference than its report shows.
 3. A gap in a recording is never counted as agreement.
 4. A good run never hides a bad one: no study is covered at a condition where a comparison has a
    rejected stretch, or one that awaits its ruling, unless a lead has withdrawn it and said why.
@@ -44,6 +42,9 @@ SPEC.md is silent on these. Each has the answer that holds for now.
   change while a run is being compared, it's refused with 409 `try_again`, and can be sent again.
 - A stretch runs between the samples on either side of it. One sample inside the band splits an
   excursion into two stretches, and each channel has its own.
+- A swing from above the band to below it, or back, is two stretches even with no sample between.
+  They meet where the runs cross, rounded down to a microsecond, so the first may have no length.
+- A stretch's `worst_difference` is rounded away from 0, so it's always beyond the tolerance.
 - Runs aren't compared if either lacks a channel of the criteria, or its trigger is crossed in a gap,
   before its first sample or never.
 - Channels are matched by name, and their units aren't converted. Surfaces and vehicles have to match

@@ -100,9 +100,11 @@ The proofs take the store's tables and indexes on trust, and say nothing of a ca
 - In each band's channel, every microsecond of the window that's in no stretch was recorded, was
   simulated and is inside the band. A time is in a `gap` just when it wasn't recorded, and is
   `not_simulated` just when only the simulation lacks it.
-- A channel's stretches don't overlap, and run between samples or the window's ends. One that's
-  `outside_band` does leave the band, and never runs past a sample of either run where they're within
-  it. Only such a sample or a change of kind splits a stretch.
+- A channel's stretches don't overlap, and start and end at a sample, at an end of the window or where
+  the runs cross. One that's `outside_band` does leave the band, and never runs past a sample of either
+  run where they're within it. Only such a sample, or a change of kind or of side, splits a stretch.
+- Wherever the runs are outside the band, a stretch has a worst difference that's on that side and at
+  least as large. So one ruling never covers both sides.
 - A comparison has all of every band's stretches, and no others. A submission saves them with the
   simulation and the criteria that they came from.
 - A comparison is accepted exactly when it isn't withdrawn, nothing in it is a gap or unsimulated,
@@ -134,7 +136,8 @@ The proofs take the store's tables and indexes on trust, and say nothing of a ca
   the verdict that was given.
 - That a valid request succeeds, and which refusal another gets. That includes runs that can't be
   compared, and `try_again` for criteria that change while a run is compared.
-- A report's figures, such as `worst_difference`, and the order of a reply's conditions.
+- That `worst_difference` isn't overstated, a report's other figures, and the order of a reply's
+  conditions.
 - That each route that reads asks for the right role, and that no reply leaks a model to someone with
   no role, or samples and stretches to a reader.
 - Surviving crashes, retries and races. Each race has about 300 runs, which isn't every order.

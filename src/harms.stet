@@ -4,7 +4,7 @@ import ./criteria { Band }
 import ./evidence { Comparison }
 import ./findings { are_found_in, in_channel }
 import ./series { Series, Upload }
-import ./stretches { Pair, agrees, is_recorded, is_simulated }
+import ./stretches { Pair, agrees, is_out_by, is_recorded, is_simulated }
 
 // Whatever was simulated and however specialists rule, a comparison isn't accepted if its recording
 // was uploaded with a null in a compared channel, at the trigger or after it.
@@ -54,6 +54,37 @@ pub proof fn nothing_is_accepted_unseen(
   claim agrees(pair, at) or was_accepted(comparison, band.channel, at)
 
   has_its_stretches(comparison, recorded, simulated, band, pair)
+}
+
+// Nobody accepts more than they were shown. In an accepted comparison, each moment outside the band
+// is in an accepted stretch whose difference is on the same side, and at least as large.
+pub proof fn no_ruling_reaches_past_its_report(
+  recorded: Series,
+  simulated: Series,
+  comparison: Comparison,
+  band: Band,
+  pair: Pair,
+  at: Int,
+  moment: Int,
+  difference: Int,
+) {
+  require is_channel_of(comparison, recorded, simulated, band, pair) and 0 <= at < pair.end
+  require at <= moment <= at + 1 and is_out_by(pair, at, moment, difference)
+  require comparison.status() is :accepted
+  claim any number, item in comparison.findings.items {
+    item.channel == band.channel
+      and item.stretch.shows(moment, difference)
+      and comparison.rulings.get(number)?.verdict == :accept
+  }
+
+  has_its_stretches(comparison, recorded, simulated, band, pair)
+  prove any stretch in in_channel(comparison.findings.items, band.channel) {
+    stretch.shows(moment, difference)
+  }
+
+  prove any item in comparison.findings.items {
+    item.channel == band.channel and item.stretch.shows(moment, difference)
+  }
 }
 
 // A microsecond that's outside the band counts against the model until it's accepted or the

@@ -7,8 +7,8 @@ import ./traces { Line, Sample, Trace }
 pub type Kind = outside_band | gap | not_simulated
 pub Kind is Json
 
-// `worst` is the simulated value less the recorded one where they differ most, and is only known
-// outside the band.
+// `worst` is the simulated value less the recorded one where they differ most, rounded away from 0.
+// It's only known outside the band.
 pub data Stretch { kind: Kind, from: Int, to: Int, worst: Int? = none }
 
 // Two aligned traces, and how closely they have to match from time 0 to `end`.
@@ -45,18 +45,18 @@ pub fn find(pair: Pair) -> List<Stretch> {
   // A time that both traces have is never passed off as missing, which would spare it a ruling.
   claim every stretch in result { has_right_kind(pair, stretch) }
 
-  // A stretch runs from one sample to another, unless the window cuts it short.
-  claim every stretch in result { is_edge(pair, stretch.from) and is_edge(pair, stretch.to) }
+  // A stretch starts and ends at a sample, at an end of the window or where the traces cross.
+  claim every stretch in result { may_cut(pair, stretch.from) and may_cut(pair, stretch.to) }
 
   // A stretch that's said to be outside the band does leave it,
   claim every stretch in result {
     stretch.kind is not :outside_band or leaves_band(pair, stretch)
   }
 
-  // and ends at the first sample that's back inside, so two excursions never share a ruling.
+  // and ends at the first sample that's back inside.
   claim every stretch in result { stays_out(pair, stretch) }
 
-  // Nothing else splits a stretch in two.
+  // Only such a sample, or a change of kind or of side, splits a stretch in two.
   claim every i in 1..result.size { are_separate(pair, result[i - 1], result[i]) }
 
   var found = List<Stretch>(), from = 0
@@ -66,7 +66,7 @@ pub fn find(pair: Pair) -> List<Stretch> {
     invariant every stretch in found { has_right_kind(pair, stretch) }
     invariant shows_every_excursion(pair, found, from)
     invariant is_edge(pair, from)
-    invariant every stretch in found { is_edge(pair, stretch.from) and is_edge(pair, stretch.to) }
+    invariant every stretch in found { may_cut(pair, stretch.from) and may_cut(pair, stretch.to) }
     invariant every stretch in found {
       stretch.kind is not :outside_band or leaves_band(pair, stretch)
     }
@@ -75,7 +75,13 @@ pub fn find(pair: Pair) -> List<Stretch> {
     invariant every i in 1..found.size { are_separate(pair, found[i - 1], found[i]) }
 
     step = step_from(pair, from)
-    if step.finding is some(finding) { add(edit found, from, step.to, finding) }
+    if step.finding is some(finding) {
+      add(edit found, from, finding.swing?.at else step.to, finding)
+      if finding.swing is some(swing) {
+        add(edit found, swing.at, step.to, Finding { kind: :outside_band, worst: swing.worst })
+      }
+    }
+
     from = step.to
   }
 
@@ -84,7 +90,15 @@ pub fn find(pair: Pair) -> List<Stretch> {
 
 // `follows_agreement` says that the step starts inside the band. It then begins a stretch of its
 // own, even if one has just ended, so that two excursions never share a ruling.
-data Finding { kind: Kind, worst: Int? = none, follows_agreement: Bool = false }
+data Finding {
+  kind: Kind,
+  worst: Int? = none,
+  follows_agreement: Bool = false,
+  swing: Swing? = none,
+}
+
+// The part of a step that's on the far side of the band from its start, with its own `worst`.
+data Swing { at: Int, worst: Int }
 
 // The time up to the next sample of either trace. Both are straight during it.
 data Step { to: Int, finding: Finding? }
@@ -106,6 +120,24 @@ fn step_from(pair: Pair, from: Int) -> Step {
   }
 
   claim result.finding is none or not agrees(pair, from) or not agrees(pair, result.to - 1)
+  claim if result.finding is some(finding) and finding.swing is some(swing) {
+    from <= swing.at < result.to
+      and finding.kind is :outside_band
+      and finding.worst?.sign() != swing.worst.sign()
+      and is_crossing(pair, swing.at)
+      and not agrees(pair, from)
+      and not agrees(pair, result.to - 1)
+  }
+
+  claim every at in from..result.to {
+    every moment in at..=at + 1 {
+      every difference: Int {
+        if is_out_by(pair, at, moment, difference) {
+          result.finding is some(finding) and includes(finding.worst_at(moment), difference)
+        }
+      }
+    }
+  }
 
   next_recorded = pair.recorded.samples.partition_point(sample => sample.at <= from)
   next_simulated = pair.simulated.samples.partition_point(sample => sample.at <= from)
@@ -119,7 +151,25 @@ fn step_from(pair: Pair, from: Int) -> Step {
     else return Step { to, finding: Finding { kind: :gap } }
   simulated = pair.simulated.line_to(next_simulated, pair.max_step)
     else return Step { to, finding: Finding { kind: :not_simulated } }
-  Step { to, finding: excursion(recorded, simulated, from, to, pair.tolerance) }
+  finding = excursion(recorded, simulated, from, to, pair.tolerance)
+  prove every moment in from..=to {
+    every difference: Int {
+      if difference.abs() > pair.tolerance and differ_by(recorded, simulated, moment, difference) {
+        includes(finding?.worst_at(moment) else 0, difference)
+      }
+    }
+  } by {
+    rounding_hides_nothing(
+      recorded,
+      simulated,
+      moment,
+      pair.tolerance,
+      finding?.worst_at(moment) else 0,
+      difference,
+    )
+  }
+
+  Step { to, finding }
 }
 
 // Two lines are farthest apart at one end of a step, so only the ends need testing.
@@ -135,12 +185,28 @@ fn excursion(recorded: Line, simulated: Line, from: Int, to: Int, tolerance: Int
       and not (finding.follows_agreement and is_in_band(recorded, simulated, to, tolerance))
   }
 
+  claim if result is some(finding) and finding.swing is some(swing) {
+    from <= swing.at < to
+      and finding.worst?.sign() != swing.worst.sign()
+      and cross_at(recorded, simulated, swing.at)
+      and not is_in_band(recorded, simulated, from, tolerance)
+      and not is_in_band(recorded, simulated, to, tolerance)
+  }
+
+  claim every at in from..=to {
+    is_in_band(recorded, simulated, at, tolerance)
+      or (result is some(finding) and is_within(recorded, simulated, at, finding.worst_at(at)))
+  } by {
+    is_straight(recorded, simulated, from, at, to)
+  }
+
   // Differences are multiplied by both lines' lengths, so that nothing has to be rounded.
   scale = length(recorded) * length(simulated)
   at_start = scaled_difference(recorded, simulated, from)
   at_end = scaled_difference(recorded, simulated, to)
-  worst = if at_start.abs() >= at_end.abs() { at_start } else { at_end }
-  if worst.abs() <= scale * tolerance {
+  starts_inside = at_start.abs() <= scale * tolerance
+  ends_inside = at_end.abs() <= scale * tolerance
+  if starts_inside and ends_inside {
     prove every at in from..=to { is_in_band(recorded, simulated, at, tolerance) } by {
       ends_decide(recorded, simulated, from, at, to, tolerance)
     }
@@ -148,11 +214,44 @@ fn excursion(recorded: Line, simulated: Line, from: Int, to: Int, tolerance: Int
     return none
   }
 
-  Finding {
-    kind: :outside_band,
-    worst: Int(worst / scale),
-    follows_agreement: at_start.abs() <= scale * tolerance,
+  if starts_inside or ends_inside or not (at_start < 0 < at_end or at_end < 0 < at_start) {
+    worst = unscaled(if at_start.abs() >= at_end.abs() { at_start } else { at_end }, scale)
+    return Finding { kind: :outside_band, worst, follows_agreement: starts_inside }
   }
+
+  // It's above the band at one end and below it at the other, so it's cut where the lines cross.
+  slope = scaled_difference(recorded, simulated, from + 1) - at_start
+  crossing = from + Int(at_start.abs() / slope.abs())
+  prove at_end == at_start + slope * (to - from)
+  prove apart(recorded, simulated, crossing) == at_start + slope * (crossing - from)
+  prove apart(recorded, simulated, crossing + 1) == apart(recorded, simulated, crossing) + slope
+  prove from <= crossing < to and cross_at(recorded, simulated, crossing)
+  prove every at in from..=crossing {
+    0 <= apart(recorded, simulated, at) <= at_start
+      or at_start <= apart(recorded, simulated, at) <= 0
+  } by {
+    is_straight(recorded, simulated, from, at, crossing)
+    is_straight(recorded, simulated, from, crossing, crossing + 1)
+  }
+
+  prove every at in crossing + 1..=to {
+    0 <= apart(recorded, simulated, at) <= at_end or at_end <= apart(recorded, simulated, at) <= 0
+  } by {
+    is_straight(recorded, simulated, crossing + 1, at, to)
+    is_straight(recorded, simulated, crossing, crossing + 1, to)
+  }
+
+  swing = Swing { at: crossing, worst: unscaled(at_end, scale) }
+  Finding { kind: :outside_band, worst: unscaled(at_start, scale), swing }
+}
+
+// Rounds away from 0, so that a difference is never understated and always has a side.
+fn unscaled(difference: i128, scale: i128) -> Int {
+  require scale > 0
+  claim result.sign() == difference.sign()
+  claim 0 <= difference <= result * scale or result * scale <= difference <= 0
+
+  Int(difference.div_round(scale, :up) else panic("a line has a length"))
 }
 
 fn length(line: Line) -> i128 { i128(line.to) - line.from }
@@ -172,6 +271,7 @@ fn add(edit found: List<Stretch>, from: Int, to: Int, finding: Finding) {
   if edit found.last() is some(last)
       and last.to == from
       and last.kind == finding.kind
+      and last.worst?.sign() == finding.worst?.sign()
       and not finding.follows_agreement {
     last.to = to
     if finding.worst is some(new) and last.worst is some(known) and new.abs() > known.abs() {
@@ -229,10 +329,20 @@ spec fn shows_every_excursion(pair: Pair, found: [Stretch], end: Int) -> Bool {
 }
 
 pub spec fn Stretch.shows(self, moment: Int, difference: Int) -> Bool {
-  @kind is :outside_band
-    and @from <= moment <= @to
-    and @worst is some(worst)
-    and (0 < difference <= worst or worst <= difference < 0)
+  @kind is :outside_band and @from <= moment <= @to and includes(@worst else 0, difference)
+}
+
+spec fn Finding.worst_at(self, moment: Int) -> Int {
+  if @swing is some(swing) and moment > swing.at { swing.worst } else { @worst else 0 }
+}
+
+spec fn includes(worst: Int, difference: Int) -> Bool {
+  0 < difference <= worst or worst <= difference < 0
+}
+
+spec fn is_within(recorded: Line, simulated: Line, at: Int, worst: Int) -> Bool {
+  limit = worst * (recorded.width() * simulated.width())
+  0 <= apart(recorded, simulated, at) <= limit or limit <= apart(recorded, simulated, at) <= 0
 }
 
 // Both traces have the microsecond `at`, and at `moment`, which is one of its ends, they're outside
@@ -254,8 +364,31 @@ spec fn differ_by(recorded: Line, simulated: Line, at: Int, difference: Int) -> 
 }
 
 spec fn is_in_order(found: [Stretch], end: Int) -> Bool {
-  (every stretch in found { 0 <= stretch.from < stretch.to <= end })
-    and every i in 1..found.size { found[i - 1].to <= found[i].from }
+  (every stretch in found {
+    0 <= stretch.from <= stretch.to <= end and has_length(stretch)
+  }) and every i in 1..found.size { found[i - 1].to <= found[i].from }
+}
+
+// One that's outside the band may be just a moment, if the traces cross in the next microsecond.
+spec fn has_length(stretch: Stretch) -> Bool {
+  stretch.from < stretch.to or stretch.kind is :outside_band
+}
+
+spec fn may_cut(pair: Pair, at: Int) -> Bool { is_edge(pair, at) or is_crossing(pair, at) }
+
+spec fn is_crossing(pair: Pair, at: Int) -> Bool {
+  any recorded: Line {
+    any simulated: Line {
+      spans(pair.recorded, recorded, at, pair.max_step)
+        and spans(pair.simulated, simulated, at, pair.max_step)
+        and cross_at(recorded, simulated, at)
+    }
+  }
+}
+
+spec fn cross_at(recorded: Line, simulated: Line, at: Int) -> Bool {
+  (now, next) = (apart(recorded, simulated, at), apart(recorded, simulated, at + 1))
+  now <= 0 < next or next < 0 <= now
 }
 
 // Either trace has a sample at this moment, or the window starts or ends.
@@ -268,7 +401,9 @@ spec fn is_sampled(trace: Trace, at: Int) -> Bool {
 }
 
 spec fn leaves_band(pair: Pair, stretch: Stretch) -> Bool {
-  any at in stretch.from..stretch.to { not agrees(pair, at) }
+  any at in stretch.from..max(stretch.to, stretch.from + 1) {
+    kind_at(pair, at) is :outside_band and not agrees(pair, at)
+  }
 }
 
 spec fn stays_out(pair: Pair, stretch: Stretch) -> Bool {
@@ -276,7 +411,10 @@ spec fn stays_out(pair: Pair, stretch: Stretch) -> Bool {
 }
 
 spec fn are_separate(pair: Pair, earlier: Stretch, later: Stretch) -> Bool {
-  earlier.to < later.from or earlier.kind != later.kind or starts_in_band(pair, later.from)
+  earlier.to < later.from
+    or earlier.kind != later.kind
+    or earlier.worst?.sign() != later.worst?.sign()
+    or starts_in_band(pair, later.from)
 }
 
 spec fn starts_in_band(pair: Pair, at: Int) -> Bool {
@@ -319,6 +457,34 @@ proof fn ends_decide(recorded: Line, simulated: Line, from: Int, at: Int, to: In
   slope = apart(recorded, simulated, 1) - apart(recorded, simulated, 0)
   prove apart(recorded, simulated, at) == apart(recorded, simulated, from) + slope * (at - from)
   prove apart(recorded, simulated, to) == apart(recorded, simulated, at) + slope * (to - at)
+}
+
+proof fn is_straight(recorded: Line, simulated: Line, from: Int, at: Int, to: Int) {
+  require from <= at <= to
+  claim apart(recorded, simulated, from)
+      <= apart(recorded, simulated, at)
+      <= apart(recorded, simulated, to)
+    or apart(recorded, simulated, from)
+      >= apart(recorded, simulated, at)
+      >= apart(recorded, simulated, to)
+
+  slope = apart(recorded, simulated, 1) - apart(recorded, simulated, 0)
+  prove apart(recorded, simulated, at) == apart(recorded, simulated, from) + slope * (at - from)
+  prove apart(recorded, simulated, to) == apart(recorded, simulated, at) + slope * (to - at)
+}
+
+proof fn rounding_hides_nothing(
+  recorded: Line,
+  simulated: Line,
+  at: Int,
+  tolerance: Int,
+  worst: Int,
+  difference: Int,
+) {
+  require recorded.width() > 0 and simulated.width() > 0
+  require difference.abs() > tolerance and differ_by(recorded, simulated, at, difference)
+  claim not is_in_band(recorded, simulated, at, tolerance)
+  claim if is_within(recorded, simulated, at, worst) { includes(worst, difference) }
 }
 
 // Between two neighboring samples, no line but theirs spans a time.

@@ -20,8 +20,23 @@ test "the band's edge is inside it" {
 }
 
 test "an excursion is one stretch, with its worst difference" {
-  expect found_in([0, 0, 0, 0, 0], [0, 3, -9, 4, 0])
+  expect found_in([0, 0, 0, 0, 0], [0, -3, -9, -4, 0])
     == [Stretch { kind: :outside_band, from: 0, to: 40, worst: -9 }]
+}
+
+test "a swing across the band is cut where the traces cross" {
+  expect found_in([0, 0, 0, 0, 0], [0, 3, -9, 4, 0]) == [
+    Stretch { kind: :outside_band, from: 0, to: 12, worst: 3 },
+    Stretch { kind: :outside_band, from: 12, to: 26, worst: -9 },
+    Stretch { kind: :outside_band, from: 26, to: 40, worst: 4 },
+  ]
+}
+
+test "an excursion that swings away within its first microsecond still has a stretch" {
+  expect found_in([0, 0, 0, 0, 0], [3, -99, 0, 0, 0]) == [
+    Stretch { kind: :outside_band, from: 0, to: 0, worst: 3 },
+    Stretch { kind: :outside_band, from: 0, to: 20, worst: -99 },
+  ]
 }
 
 test "one sample inside the band separates two stretches" {
@@ -91,26 +106,38 @@ test "stretches match a plain version" (recorded: List<Drawn>, simulated: List<D
       (_, none) => expect kind == :not_simulated
       (some(real), some(model)) => {
         ends = [model.0 - real.0, model.1 - real.1]
-        if ends.any(end => end.abs() > 24) { expect kind == :outside_band }
-        if index is some(i) { differences[i].extend(ends) }
+        if kind is not none or ends.any(end => end.abs() > 24) { expect kind == :outside_band }
+        for offset, end in ends {
+          owner = found.find_where(stretch => {
+            stretch.from <= at + offset <= stretch.to and stretch.worst?.sign() == end.sign()
+          })
+
+          if end.abs() > 24 {
+            differences[owner else panic("an excursion isn't shown")].push(end)
+          }
+        }
       }
     }
   }
 
   // There are no false alarms, and `worst` is the largest difference.
   for i, stretch in found {
-    expect 0 <= stretch.from < stretch.to <= 30
+    expect 0 <= stretch.from <= stretch.to <= 30
     if stretch.kind is :outside_band {
-      largest = differences[i].map(difference => difference.abs()).max() else 0
-      expect largest > 24 and stretch.worst?.abs() == largest / 12
+      expect not differences[i].is_empty() and stretch.worst == plain_worst(differences[i])
     } else {
-      expect differences[i].is_empty() and stretch.worst is none
+      expect stretch.from < stretch.to and stretch.worst is none
     }
   }
 }
 
+fn plain_worst(twelfths: [Int]) -> Int? {
+  largest = try twelfths.max_by(difference => difference.abs())
+  largest.sign() * largest.abs().ceil_div(12)
+}
+
 // The stretches, from NOTES.md's words: each microsecond that doesn't agree is in a stretch,
-// which reaches both ways until its kind changes or a sample is inside the band.
+// which reaches both ways until its kind or its side changes, or a sample is inside the band.
 fn plain_stretches(pair: Pair) -> List<Stretch> {
   limit = 12 * pair.tolerance
   kinds = List.filled_by(pair.end, at => plain_kind(pair, at))
@@ -126,12 +153,33 @@ fn plain_stretches(pair: Pair) -> List<Stretch> {
         and d.abs() <= limit)
     if not is_cut { continue }
 
-    is_far = differences[from..to].any(ends => ends.any(difference => difference.abs() > limit))
-    if is_far or kinds[from] is not :outside_band {
+    if kinds[from] is :outside_band {
+      moments = [differences[from][0]] + differences[from..to].map(ends => ends[1])
+      all.append(plain_excursions(moments, from, limit))
+    } else {
       all.push(Stretch { kind: kinds[from], from, to })
     }
 
     from = to
+  }
+
+  all
+}
+
+// `moments` has the difference at each microsecond from `start`. They're cut wherever the sign
+// changes between two that are outside the band.
+fn plain_excursions(moments: [Int], start: Int, limit: Int) -> List<Stretch> {
+  var all = List<Stretch>(), from = start, outside = List<Int>()
+  for i, now in moments {
+    if now.abs() > limit { outside.push(now) }
+    worst = plain_worst(outside) else continue
+    is_swing = moments.get(i + 1)?.sign() == -worst.sign()
+      and moments[i + 1..].any(later => later.abs() > limit)
+    if is_swing or i == moments.size - 1 {
+      all.push(Stretch { kind: :outside_band, from, to: start + i, worst })
+      from = start + i
+      outside.clear()
+    }
   }
 
   all
@@ -165,19 +213,7 @@ test "each stretch starts and ends where a plain version's does" (
       max_step: 4,
     }
 
-    found = find(pair)
-    expect found.map(stretch => Stretch { ..stretch, worst: none }) == plain_stretches(pair)
-
-    // Two differences of opposite signs may tie once they're rounded. Either is then the worst.
-    for stretch in found {
-      var seen = List<Int>()
-      for at in stretch.from..stretch.to {
-        seen.append(plain_differences(pair, at).map(twelfths => twelfths / 12))
-      }
-
-      expect stretch.worst?.abs() == seen.map(difference => difference.abs()).max()
-      if stretch.worst is some(worst) { expect seen.has(worst) }
-    }
+    expect find(pair) == plain_stretches(pair)
   }
 }
 
