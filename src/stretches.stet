@@ -77,6 +77,9 @@ pub fn find(pair: Pair) -> List<Stretch> {
     step = step_from(pair, from)
     if step.finding is some(finding) {
       add(edit found, from, finding.swing?.at else step.to, finding)
+
+      // Without this step, the invariant takes a long search.
+      prove every i in 1..found.size { are_separate(pair, found[i - 1], found[i]) }
       if finding.swing is some(swing) {
         add(edit found, swing.at, step.to, Finding { kind: :outside_band, worst: swing.worst })
       }
@@ -222,6 +225,8 @@ fn excursion(recorded: Line, simulated: Line, from: Int, to: Int, tolerance: Int
   // It's above the band at one end and below it at the other, so it's cut where the lines cross.
   slope = scaled_difference(recorded, simulated, from + 1) - at_start
   crossing = from + Int(at_start.abs() / slope.abs())
+
+  // The difference shrinks steadily up to the crossing, and grows on the other side after it.
   prove at_end == at_start + slope * (to - from)
   prove apart(recorded, simulated, crossing) == at_start + slope * (crossing - from)
   prove apart(recorded, simulated, crossing + 1) == apart(recorded, simulated, crossing) + slope
@@ -231,7 +236,6 @@ fn excursion(recorded: Line, simulated: Line, from: Int, to: Int, tolerance: Int
       or at_start <= apart(recorded, simulated, at) <= 0
   } by {
     is_straight(recorded, simulated, from, at, crossing)
-    is_straight(recorded, simulated, from, crossing, crossing + 1)
   }
 
   prove every at in crossing + 1..=to {
@@ -454,9 +458,7 @@ proof fn ends_decide(recorded: Line, simulated: Line, from: Int, at: Int, to: In
   require is_in_band(recorded, simulated, to, tolerance)
   claim is_in_band(recorded, simulated, at, tolerance)
 
-  slope = apart(recorded, simulated, 1) - apart(recorded, simulated, 0)
-  prove apart(recorded, simulated, at) == apart(recorded, simulated, from) + slope * (at - from)
-  prove apart(recorded, simulated, to) == apart(recorded, simulated, at) + slope * (to - at)
+  is_straight(recorded, simulated, from, at, to)
 }
 
 proof fn is_straight(recorded: Line, simulated: Line, from: Int, at: Int, to: Int) {
