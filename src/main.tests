@@ -177,6 +177,29 @@ test "new criteria apply to later comparisons alone" {
   })
 }
 
+test "a retry of a saved submission gets its first reply, though the criteria have gained a channel" {
+  with_server(() => {
+    team = new_team()
+    model = register(team.modeler).text_at("id")
+    recording = record(team.modeler, dry_100, run_of(real_stop)).text_at("id")
+    (keyed, run) = (team.modeler.with_header("idempotency-key", "first"), run_of(two_misses))
+    first = submit(keyed, model, recording, dry_100, run)
+    with_yaw = usual_criteria.replace("}]", `}, {"channel": "yaw", "tolerance": 1}]`)
+    expect team.specialist.put("/criteria/braking", with_yaw).status() == 200
+
+    retry = submit(keyed, model, recording, dry_100, run)
+    expect retry.status() == 201 and retry.body == first.body
+
+    // A new submission is still refused, with or without a key.
+    for by in [team.modeler, team.modeler.with_header("idempotency-key", "second")] {
+      refused = submit(by, model, recording, dry_100, run)
+      expect refused.status() == 422 and refused.text_at("field") == "series.channels.yaw"
+    }
+
+    expect team.lead.get("/models/{model}/comparisons").int_at("items.size") == 1
+  })
+}
+
 test "a comparison is accepted once each stretch has its own ruling" {
   with_server(() => {
     team = new_team()
