@@ -50,4 +50,7 @@ SPEC.md is silent on these. Each has the answer that holds for now.
 - Channels are matched by name, and their units aren't converted. Surfaces and vehicles have to match
   exactly.
 - A model's name and version are registered once, and a new version starts with no evidence.
+- A write that's retried under its idempotency key gets its first reply for a day, even if the
+  criteria have changed. It gets 409 `already_done` if that reply was over 1 MiB or its author's roles
+  have been set since, and a run that's uploaded again gets 403 if they've lost the role.
 - Taking away someone's role leaves their rulings and signatures in force.

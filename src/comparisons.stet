@@ -29,8 +29,11 @@ fn create(caller: SignedIn<Text>, request: Request, id: Str, body: Later<Submiss
   // Someone without the role shouldn't get a large body parsed.
   access.permit(database.state(), caller.id, :submit)
   new = body.read()
-  (recorded, criteria) = database.read(request, state => reference_for(state, id, new))
-  compared = request.compute(() => Compared(recorded, Series(new.series), criteria))
+  compared = compare(request, id, new) catch refusal {
+    // It may be a retry of one that was saved under earlier criteria. Only a write looks up its
+    // idempotency key, and then gives the first reply in place of this refusal.
+    return database.write(request, caller, (_, _) => fail refusal)
+  }
 
   database.write(request, caller, (state, tx) => {
     submitted = access.stamp(state, tx, :submit)
@@ -47,6 +50,11 @@ fn create(caller: SignedIn<Text>, request: Request, id: Str, body: Later<Submiss
     comparison = save(edit state, comparison_id, id, new, compared, submitted)
     Created(reports.report(comparison_id, comparison)).respond()
   })
+}
+
+fn compare(request: Request, model_id: Str, new: Submission) -> Compared {
+  (recorded, criteria) = database.read(request, state => reference_for(state, model_id, new))
+  request.compute(() => Compared(recorded, Series(new.series), criteria))
 }
 
 fn save(
