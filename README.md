@@ -134,6 +134,7 @@ The proofs take the store's tables and indexes on trust, and say nothing of a ca
 - Reading and writing JSON, and rounding each uploaded number and testing its range.
 - That a route passes on what it was sent: the right recording's samples, the model that was named,
   the verdict that was given.
+- That a revocation ends every signature in its scope, and that a withdrawal takes effect.
 - That a valid request succeeds, and which refusal another gets. That includes runs that can't be
   compared, and `try_again` for criteria that change while a run is compared.
 - That `worst_difference` isn't overstated, a report's other figures, and the order of a reply's

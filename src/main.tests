@@ -413,6 +413,32 @@ test "a lead can revoke part of a signature, and no earlier one takes its place"
   })
 }
 
+test "a revocation ends every signature in its scope, and none of another model" {
+  with_server(() => {
+    team = new_team()
+    models = ["1", "2"].map(version => register(team.modeler, version).text_at("id"))
+    tested = scope([60, 100], ["dry", "wet"])
+    for model in models {
+      for condition in json.decode<Scope>(tested).conditions() {
+        _ = team.compare(model, condition, real_stop)
+      }
+
+      expect sign(team.lead, model, tested).status() == 201
+    }
+
+    // Some of these conditions were never signed.
+    wider = scope([30, 60, 80, 100], ["ice", "dry", "wet"], ["steering", "braking"])
+    expect revoke(team.lead, models[0], wider).int_at("approvals.size") == 4
+
+    answer = ask(team.reader, models[0], tested)
+    for i in 0..4 {
+      expect answer.text_at("conditions.{i}.standing") == "not_signed"
+    }
+
+    expect ask(team.reader, models[1], tested).json_at("covered") == "true"
+  })
+}
+
 test "a withdrawn comparison stops counting against a model, and stays on record" {
   with_server(() => {
     team = new_team()
