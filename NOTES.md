@@ -3,10 +3,17 @@
 ## Open questions
 SPEC.md is silent on these. Each has the answer that holds for now.
 
+- **Must the driver's input match?** Only if the trigger channel has a band. Without one, a simulation
+  that's steered left is accepted against a recording that's steered right, if their other channels
+  agree. The alternative is to require that band, or a crossing in the same direction.
+- **Does a run with over 2,000 stretches count against its model?** No. It's refused and leaves no
+  record, so a signature stays in force. The alternative is to save it as one that blocks.
 - **Does a gap in the trigger channel count?** Only where the threshold is crossed, or in the window if
   that channel has a band. An earlier gap is passed over, though it could hide an earlier crossing.
+  The alternative is to refuse such a run.
 - **Does a sample count if there's a gap on both sides of it?** No, however far off it is. So a
-  simulation that's sampled too sparsely supports no approval, but doesn't block one either.
+  simulation that's sampled too sparsely supports no approval, but doesn't block one either. The
+  alternative is a stretch for each such sample that's outside the band.
 - **Does approval at 60 and at 100 km/h cover 80?** No. Nothing is interpolated between speeds, or
   carried over between surfaces or from braking to steering.
 - **May a specialist accept a gap?** No. A comparison with a gap supports no approval, however short
@@ -15,6 +22,9 @@ SPEC.md is silent on these. Each has the answer that holds for now.
   stretch, or one that still awaits its ruling, blocks the condition, even after it was signed.
 - **Who vouches for a recording's vehicle, speed and surface?** Whoever uploads it. The service
   doesn't check those labels against the samples, nor that a simulation came from the model named.
+- **Are names that look alike the same?** No. "sedan", "Sedan" and "sedan " are three models, each with
+  its own evidence, and a member's name may imitate another's with letters from another alphabet. The
+  alternative is to refuse a look-alike.
 - **May one person hold several roles?** Yes, if the admin grants them. Someone who is a modeler, a
   specialist and a lead can take a model all the way alone.
 

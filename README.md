@@ -86,8 +86,9 @@ take `?limit=`, and `?from=` with the last page's `next`. A failure has an `erro
   is `not_signed`, `no_accepted_comparison`, `awaiting_rulings` or `rejected_comparison`.
 
 A series has up to 100,000 times and 16 channels, in a body of up to 40 MiB. Values are within
-±10⁹, and all numbers are kept to six places. A comparison has up to 2,000 stretches. Speeds are
-whole km/h, up to 500, and a scope has up to 20 surfaces.
+±10⁹. Times and values are rounded to six places, and criteria with more places are refused. A
+comparison has up to 2,000 stretches. Speeds are whole km/h, up to 500, and a scope has up to 20
+surfaces.
 
 ## What's proved, and what's tested
 The proofs take the store's tables and indexes on trust, and say nothing of a call that panics.
@@ -103,8 +104,8 @@ The proofs take the store's tables and indexes on trust, and say nothing of a ca
 - A channel's stretches don't overlap, and start and end at a sample, at an end of the window or where
   the runs cross. One that's `outside_band` does leave the band, and never runs past a sample of either
   run where they're within it. Only such a sample, or a change of kind or of side, splits a stretch.
-- Wherever the runs are outside the band, a stretch has a worst difference that's on that side and at
-  least as large. So one ruling never covers both sides.
+- At each moment of the window when a channel is outside the band, its stretch has a worst difference
+  that's on that side and at least as large. So one ruling never covers both sides.
 - A comparison has all of every band's stretches, and no others. A submission saves them with the
   simulation and the criteria that they came from.
 - A comparison is accepted exactly when it isn't withdrawn, nothing in it is a gap or unsimulated,
@@ -137,8 +138,8 @@ The proofs take the store's tables and indexes on trust, and say nothing of a ca
 - That a revocation ends every signature in its scope, and that a withdrawal takes effect.
 - That a valid request succeeds, and which refusal another gets. That includes runs that can't be
   compared, and `try_again` for criteria that change while a run is compared.
-- That `worst_difference` isn't overstated, a report's other figures, and the order of a reply's
-  conditions.
+- That a worst difference isn't overstated, that a report shows the figures that were found, and the
+  order of a reply's conditions.
 - That each route that reads asks for the right role, and that no reply leaks a model to someone with
   no role, or samples and stretches to a reader.
 - Surviving crashes, retries and races. Each race has about 300 runs, which isn't every order.
