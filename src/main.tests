@@ -266,6 +266,25 @@ test "no ruling turns a gap into agreement" {
   })
 }
 
+test "a gap that hides the start of a maneuver doesn't leave the rest to be accepted" {
+  with_server(() => {
+    team = new_team()
+    model = register(team.modeler).text_at("id")
+
+    // The driver brakes twice, and only the second stop is like the simulated one.
+    var track = run_of([0.0, 2.0, 3.0] + real_stop)
+    track.channels["pedal"] = [0.0, 0.5, 1.0, 0.0, 0.5, 1.0, 1.0, 1.0, 1.0]
+    whole = record(team.modeler, dry_100, track).text_at("id")
+    track.channels["pedal"] = [0.0, none, none, 0.0, 0.5, 1.0, 1.0, 1.0, 1.0]
+    damaged = record(team.modeler, dry_100, track).text_at("id")
+
+    run = run_of(real_stop)
+    expect submit(team.modeler, model, whole, dry_100, run).text_at("status") == "awaiting_rulings"
+    refused = submit(team.modeler, model, damaged, dry_100, run)
+    expect refused.status() == 422 and refused.text_at("error") == "no_onset"
+  })
+}
+
 test "a lead signs for the conditions that have accepted comparisons" {
   with_server(() => {
     team = new_team()
