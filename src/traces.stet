@@ -53,6 +53,9 @@ pub fn Trace.onset(self, threshold: Int, max_step: Int) -> Int? {
     }
   }
 
+  // No gap comes before it, since one could hide an earlier crossing.
+  claim if result is some(at) { @is_whole_until(at, max_step) }
+
   index = try @samples.find_where(sample => sample.value is some(v) and v.abs() >= threshold)
   line = try @line_to(index, max_step)
 
@@ -69,6 +72,14 @@ pub spec fn Trace.is_first_crossing(self, line: Line, threshold: Int, max_step: 
   reaches(line.last, threshold) and any index in 0..@samples.size {
     @has_line(index, line, max_step) and every earlier in 0..index {
       if @samples[earlier].value is some(value) { not reaches(value, threshold) }
+    }
+  }
+}
+
+pub spec fn Trace.is_whole_until(self, at: Int, max_step: Int) -> Bool {
+  every i, sample in @samples {
+    if sample.at <= at {
+      sample.value is not none and (i == 0 or sample.at - @samples[i - 1].at <= max_step)
     }
   }
 }

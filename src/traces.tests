@@ -63,3 +63,24 @@ test "the onset matches a plain version" (drawn: List<(Small, Level?)>, start: L
     }
   }
 }
+
+type Fate = kept | nulled | left_out
+
+test "losing samples never moves the onset" (drawn: List<(Level, Fate)>, threshold: Small) {
+  whole = trace_of([some(0)] + drawn.map(((level, _)) => some(level)))
+
+  // The first time stays, since a run that's been trimmed looks like one that began later.
+  for first in [some(0), none] {
+    var samples: List<Sample> = [Sample { ..whole.samples[0], value: first }]
+    for i, (_, fate) in drawn {
+      match fate {
+        :kept => samples.push(whole.samples[i + 1])
+        :nulled => samples.push(Sample { ..whole.samples[i + 1], value: none })
+        :left_out => {}
+      }
+    }
+
+    damaged = Trace { samples }
+    if damaged.onset(threshold, 10) is some(at) { expect whole.onset(threshold, 10) == at }
+  }
+}
