@@ -8,9 +8,9 @@ SPEC.md is silent on these. Each has the answer that holds for now.
   agree. The alternative is to require that band, or a crossing in the same direction.
 - **Does a run with over 2,000 stretches count against its model?** No. It's refused and leaves no
   record, so a signature stays in force. The alternative is to save it as one that blocks.
-- **Does a gap in the trigger channel count?** Only where the threshold is crossed, or in the window if
-  that channel has a band. An earlier gap is passed over, though it could hide an earlier crossing.
-  The alternative is to refuse such a run.
+- **Does a gap in the trigger channel count once the threshold is crossed?** Only if that channel has a
+  band. Without one it's no longer compared, so the rest of the run can be accepted. The alternative
+  is to require that band.
 - **Does a sample count if there's a gap on both sides of it?** No, however far off it is. So a
   simulation that's sampled too sparsely supports no approval, but doesn't block one either. The
   alternative is a stretch for each such sample that's outside the band.
@@ -33,7 +33,7 @@ SPEC.md is silent on these. Each has the answer that holds for now.
    accepted comparison for that model.
 2. A comparison isn't accepted until each of its stretches outside the band has its own ruling that
    accepts it. No ruling covers both sides of the band, or a larger difference than its report shows.
-3. A gap in a recording is never counted as agreement.
+3. A gap in a recording is never counted as agreement, and never moves the time 0 that it's aligned on.
 4. A good run never hides a bad one: no study is covered at a condition where a comparison has a
    rejected stretch, or one that awaits its ruling, unless a lead has withdrawn it and said why.
 5. Only a specialist rules and only a lead signs, each under their own name.
@@ -55,8 +55,9 @@ SPEC.md is silent on these. Each has the answer that holds for now.
 - A swing from above the band to below it, or back, is two stretches even with no sample between.
   They meet where the runs cross, rounded down to a microsecond, so the first may have no length.
 - A stretch's `worst_difference` is rounded away from 0, so it's always beyond the tolerance.
-- Runs aren't compared if either lacks a channel of the criteria, or its trigger is crossed in a gap,
-  before its first sample or never.
+- Runs aren't compared if either lacks a channel of the criteria, or its trigger is crossed before its
+  first sample or never. Nor are they if the trigger channel has a gap anywhere up to the crossing,
+  even a `null` in the first row. If the maneuver is known to start later, upload it without that part.
 - Channels are matched by name, and their units aren't converted. Surfaces and vehicles have to match
   exactly.
 - A model's name and version are registered once, and a new version starts with no evidence.

@@ -74,7 +74,8 @@ take `?limit=`, and `?from=` with the last page's `next`. A failure has an `erro
 
 ## How runs are compared
 - **Alignment.** Each run's time 0 is where the trigger channel first reaches the threshold, in
-  either direction. The runs may have different clocks and sample rates.
+  either direction. That channel may have no gap until then. The runs may have different clocks and
+  sample rates.
 - **The window** is from there to the recording's end, and is at least `min_duration_s` long.
 - **Stretches.** Signals are taken to be straight between samples. A stretch is `outside_band` where
   a channel differs by more than its tolerance. It's a `gap` where the recording has a `null`, has
@@ -96,8 +97,9 @@ The proofs take the store's tables and indexes on trust, and say nothing of a ca
 **Proved of a comparison:**
 - A parsed series is taken exactly when it's within the limits and its times rise. Every time, channel
   and value keeps its place. A `null` stays a dropout, and no number becomes one.
-- Each run's time 0 is where its trigger channel is first seen to reach the threshold, rounded down to
-  a microsecond. The window runs to the recording's end, or for `min_duration_s` if that's longer.
+- Each run's time 0 is where its trigger channel first reaches the threshold, rounded down to a
+  microsecond, and that channel has no gap from its first row until then. The window runs to the
+  recording's end, or for `min_duration_s` if that's longer.
 - In each band's channel, every microsecond of the window that's in no stretch was recorded, was
   simulated and is inside the band. A time is in a `gap` just when it wasn't recorded, and is
   `not_simulated` just when only the simulation lacks it.
@@ -111,9 +113,10 @@ The proofs take the store's tables and indexes on trust, and say nothing of a ca
 - A comparison is accepted exactly when it isn't withdrawn, nothing in it is a gap or unsimulated,
   and each stretch has its own accepting ruling. A ruling changes no other stretch's.
 - src/harms.stet joins those up. A comparison is never accepted if its recording has a `null` in a
-  band's channel, at time 0 or later. In an accepted one, every microsecond of each band's channel is
-  inside the band or in an accepted stretch. And a time outside the band that nobody has accepted
-  leaves the comparison awaiting rulings or rejected, unless it's withdrawn.
+  band's channel, at time 0 or later, and isn't made if there's one in the trigger channel, at time 0
+  or earlier. In an accepted one, every microsecond of each band's channel is inside the band or in an
+  accepted stretch. And a time outside the band that nobody has accepted leaves the comparison
+  awaiting rulings or rejected, unless it's withdrawn.
 
 **Proved of a coverage reply:**
 - A study is called covered exactly when each of its conditions has a signature in force that names

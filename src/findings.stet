@@ -98,8 +98,11 @@ fn onset(series: Series, side: Side, criteria: Criteria) -> Int {
   claim if succeeds { is_onset(result, series, criteria) }
 
   input = trace(series, side, criteria.trigger.channel, 0)
-  input.onset(criteria.trigger.threshold.units, criteria.max_step_s.units)
-    else fail error.new(422, "the {side} doesn't show its trigger being crossed", code: "no_onset")
+  input.onset(criteria.trigger.threshold.units, criteria.max_step_s.units) else fail error.new(
+    422,
+    "the {side} doesn't cross its trigger, or that channel has a gap before it does",
+    code: "no_onset",
+  )
 }
 
 // How long a channel spends in stretches of one kind.

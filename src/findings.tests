@@ -85,9 +85,15 @@ fn refusal(recorded: Upload, simulated: Upload) -> Text {
 
 test "runs that can't be aligned or lack a channel aren't compared" {
   var lost_onset = run_of(real_stop), no_decel = run_of(real_stop)
+  var early_gap = run_of([0.0] + real_stop)
+  early_gap.channels["pedal"] = [none, 0.0, 0.5, 1.0, 1.0, 1.0, 1.0]
   lost_onset.channels["pedal"] = [0.0, none, 1.0, 1.0, 1.0, 1.0]
   _ = no_decel.channels.swap_remove("decel")
-  for (bad, code) in [(lost_onset, "no_onset"), (no_decel, "missing_channel")] {
+  for (bad, code) in [
+    (lost_onset, "no_onset"),
+    (early_gap, "no_onset"),
+    (no_decel, "missing_channel"),
+  ] {
     expect refusal(bad, run_of(real_stop)) == code and refusal(run_of(real_stop), bad) == code
   }
 }

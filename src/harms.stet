@@ -38,6 +38,22 @@ pub proof fn a_null_is_never_accepted(
   }
 }
 
+// Nor can a null move time 0, and so leave a part of the run uncompared. There are no findings at
+// all for a recording uploaded with one in its trigger channel, at that time or before it.
+pub proof fn a_null_never_hides_the_trigger(
+  upload: Upload,
+  recorded: Series,
+  simulated: Series,
+  comparison: Comparison,
+  index: Int,
+) {
+  require upload.is_valid() and recorded.is_read_from(upload)
+  require comparison.findings.are_of(recorded, simulated, comparison.criteria)
+  require upload.channels.get(comparison.criteria.trigger.channel) is some(sent)
+    and sent.get(index) is some(none)
+  claim recorded.times_s[index].units > comparison.findings.recorded_onset
+}
+
 // In an accepted comparison, each microsecond of each compared channel was recorded and simulated.
 // Either it's inside the band, or a specialist has accepted that channel's stretch around it.
 pub proof fn nothing_is_accepted_unseen(

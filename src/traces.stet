@@ -39,11 +39,12 @@ pub spec fn Trace.has_line(self, index: Int, line: Line, max_step: Int) -> Bool 
 }
 
 // The moment at which the signal first reaches `threshold` in either direction, rounded down. It's
-// none if that never happens, or happens in a gap or before the first sample, where nobody saw it.
+// none if that never happens, or may have happened in a gap or before the first sample.
 pub fn Trace.onset(self, threshold: Int, max_step: Int) -> Int? {
   require threshold > 0
 
-  // There's an onset just when a line leads to the first sample that reaches the threshold.
+  // There's an onset just when lines lead all the way to the first sample that reaches the
+  // threshold.
   claim (result is not none) == any line: Line { @is_first_crossing(line, threshold, max_step) }
 
   // It's the last whole microsecond at which that line isn't yet past the threshold.
@@ -57,6 +58,7 @@ pub fn Trace.onset(self, threshold: Int, max_step: Int) -> Int? {
   claim if result is some(at) { @is_whole_until(at, max_step) }
 
   index = try @samples.find_where(sample => sample.value is some(v) and v.abs() >= threshold)
+  if any earlier in 1..index { @line_to(earlier, max_step) is none } { return none }
   line = try @line_to(index, max_step)
 
   // A line that falls is mirrored, so that it rises.
@@ -69,11 +71,13 @@ pub fn Trace.onset(self, threshold: Int, max_step: Int) -> Int? {
 }
 
 pub spec fn Trace.is_first_crossing(self, line: Line, threshold: Int, max_step: Int) -> Bool {
-  reaches(line.last, threshold) and any index in 0..@samples.size {
-    @has_line(index, line, max_step) and every earlier in 0..index {
-      if @samples[earlier].value is some(value) { not reaches(value, threshold) }
+  reaches(line.last, threshold)
+    and @is_whole_until(line.to, max_step)
+    and any index in 0..@samples.size {
+      @has_line(index, line, max_step) and every earlier in 0..index {
+        if @samples[earlier].value is some(value) { not reaches(value, threshold) }
+      }
     }
-  }
 }
 
 pub spec fn Trace.is_whole_until(self, at: Int, max_step: Int) -> Bool {

@@ -18,19 +18,21 @@ test "an onset that nobody saw isn't guessed" {
   expect trace_of([0, 5]).onset(4, 9) is none
 }
 
-test "a dropout well before the onset doesn't matter" {
-  expect trace_of([none, 0, 8]).onset(4, 10) == 115
+test "a gap before the onset could hide an earlier one, and a gap after it can't" {
+  expect trace_of([none, 0, 8]).onset(4, 10) is none
+  expect trace_of([0, none, 0, 8]).onset(4, 10) is none
+  expect trace_of([0, 8, none]).onset(4, 10) == 105
 }
 
 // A plain version, which walks from the last sample below the threshold a microsecond at a time.
 fn plain_onset(samples: [Sample], threshold: Int, max_step: Int) -> Int? {
   var previous: Sample? = none
   for sample in samples {
-    if sample.value is some(last) and not (-threshold < last < threshold) {
+    last = try sample.value
+    if previous is some(earlier) and sample.at - earlier.at > max_step { return none }
+    if not (-threshold < last < threshold) {
       (from, first) = (try previous?.at, try previous?.value)
       wait = sample.at - from
-      if wait > max_step { return none }
-
       var at = from, scaled = first * wait
       while (scaled + last - first).abs() <= threshold * wait {
         at += 1
