@@ -143,6 +143,7 @@ The proofs take the store's tables and indexes on trust, and say nothing of a ca
   compared, and `try_again` for criteria that change while a run is compared.
 - That a worst difference isn't overstated, that a report shows the figures that were found, and the
   order of a reply's conditions.
+- That a model's lists have only its own comparisons and approvals, and a maneuver shows its own criteria.
 - That each route that reads asks for the right role, and that no reply leaks a model to someone with
   no role, or samples and stretches to a reader.
 - Surviving crashes, retries and races. Each race has about 300 runs, which isn't every order.

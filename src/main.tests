@@ -48,6 +48,18 @@ test "only a specialist sets criteria" {
   })
 }
 
+test "each maneuver shows its own criteria" {
+  with_server(() => {
+    team = new_team()
+    wider = usual_criteria.replace(`"tolerance": 1`, `"tolerance": 2`)
+    expect team.specialist.put("/criteria/steering", wider).status() == 200
+    for (maneuver, tolerance) in [("braking", "1.000000"), ("steering", "2.000000")] {
+      shown = team.modeler.get("/criteria/{maneuver}")
+      expect shown.json_at("criteria.bands.0.tolerance") == tolerance
+    }
+  })
+}
+
 test "criteria that would compare nothing, or can't be applied, are refused" {
   with_server(() => {
     team = new_team()
@@ -135,6 +147,28 @@ test "a gap is reported apart from the time that agrees" {
     expect report.text_at("stretches.0.kind") == "gap"
     expect report.json_at("channels.0.gap_s") == "2.000000"
     expect report.json_at("channels.0.agreeing_s") == "2.000000"
+  })
+}
+
+test "a report gives each stretch its own channel, and accounts for all of each channel's time" {
+  with_server(() => {
+    team = new_team()
+    with_pedal = usual_criteria.replace("}]", `}, {"channel": "pedal", "tolerance": 0}]`)
+    expect team.specialist.put("/criteria/braking", with_pedal).status() == 200
+
+    // The recording has a dropout at 5 s after the trigger, and outlasts the simulation by 3 s.
+    model = register(team.modeler).text_at("id")
+    recorded: List<F64?> = [0.0, 2.0, 8.0, 8.0, 8.0, 3.0, none] + List.filled<F64?>(5, 0.0)
+    report = team.compare(model, dry_100, [0.0, 5.0, 8.0, 8.0, 8.0, 3.0, 1.0, 0.0, 0.0], recorded)
+
+    expect report.json_at("duration_s") == "10.000000"
+    expect report.json_at("channels.0")
+      == `{"channel":"decel","agreeing_s":4.000000,"outside_band_s":1.000000,"gap_s":2.000000,"not_simulated_s":3.000000}`
+    expect report.json_at("channels.1")
+      == `{"channel":"pedal","agreeing_s":7.000000,"outside_band_s":0.000000,"gap_s":0.000000,"not_simulated_s":3.000000}`
+    expect report.int_at("stretches.size") == 4
+    expect report.json_at("stretches.3")
+      == `{"number":3,"channel":"pedal","kind":"not_simulated","from_s":7.000000,"to_s":10.000000}`
   })
 }
 
@@ -300,6 +334,24 @@ test "a lead signs for the conditions that have accepted comparisons" {
     listed = team.reader.get("/models/{model}/approvals")
     expect listed.int_at("items.size") == 3 and listed.text_at("items.2.signed.name") == "lee"
     expect listed.text_at("items.1.ended.reason") == "signed again"
+  })
+}
+
+test "a model lists its own comparisons and approvals, and no other model's" {
+  with_server(() => {
+    team = new_team()
+    signed = ["1", "2"].map(version => {
+      model = register(team.modeler, version).text_at("id")
+      comparison = team.compare(model, dry_100, real_stop).text_at("id")
+      (model, comparison, sign(team.lead, model).text_at("approvals.0.id"))
+    })
+
+    for (model, comparison, approval) in signed {
+      for (list, id) in [("comparisons", comparison), ("approvals", approval)] {
+        page = team.lead.get("/models/{model}/{list}")
+        expect page.int_at("items.size") == 1 and page.text_at("items.0.id") == id
+      }
+    }
   })
 }
 
