@@ -3,6 +3,9 @@
 ## Open questions
 SPEC.md is silent on these. Each has the answer that holds for now.
 
+- **Does a comparison still count if today's code wouldn't make it?** Yes, it's never worked out
+  again. So an old one may have a gap before its trigger, or one ruling for both sides of the band. A
+  lead can withdraw it. The alternative is to compare every saved run again.
 - **Must the driver's input match?** Only if the trigger channel has a band. Without one, a simulation
   that's steered left is accepted against a recording that's steered right, if their other channels
   agree. The alternative is to require that band, or a crossing in the same direction.
@@ -27,6 +30,10 @@ SPEC.md is silent on these. Each has the answer that holds for now.
   alternative is to refuse a look-alike.
 - **May one person hold several roles?** Yes, if the admin grants them. Someone who is a modeler, a
   specialist and a lead can take a model all the way alone.
+- **Is everyone who can reach the service trusted not to overload it?** Yes. Anyone may join, and an
+  upload is received before its sender's role is checked, so they can fill a quarter of the memory
+  limit. Members with a role have no storage quota. The alternative is to check the role first, or to
+  let only the admin add members.
 
 ## Rules that must always hold
 1. A model is never approved, and no study is covered, at a maneuver, surface and speed that has no
