@@ -33,6 +33,8 @@ pub fn Series.new(upload: Upload) -> Series {
   var times_s = List<Fixed>()
   for index, seconds in upload.times_s {
     invariant times_s.size == index
+
+    // Each time so far is the one that was sent in its place.
     invariant every i in 0..index { rounded(upload.times_s[i], max_time) == times_s[i] }
 
     time =
