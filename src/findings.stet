@@ -95,7 +95,9 @@ fn trace(series: Series, side: Side, channel: Str, origin: Int) -> Trace {
 }
 
 fn onset(series: Series, side: Side, criteria: Criteria) -> Int {
-  claim if succeeds { is_onset(result, series, criteria) }
+  claim if succeeds {
+    any is_upward: Bool { is_onset(result, is_upward, series, criteria) }
+  }
 
   input = trace(series, side, criteria.trigger.channel, 0)
   input.onset(criteria.trigger.threshold.units, criteria.max_step_s.units) else fail error.new(
@@ -130,17 +132,22 @@ pub spec fn Findings.are_of_simulation(self, simulated: Series, criteria: Criter
   any recorded: Series { @are_of(recorded, simulated, criteria) }
 }
 
-// Each run's time 0 is where its own trigger channel first reaches the threshold.
+// Each run's time 0 is where its own trigger channel first reaches the threshold, and both reach it
+// in the same direction.
 spec fn Findings.is_aligned(self, recorded: Series, simulated: Series, criteria: Criteria) -> Bool {
-  is_onset(@recorded_onset, recorded, criteria) and is_onset(@simulated_onset, simulated, criteria)
+  any is_upward: Bool {
+    is_onset(@recorded_onset, is_upward, recorded, criteria)
+      and is_onset(@simulated_onset, is_upward, simulated, criteria)
+  }
 }
 
-spec fn is_onset(at: Int, series: Series, criteria: Criteria) -> Bool {
+spec fn is_onset(at: Int, is_upward: Bool, series: Series, criteria: Criteria) -> Bool {
   threshold = criteria.trigger.threshold.units
   any input: Trace {
     series.has_trace(criteria.trigger.channel, 0, input) and any line: Line {
       input.is_first_crossing(line, threshold, criteria.max_step_s.units)
         and line.passes_at(at, threshold)
+        and is_upward == (line.last > 0)
     }
   }
 }

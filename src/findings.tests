@@ -98,6 +98,26 @@ test "runs that can't be aligned or lack a channel aren't compared" {
   }
 }
 
+type Input = Int where -3 <= it <= 3  // in quarters, so the threshold is 2
+
+test "runs are compared just when they first reach the threshold in the same direction" (
+  real: [Input; 5],
+  model: [Input; 5],
+) {
+  runs = [real, model].map(inputs => {
+    var run = run_of(real_stop)
+    run.channels["pedal"] = [some(0.0)] + inputs.map(input => some(F64(input) / 4.0))
+    run
+  })
+
+  expected = match (real.first_where(it => it.abs() >= 2), model.first_where(it => it.abs() >= 2)) {
+    (some(a), some(b)) => if a.sign() == b.sign() { "none" } else { "other_direction" }
+    else => "no_onset"
+  }
+
+  expect refusal(runs[0], runs[1]) == expected
+}
+
 test "too many stretches are refused, and none is dropped" {
   for (count, code) in [(2_000, "none"), (2_001, "too_many_stretches")] {
     flat = List.filled<F64?>(2 * count + 2, 0.0)

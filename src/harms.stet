@@ -1,6 +1,6 @@
 // What must never happen, proved from a comparison's two runs through to its status. Nothing calls
 // these. They join up the other modules' claims, so a hole between two of those shows here.
-import ./criteria { Band }
+import ./criteria { Band, Trigger }
 import ./evidence { Comparison }
 import ./findings { are_found_in, in_channel }
 import ./series { Series, Upload }
@@ -52,6 +52,23 @@ pub proof fn a_null_never_hides_the_trigger(
   require upload.channels.get(comparison.criteria.trigger.channel) is some(sent)
     and sent.get(index) is some(none)
   claim recorded.times_s[index].units > comparison.findings.recorded_onset
+}
+
+// There are no findings, and so nothing to accept, for runs whose drivers first went past the
+// threshold in opposite directions.
+pub proof fn opposite_runs_are_never_compared(
+  recorded: Series,
+  simulated: Series,
+  comparison: Comparison,
+  recorded_index: Int,
+  simulated_index: Int,
+  recorded_input: Int,
+  simulated_input: Int,
+) {
+  require comparison.findings.are_of(recorded, simulated, comparison.criteria)
+  require first_reaches(recorded, comparison.criteria.trigger, recorded_index, recorded_input)
+  require first_reaches(simulated, comparison.criteria.trigger, simulated_index, simulated_input)
+  claim recorded_input.sign() == simulated_input.sign()
 }
 
 // In an accepted comparison, each microsecond of each compared channel was recorded and simulated.
@@ -128,6 +145,18 @@ pub proof fn an_excursion_always_counts(
       and item.stretch.kind is :outside_band
       and item.stretch.from <= at < item.stretch.to
   }
+}
+
+// The trigger channel has `input` at this index, and it's the first to be as large as the
+// threshold.
+spec fn first_reaches(series: Series, trigger: Trigger, index: Int, input: Int) -> Bool {
+  series.channels.get(trigger.channel) is some(values)
+    and 0 <= index < values.size
+    and values[index]?.units == input
+    and input.abs() >= trigger.threshold.units
+    and every i in 0..index {
+      if values[i] is some(earlier) { earlier.units.abs() < trigger.threshold.units }
+    }
 }
 
 // The comparison is of these two runs, and `pair` is what they have in one of its bands' channels.
