@@ -6,9 +6,6 @@ SPEC.md is silent on these. Each has the answer that holds for now.
 - **Does a comparison still count if today's code wouldn't make it?** Yes, it's never worked out
   again. So an old one may have a gap before its trigger, or one ruling for both sides of the band. A
   lead can withdraw it. The alternative is to compare every saved run again.
-- **Must the driver's input match?** Only if the trigger channel has a band. Without one, a simulation
-  that's steered left is accepted against a recording that's steered right, if their other channels
-  agree. The alternative is to require that band, or a crossing in the same direction.
 - **Does a run with over 2,000 stretches count against its model?** No. It's refused and leaves no
   record, so a signature stays in force. The alternative is to save it as one that blocks.
 - **Does a gap in the trigger channel count once the threshold is crossed?** Only if that channel has a
@@ -46,6 +43,7 @@ SPEC.md is silent on these. Each has the answer that holds for now.
 5. Only a specialist rules and only a lead signs, each under their own name.
 6. What was uploaded, found, ruled or signed is never rewritten or lost.
 7. A comparison is saved only under the criteria that are then in force for its maneuver.
+8. A comparison is never accepted if its runs were triggered in opposite directions.
 
 ## Other rules
 - A signature is all or nothing. If one condition lacks support, the reply lists it and none is signed.
@@ -65,6 +63,8 @@ SPEC.md is silent on these. Each has the answer that holds for now.
 - Runs aren't compared if either lacks a channel of the criteria, or its trigger is crossed before its
   first sample or never. Nor are they if the trigger channel has a gap anywhere up to the crossing,
   even a `null` in the first row. If the maneuver is known to start later, upload it without that part.
+- `missing_channel` and `no_onset` come before `other_direction`, and all three come before anything
+  about the number of stretches.
 - Channels are matched by name, and their units aren't converted. Surfaces and vehicles have to match
   exactly.
 - A model's name and version are registered once, and a new version starts with no evidence.

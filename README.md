@@ -74,8 +74,8 @@ take `?limit=`, and `?from=` with the last page's `next`. A failure has an `erro
 
 ## How runs are compared
 - **Alignment.** Each run's time 0 is where the trigger channel first reaches the threshold, in
-  either direction. That channel may have no gap until then. The runs may have different clocks and
-  sample rates.
+  either direction. That channel may have no gap until then. Runs that reach it in opposite
+  directions get 422 `other_direction`. The runs may have different clocks and sample rates.
 - **The window** is from there to the recording's end, and is at least `min_duration_s` long.
 - **Stretches.** Signals are taken to be straight between samples. A stretch is `outside_band` where
   a channel differs by more than its tolerance. It's a `gap` where the recording has a `null`, has

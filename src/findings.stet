@@ -6,7 +6,7 @@ import error
 import ./criteria { Band, Criteria }
 import ./series { Series }
 import ./stretches { Kind, Pair, Stretch }
-import ./traces { Line, Trace }
+import ./traces { Line, Onset, Trace }
 
 // Far more than a specialist could rule on.
 const max_stretches = 2_000
@@ -35,8 +35,7 @@ type Side = recording | simulation
 pub fn compare(recorded: Series, simulated: Series, criteria: Criteria) -> Findings {
   claim if succeeds { result.are_of(recorded, simulated, criteria) }
 
-  recorded_onset = onset(recorded, :recording, criteria)
-  simulated_onset = onset(simulated, :simulation, criteria)
+  (recorded_onset, simulated_onset) = align(recorded, simulated, criteria)
 
   // Neither run can shorten what's compared by ending early.
   recorded_end = recorded.times_s.last() else panic("a series with an onset has times")
@@ -58,8 +57,8 @@ pub fn compare(recorded: Series, simulated: Series, criteria: Criteria) -> Findi
     }
 
     pair = Pair {
-      recorded: trace(recorded, :recording, band.channel, recorded_onset),
-      simulated: trace(simulated, :simulation, band.channel, simulated_onset),
+      recorded: trace(recorded, band.channel, recorded_onset),
+      simulated: trace(simulated, band.channel, simulated_onset),
       end: duration,
       tolerance: band.tolerance.units,
       max_step: criteria.max_step_s.units,
@@ -87,19 +86,38 @@ fn add(edit items: List<Finding>, channel: Str, found: [Stretch]) {
   for stretch in found { items.push(Finding { channel, stretch }) }
 }
 
-fn trace(series: Series, side: Side, channel: Str, origin: Int) -> Trace {
-  series.trace(channel, origin) else {
+fn trace(series: Series, channel: Str, origin: Int) -> Trace {
+  series.trace(channel, origin) else panic("its channels have been checked")
+}
+
+// Returns each run's time 0, or refuses runs that can't be compared.
+fn align(recorded: Series, simulated: Series, criteria: Criteria) -> (Int, Int) {
+  recorded_onset = onset(recorded, :recording, criteria)
+  simulated_onset = onset(simulated, :simulation, criteria)
+  for band in criteria.bands {
+    check_channel(recorded, :recording, band.channel)
+    check_channel(simulated, :simulation, band.channel)
+  }
+
+  if recorded_onset.is_upward != simulated_onset.is_upward {
+    fail error.new(422, "the runs were triggered in opposite directions", code: "other_direction")
+  }
+
+  (recorded_onset.at, simulated_onset.at)
+}
+
+fn check_channel(series: Series, side: Side, channel: Str) {
+  if not series.channels.has(channel) {
     problem = error.new(422, "the {side} lacks a channel of the criteria", code: "missing_channel")
     fail error.with_field(problem, "series.channels.{channel}")
   }
 }
 
-fn onset(series: Series, side: Side, criteria: Criteria) -> Int {
-  claim if succeeds {
-    any is_upward: Bool { is_onset(result, is_upward, series, criteria) }
-  }
+fn onset(series: Series, side: Side, criteria: Criteria) -> Onset {
+  claim if succeeds { is_onset(result.at, result.is_upward, series, criteria) }
 
-  input = trace(series, side, criteria.trigger.channel, 0)
+  check_channel(series, side, criteria.trigger.channel)
+  input = trace(series, criteria.trigger.channel, 0)
   input.onset(criteria.trigger.threshold.units, criteria.max_step_s.units) else fail error.new(
     422,
     "the {side} doesn't cross its trigger, or that channel has a gap before it does",

@@ -8,8 +8,8 @@ const second = 1_000_000
 
 fn usual() -> Criteria { json.decode<Criteria>(usual_criteria) }
 
-fn compared(recorded: Upload, simulated: Upload) -> Findings {
-  compare(Series(recorded), Series(simulated), usual())
+fn compared(recorded: Upload, simulated: Upload, criteria: Criteria = usual()) -> Findings {
+  compare(Series(recorded), Series(simulated), criteria)
 }
 
 fn in_decel(kind: Kind, from: Int, to: Int, worst: Int? = none) -> Finding {
@@ -78,8 +78,8 @@ test "each channel has its own band and its own stretches" {
   expect found.time_agreeing("decel") == 4 * second and found.time_agreeing("pedal") == 2 * second
 }
 
-fn refusal(recorded: Upload, simulated: Upload) -> Text {
-  _ = compared(recorded, simulated) catch error.Error(e) { return copy e.client_code() }
+fn refusal(recorded: Upload, simulated: Upload, criteria: Criteria = usual()) -> Text {
+  _ = compared(recorded, simulated, criteria) catch error.Error(e) { return copy e.client_code() }
   "none"
 }
 
@@ -124,6 +124,28 @@ test "too many stretches are refused, and none is dropped" {
     noisy = List.filled_by<F64?>(flat.size, i => if i % 2 == 0 { 5.0 } else { 0.0 })
     expect refusal(run_of(flat), run_of(noisy)) == code
   }
+}
+
+test "a missing channel or onset is refused first, and then the other direction" {
+  bands: List<Band> = [
+    Band { channel: "decel", tolerance: 1 },
+    Band { channel: "yaw", tolerance: 1 },
+  ]
+  criteria = Criteria { ..usual(), bands }
+  var flat = run_of(List.filled<F64?>(4_004, 0.0))
+  flat.channels["yaw"] = List.filled<F64?>(4_004, 0.0)
+
+  // It has too many stretches throughout, and gains one more fault at a time.
+  var bad = copy flat
+  bad.channels["decel"] = List.filled_by<F64?>(4_004, i => if i % 2 == 0 { 5.0 } else { 0.0 })
+  bad.channels["pedal"] = List.filled_by<F64?>(4_004, i => F64(-i.sign()))
+  expect refusal(flat, bad, criteria) == "other_direction"
+
+  _ = bad.channels.swap_remove("yaw")
+  expect refusal(flat, bad, criteria) == "missing_channel"
+
+  bad.channels["pedal"] = List.filled<F64?>(4_004, -1.0)
+  expect refusal(flat, bad, criteria) == "no_onset"
 }
 
 test "the extremes of every range can be compared" {

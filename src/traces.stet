@@ -38,9 +38,11 @@ pub spec fn Trace.has_line(self, index: Int, line: Line, max_step: Int) -> Bool 
     and line.to - line.from <= max_step
 }
 
+pub data Onset { at: Int, is_upward: Bool }
+
 // The moment at which the signal first reaches `threshold` in either direction, rounded down. It's
 // none if that never happens, or may have happened in a gap or before the first sample.
-pub fn Trace.onset(self, threshold: Int, max_step: Int) -> Int? {
+pub fn Trace.onset(self, threshold: Int, max_step: Int) -> Onset? {
   require threshold > 0
 
   // There's an onset just when lines lead all the way to the first sample that reaches the
@@ -48,26 +50,29 @@ pub fn Trace.onset(self, threshold: Int, max_step: Int) -> Int? {
   claim (result is not none) == any line: Line { @is_first_crossing(line, threshold, max_step) }
 
   // It's the last whole microsecond at which that line isn't yet past the threshold.
-  claim if result is some(at) {
+  claim if result is some(onset) {
     every line: Line {
-      if @is_first_crossing(line, threshold, max_step) { line.passes_at(at, threshold) }
+      if @is_first_crossing(line, threshold, max_step) {
+        line.passes_at(onset.at, threshold) and onset.is_upward == (line.last > 0)
+      }
     }
   }
 
   // No gap comes before it, since one could hide an earlier crossing.
-  claim if result is some(at) { @is_whole_until(at, max_step) }
+  claim if result is some(onset) { @is_whole_until(onset.at, max_step) }
 
   index = try @samples.find_where(sample => sample.value is some(v) and v.abs() >= threshold)
   if any earlier in 1..index { @line_to(earlier, max_step) is none } { return none }
   line = try @line_to(index, max_step)
 
   // A line that falls is mirrored, so that it rises.
-  (first, last) = if line.last < 0 { (-line.first, -line.last) } else { (line.first, line.last) }
+  is_upward = line.last > 0
+  (first, last) = if is_upward { (line.first, line.last) } else { (-line.first, -line.last) }
   elapsed = (line.to - line.from).mul_div(threshold - first, last - first, :floor)
     else panic("the crossing is between the line's ends")
   prove @is_first_crossing(line, threshold, max_step)
   prove line.passes_at(line.from + elapsed, threshold)
-  line.from + elapsed
+  Onset { at: line.from + elapsed, is_upward }
 }
 
 pub spec fn Trace.is_first_crossing(self, line: Line, threshold: Int, max_step: Int) -> Bool {

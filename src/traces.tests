@@ -4,10 +4,10 @@ fn trace_of(values: [Int?]) -> Trace {
 }
 
 test "the onset is where the line between two samples reaches the threshold" {
-  expect trace_of([0, 0, 10, 0, 10]).onset(4, 10) == 114
-  expect trace_of([0, 4]).onset(4, 10) == 110
-  expect trace_of([2, -8]).onset(4, 10) == 106
-  expect trace_of([0, 3]).onset(2, 10) == 106
+  expect trace_of([0, 0, 10, 0, 10]).onset(4, 10) == Onset { at: 114, is_upward: true }
+  expect trace_of([0, 4]).onset(4, 10) == Onset { at: 110, is_upward: true }
+  expect trace_of([2, -8]).onset(4, 10) == Onset { at: 106, is_upward: false }
+  expect trace_of([0, 3]).onset(2, 10) == Onset { at: 106, is_upward: true }
 }
 
 test "an onset that nobody saw isn't guessed" {
@@ -21,11 +21,11 @@ test "an onset that nobody saw isn't guessed" {
 test "a gap before the onset could hide an earlier one, and a gap after it can't" {
   expect trace_of([none, 0, 8]).onset(4, 10) is none
   expect trace_of([0, none, 0, 8]).onset(4, 10) is none
-  expect trace_of([0, 8, none]).onset(4, 10) == 105
+  expect trace_of([0, 8, none]).onset(4, 10) == Onset { at: 105, is_upward: true }
 }
 
 // A plain version, which walks from the last sample below the threshold a microsecond at a time.
-fn plain_onset(samples: [Sample], threshold: Int, max_step: Int) -> Int? {
+fn plain_onset(samples: [Sample], threshold: Int, max_step: Int) -> Onset? {
   var previous: Sample? = none
   for sample in samples {
     last = try sample.value
@@ -39,7 +39,7 @@ fn plain_onset(samples: [Sample], threshold: Int, max_step: Int) -> Int? {
         scaled += last - first
       }
 
-      return at
+      return Onset { at, is_upward: last >= threshold }
     }
 
     previous = sample
@@ -83,6 +83,6 @@ test "losing samples never moves the onset" (drawn: List<(Level, Fate)>, thresho
     }
 
     damaged = Trace { samples }
-    if damaged.onset(threshold, 10) is some(at) { expect whole.onset(threshold, 10) == at }
+    if damaged.onset(threshold, 10) is some(onset) { expect whole.onset(threshold, 10) == onset }
   }
 }
