@@ -1,8 +1,10 @@
 // A doubtful run is submitted for a model that's already signed, and mustn't go unnoticed.
+import json { Json }
 import server/scenarios { Reply }
 import ./main
 import ./scenes {
-  Team, admin_settings, dry_100, lone_admin, record, register, run_of, sign, submit, usual_criteria,
+  Team, admin_settings, dry_100, lone_admin, record, register, rule, run_of, sign, submit,
+  usual_criteria,
 }
 import ./series { Upload }
 
@@ -48,6 +50,20 @@ fn Signed.comparison_count(self) -> Int {
   @team.lead.get("/models/{@model}/comparisons").int_at("items.size")
 }
 
+data Listed is Json { channel: Text, kind: Text, from_s: F64, to_s: F64, worst_difference: F64? }
+
+fn stretches_in(report: Reply) -> List<Text> {
+  json.decode<List<Listed>>(report.json_at("stretches")).map(it => {
+    worst = it.worst_difference.map(difference => " by {difference}") else ""
+    "{it.channel} {it.kind} {it.from_s} to {it.to_s}{worst}"
+  })
+}
+
+// Accepts one stretch, and returns the comparison's status.
+fn Signed.accept(self, report: Reply, number: Int) -> Text {
+  rule(@team.specialist, report.text_at("id"), number, "accept").text_at("comparison_status")
+}
+
 test "runs that were triggered in opposite directions aren't compared" {
   with_signed_model(has_pedal_band: each(false, true), scene: signed => {
     mirrored = run(pedal: [0.0, -0.5, -1.0, -1.0, -1.0])
@@ -57,5 +73,31 @@ test "runs that were triggered in opposite directions aren't compared" {
 
     expect signed.comparison_count() == 1 and signed.standing() == "approved"
     expect signed.compare(mirrored, mirrored).text_at("status") == "accepted"
+  })
+}
+
+test "a recording that loses the driver's input is incomplete" {
+  has_pedal_band = each(false, true)
+  with_signed_model(has_pedal_band: has_pedal_band, scene: signed => {
+    report = signed.compare(recorded: run(pedal: [0.0, 0.5, 1.0, none, none]))
+    expect report.text_at("status") == "incomplete"
+    expect stretches_in(report) == ["pedal gap 1 to 3"]
+    expect report.text_at("channels.0.channel") == "decel"
+    expect report.int_at("channels.size") == if has_pedal_band { 2 } else { 1 }
+    expect signed.standing() == "approved"
+  })
+}
+
+test "a trigger channel with no band has to be simulated, but needn't match" {
+  with_signed_model(signed => {
+    lost = run(pedal: [0.0, 0.5, 1.0, 1.0, none], decel: [0.0, 2.0, 6.5, 8.0, 3.0])
+    report = signed.compare(simulated: lost)
+    expect stretches_in(report)
+      == ["decel outside_band 0 to 2 by -1.5", "pedal not_simulated 2 to 3"]
+    expect report.text_at("status") == "awaiting_rulings"
+    expect signed.accept(report, 0) == "incomplete"
+
+    softer = run(pedal: [0.0, 0.5, 0.7, 0.7, 0.7])
+    expect signed.compare(simulated: softer).text_at("status") == "accepted"
   })
 }
