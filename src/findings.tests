@@ -245,3 +245,25 @@ test "findings match a plain version" (real: Run, model: Run, least: Few) {
     }
   }
 }
+
+// The run with its pedal lost wherever its first channel is, from 1 s after the trigger.
+fn Run.with_lost_pedal(self) -> Upload {
+  var upload = @upload()
+  edit pedal = upload.channels.get("pedal") else panic("a run has a pedal")
+  for at in 1..@rows.size {
+    pedal[@lead_in + at] = @level(0, at).map(level => F64(level))
+  }
+
+  upload
+}
+
+test "a trigger channel with no band comes last, with the stretches of a band that it can't leave" (
+  real: Run,
+  model: Run,
+) {
+  (recorded, simulated) = (real.with_lost_pedal(), model.with_lost_pedal())
+  band = Band { channel: "c1", tolerance: 1 }
+  unbanded = Criteria { ..usual(), bands: [band] }
+  banded = Criteria { ..usual(), bands: [band, Band { channel: "pedal", tolerance: 4 }] }
+  expect compared(recorded, simulated, unbanded) == compared(recorded, simulated, banded)
+}

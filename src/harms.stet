@@ -71,6 +71,27 @@ pub proof fn opposite_runs_are_never_compared(
   claim recorded_input.sign() == simulated_input.sign()
 }
 
+// In an accepted comparison, both runs have the driver's input for each microsecond of the window,
+// whether or not it has a band.
+pub proof fn the_input_is_never_missing(
+  recorded: Series,
+  simulated: Series,
+  comparison: Comparison,
+  pair: Pair,
+  at: Int,
+) {
+  spec found = comparison.findings
+  spec input = comparison.criteria.trigger.channel
+
+  require found.are_of(recorded, simulated, comparison.criteria)
+  require recorded.has_trace(input, found.recorded_onset, pair.recorded)
+  require simulated.has_trace(input, found.simulated_onset, pair.simulated)
+  require pair.max_step == comparison.criteria.max_step_s.units and 0 <= at < found.duration
+  require comparison.status() is :accepted
+
+  claim is_recorded(pair, at) and is_simulated(pair, at)
+}
+
 // In an accepted comparison, each microsecond of each compared channel was recorded and simulated.
 // Either it's inside the band, or a specialist has accepted that channel's stretch around it.
 pub proof fn nothing_is_accepted_unseen(
