@@ -8,9 +8,6 @@ SPEC.md is silent on these. Each has the answer that holds for now.
   lead can withdraw it. The alternative is to compare every saved run again.
 - **Does a run with over 2,000 stretches count against its model?** No. It's refused and leaves no
   record, so a signature stays in force. The alternative is to save it as one that blocks.
-- **Does a gap in the trigger channel count once the threshold is crossed?** Only if that channel has a
-  band. Without one it's no longer compared, so the rest of the run can be accepted. The alternative
-  is to require that band.
 - **Does a sample count if there's a gap on both sides of it?** No, however far off it is. So a
   simulation that's sampled too sparsely supports no approval, but doesn't block one either. The
   alternative is a stretch for each such sample that's outside the band.
@@ -43,7 +40,8 @@ SPEC.md is silent on these. Each has the answer that holds for now.
 5. Only a specialist rules and only a lead signs, each under their own name.
 6. What was uploaded, found, ruled or signed is never rewritten or lost.
 7. A comparison is saved only under the criteria that are then in force for its maneuver.
-8. A comparison is never accepted if its runs were triggered in opposite directions.
+8. A comparison is never accepted if its runs were triggered in opposite directions, or if the driver's
+   input is missing anywhere in the window.
 
 ## Other rules
 - A signature is all or nothing. If one condition lacks support, the reply lists it and none is signed.

@@ -80,6 +80,8 @@ take `?limit=`, and `?from=` with the last page's `next`. A failure has an `erro
 - **Stretches.** Signals are taken to be straight between samples. A stretch is `outside_band` where
   a channel differs by more than its tolerance. It's a `gap` where the recording has a `null`, has
   samples over `max_step_s` apart or has ended, and `not_simulated` where the simulation does.
+- **The trigger channel** gets those last two kinds even if it has no band. They're then numbered
+  after the bands' stretches, and it isn't in the report's `channels`.
 - **A comparison** is `accepted` if it has no stretches, or all of them are outside the band and
   accepted. Otherwise it's `rejected`, `awaiting_rulings`, `incomplete` (data is missing) or
   `withdrawn`.

@@ -29,6 +29,30 @@ pub data Criteria {
 
 pub Criteria is Json
 
+// The channels that both runs need over the whole window, in the order of their stretches.
+pub fn Criteria.channels(self) -> List<Text> {
+  claim every channel: Text { result.has(channel) == @names(channel) }
+  claim every i, channel in result {
+    every earlier in 0..i { result[earlier] != channel }
+  }
+
+  var channels: List<Text> = @bands.map(band => copy band.channel)
+  channels.push_unique(@trigger.channel)
+  channels
+}
+
+pub spec fn Criteria.names(self, channel: Str) -> Bool {
+  channel == @trigger.channel or any band in @bands { band.channel == channel }
+}
+
+// In the units of traces.stet. It's none if the channel has no band.
+pub fn Criteria.tolerance(self, channel: Str) -> Int? {
+  claim (result is none) == every band in @bands { band.channel != channel }
+  claim every band in @bands { band.channel != channel or result == band.tolerance.units }
+
+  @bands.first_where(band => band.channel == channel)?.tolerance.units
+}
+
 pub data Standard { criteria: Criteria, set: Stamp }
 pub Standard is Json
 

@@ -3,7 +3,7 @@
 // They're aligned on the driver's input and not by best fit, which would hide a model that responds
 // late.
 import error
-import ./criteria { Band, Criteria }
+import ./criteria { Criteria }
 import ./series { Series }
 import ./stretches { Kind, Pair, Stretch }
 import ./traces { Line, Onset, Trace }
@@ -43,31 +43,32 @@ pub fn compare(recorded: Series, simulated: Series, criteria: Criteria) -> Findi
 
   var items = List<Finding>()
   spec window = Findings { recorded_onset, simulated_onset, duration, items: [] }
-  for done, band in criteria.bands {
+  channels = criteria.channels()
+  for done, channel in channels {
     invariant every item in items {
-      any i in 0..done { criteria.bands[i].channel == item.channel }
+      any i in 0..done { channels[i] == item.channel }
     }
 
-    // No two bands have one channel, so a later band leaves the earlier ones' stretches alone.
+    // No channel comes twice, so a later one leaves the earlier ones' stretches alone.
     invariant every i in 0..done {
       any pair: Pair {
-        window.is_pair(pair, recorded, simulated, criteria, criteria.bands[i])
-          and are_found_in(pair, in_channel(items, criteria.bands[i].channel))
+        window.is_pair(pair, recorded, simulated, criteria, channels[i])
+          and are_found_in(pair, in_channel(items, channels[i]))
       }
     }
 
     pair = Pair {
-      recorded: trace(recorded, band.channel, recorded_onset),
-      simulated: trace(simulated, band.channel, simulated_onset),
+      recorded: trace(recorded, channel, recorded_onset),
+      simulated: trace(simulated, channel, simulated_onset),
       end: duration,
-      tolerance: band.tolerance.units,
+      tolerance: criteria.tolerance(channel),
       max_step: criteria.max_step_s.units,
     }
 
-    prove window.is_pair(pair, recorded, simulated, criteria, band)
-    prove every i in 0..done { criteria.bands[i].channel != band.channel }
-    prove in_channel(items, band.channel).is_empty()
-    add(edit items, band.channel, stretches.find(pair))
+    prove window.is_pair(pair, recorded, simulated, criteria, channel)
+    prove every i in 0..done { channels[i] != channel }
+    prove in_channel(items, channel).is_empty()
+    add(edit items, channel, stretches.find(pair))
     if items.size > max_stretches {
       fail error.new(422, "there are over {max_stretches} stretches", code: "too_many_stretches")
     }
@@ -178,37 +179,36 @@ spec fn Findings.has_whole_window(self, recorded: Series, criteria: Criteria) ->
     and (@recorded_onset + @duration == last.units or @duration == criteria.min_duration_s.units)
 }
 
-// Each band's channel has just the stretches that were found in it, and no other channel has any.
+// Each channel of the criteria has just the stretches that were found in it, and no other has any.
 spec fn Findings.has_every_stretch(
   self,
   recorded: Series,
   simulated: Series,
   criteria: Criteria,
 ) -> Bool {
-  (every item in @items {
-    any band in criteria.bands { band.channel == item.channel }
-  })
-    and every band in criteria.bands {
+  (every item in @items { criteria.names(item.channel) }) and every channel: Text {
+    if criteria.names(channel) {
       any pair: Pair {
-        @is_pair(pair, recorded, simulated, criteria, band)
-          and are_found_in(pair, in_channel(@items, band.channel))
+        @is_pair(pair, recorded, simulated, criteria, channel)
+          and are_found_in(pair, in_channel(@items, channel))
       }
     }
+  }
 }
 
-// The pair is this band's channel of both runs, aligned and over the whole window.
+// The pair is this channel of both runs, aligned and over the whole window, with its band if any.
 pub spec fn Findings.is_pair(
   self,
   pair: Pair,
   recorded: Series,
   simulated: Series,
   criteria: Criteria,
-  band: Band,
+  channel: Str,
 ) -> Bool {
-  recorded.has_trace(band.channel, @recorded_onset, pair.recorded)
-    and simulated.has_trace(band.channel, @simulated_onset, pair.simulated)
+  recorded.has_trace(channel, @recorded_onset, pair.recorded)
+    and simulated.has_trace(channel, @simulated_onset, pair.simulated)
     and pair.end == @duration
-    and pair.tolerance == band.tolerance.units
+    and pair.tolerance == criteria.tolerance(channel)
     and pair.max_step == criteria.max_step_s.units
 }
 

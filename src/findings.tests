@@ -19,6 +19,12 @@ fn in_decel(kind: Kind, from: Int, to: Int, worst: Int? = none) -> Finding {
   }
 }
 
+// Rows that are missing take the driver's input with them.
+fn in_both(kind: Kind, from: Int, to: Int) -> List<Finding> {
+  missing = in_decel(kind, from, to)
+  [missing, Finding { ..missing, channel: "pedal" }]
+}
+
 test "runs on different clocks are aligned at the trigger" {
   found = compared(run_of(real_stop, start: 1_800_000_000.0), run_of(real_stop, start: -7.25))
   expect found == Findings {
@@ -51,7 +57,7 @@ test "a stretch that's only just outside the band isn't reported as inside it" {
 
 test "two runs that both stop early don't agree about the rest" {
   found = compared(run_of(real_stop[..3]), run_of(real_stop[..3]))
-  expect found.items == [in_decel(:gap, 1, 4)]
+  expect found.items == in_both(:gap, 1, 4)
   expect found.time_in("decel", :gap) == 3 * second and found.time_agreeing("decel") == second
 }
 
@@ -59,12 +65,12 @@ test "samples that are left out make a gap, as nulls do" {
   var sparse = run_of(real_stop)
   _ = sparse.times_s.remove(3)
   for _, edit values in sparse.channels { _ = values.remove(3) }
-  expect compared(sparse, run_of(real_stop)).items == [in_decel(:gap, 1, 3)]
+  expect compared(sparse, run_of(real_stop)).items == in_both(:gap, 1, 3)
 }
 
 test "all of a long recording has to be simulated" {
   long = run_of(real_stop + [0.0, 0.0])
-  expect compared(long, run_of(real_stop)).items == [in_decel(:not_simulated, 4, 6)]
+  expect compared(long, run_of(real_stop)).items == in_both(:not_simulated, 4, 6)
   expect compared(run_of(real_stop), long).items.is_empty()
 }
 

@@ -1,6 +1,6 @@
 // What must never happen, proved from a comparison's two runs through to its status. Nothing calls
 // these. They join up the other modules' claims, so a hole between two of those shows here.
-import ./criteria { Band, Trigger }
+import ./criteria { Trigger }
 import ./evidence { Comparison }
 import ./findings { are_found_in, in_channel }
 import ./series { Series, Upload }
@@ -13,13 +13,13 @@ pub proof fn a_null_is_never_accepted(
   recorded: Series,
   simulated: Series,
   comparison: Comparison,
-  band: Band,
+  channel: Str,
   index: Int,
 ) {
   require upload.is_valid() and recorded.is_read_from(upload)
   require comparison.findings.are_of(recorded, simulated, comparison.criteria)
-  require comparison.criteria.bands.has(band)
-  require upload.channels.get(band.channel) is some(sent) and sent.get(index) is some(none)
+  require comparison.criteria.names(channel)
+  require upload.channels.get(channel) is some(sent) and sent.get(index) is some(none)
   require recorded.times_s.get(index) is some(time)
     and time.units >= comparison.findings.recorded_onset
   claim comparison.status() is not :accepted
@@ -28,13 +28,13 @@ pub proof fn a_null_is_never_accepted(
   times = recorded.times_s
   prove every i in index..times.size { times[index].units <= times[i].units }
   prove every pair: Pair {
-    if found.is_pair(pair, recorded, simulated, comparison.criteria, band)
-        and are_found_in(pair, in_channel(found.items, band.channel)) {
+    if found.is_pair(pair, recorded, simulated, comparison.criteria, channel)
+        and are_found_in(pair, in_channel(found.items, channel)) {
       any item in found.items { item.stretch.kind is :gap }
     }
   } by {
     prove pair.recorded.samples[index].value is none
-    prove any stretch in in_channel(found.items, band.channel) { stretch.kind is :gap }
+    prove any stretch in in_channel(found.items, channel) { stretch.kind is :gap }
   }
 }
 
@@ -90,6 +90,9 @@ pub proof fn the_input_is_never_missing(
   require comparison.status() is :accepted
 
   claim is_recorded(pair, at) and is_simulated(pair, at)
+
+  whole = Pair { ..pair, end: found.duration, tolerance: comparison.criteria.tolerance(input) }
+  nothing_is_accepted_unseen(recorded, simulated, comparison, input, whole, at)
 }
 
 // In an accepted comparison, each microsecond of each compared channel was recorded and simulated.
@@ -98,16 +101,16 @@ pub proof fn nothing_is_accepted_unseen(
   recorded: Series,
   simulated: Series,
   comparison: Comparison,
-  band: Band,
+  channel: Str,
   pair: Pair,
   at: Int,
 ) {
-  require is_channel_of(comparison, recorded, simulated, band, pair) and 0 <= at < pair.end
+  require is_channel_of(comparison, recorded, simulated, channel, pair) and 0 <= at < pair.end
   require comparison.status() is :accepted
   claim is_recorded(pair, at) and is_simulated(pair, at)
-  claim agrees(pair, at) or was_accepted(comparison, band.channel, at)
+  claim agrees(pair, at) or was_accepted(comparison, channel, at)
 
-  has_its_stretches(comparison, recorded, simulated, band, pair)
+  has_its_stretches(comparison, recorded, simulated, channel, pair)
 }
 
 // Nobody accepts more than they were shown. In an accepted comparison, each moment outside the band
@@ -116,28 +119,28 @@ pub proof fn no_ruling_reaches_past_its_report(
   recorded: Series,
   simulated: Series,
   comparison: Comparison,
-  band: Band,
+  channel: Str,
   pair: Pair,
   at: Int,
   moment: Int,
   difference: Int,
 ) {
-  require is_channel_of(comparison, recorded, simulated, band, pair) and 0 <= at < pair.end
+  require is_channel_of(comparison, recorded, simulated, channel, pair) and 0 <= at < pair.end
   require at <= moment <= at + 1 and is_out_by(pair, at, moment, difference)
   require comparison.status() is :accepted
   claim any number, item in comparison.findings.items {
-    item.channel == band.channel
+    item.channel == channel
       and item.stretch.shows(moment, difference)
       and comparison.rulings.get(number)?.verdict == :accept
   }
 
-  has_its_stretches(comparison, recorded, simulated, band, pair)
-  prove any stretch in in_channel(comparison.findings.items, band.channel) {
+  has_its_stretches(comparison, recorded, simulated, channel, pair)
+  prove any stretch in in_channel(comparison.findings.items, channel) {
     stretch.shows(moment, difference)
   }
 
   prove any item in comparison.findings.items {
-    item.channel == band.channel and item.stretch.shows(moment, difference)
+    item.channel == channel and item.stretch.shows(moment, difference)
   }
 }
 
@@ -147,22 +150,22 @@ pub proof fn an_excursion_always_counts(
   recorded: Series,
   simulated: Series,
   comparison: Comparison,
-  band: Band,
+  channel: Str,
   pair: Pair,
   at: Int,
 ) {
-  require is_channel_of(comparison, recorded, simulated, band, pair) and 0 <= at < pair.end
+  require is_channel_of(comparison, recorded, simulated, channel, pair) and 0 <= at < pair.end
   require is_recorded(pair, at) and is_simulated(pair, at) and not agrees(pair, at)
-  require comparison.withdrawn is none and not was_accepted(comparison, band.channel, at)
+  require comparison.withdrawn is none and not was_accepted(comparison, channel, at)
   claim comparison.status() is :awaiting_rulings | :rejected
 
-  has_its_stretches(comparison, recorded, simulated, band, pair)
-  prove any stretch in in_channel(comparison.findings.items, band.channel) {
+  has_its_stretches(comparison, recorded, simulated, channel, pair)
+  prove any stretch in in_channel(comparison.findings.items, channel) {
     stretch.kind is :outside_band and stretch.from <= at < stretch.to
   }
 
   prove any item in comparison.findings.items {
-    item.channel == band.channel
+    item.channel == channel
       and item.stretch.kind is :outside_band
       and item.stretch.from <= at < item.stretch.to
   }
@@ -180,17 +183,17 @@ spec fn first_reaches(series: Series, trigger: Trigger, index: Int, input: Int) 
     }
 }
 
-// The comparison is of these two runs, and `pair` is what they have in one of its bands' channels.
+// The comparison is of these two runs, and `pair` is what they have in a channel of its criteria.
 spec fn is_channel_of(
   comparison: Comparison,
   recorded: Series,
   simulated: Series,
-  band: Band,
+  channel: Str,
   pair: Pair,
 ) -> Bool {
   comparison.findings.are_of(recorded, simulated, comparison.criteria)
-    and comparison.criteria.bands.has(band)
-    and comparison.findings.is_pair(pair, recorded, simulated, comparison.criteria, band)
+    and comparison.criteria.names(channel)
+    and comparison.findings.is_pair(pair, recorded, simulated, comparison.criteria, channel)
 }
 
 spec fn was_accepted(comparison: Comparison, channel: Str, at: Int) -> Bool {
@@ -201,19 +204,19 @@ spec fn was_accepted(comparison: Comparison, channel: Str, at: Int) -> Bool {
   }
 }
 
-// `are_of` speaks of some pair for each band, and there's only one.
+// `are_of` speaks of some pair for each channel, and there's only one.
 proof fn has_its_stretches(
   comparison: Comparison,
   recorded: Series,
   simulated: Series,
-  band: Band,
+  channel: Str,
   pair: Pair,
 ) {
-  require is_channel_of(comparison, recorded, simulated, band, pair)
-  claim are_found_in(pair, in_channel(comparison.findings.items, band.channel))
+  require is_channel_of(comparison, recorded, simulated, channel, pair)
+  claim are_found_in(pair, in_channel(comparison.findings.items, channel))
 
   prove every other: Pair {
-    if comparison.findings.is_pair(other, recorded, simulated, comparison.criteria, band) {
+    if comparison.findings.is_pair(other, recorded, simulated, comparison.criteria, channel) {
       other == pair
     }
   }

@@ -11,8 +11,9 @@ pub Kind is Json
 // It's only known outside the band.
 pub data Stretch { kind: Kind, from: Int, to: Int, worst: Int? = none }
 
-// Two aligned traces, and how closely they have to match from time 0 to `end`.
-pub data Pair { recorded: Trace, simulated: Trace, end: Int, tolerance: Int, max_step: Int }
+// Two aligned traces, and how closely they have to match from time 0 to `end`. With no
+// tolerance, they only have to be there.
+pub data Pair { recorded: Trace, simulated: Trace, end: Int, tolerance: Int?, max_step: Int }
 
 pub fn find(pair: Pair) -> List<Stretch> {
   // Every microsecond that isn't in a stretch was recorded, simulated and inside the band.
@@ -58,6 +59,9 @@ pub fn find(pair: Pair) -> List<Stretch> {
 
   // Only such a sample, or a change of kind or of side, splits a stretch in two.
   claim every i in 1..result.size { are_separate(pair, result[i - 1], result[i]) }
+
+  // With no band, nothing is outside it.
+  claim pair.tolerance is not none or every stretch in result { stretch.kind is not :outside_band }
 
   var found = List<Stretch>(), from = 0
   while from < pair.end {
@@ -154,10 +158,11 @@ fn step_from(pair: Pair, from: Int) -> Step {
     else return Step { to, finding: Finding { kind: :gap } }
   simulated = pair.simulated.line_to(next_simulated, pair.max_step)
     else return Step { to, finding: Finding { kind: :not_simulated } }
-  finding = excursion(recorded, simulated, from, to, pair.tolerance)
+  tolerance = pair.tolerance else return Step { to, finding: none }
+  finding = excursion(recorded, simulated, from, to, tolerance)
   prove every moment in from..=to {
     every difference: Int {
-      if difference.abs() > pair.tolerance and differ_by(recorded, simulated, moment, difference) {
+      if difference.abs() > tolerance and differ_by(recorded, simulated, moment, difference) {
         includes(finding?.worst_at(moment) else 0, difference)
       }
     }
@@ -166,7 +171,7 @@ fn step_from(pair: Pair, from: Int) -> Step {
       recorded,
       simulated,
       moment,
-      pair.tolerance,
+      tolerance,
       finding?.worst_at(moment) else 0,
       difference,
     )
@@ -352,7 +357,7 @@ spec fn is_within(recorded: Line, simulated: Line, at: Int, worst: Int) -> Bool 
 // Both traces have the microsecond `at`, and at `moment`, which is one of its ends, they're outside
 // the band by a difference that rounds up to this one or more.
 pub spec fn is_out_by(pair: Pair, at: Int, moment: Int, difference: Int) -> Bool {
-  difference.abs() > pair.tolerance and any recorded: Line {
+  pair.is_too_far(difference) and any recorded: Line {
     any simulated: Line {
       spans(pair.recorded, recorded, at, pair.max_step)
         and spans(pair.simulated, simulated, at, pair.max_step)
@@ -426,7 +431,7 @@ spec fn starts_in_band(pair: Pair, at: Int) -> Bool {
     any simulated: Line {
       spans(pair.recorded, recorded, at, pair.max_step)
         and spans(pair.simulated, simulated, at, pair.max_step)
-        and is_in_band(recorded, simulated, at, pair.tolerance)
+        and pair.allows(recorded, simulated, at)
     }
   }
 }
@@ -436,10 +441,18 @@ pub spec fn agrees(pair: Pair, at: Int) -> Bool {
     any simulated: Line {
       spans(pair.recorded, recorded, at, pair.max_step)
         and spans(pair.simulated, simulated, at, pair.max_step)
-        and is_in_band(recorded, simulated, at, pair.tolerance)
-        and is_in_band(recorded, simulated, at + 1, pair.tolerance)
+        and pair.allows(recorded, simulated, at)
+        and pair.allows(recorded, simulated, at + 1)
     }
   }
+}
+
+spec fn Pair.allows(self, recorded: Line, simulated: Line, at: Int) -> Bool {
+  if @tolerance is some(tolerance) { is_in_band(recorded, simulated, at, tolerance) } else { true }
+}
+
+spec fn Pair.is_too_far(self, difference: Int) -> Bool {
+  @tolerance is some(tolerance) and difference.abs() > tolerance
 }
 
 // A line's value at a time is `height / width`. This compares two such fractions.

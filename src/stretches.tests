@@ -139,7 +139,7 @@ fn plain_worst(twelfths: [Int]) -> Int? {
 // The stretches, from NOTES.md's words: each microsecond that doesn't agree is in a stretch,
 // which reaches both ways until its kind or its side changes, or a sample is inside the band.
 fn plain_stretches(pair: Pair) -> List<Stretch> {
-  limit = 12 * pair.tolerance
+  limit = pair.tolerance.map(tolerance => 12 * tolerance) else Int.max_value()
   kinds = List.filled_by(pair.end, at => plain_kind(pair, at))
   differences = List.filled_by(pair.end, at => plain_differences(pair, at))
   samples = pair.recorded.samples + pair.simulated.samples
@@ -204,7 +204,7 @@ test "each stretch starts and ends where a plain version's does" (
   simulated: [Drawn; 12],
   end: End,
 ) {
-  for tolerance in 0..=4 {
+  for tolerance in [none, some(0), some(1), some(2), some(3), some(4)] {
     pair = Pair {
       recorded: drawn_trace(recorded),
       simulated: drawn_trace(simulated),
