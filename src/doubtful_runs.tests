@@ -1,10 +1,10 @@
 // A doubtful run is submitted for a model that's already signed, and mustn't go unnoticed.
 import json { Json }
-import server/scenarios { Reply }
+import server/scenarios { Reply, power_loss, start }
 import ./main
 import ./scenes {
   Team, admin_settings, dry_100, lone_admin, record, register, rule, run_of, sign, submit,
-  usual_criteria,
+  usual_criteria, withdraw,
 }
 import ./series { Upload }
 
@@ -99,5 +99,52 @@ test "a trigger channel with no band has to be simulated, but needn't match" {
 
     softer = run(pedal: [0.0, 0.5, 0.7, 0.7, 0.7])
     expect signed.compare(simulated: softer).text_at("status") == "accepted"
+  })
+}
+
+// Its decel is 0, but for `count` samples that are `spacing` apart.
+fn long_run(size: Int, odd_value: F64? = 0.0, spacing: Int = 1, count: Int = 0) -> Upload {
+  var decel = List.filled<F64?>(size, 0.0)
+  for i in 1..=count { decel[i * spacing] = odd_value }
+  run_of(decel)
+}
+
+test "a run that leaves the band 2,001 times is rejected, and blocks until it's withdrawn" {
+  with_signed_model(signed => {
+    report = signed.compare(long_run(4_004), long_run(4_004, 3.0, spacing: 2, count: 2_001))
+    expect report.status() == 201 and report.text_at("status") == "rejected"
+    expect report.json_at("too_many_stretches") == "true"
+    expect report.json_at("stretches") == "[]" and report.json_at("channels") == "[]"
+
+    (team, id) = (signed.team, report.text_at("id"))
+    for _ in 0..2 {
+      expect rule(team.specialist, id, 0, "accept").status() == 404
+      expect sign(team.lead, signed.model).status() == 409
+      expect signed.standing() == "rejected_comparison"
+      expect team.lead.get("/comparisons/{id}").body == report.body
+      expect team.lead.get("/comparisons/{id}/series").int_at("times_s.size") == 4_004
+      power_loss()
+      start([])
+    }
+
+    expect withdraw(team.lead, id).text_at("status") == "withdrawn"
+    expect signed.standing() == "approved"
+  })
+}
+
+test "2,000 stretches await their rulings" {
+  with_signed_model(signed => {
+    report = signed.compare(long_run(4_004), long_run(4_004, 3.0, spacing: 2, count: 2_000))
+    expect report.text_at("status") == "awaiting_rulings"
+    expect report.int_at("stretches.size") == 2_000
+    expect report.json_at("too_many_stretches") == "false"
+  })
+}
+
+test "2,001 gaps and nothing else are refused, and don't count against the model" {
+  with_signed_model(signed => {
+    refused = signed.compare(long_run(6_005, none, spacing: 3, count: 2_001), long_run(6_005))
+    expect refused.status() == 422 and refused.text_at("error") == "too_many_stretches"
+    expect signed.comparison_count() == 1 and signed.standing() == "approved"
   })
 }
