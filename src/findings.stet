@@ -35,14 +35,14 @@ type Side = recording | simulation
 pub fn compare(recorded: Series, simulated: Series, criteria: Criteria) -> Findings {
   claim if succeeds { result.are_of(recorded, simulated, criteria) }
 
-  (recorded_onset, simulated_onset) = align(recorded, simulated, criteria)
+  // Runs that can be aligned are never refused if they leave the band, however often they do.
+  claim if align(recorded, simulated, criteria) returns aligned
+      and aligned.leaves_band(recorded, simulated, criteria) {
+    succeeds
+  }
 
-  // Neither run can shorten what's compared by ending early.
-  recorded_end = recorded.times_s.last() else panic("a series with an onset has times")
-  duration = max(recorded_end.units - recorded_onset, criteria.min_duration_s.units)
-
+  window = align(recorded, simulated, criteria)
   var items = List<Finding>()
-  spec window = Findings { recorded_onset, simulated_onset, duration, items: [] }
   channels = criteria.channels()
   for done, channel in channels {
     invariant every item in items {
@@ -58,9 +58,9 @@ pub fn compare(recorded: Series, simulated: Series, criteria: Criteria) -> Findi
     }
 
     pair = Pair {
-      recorded: trace(recorded, channel, recorded_onset),
-      simulated: trace(simulated, channel, simulated_onset),
-      end: duration,
+      recorded: trace(recorded, channel, window.recorded_onset),
+      simulated: trace(simulated, channel, window.simulated_onset),
+      end: window.duration,
       tolerance: criteria.tolerance(channel),
       max_step: criteria.max_step_s.units,
     }
@@ -74,7 +74,7 @@ pub fn compare(recorded: Series, simulated: Series, criteria: Criteria) -> Findi
     }
   }
 
-  Findings { recorded_onset, simulated_onset, duration, items }
+  Findings { ..window, items }
 }
 
 fn add(edit items: List<Finding>, channel: Str, found: [Stretch]) {
@@ -91,8 +91,8 @@ fn trace(series: Series, channel: Str, origin: Int) -> Trace {
   series.trace(channel, origin) else panic("its channels have been checked")
 }
 
-// Returns each run's time 0, or refuses runs that can't be compared.
-fn align(recorded: Series, simulated: Series, criteria: Criteria) -> (Int, Int) {
+// Returns the window, with nothing found in it yet, or refuses runs that can't be compared.
+fn align(recorded: Series, simulated: Series, criteria: Criteria) -> Findings {
   recorded_onset = onset(recorded, :recording, criteria)
   simulated_onset = onset(simulated, :simulation, criteria)
   for band in criteria.bands {
@@ -104,7 +104,14 @@ fn align(recorded: Series, simulated: Series, criteria: Criteria) -> (Int, Int) 
     fail error.new(422, "the runs were triggered in opposite directions", code: "other_direction")
   }
 
-  (recorded_onset.at, simulated_onset.at)
+  // Neither run can shorten what's compared by ending early.
+  recorded_end = recorded.times_s.last() else panic("a series with an onset has times")
+  Findings {
+    recorded_onset: recorded_onset.at,
+    simulated_onset: simulated_onset.at,
+    duration: max(recorded_end.units - recorded_onset.at, criteria.min_duration_s.units),
+    items: [],
+  }
 }
 
 fn check_channel(series: Series, side: Side, channel: Str) {
@@ -194,6 +201,25 @@ spec fn Findings.has_every_stretch(
       }
     }
   }
+}
+
+// Some channel has a stretch outside its band, whether or not that's listed.
+spec fn Findings.leaves_band(
+  self,
+  recorded: Series,
+  simulated: Series,
+  criteria: Criteria,
+) -> Bool {
+  any channel: Text {
+    criteria.names(channel) and any pair: Pair {
+      @is_pair(pair, recorded, simulated, criteria, channel) and has_excursion(pair)
+    }
+  }
+}
+
+spec fn has_excursion(pair: Pair) -> Bool {
+  stretches.find(pair) returns _
+    and any stretch in stretches.find(pair) { stretch.kind is :outside_band }
 }
 
 // The pair is this channel of both runs, aligned and over the whole window, with its band if any.
