@@ -6,8 +6,6 @@ SPEC.md is silent on these. Each has the answer that holds for now.
 - **Does a comparison still count if today's code wouldn't make it?** Yes, it's never worked out
   again. So an old one may have a gap before its trigger, or one ruling for both sides of the band. A
   lead can withdraw it. The alternative is to compare every saved run again.
-- **Does a run with over 2,000 stretches count against its model?** No. It's refused and leaves no
-  record, so a signature stays in force. The alternative is to save it as one that blocks.
 - **Does a sample count if there's a gap on both sides of it?** No, however far off it is. So a
   simulation that's sampled too sparsely supports no approval, but doesn't block one either. The
   alternative is a stretch for each such sample that's outside the band.
@@ -42,6 +40,9 @@ SPEC.md is silent on these. Each has the answer that holds for now.
 7. A comparison is saved only under the criteria that are then in force for its maneuver.
 8. A comparison is never accepted if its runs were triggered in opposite directions, or if the driver's
    input is missing anywhere in the window.
+9. Once two runs are compared, a moment at which they're known to be outside the band blocks that
+   condition until a specialist accepts it or a lead withdraws the comparison, however many such
+   moments there are.
 
 ## Other rules
 - A signature is all or nothing. If one condition lacks support, the reply lists it and none is signed.

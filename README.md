@@ -85,13 +85,15 @@ take `?limit=`, and `?from=` with the last page's `next`. A failure has an `erro
 - **A comparison** is `accepted` if it has no stretches, or all of them are outside the band and
   accepted. Otherwise it's `rejected`, `awaiting_rulings`, `incomplete` (data is missing) or
   `withdrawn`.
+- **With over 2,000 stretches** in all, it's saved as `rejected` if any is outside the band. Its report
+  then has `too_many_stretches: true`, and no `stretches` or `channels`. If none is, it gets 422
+  `too_many_stretches`.
 - **A study is covered** if each of its conditions is `approved`. Otherwise a condition's `standing`
   is `not_signed`, `no_accepted_comparison`, `awaiting_rulings` or `rejected_comparison`.
 
 A series has up to 100,000 times and 16 channels, in a body of up to 40 MiB. Values are within
-±10⁹. Times and values are rounded to six places, and criteria with more places are refused. A
-comparison has up to 2,000 stretches. Speeds are whole km/h, up to 500, and a scope has up to 20
-surfaces.
+±10⁹. Times and values are rounded to six places, and criteria with more places are refused. Speeds
+are whole km/h, up to 500, and a scope has up to 20 surfaces.
 
 ## What's proved, and what's tested
 The proofs take the store's tables and indexes on trust, and say nothing of a call that panics.

@@ -49,6 +49,7 @@ pub fn Comparison.status(self) -> Status {
   claim (result is :withdrawn) == (@withdrawn is not none)
 
   if @withdrawn is not none { return :withdrawn }
+  if @findings.too_many_stretches { return :rejected }
 
   var is_waiting = false, has_hole = false
   for number, item in @findings.items {
@@ -65,19 +66,20 @@ pub fn Comparison.status(self) -> Status {
 
 // It has no gap, and each stretch has a ruling of its own that accepts it.
 pub spec fn Comparison.is_all_accepted(self) -> Bool {
-  every number, item in @findings.items {
+  not @findings.too_many_stretches and every number, item in @findings.items {
     item.stretch.kind is :outside_band and @rulings.get(number)?.verdict == :accept
   }
 }
 
 pub spec fn Comparison.has_unaccepted_stretch(self) -> Bool {
-  any number, item in @findings.items {
+  @findings.too_many_stretches or any number, item in @findings.items {
     item.stretch.kind is :outside_band and @rulings.get(number)?.verdict != :accept
   }
 }
 
+// Stretches that are too many to rule on count as rejected.
 pub spec fn Comparison.has_rejected_stretch(self) -> Bool {
-  any number, item in @findings.items {
+  @findings.too_many_stretches or any number, item in @findings.items {
     item.stretch.kind is :outside_band and @rulings.get(number)?.verdict == :reject
   }
 }

@@ -14,7 +14,15 @@ const max_stretches = 2_000
 pub data Finding { channel: Text, stretch: Stretch }
 
 // Times are in microseconds. Each onset is on its own run's clock, and the rest count from there.
-pub data Findings { recorded_onset: Int, simulated_onset: Int, duration: Int, items: List<Finding> }
+pub data Findings {
+  recorded_onset: Int,
+  simulated_onset: Int,
+  duration: Int,
+  items: List<Finding>,
+
+  // The runs leave the band, and have too many stretches to rule on, so `items` is empty.
+  too_many_stretches: Bool = false,
+}
 
 // Findings, together with what they came from. A proof can't see through `request.compute`, so this
 // type's claim is what carries `compare`'s as far as the store.
@@ -42,19 +50,24 @@ pub fn compare(recorded: Series, simulated: Series, criteria: Criteria) -> Findi
   }
 
   window = align(recorded, simulated, criteria)
-  var items = List<Finding>()
   channels = criteria.channels()
+  var items = List<Finding>(), count = 0, is_outside = false
   for done, channel in channels {
     invariant every item in items {
       any i in 0..done { channels[i] == item.channel }
     }
 
     // No channel comes twice, so a later one leaves the earlier ones' stretches alone.
-    invariant every i in 0..done {
+    invariant count > max_stretches or every i in 0..done {
       any pair: Pair {
         window.is_pair(pair, recorded, simulated, criteria, channels[i])
           and are_found_in(pair, in_channel(items, channels[i]))
       }
+    }
+
+    invariant count <= max_stretches or not is_outside
+    invariant is_outside == any i in 0..done {
+      window.leaves_band_in(channels[i], recorded, simulated, criteria)
     }
 
     pair = Pair {
@@ -66,12 +79,26 @@ pub fn compare(recorded: Series, simulated: Series, criteria: Criteria) -> Findi
     }
 
     prove window.is_pair(pair, recorded, simulated, criteria, channel)
+    prove every other: Pair {
+      if window.is_pair(other, recorded, simulated, criteria, channel) { other == pair }
+    }
+
     prove every i in 0..done { channels[i] != channel }
     prove in_channel(items, channel).is_empty()
-    add(edit items, channel, stretches.find(pair))
-    if items.size > max_stretches {
-      fail error.new(422, "there are over {max_stretches} stretches", code: "too_many_stretches")
+    found = stretches.find(pair)
+    count += found.size
+    if found.any(stretch => stretch.kind is :outside_band) { is_outside = true }
+
+    // Past the limit, the other channels are only searched for a stretch outside the band.
+    if count <= max_stretches {
+      add(edit items, channel, found)
+    } else if is_outside {
+      return Findings { ..window, too_many_stretches: true }
     }
+  }
+
+  if count > max_stretches {
+    fail error.new(422, "there are over {max_stretches} stretches", code: "too_many_stretches")
   }
 
   Findings { ..window, items }
@@ -151,7 +178,11 @@ pub fn Findings.time_agreeing(self, channel: Str) -> Int {
 pub spec fn Findings.are_of(self, recorded: Series, simulated: Series, criteria: Criteria) -> Bool {
   @is_aligned(recorded, simulated, criteria)
     and @has_whole_window(recorded, criteria)
-    and @has_every_stretch(recorded, simulated, criteria)
+    and if @too_many_stretches {
+      @items.is_empty() and @leaves_band(recorded, simulated, criteria)
+    } else {
+      @has_every_stretch(recorded, simulated, criteria)
+    }
 }
 
 pub spec fn Findings.are_of_simulation(self, simulated: Series, criteria: Criteria) -> Bool {
@@ -211,15 +242,22 @@ spec fn Findings.leaves_band(
   criteria: Criteria,
 ) -> Bool {
   any channel: Text {
-    criteria.names(channel) and any pair: Pair {
-      @is_pair(pair, recorded, simulated, criteria, channel) and has_excursion(pair)
-    }
+    criteria.names(channel) and @leaves_band_in(channel, recorded, simulated, criteria)
   }
 }
 
-spec fn has_excursion(pair: Pair) -> Bool {
-  stretches.find(pair) returns _
-    and any stretch in stretches.find(pair) { stretch.kind is :outside_band }
+spec fn Findings.leaves_band_in(
+  self,
+  channel: Str,
+  recorded: Series,
+  simulated: Series,
+  criteria: Criteria,
+) -> Bool {
+  any pair: Pair {
+    @is_pair(pair, recorded, simulated, criteria, channel)
+      and stretches.find(pair) returns _
+      and any stretch in stretches.find(pair) { stretch.kind is :outside_band }
+  }
 }
 
 // The pair is this channel of both runs, aligned and over the whole window, with its band if any.

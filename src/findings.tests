@@ -124,11 +124,12 @@ test "runs are compared just when they first reach the threshold in the same dir
   expect refusal(runs[0], runs[1]) == expected
 }
 
-test "too many stretches are refused, and none is dropped" {
-  for (count, code) in [(2_000, "none"), (2_001, "too_many_stretches")] {
+test "too many stretches are never listed in part" {
+  for (count, listed) in [(2_000, 2_000), (2_001, 0)] {
     flat = List.filled<F64?>(2 * count + 2, 0.0)
     noisy = List.filled_by<F64?>(flat.size, i => if i % 2 == 0 { 5.0 } else { 0.0 })
-    expect refusal(run_of(flat), run_of(noisy)) == code
+    found = compared(run_of(flat), run_of(noisy))
+    expect found.items.size == listed and found.too_many_stretches == (count > 2_000)
   }
 }
 
@@ -181,8 +182,28 @@ test "the limit on stretches is for all of the channels together" {
       List.filled_by<F64?>(2_004, i => if i % 2 == 0 { 5.0 } else { 0.0 })
   }
 
-  expect compare(Series(flat), Series(noisy), Criteria { ..usual(), bands }) fails error.Error(e)
-    and e.client_code() == "too_many_stretches"
+  expect compared(flat, noisy, Criteria { ..usual(), bands }).too_many_stretches
+}
+
+test "one stretch outside the band is noticed wherever it lies among too many gaps" {
+  bands: List<Band> = ["decel", "yaw"].map(channel => Band { channel, tolerance: 1 })
+  criteria = Criteria { ..usual(), bands }
+  var flat = run_of(List.filled<F64?>(6_010, 0.0))
+  flat.channels["yaw"] = List.filled<F64?>(6_010, 0.0)
+
+  (lost, gap_count) = (each("decel", "yaw", "pedal"), each(1_999, 2_000, 2_001))
+  var recorded = copy flat
+  edit values = recorded.channels.get(lost) else panic("it has that channel")
+  for i in 1..=gap_count { values[2 + 3 * i] = none }
+  expect refusal(recorded, flat, criteria)
+    == if gap_count > 2_000 { "too_many_stretches" } else { "none" }
+
+  var simulated = copy flat
+  edit spiked = simulated.channels.get(each("decel", "yaw")) else panic("it has that channel")
+  spiked[each(2, 6_008)] = 5.0
+  found = compared(recorded, simulated, criteria)
+  expect found.too_many_stretches == (gap_count >= 2_000)
+  expect found.items.size == if gap_count >= 2_000 { 0 } else { 2_000 }
 }
 
 // A plain version, from the uploads to the findings, for runs with a sample each second.

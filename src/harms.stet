@@ -159,6 +159,7 @@ pub proof fn an_excursion_always_counts(
   require comparison.withdrawn is none and not was_accepted(comparison, channel, at)
   claim comparison.status() is :awaiting_rulings | :rejected
 
+  if comparison.findings.too_many_stretches { return }
   has_its_stretches(comparison, recorded, simulated, channel, pair)
   prove any stretch in in_channel(comparison.findings.items, channel) {
     stretch.kind is :outside_band and stretch.from <= at < stretch.to
@@ -213,7 +214,8 @@ proof fn has_its_stretches(
   pair: Pair,
 ) {
   require is_channel_of(comparison, recorded, simulated, channel, pair)
-  claim are_found_in(pair, in_channel(comparison.findings.items, channel))
+  claim comparison.findings.too_many_stretches
+    or are_found_in(pair, in_channel(comparison.findings.items, channel))
 
   prove every other: Pair {
     if comparison.findings.is_pair(other, recorded, simulated, comparison.criteria, channel) {

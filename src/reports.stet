@@ -3,7 +3,7 @@ import format
 import json { Json }
 import ./access { Stamp }
 import ./conditions { Condition }
-import ./criteria { Criteria }
+import ./criteria { Band, Criteria }
 import ./evidence { Comparison, Ruling, Status, Withdrawal }
 import ./stretches { Kind }
 import ./units { Fixed }
@@ -56,6 +56,7 @@ pub data Report {
   recording_onset_s: Fixed,
   simulation_onset_s: Fixed,
   duration_s: Fixed,
+  too_many_stretches: Bool,
   channels: List<ChannelTimes>,
   stretches: List<StretchView>,
 }
@@ -64,7 +65,10 @@ pub Report is Json
 
 pub fn report(id: Str, comparison: Comparison) -> Report {
   found = comparison.findings
-  channels = comparison.criteria.bands.map(band => ChannelTimes {
+
+  // With its stretches unlisted, all of a channel's time would seem to agree.
+  bands: [Band] = if found.too_many_stretches { [] } else { comparison.criteria.bands }
+  channels = bands.map(band => ChannelTimes {
     channel: band.channel,
     agreeing_s: Fixed.units(found.time_agreeing(band.channel)),
     outside_band_s: Fixed.units(found.time_in(band.channel, :outside_band)),
@@ -78,6 +82,7 @@ pub fn report(id: Str, comparison: Comparison) -> Report {
     recording_onset_s: Fixed.units(found.recorded_onset),
     simulation_onset_s: Fixed.units(found.simulated_onset),
     duration_s: Fixed.units(found.duration),
+    too_many_stretches: found.too_many_stretches,
     channels,
     stretches: List.filled_by(found.items.size, number => stretch(comparison, number)),
   }
