@@ -148,3 +148,38 @@ test "2,001 gaps and nothing else are refused, and don't count against the model
     expect signed.comparison_count() == 1 and signed.standing() == "approved"
   })
 }
+
+test "each wrong sample of a sparse simulation needs a ruling" {
+  with_signed_model(signed => {
+    var sparse = run(pedal: [0.0, 0.5, 1.0, 1.0], decel: [0.0, 2.0, 50.0, 50.0])
+    sparse.times_s = [0.0, 1.0, 2.5, 4.0]
+    report = signed.compare(simulated: sparse)
+    expect stretches_in(report) == [
+      "decel not_simulated 0 to 1.5",
+      "decel outside_band 1.5 to 1.5 by 42",
+      "decel not_simulated 1.5 to 3",
+      "decel outside_band 3 to 3 by 47",
+      "pedal not_simulated 0 to 3",
+    ]
+
+    expect report.text_at("status") == "awaiting_rulings"
+    expect signed.standing() == "awaiting_rulings"
+    expect signed.accept(report, 1) == "awaiting_rulings"
+    expect signed.accept(report, 3) == "incomplete" and signed.standing() == "approved"
+  })
+}
+
+test "a recorded sample between two gaps counts if it's outside the band, and never as agreement" {
+  with_signed_model(signed => {
+    recorded = run(decel: [0.0, 2.0, none, 8.0, none])
+    outside = signed.compare(recorded, run(decel: [0.0, 2.0, 8.0, 6.5, 3.0]))
+    expect outside.text_at("status") == "awaiting_rulings"
+    expect stretches_in(outside)
+      == ["decel gap 0 to 2", "decel outside_band 2 to 2 by -1.5", "decel gap 2 to 3"]
+
+    inside = signed.compare(recorded, run(decel: [0.0, 2.0, 8.0, 7.0, 3.0]))
+    expect inside.text_at("status") == "incomplete"
+    expect stretches_in(inside) == ["decel gap 0 to 3"]
+    expect inside.json_at("channels.0.agreeing_s") == "0.000000"
+  })
+}
