@@ -121,19 +121,34 @@ pub proof fn no_ruling_reaches_past_its_report(
   comparison: Comparison,
   channel: Str,
   pair: Pair,
-  at: Int,
   moment: Int,
   difference: Int,
 ) {
-  require is_channel_of(comparison, recorded, simulated, channel, pair) and 0 <= at < pair.end
-  require at <= moment <= at + 1 and is_out_by(pair, at, moment, difference)
+  require is_channel_of(comparison, recorded, simulated, channel, pair)
+  require 0 <= moment <= pair.end and is_out_by(pair, moment, difference)
   require comparison.status() is :accepted
-  claim any number, item in comparison.findings.items {
-    item.channel == channel
-      and item.stretch.shows(moment, difference)
-      and comparison.rulings.get(number)?.verdict == :accept
-  }
+  claim was_shown_and_accepted(comparison, channel, moment, difference)
 
+  a_known_excursion_always_counts(recorded, simulated, comparison, channel, pair, moment, difference)
+}
+
+// A moment that's known to be outside the band counts against the model until it's accepted or the
+// comparison is withdrawn, however many there are and whatever is missing around it.
+pub proof fn a_known_excursion_always_counts(
+  recorded: Series,
+  simulated: Series,
+  comparison: Comparison,
+  channel: Str,
+  pair: Pair,
+  moment: Int,
+  difference: Int,
+) {
+  require is_channel_of(comparison, recorded, simulated, channel, pair)
+  require 0 <= moment <= pair.end and is_out_by(pair, moment, difference)
+  claim comparison.status() is :awaiting_rulings | :rejected | :withdrawn
+    or was_shown_and_accepted(comparison, channel, moment, difference)
+
+  if comparison.findings.too_many_stretches { return }
   has_its_stretches(comparison, recorded, simulated, channel, pair)
   prove any stretch in in_channel(comparison.findings.items, channel) {
     stretch.shows(moment, difference)
@@ -201,6 +216,19 @@ spec fn was_accepted(comparison: Comparison, channel: Str, at: Int) -> Bool {
   any number, item in comparison.findings.items {
     item.channel == channel
       and item.stretch.from <= at < item.stretch.to
+      and comparison.rulings.get(number)?.verdict == :accept
+  }
+}
+
+spec fn was_shown_and_accepted(
+  comparison: Comparison,
+  channel: Str,
+  moment: Int,
+  difference: Int,
+) -> Bool {
+  any number, item in comparison.findings.items {
+    item.channel == channel
+      and item.stretch.shows(moment, difference)
       and comparison.rulings.get(number)?.verdict == :accept
   }
 }

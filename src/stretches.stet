@@ -36,9 +36,9 @@ pub fn find(pair: Pair) -> List<Stretch> {
     no_line_ends_in_dropout(pair, sample)
   }
 
-  // Nothing is hidden from whoever rules. Each moment outside the band is in a stretch that shows a
-  // difference on the same side, and at least as large.
-  claim shows_every_excursion(pair, result, pair.end)
+  // Nothing is hidden from whoever rules, whatever is missing around it. Each moment outside the
+  // band is in a stretch that shows a difference on the same side, and at least as large.
+  claim every moment in 0..=pair.end { is_shown(pair, result, moment) }
 
   // The stretches are inside the window and in order, and don't overlap.
   claim is_in_order(result, pair.end)
@@ -68,7 +68,7 @@ pub fn find(pair: Pair) -> List<Stretch> {
     invariant from >= 0 and (from <= pair.end or found.is_empty())
     invariant is_in_order(found, from)
     invariant every stretch in found { has_right_kind(pair, stretch) }
-    invariant shows_every_excursion(pair, found, from)
+    invariant every moment in 0..from { is_shown(pair, found, moment) }
     invariant is_edge(pair, from)
     invariant every stretch in found { may_cut(pair, stretch.from) and may_cut(pair, stretch.to) }
     invariant every stretch in found {
@@ -136,12 +136,10 @@ fn step_from(pair: Pair, from: Int) -> Step {
       and not agrees(pair, result.to - 1)
   }
 
-  claim every at in from..result.to {
-    every moment in at..=at + 1 {
-      every difference: Int {
-        if is_out_by(pair, at, moment, difference) {
-          result.finding is some(finding) and includes(finding.worst_at(moment), difference)
-        }
+  claim every moment in from..=result.to {
+    every difference: Int {
+      if is_out_by(pair, moment, difference) {
+        result.finding is some(finding) and includes(finding.worst_at(moment), difference)
       }
     }
   }
@@ -325,14 +323,10 @@ spec fn has_right_kind(pair: Pair, stretch: Stretch) -> Bool {
   every at in stretch.from..stretch.to { kind_at(pair, at) == stretch.kind }
 }
 
-spec fn shows_every_excursion(pair: Pair, found: [Stretch], end: Int) -> Bool {
-  every at in 0..end {
-    every moment in at..=at + 1 {
-      every difference: Int {
-        if is_out_by(pair, at, moment, difference) {
-          any stretch in found { stretch.shows(moment, difference) }
-        }
-      }
+spec fn is_shown(pair: Pair, found: [Stretch], moment: Int) -> Bool {
+  every difference: Int {
+    if is_out_by(pair, moment, difference) {
+      any stretch in found { stretch.shows(moment, difference) }
     }
   }
 }
@@ -354,13 +348,13 @@ spec fn is_within(recorded: Line, simulated: Line, at: Int, worst: Int) -> Bool 
   0 <= apart(recorded, simulated, at) <= limit or limit <= apart(recorded, simulated, at) <= 0
 }
 
-// Both traces have the microsecond `at`, and at `moment`, which is one of its ends, they're outside
-// the band by a difference that rounds up to this one or more.
-pub spec fn is_out_by(pair: Pair, at: Int, moment: Int, difference: Int) -> Bool {
+// Both traces have a value at this moment, and they're outside the band by a difference that rounds
+// up to this one or more.
+pub spec fn is_out_by(pair: Pair, moment: Int, difference: Int) -> Bool {
   pair.is_too_far(difference) and any recorded: Line {
     any simulated: Line {
-      spans(pair.recorded, recorded, at, pair.max_step)
-        and spans(pair.simulated, simulated, at, pair.max_step)
+      pair.recorded.has_value(moment, recorded, pair.max_step)
+        and pair.simulated.has_value(moment, simulated, pair.max_step)
         and differ_by(recorded, simulated, moment, difference)
     }
   }

@@ -85,6 +85,19 @@ fn plain_values(trace: Trace, at: Int) -> (Int, Int)? {
   (start, start + rise)
 }
 
+// In twelfths. A trace has a value at each sample that isn't lost, and between two with no gap.
+fn plain_value(trace: Trace, moment: Int) -> Int? {
+  if trace.samples.first_where(sample => sample.at == moment) is some(sample) {
+    return 12 * (try sample.value)
+  }
+
+  (try plain_values(trace, moment)).0
+}
+
+fn plain_difference(pair: Pair, moment: Int) -> Int? {
+  (try plain_value(pair.simulated, moment)) - (try plain_value(pair.recorded, moment))
+}
+
 test "stretches match a plain version" (recorded: List<Drawn>, simulated: List<Drawn>) {
   pair = Pair {
     recorded: drawn_trace(recorded),
@@ -97,7 +110,6 @@ test "stretches match a plain version" (recorded: List<Drawn>, simulated: List<D
   found = find(pair)
   for i in 1..found.size { expect found[i - 1].to <= found[i].from }
 
-  var differences = List.filled(found.size, List<Int>())
   for at in 0..30 {
     index = found.find_where(stretch => stretch.from <= at < stretch.to)
     kind = index.map(i => found[i].kind)
@@ -107,16 +119,19 @@ test "stretches match a plain version" (recorded: List<Drawn>, simulated: List<D
       (some(real), some(model)) => {
         ends = [model.0 - real.0, model.1 - real.1]
         if kind is not none or ends.any(end => end.abs() > 24) { expect kind == :outside_band }
-        for offset, end in ends {
-          owner = found.find_where(stretch => {
-            stretch.from <= at + offset <= stretch.to and stretch.worst?.sign() == end.sign()
-          })
-
-          if end.abs() > 24 {
-            differences[owner else panic("an excursion isn't shown")].push(end)
-          }
-        }
       }
+    }
+  }
+
+  var differences = List.filled(found.size, List<Int>())
+  for moment in 0..=30 {
+    difference = plain_difference(pair, moment) else continue
+    owner = found.find_where(stretch => {
+      stretch.from <= moment <= stretch.to and stretch.worst?.sign() == difference.sign()
+    })
+
+    if difference.abs() > 24 {
+      differences[owner else panic("an excursion isn't shown")].push(difference)
     }
   }
 
@@ -163,7 +178,22 @@ fn plain_stretches(pair: Pair) -> List<Stretch> {
     from = to
   }
 
+  for moment in 0..=pair.end {
+    difference = plain_difference(pair, moment) else continue
+    is_shown = all.any(it => it.kind is :outside_band and it.from <= moment <= it.to)
+    if difference.abs() > limit and not is_shown {
+      all = with_lone_moment(all, moment, plain_worst([difference]))
+    }
+  }
+
   all
+}
+
+// It splits the missing time around it.
+fn with_lone_moment(all: [Stretch], at: Int, worst: Int?) -> List<Stretch> {
+  earlier = all.filter(it => it.from < at).map(it => Stretch { ..it, to: min(it.to, at) })
+  later = all.filter(it => it.to > at).map(it => Stretch { ..it, from: max(it.from, at) })
+  earlier + [Stretch { kind: :outside_band, from: at, to: at, worst }] + later
 }
 
 // `moments` has the difference at each microsecond from `start`. They're cut wherever the sign

@@ -38,6 +38,15 @@ pub spec fn Trace.has_line(self, index: Int, line: Line, max_step: Int) -> Bool 
     and line.to - line.from <= max_step
 }
 
+// The signal has a value at this moment, which is the line's. A sample stands for a level line.
+pub spec fn Trace.has_value(self, at: Int, line: Line, max_step: Int) -> Bool {
+  (line.from <= at <= line.to and any index: Int { @has_line(index, line, max_step) })
+    or (line.from == at
+      and line.to == at + 1
+      and line.first == line.last
+      and any sample in @samples { sample.at == at and sample.value == line.first })
+}
+
 pub data Onset { at: Int, is_upward: Bool }
 
 // The moment at which the signal first reaches `threshold` in either direction, rounded down. It's
