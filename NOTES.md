@@ -6,9 +6,6 @@ SPEC.md is silent on these. Each has the answer that holds for now.
 - **Does a comparison still count if today's code wouldn't make it?** Yes, it's never worked out
   again. So an old one may have a gap before its trigger, or one ruling for both sides of the band. A
   lead can withdraw it. The alternative is to compare every saved run again.
-- **Does a sample count if there's a gap on both sides of it?** No, however far off it is. So a
-  simulation that's sampled too sparsely supports no approval, but doesn't block one either. The
-  alternative is a stretch for each such sample that's outside the band.
 - **Does approval at 60 and at 100 km/h cover 80?** No. Nothing is interpolated between speeds, or
   carried over between surfaces or from braking to steering.
 - **May a specialist accept a gap?** No. A comparison with a gap supports no approval, however short
@@ -42,7 +39,7 @@ SPEC.md is silent on these. Each has the answer that holds for now.
    input is missing anywhere in the window.
 9. Once two runs are compared, a moment at which they're known to be outside the band blocks that
    condition until a specialist accepts it or a lead withdraws the comparison, however many such
-   moments there are.
+   moments there are and whatever is missing around them.
 
 ## Other rules
 - A signature is all or nothing. If one condition lacks support, the reply lists it and none is signed.

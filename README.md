@@ -80,8 +80,11 @@ take `?limit=`, and `?from=` with the last page's `next`. A failure has an `erro
 - **Stretches.** Signals are taken to be straight between samples. A stretch is `outside_band` where
   a channel differs by more than its tolerance. It's a `gap` where the recording has a `null`, has
   samples over `max_step_s` apart or has ended, and `not_simulated` where the simulation does.
-- **The trigger channel** gets those last two kinds even if it has no band. They're then numbered
-  after the bands' stretches, and it isn't in the report's `channels`.
+- **A lone moment,** at which both runs have a value but data is missing on both sides, is compared
+  too, even at an end of the window. If it's outside the band, it gets a stretch whose `from_s` is its
+  `to_s`, which splits the missing time and needs a ruling. Inside the band, it changes nothing.
+- **The trigger channel** gets `gap` and `not_simulated` stretches even if it has no band. They're
+  then numbered after the bands' stretches, and it isn't in the report's `channels`.
 - **A comparison** is `accepted` if it has no stretches, or all of them are outside the band and
   accepted. Otherwise it's `rejected`, `awaiting_rulings`, `incomplete` (data is missing) or
   `withdrawn`.

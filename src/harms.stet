@@ -129,7 +129,9 @@ pub proof fn no_ruling_reaches_past_its_report(
   require comparison.status() is :accepted
   claim was_shown_and_accepted(comparison, channel, moment, difference)
 
-  a_known_excursion_always_counts(recorded, simulated, comparison, channel, pair, moment, difference)
+  a_known_excursion_always_counts(
+    recorded, simulated, comparison, channel, pair, moment, difference,
+  )
 }
 
 // A moment that's known to be outside the band counts against the model until it's accepted or the

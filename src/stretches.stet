@@ -16,6 +16,8 @@ pub data Stretch { kind: Kind, from: Int, to: Int, worst: Int? = none }
 pub data Pair { recorded: Trace, simulated: Trace, end: Int, tolerance: Int?, max_step: Int }
 
 pub fn find(pair: Pair) -> List<Stretch> {
+  require pair.end >= 0
+
   // Every microsecond that isn't in a stretch was recorded, simulated and inside the band.
   claim every at in 0..pair.end { is_listed(result, at) or agrees(pair, at) }
 
@@ -49,7 +51,7 @@ pub fn find(pair: Pair) -> List<Stretch> {
   // A stretch starts and ends at a sample, at an end of the window or where the traces cross.
   claim every stretch in result { may_cut(pair, stretch.from) and may_cut(pair, stretch.to) }
 
-  // A stretch that's said to be outside the band does leave it,
+  // A stretch that's said to be outside the band does leave it, if only at a lone moment,
   claim every stretch in result {
     stretch.kind is not :outside_band or leaves_band(pair, stretch)
   }
@@ -63,22 +65,17 @@ pub fn find(pair: Pair) -> List<Stretch> {
   // With no band, nothing is outside it.
   claim pair.tolerance is not none or every stretch in result { stretch.kind is not :outside_band }
 
-  var found = List<Stretch>(), from = 0
+  var found = List<Stretch>(), from = 0, was_compared = false
   while from < pair.end {
-    invariant from >= 0 and (from <= pair.end or found.is_empty())
-    invariant is_in_order(found, from)
-    invariant every stretch in found { has_right_kind(pair, stretch) }
-    invariant every moment in 0..from { is_shown(pair, found, moment) }
-    invariant is_edge(pair, from)
-    invariant every stretch in found { may_cut(pair, stretch.from) and may_cut(pair, stretch.to) }
-    invariant every stretch in found {
-      stretch.kind is not :outside_band or leaves_band(pair, stretch)
-    }
-
-    invariant every stretch in found { stays_out(pair, stretch) }
-    invariant every i in 1..found.size { are_separate(pair, found[i - 1], found[i]) }
+    invariant 0 <= from <= pair.end
+    invariant was_compared == (from > 0 and kind_at(pair, from - 1) is :outside_band)
+    invariant is_edge(pair, from) and every stretch in found { stretch.from < from }
+    invariant are_right_until(pair, found, from)
+    invariant not was_compared or is_shown(pair, found, from)
 
     step = step_from(pair, from)
+    if not was_compared and not step.is_compared() { add_lone_moment(edit found, pair, from) }
+    prove are_right_until(pair, found, from)
     if step.finding is some(finding) {
       add(edit found, from, finding.swing?.at else step.to, finding)
 
@@ -90,8 +87,22 @@ pub fn find(pair: Pair) -> List<Stretch> {
     }
 
     from = step.to
+    was_compared = step.is_compared()
+    prove is_in_order(found, from)
+    prove every at in 0..from { is_listed(found, at) or agrees(pair, at) }
+    prove every at in 0..from { is_recorded(pair, at) or is_listed_as_gap(found, at) }
+    prove every stretch in found { has_right_kind(pair, stretch) }
+    prove every stretch in found { may_cut(pair, stretch.from) and may_cut(pair, stretch.to) }
+    prove every stretch in found {
+      stretch.kind is not :outside_band or leaves_band(pair, stretch)
+    }
+
+    prove every stretch in found { stays_out(pair, stretch) }
+    prove every i in 1..found.size { are_separate(pair, found[i - 1], found[i]) }
+    prove every moment in 0..from { is_shown(pair, found, moment) }
   }
 
+  if not was_compared { add_lone_moment(edit found, pair, pair.end) }
   found
 }
 
@@ -109,6 +120,9 @@ data Swing { at: Int, worst: Int }
 
 // The time up to the next sample of either trace. Both are straight during it.
 data Step { to: Int, finding: Finding? }
+
+// Whether both traces have it.
+fn Step.is_compared(self) -> Bool { (@finding?.kind else :outside_band) is :outside_band }
 
 fn step_from(pair: Pair, from: Int) -> Step {
   require 0 <= from < pair.end
@@ -138,7 +152,8 @@ fn step_from(pair: Pair, from: Int) -> Step {
 
   claim every moment in from..=result.to {
     every difference: Int {
-      if is_out_by(pair, moment, difference) {
+      if is_out_by(pair, moment, difference)
+          and (result.is_compared() or from < moment < result.to) {
         result.finding is some(finding) and includes(finding.worst_at(moment), difference)
       }
     }
@@ -160,11 +175,12 @@ fn step_from(pair: Pair, from: Int) -> Step {
   finding = excursion(recorded, simulated, from, to, tolerance)
   prove every moment in from..=to {
     every difference: Int {
-      if difference.abs() > tolerance and differ_by(recorded, simulated, moment, difference) {
+      if is_out_by(pair, moment, difference) {
         includes(finding?.worst_at(moment) else 0, difference)
       }
     }
   } by {
+    any_lines_will_do(pair, recorded, simulated, moment, difference)
     rounding_hides_nothing(
       recorded,
       simulated,
@@ -176,6 +192,43 @@ fn step_from(pair: Pair, from: Int) -> Step {
   }
 
   Step { to, finding }
+}
+
+// No compared step reaches this moment, so it needs a stretch of its own if it's outside the band.
+fn add_lone_moment(edit found: List<Stretch>, pair: Pair, at: Int) {
+  proved require 0 <= at <= pair.end and is_edge(pair, at) and stands_alone(pair, at)
+  proved require are_right_until(pair, found, at) and every stretch in found { stretch.from < at }
+  claim are_right_until(pair, found, at) and is_shown(pair, found, at)
+
+  if lone_excursion(pair, at) is some(lone) { found.push(lone) }
+}
+
+fn lone_excursion(pair: Pair, at: Int) -> Stretch? {
+  claim if result is some(lone) {
+    lone.kind is :outside_band and lone.from == at and lone.to == at and is_outside_at(pair, at)
+  }
+
+  claim every difference: Int {
+    if is_out_by(pair, at, difference) { result is some(lone) and lone.shows(at, difference) }
+  }
+
+  tolerance = try pair.tolerance
+  recorded = try pair.recorded.line_through(at, pair.max_step)
+  simulated = try pair.simulated.line_through(at, pair.max_step)
+  scale = length(recorded) * length(simulated)
+  scaled = scaled_difference(recorded, simulated, at)
+  worst = unscaled(scaled, scale)
+  prove every difference: Int {
+    if is_out_by(pair, at, difference) {
+      not is_in_band(recorded, simulated, at, tolerance) and includes(worst, difference)
+    }
+  } by {
+    any_lines_will_do(pair, recorded, simulated, at, difference)
+    rounding_hides_nothing(recorded, simulated, at, tolerance, worst, difference)
+  }
+
+  if scaled.abs() <= scale * tolerance { return none }
+  Stretch { kind: :outside_band, from: at, to: at, worst }
 }
 
 // Two lines are farthest apart at one end of a step, so only the ends need testing.
@@ -293,6 +346,21 @@ fn add(edit found: List<Stretch>, from: Int, to: Int, finding: Finding) {
 
 // The terms of the claims. In most, `at` stands for the microsecond from `at` to `at + 1`.
 
+// What `find` claims, of the part of the window that it has been through.
+spec fn are_right_until(pair: Pair, found: [Stretch], end: Int) -> Bool {
+  is_in_order(found, end)
+    and (every at in 0..end { is_listed(found, at) or agrees(pair, at) })
+    and (every at in 0..end { is_recorded(pair, at) or is_listed_as_gap(found, at) })
+    and (every moment in 0..end { is_shown(pair, found, moment) })
+    and (every stretch in found { has_right_kind(pair, stretch) })
+    and (every stretch in found { may_cut(pair, stretch.from) and may_cut(pair, stretch.to) })
+    and (every stretch in found {
+      stretch.kind is not :outside_band or leaves_band(pair, stretch)
+    })
+    and (every stretch in found { stays_out(pair, stretch) })
+    and every i in 1..found.size { are_separate(pair, found[i - 1], found[i]) }
+}
+
 spec fn is_listed(found: [Stretch], at: Int) -> Bool {
   any stretch in found { stretch.from <= at < stretch.to }
 }
@@ -351,13 +419,18 @@ spec fn is_within(recorded: Line, simulated: Line, at: Int, worst: Int) -> Bool 
 // Both traces have a value at this moment, and they're outside the band by a difference that rounds
 // up to this one or more.
 pub spec fn is_out_by(pair: Pair, moment: Int, difference: Int) -> Bool {
+  opaque
   pair.is_too_far(difference) and any recorded: Line {
     any simulated: Line {
-      pair.recorded.has_value(moment, recorded, pair.max_step)
-        and pair.simulated.has_value(moment, simulated, pair.max_step)
+      pair.has_values(moment, recorded, simulated)
         and differ_by(recorded, simulated, moment, difference)
     }
   }
+}
+
+spec fn Pair.has_values(self, moment: Int, recorded: Line, simulated: Line) -> Bool {
+  @recorded.has_value(moment, recorded, @max_step)
+    and @simulated.has_value(moment, simulated, @max_step)
 }
 
 spec fn differ_by(recorded: Line, simulated: Line, at: Int, difference: Int) -> Bool {
@@ -372,7 +445,8 @@ spec fn is_in_order(found: [Stretch], end: Int) -> Bool {
   }) and every i in 1..found.size { found[i - 1].to <= found[i].from }
 }
 
-// One that's outside the band may be just a moment, if the traces cross in the next microsecond.
+// One that's outside the band may be just a moment, if it stands alone or the traces cross in the
+// next microsecond.
 spec fn has_length(stretch: Stretch) -> Bool {
   stretch.from < stretch.to or stretch.kind is :outside_band
 }
@@ -380,6 +454,7 @@ spec fn has_length(stretch: Stretch) -> Bool {
 spec fn may_cut(pair: Pair, at: Int) -> Bool { is_edge(pair, at) or is_crossing(pair, at) }
 
 spec fn is_crossing(pair: Pair, at: Int) -> Bool {
+  opaque
   any recorded: Line {
     any simulated: Line {
       spans(pair.recorded, recorded, at, pair.max_step)
@@ -404,8 +479,26 @@ spec fn is_sampled(trace: Trace, at: Int) -> Bool {
 }
 
 spec fn leaves_band(pair: Pair, stretch: Stretch) -> Bool {
-  any at in stretch.from..max(stretch.to, stretch.from + 1) {
+  (any at in stretch.from..max(stretch.to, stretch.from + 1) {
     kind_at(pair, at) is :outside_band and not agrees(pair, at)
+  })
+    or (stretch.from == stretch.to
+      and stands_alone(pair, stretch.from)
+      and is_outside_at(pair, stretch.from))
+}
+
+// On each side of this moment, data is missing or the window has ended.
+spec fn stands_alone(pair: Pair, moment: Int) -> Bool {
+  (moment == 0 or kind_at(pair, moment - 1) is not :outside_band)
+    and (moment == pair.end or kind_at(pair, moment) is not :outside_band)
+}
+
+spec fn is_outside_at(pair: Pair, moment: Int) -> Bool {
+  opaque
+  any recorded: Line {
+    any simulated: Line {
+      pair.has_values(moment, recorded, simulated) and not pair.allows(recorded, simulated, moment)
+    }
   }
 }
 
@@ -496,6 +589,68 @@ proof fn rounding_hides_nothing(
   claim if is_within(recorded, simulated, at, worst) { includes(worst, difference) }
 }
 
+// Several lines may meet at a sample, and it doesn't matter which of them are compared.
+proof fn any_lines_will_do(pair: Pair, recorded: Line, simulated: Line, at: Int, difference: Int) {
+  require pair.has_values(at, recorded, simulated) and is_out_by(pair, at, difference)
+  claim differ_by(recorded, simulated, at, difference)
+
+  prove every other_recorded: Line {
+    every other_simulated: Line {
+      if pair.has_values(at, other_recorded, other_simulated)
+          and differ_by(other_recorded, other_simulated, at, difference) {
+        differ_by(recorded, simulated, at, difference)
+      }
+    }
+  } by {
+    one_value(pair.recorded, recorded, other_recorded, at, pair.max_step)
+    one_value(pair.simulated, simulated, other_simulated, at, pair.max_step)
+    same_difference(recorded, other_recorded, other_simulated, at, difference)
+    same_difference(simulated, other_simulated, recorded, at, -difference)
+  }
+}
+
+proof fn one_value(trace: Trace, line: Line, other: Line, at: Int, max_step: Int) {
+  require trace.has_value(at, line, max_step) and trace.has_value(at, other, max_step)
+  claim meet_at(line, other, at)
+
+  prove line == other or any sample in trace.samples {
+    sample.at == at
+      and sample.value is some(value)
+      and ends_in(line, at, value)
+      and ends_in(other, at, value)
+  }
+
+  prove every value: Int {
+    if ends_in(line, at, value) and ends_in(other, at, value) { apart(line, other, at) == 0 }
+  }
+}
+
+spec fn ends_in(line: Line, at: Int, value: Int) -> Bool {
+  (line.from == at and line.first == value) or (line.to == at and line.last == value)
+}
+
+spec fn meet_at(line: Line, other: Line, at: Int) -> Bool {
+  line.width() > 0 and other.width() > 0 and apart(line, other, at) == 0
+}
+
+proof fn same_difference(line: Line, other: Line, third: Line, at: Int, difference: Int) {
+  require meet_at(line, other, at) and differ_by(other, third, at, difference)
+  claim differ_by(line, third, at, difference)
+
+  limit = (difference - difference.sign()) * third.width()
+  prove apart(line, third, at) * other.width() == apart(other, third, at) * line.width()
+  same_side(apart(line, third, at), line.width(), apart(other, third, at), other.width(), limit)
+}
+
+// Two equal fractions are on the same side of any limit.
+proof fn same_side(a: Int, a_width: Int, b: Int, b_width: Int, limit: Int) {
+  require a_width > 0 and b_width > 0 and a * b_width == b * a_width
+  claim (a > limit * a_width) == (b > limit * b_width)
+  claim (a < limit * a_width) == (b < limit * b_width)
+
+  prove (a - limit * a_width) * b_width == (b - limit * b_width) * a_width
+}
+
 // Between two neighboring samples, no line but theirs spans a time.
 proof fn only_line(trace: Trace, next: Int, from: Int, to: Int, max_step: Int) {
   require 0 <= next <= trace.samples.size
@@ -508,6 +663,11 @@ proof fn only_line(trace: Trace, next: Int, from: Int, to: Int, max_step: Int) {
   }
 
   claim every at in from + 1..to { not is_sampled(trace, at) }
+  claim every at in from + 1..to {
+    every line: Line {
+      if trace.has_value(at, line, max_step) { trace.has_line(next, line, max_step) }
+    }
+  }
 }
 
 proof fn no_line_ends_in_dropout(pair: Pair, sample: Sample) {

@@ -255,3 +255,19 @@ test "an excursion beside a gap keeps a stretch of its own" {
   expect found_in([0, 0, none, 0, 0], [9, 9, 9, 9, 9]).map(stretch => (stretch.kind, stretch.to))
     == [(:outside_band, 10), (:gap, 30), (:outside_band, 40)]
 }
+
+test "a lone moment outside the band has a stretch, even at an end of the window" {
+  expect found_in([0, 0, 0, 0, 0], [3, none, 2, none, -4]) == [
+    Stretch { kind: :outside_band, from: 0, to: 0, worst: 3 },
+    Stretch { kind: :not_simulated, from: 0, to: 40 },
+    Stretch { kind: :outside_band, from: 40, to: 40, worst: -4 },
+  ]
+}
+
+test "a moment where one trace ends and the other resumes is compared" {
+  expect found_in([0, 0, 0, none, 0], [0, none, 9, 9, 0]) == [
+    Stretch { kind: :not_simulated, from: 0, to: 20 },
+    Stretch { kind: :outside_band, from: 20, to: 20, worst: 9 },
+    Stretch { kind: :gap, from: 20, to: 40 },
+  ]
+}

@@ -38,7 +38,21 @@ pub spec fn Trace.has_line(self, index: Int, line: Line, max_step: Int) -> Bool 
     and line.to - line.from <= max_step
 }
 
-// The signal has a value at this moment, which is the line's. A sample stands for a level line.
+// A line that has the signal's value at this moment, or none if it has no value then. A sample may
+// have a gap on both sides, so it stands for a level line of its own.
+pub fn Trace.line_through(self, at: Int, max_step: Int) -> Line? {
+  claim match result {
+    some(line) => @has_value(at, line, max_step)
+    none => every line: Line { not @has_value(at, line, max_step) }
+  }
+
+  next = @samples.partition_point(sample => sample.at <= at)
+  latest = try @samples.get(next - 1)
+  if latest.at < at { return @line_to(next, max_step) }
+  value = try latest.value
+  Line { from: at, to: at + 1, first: value, last: value }
+}
+
 pub spec fn Trace.has_value(self, at: Int, line: Line, max_step: Int) -> Bool {
   (line.from <= at <= line.to and any index: Int { @has_line(index, line, max_step) })
     or (line.from == at
