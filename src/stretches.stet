@@ -88,6 +88,8 @@ pub fn find(pair: Pair) -> List<Stretch> {
 
     from = step.to
     was_compared = step.is_compared()
+
+    // The prover finds the invariant only a part at a time.
     prove is_in_order(found, from)
     prove every at in 0..from { is_listed(found, at) or agrees(pair, at) }
     prove every at in 0..from { is_recorded(pair, at) or is_listed_as_gap(found, at) }
@@ -602,6 +604,7 @@ proof fn any_lines_will_do(pair: Pair, recorded: Line, simulated: Line, at: Int,
       }
     }
   } by {
+    // Swapping one line at a time leaves the difference as it was.
     one_value(pair.recorded, recorded, other_recorded, at, pair.max_step)
     one_value(pair.simulated, simulated, other_simulated, at, pair.max_step)
     same_difference(recorded, other_recorded, other_simulated, at, difference)
@@ -619,10 +622,6 @@ proof fn one_value(trace: Trace, line: Line, other: Line, at: Int, max_step: Int
       and ends_in(line, at, value)
       and ends_in(other, at, value)
   }
-
-  prove every value: Int {
-    if ends_in(line, at, value) and ends_in(other, at, value) { apart(line, other, at) == 0 }
-  }
 }
 
 spec fn ends_in(line: Line, at: Int, value: Int) -> Bool {
@@ -638,7 +637,6 @@ proof fn same_difference(line: Line, other: Line, third: Line, at: Int, differen
   claim differ_by(line, third, at, difference)
 
   limit = (difference - difference.sign()) * third.width()
-  prove apart(line, third, at) * other.width() == apart(other, third, at) * line.width()
   same_side(apart(line, third, at), line.width(), apart(other, third, at), other.width(), limit)
 }
 
@@ -647,8 +645,6 @@ proof fn same_side(a: Int, a_width: Int, b: Int, b_width: Int, limit: Int) {
   require a_width > 0 and b_width > 0 and a * b_width == b * a_width
   claim (a > limit * a_width) == (b > limit * b_width)
   claim (a < limit * a_width) == (b < limit * b_width)
-
-  prove (a - limit * a_width) * b_width == (b - limit * b_width) * a_width
 }
 
 // Between two neighboring samples, no line but theirs spans a time.
