@@ -11,7 +11,7 @@ const channels = 16
 data Session is Json { id: Text, token: Text }
 data Saved is Json { id: Text }
 data Stretch is Json { number: Int, channel: Text }
-data Report is Json { id: Text, stretches: List<Stretch> }
+data Report is Json { id: Text, status: Text, too_many_stretches: Bool, stretches: List<Stretch> }
 data Answer is Json { covered: Bool, conditions: List<json.RawJson> }
 data Series is Json { times_s: List<F64>, channels: Map<Text, List<F64?>> }
 
@@ -96,6 +96,21 @@ fn main() {
     scope(["braking", "steering"], List.filled_by(20, i => "s{i}"), List.filled_by(501, i => i))
   answer = api.post_json<Answer>("/models/{model}/coverage", widest)
   if answer.covered or answer.conditions.size != 20_040 { panic("the widest study is misjudged") }
+
+  // Every channel loses two samples in five after the trigger, which makes far too many stretches.
+  // All of them have to be searched before the spike turns up, alone between two gaps.
+  for _, edit values in simulated.channels {
+    for i in 2_000..samples {
+      if i % 5 == 1 or i % 5 == 4 { values[i] = none }
+    }
+  }
+
+  ragged = upload("recording", recording, simulated)
+  worst = api.post_json<Report>("/models/{model}/comparisons", ragged)
+  if worst.status != "rejected" or not worst.too_many_stretches { panic("the lone spike is lost") }
+  if api.post_json<Answer>("/models/{model}/coverage", tested).covered {
+    panic("the lone spike doesn't count against the model")
+  }
 
   download = api.request("/comparisons/{report.id}/series", web.Request { max_body: 40 << 20 })
   if json.decode<Series>(download.body).times_s.size != samples { panic("the series is lost") }
