@@ -1,35 +1,11 @@
 # Notes
 
-## Open questions
-SPEC.md is silent on these. Each has the answer that holds for now.
-
-- **Does a comparison still count if today's code wouldn't make it?** Yes, it's never worked out
-  again. So an old one may have a gap before its trigger, or one ruling for both sides of the band. A
-  lead can withdraw it. The alternative is to compare every saved run again.
-- **Does approval at 60 and at 100 km/h cover 80?** No. Nothing is interpolated between speeds, or
-  carried over between surfaces or from braking to steering.
-- **May a specialist accept a gap?** No. A comparison with a gap supports no approval, however short
-  the gap is. The run has to be recorded again.
-- **Does one accepted comparison outweigh a rejected one for the same condition?** No. A rejected
-  stretch, or one that still awaits its ruling, blocks the condition, even after it was signed.
-- **Who vouches for a recording's vehicle, speed and surface?** Whoever uploads it. The service
-  doesn't check those labels against the samples, nor that a simulation came from the model named.
-- **Are names that look alike the same?** No. "sedan", "Sedan" and "sedan " are three models, each with
-  its own evidence, and a member's name may imitate another's with letters from another alphabet. The
-  alternative is to refuse a look-alike.
-- **May one person hold several roles?** Yes, if the admin grants them. Someone who is a modeler, a
-  specialist and a lead can take a model all the way alone.
-- **Is everyone who can reach the service trusted not to overload it?** Yes. Anyone may join, and an
-  upload is received before its sender's role is checked, so they can fill a quarter of the memory
-  limit. Members with a role have no storage quota. The alternative is to check the role first, or to
-  let only the admin add members.
-
 ## Rules that must always hold
 1. A model is never approved, and no study is covered, at a maneuver, surface and speed that has no
    accepted comparison for that model.
 2. A comparison isn't accepted until each of its stretches outside the band has its own ruling that
    accepts it. No ruling covers both sides of the band, or a larger difference than its report shows.
-3. A gap in a recording is never counted as agreement, and never moves the time 0 that it's aligned on.
+3. Missing data never counts as agreement, and never moves the time 0 that a run is aligned on.
 4. A good run never hides a bad one: no study is covered at a condition where a comparison has a
    rejected stretch, or one that awaits its ruling, unless a lead has withdrawn it and said why.
 5. Only a specialist rules and only a lead signs, each under their own name.
@@ -42,6 +18,21 @@ SPEC.md is silent on these. Each has the answer that holds for now.
    moments there are and whatever is missing around them.
 
 ## Other rules
+- Saved comparisons are never worked out again, whatever changes in the program, and saved data always
+  opens. One that today's code wouldn't make counts as it was found, until a lead withdraws it. So
+  rules 2, 3, 8 and 9 hold for the comparisons that were made under them.
+- Approval at 60 and at 100 km/h doesn't cover 80. Nothing is interpolated between speeds, or carried
+  over between surfaces or from braking to steering.
+- A specialist can't accept a gap. A comparison with one supports no approval, however short the gap
+  is, and the run has to be recorded again.
+- An accepted comparison doesn't outweigh another for the same condition. One that's rejected, or
+  still awaits a ruling, blocks the condition even after it was signed.
+- Whoever uploads a recording vouches for its vehicle, speed and surface. The service doesn't check
+  those labels against the samples, nor that a simulation came from the model named.
+- Names that look alike are different. "sedan", "Sedan" and "sedan " are three models, each with its
+  own evidence, and a member's name may imitate another's with letters from another alphabet.
+- One person may hold several roles, if the admin grants them. Someone who is a modeler, a specialist
+  and a lead can take a model all the way alone.
 - A signature is all or nothing. If one condition lacks support, the reply lists it and none is signed.
 - Signing a condition again ends its earlier approval, so one revocation is always enough.
 - A signature stands only on the comparisons that were accepted when it was given. If all of those

@@ -11,6 +11,10 @@ vehicle model only for the conditions that its evidence covers. A *condition* is
 
 It listens on `HOST` and `PORT` (127.0.0.1:8080), and keeps its data in `DATA` (data/).
 
+The service is for a carmaker's own network, and everyone who can reach it is trusted not to overload
+it. Anyone may join, an upload is received before its sender's role is checked, and there's no storage
+quota.
+
 ## From upload to coverage
 To keep this short, the admin takes every role. It needs bash and curl.
 
