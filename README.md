@@ -105,34 +105,39 @@ are whole km/h, up to 500, and a scope has up to 20 surfaces.
 ## What's proved, and what's tested
 The proofs take the store's tables and indexes on trust, and say nothing of a call that panics.
 
-**Proved of a comparison:**
+**Proved of a comparison,** as it's made today. Its *channels* are the trigger's and the bands'.
 - A parsed series is taken exactly when it's within the limits and its times rise. Every time, channel
   and value keeps its place. A `null` stays a dropout, and no number becomes one.
 - Each run's time 0 is where its trigger channel first reaches the threshold, rounded down to a
-  microsecond, and that channel has no gap from its first row until then. The window runs to the
-  recording's end, or for `min_duration_s` if that's longer.
-- In each band's channel, every microsecond of the window that's in no stretch was recorded, was
-  simulated and is inside the band. A time is in a `gap` just when it wasn't recorded, and is
-  `not_simulated` just when only the simulation lacks it.
+  microsecond, and that channel has no gap from its first row until then. Both runs reach it in the
+  same direction. The window runs to the recording's end, or for `min_duration_s` if that's longer.
+- In each channel, every microsecond of the window that's in no stretch was recorded, was simulated
+  and is inside the band, if there is one. A time is in a `gap` just when it wasn't recorded, and is
+  `not_simulated` just when only the simulation lacks it. With no band, nothing is `outside_band`.
 - A channel's stretches don't overlap, and start and end at a sample, at an end of the window or where
   the runs cross. One that's `outside_band` does leave the band, and never runs past a sample of either
   run where they're within it. Only such a sample, or a change of kind or of side, splits a stretch.
-- At each moment of the window when a channel is outside the band, its stretch has a worst difference
-  that's on that side and at least as large. So one ruling never covers both sides.
-- A comparison has all of every band's stretches, and no others. A submission saves them with the
-  simulation and the criteria that they came from.
-- A comparison is accepted exactly when it isn't withdrawn, nothing in it is a gap or unsimulated,
-  and each stretch has its own accepting ruling. A ruling changes no other stretch's.
-- src/harms.stet joins those up. A comparison is never accepted if its recording has a `null` in a
-  band's channel, at time 0 or later, and isn't made if there's one in the trigger channel, at time 0
-  or earlier. In an accepted one, every microsecond of each band's channel is inside the band or in an
-  accepted stretch. And a time outside the band that nobody has accepted leaves the comparison
-  awaiting rulings or rejected, unless it's withdrawn.
+- At each moment of the window, its ends included, when both runs have a value and are outside the
+  band, a stretch has a worst difference that's on that side and at least as large. That holds
+  whatever is missing around it, and one ruling never covers both sides.
+- A comparison has all of every channel's stretches, and no others. Or else it has
+  `too_many_stretches`, lists none, and its runs do leave the band. A submission saves that with the
+  simulation and the criteria that it came from.
+- Runs that leave the band are never refused for their number of stretches.
+- A comparison is accepted exactly when it isn't withdrawn, doesn't have too many stretches, nothing
+  in it is a gap or unsimulated, and each stretch has its own accepting ruling. With too many, it's
+  rejected until it's withdrawn. A ruling changes no other stretch's.
+- src/harms.stet joins those up. A comparison is never accepted if its recording has a `null` in one
+  of its channels, at time 0 or later. It isn't made if there's one in the trigger channel, at time 0
+  or earlier, or if the runs were triggered in opposite directions. In an accepted one, both runs have
+  the driver's input for the whole window, and every microsecond of each band's channel is inside the
+  band or in an accepted stretch. And a moment that's known to be outside the band, and that nobody
+  has accepted, leaves the comparison awaiting rulings or rejected, unless it's withdrawn.
 
 **Proved of a coverage reply:**
 - A study is called covered exactly when each of its conditions has a signature in force that names
   an accepted comparison of that model and condition, and no comparison there, unless it's withdrawn,
-  has a stretch outside the band that's rejected or awaits its ruling.
+  has too many stretches, or one outside the band that's rejected or awaits its ruling.
 - It lists each condition that was asked for once, and no other. Each `standing` is true, and is the
   first that applies of `rejected_comparison`, `awaiting_rulings`, `no_accepted_comparison` and
   `not_signed`. Only an `approved` one names an approval, which is in force for that condition.
@@ -152,6 +157,8 @@ The proofs take the store's tables and indexes on trust, and say nothing of a ca
 - That a revocation ends every signature in its scope, and that a withdrawal takes effect.
 - That a valid request succeeds, and which refusal another gets. That includes runs that can't be
   compared, and `try_again` for criteria that change while a run is compared.
+- That "too many" means over 2,000 stretches in all, and that the trigger channel's come last if it has
+  no band.
 - That a worst difference isn't overstated, that a report shows the figures that were found, and the
   order of a reply's conditions.
 - That a model's lists have only its own comparisons and approvals, and a maneuver shows its own criteria.
