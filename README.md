@@ -93,7 +93,7 @@ take `?limit=`, and `?from=` with the last page's `next`. A failure has an `erro
   accepted. Otherwise it's `rejected`, `awaiting_rulings`, `incomplete` (data is missing) or
   `withdrawn`.
 - **With over 2,000 stretches** in all, it's saved as `rejected` if any is outside the band. Its report
-  then has `too_many_stretches: true`, and no `stretches` or `channels`. If none is, it gets 422
+  then has `too_many_stretches: true`, and empty `stretches` and `channels`. If none is, it gets 422
   `too_many_stretches`.
 - **A study is covered** if each of its conditions is `approved`. Otherwise a condition's `standing`
   is `not_signed`, `no_accepted_comparison`, `awaiting_rulings` or `rejected_comparison`.
