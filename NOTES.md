@@ -13,9 +13,16 @@
 7. A comparison is saved only under the criteria that are then in force for its maneuver.
 8. A comparison is never accepted if its runs were triggered in opposite directions, or if the driver's
    input is missing anywhere in the window.
-9. Once two runs are compared, a moment at which they're known to be outside the band blocks that
-   condition until a specialist accepts it or a lead withdraws the comparison, however many such
-   moments there are and whatever is missing around them.
+9. Once two runs are compared, a moment of the window at which they're known to be outside the band
+   blocks that condition until a specialist accepts it or a lead withdraws the comparison, however many
+   such moments there are and whatever is missing around them.
+10. A span whose mean is out blocks its condition until a specialist accepts its own `outside_average`
+    stretch or a lead withdraws the comparison. No other ruling settles it, and its ruling settles no
+    `outside_band` stretch.
+11. Averaging hides nothing. Within the limit of 2,000, adding an `average` never removes or changes
+    another stretch, and it never turns missing data into agreement.
+12. With a `finish`, no simulation can end the window before the recording finishes, and a comparison is
+    never accepted unless each run has a sample at which it finishes.
 
 ## Other rules
 - Saved comparisons are never worked out again, whatever changes in the program, and saved data always
@@ -23,8 +30,8 @@
   rules 2, 3, 8 and 9 hold for the comparisons that were made under them.
 - Approval at 60 and at 100 km/h doesn't cover 80. Nothing is interpolated between speeds, or carried
   over between surfaces or from braking to steering.
-- A specialist can't accept a gap. A comparison with one supports no approval, however short the gap
-  is, and the run has to be recorded again.
+- A specialist can't accept a gap. A comparison with one in its window supports no approval, however
+  short the gap is, and the run has to be recorded again.
 - An accepted comparison doesn't outweigh another for the same condition. One that's rejected, or
   still awaits a ruling, blocks the condition even after it was signed.
 - Whoever uploads a recording vouches for its vehicle, speed and surface. The service doesn't check
@@ -42,11 +49,17 @@
   modeler submits it again.
 - A comparison keeps the criteria that it was made under. New criteria don't reopen it. If they
   change while a run is being compared, it's refused with 409 `try_again`, and can be sent again.
-- A stretch runs between the samples on either side of it. One sample inside the band splits an
-  excursion into two stretches, and each channel has its own.
+- An `outside_band` stretch runs between the samples on either side of it. One sample inside the band
+  splits an excursion into two stretches, and each channel has its own.
 - A swing from above the band to below it, or back, is two stretches even with no sample between.
   They meet where the runs cross, rounded down to a microsecond, so the first may have no length.
 - A stretch's `worst_difference` is rounded away from 0, so it's always beyond the tolerance.
+- A row whose value is `null` is still a sample. Its time is a point for averaging, and if it's the last
+  row of a run that never finishes, `max_step_s` is counted from it.
+- A run that's within the finish's threshold at its first sample after time 0 finishes there, even if
+  it leaves again. So on a channel that starts near 0, a `finish` leaves only `min_duration_s` judged.
+- If the window ends between two samples of a run, the later one is still needed. If that's `null` or
+  too far off, the window's last part is missing.
 - Runs aren't compared if either lacks a channel of the criteria, or its trigger is crossed before its
   first sample or never. Nor are they if the trigger channel has a gap anywhere up to the crossing,
   even a `null` in the first row. If the maneuver is known to start later, upload it without that part.
