@@ -20,12 +20,21 @@ pub type Bands = List<Band>
       and it.all(band => it.count(other => other.channel == band.channel) == 1),
     "must list 1 to 16 different channels"
 
+// A run finishes once this channel is within the threshold of 0, and the window ends with the runs.
+pub data Finish { channel: Name, threshold: Magnitude }
+
 pub data Criteria {
   trigger: Trigger,
   bands: Bands,
   min_duration_s: Seconds,  // A recording that ends sooner after its trigger has a gap.
   max_step_s: Seconds,      // Samples that are farther apart have a gap between them.
+  finish: Finish? = none,
 }
+  where if finish is some(ending) {
+    bands.any(band => band.channel == ending.channel)
+  } else {
+    true
+  }, "the finish's channel must have a band"
 
 pub Criteria is Json
 

@@ -1,10 +1,9 @@
 // A doubtful run is submitted for a model that's already signed, and mustn't go unnoticed.
-import json { Json }
 import server/scenarios { Reply, power_loss, start }
 import ./main
 import ./scenes {
-  Team, admin_settings, dry_100, lone_admin, record, register, rule, run_of, sign, submit,
-  usual_criteria, withdraw,
+  Team, admin_settings, dry_100, lone_admin, record, register, rule, run_of, sign, stretches_in,
+  submit, usual_criteria, withdraw,
 }
 import ./series { Upload }
 
@@ -48,15 +47,6 @@ fn Signed.standing(self) -> Text { @team.standing(@model) }
 
 fn Signed.comparison_count(self) -> Int {
   @team.lead.get("/models/{@model}/comparisons").int_at("items.size")
-}
-
-data Listed is Json { channel: Text, kind: Text, from_s: F64, to_s: F64, worst_difference: F64? }
-
-fn stretches_in(report: Reply) -> List<Text> {
-  json.decode<List<Listed>>(report.json_at("stretches")).map(it => {
-    worst = it.worst_difference.map(difference => " by {difference}") else ""
-    "{it.channel} {it.kind} {it.from_s} to {it.to_s}{worst}"
-  })
 }
 
 // Accepts one stretch, and returns the comparison's status.

@@ -3,7 +3,7 @@
 // They're aligned on the driver's input and not by best fit, which would hide a model that responds
 // late.
 import error
-import ./criteria { Criteria }
+import ./criteria { Criteria, Finish }
 import ./series { Series }
 import ./stretches { Kind, Pair, Stretch }
 import ./traces { Line, Onset, Trace }
@@ -132,13 +132,28 @@ fn align(recorded: Series, simulated: Series, criteria: Criteria) -> Findings {
   }
 
   // Neither run can shorten what's compared by ending early.
-  recorded_end = recorded.times_s.last() else panic("a series with an onset has times")
+  end = if criteria.finish is some(finish) {
+    max(
+      finish_time(recorded, recorded_onset.at, finish, criteria.max_step_s.units),
+      finish_time(simulated, simulated_onset.at, finish, criteria.max_step_s.units),
+    )
+  } else {
+    recorded_end = recorded.times_s.last() else panic("a series with an onset has times")
+    recorded_end.units - recorded_onset.at
+  }
+
   Findings {
     recorded_onset: recorded_onset.at,
     simulated_onset: simulated_onset.at,
-    duration: max(recorded_end.units - recorded_onset.at, criteria.min_duration_s.units),
+    duration: max(end, criteria.min_duration_s.units),
     items: [],
   }
+}
+
+fn finish_time(series: Series, origin: Int, finish: Finish, max_step: Int) -> Int {
+  claim is_finish(result, series, origin, finish, max_step)
+
+  trace(series, finish.channel, origin).finish(finish.threshold.units, max_step)
 }
 
 fn check_channel(series: Series, side: Side, channel: Str) {
@@ -177,7 +192,7 @@ pub fn Findings.time_agreeing(self, channel: Str) -> Int {
 // These are the findings for those two runs under those criteria.
 pub spec fn Findings.are_of(self, recorded: Series, simulated: Series, criteria: Criteria) -> Bool {
   @is_aligned(recorded, simulated, criteria)
-    and @has_whole_window(recorded, criteria)
+    and @has_whole_window(recorded, simulated, criteria)
     and if @too_many_stretches {
       @items.is_empty() and @leaves_band(recorded, simulated, criteria)
     } else {
@@ -209,12 +224,33 @@ spec fn is_onset(at: Int, is_upward: Bool, series: Series, criteria: Criteria) -
   }
 }
 
-// The window reaches both the recording's end and the least duration, and no farther.
-spec fn Findings.has_whole_window(self, recorded: Series, criteria: Criteria) -> Bool {
-  recorded.times_s.last() is some(last)
-    and @recorded_onset + @duration >= last.units
-    and @duration >= criteria.min_duration_s.units
-    and (@recorded_onset + @duration == last.units or @duration == criteria.min_duration_s.units)
+// The window reaches the least duration, and both runs' finishes or else the recording's end. It
+// goes no farther.
+spec fn Findings.has_whole_window(
+  self,
+  recorded: Series,
+  simulated: Series,
+  criteria: Criteria,
+) -> Bool {
+  (least, max_step) = (criteria.min_duration_s.units, criteria.max_step_s.units)
+  match criteria.finish {
+    some(finish) => any recorded_end: Int {
+      any simulated_end: Int {
+        is_finish(recorded_end, recorded, @recorded_onset, finish, max_step)
+          and is_finish(simulated_end, simulated, @simulated_onset, finish, max_step)
+          and @duration == max(max(recorded_end, simulated_end), least)
+      }
+    }
+    none => recorded.times_s.last() is some(last)
+      and @duration == max(last.units - @recorded_onset, least)
+  }
+}
+
+spec fn is_finish(at: Int, series: Series, origin: Int, finish: Finish, max_step: Int) -> Bool {
+  any signal: Trace {
+    series.has_trace(finish.channel, origin, signal)
+      and signal.finishes_at(at, finish.threshold.units, max_step)
+  }
 }
 
 // Each channel of the criteria has just the stretches that were found in it, and no other has any.

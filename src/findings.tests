@@ -294,3 +294,33 @@ test "a trigger channel with no band comes last, with the stretches of a band th
   banded = Criteria { ..usual(), bands: [band, Band { channel: "pedal", tolerance: 4 }] }
   expect compared(recorded, simulated, unbanded) == compared(recorded, simulated, banded)
 }
+
+fn Run.plain_finish(self, channel: Int, threshold: Int) -> Int {
+  for at in 1..@rows.size {
+    if @level(channel, at) is some(level) and -threshold <= level <= threshold { return at }
+  }
+
+  @rows.size
+}
+
+test "a finish ends the window as in a plain version, and the rest is judged as before" (
+  real: Run,
+  model: Run,
+  least: Few,
+) {
+  criteria = Criteria {
+    ..usual(),
+    bands: ["c0", "c1"].map(channel => Band { channel, tolerance: 1 }),
+    min_duration_s: Fixed.units(least * second),
+  }
+
+  for threshold in 0..=2 {
+    finish = Finish { channel: "c1", threshold: Fixed.units(threshold * second) }
+    found = compared(real.upload(), model.upload(), Criteria { ..criteria, finish })
+    seconds = max(max(real.plain_finish(1, threshold), model.plain_finish(1, threshold)), least)
+
+    trimmed = Run { ..real, rows: copy real.rows.first_items(seconds + 1) }
+    fixed = Criteria { ..criteria, min_duration_s: Fixed.units(seconds * second) }
+    expect found == compared(trimmed.upload(), model.upload(), fixed)
+  }
+}

@@ -7,7 +7,8 @@ import ./series { Series, Upload }
 import ./stretches { Pair, agrees, is_out_by, is_recorded, is_simulated }
 
 // Whatever was simulated and however specialists rule, a comparison isn't accepted if its recording
-// was uploaded with a null in a compared channel, at the trigger or after it.
+// was uploaded with a null in a compared channel, at the trigger or after it. With a finish, that's
+// up to the window's end.
 pub proof fn a_null_is_never_accepted(
   upload: Upload,
   recorded: Series,
@@ -22,6 +23,8 @@ pub proof fn a_null_is_never_accepted(
   require upload.channels.get(channel) is some(sent) and sent.get(index) is some(none)
   require recorded.times_s.get(index) is some(time)
     and time.units >= comparison.findings.recorded_onset
+    and (comparison.criteria.finish is none
+      or time.units <= comparison.findings.recorded_onset + comparison.findings.duration)
   claim comparison.status() is not :accepted
 
   found = comparison.findings

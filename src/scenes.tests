@@ -1,5 +1,5 @@
 // Steps that the scenes share. A scene runs the real server on a simulated network, disk and clock.
-import json
+import json { Json }
 import server/scenarios { Reply, TestClient, anonymous, as_user }
 import ./conditions { Condition }
 import ./series { Upload }
@@ -105,6 +105,15 @@ pub fn Team.compare(
   reply = submit(@modeler, model, recording, condition, run_of(simulated))
   expect reply.status() == 201
   reply
+}
+
+data Listed is Json { channel: Text, kind: Text, from_s: F64, to_s: F64, worst_difference: F64? }
+
+pub fn stretches_in(report: Reply) -> List<Text> {
+  json.decode<List<Listed>>(report.json_at("stretches")).map(it => {
+    worst = it.worst_difference.map(difference => " by {difference}") else ""
+    "{it.channel} {it.kind} {it.from_s} to {it.to_s}{worst}"
+  })
 }
 
 pub fn rule(by: TestClient, comparison: Str, number: Int, verdict: Str) -> Reply {

@@ -122,3 +122,30 @@ pub spec fn Line.passes_at(self, at: Int, threshold: Int) -> Bool {
   limit = threshold * @width()
   @from <= at <= @to and -limit <= @height(at) <= limit and not (-limit <= @height(at + 1) <= limit)
 }
+
+// The time of the first sample after time 0 that's within `threshold` of 0. With no such sample,
+// it's `max_step` after the last one, so that a window which reaches it has data missing.
+pub fn Trace.finish(self, threshold: Int, max_step: Int) -> Int {
+  claim @finishes_at(result, threshold, max_step)
+
+  finished = @samples.first_where(sample => {
+    sample.at > 0 and sample.value is some(value) and value.abs() <= threshold
+  })
+
+  if finished is some(sample) { return sample.at }
+  last = @samples.last() else panic("a run has samples")
+  last.at + max_step
+}
+
+pub spec fn Trace.finishes_at(self, at: Int, threshold: Int, max_step: Int) -> Bool {
+  if any sample in @samples { sample.is_finished(threshold) } {
+    (any sample in @samples { sample.is_finished(threshold) and sample.at == at })
+      and every sample in @samples { sample.at >= at or not sample.is_finished(threshold) }
+  } else {
+    @samples.last() is some(last) and at == last.at + max_step
+  }
+}
+
+pub spec fn Sample.is_finished(self, threshold: Int) -> Bool {
+  @at > 0 and @value is some(value) and -threshold <= value <= threshold
+}

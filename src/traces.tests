@@ -86,3 +86,13 @@ test "losing samples never moves the onset" (drawn: List<(Level, Fate)>, thresho
     if damaged.onset(threshold, 10) is some(onset) { expect whole.onset(threshold, 10) == onset }
   }
 }
+
+test "a run finishes at its first sample after time 0 that's within the threshold" {
+  values: List<Int?> = [0, 0, 6, none, -6, each(5, -5, 0), 0]
+  samples = List.filled_by(values.size, i => Sample { at: 10 * i - 10, value: values[i] })
+  expect Trace { samples }.finish(5, 7) == 40
+}
+
+test "a run that passes the threshold only between samples finishes a step after its last row" {
+  expect trace_of([6, -6, each<Int?>(6, none)]).finish(5, 7) == 127
+}
