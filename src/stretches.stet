@@ -346,6 +346,26 @@ fn add(edit found: List<Stretch>, from: Int, to: Int, finding: Finding) {
   found.push(Stretch { kind: finding.kind, from, to, worst: finding.worst })
 }
 
+// The simulated value less the recorded one, rounded away from 0, at the window's ends and at both
+// traces' sample times within it. It has a gap wherever either trace has one.
+pub fn difference_of(pair: Pair) -> Trace {
+  require pair.end >= 0
+
+  var samples: List<Sample> = [Sample { at: 0, value: difference_at(pair, 0) }], at = 0
+  while at < pair.end {
+    at = min(pair.recorded.next_time(at, pair.end), pair.simulated.next_time(at, pair.end))
+    samples.push(Sample { at, value: difference_at(pair, at) })
+  }
+
+  Trace { samples }
+}
+
+fn difference_at(pair: Pair, at: Int) -> Int? {
+  recorded = try pair.recorded.line_through(at, pair.max_step)
+  simulated = try pair.simulated.line_through(at, pair.max_step)
+  unscaled(scaled_difference(recorded, simulated, at), length(recorded) * length(simulated))
+}
+
 // The terms of the claims. In most, `at` stands for the microsecond from `at` to `at + 1`.
 
 // What `find` claims, of the part of the window that it has been through.

@@ -61,6 +61,12 @@ pub spec fn Trace.has_value(self, at: Int, line: Line, max_step: Int) -> Bool {
       and any sample in @samples { sample.at == at and sample.value == line.first })
 }
 
+// The time of the first sample after `at`, or `end` if that comes sooner.
+pub fn Trace.next_time(self, at: Int, end: Int) -> Int {
+  next = @samples.get(@samples.partition_point(sample => sample.at <= at)) else return end
+  min(next.at, end)
+}
+
 pub data Onset { at: Int, is_upward: Bool }
 
 // The moment at which the signal first reaches `threshold` in either direction, rounded down. It's
