@@ -55,9 +55,9 @@ pub fn Comparison.status(self) -> Status {
   for number, item in @findings.items {
     match (item.stretch.kind, @rulings.get(number)?.verdict) {
       (:gap | :not_simulated, _) => has_hole = true
-      (:outside_band, none) => is_waiting = true
-      (:outside_band, some(:reject)) => return :rejected
-      (:outside_band, some(:accept)) => {}
+      (:outside_band | :outside_average, none) => is_waiting = true
+      (:outside_band | :outside_average, some(:reject)) => return :rejected
+      (:outside_band | :outside_average, some(:accept)) => {}
     }
   }
 
@@ -67,20 +67,23 @@ pub fn Comparison.status(self) -> Status {
 // It has no gap, and each stretch has a ruling of its own that accepts it.
 pub spec fn Comparison.is_all_accepted(self) -> Bool {
   not @findings.too_many_stretches and every number, item in @findings.items {
-    item.stretch.kind is :outside_band and @rulings.get(number)?.verdict == :accept
+    item.stretch.kind is :outside_band | :outside_average
+      and @rulings.get(number)?.verdict == :accept
   }
 }
 
 pub spec fn Comparison.has_unaccepted_stretch(self) -> Bool {
   @findings.too_many_stretches or any number, item in @findings.items {
-    item.stretch.kind is :outside_band and @rulings.get(number)?.verdict != :accept
+    item.stretch.kind is :outside_band | :outside_average
+      and @rulings.get(number)?.verdict != :accept
   }
 }
 
 // Stretches that are too many to rule on count as rejected.
 pub spec fn Comparison.has_rejected_stretch(self) -> Bool {
   @findings.too_many_stretches or any number, item in @findings.items {
-    item.stretch.kind is :outside_band and @rulings.get(number)?.verdict == :reject
+    item.stretch.kind is :outside_band | :outside_average
+      and @rulings.get(number)?.verdict == :reject
   }
 }
 
@@ -93,7 +96,7 @@ pub fn Comparison.rule(edit self, number: Int, ruling: Ruling) {
 
   item = error.found(@findings.items.get(number))
   @check_not_withdrawn()
-  if item.stretch.kind is not :outside_band {
+  if not item.stretch.kind.needs_ruling() {
     fail error.conflict("there's no data here to rule on", code: "no_data")
   }
 

@@ -4,11 +4,15 @@ import json { Json }
 import ./traces { Line, Sample, Trace }
 
 // If both traces are missing, it's a `gap`, since a new simulation wouldn't mend it.
-pub type Kind = outside_band | gap | not_simulated
+// `outside_average` stretches are found by averages.stet.
+pub type Kind = outside_band | gap | not_simulated | outside_average
 pub Kind is Json
 
+// The other kinds are missing data, which nobody can accept.
+pub fn Kind.needs_ruling(self) -> Bool { self is :outside_band | :outside_average }
+
 // `worst` is the simulated value less the recorded one where they differ most, rounded away from 0.
-// It's only known outside the band.
+// For `outside_average` it's a mean, and where data is missing it's unknown.
 pub data Stretch { kind: Kind, from: Int, to: Int, worst: Int? = none }
 
 // Two aligned traces, and how closely they have to match from time 0 to `end`. With no
@@ -217,7 +221,7 @@ fn lone_excursion(pair: Pair, at: Int) -> Stretch? {
   tolerance = try pair.tolerance
   recorded = try pair.recorded.line_through(at, pair.max_step)
   simulated = try pair.simulated.line_through(at, pair.max_step)
-  scale = length(recorded) * length(simulated)
+  scale = recorded.length() * simulated.length()
   scaled = scaled_difference(recorded, simulated, at)
   worst = unscaled(scaled, scale)
   prove every difference: Int {
@@ -262,7 +266,7 @@ fn excursion(recorded: Line, simulated: Line, from: Int, to: Int, tolerance: Int
   }
 
   // Differences are multiplied by both lines' lengths, so that nothing has to be rounded.
-  scale = length(recorded) * length(simulated)
+  scale = recorded.length() * simulated.length()
   at_start = scaled_difference(recorded, simulated, from)
   at_end = scaled_difference(recorded, simulated, to)
   starts_inside = at_start.abs() <= scale * tolerance
@@ -308,7 +312,7 @@ fn excursion(recorded: Line, simulated: Line, from: Int, to: Int, tolerance: Int
 }
 
 // Rounds away from 0, so that a difference is never understated and always has a side.
-fn unscaled(difference: i128, scale: i128) -> Int {
+pub fn unscaled(difference: i128, scale: i128) -> Int {
   require scale > 0
   claim result.sign() == difference.sign()
   claim 0 <= difference <= result * scale or result * scale <= difference <= 0
@@ -316,16 +320,10 @@ fn unscaled(difference: i128, scale: i128) -> Int {
   Int(difference.div_round(scale, :up) else panic("a line has a length"))
 }
 
-fn length(line: Line) -> i128 { i128(line.to) - line.from }
-
 fn scaled_difference(recorded: Line, simulated: Line, at: Int) -> i128 {
   claim result == apart(recorded, simulated, at)
 
-  scaled_value(simulated, at) * length(recorded) - scaled_value(recorded, at) * length(simulated)
-}
-
-fn scaled_value(line: Line, at: Int) -> i128 {
-  i128(line.first) * (line.to - at) + i128(line.last) * (at - line.from)
+  simulated.scaled_value(at) * recorded.length() - recorded.scaled_value(at) * simulated.length()
 }
 
 // Lengthens the last stretch if this step continues it, and otherwise starts a new one.
@@ -363,7 +361,7 @@ pub fn difference_of(pair: Pair) -> Trace {
 fn difference_at(pair: Pair, at: Int) -> Int? {
   recorded = try pair.recorded.line_through(at, pair.max_step)
   simulated = try pair.simulated.line_through(at, pair.max_step)
-  unscaled(scaled_difference(recorded, simulated, at), length(recorded) * length(simulated))
+  unscaled(scaled_difference(recorded, simulated, at), recorded.length() * simulated.length())
 }
 
 // The terms of the claims. In most, `at` stands for the microsecond from `at` to `at + 1`.

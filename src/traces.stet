@@ -10,6 +10,13 @@ pub data Trace { samples: List<Sample> }
 // The signal between two neighboring samples, which is taken to be straight.
 pub data Line { from: Int, to: Int, first: Int, last: Int }
 
+pub fn Line.length(self) -> i128 { i128(@to) - @from }
+
+// The value at a time, multiplied by the line's length.
+pub fn Line.scaled_value(self, at: Int) -> i128 {
+  i128(@first) * (@to - at) + i128(@last) * (at - @from)
+}
+
 // A line's value at a time is the fraction `height / width`.
 pub spec fn Line.width(self) -> Int { @to - @from }
 
