@@ -13,7 +13,10 @@ import ./units { Magnitude, Name, Seconds, max_channels }
 pub data Trigger { channel: Name, threshold: Threshold }
 pub type Threshold = Magnitude where it > 0
 
-pub data Band { channel: Name, tolerance: Magnitude }
+pub data Band { channel: Name, tolerance: Magnitude, average: Average? = none }
+
+// A second tolerance, on the mean difference over each span that's `over_s` long.
+pub data Average { over_s: Seconds, tolerance: Magnitude }
 
 pub type Bands = List<Band>
   where 1 <= it.size <= max_channels
@@ -30,11 +33,11 @@ pub data Criteria {
   max_step_s: Seconds,      // Samples that are farther apart have a gap between them.
   finish: Finish? = none,
 }
-  where if finish is some(ending) {
-    bands.any(band => band.channel == ending.channel)
-  } else {
-    true
-  }, "the finish's channel must have a band"
+  where finish is none or bands.any(band => finish?.channel == band.channel),
+    "the finish's channel must have a band",
+    every band in bands {
+      if band.average is some(average) { max_step_s <= average.over_s <= min_duration_s }
+    }, "an average's over_s must be from max_step_s to min_duration_s"
 
 pub Criteria is Json
 
@@ -60,6 +63,13 @@ pub fn Criteria.tolerance(self, channel: Str) -> Int? {
   claim every band in @bands { band.channel != channel or result == band.tolerance.units }
 
   @bands.first_where(band => band.channel == channel)?.tolerance.units
+}
+
+pub fn Criteria.average(self, channel: Str) -> Average? {
+  claim result is none or any band in @bands { band.channel == channel }
+  claim every band in @bands { band.channel != channel or result == band.average }
+
+  @bands.first_where(band => band.channel == channel)?.average
 }
 
 pub data Standard { criteria: Criteria, set: Stamp }

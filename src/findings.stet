@@ -3,7 +3,8 @@
 // They're aligned on the driver's input and not by best fit, which would hide a model that responds
 // late.
 import error
-import ./criteria { Criteria, Finish }
+import ./averages { Averaging }
+import ./criteria { Average, Criteria, Finish }
 import ./series { Series }
 import ./stretches { Kind, Pair, Stretch }
 import ./traces { Line, Onset, Trace }
@@ -20,7 +21,8 @@ pub data Findings {
   duration: Int,
   items: List<Finding>,
 
-  // The runs leave the band, and have too many stretches to rule on, so `items` is empty.
+  // The runs leave a band or its average, and have too many stretches to rule on, so `items` is
+  // empty.
   too_many_stretches: Bool = false,
 }
 
@@ -51,7 +53,7 @@ pub fn compare(recorded: Series, simulated: Series, criteria: Criteria) -> Findi
 
   window = align(recorded, simulated, criteria)
   channels = criteria.channels()
-  var items = List<Finding>(), count = 0, is_outside = false
+  var items = List<Finding>(), averaged = List<Finding>(), count = 0, is_outside = false
   for done, channel in channels {
     invariant every item in items {
       any i in 0..done { channels[i] == item.channel }
@@ -86,12 +88,16 @@ pub fn compare(recorded: Series, simulated: Series, criteria: Criteria) -> Findi
     prove every i in 0..done { channels[i] != channel }
     prove in_channel(items, channel).is_empty()
     found = stretches.find(pair)
-    count += found.size
-    if found.any(stretch => stretch.kind is :outside_band) { is_outside = true }
+    on_average = find_on_average(pair, criteria.average(channel))
+    count += found.size + on_average.size
+    if found.any(stretch => stretch.kind is :outside_band) or not on_average.is_empty() {
+      is_outside = true
+    }
 
-    // Past the limit, the other channels are only searched for a stretch outside the band.
+    // Past the limit, the other channels are only searched for a stretch that needs a ruling.
     if count <= max_stretches {
       add(edit items, channel, found)
+      add(edit averaged, channel, on_average)
     } else if is_outside {
       return Findings { ..window, too_many_stretches: true }
     }
@@ -101,7 +107,17 @@ pub fn compare(recorded: Series, simulated: Series, criteria: Criteria) -> Findi
     fail error.new(422, "there are over {max_stretches} stretches", code: "too_many_stretches")
   }
 
-  Findings { ..window, items }
+  Findings { ..window, items: items + averaged }
+}
+
+fn find_on_average(pair: Pair, setting: Average?) -> List<Stretch> {
+  average = setting else return []
+  averages.find(Averaging {
+    difference: stretches.difference_of(pair),
+    over: average.over_s.units,
+    tolerance: average.tolerance.units,
+    max_step: pair.max_step,
+  })
 }
 
 fn add(edit items: List<Finding>, channel: Str, found: [Stretch]) {
@@ -175,11 +191,27 @@ fn onset(series: Series, side: Side, criteria: Criteria) -> Onset {
   )
 }
 
-// How long a channel spends in stretches of one kind.
+// How long a channel spends in stretches of one kind. Only `outside_average` ones overlap others,
+// and they count just for the time that they add.
 pub fn Findings.time_in(self, channel: Str, kind: Kind) -> Int {
-  @items
-    .filter(item => item.channel == channel and item.stretch.kind == kind)
-    .sum(item => item.stretch.to - item.stretch.from)
+  all = @items.filter(item => item.channel == channel).map(item => item.stretch)
+  if kind is :outside_average {
+    return time_covered(all) - time_covered(all.filter(stretch => stretch.kind != kind))
+  }
+
+  all.filter(stretch => stretch.kind == kind).sum(stretch => stretch.to - stretch.from)
+}
+
+fn time_covered(listed: [Stretch]) -> Int {
+  var total = 0, reached = 0
+  for stretch in listed.sorted_by(it => it.from) {
+    if stretch.to > reached {
+      total += stretch.to - max(stretch.from, reached)
+      reached = stretch.to
+    }
+  }
+
+  total
 }
 
 // The time that is in no stretch. Rulings don't add to it.

@@ -324,3 +324,61 @@ test "a finish ends the window as in a plain version, and the rest is judged as 
     expect found == compared(trimmed.upload(), model.upload(), fixed)
   }
 }
+
+fn averaged(channel: Str, tolerance: Int = 1) -> Band {
+  Band {
+    channel,
+    tolerance: Fixed.units(tolerance * second),
+    average: Average { over_s: 2, tolerance: 0.5 },
+  }
+}
+
+test "averages come last in the bands' order, and change no other stretch" (real: Run, model: Run) {
+  (recorded, simulated) = (real.with_lost_pedal(), model.with_lost_pedal())
+  bands: List<Band> = [averaged("c2"), Band { channel: "c1", tolerance: 1 }, averaged("c0")]
+  plain_bands = bands.map(band => Band { ..band, average: none })
+  without = compared(recorded, simulated, Criteria { ..usual(), bands: plain_bands })
+  found = compared(recorded, simulated, Criteria { ..usual(), bands })
+
+  added = ["c2", "c0"].flat_map(channel => {
+    alone = compared(recorded, simulated, Criteria { ..usual(), bands: [averaged(channel)] })
+    alone.items.filter(item => item.stretch.kind is :outside_average)
+  })
+
+  expect found == Findings { ..without, items: without.items + added }
+}
+
+test "each moment counts towards one of a channel's five figures" (real: Run, model: Run) {
+  found =
+    compared(real.upload(), model.upload(), Criteria { ..usual(), bands: [averaged("c0", 2)] })
+
+  // Here the kind only changes on a whole second. Averages are listed last, so others come first.
+  kinds = List.filled_by(found.duration / second, at => {
+    found.items
+      .first_where(it => it.channel == "c0" and it.stretch.from <= at * second < it.stretch.to)
+      .map(item => item.stretch.kind)
+  })
+
+  expect found.time_agreeing("c0") == kinds.count(kind => kind is none) * second
+  for kind in Kind.all {
+    expect found.time_in("c0", kind) == kinds.count(it => it == kind) * second
+  }
+}
+
+test "a stretch outside an average counts towards the limit, and is noticed among too many gaps" {
+  criteria = Criteria { ..usual(), bands: [averaged("decel"), averaged("yaw")] }
+  var flat = run_of(List.filled<F64?>(6_020, 0.0))
+  flat.channels["yaw"] = List.filled<F64?>(6_020, 0.0)
+
+  (lost, gap_count) = (each("decel", "yaw", "pedal"), each(1_999, 2_000, 2_001))
+  var recorded = copy flat
+  edit values = recorded.channels.get(lost) else panic("it has that channel")
+  for i in 1..=gap_count { values[2 + 3 * i] = none }
+
+  var simulated = copy flat
+  edit drifting = simulated.channels.get(each("decel", "yaw")) else panic("it has that channel")
+  for i in 6_015..6_020 { drifting[i] = 1.0 }
+  found = compared(recorded, simulated, criteria)
+  expect found.too_many_stretches == (gap_count >= 2_000)
+  expect found.items.size == if gap_count >= 2_000 { 0 } else { 2_000 }
+}

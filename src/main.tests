@@ -163,9 +163,9 @@ test "a report gives each stretch its own channel, and accounts for all of each 
 
     expect report.json_at("duration_s") == "10.000000"
     expect report.json_at("channels.0")
-      == `{"channel":"decel","agreeing_s":4.000000,"outside_band_s":1.000000,"gap_s":2.000000,"not_simulated_s":3.000000}`
+      == `{"channel":"decel","agreeing_s":4.000000,"outside_band_s":1.000000,"outside_average_s":0.000000,"gap_s":2.000000,"not_simulated_s":3.000000}`
     expect report.json_at("channels.1")
-      == `{"channel":"pedal","agreeing_s":7.000000,"outside_band_s":0.000000,"gap_s":0.000000,"not_simulated_s":3.000000}`
+      == `{"channel":"pedal","agreeing_s":7.000000,"outside_band_s":0.000000,"outside_average_s":0.000000,"gap_s":0.000000,"not_simulated_s":3.000000}`
     expect report.int_at("stretches.size") == 4
     expect report.json_at("stretches.3")
       == `{"number":3,"channel":"pedal","kind":"not_simulated","from_s":7.000000,"to_s":10.000000}`

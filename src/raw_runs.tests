@@ -2,7 +2,8 @@
 import server/scenarios { Reply, power_loss, start }
 import ./main
 import ./scenes {
-  Team, admin_settings, dry_100, lone_admin, record, register, stretches_in, submit,
+  Team, admin_settings, dry_100, lone_admin, record, register, rule, sign, withdraw, stretches_in,
+  submit,
 }
 import ./series { Upload }
 
@@ -139,4 +140,162 @@ test "a finish needs a channel with a band, and a threshold within a tolerance's
       taken: ["0", "1000000000"].map(good => finishing("speed", good)),
     ),
   )
+}
+
+fn averaged(over_s: Str = "2", tolerance: Str = "0.5") -> Text {
+  average = "\{\"over_s\": {over_s}, \"tolerance\": {tolerance}}"
+  criteria(`{"channel": "decel", "tolerance": 2, "average": ` + average + "}")
+}
+
+fn decel(values: [F64?]) -> Upload { run("decel", values) }
+
+fn steady(value: F64, size: Int = 7) -> Upload { decel(List.filled<F64?>(size, value)) }
+
+// Rules on one stretch, and returns the comparison's status.
+fn Bench.decide(self, report: Reply, number: Int, verdict: Str = "accept") -> Text {
+  rule(@team.specialist, report.text_at("id"), number, verdict).text_at("comparison_status")
+}
+
+// The seconds that agree, are outside the band, are outside the average alone, and are a gap.
+fn figures(report: Reply) -> Text {
+  ["agreeing_s", "outside_band_s", "outside_average_s", "gap_s"]
+    .map(name => copy report.json_at("channels.0.{name}").trim_suffix(".000000"))
+    .join(" ")
+}
+
+test "ripple passes an average, and so does a steady error on its tolerance" {
+  with_criteria(averaged(), bench => {
+    ripple = decel([1.5, -1.5, 1.5, -1.5, 1.5, -1.5, 1.5])
+    expect bench.compare(ripple, steady(0.0)).text_at("status") == "accepted"
+    expect bench.compare(steady(0.0), steady(0.5)).text_at("status") == "accepted"
+  })
+}
+
+test "a steady error inside the band blocks its condition until it's accepted" {
+  with_criteria(averaged(), bench => {
+    report = bench.compare(steady(0.0), steady(1.0))
+    model = report.text_at("model")
+    expect report.text_at("status") == "awaiting_rulings"
+    expect stretches_in(report) == ["decel outside_average 0 to 6 by 1"]
+    expect figures(report) == "0 0 6 0"
+    expect sign(bench.team.lead, model).status() == 409
+    expect bench.team.standing(model) == "awaiting_rulings"
+
+    expect bench.decide(report, 0) == "accepted"
+    expect sign(bench.team.lead, model).status() == 201
+    expect bench.team.standing(model) == "approved"
+  })
+}
+
+test "a rejected average outlasts a restart and new criteria, until it's withdrawn" {
+  with_criteria(averaged(), bench => {
+    report = bench.compare(steady(0.0), steady(1.0))
+    model = report.text_at("model")
+    expect bench.decide(report, 0, "reject") == "rejected"
+    expect bench.team.standing(model) == "rejected_comparison"
+
+    power_loss()
+    start([])
+    shown = `{"over_s":2.000000,"tolerance":0.500000}`
+    expect bench.team.lead.get("/criteria/braking").json_at("criteria.bands.0.average") == shown
+    expect not bench.set(criteria(`{"channel": "decel", "tolerance": 2}`)).contains("average")
+    saved = bench.team.lead.get("/comparisons/{report.text_at("id")}")
+    expect saved.json_at("criteria.bands.0.average") == shown
+    expect bench.team.standing(model) == "rejected_comparison"
+
+    expect withdraw(bench.team.lead, report.text_at("id")).status() == 200
+    expect bench.team.standing(model) == "no_accepted_comparison"
+  })
+}
+
+test "a spike that's outside both the band and the average needs both rulings" {
+  with_criteria(averaged(), bench => {
+    for first in [0, 1] {
+      report = bench.compare(steady(0.0), decel([0.0, 0.0, 3.0, 0.0, 0.0, 0.0, 0.0]))
+      expect stretches_in(report)
+        == ["decel outside_band 1 to 3 by 3", "decel outside_average 0 to 4 by 1.5"]
+      expect figures(report) == "2 2 2 0"
+      expect bench.decide(report, first) == "awaiting_rulings"
+      expect bench.decide(report, 1 - first) == "accepted"
+    }
+  })
+}
+
+test "swings that cancel out are still outside the band" {
+  with_criteria(averaged(), bench => {
+    swinging = decel([3.0, -3.0, 3.0, -3.0, 3.0, -3.0, 3.0])
+    listed = stretches_in(bench.compare(steady(0.0), swinging))
+    expect listed.size == 7 and listed.all(stretch => stretch.contains("outside_band"))
+
+    expect bench.set(criteria(`{"channel": "decel", "tolerance": 2}`)).status() == 200
+    expect stretches_in(bench.compare(steady(0.0), swinging)) == listed
+  })
+}
+
+test "spans join only on the same side, and time that's on both is counted once" {
+  with_criteria(averaged(), bench => {
+    both = bench.compare(steady(0.0), decel([2.0, 2.0, 2.0, -2.0, -2.0, -2.0, 0.0]))
+    expect stretches_in(both)
+      == ["decel outside_average 0 to 3 by 2", "decel outside_average 2 to 6 by -2"]
+    expect figures(both) == "0 0 6 0"
+
+    dip = decel([2.0, 1.0, 0.0, 0.0, 0.0, 1.0, 2.0])
+    expect stretches_in(bench.compare(steady(0.0), dip))
+      == ["decel outside_average 0 to 2 by 1", "decel outside_average 4 to 6 by 1"]
+
+    expect bench.set(averaged(tolerance: "0.2")).status() == 200
+    expect stretches_in(bench.compare(steady(0.0), dip)) == ["decel outside_average 0 to 6 by 1"]
+  })
+}
+
+test "a mean is taken over time, and not over samples" {
+  with_criteria(averaged(), bench => {
+    var uneven = decel(List.filled_by<F64?>(12, i => if i == 6 { 2.0 } else { 0.0 }))
+    uneven.times_s = [-1.0, 0.0, 0.1, 0.2, 0.3, 0.4, 0.5, 1.5, 2.5, 3.0, 4.0, 5.0, 6.0]
+    expect stretches_in(bench.compare(steady(0.0), uneven)) == ["decel outside_average 0 to 3 by 1"]
+  })
+}
+
+test "a span with data missing isn't used, and the gap stays" {
+  with_criteria(averaged(), bench => {
+    report = bench.compare(decel([0.0, 0.0, 0.0, none, 0.0, 0.0, 0.0]), steady(1.0))
+    expect stretches_in(report) == [
+      "decel gap 2 to 4",
+      "decel outside_average 0 to 2 by 1",
+      "decel outside_average 4 to 6 by 1",
+    ]
+
+    expect report.text_at("status") == "awaiting_rulings" and figures(report) == "0 0 4 2"
+    expect bench.decide(report, 1) == "awaiting_rulings"
+    expect bench.decide(report, 2) == "incomplete"
+
+    early = bench.compare(decel([0.0, 0.0, none, 0.0, 0.0, 0.0, 0.0]), steady(1.0))
+    expect stretches_in(early) == ["decel gap 1 to 3", "decel outside_average 3 to 6 by 1"]
+  })
+}
+
+test "an average's span is from the longest step to the least duration" {
+  with_criteria(
+    averaged(),
+    bench => bench.check_limits(
+      refused: ["0.999999", "3.000001", "0", "2.0000001"].map(bad => averaged(over_s: bad))
+        + ["-0.000001", "1000000000.000001"].map(bad => averaged(tolerance: bad)),
+      taken: [averaged("1"), averaged("3"), averaged("2", "0"), averaged("2", "1000000000")],
+    ),
+  )
+}
+
+fn bumpy(end: Int) -> Upload {
+  decel(List.filled_by<F64?>(end + 1, at => if at % 3 == 1 { 2.0 } else { 0.0 }))
+}
+
+test "2,001 stretches outside the average are rejected, and 2,000 await their rulings" {
+  with_criteria(averaged(over_s: "1"), bench => {
+    worst = bench.compare(steady(0.0, size: 6_004), bumpy(6_003))
+    expect worst.text_at("status") == "rejected" and worst.json_at("too_many_stretches") == "true"
+    expect bench.team.standing(worst.text_at("model")) == "rejected_comparison"
+
+    most = bench.compare(steady(0.0, size: 6_001), bumpy(6_000))
+    expect most.text_at("status") == "awaiting_rulings" and most.int_at("stretches.size") == 2_000
+  })
 }

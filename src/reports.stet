@@ -36,6 +36,7 @@ pub data ChannelTimes {
   channel: Text,
   agreeing_s: Fixed,
   outside_band_s: Fixed,
+  outside_average_s: Fixed,
   gap_s: Fixed,
   not_simulated_s: Fixed,
 }
@@ -72,6 +73,7 @@ pub fn report(id: Str, comparison: Comparison) -> Report {
     channel: band.channel,
     agreeing_s: Fixed.units(found.time_agreeing(band.channel)),
     outside_band_s: Fixed.units(found.time_in(band.channel, :outside_band)),
+    outside_average_s: Fixed.units(found.time_in(band.channel, :outside_average)),
     gap_s: Fixed.units(found.time_in(band.channel, :gap)),
     not_simulated_s: Fixed.units(found.time_in(band.channel, :not_simulated)),
   })
