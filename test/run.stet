@@ -40,8 +40,10 @@ fn wave(first: F64) -> Series {
   Series { times_s, channels: Map.of_pairs(List.filled_by(channels, i => ("c{i}", copy values))) }
 }
 
-fn criteria() -> Text {
-  bands = List.filled_by(channels, i => "\{\"channel\": \"c{i}\", \"tolerance\": 0.1}").join(",")
+// `more` is added to each band.
+fn criteria(more: Str = "") -> Text {
+  bands =
+    List.filled_by(channels, i => "\{\"channel\": \"c{i}\", \"tolerance\": 0.1{more}}").join(",")
   limits = `"min_duration_s": 90, "max_step_s": 0.002, "trigger": {"channel": "c0", "threshold": 1}`
   "\{{limits}, \"bands\": [{bands}]}"
 }
@@ -110,6 +112,22 @@ fn main() {
   if worst.status != "rejected" or not worst.too_many_stretches { panic("the lone spike is lost") }
   if api.post_json<Answer>("/models/{model}/coverage", tested).covered {
     panic("the lone spike doesn't count against the model")
+  }
+
+  // Every channel drifts inside its band, which short and long spans both have to find.
+  var drifting = wave(0.0015)
+  for _, edit values in drifting.channels {
+    for i in 2_000..samples { values[i] = values[i].map(value => value + 0.05) }
+  }
+
+  for over_s in ["0.002", "45"] {
+    average = ", \"average\": \{\"over_s\": {over_s}, \"tolerance\": 0.01}"
+    put(api, "/criteria/steering", criteria(average))
+    body = upload("recording", recording, drifting)
+    averaged = api.post_json<Report>("/models/{model}/comparisons", body)
+    if averaged.stretches != List.filled_by(channels, i => Stretch { number: i, channel: "c{i}" }) {
+      panic("the drift isn't found over {over_s} s")
+    }
   }
 
   download = api.request("/comparisons/{report.id}/series", web.Request { max_body: 40 << 20 })
