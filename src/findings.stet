@@ -45,7 +45,7 @@ type Side = recording | simulation
 pub fn compare(recorded: Series, simulated: Series, criteria: Criteria) -> Findings {
   claim if succeeds { result.are_of(recorded, simulated, criteria) }
 
-  // Runs that can be aligned are never refused if they leave the band, however often they do.
+  // Runs that can be aligned are never refused if they leave a band or an average, however often.
   claim if align(recorded, simulated, criteria) returns aligned
       and aligned.leaves_band(recorded, simulated, criteria) {
     succeeds
@@ -59,11 +59,19 @@ pub fn compare(recorded: Series, simulated: Series, criteria: Criteria) -> Findi
       any i in 0..done { channels[i] == item.channel }
     }
 
+    invariant every item in averaged {
+      any i in 0..done { channels[i] == item.channel }
+    }
+
     // No channel comes twice, so a later one leaves the earlier ones' stretches alone.
     invariant count > max_stretches or every i in 0..done {
       any pair: Pair {
         window.is_pair(pair, recorded, simulated, criteria, channels[i])
-          and are_found_in(pair, in_channel(items, channels[i]))
+          and are_found_in(
+            pair,
+            criteria.average(channels[i]),
+            in_channel(items, channels[i]) + in_channel(averaged, channels[i]),
+          )
       }
     }
 
@@ -86,7 +94,7 @@ pub fn compare(recorded: Series, simulated: Series, criteria: Criteria) -> Findi
     }
 
     prove every i in 0..done { channels[i] != channel }
-    prove in_channel(items, channel).is_empty()
+    prove in_channel(items, channel).is_empty() and in_channel(averaged, channel).is_empty()
     found = stretches.find(pair)
     on_average = find_on_average(pair, criteria.average(channel))
     count += found.size + on_average.size
@@ -107,10 +115,17 @@ pub fn compare(recorded: Series, simulated: Series, criteria: Criteria) -> Findi
     fail error.new(422, "there are over {max_stretches} stretches", code: "too_many_stretches")
   }
 
+  prove every channel: Text {
+    in_channel(items + averaged, channel)
+      == in_channel(items, channel) + in_channel(averaged, channel)
+  }
+
   Findings { ..window, items: items + averaged }
 }
 
-fn find_on_average(pair: Pair, setting: Average?) -> List<Stretch> {
+pub fn find_on_average(pair: Pair, setting: Average?) -> List<Stretch> {
+  claim every stretch in result { stretch.kind is :outside_average }
+
   average = setting else return []
   averages.find(Averaging {
     difference: stretches.difference_of(pair),
@@ -296,13 +311,13 @@ spec fn Findings.has_every_stretch(
     if criteria.names(channel) {
       any pair: Pair {
         @is_pair(pair, recorded, simulated, criteria, channel)
-          and are_found_in(pair, in_channel(@items, channel))
+          and are_found_in(pair, criteria.average(channel), in_channel(@items, channel))
       }
     }
   }
 }
 
-// Some channel has a stretch outside its band, whether or not that's listed.
+// Some channel has a stretch outside its band or its average, whether or not that's listed.
 spec fn Findings.leaves_band(
   self,
   recorded: Series,
@@ -324,7 +339,9 @@ spec fn Findings.leaves_band_in(
   any pair: Pair {
     @is_pair(pair, recorded, simulated, criteria, channel)
       and stretches.find(pair) returns _
-      and any stretch in stretches.find(pair) { stretch.kind is :outside_band }
+      and find_on_average(pair, criteria.average(channel)) returns _
+      and (not find_on_average(pair, criteria.average(channel)).is_empty()
+        or any stretch in stretches.find(pair) { stretch.kind is :outside_band })
   }
 }
 
@@ -344,8 +361,10 @@ pub spec fn Findings.is_pair(
     and pair.max_step == criteria.max_step_s.units
 }
 
-pub spec fn are_found_in(pair: Pair, listed: [Stretch]) -> Bool {
-  stretches.find(pair) returns _ and listed == stretches.find(pair)
+pub spec fn are_found_in(pair: Pair, average: Average?, listed: [Stretch]) -> Bool {
+  stretches.find(pair) returns _
+    and find_on_average(pair, average) returns _
+    and listed == stretches.find(pair) + find_on_average(pair, average)
 }
 
 pub spec fn in_channel(items: [Finding], channel: Str) -> [Stretch] {

@@ -32,7 +32,11 @@ pub proof fn a_null_is_never_accepted(
   prove every i in index..times.size { times[index].units <= times[i].units }
   prove every pair: Pair {
     if found.is_pair(pair, recorded, simulated, comparison.criteria, channel)
-        and are_found_in(pair, in_channel(found.items, channel)) {
+        and are_found_in(
+          pair,
+          comparison.criteria.average(channel),
+          in_channel(found.items, channel),
+        ) {
       any item in found.items { item.stretch.kind is :gap }
     }
   } by {
@@ -99,7 +103,8 @@ pub proof fn the_input_is_never_missing(
 }
 
 // In an accepted comparison, each microsecond of each compared channel was recorded and simulated.
-// Either it's inside the band, or a specialist has accepted that channel's stretch around it.
+// Either it's inside the band, or a specialist has accepted that channel's `outside_band` stretch
+// around it.
 pub proof fn nothing_is_accepted_unseen(
   recorded: Series,
   simulated: Series,
@@ -220,6 +225,7 @@ spec fn is_channel_of(
 spec fn was_accepted(comparison: Comparison, channel: Str, at: Int) -> Bool {
   any number, item in comparison.findings.items {
     item.channel == channel
+      and item.stretch.kind is :outside_band
       and item.stretch.from <= at < item.stretch.to
       and comparison.rulings.get(number)?.verdict == :accept
   }
@@ -248,7 +254,11 @@ proof fn has_its_stretches(
 ) {
   require is_channel_of(comparison, recorded, simulated, channel, pair)
   claim comparison.findings.too_many_stretches
-    or are_found_in(pair, in_channel(comparison.findings.items, channel))
+    or are_found_in(
+      pair,
+      comparison.criteria.average(channel),
+      in_channel(comparison.findings.items, channel),
+    )
 
   prove every other: Pair {
     if comparison.findings.is_pair(other, recorded, simulated, comparison.criteria, channel) {

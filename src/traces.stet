@@ -70,6 +70,9 @@ pub spec fn Trace.has_value(self, at: Int, line: Line, max_step: Int) -> Bool {
 
 // The time of the first sample after `at`, or `end` if that comes sooner.
 pub fn Trace.next_time(self, at: Int, end: Int) -> Int {
+  claim result == end or (at < result < end and any sample in @samples { sample.at == result })
+  claim every sample in @samples { sample.at <= at or result <= sample.at }
+
   next = @samples.get(@samples.partition_point(sample => sample.at <= at)) else return end
   min(next.at, end)
 }
