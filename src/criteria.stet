@@ -57,6 +57,14 @@ pub spec fn Criteria.names(self, channel: Str) -> Bool {
   channel == @trigger.channel or any band in @bands { band.channel == channel }
 }
 
+// They differ in nothing but their bands.
+pub spec fn Criteria.has_timing_of(self, other: Criteria) -> Bool {
+  @trigger == other.trigger
+    and @min_duration_s == other.min_duration_s
+    and @max_step_s == other.max_step_s
+    and @finish == other.finish
+}
+
 // In the units of traces.stet. It's none if the channel has no band.
 pub fn Criteria.tolerance(self, channel: Str) -> Int? {
   claim (result is none) == every band in @bands { band.channel != channel }

@@ -370,3 +370,93 @@ pub spec fn are_found_in(pair: Pair, average: Average?, listed: [Stretch]) -> Bo
 pub spec fn in_channel(items: [Finding], channel: Str) -> [Stretch] {
   items.filter(item => item.channel == channel).map(item => item.stretch)
 }
+
+pub spec fn Findings.has_window_of(self, other: Findings) -> Bool {
+  @recorded_onset == other.recorded_onset
+    and @simulated_onset == other.simulated_onset
+    and @duration == other.duration
+}
+
+// The bands have no say in the window.
+pub proof fn only_one_window(
+  one: Findings,
+  other: Findings,
+  recorded: Series,
+  simulated: Series,
+  criteria: Criteria,
+  other_criteria: Criteria,
+) {
+  require one.are_of(recorded, simulated, criteria)
+    and other.are_of(recorded, simulated, other_criteria)
+  require criteria.has_timing_of(other_criteria)
+  claim other.has_window_of(one)
+
+  only_one_onset(one.recorded_onset, other.recorded_onset, recorded, criteria, other_criteria)
+  only_one_onset(one.simulated_onset, other.simulated_onset, simulated, criteria, other_criteria)
+  if criteria.finish is some(finish) {
+    only_one_finish(recorded, one.recorded_onset, finish, criteria.max_step_s.units)
+    only_one_finish(simulated, one.simulated_onset, finish, criteria.max_step_s.units)
+  }
+}
+
+proof fn only_one_onset(
+  at: Int,
+  other: Int,
+  series: Series,
+  criteria: Criteria,
+  other_criteria: Criteria,
+) {
+  spec threshold = criteria.trigger.threshold.units
+  spec max_step = criteria.max_step_s.units
+
+  require criteria.has_timing_of(other_criteria)
+  require any is_upward: Bool { is_onset(at, is_upward, series, criteria) }
+  require any is_upward: Bool { is_onset(other, is_upward, series, other_criteria) }
+
+  claim at == other
+
+  only_one_trace(series, criteria.trigger.channel, 0)
+  prove every input: Trace {
+    every line: Line {
+      every other_line: Line {
+        if input.is_first_crossing(line, threshold, max_step)
+            and input.is_first_crossing(other_line, threshold, max_step)
+            and line.passes_at(at, threshold)
+            and other_line.passes_at(other, threshold) {
+          at == other
+        }
+      }
+    }
+  } by {
+    prove line == other_line
+    passes_once(line, at, other, threshold)
+  }
+}
+
+proof fn passes_once(line: Line, at: Int, other: Int, threshold: Int) {
+  require line.passes_at(at, threshold) and line.passes_at(other, threshold)
+  claim at == other
+}
+
+proof fn only_one_finish(series: Series, origin: Int, finish: Finish, max_step: Int) {
+  claim every at: Int {
+    every other: Int {
+      if is_finish(at, series, origin, finish, max_step)
+          and is_finish(other, series, origin, finish, max_step) {
+        at == other
+      }
+    }
+  }
+
+  only_one_trace(series, finish.channel, origin)
+}
+
+proof fn only_one_trace(series: Series, channel: Str, origin: Int) {
+  claim every one: Trace {
+    every other: Trace {
+      if series.has_trace(channel, origin, one) and series.has_trace(channel, origin, other) {
+        one == other
+      }
+    }
+  }
+}

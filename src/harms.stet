@@ -1,10 +1,12 @@
 // What must never happen, proved from a comparison's two runs through to its status. Nothing calls
 // these. They join up the other modules' claims, so a hole between two of those shows here.
-import ./criteria { Trigger }
+import ./averages { Averaging, takes_in }
+import ./criteria { Band, Criteria, Finish, Trigger }
 import ./evidence { Comparison }
-import ./findings { are_found_in, in_channel }
+import ./findings { Findings, are_found_in, find_on_average, in_channel }
 import ./series { Series, Upload }
-import ./stretches { Pair, agrees, is_out_by, is_recorded, is_simulated }
+import ./stretches { Pair, Stretch, agrees, is_out_by, is_recorded, is_simulated }
+import ./traces { Trace }
 
 // Whatever was simulated and however specialists rule, a comparison isn't accepted if its recording
 // was uploaded with a null in a compared channel, at the trigger or after it. With a finish, that's
@@ -195,6 +197,123 @@ pub proof fn an_excursion_always_counts(
       and item.stretch.kind is :outside_band
       and item.stretch.from <= at < item.stretch.to
   }
+}
+
+// A span whose mean is out counts against the model until the comparison is withdrawn, or a
+// specialist accepts an `outside_average` stretch of that channel which has the whole span in it,
+// and shows a mean on the same side and at least as large. No other ruling settles it.
+pub proof fn an_out_span_always_counts(
+  recorded: Series,
+  simulated: Series,
+  comparison: Comparison,
+  band: Band,
+  pair: Pair,
+  averaging: Averaging,
+  span: Stretch,
+) {
+  require comparison.criteria.bands.has(band)
+  require is_channel_of(comparison, recorded, simulated, band.channel, pair)
+  require averaging.over == band.average?.over_s.units
+    and averaging.tolerance == band.average?.tolerance.units
+  require averaging.max_step == pair.max_step
+  require stretches.difference_of(pair) returns _
+    and averaging.difference == stretches.difference_of(pair)
+  require averaging.is_out(span)
+  claim comparison.status() is :awaiting_rulings | :rejected | :withdrawn
+    or any number, item in comparison.findings.items {
+      item.channel == band.channel
+        and takes_in(item.stretch, span)
+        and comparison.rulings.get(number)?.verdict == :accept
+    }
+
+  if comparison.findings.too_many_stretches { return }
+  has_its_stretches(comparison, recorded, simulated, band.channel, pair)
+  prove any stretch in find_on_average(pair, band.average) { takes_in(stretch, span) }
+  prove any stretch in in_channel(comparison.findings.items, band.channel) {
+    takes_in(stretch, span)
+  }
+
+  prove any item in comparison.findings.items {
+    item.channel == band.channel and takes_in(item.stretch, span)
+  }
+}
+
+// Within the limit on stretches, criteria that differ only in their averages give the same window,
+// and each channel has the same stretches of the other kinds, gaps included.
+pub proof fn averaging_hides_nothing(
+  recorded: Series,
+  simulated: Series,
+  plain: Comparison,
+  averaged: Comparison,
+  channel: Str,
+  pair: Pair,
+) {
+  require is_channel_of(plain, recorded, simulated, channel, pair)
+  require averaged.findings.are_of(recorded, simulated, averaged.criteria)
+  require differ_only_in_averages(plain.criteria, averaged.criteria)
+  require not plain.findings.too_many_stretches and not averaged.findings.too_many_stretches
+  claim averaged.findings.has_window_of(plain.findings)
+  claim unaveraged(averaged.findings, channel) == unaveraged(plain.findings, channel)
+
+  findings.only_one_window(
+    plain.findings, averaged.findings, recorded, simulated, plain.criteria, averaged.criteria,
+  )
+  prove averaged.criteria.names(channel)
+  prove averaged.criteria.tolerance(channel) == plain.criteria.tolerance(channel)
+  has_its_stretches(plain, recorded, simulated, channel, pair)
+  has_its_stretches(averaged, recorded, simulated, channel, pair)
+  prove every stretch in stretches.find(pair) { stretch.kind is not :outside_average }
+  prove unaveraged(plain.findings, channel) == stretches.find(pair)
+  prove unaveraged(averaged.findings, channel) == stretches.find(pair)
+}
+
+// With a finish, whatever was simulated, the window has a recorded sample at which the recording
+// finishes, or else it runs past the recording's last row.
+pub proof fn no_simulation_ends_the_window_early(
+  recorded: Series,
+  simulated: Series,
+  comparison: Comparison,
+  finish: Finish,
+  pair: Pair,
+) {
+  require comparison.criteria.finish == finish
+  require is_channel_of(comparison, recorded, simulated, finish.channel, pair)
+  claim finishes_by(pair.recorded, finish, pair.end) or every sample in pair.recorded.samples {
+    sample.at < pair.end and not sample.is_finished(finish.threshold.units)
+  }
+}
+
+// With a finish, a comparison isn't accepted unless each run finishes at a sample in the window.
+pub proof fn an_unfinished_run_is_never_accepted(
+  recorded: Series,
+  simulated: Series,
+  comparison: Comparison,
+  finish: Finish,
+  pair: Pair,
+) {
+  require comparison.criteria.finish == finish
+  require is_channel_of(comparison, recorded, simulated, finish.channel, pair)
+  require comparison.status() is :accepted
+  claim finishes_by(pair.recorded, finish, pair.end)
+    and finishes_by(pair.simulated, finish, pair.end)
+
+  nothing_is_accepted_unseen(recorded, simulated, comparison, finish.channel, pair, pair.end - 1)
+}
+
+spec fn finishes_by(run: Trace, finish: Finish, end: Int) -> Bool {
+  any sample in run.samples {
+    0 < sample.at <= end and sample.value is some(value) and value.abs() <= finish.threshold.units
+  }
+}
+
+spec fn differ_only_in_averages(one: Criteria, other: Criteria) -> Bool {
+  one.has_timing_of(other) and one.bands.size == other.bands.size and every i, band in one.bands {
+    band.channel == other.bands[i].channel and band.tolerance == other.bands[i].tolerance
+  }
+}
+
+spec fn unaveraged(found: Findings, channel: Str) -> [Stretch] {
+  in_channel(found.items, channel).filter(stretch => stretch.kind is not :outside_average)
 }
 
 // The trigger channel has `input` at this index, and it's the first to be as large as the
