@@ -90,16 +90,13 @@ fn joined(spans: [Stretch], side: Int) -> List<Stretch> {
 
   var found = List<Stretch>()
   for done, span in spans {
+    // Each span so far on this side is in a stretch.
     invariant every i in 0..done {
       spans[i].worst?.sign() != side or any stretch in found { takes_in(stretch, spans[i]) }
     }
 
     invariant every stretch in found {
       stretch.worst?.sign() == side and is_made_of(stretch, spans)
-    }
-
-    invariant every j, later in found {
-      every i in 0..j { found[i].to < later.from }
     }
 
     invariant if found.last() is some(last) {

@@ -428,7 +428,6 @@ proof fn only_one_onset(
       }
     }
   } by {
-    prove line == other_line
     passes_once(line, at, other, threshold)
   }
 }
@@ -447,8 +446,6 @@ proof fn only_one_finish(series: Series, origin: Int, finish: Finish, max_step: 
       }
     }
   }
-
-  only_one_trace(series, finish.channel, origin)
 }
 
 proof fn only_one_trace(series: Series, channel: Str, origin: Int) {

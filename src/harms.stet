@@ -121,6 +121,12 @@ pub proof fn nothing_is_accepted_unseen(
   claim agrees(pair, at) or was_accepted(comparison, channel, at)
 
   has_its_stretches(comparison, recorded, simulated, channel, pair)
+
+  // Without these steps, the last claim takes a long search.
+  prove is_recorded(pair, at) and is_simulated(pair, at)
+  if not agrees(pair, at) and not was_accepted(comparison, channel, at) {
+    an_excursion_always_counts(recorded, simulated, comparison, channel, pair, at)
+  }
 }
 
 // Nobody accepts more than they were shown. In an accepted comparison, each moment outside the band
@@ -258,8 +264,6 @@ pub proof fn averaging_hides_nothing(
   findings.only_one_window(
     plain.findings, averaged.findings, recorded, simulated, plain.criteria, averaged.criteria,
   )
-  prove averaged.criteria.names(channel)
-  prove averaged.criteria.tolerance(channel) == plain.criteria.tolerance(channel)
   has_its_stretches(plain, recorded, simulated, channel, pair)
   has_its_stretches(averaged, recorded, simulated, channel, pair)
   prove every stretch in stretches.find(pair) { stretch.kind is not :outside_average }

@@ -694,6 +694,8 @@ proof fn any_lines_will_do(pair: Pair, recorded: Line, simulated: Line, at: Int,
     // Swapping one line at a time leaves the difference as it was.
     one_value(pair.recorded, recorded, other_recorded, at, pair.max_step)
     one_value(pair.simulated, simulated, other_simulated, at, pair.max_step)
+
+    // The recorded line is swapped first, and then the simulated one.
     same_difference(recorded, other_recorded, other_simulated, at, difference)
     same_difference(simulated, other_simulated, recorded, at, -difference)
   }
@@ -774,18 +776,9 @@ proof fn same_gaps(pair: Pair, difference: Trace, at: Int) {
   only_line(difference, next, from, to, pair.max_step)
   ends_decide_gap(pair.recorded, from, at, to, pair.max_step)
   ends_decide_gap(pair.simulated, from, at, to, pair.max_step)
-  is_missing_with_either(pair, points[next - 1])
-  is_missing_with_either(pair, points[next])
   line = Line { from, to, first: points[next - 1].value else 0, last: points[next].value else 0 }
   prove spans(difference, line, at, pair.max_step)
     == (is_recorded(pair, at) and is_simulated(pair, at))
-}
-
-proof fn is_missing_with_either(pair: Pair, point: Sample) {
-  require is_difference(pair, point)
-  claim (point.value is not none)
-    == (is_known(pair.recorded, point.at, pair.max_step)
-      and is_known(pair.simulated, point.at, pair.max_step))
 }
 
 // With no sample between two moments, a trace has all of that time just if it has both of them.
