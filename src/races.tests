@@ -127,6 +127,25 @@ test "a run that was compared while its criteria changed isn't saved, and can be
   })
 }
 
+test "a new average or finish is a change of criteria too" {
+  with_server(() => {
+    team = lone_admin().as_team()
+    model = register(team.modeler).text_at("id")
+    recording = record(team.modeler, dry_100, run_of(real_stop)).text_at("id")
+    ending = each(
+      `, "average": {"over_s": 2, "tolerance": 1}}]`,
+      `}], "finish": {"channel": "decel", "threshold": 3}`,
+    )
+
+    refused = overtaken(
+      () => team.specialist.put("/criteria/braking", usual_criteria.replace("}]", ending)),
+      () => submit_misses(team, model, recording),
+    )
+
+    expect refused.status() == 409 and refused.text_at("error") == "try_again"
+  })
+}
+
 test "criteria that are set again unchanged, or for another maneuver, refuse no run" {
   with_server(() => {
     team = lone_admin().as_team()
