@@ -3,8 +3,9 @@
 ## Rules that must always hold
 1. A model is never approved, and no study is covered, at a maneuver, surface and speed that has no
    accepted comparison for that model.
-2. A comparison isn't accepted until each of its stretches outside the band has its own ruling that
-   accepts it. No ruling covers both sides of the band, or a larger difference than its report shows.
+2. A comparison isn't accepted until each of its stretches outside a band or an average has its own
+   ruling that accepts it. No ruling covers both sides, or a larger difference than its report shows.
+   For an `outside_average` stretch, that difference is a mean.
 3. Missing data never counts as agreement, and never moves the time 0 that a run is aligned on.
 4. A good run never hides a bad one: no study is covered at a condition where a comparison has a
    rejected stretch, or one that awaits its ruling, unless a lead has withdrawn it and said why.

@@ -59,7 +59,7 @@ Anyone may join, and can see nothing until the admin grants them a role. Other t
 | `POST /join`, `/login` | anyone | `name`, `password`. The reply has a bearer `token` |
 | `GET /me`, `POST /logout` | any member | |
 | `GET /members`, `PUT /members/:id/roles` | admin | `roles`, which replace the old ones |
-| `PUT /criteria/:maneuver` | specialist | `trigger`, `bands`, `min_duration_s`, `max_step_s` |
+| `PUT /criteria/:maneuver` | specialist | `trigger`, `bands`, `min_duration_s`, `max_step_s`, and optionally `finish` |
 | `POST /recordings` | modeler, specialist | `vehicle`, `condition`, `series` |
 | `POST /models` | modeler | `name`, `version`, `vehicle` |
 | `POST /models/:id/comparisons` | modeler | `recording`, `condition`, `series` |
@@ -81,6 +81,11 @@ take `?limit=`, and `?from=` with the last page's `next`. A failure has an `erro
   either direction. That channel may have no gap until then. Runs that reach it in opposite
   directions get 422 `other_direction`. The runs may have different clocks and sample rates.
 - **The window** is from there to the recording's end, and is at least `min_duration_s` long.
+- **A finish,** such as `"finish": {"channel": "speed", "threshold": 5}`, ends the window with the
+  maneuver instead. A run finishes at its first sample after time 0 whose value in that channel is from
+  minus to plus the threshold. With no such sample, it's taken to finish `max_step_s` after its last, so
+  its data is missing there. The window ends at the later of the two finishes, or at `min_duration_s` if
+  that's later. Nothing after it is judged, but both series are stored whole.
 - **Stretches.** Signals are taken to be straight between samples. A stretch is `outside_band` where
   a channel differs by more than its tolerance. It's a `gap` where the recording has a `null`, has
   samples over `max_step_s` apart or has ended, and `not_simulated` where the simulation does.
@@ -89,10 +94,23 @@ take `?limit=`, and `?from=` with the last page's `next`. A failure has an `erro
   `to_s`, which splits the missing time and needs a ruling. Inside the band, it changes nothing.
 - **The trigger channel** gets `gap` and `not_simulated` stretches even if it has no band. They're
   then numbered after the bands' stretches, and it isn't in the report's `channels`.
-- **A comparison** is `accepted` if it has no stretches, or all of them are outside the band and
-  accepted. Otherwise it's `rejected`, `awaiting_rulings`, `incomplete` (data is missing) or
-  `withdrawn`.
-- **With over 2,000 stretches** in all, it's saved as `rejected` if any is outside the band. Its report
+- **An average,** such as `"average": {"over_s": 0.25, "tolerance": 0.3}` in a band, catches a steady
+  error that a band wide enough for noise lets through. The band still applies to every moment.
+  - The *points* are the window's ends and both runs' sample times within it. The difference is rounded
+    away from 0 to six places at each, and is straight between them.
+  - A *span* is `over_s` long, lies in the window, starts or ends at a point, and has no data missing in
+    that channel. It's *out* if the size of its exact mean over time is more than the tolerance.
+  - Spans that are out on the same side, and overlap or touch, make one `outside_average` stretch. Its
+    `worst_difference` is their mean that's farthest from 0, rounded away from 0. It may overlap
+    `outside_band` stretches and those on the other side, and needs its own ruling.
+  - These are numbered after all other stretches, in the bands' order and then by `from_s`.
+- **A report's `channels`** split `duration_s` into `agreeing_s`, `outside_band_s`, `outside_average_s`,
+  `gap_s` and `not_simulated_s`. `outside_average_s` is the time that's in such a stretch and in no
+  other kind, counted once.
+- **A comparison** is `accepted` if it has no stretches, or all of them are `outside_band` or
+  `outside_average` and accepted. Otherwise it's `rejected`, `awaiting_rulings`, `incomplete` (data is
+  missing) or `withdrawn`.
+- **With over 2,000 stretches** in all, it's saved as `rejected` if any is of those two kinds. Its report
   then has `too_many_stretches: true`, and empty `stretches` and `channels`. If none is, it gets 422
   `too_many_stretches`.
 - **A study is covered** if each of its conditions is `approved`. Otherwise a condition's `standing`
@@ -100,7 +118,9 @@ take `?limit=`, and `?from=` with the last page's `next`. A failure has an `erro
 
 A series has up to 100,000 times and 16 channels, in a body of up to 40 MiB. Values are within
 ±10⁹. Times and values are rounded to six places, and criteria with more places are refused. Speeds
-are whole km/h, up to 500, and a scope has up to 20 surfaces.
+are whole km/h, up to 500, and a scope has up to 20 surfaces. Tolerances and a finish's threshold are
+0 to 10⁹, `over_s` is from `max_step_s` to `min_duration_s`, and a finish's channel must have a band.
+Other criteria get 400.
 
 ## What's proved, and what's tested
 The proofs take the store's tables and indexes on trust, and say nothing of a call that panics.
@@ -110,34 +130,47 @@ The proofs take the store's tables and indexes on trust, and say nothing of a ca
   and value keeps its place. A `null` stays a dropout, and no number becomes one.
 - Each run's time 0 is where its trigger channel first reaches the threshold, rounded down to a
   microsecond, and that channel has no gap from its first row until then. Both runs reach it in the
-  same direction. The window runs to the recording's end, or for `min_duration_s` if that's longer.
+  same direction. The window runs to the recording's end, or with a `finish` to the later of the runs'
+  finishes, or for `min_duration_s` if that's longer.
 - In each channel, every microsecond of the window that's in no stretch was recorded, was simulated
   and is inside the band, if there is one. A time is in a `gap` just when it wasn't recorded, and is
   `not_simulated` just when only the simulation lacks it. With no band, nothing is `outside_band`.
-- A channel's stretches don't overlap, and start and end at a sample, at an end of the window or where
-  the runs cross. One that's `outside_band` does leave the band, and never runs past a sample of either
-  run where they're within it. Only such a sample, or a change of kind or of side, splits a stretch.
+- Averages aside, a channel's stretches don't overlap, and start and end at a sample, at an end of the
+  window or where the runs cross. One that's `outside_band` does leave the band, and never runs past a
+  sample of either run where they're within it. Only such a sample, or a change of kind or of side,
+  splits one.
 - At each moment of the window, its ends included, when both runs have a value and are outside the
   band, a stretch has a worst difference that's on that side and at least as large. That holds
   whatever is missing around it, and one ruling never covers both sides.
+- The difference that's averaged has just the points above, with the rounded difference at each, and
+  lacks just the time that either run lacks.
+- Each span that's out is inside an `outside_average` stretch whose worst difference is on its side and
+  at least as large. Such a stretch is made of nothing but spans that are out on its side, and its worst
+  difference is one of their means. Two on the same side neither overlap nor touch, and a channel's are
+  in the order of their starts.
 - A comparison has all of every channel's stretches, and no others. Or else it has
-  `too_many_stretches`, lists none, and its runs do leave the band. A submission saves that with the
-  simulation and the criteria that it came from.
-- Runs that leave the band are never refused for their number of stretches.
+  `too_many_stretches`, lists none, and its runs do leave a band or an average. A submission saves that
+  with the simulation and the criteria that it came from.
+- Runs that leave a band or an average are never refused for their number of stretches.
 - A comparison is accepted exactly when it isn't withdrawn, doesn't have too many stretches, nothing
   in it is a gap or unsimulated, and each stretch has its own accepting ruling. With too many, it's
   rejected until it's withdrawn. A ruling changes no other stretch's.
 - src/harms.stet joins those up. A comparison is never accepted if its recording has a `null` in one
-  of its channels, at time 0 or later. It isn't made if there's one in the trigger channel, at time 0
+  of its channels, anywhere in the window. It isn't made if there's one in the trigger channel, at time 0
   or earlier, or if the runs were triggered in opposite directions. In an accepted one, both runs have
   the driver's input for the whole window, and every microsecond of each band's channel is inside the
-  band or in an accepted stretch. And a moment that's known to be outside the band, and that nobody
-  has accepted, leaves the comparison awaiting rulings or rejected, unless it's withdrawn.
+  band or in an accepted `outside_band` stretch. And a moment of the window that's known to be outside
+  the band, and that nobody has accepted, leaves the comparison awaiting rulings or rejected, unless
+  it's withdrawn.
+- So does a span that's out, until an `outside_average` stretch that has all of it is accepted. Within
+  the limit on stretches, averages change neither the window nor any channel's other stretches.
+- With a `finish`, the window reaches the sample at which the recording finishes, or past its last row
+  if there's none. A comparison is never accepted unless each run has such a sample in the window.
 
 **Proved of a coverage reply:**
 - A study is called covered exactly when each of its conditions has a signature in force that names
   an accepted comparison of that model and condition, and no comparison there, unless it's withdrawn,
-  has too many stretches, or one outside the band that's rejected or awaits its ruling.
+  has too many stretches, or one outside a band or an average that's rejected or awaits its ruling.
 - It lists each condition that was asked for once, and no other. Each `standing` is true, and is the
   first that applies of `rejected_comparison`, `awaiting_rulings`, `no_accepted_comparison` and
   `not_signed`. Only an `approved` one names an approval, which is in force for that condition.
@@ -157,10 +190,12 @@ The proofs take the store's tables and indexes on trust, and say nothing of a ca
 - That a revocation ends every signature in its scope, and that a withdrawal takes effect.
 - That a valid request succeeds, and which refusal another gets. That includes runs that can't be
   compared, and `try_again` for criteria that change while a run is compared.
-- That "too many" means over 2,000 stretches in all, and that the trigger channel's come last if it has
-  no band.
-- That a worst difference isn't overstated, that a report shows the figures that were found, and the
-  order of a reply's conditions.
+- That "too many" means over 2,000 stretches in all, and the order of different channels' stretches. So
+  it's only tested that adding an average changes no other stretch's number.
+- That an `outside_band` stretch's worst difference isn't overstated, that a report shows the figures
+  that were found, that its five times are right, and the order of a reply's conditions.
+- That the claims' formula for a span's mean, a sum of trapezoids, is the right one. It's compared with
+  a plain version that adds up each microsecond.
 - That a model's lists have only its own comparisons and approvals, and a maneuver shows its own criteria.
 - That each route that reads asks for the right role, and that no reply leaks a model to someone with
   no role, or samples and stretches to a reader.
