@@ -21,8 +21,8 @@ pub fn find(averaging: Averaging) -> List<Stretch> {
   claim every stretch in result { averaging.explains(stretch) }
 
   // Two on the same side neither overlap nor touch.
-  claim every one in result {
-    every other in result { one == other or are_apart(one, other) }
+  claim every j, later in result {
+    every i in 0..j { are_apart(result[i], later) }
   }
 
   // The stretches are in the order of their starts.

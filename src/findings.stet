@@ -125,6 +125,12 @@ pub fn compare(recorded: Series, simulated: Series, criteria: Criteria) -> Findi
 
 pub fn find_on_average(pair: Pair, setting: Average?) -> List<Stretch> {
   claim every stretch in result { stretch.kind is :outside_average }
+  claim match setting {
+    some(wanted) => any averaging: Averaging {
+      is_averaging(averaging, pair, wanted) and result == averages.find(averaging)
+    }
+    none => result.is_empty()
+  }
 
   average = setting else return []
   averages.find(Averaging {
@@ -359,6 +365,15 @@ pub spec fn Findings.is_pair(
     and pair.end == @duration
     and pair.tolerance == criteria.tolerance(channel)
     and pair.max_step == criteria.max_step_s.units
+}
+
+// It's the difference between the pair's traces, with this average's span and tolerance.
+spec fn is_averaging(averaging: Averaging, pair: Pair, average: Average) -> Bool {
+  stretches.difference_of(pair) returns _
+    and averaging.difference == stretches.difference_of(pair)
+    and averaging.over == average.over_s.units
+    and averaging.tolerance == average.tolerance.units
+    and averaging.max_step == pair.max_step
 }
 
 pub spec fn are_found_in(pair: Pair, average: Average?, listed: [Stretch]) -> Bool {
