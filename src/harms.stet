@@ -302,6 +302,11 @@ pub proof fn an_unfinished_run_is_never_accepted(
     and finishes_by(pair.simulated, finish, pair.end)
 
   nothing_is_accepted_unseen(recorded, simulated, comparison, finish.channel, pair, pair.end - 1)
+
+  // Both runs have the window's last microsecond, so it doesn't run past either one's last row.
+  prove any sample in pair.recorded.samples { sample.at >= pair.end }
+  prove any sample in pair.simulated.samples { sample.at >= pair.end }
+  no_simulation_ends_the_window_early(recorded, simulated, comparison, finish, pair)
 }
 
 spec fn finishes_by(run: Trace, finish: Finish, end: Int) -> Bool {
