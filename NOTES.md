@@ -1,5 +1,10 @@
 # Notes
 
+## Open question
+- Should retracting a bad run unblock its condition? Today it doesn't, since rules 4, 9 and 10 leave
+  that to a specialist or a lead, and a modeler could otherwise hide every run that failed. So a wrong
+  file that leaves the band can be retracted, but still needs a lead's withdrawal.
+
 ## Rules that must always hold
 1. A model is never approved, and no study is covered, at a maneuver, surface and speed that has no
    accepted comparison for that model.
@@ -24,6 +29,9 @@
     another stretch, and it never turns missing data into agreement.
 12. With a `finish`, no simulation can end the window before the recording finishes, and a comparison is
     never accepted unless each run has a sample at which it finishes.
+13. Only the member who submitted a comparison retracts it, under their own name, and nothing that was
+    uploaded, found, ruled or signed is lost by it.
+14. Nothing is signed, and no study is covered, on the strength of a retracted comparison.
 
 ## Other rules
 - Saved comparisons are never worked out again, whatever changes in the program, and saved data always
@@ -44,10 +52,14 @@
 - A signature is all or nothing. If one condition lacks support, the reply lists it and none is signed.
 - Signing a condition again ends its earlier approval, so one revocation is always enough.
 - A signature stands only on the comparisons that were accepted when it was given. If all of those
-  are withdrawn, a later one needs a new signature.
+  are withdrawn or retracted, a later one needs a new signature.
 - The list of approvals is a history of signatures. Only the coverage route says what holds today.
-- Rulings and withdrawals are final. To undo a wrong ruling, a lead withdraws the comparison and the
-  modeler submits it again.
+- Rulings, withdrawals and retractions are final. To undo a wrong ruling, a lead withdraws the
+  comparison and the modeler submits it again.
+- A retracted comparison never counts for its model, but counts against it as it did before. Specialists
+  can still rule on its stretches. Accepting them all lifts its block, and it stays `retracted`.
+- A retraction is refused for its body (400), the caller's role (403), an unknown comparison (404),
+  someone else's comparison (403) and then its state (409), in that order.
 - A comparison keeps the criteria that it was made under. New criteria don't reopen it. If they
   change while a run is being compared, it's refused with 409 `try_again`, and can be sent again.
 - An `outside_band` stretch runs between the samples on either side of it. One sample inside the band
