@@ -86,6 +86,9 @@ take `?limit=`, and `?from=` with the last page's `next`. A failure has an `erro
   minus to plus the threshold. With no such sample, it's taken to finish `max_step_s` after its last, so
   its data is missing there. The window ends at the later of the two finishes, or at `min_duration_s` if
   that's later. Nothing after it is judged, but both series are stored whole.
+  - A run finishes the first time it's within the threshold. So a channel that starts near 0 or passes
+    through it, such as yaw rate in a lane change, makes a poor finish. With one, a model with half the
+    true yaw rate in the return swing was accepted.
 - **Stretches.** Signals are taken to be straight between samples. A stretch is `outside_band` where
   a channel differs by more than its tolerance. It's a `gap` where the recording has a `null`, has
   samples over `max_step_s` apart or has ended, and `not_simulated` where the simulation does.
