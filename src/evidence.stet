@@ -41,6 +41,9 @@ pub ComparisonIndexes is store.Indexes<Text, Comparison> {
 pub type Status = accepted | awaiting_rulings | rejected | incomplete | withdrawn
 pub Status is Json
 
+// What a comparison's stretches and rulings come to, whether or not it still counts.
+pub type Outcome = accepted | awaiting_rulings | rejected | incomplete
+
 pub fn Comparison.status(self) -> Status {
   claim (result is :accepted) == (@withdrawn is none and @is_all_accepted())
   claim (result is :rejected | :awaiting_rulings)
@@ -49,6 +52,19 @@ pub fn Comparison.status(self) -> Status {
   claim (result is :withdrawn) == (@withdrawn is not none)
 
   if @withdrawn is not none { return :withdrawn }
+  match @outcome() {
+    :accepted => :accepted
+    :awaiting_rulings => :awaiting_rulings
+    :rejected => :rejected
+    :incomplete => :incomplete
+  }
+}
+
+pub fn Comparison.outcome(self) -> Outcome {
+  claim (result is :accepted) == @is_all_accepted()
+  claim (result is :rejected | :awaiting_rulings) == @has_unaccepted_stretch()
+  claim (result is :rejected) == @has_rejected_stretch()
+
   if @findings.too_many_stretches { return :rejected }
 
   var is_waiting = false, has_hole = false

@@ -163,7 +163,7 @@ pub proof fn a_known_excursion_always_counts(
 ) {
   require is_channel_of(comparison, recorded, simulated, channel, pair)
   require 0 <= moment <= pair.end and is_out_by(pair, moment, difference)
-  claim comparison.status() is :awaiting_rulings | :rejected | :withdrawn
+  claim comparison.outcome() is :awaiting_rulings | :rejected
     or was_shown_and_accepted(comparison, channel, moment, difference)
 
   if comparison.findings.too_many_stretches { return }
@@ -189,8 +189,8 @@ pub proof fn an_excursion_always_counts(
 ) {
   require is_channel_of(comparison, recorded, simulated, channel, pair) and 0 <= at < pair.end
   require is_recorded(pair, at) and is_simulated(pair, at) and not agrees(pair, at)
-  require comparison.withdrawn is none and not was_accepted(comparison, channel, at)
-  claim comparison.status() is :awaiting_rulings | :rejected
+  require not was_accepted(comparison, channel, at)
+  claim comparison.outcome() is :awaiting_rulings | :rejected
 
   if comparison.findings.too_many_stretches { return }
   has_its_stretches(comparison, recorded, simulated, channel, pair)
@@ -225,7 +225,7 @@ pub proof fn an_out_span_always_counts(
   require stretches.difference_of(pair) returns _
     and averaging.difference == stretches.difference_of(pair)
   require averaging.is_out(span)
-  claim comparison.status() is :awaiting_rulings | :rejected | :withdrawn
+  claim comparison.outcome() is :awaiting_rulings | :rejected
     or any number, item in comparison.findings.items {
       item.channel == band.channel
         and takes_in(item.stretch, span)

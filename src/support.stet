@@ -41,11 +41,12 @@ pub fn at(all: Comparisons, model: Str, condition: Condition) -> Support {
     invariant every each in accepted { backs(all, each, model, condition) }
 
     comparison = all.get(id) else panic("an index lists stored rows")
-    match comparison.status() {
+    if comparison.withdrawn is not none { continue }
+    match comparison.outcome() {
       :accepted => accepted.push(id)
       :awaiting_rulings => is_waiting = true
       :rejected => return :lacking(:rejected_comparison)
-      :incomplete | :withdrawn => {}
+      :incomplete => {}
     }
   }
 
