@@ -65,6 +65,7 @@ Anyone may join, and can see nothing until the admin grants them a role. Other t
 | `POST /models/:id/comparisons` | modeler | `recording`, `condition`, `series` |
 | `POST /comparisons/:id/stretches/:number/ruling` | specialist | `verdict` (`accept` or `reject`), `reason` |
 | `POST /comparisons/:id/withdrawal` | lead | `reason` |
+| `POST /comparisons/:id/retraction` | the modeler who submitted it | `reason` |
 | `POST /models/:id/approvals` | lead | a scope |
 | `POST /models/:id/revocations` | lead | `scope`, `reason` |
 | `POST /models/:id/coverage` | any role | a scope |
@@ -112,7 +113,14 @@ take `?limit=`, and `?from=` with the last page's `next`. A failure has an `erro
   other kind, counted once.
 - **A comparison** is `accepted` if it has no stretches, or all of them are `outside_band` or
   `outside_average` and accepted. Otherwise it's `rejected`, `awaiting_rulings`, `incomplete` (data is
-  missing) or `withdrawn`.
+  missing), `retracted` or `withdrawn`.
+- **A retraction** takes back a comparison that was sent by mistake, for good. It's then no evidence for
+  the model: a new signature doesn't name it, and one that stood on it alone covers nothing.
+  - It still counts against the model. A stretch that's rejected or awaits its ruling blocks the
+    condition as before, so if a standing has no visible cause, read the retracted comparisons' reports.
+  - Its summary and report gain `retracted`, with `reason` and `by`, and all of it can still be read. A
+    lead can still withdraw it. Its status is then `withdrawn`, and both records are shown.
+  - Retracting gets 409 `withdrawn` if it has been withdrawn, or else 409 `retracted` the second time.
 - **With over 2,000 stretches** in all, it's saved as `rejected` if any is of those two kinds. Its report
   then has `too_many_stretches: true`, and empty `stretches` and `channels`. If none is, it gets 422
   `too_many_stretches`.

@@ -17,6 +17,7 @@ pub type Action =
   | set_criteria
   | add_recording
   | submit
+  | retract
   | rule
   | sign
   | withdraw
@@ -26,7 +27,7 @@ table allows(role: Role, action: Action) -> Bool {
   :modeler or :specialist or :lead | :see_evidence          => true
   :specialist                      | :set_criteria or :rule => true
   :modeler or :specialist          | :add_recording         => true
-  :modeler                         | :submit                => true
+  :modeler                         | :submit or :retract    => true
   :lead                            | :sign or :withdraw     => true
   _                                | _                      => false
 }
@@ -36,7 +37,7 @@ pub fn may(state: State, member: Str, action: Action) -> Bool {
   claim match action {
     :set_criteria | :rule => result == has_role(state, member, :specialist)
     :sign | :withdraw => result == has_role(state, member, :lead)
-    :submit => result == has_role(state, member, :modeler)
+    :submit | :retract => result == has_role(state, member, :modeler)
     :add_recording =>
       result == (has_role(state, member, :modeler) or has_role(state, member, :specialist))
     :see_evidence => result

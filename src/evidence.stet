@@ -15,6 +15,10 @@ pub Ruling is Json
 // A lead's decision that a comparison counts neither way, as when a sensor turns out to be faulty.
 pub data Withdrawal { reason: Reason, by: Stamp }
 
+// Its author's word that a comparison was sent by mistake. It no longer counts for the model, but
+// still counts against it, or a modeler could hide a bad run.
+pub data Retraction { reason: Reason, by: Stamp }
+
 pub data Comparison {
   model: Text,
   recording: Text,
@@ -24,6 +28,7 @@ pub data Comparison {
   submitted: Stamp,
   rulings: Map<Int, Ruling> = Map(),  // by position in `findings.items`
   withdrawn: Withdrawal? = none,
+  retracted: Retraction? = none,
 }
 
 pub type Comparisons = store.Table<Text, Comparison, store.InMemory, ComparisonIndexes>
@@ -38,20 +43,23 @@ pub ComparisonIndexes is store.Indexes<Text, Comparison> {
 }
 
 // `incomplete` means that part of the run wasn't recorded or wasn't simulated.
-pub type Status = accepted | awaiting_rulings | rejected | incomplete | withdrawn
+pub type Status = accepted | awaiting_rulings | rejected | incomplete | withdrawn | retracted
 pub Status is Json
 
 // What a comparison's stretches and rulings come to, whether or not it still counts.
 pub type Outcome = accepted | awaiting_rulings | rejected | incomplete
 
 pub fn Comparison.status(self) -> Status {
-  claim (result is :accepted) == (@withdrawn is none and @is_all_accepted())
-  claim (result is :rejected | :awaiting_rulings)
-    == (@withdrawn is none and @has_unaccepted_stretch())
-  claim (result is :rejected) == (@withdrawn is none and @has_rejected_stretch())
+  spec stands = @withdrawn is none and @retracted is none
+
+  claim (result is :accepted) == (stands and @is_all_accepted())
+  claim (result is :rejected | :awaiting_rulings) == (stands and @has_unaccepted_stretch())
+  claim (result is :rejected) == (stands and @has_rejected_stretch())
   claim (result is :withdrawn) == (@withdrawn is not none)
+  claim (result is :retracted) == (@withdrawn is none and @retracted is not none)
 
   if @withdrawn is not none { return :withdrawn }
+  if @retracted is not none { return :retracted }
   match @outcome() {
     :accepted => :accepted
     :awaiting_rulings => :awaiting_rulings
@@ -126,6 +134,25 @@ pub fn Comparison.rule(edit self, number: Int, ruling: Ruling) {
 pub fn Comparison.withdraw(edit self, withdrawal: Withdrawal) {
   @check_not_withdrawn()
   @withdrawn = withdrawal
+}
+
+pub fn Comparison.retract(edit self, retraction: Retraction) {
+  claim succeeds
+    == (retraction.by.member == @submitted.member
+      and old @withdrawn is none
+      and old @retracted is none)
+  claim self == if succeeds { Comparison { ..old self, retracted: retraction } } else { old self }
+
+  if retraction.by.member != @submitted.member {
+    fail error.forbidden("only the member who submitted it may retract it", code: "not_allowed")
+  }
+
+  @check_not_withdrawn()
+  if @retracted is not none {
+    fail error.conflict("it has been retracted", code: "retracted")
+  }
+
+  @retracted = retraction
 }
 
 fn Comparison.check_not_withdrawn(self) {

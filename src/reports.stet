@@ -4,7 +4,7 @@ import json { Json }
 import ./access { Stamp }
 import ./conditions { Condition }
 import ./criteria { Band, Criteria }
-import ./evidence { Comparison, Ruling, Status, Withdrawal }
+import ./evidence { Comparison, Retraction, Ruling, Status, Withdrawal }
 import ./stretches { Kind }
 import ./units { Fixed }
 
@@ -16,6 +16,7 @@ pub data Summary {
   status: Status,
   submitted: Stamp,
   withdrawn: Withdrawal?,
+  retracted: Retraction?,
 }
 
 pub Summary is Json
@@ -29,6 +30,7 @@ pub fn summary(id: Str, comparison: Comparison) -> Summary {
     status: comparison.status(),
     submitted: comparison.submitted,
     withdrawn: comparison.withdrawn,
+    retracted: comparison.retracted,
   }
 }
 

@@ -4,7 +4,7 @@ import json { Json }
 import server/http { Created, Reply, Request, Response, SignedIn }
 import server/verbs { Verbs }
 import ./access
-import ./evidence { Ruling, Status, Verdict, Withdrawal }
+import ./evidence { Retraction, Ruling, Status, Verdict, Withdrawal }
 import ./reports
 import ./state { database }
 import ./units { Reason }
@@ -12,6 +12,7 @@ import ./units { Reason }
 pub fn add_routes(edit router: http.Router<Text>) {
   router.write("POST /comparisons/:id/stretches/:number/ruling", rule)
   router.write("POST /comparisons/:id/withdrawal", withdraw)
+  router.write("POST /comparisons/:id/retraction", retract)
 }
 
 data NewRuling is Json { verdict: Verdict, reason: Reason }
@@ -42,6 +43,19 @@ fn withdraw(caller: SignedIn<Text>, request: Request, id: Str, new: NewWithdrawa
     tx.allow_when_full()
     var comparison = error.found(state.comparisons.get(id))
     comparison.withdraw(withdrawal)
+    state.comparisons.put(id, comparison)
+    http.json_of(200, reports.summary(id, comparison))
+  })
+}
+
+data NewRetraction is Json { reason: Reason }
+
+fn retract(caller: SignedIn<Text>, request: Request, id: Str, new: NewRetraction) -> Response {
+  database.write(request, caller, (state, tx) => {
+    retraction = Retraction { reason: new.reason, by: access.stamp(state, tx, :retract) }
+    tx.allow_when_full()
+    var comparison = error.found(state.comparisons.get(id))
+    comparison.retract(retraction)
     state.comparisons.put(id, comparison)
     http.json_of(200, reports.summary(id, comparison))
   })

@@ -153,6 +153,10 @@ pub fn withdraw(by: TestClient, comparison: Str) -> Reply {
   by.post("/comparisons/{comparison}/withdrawal", `{"reason": "the sensor was loose"}`)
 }
 
+pub fn retract(by: TestClient, comparison: Str, reason: Str = "Wrong file.") -> Reply {
+  by.post("/comparisons/{comparison}/retraction", json.object().put("reason", reason).finish())
+}
+
 // The admin, with every role and the usual criteria for braking.
 pub fn lone_admin() -> Person {
   admin = enter("/login", "admin")

@@ -135,6 +135,17 @@ pub State is saved_state.Stored {
     kept_withdrawn_by_lead = tx.keeps_rule("only a lead withdraws a comparison", withdrawn_by_lead)
     proved require kept_withdrawn_by_lead
 
+    retracted_by_author = comparisons.all_changes(before.comparisons, (_, earlier, new) => {
+      retraction = new?.retracted else return true
+      earlier?.retracted is not none
+        or (earlier?.submitted.member == retraction.by.member
+          and access.is_true_stamp(retraction.by, before, tx, :retract))
+    })
+
+    kept_retracted_by_author =
+      tx.keeps_rule("only the modeler who submitted a comparison retracts it", retracted_by_author)
+    proved require kept_retracted_by_author
+
     signed_on_evidence = approvals.all_changes(before.approvals, (_, earlier, new) => {
       (none, some(approval)) = (earlier, new) else return true
       access.is_true_stamp(approval.signed, before, tx, :sign)
@@ -168,6 +179,12 @@ fn State.fits_its_recording(self, comparison: Comparison) -> Bool {
 }
 
 fn only_adds_to(was: Comparison, now: Comparison) -> Bool {
-  Comparison { ..was, rulings: now.rulings, withdrawn: was.withdrawn else now.withdrawn } == now
-    and was.rulings.all((number, ruling) => now.rulings.get(number) == ruling)
+  grown = Comparison {
+    ..was,
+    rulings: now.rulings,
+    withdrawn: was.withdrawn else now.withdrawn,
+    retracted: was.retracted else now.retracted,
+  }
+
+  grown == now and was.rulings.all((number, ruling) => now.rulings.get(number) == ruling)
 }

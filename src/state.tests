@@ -6,7 +6,7 @@ import ./access { Stamp }
 import ./approvals { Ending }
 import ./conditions { Condition }
 import ./criteria { Criteria }
-import ./evidence { Ruling, Verdict, Withdrawal }
+import ./evidence { Retraction, Ruling, Verdict, Withdrawal }
 import ./findings
 import ./scenes { two_misses, dry_100, real_stop, run_of, usual_criteria }
 
@@ -226,6 +226,39 @@ test "only a lead withdraws a comparison, and that's final" {
   expect may_save(state_with(unruled()), author, "c", withdrawn)
     == (author == "lead" and named == author)
   expect not may_save(state_with(withdrawn), author, "c", unruled())
+}
+
+fn retracted(comparison: Comparison, by: Str = "modeler") -> Comparison {
+  Comparison { ..comparison, retracted: Retraction { reason: "why", by: stamp_of(by) } }
+}
+
+test "only the modeler who submitted a comparison retracts it, under their own name" {
+  (author, named) = (each(Role.all).name, each(Role.all).name)
+  submitter = each("colleague", "modeler", "lead")
+  submitted = Comparison { ..unruled(), submitted: stamp_of(submitter) }
+  expect may_save(state_with(submitted), author, "c", retracted(submitted, named))
+    == (author == "modeler" and named == author and submitter == author)
+}
+
+test "a retraction is final, and takes nothing with it" {
+  rejected = ruled([:reject])
+  expect may_save(state_with(rejected), "modeler", "c", retracted(rejected))
+  expect not may_save(state_with(rejected), "modeler", "c", retracted(unruled()))
+
+  before = state_with(retracted(rejected))
+  reworded = Retraction { reason: "another", by: stamp_of("modeler") }
+  expect not may_save(before, "modeler", "c", rejected)
+  expect not may_save(before, "modeler", "c", Comparison { ..rejected, retracted: reworded })
+}
+
+test "an approval can't name a retracted comparison" {
+  accepted = ruled([:accept, :accept])
+  var before = state_with(retracted(accepted))
+  expect not may_sign(before, "lead", approval_by("lead"))
+
+  before.comparisons.put("d", accepted)
+  expect not may_sign(before, "lead", Approval { ..approval_by("lead"), comparisons: ["c", "d"] })
+  expect may_sign(before, "lead", Approval { ..approval_by("lead"), comparisons: ["d"] })
 }
 
 test "a stamp shows its author's own name" {

@@ -43,7 +43,7 @@ pub fn at(all: Comparisons, model: Str, condition: Condition) -> Support {
     comparison = all.get(id) else panic("an index lists stored rows")
     if comparison.withdrawn is not none { continue }
     match comparison.outcome() {
-      :accepted => accepted.push(id)
+      :accepted => if comparison.retracted is none { accepted.push(id) }
       :awaiting_rulings => is_waiting = true
       :rejected => return :lacking(:rejected_comparison)
       :incomplete => {}
@@ -59,9 +59,11 @@ pub spec fn backs(all: Comparisons, id: Str, model: Str, condition: Condition) -
     and comparison.model == model
     and comparison.condition == condition
     and comparison.withdrawn is none
+    and comparison.retracted is none
     and comparison.is_all_accepted()
 }
 
+// A retracted comparison can still dispute its model.
 spec fn disputes(all: Comparisons, id: Str, model: Str, condition: Condition) -> Bool {
   all.row(id) is some(comparison)
     and comparison.model == model

@@ -1,0 +1,198 @@
+// A modeler takes back a comparison that they sent by mistake.
+import server/scenarios { Reply, anonymous, power_loss, start }
+import ./main
+import ./scenes {
+  Team, admin_settings, dry_100, grant, hire, log_in, new_team, register, retract, rule, sign,
+  stretches_in, usual_criteria, withdraw,
+}
+
+with scenarios
+
+const track: List<F64?> = [0.0, 2.0, 8.0, 8.0, 3.0]
+const too_weak: List<F64?> = [0.0, 2.0, 6.5, 8.0, 3.0]
+
+data Bench { team: Team, model: Text }
+
+// A fresh model, under criteria whose least duration is just that of `track`.
+fn with_model(scene: fn(Bench)) {
+  scenarios.run(main.main, settings: admin_settings, () => {
+    team = new_team()
+    criteria = usual_criteria.replace(`"min_duration_s": 4`, `"min_duration_s": 3`)
+    expect team.specialist.put("/criteria/braking", criteria).status() == 200
+    scene(Bench { team, model: register(team.modeler).text_at("id") })
+  })
+}
+
+// Returns the comparison's id.
+fn Bench.submit(self, simulated: [F64?] = track) -> Text {
+  @team.compare(@model, dry_100, simulated, recorded: track).text_at("id")
+}
+
+fn Bench.report(self, id: Str) -> Reply { @team.lead.get("/comparisons/{id}") }
+
+fn Bench.status(self, id: Str) -> Text { @report(id).text_at("status") }
+
+fn Bench.standing(self) -> Text { @team.standing(@model) }
+
+fn Bench.retract(self, id: Str) {
+  reply = retract(@team.modeler, id)
+  expect reply.status() == 200 and reply.text_at("status") == "retracted"
+}
+
+fn refusal(reply: Reply) -> Text { "{reply.status()} {reply.text_at("error")}" }
+
+test "a retracted comparison can't be signed on, and stays on record through a restart" {
+  with_model(bench => {
+    (team, id) = (bench.team, bench.submit())
+    expect bench.status(id) == "accepted" and not bench.report(id).contains("retracted")
+
+    summary = retract(team.modeler, id)
+    expect summary.status() == 200 and summary.text_at("status") == "retracted"
+    expect summary.text_at("retracted.reason") == "Wrong file."
+    expect summary.text_at("retracted.by.name") == "mo"
+    for _ in 0..2 {
+      expect refusal(sign(team.lead, bench.model)) == "409 beyond_evidence"
+      expect bench.standing() == "no_accepted_comparison"
+      expect bench.status(id) == "retracted"
+      expect bench.report(id).json_at("retracted") == summary.json_at("retracted")
+      expect team.lead.get("/models/{bench.model}/comparisons").json_at("items.0") == summary.body
+      expect team.lead.get("/comparisons/{id}/series").json_at("channels.decel.4") == "3.000000"
+      power_loss()
+      start([])
+    }
+  })
+}
+
+test "a signature lapses with a retraction, and a new one names only the later comparison" {
+  with_model(bench => {
+    (team, first) = (bench.team, bench.submit())
+    signed = sign(team.lead, bench.model)
+    expect bench.standing() == "approved"
+
+    bench.retract(first)
+    expect bench.standing() == "no_accepted_comparison"
+    expect team.reader.get("/models/{bench.model}/approvals").json_at("items")
+      == signed.json_at("approvals")
+
+    second = bench.submit()
+    expect bench.standing() == "not_signed"
+    expect sign(team.lead, bench.model).json_at("approvals.0.comparisons") == "[\"{second}\"]"
+    expect bench.standing() == "approved"
+  })
+}
+
+test "a signature on two comparisons stands until both are retracted" {
+  with_model(bench => {
+    (first, second) = (bench.submit(), bench.submit())
+    expect sign(bench.team.lead, bench.model).status() == 201
+    bench.retract(first)
+    expect bench.standing() == "approved"
+    bench.retract(second)
+    expect bench.standing() == "no_accepted_comparison"
+  })
+}
+
+test "an export that was cut short can be retracted, and keeps its stretches" {
+  with_model(bench => {
+    id = bench.submit(track[..4])
+    missing: List<Text> = ["decel not_simulated 2 to 3", "pedal not_simulated 2 to 3"]
+    expect bench.status(id) == "incomplete" and stretches_in(bench.report(id)) == missing
+    bench.retract(id)
+    expect stretches_in(bench.report(id)) == missing
+  })
+}
+
+test "a comparison that a specialist accepted can be retracted, and keeps its ruling" {
+  with_model(bench => {
+    id = bench.submit(too_weak)
+    expect stretches_in(bench.report(id)) == ["decel outside_band 0 to 2 by -1.5"]
+    ruled = rule(bench.team.specialist, id, 0, "accept")
+    expect ruled.text_at("comparison_status") == "accepted"
+
+    bench.retract(id)
+    expect bench.report(id).json_at("stretches.0.ruling") == ruled.json_at("ruling")
+    expect bench.standing() == "no_accepted_comparison"
+  })
+}
+
+test "a retraction needs a reason, and the comparison's author while they're a modeler" {
+  with_model(bench => {
+    (team, id, admin) = (bench.team, bench.submit(), log_in("admin"))
+    (before, colleague) = (bench.report(id), hire(admin, "max", ["modeler"]).client)
+    for other in [colleague, team.specialist, team.lead, team.reader, admin] {
+      expect retract(other, id).status() == 403
+    }
+
+    expect retract(anonymous(), id).status() == 401
+    for reason in ["", " ", "x".repeat(2_001)] {
+      expect retract(team.modeler, id, reason).status() == 400
+    }
+
+    expect retract(team.modeler, "unknown").status() == 404
+    expect retract(team.lead, "unknown").status() == 403
+
+    author = scenes.Person { id: before.text_at("submitted.member"), client: team.modeler }
+    expect grant(admin, author, ["reader"]).status() == 200
+    expect retract(team.modeler, id).status() == 403
+    expect bench.status(id) == "accepted" and bench.report(id).body == before.body
+
+    expect grant(admin, author, ["modeler"]).status() == 200
+    expect retract(team.modeler, id, "x".repeat(2_000)).status() == 200
+    expect retract(colleague, id).status() == 403
+  })
+}
+
+test "a retraction is final, and a lead can still withdraw the comparison" {
+  with_model(bench => {
+    (team, id) = (bench.team, bench.submit())
+    keyed = team.modeler.with_header("idempotency-key", "retraction")
+    (first, retry) = (retract(keyed, id), retract(keyed, id))
+    expect first.status() == 200 and retry.status() == 200 and retry.body == first.body
+    expect refusal(retract(team.modeler, id, "Another reason.")) == "409 retracted"
+
+    expect withdraw(team.lead, id).status() == 200
+    report = bench.report(id)
+    expect report.text_at("status") == "withdrawn" and report.text_at("withdrawn.by.name") == "lee"
+    expect report.json_at("retracted") == first.json_at("retracted")
+    expect refusal(retract(team.modeler, id)) == "409 withdrawn"
+
+    other = bench.submit()
+    expect withdraw(team.lead, other).status() == 200
+    expect refusal(retract(team.modeler, other)) == "409 withdrawn"
+    expect not bench.report(other).contains("retracted")
+  })
+}
+
+test "a retracted run that left the band blocks until it's accepted or withdrawn" {
+  with_model(bench => {
+    (team, good) = (bench.team, bench.submit())
+    expect sign(team.lead, bench.model).status() == 201
+    bad = bench.submit(too_weak)
+    bench.retract(bad)
+    expect bench.standing() == "awaiting_rulings"
+    expect sign(team.lead, bench.model).text_at("unsupported.0.reason") == "awaiting_rulings"
+
+    verdict = each("accept", "reject")
+    expect rule(team.specialist, bad, 0, verdict).text_at("comparison_status") == "retracted"
+    if verdict == "reject" {
+      expect bench.standing() == "rejected_comparison"
+      expect withdraw(team.lead, bad).status() == 200
+    }
+
+    expect bench.standing() == "approved"
+    expect sign(team.lead, bench.model).json_at("approvals.0.comparisons") == "[\"{good}\"]"
+  })
+}
+
+test "a modeler can't undo a rejection by retracting the run" {
+  with_model(bench => {
+    (team, _) = (bench.team, bench.submit())
+    expect sign(team.lead, bench.model).status() == 201
+    bad = bench.submit(too_weak)
+    expect rule(team.specialist, bad, 0, "reject").status() == 201
+
+    bench.retract(bad)
+    expect bench.standing() == "rejected_comparison"
+    expect refusal(sign(team.lead, bench.model)) == "409 beyond_evidence"
+  })
+}
