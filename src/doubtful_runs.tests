@@ -3,7 +3,7 @@ import server/scenarios { Reply, power_loss, start }
 import ./main
 import ./scenes {
   Team, admin_settings, dry_100, lone_admin, record, register, rule, run_of, sign, stretches_in,
-  submit, usual_criteria, withdraw,
+  submit, usual_criteria, withdraw, retract,
 }
 import ./series { Upload }
 
@@ -117,6 +117,8 @@ test "a run that leaves the band 2,001 times is rejected, and blocks until it's 
       start([])
     }
 
+    expect retract(team.modeler, id).text_at("status") == "retracted"
+    expect signed.standing() == "rejected_comparison"
     expect withdraw(team.lead, id).text_at("status") == "withdrawn"
     expect signed.standing() == "approved"
   })

@@ -5,7 +5,7 @@ import ./conditions { Condition }
 import ./main
 import ./scenes {
   Team, admin_settings, ask, dry_100, lone_admin, real_stop, register, revoke, rule, scope, sign,
-  stop_with_dropout, two_misses, withdraw,
+  stop_with_dropout, two_misses, withdraw, retract,
 }
 
 with scenarios
@@ -21,6 +21,7 @@ type Step =
   | accept_all(Age)
   | rule(Age, is_first: Bool, accepts: Bool)
   | withdraw(Age)
+  | retract(Age)
   | sign(Place)
   | sign_both_speeds
   | revoke(Place)
@@ -31,6 +32,7 @@ data PlainRun {
   has_gap: Bool,
   verdicts: List<Bool?>,
   is_withdrawn: Bool = false,
+  is_retracted: Bool = false,
 }
 
 data PlainSignature { id: Text, runs: List<Text> }
@@ -44,7 +46,7 @@ data Plain {
 fn Plain.accepted(self, place: (Int, Int)) -> List<Text> {
   @runs
     .filter(run => run.place == place and not run.is_withdrawn and not run.has_gap)
-    .filter(run => run.verdicts.all(verdict => verdict == true))
+    .filter(run => not run.is_retracted and run.verdicts.all(verdict => verdict == true))
     .map(run => copy run.id)
 }
 
@@ -70,6 +72,11 @@ fn Plain.follow(edit self, team: Team, step: Step) {
     :withdraw(age) => if edit @runs.get(@runs.size - 1 - age) is some(run) {
       expect withdraw(team.lead, run.id).status() == if run.is_withdrawn { 409 } else { 200 }
       run.is_withdrawn = true
+    }
+    :retract(age) => if edit @runs.get(@runs.size - 1 - age) is some(run) {
+      is_open = not run.is_withdrawn and not run.is_retracted
+      expect retract(team.modeler, run.id).status() == if is_open { 200 } else { 409 }
+      if is_open { run.is_retracted = true }
     }
     :sign(place) => @sign_for(team, places[place].0, [places[place].1])
     :sign_both_speeds => @sign_for(team, 0, [100, 60])

@@ -7,7 +7,7 @@ import server/scenarios { Reply, TestClient, anonymous, as_user, set_disk_fault,
 import ./main
 import ./scenes {
   Team, admin_settings, dry_100, grant, hire, lone_admin, real_stop, record, register, revoke, rule,
-  run_of, sign, submit, two_misses, usual_criteria, withdraw,
+  run_of, sign, submit, two_misses, usual_criteria, withdraw, retract,
 }
 
 with scenarios
@@ -55,6 +55,42 @@ test "a signature that races with the withdrawal of its evidence covers nothing"
     approvals = team.lead.get("/models/{model}/approvals").int_at("items.size")
     expect replies[0].status() == [409, 201][approvals] and replies[1].status() == 200
     expect team.standing(model) == "no_accepted_comparison"
+  })
+}
+
+test "a signature that races with the retraction of its evidence covers nothing" (seed: sim.Seed) {
+  with_server(() => {
+    team = lone_admin().as_team()
+    model = register(team.modeler).text_at("id")
+    id = team.compare(model, dry_100, real_stop).text_at("id")
+    replies =
+      race(seed, 2, i => if i == 0 { sign(team.lead, model) } else { retract(team.modeler, id) })
+
+    approvals = team.lead.get("/models/{model}/approvals").int_at("items.size")
+    expect replies[0].status() == [409, 201][approvals] and replies[1].status() == 200
+    expect team.standing(model) == "no_accepted_comparison"
+  })
+}
+
+test "when two retractions race with a withdrawal, just what was acknowledged is kept" (
+  seed: sim.Seed,
+) {
+  with_server(() => {
+    team = lone_admin().as_team()
+    id = team.compare(register(team.modeler).text_at("id"), dry_100, real_stop).text_at("id")
+    replies = race(seed, 3, i => if i == 0 {
+      withdraw(team.lead, id)
+    } else {
+      retract(team.modeler, id, "reason {i}")
+    })
+
+    report = team.lead.get("/comparisons/{id}")
+    expect replies[0].status() == 200 and report.text_at("status") == "withdrawn"
+    expect replies.count(reply => reply.status() == 409)
+      == if report.contains("retracted") { 1 } else { 2 }
+    for i in 1..3 {
+      expect (replies[i].status() == 200) == report.contains("reason {i}")
+    }
   })
 }
 

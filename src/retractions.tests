@@ -196,3 +196,20 @@ test "a modeler can't undo a rejection by retracting the run" {
     expect refusal(sign(team.lead, bench.model)) == "409 beyond_evidence"
   })
 }
+
+// This runs many times, with a crash, a power loss, a full disk or a failed sync at each write.
+test "whatever fails, a retraction that was acknowledged is kept, and a retry gets its reply" {
+  set_time_limit(5m)
+  with_model(bench => {
+    id = bench.submit()
+    expect sign(bench.team.lead, bench.model).status() == 201
+    keyed = bench.team.modeler.with_header("idempotency-key", "retraction")
+
+    first = simulate(() => retract(keyed, id))
+    if first.end is :status(200) { expect bench.status(id) == "retracted" }
+
+    retry = retract(keyed, id)
+    expect retry.status() == 200 and bench.standing() == "no_accepted_comparison"
+    if first.end is :status(200) { expect retry.body == first.body }
+  })
+}

@@ -4,7 +4,7 @@ import server/scenarios { Reply, TestClient, power_loss, start }
 import ./main
 import ./scenes {
   Person, admin_settings, dry_100, grant, join, lone_admin, real_stop, record, register, revoke,
-  rule, run_of, sign, submit, two_misses, usual_criteria, withdraw,
+  rule, run_of, sign, submit, two_misses, usual_criteria, withdraw, retract,
 }
 
 with scenarios
@@ -25,6 +25,7 @@ fn write_everything(by: TestClient, colleague: Person) -> List<Reply> {
   second_ruling = rule(keyed(by, "ruling-1"), comparison, 1, "accept")
   signed = sign(keyed(by, "signature"), model)
   revoked = revoke(keyed(by, "revocation"), model)
+  retracted = retract(keyed(by, "retraction"), comparison)
   withdrawn = withdraw(keyed(by, "withdrawal"), comparison)
   [
     granted,
@@ -36,6 +37,7 @@ fn write_everything(by: TestClient, colleague: Person) -> List<Reply> {
     second_ruling,
     signed,
     revoked,
+    retracted,
     withdrawn,
   ]
 }

@@ -130,6 +130,8 @@ fn main() {
     }
   }
 
+  retraction = json.object().put("reason", "x".repeat(2_000)).finish()
+  _ = api.post_json<json.RawJson>("/comparisons/{report.id}/retraction", retraction)
   download = api.request("/comparisons/{report.id}/series", web.Request { max_body: 40 << 20 })
   if json.decode<Series>(download.body).times_s.size != samples { panic("the series is lost") }
   if exec.stop(server, :term, 10s) is not :exited(0) { panic("the server didn't stop cleanly") }
