@@ -163,42 +163,48 @@ The proofs take the store's tables and indexes on trust, and say nothing of a ca
   `too_many_stretches`, lists none, and its runs do leave a band or an average. A submission saves that
   with the simulation and the criteria that it came from.
 - Runs that leave a band or an average are never refused for their number of stretches.
-- A comparison is accepted exactly when it isn't withdrawn, doesn't have too many stretches, nothing
-  in it is a gap or unsimulated, and each stretch has its own accepting ruling. With too many, it's
-  rejected until it's withdrawn. A ruling changes no other stretch's.
+- A comparison is accepted exactly when it isn't withdrawn or retracted, doesn't have too many
+  stretches, nothing in it is a gap or unsimulated, and each stretch has its own accepting ruling. With
+  too many, it counts as rejected until it's withdrawn. A ruling changes no other stretch's.
 - src/harms.stet joins those up. A comparison is never accepted if its recording has a `null` in one
   of its channels, anywhere in the window. It isn't made if there's one in the trigger channel, at time 0
   or earlier, or if the runs were triggered in opposite directions. In an accepted one, both runs have
   the driver's input for the whole window, and every microsecond of each band's channel is inside the
   band or in an accepted `outside_band` stretch. And a moment of the window that's known to be outside
-  the band, and that nobody has accepted, leaves the comparison awaiting rulings or rejected, unless
-  it's withdrawn.
+  the band, and that nobody has accepted, leaves the comparison counting as awaiting rulings or rejected,
+  even if it's retracted, unless it's withdrawn.
 - So does a span that's out, until an `outside_average` stretch that has all of it is accepted. Within
   the limit on stretches, averages change neither the window nor any channel's other stretches.
 - With a `finish`, the window reaches the sample at which the recording finishes, or past its last row
   if there's none. A comparison is never accepted unless each run has such a sample in the window.
+- A retraction never lifts a block. A condition that couldn't be signed before it still can't, for the
+  same reason.
 
 **Proved of a coverage reply:**
 - A study is called covered exactly when each of its conditions has a signature in force that names
   an accepted comparison of that model and condition, and no comparison there, unless it's withdrawn,
   has too many stretches, or one outside a band or an average that's rejected or awaits its ruling.
+  A retracted comparison never counts as the accepted one.
 - It lists each condition that was asked for once, and no other. Each `standing` is true, and is the
   first that applies of `rejected_comparison`, `awaiting_rulings`, `no_accepted_comparison` and
   `not_signed`. Only an `approved` one names an approval, which is in force for that condition.
 
 **Proved for every route, and also checked on every write:**
-- A signature needs accepted comparisons of its model and condition, and none against it.
+- A signature needs accepted comparisons of its model and condition, and none against it. It names no
+  comparison that had been retracted.
 - A new comparison has its recording's vehicle and condition, and the criteria that are in force.
 - Only the admin grants roles, only specialists set criteria or rule, and only leads sign, revoke or
   withdraw. An upload needs the role that Routes gives. All but a grant bear their author's own name.
-- A run is saved with its samples. Uploads, findings, rulings and signatures are never rewritten or
-  removed.
+- Only the member who submitted a comparison retracts it, as a modeler and under their own name.
+- A run is saved with its samples. Uploads, findings, rulings, retractions and signatures are never
+  rewritten or removed.
 
 **Only tested:**
 - Reading and writing JSON, and rounding each uploaded number and testing its range.
 - That a route passes on what it was sent: the right recording's samples, the model that was named,
   the verdict that was given.
-- That a revocation ends every signature in its scope, and that a withdrawal takes effect.
+- That a revocation ends every signature in its scope, and that the routes for a withdrawal and a
+  retraction save one.
 - That a valid request succeeds, and which refusal another gets. That includes runs that can't be
   compared, and `try_again` for criteria that change while a run is compared.
 - That "too many" means over 2,000 stretches in all, and the order of different channels' stretches. So

@@ -46,6 +46,15 @@ fn answer(state: State, model: Str, study: Scope) -> Answer {
 
   claim every each in result.conditions { each.is_true(state, model) }
 
+  // No condition is approved by a signature whose comparisons have all been retracted.
+  claim every each in result.conditions {
+    if each.standing is :approved {
+      each.approval is some(id)
+        and state.approvals.row(id) is some(approval)
+        and any signed in approval.comparisons { support.is_unretracted(state.comparisons, signed) }
+    }
+  }
+
   entries = study.conditions().map(condition => entry(state, model, condition))
   Answer { covered: entries.all(each => each.standing is :approved), conditions: entries }
 }

@@ -1,11 +1,13 @@
 // What must never happen, proved from a comparison's two runs through to its status. Nothing calls
 // these. They join up the other modules' claims, so a hole between two of those shows here.
 import ./averages { Averaging, takes_in }
+import ./conditions { Condition }
 import ./criteria { Band, Criteria, Finish, Trigger }
-import ./evidence { Comparison }
+import ./evidence { Comparison, Comparisons, Retraction }
 import ./findings { Findings, are_found_in, find_on_average, in_channel }
 import ./series { Series, Upload }
 import ./stretches { Pair, Stretch, agrees, is_out_by, is_recorded, is_simulated }
+import ./support
 import ./traces { Trace }
 
 // Whatever was simulated and however specialists rule, a comparison isn't accepted if its recording
@@ -307,6 +309,24 @@ pub proof fn an_unfinished_run_is_never_accepted(
   prove any sample in pair.recorded.samples { sample.at >= pair.end }
   prove any sample in pair.simulated.samples { sample.at >= pair.end }
   no_simulation_ends_the_window_early(recorded, simulated, comparison, finish, pair)
+}
+
+// A modeler gains nothing by retracting. A condition that lacked support still lacks it, and one
+// that a bad run blocked is blocked for the same reason.
+pub proof fn a_retraction_never_hides_a_bad_run(
+  before: Comparisons,
+  after: Comparisons,
+  id: Str,
+  retraction: Retraction,
+  model: Str,
+  condition: Condition,
+) {
+  require before.row(id) is some(was)
+    and after.row(id) == Comparison { ..was, retracted: retraction }
+  require every other: Text { other == id or after.row(other) == before.row(other) }
+  claim if support.at(before, model, condition) is :lacking(obstacle) {
+    support.at(after, model, condition) == :lacking(obstacle)
+  }
 }
 
 spec fn finishes_by(run: Trace, finish: Finish, end: Int) -> Bool {

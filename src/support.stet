@@ -21,6 +21,11 @@ pub fn at(all: Comparisons, model: Str, condition: Condition) -> Support {
 
   claim if result is :lacking(obstacle) { is_obstacle(obstacle, all, model, condition) }
 
+  // A signature names just these, so it never names a retracted comparison.
+  claim if result is :accepted(ids) {
+    every id in ids { is_unretracted(all, id) }
+  }
+
   ids = all.all_with_key(it => it.case, condition.key(model)).keys()
 
   // The index misses no comparison that backs the model,
@@ -52,6 +57,10 @@ pub fn at(all: Comparisons, model: Str, condition: Condition) -> Support {
 
   if is_waiting { return :lacking(:awaiting_rulings) }
   if accepted.is_empty() { :lacking(:no_accepted_comparison) } else { :accepted(accepted) }
+}
+
+pub spec fn is_unretracted(all: Comparisons, id: Str) -> Bool {
+  all.row(id) is some(comparison) and comparison.retracted is none
 }
 
 pub spec fn backs(all: Comparisons, id: Str, model: Str, condition: Condition) -> Bool {
