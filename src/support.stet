@@ -36,14 +36,17 @@ pub fn at(all: Comparisons, model: Str, condition: Condition) -> Support {
 
   var accepted = List<Text>(), is_waiting = false
   for done, id in ids {
+    // `accepted` has each comparison so far that backs the model,
     invariant every i in 0..done {
       accepted.has(ids[i]) or not backs(all, ids[i], model, condition)
     }
 
+    // and no other.
+    invariant every each in accepted { backs(all, each, model, condition) }
+
     invariant is_waiting or every i in 0..done { not disputes(all, ids[i], model, condition) }
 
     invariant not (is_waiting and is_undisputed(all, model, condition))
-    invariant every each in accepted { backs(all, each, model, condition) }
 
     comparison = all.get(id) else panic("an index lists stored rows")
     if comparison.withdrawn is not none { continue }
