@@ -134,64 +134,69 @@ are whole km/h, up to 500, and a scope has up to 20 surfaces. Tolerances and a f
 Other criteria get 400.
 
 ## What's proved, and what's tested
-The proofs take the store's tables and indexes on trust, and say nothing of a call that panics.
+The proofs take the store's tables and indexes on trust, and say nothing of a call that panics. They
+also trust each route to pass on what it was sent, and to show what was found. That's only tested.
 
-**Proved of a comparison,** as it's made today. Its *channels* are the trigger's and the bands'.
-- A parsed series is taken exactly when it's within the limits and its times rise. Every time, channel
-  and value keeps its place. A `null` stays a dropout, and no number becomes one.
+A comparison is judged once, by the criteria and the release of that day. So the first two lists hold
+for comparisons that this release makes, while approval and coverage count older ones as they were
+found. Below, a comparison's *channels* are the trigger's and the bands'.
+
+**Proved of acceptance:**
+- A comparison is accepted exactly when no data is missing, each stretch has its own accepting ruling,
+  and it isn't withdrawn or retracted and doesn't have too many stretches. A ruling settles one stretch.
+- In an accepted comparison, both runs have every channel, the driver's input included, for the whole
+  window. Each moment is inside the band or in an accepted `outside_band` stretch.
+- A comparison is never accepted if its recording has a `null` in one of its channels, in the window.
+- With a `finish`, a comparison is never accepted unless each run has a sample in the window at which it
+  finishes. No simulation can end the window before the recording finishes.
+- A moment of the window that's known to be outside the band blocks its condition, until its stretch is
+  accepted or the comparison is withdrawn. So does a span that's out, which only its own
+  `outside_average` stretch settles.
+- Runs that leave a band or an average are never refused for their number of stretches. With too many,
+  they count as rejected until they're withdrawn.
+
+**Proved of how runs are compared:**
+- Once its JSON is read, a series is taken exactly when it's within the limits and its times rise. Every
+  time, channel and value keeps its place. A `null` stays missing, and no number goes missing.
 - Each run's time 0 is where its trigger channel first reaches the threshold, rounded down to a
-  microsecond, and that channel has no gap from its first row until then. Both runs reach it in the
-  same direction. The window runs to the recording's end, or with a `finish` to the later of the runs'
-  finishes, or for `min_duration_s` if that's longer.
-- In each channel, every microsecond of the window that's in no stretch was recorded, was simulated
-  and is inside the band, if there is one. A time is in a `gap` just when it wasn't recorded, and is
-  `not_simulated` just when only the simulation lacks it. With no band, nothing is `outside_band`.
-- Averages aside, a channel's stretches don't overlap, and start and end at a sample, at an end of the
-  window or where the runs cross. One that's `outside_band` does leave the band, and never runs past a
-  sample of either run where they're within it. Only such a sample, or a change of kind or of side,
-  splits one.
-- At each moment of the window, its ends included, when both runs have a value and are outside the
-  band, a stretch has a worst difference that's on that side and at least as large. That holds
-  whatever is missing around it, and one ruling never covers both sides.
-- The difference that's averaged has just the points above, with the rounded difference at each, and
-  lacks just the time that either run lacks.
+  microsecond. Runs aren't compared if that channel has a gap until then, or if they reach it in
+  opposite directions.
+- The window runs to the recording's end, or with a `finish` to the later of the runs' finishes. It lasts
+  for `min_duration_s` if that's longer.
+- In each channel, time that's in no stretch was recorded, was simulated and is inside the band, if there
+  is one. Time is a `gap` just when the recording lacks it, and `not_simulated` just when only the
+  simulation does.
+- Each moment of the window that's outside the band is in a stretch whose worst difference is on that side
+  and at least as large, whatever is missing around it. So one ruling never covers both sides.
+- An `outside_band` stretch does leave the band, and never runs past a sample of either run that's back
+  inside. A channel with no band has none.
+- Averages aside, a channel's stretches don't overlap. They start and end at a sample, at an end of the
+  window or where the runs cross. Only a sample inside the band, or a change of kind or side, splits one.
+- Averages use the points and differences that "How runs are compared" gives, and leave out just the time
+  that either run lacks.
 - Each span that's out is inside an `outside_average` stretch whose worst difference is on its side and
-  at least as large. Such a stretch is made of nothing but spans that are out on its side, and its worst
-  difference is one of their means. Two on the same side neither overlap nor touch, and a channel's are
-  in the order of their starts.
-- A comparison has all of every channel's stretches, and no others. Or else it has
-  `too_many_stretches`, lists none, and its runs do leave a band or an average. A submission saves that
-  with the simulation and the criteria that it came from.
-- Runs that leave a band or an average are never refused for their number of stretches.
-- A comparison is accepted exactly when it isn't withdrawn or retracted, doesn't have too many
-  stretches, nothing in it is a gap or unsimulated, and each stretch has its own accepting ruling. With
-  too many, it counts as rejected until it's withdrawn. A ruling changes no other stretch's.
-- src/harms.stet joins those up. A comparison is never accepted if its recording has a `null` in one
-  of its channels, anywhere in the window. It isn't made if there's one in the trigger channel, at time 0
-  or earlier, or if the runs were triggered in opposite directions. In an accepted one, both runs have
-  the driver's input for the whole window, and every microsecond of each band's channel is inside the
-  band or in an accepted `outside_band` stretch. And a moment of the window that's known to be outside
-  the band, and that nobody has accepted, leaves the comparison counting as awaiting rulings or rejected,
-  even if it's retracted, unless it's withdrawn.
-- So does a span that's out, until an `outside_average` stretch that has all of it is accepted. Within
-  the limit on stretches, averages change neither the window nor any channel's other stretches.
-- With a `finish`, the window reaches the sample at which the recording finishes, or past its last row
-  if there's none. A comparison is never accepted unless each run has such a sample in the window.
+  at least as large. Only spans that start or end at a point are judged.
+- Such a stretch has nothing but spans that are out on its side, and its worst difference is one of their
+  means. A channel's are in the order of their starts, and two on the same side neither overlap nor touch.
+- Within the limit on stretches, averages change neither the window nor any other stretch.
+- A comparison has all of its channels' stretches, and no others. If there are too many, it lists none,
+  and its runs do leave a band or an average. It's saved with its simulation and its criteria.
+
+**Proved of approval and coverage:**
+- A study is called covered exactly when each of its conditions has both of these:
+  - A signature in force that names an accepted comparison of that model and condition. A retracted or
+    withdrawn one doesn't count.
+  - No comparison that blocks it. One blocks if it has a stretch that's rejected or awaits its ruling, or
+    has too many, unless it's withdrawn.
+- The reply lists each condition that was asked for once, and no other. Its `standing` is the first that
+  applies of `rejected_comparison`, `awaiting_rulings`, `no_accepted_comparison` and `not_signed`, or else
+  `approved`. Only then does it name an approval, which is in force for that condition.
 - A retraction never lifts a block. A condition that couldn't be signed before it still can't, for the
   same reason.
 
-**Proved of a coverage reply:**
-- A study is called covered exactly when each of its conditions has a signature in force that names
-  an accepted comparison of that model and condition, and no comparison there, unless it's withdrawn,
-  has too many stretches, or one outside a band or an average that's rejected or awaits its ruling.
-  A retracted comparison never counts as the accepted one.
-- It lists each condition that was asked for once, and no other. Each `standing` is true, and is the
-  first that applies of `rejected_comparison`, `awaiting_rulings`, `no_accepted_comparison` and
-  `not_signed`. Only an `approved` one names an approval, which is in force for that condition.
-
 **Proved for every route, and also checked on every write:**
-- A signature needs accepted comparisons of its model and condition, and none against it. It names no
-  comparison that had been retracted.
+- A signature needs an accepted comparison of its model and condition, and none that blocks it. It names
+  no comparison that had been retracted.
 - A new comparison has its recording's vehicle and condition, and the criteria that are in force.
 - Only the admin grants roles, only specialists set criteria or rule, and only leads sign, revoke or
   withdraw. An upload needs the role that Routes gives. All but a grant bear their author's own name.
@@ -201,17 +206,18 @@ The proofs take the store's tables and indexes on trust, and say nothing of a ca
 
 **Only tested:**
 - Reading and writing JSON, and rounding each uploaded number and testing its range.
-- That a route passes on what it was sent: the right recording's samples, the model that was named,
-  the verdict that was given.
+- That a route passes on what it was sent: the right recording's samples, the model, comparison and stretch
+  that were named, the verdict that was given.
+- That a report shows the status, stretches and figures that were found, and that its five times are right.
 - That a revocation ends every signature in its scope, and that the routes for a withdrawal and a
   retraction save one.
 - That a valid request succeeds, and which refusal another gets. That includes runs that can't be
   compared, and `try_again` for criteria that change while a run is compared.
-- That "too many" means over 2,000 stretches in all, and the order of different channels' stretches. So
-  it's only tested that adding an average changes no other stretch's number.
-- That an `outside_band` stretch's worst difference isn't overstated, that a report shows the figures
-  that were found, that its five times are right, and the order of a reply's conditions.
-- That the claims' formula for a span's mean, a sum of trapezoids, is the right one. It's compared with
+- That "too many" means over 2,000 stretches in all.
+- The order of a reply's conditions and of different channels' stretches, and so that adding an average
+  changes no other stretch's number.
+- That an `outside_band` stretch's worst difference isn't overstated.
+- That the proofs' formula for a span's mean, a sum of trapezoids, is the right one. It's compared with
   a plain version that adds up each microsecond.
 - That a model's lists have only its own comparisons and approvals, and a maneuver shows its own criteria.
 - That each route that reads asks for the right role, and that no reply leaks a model to someone with
