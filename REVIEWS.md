@@ -1,5 +1,59 @@
 # Reviews
 
+## 2027-01-07, at dccbe7b
+**No bug found.** This review looked where the one below didn't, and its gaps are numbered on from that
+one's ten.
+
+### What was tried
+It was on the built server, except that the full disk and the passing days were simulated.
+- Accounts: names that differ in case or spaces, asking for a role on joining, taking the admin's name
+  first, logging out, a session's expiry, and losing a role or a session while an upload arrives.
+- Input: README.md's walk-through as written, `NaN`, exponents, escaped duplicate channels, deep nesting,
+  chunked, compressed and half-sent bodies, odd ids and stretch numbers, and another list's cursor.
+- Known answers: the same run at 60 to 1,024 Hz on 300 random clocks, and at five pairs of rates.
+- Size: all 20,040 conditions of the widest scope, each with evidence, were signed, signed again and
+  revoked, in under 1 s each. Also 30,001 comparisons for one condition, and 120,240 approvals in pages.
+  A 32 MiB series came back as sent, within rounding, and was accepted against itself.
+- Load: 120 such uploads, 40 at a time, and a stop while busy. 28 got 503 or 504, and just the
+  acknowledged ones were kept. Eight specialists raced for 2,000 stretches, and each kept one ruling.
+- Idempotency keys: eight uploads at once under one key, a key reused with one sample changed, and retries
+  after 30,000 other keys, after a grant, and after 23 and 25 hours.
+- One set of data taken through four releases (44d612f, 8291263, fcd9bff and this one), with more added in
+  each. Nothing that was saved changed. Going back is refused, and loses nothing.
+- Flipped bits and missing files, in the journal and in the stored series. The server refused to start,
+  answered 500 `damaged`, or answered as before. It never gave a wrong answer.
+- A data folder reached through a link works. If it's moved, removed or overwritten while in use, writes
+  get 503. With the disk or the memory full, they get 507, and nothing that was saved is lost.
+
+### For the owner to decide
+Each was seen, and none breaks README.md or NOTES.md. The criteria and the recording are the
+walk-through's, unless it says otherwise.
+
+11. **A modeler can supply their own ground truth.** They upload a simulation that never brakes as a
+    recording, and then submit it against itself. It's accepted with no specialist involved, and can be
+    signed, though a real recording of that vehicle and condition disagrees. A dry run at 100 km/h,
+    uploaded again as ice at 250, can be signed too. Should someone else have to vouch for a recording?
+12. **The modeler chooses which recording counts.** With recordings of [0, 2, 8, 8, 3] and [0, 2, 4, 4, 3]
+    for one condition, a model that's compared with the second alone is signed and covered. No reply says
+    that the first was left out.
+13. **A leaked password can't be changed, and an admin can't be removed.** There's no route for either.
+    After a restart with a new `ADMIN_PASSWORD`, the old one still works and the new one gets 401. A second
+    admin can clear the first one's roles, but the first can then make themselves a lead again.
+14. **A revocation with one mistyped surface gets 200.** With dry and wet signed, revoking `["dry", "wett"]`
+    ends dry alone, and wet stays covered. The reply lists what was ended, but not what matched nothing.
+15. **Nothing before the trigger is judged.** With a pedal of [0, 0.2, 0.4, 0.5, 1, 1, 1], a decel of
+    [0, 9, 9, 2, 8, 8, 3] is accepted against [0, 1, 2, 2, 8, 8, 3]. So a model that brakes hard at a light
+    touch is approved.
+16. **Rounding can make a perfect run `incomplete`.** Take five seconds at 128 Hz, recorded from 30.000001 s
+    and simulated from 0 with the same values. The last microsecond is `not_simulated`, which nobody can
+    accept. That happened on 32 of 60 random clocks at that rate, and on none at the other four.
+17. **A late retry undoes a revocation.** A signature is given under an idempotency key, and then revoked.
+    The same request 25 hours later signs again, and the study is covered. At 23 hours it changes nothing.
+18. **A full server may not let evidence be taken back.** On the simulated full disk, a revocation, a
+    withdrawal and a retraction each got 507, and the study stayed covered. With `STET_MEMORY=256M`, about
+    1,200 comparisons of 2,000 stretches filled the memory. Revocations still worked, but in some runs
+    withdrawals and retractions got 507. Withdrawing comparisons made no room for new ones.
+
 ## 2027-01-07, at 31da0b2
 **No bug found.**
 
