@@ -1,10 +1,5 @@
 # Notes
 
-## Open question
-- Should retracting a bad run unblock its condition? Today it doesn't, since rules 4, 9 and 10 leave
-  that to a specialist or a lead, and a modeler could otherwise hide every run that failed. So a wrong
-  file that leaves the band can be retracted, but still needs a lead's withdrawal.
-
 ## Rules that must always hold
 1. A model is never approved, and no study is covered, at a maneuver, surface and speed that has no
    accepted comparison for that model.
@@ -57,7 +52,8 @@
 - Rulings, withdrawals and retractions are final. To undo a wrong ruling, a lead withdraws the
   comparison and the modeler submits it again.
 - A retracted comparison never counts for its model, but counts against it as it did before. Specialists
-  can still rule on its stretches. Accepting them all lifts its block, and it stays `retracted`.
+  can still rule on its stretches. Accepting them all lifts its block, and it stays `retracted`. So a
+  wrong file that leaves the band can be retracted, but still needs a lead's withdrawal.
 - A retraction is refused for its body (400), the caller's role (403), an unknown comparison (404),
   someone else's comparison (403) and then its state (409), in that order.
 - A comparison keeps the criteria that it was made under. New criteria don't reopen it. If they
