@@ -1,45 +1,14 @@
 // A modeler takes back a comparison that they sent by mistake.
-import server/scenarios { Reply, anonymous, power_loss, start }
-import ./main
-import ./scenes {
-  Team, admin_settings, dry_100, grant, hire, log_in, new_team, register, retract, rule, sign,
-  stretches_in, usual_criteria, withdraw,
-}
+import server/scenarios { anonymous, power_loss, start }
+import ./benches { Bench, refusal, too_weak, track, with_model }
+import ./scenes { grant, hire, log_in, retract, rule, sign, stretches_in, withdraw }
 
 with scenarios
-
-const track: List<F64?> = [0.0, 2.0, 8.0, 8.0, 3.0]
-const too_weak: List<F64?> = [0.0, 2.0, 6.5, 8.0, 3.0]
-
-data Bench { team: Team, model: Text }
-
-// A fresh model, under criteria whose least duration is just that of `track`.
-fn with_model(scene: fn(Bench)) {
-  scenarios.run(main.main, settings: admin_settings, () => {
-    team = new_team()
-    criteria = usual_criteria.replace(`"min_duration_s": 4`, `"min_duration_s": 3`)
-    expect team.specialist.put("/criteria/braking", criteria).status() == 200
-    scene(Bench { team, model: register(team.modeler).text_at("id") })
-  })
-}
-
-// Returns the comparison's id.
-fn Bench.submit(self, simulated: [F64?] = track) -> Text {
-  @team.compare(@model, dry_100, simulated, recorded: track).text_at("id")
-}
-
-fn Bench.report(self, id: Str) -> Reply { @team.lead.get("/comparisons/{id}") }
-
-fn Bench.status(self, id: Str) -> Text { @report(id).text_at("status") }
-
-fn Bench.standing(self) -> Text { @team.standing(@model) }
 
 fn Bench.retract(self, id: Str) {
   reply = retract(@team.modeler, id)
   expect reply.status() == 200 and reply.text_at("status") == "retracted"
 }
-
-fn refusal(reply: Reply) -> Text { "{reply.status()} {reply.text_at("error")}" }
 
 test "a retracted comparison can't be signed on, and stays on record through a restart" {
   with_model(bench => {
