@@ -1,11 +1,12 @@
 // Takes generated steps on both the server and a plain version of NOTES.md's rules. The proofs say
 // what is never saved. This says that what should be saved is, under the model that was named.
+import json
 import server/scenarios { power_loss, start }
 import ./conditions { Condition }
 import ./main
 import ./scenes {
   Team, admin_settings, ask, dry_100, lone_admin, real_stop, register, revoke, rule, scope, sign,
-  stop_with_dropout, two_misses, withdraw, retract,
+  stop_with_dropout, two_misses, withdraw, retract, usual_criteria,
 }
 
 with scenarios
@@ -25,12 +26,14 @@ type Step =
   | sign(Place)
   | sign_both_speeds
   | revoke(Place)
+  | switch_criteria
 
 data PlainRun {
   id: Text,
   place: (Int, Int),
   has_gap: Bool,
   verdicts: List<Bool?>,
+  tolerance: Text,
   is_withdrawn: Bool = false,
   is_retracted: Bool = false,
 }
@@ -39,6 +42,7 @@ data PlainSignature { id: Text, runs: List<Text> }
 
 data Plain {
   models: List<Text>,
+  tolerance: Text = "1",
   runs: List<PlainRun> = [],
   signatures: Map<(Int, Int), PlainSignature> = Map(),
 }
@@ -48,6 +52,17 @@ fn Plain.accepted(self, place: (Int, Int)) -> List<Text> {
     .filter(run => run.place == place and not run.is_withdrawn and not run.has_gap)
     .filter(run => not run.is_retracted and run.verdicts.all(verdict => verdict == true))
     .map(run => copy run.id)
+}
+
+fn Plain.signable(self, place: (Int, Int)) -> List<Text> {
+  @accepted(place).filter(id => @runs.any(run => run.id == id and run.tolerance == @tolerance))
+}
+
+// Why this can't be signed, if it can't.
+fn Plain.objection(self, place: (Int, Int)) -> Text? {
+  standing = @standing(place)
+  if standing is not "approved" | "not_signed" { return standing }
+  if @signable(place).is_empty() { "outdated_criteria" } else { none }
 }
 
 fn Plain.standing(self, place: (Int, Int)) -> Text {
@@ -86,6 +101,11 @@ fn Plain.follow(edit self, team: Team, step: Step) {
       expect revoke(team.lead, @models[model], scope([speed])).status()
         == if was_signed { 200 } else { 409 }
     }
+    :switch_criteria => {
+      @tolerance = if @tolerance == "1" { "1.2" } else { "1" }  // Both find the same stretches.
+      criteria = usual_criteria.replace(`"tolerance": 1`, "\"tolerance\": {@tolerance}")
+      expect team.specialist.put("/criteria/braking", criteria).status() == 200
+    }
   }
 }
 
@@ -97,7 +117,7 @@ fn Plain.compare(edit self, team: Team, place: (Int, Int), has_misses: Bool, has
     recorded: if has_gap { stop_with_dropout } else { real_stop },
   )
   verdicts = List.filled<Bool?>(if has_misses { 2 } else { 0 }, none)
-  @runs.push(PlainRun { id: report.text_at("id"), place, has_gap, verdicts })
+  @runs.push(PlainRun { id: report.text_at("id"), place, has_gap, verdicts, tolerance: @tolerance })
 }
 
 fn Plain.rule_on(edit self, team: Team, age: Age, is_first: Bool, accepts: Bool) {
@@ -112,13 +132,15 @@ fn Plain.rule_on(edit self, team: Team, age: Age, is_first: Bool, accepts: Bool)
 }
 
 fn Plain.sign_for(edit self, team: Team, model: Int, speeds: [Int]) {
-  is_supported = speeds.all(speed => @standing((model, speed)) is "approved" | "not_signed")
+  objections = speeds.filter_map(speed => @objection((model, speed)))
   reply = sign(team.lead, @models[model], scope(speeds))
-  expect reply.status() == if is_supported { 201 } else { 409 }
-  if not is_supported { return }
+  expect reply.status() == if objections.is_empty() { 201 } else { 409 }
+  for i, reason in objections { expect reply.text_at("unsupported.{i}.reason") == reason }
+  if not objections.is_empty() { return }
 
   for i, speed in speeds {
-    runs = @accepted((model, speed))
+    runs = @signable((model, speed))
+    expect reply.json_at("approvals.{i}.comparisons") == json.encode(runs)
     @signatures[(model, speed)] = PlainSignature { id: reply.text_at("approvals.{i}.id"), runs }
   }
 }

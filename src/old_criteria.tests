@@ -54,3 +54,40 @@ test "new criteria refuse a new signature, and leave earlier signatures and bloc
     expect bench.objection() == "awaiting_rulings"
   })
 }
+
+test "criteria that differ in any field, or in the order of their bands, are other criteria" {
+  with_model(bench => {
+    decel = `{"channel": "decel", "tolerance": 1, "average": {"over_s": 2, "tolerance": 0.3}}`
+    pedal = `{"channel": "pedal", "tolerance": 4}`
+    finish = `, "finish": {"channel": "decel", "threshold": 3}`
+    judged_by =
+      track_criteria().replace(`{"channel": "decel", "tolerance": 1}]`, "{decel}, {pedal}]{finish}")
+    bench.set_criteria(judged_by)
+    _ = bench.submit()
+
+    changes: List<(Text, Text)> = [
+      (`"pedal", "threshold"`, `"decel", "threshold"`),
+      (`"threshold": 0.5`, `"threshold": 0.500001`),
+      (`"min_duration_s": 3`, `"min_duration_s": 2`),
+      (`"max_step_s": 1`, `"max_step_s": 2`),
+      (`"pedal", "tolerance"`, `"yaw", "tolerance"`),
+      (`"tolerance": 4`, `"tolerance": 5`),
+      (`"over_s": 2`, `"over_s": 3`),
+      (`"tolerance": 0.3`, `"tolerance": 0.4`),
+      (`"decel", "threshold"`, `"pedal", "threshold"`),
+      (`"threshold": 3`, `"threshold": 4`),
+      (finish, ""),
+      (", {pedal}", ""),
+      ("{decel}, {pedal}", "{pedal}, {decel}"),
+    ]
+
+    for (was, now) in changes {
+      bench.set_criteria(judged_by.replace(was, now))
+      expect bench.objection() == "outdated_criteria"
+    }
+
+    // The same number may be written another way.
+    bench.set_criteria(judged_by.replace("0.5", "0.500"))
+    expect bench.sign().status() == 201
+  })
+}

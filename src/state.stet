@@ -158,6 +158,16 @@ pub State is saved_state.Stored {
       tx.keeps_rule("only a lead signs, and only on accepted comparisons", signed_on_evidence)
     proved require kept_signed_on_evidence
 
+    signed_on_criteria = approvals.all_changes(before.approvals, (_, earlier, new) => {
+      (none, some(approval)) = (earlier, new) else return true
+      standard = standards.get(approval.condition.maneuver.name) else return false
+      approval.comparisons.all(id => comparisons.get(id)?.criteria == standard.criteria)
+    })
+
+    kept_signed_on_criteria =
+      tx.keeps_rule("a signature stands only on the criteria in force", signed_on_criteria)
+    proved require kept_signed_on_criteria
+
     only_ended = approvals.all_changes(before.approvals, (_, earlier, new) => {
       was = earlier else return true
       ending = new?.ended else return false

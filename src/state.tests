@@ -261,6 +261,18 @@ test "an approval can't name a retracted comparison" {
   expect may_sign(before, "lead", Approval { ..approval_by("lead"), comparisons: ["d"] })
 }
 
+test "an approval can't name a comparison that was judged by other criteria" {
+  accepted = ruled([:accept, :accept])
+  var lenient = copy accepted
+  lenient.criteria.max_step_s = 60
+  var before = state_with(lenient)
+  expect not may_sign(before, "lead", approval_by("lead"))
+
+  before.comparisons.put("d", accepted)
+  expect not may_sign(before, "lead", Approval { ..approval_by("lead"), comparisons: ["c", "d"] })
+  expect may_sign(before, "lead", Approval { ..approval_by("lead"), comparisons: ["d"] })
+}
+
 test "a stamp shows its author's own name" {
   var joining = saved_state.fake_tx("", Moment.epoch())
   id = members.add_account(edit joining, "lee", members.no_password(), database).id
