@@ -27,6 +27,7 @@
 13. Only the member who submitted a comparison retracts it, under their own name, and nothing that was
     uploaded, found, ruled or signed is lost by it.
 14. Nothing is signed, and no study is covered, on the strength of a retracted comparison.
+15. A new signature stands only on comparisons that were judged by the criteria in force when it's given.
 
 ## Other rules
 - Saved comparisons are never worked out again, whatever changes in the program, and saved data always
@@ -46,8 +47,8 @@
   and a lead can take a model all the way alone.
 - A signature is all or nothing. If one condition lacks support, the reply lists it and none is signed.
 - Signing a condition again ends its earlier approval, so one revocation is always enough.
-- A signature stands only on the comparisons that were accepted when it was given. If all of those
-  are withdrawn or retracted, a later one needs a new signature.
+- A signature stands only on the comparisons that it names. If all of those are withdrawn or retracted,
+  any other needs a new signature.
 - The list of approvals is a history of signatures. Only the coverage route says what holds today.
 - Rulings, withdrawals and retractions are final. To undo a wrong ruling, a lead withdraws the
   comparison and the modeler submits it again.

@@ -124,6 +124,10 @@ take `?limit=`, and `?from=` with the last page's `next`. A failure has an `erro
 - **With over 2,000 stretches** in all, it's saved as `rejected` if any is of those two kinds. Its report
   then has `too_many_stretches: true`, and empty `stretches` and `channels`. If none is, it gets 422
   `too_many_stretches`.
+- **A signature** names the accepted comparisons whose criteria equal those in force, in every field and
+  with the bands in the same order. If nothing blocks a condition, but all of its accepted comparisons
+  have other criteria, signing gets 409 `beyond_evidence` with the reason `outdated_criteria`. New
+  criteria change no earlier signature, block, status or standing.
 - **A study is covered** if each of its conditions is `approved`. Otherwise a condition's `standing`
   is `not_signed`, `no_accepted_comparison`, `awaiting_rulings` or `rejected_comparison`.
 
@@ -191,12 +195,14 @@ found. Below, a comparison's *channels* are the trigger's and the bands'.
 - The reply lists each condition that was asked for once, and no other. Its `standing` is the first that
   applies of `rejected_comparison`, `awaiting_rulings`, `no_accepted_comparison` and `not_signed`, or else
   `approved`. Only then does it name an approval, which is in force for that condition.
-- A retraction never lifts a block. A condition that couldn't be signed before it still can't, for the
-  same reason.
+- A retraction never lifts a block. A condition that was blocked before it, or had no accepted comparison,
+  has the same standing afterwards.
+- A new signature names just the accepted comparisons that were judged by the criteria in force. The
+  reason `outdated_criteria` is given just when nothing blocks and all accepted ones had other criteria.
 
 **Proved for every route, and also checked on every write:**
 - A signature needs an accepted comparison of its model and condition, and none that blocks it. It names
-  no comparison that had been retracted.
+  no comparison that had been retracted, or that was judged by other criteria than those in force.
 - A new comparison has its recording's vehicle and condition, and the criteria that are in force.
 - Only the admin grants roles, only specialists set criteria or rule, and only leads sign, revoke or
   withdraw. An upload needs the role that Routes gives. All but a grant bear their author's own name.

@@ -6,16 +6,16 @@ import server/store
 import server/verbs { Verbs }
 import ./access { Stamp }
 import ./conditions { CaseKey, Condition, Scope }
-import ./evidence { Comparisons }
 import ./pages { Page, Wanted }
 import ./state { State, database }
-import ./support { Obstacle }
+import ./support { Objection }
 import ./units { Reason }
 
 pub data Approval {
   model: Text,
   condition: Condition,
-  comparisons: List<Text>,  // those that were accepted when it was signed
+  // those that were accepted when it was signed, under that day's criteria
+  comparisons: List<Text>,
   signed: Stamp,
   ended: Ending? = none,
 }
@@ -56,7 +56,7 @@ fn Approval.view(self, id: Str) -> ApprovalView {
 }
 
 data Approvals is Json { approvals: List<ApprovalView> }
-data Unsupported { condition: Condition, reason: Obstacle }
+data Unsupported { condition: Condition, reason: Objection }
 
 data Refusal is Json {
   error: Text = "beyond_evidence",
@@ -71,12 +71,12 @@ fn sign(caller: SignedIn<Text>, request: Request, id: Str, scope: Scope) -> Resp
 
     var supported = List<Approval>(), unsupported = List<Unsupported>()
     for condition in scope.conditions() {
-      invariant every approval in supported { approval.is_sound(state.comparisons, signed) }
+      invariant every approval in supported { approval.is_sound(state, signed) }
 
-      match support.at(state.comparisons, id, condition) {
-        :accepted(comparisons) =>
+      match support.grounds(state.comparisons, state.standards, id, condition) {
+        :signable(comparisons) =>
           supported.push(Approval { model: id, condition, comparisons, signed })
-        :lacking(reason) => unsupported.push(Unsupported { condition, reason })
+        :refused(reason) => unsupported.push(Unsupported { condition, reason })
       }
     }
 
@@ -86,7 +86,7 @@ fn sign(caller: SignedIn<Text>, request: Request, id: Str, scope: Scope) -> Resp
     spec earlier = state.approvals
     for approval in supported {
       invariant every key: Text {
-        is_signing(earlier.row(key), state.approvals.row(key), state.comparisons, signed)
+        is_signing(earlier.row(key), state.approvals.row(key), state, signed)
       }
 
       approval_id = tx.new_id()
@@ -110,9 +110,9 @@ fn replace_current(edit state: State, id: Str, approval: Approval) {
 }
 
 // What one signature may do to a row.
-spec fn is_signing(before: Approval?, after: Approval?, all: Comparisons, signed: Stamp) -> Bool {
+spec fn is_signing(before: Approval?, after: Approval?, state: State, signed: Stamp) -> Bool {
   is_kept(before, after, signed)
-    or (before is none and after is some(new) and new.is_sound(all, signed))
+    or (before is none and after is some(new) and new.is_sound(state, signed))
 }
 
 // The row is as it was, or has just been ended with this stamp.
@@ -122,12 +122,13 @@ spec fn is_kept(before: Approval?, after: Approval?, by: Stamp) -> Bool {
   was.ended is none and ending.by == by and after == Approval { ..was, ended: ending }
 }
 
-// It has this signature's stamp alone, and names the comparisons that are accepted now.
-spec fn Approval.is_sound(self, all: Comparisons, signed: Stamp) -> Bool {
+// It has this signature's stamp alone, and names the comparisons that can be signed on now.
+spec fn Approval.is_sound(self, state: State, signed: Stamp) -> Bool {
   @signed == signed
     and (@ended?.by else signed) == signed
-    and support.at(all, @model, @condition) returns _
-    and support.at(all, @model, @condition) == :accepted(@comparisons)
+    and support.grounds(state.comparisons, state.standards, @model, @condition) returns _
+    and support.grounds(state.comparisons, state.standards, @model, @condition)
+      == :signable(@comparisons)
 }
 
 data Revocation is Json { scope: Scope, reason: Reason }

@@ -3,6 +3,7 @@
 import error
 import json { Json }
 import server/http { Request, Response, SignedIn }
+import server/store
 import server/verbs { Verbs }
 import ./access { Stamp }
 import ./conditions { Maneuver }
@@ -82,6 +83,8 @@ pub fn Criteria.average(self, channel: Str) -> Average? {
 
 pub data Standard { criteria: Criteria, set: Stamp }
 pub Standard is Json
+
+pub type Standards = store.Table<Text, Standard>  // by maneuver
 
 pub fn add_routes(edit router: http.Router<Text>) {
   router.read("GET /criteria/:maneuver", show)

@@ -150,8 +150,8 @@ pub State is saved_state.Stored {
       (none, some(approval)) = (earlier, new) else return true
       access.is_true_stamp(approval.signed, before, tx, :sign)
         and (approval.ended?.by else approval.signed) == approval.signed
-        and support.at(comparisons, approval.model, approval.condition)
-          == :accepted(approval.comparisons)
+        and support.grounds(comparisons, standards, approval.model, approval.condition)
+          == :signable(approval.comparisons)
     })
 
     kept_signed_on_evidence =

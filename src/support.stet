@@ -1,10 +1,10 @@
 // Whether a model's comparisons support it at one condition.
 import json { Json }
 import ./conditions { Condition }
+import ./criteria { Standards }
 import ./evidence { Comparisons }
 
 pub type Obstacle = no_accepted_comparison | rejected_comparison | awaiting_rulings
-pub Obstacle is Json
 
 // `accepted` has the ids of the accepted comparisons.
 pub type Support = accepted(List<Text>) | lacking(Obstacle)
@@ -21,7 +21,7 @@ pub fn at(all: Comparisons, model: Str, condition: Condition) -> Support {
 
   claim if result is :lacking(obstacle) { is_obstacle(obstacle, all, model, condition) }
 
-  // A signature names just these, so it never names a retracted comparison.
+  // A signature names only these, so it never names a retracted comparison.
   claim if result is :accepted(ids) {
     every id in ids { is_unretracted(all, id) }
   }
@@ -60,6 +60,59 @@ pub fn at(all: Comparisons, model: Str, condition: Condition) -> Support {
 
   if is_waiting { return :lacking(:awaiting_rulings) }
   if accepted.is_empty() { :lacking(:no_accepted_comparison) } else { :accepted(accepted) }
+}
+
+// Why a condition can't be signed.
+pub type Objection =
+  | no_accepted_comparison
+  | rejected_comparison
+  | awaiting_rulings
+  | outdated_criteria
+
+pub Objection is Json
+
+// `signable` has the ids of the comparisons that a new signature names.
+pub type Grounds = signable(List<Text>) | refused(Objection)
+
+// Support that was gained under other criteria keeps an earlier signature up, but earns no new one.
+pub fn grounds(
+  all: Comparisons,
+  standards: Standards,
+  model: Str,
+  condition: Condition,
+) -> Grounds {
+  claim match result {
+    :signable(ids) => is_undisputed(all, model, condition)
+      and not ids.is_empty()
+      and every id: Text {
+        ids.has(id) == (backs(all, id, model, condition) and is_up_to_date(all, standards, id))
+      }
+    :refused(:outdated_criteria) => is_undisputed(all, model, condition)
+      and (any id: Text { backs(all, id, model, condition) })
+      and every id: Text {
+        not (backs(all, id, model, condition) and is_up_to_date(all, standards, id))
+      }
+    :refused(:no_accepted_comparison) => is_obstacle(:no_accepted_comparison, all, model, condition)
+    :refused(:rejected_comparison) => is_obstacle(:rejected_comparison, all, model, condition)
+    :refused(:awaiting_rulings) => is_obstacle(:awaiting_rulings, all, model, condition)
+  }
+
+  accepted = match at(all, model, condition) {
+    :accepted(ids) => ids
+    :lacking(:no_accepted_comparison) => return :refused(:no_accepted_comparison)
+    :lacking(:rejected_comparison) => return :refused(:rejected_comparison)
+    :lacking(:awaiting_rulings) => return :refused(:awaiting_rulings)
+  }
+
+  standard = standards.get(condition.maneuver.name) else return :refused(:outdated_criteria)
+  current = accepted.filter(id => all.get(id)?.criteria == standard.criteria)
+  if current.is_empty() { :refused(:outdated_criteria) } else { :signable(current) }
+}
+
+// It was judged by the criteria that are now in force for its maneuver.
+spec fn is_up_to_date(all: Comparisons, standards: Standards, id: Str) -> Bool {
+  all.row(id) is some(comparison)
+    and standards.row(comparison.condition.maneuver.name)?.criteria == comparison.criteria
 }
 
 pub spec fn is_unretracted(all: Comparisons, id: Str) -> Bool {
