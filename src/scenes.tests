@@ -149,8 +149,12 @@ pub fn revoke(by: TestClient, model: Str, conditions: Str = scope([100])) -> Rep
   by.post("/models/{model}/revocations", `{"reason": "new tires", "scope": ` + conditions + "}")
 }
 
-pub fn withdraw(by: TestClient, comparison: Str) -> Reply {
-  by.post("/comparisons/{comparison}/withdrawal", `{"reason": "the sensor was loose"}`)
+pub fn withdraw(by: TestClient, comparison: Str, reason: Str = "the sensor was loose") -> Reply {
+  by.post("/comparisons/{comparison}/withdrawal", json.object().put("reason", reason).finish())
+}
+
+pub fn withdraw_recording(by: TestClient, recording: Str, reason: Str = "Faulty sensor.") -> Reply {
+  by.post("/recordings/{recording}/withdrawal", json.object().put("reason", reason).finish())
 }
 
 pub fn retract(by: TestClient, comparison: Str, reason: Str = "Wrong file.") -> Reply {

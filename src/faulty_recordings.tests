@@ -1,0 +1,121 @@
+// A lead withdraws a recording, and with it every comparison that was made with it.
+import server/scenarios { Reply, anonymous, power_loss, start }
+import ./benches { Bench, refusal, too_weak, track, with_model }
+import ./conditions { Condition }
+import ./scenes {
+  dry_100, log_in, record, register, retract, rule, run_of, sign, submit, withdraw,
+  withdraw_recording,
+}
+
+with scenarios
+
+// Returns the recording's id.
+fn Bench.record(self, decel: [F64?] = track) -> Text {
+  record(@team.modeler, dry_100, run_of(decel)).text_at("id")
+}
+
+fn Bench.submit_against(self, recording: Str, simulated: [F64?] = track) -> Reply {
+  submit(@team.modeler, @model, recording, dry_100, run_of(simulated))
+}
+
+test "a withdrawn recording supports no model and takes no comparison, and can still be read" {
+  with_model(a => {
+    (team, recording) = (a.team, a.record())
+    b = Bench { team, model: register(team.modeler, "2").text_at("id") }
+    signed = [a, b].map(bench => {
+      id = bench.submit_against(recording).text_at("id")
+      expect sign(team.lead, bench.model).status() == 201
+      (bench, id)
+    })
+
+    third = a.submit_against(recording).text_at("id")
+    expect withdraw(team.lead, third, "Wrong file.").status() == 200
+    expect not team.lead.get("/recordings/{recording}").contains("withdrawn")
+
+    reply = withdraw_recording(team.lead, recording)
+    expect reply.status() == 200 and reply.text_at("id") == recording
+    expect reply.text_at("withdrawn.reason") == "Faulty sensor."
+    expect reply.text_at("withdrawn.by.name") == "lee"
+    for _ in 0..2 {
+      expect team.lead.get("/recordings/{recording}").body == reply.body
+      expect team.lead.get("/recordings").json_at("items.0") == reply.body
+      for (bench, id) in signed {
+        listed = team.lead.get("/models/{bench.model}/comparisons")
+        expect bench.status(id) == "withdrawn" and listed.text_at("items.0.status") == "withdrawn"
+        expect bench.report(id).json_at("withdrawn") == reply.json_at("withdrawn")
+        expect listed.json_at("items.0.withdrawn") == reply.json_at("withdrawn")
+        expect bench.standing() == "no_accepted_comparison"
+        expect refusal(sign(team.lead, bench.model)) == "409 beyond_evidence"
+        expect team.lead.get("/comparisons/{id}/series").json_at("channels.decel.4") == "3.000000"
+      }
+
+      expect a.report(third).text_at("withdrawn.reason") == "Wrong file."
+      expect refusal(a.submit_against(recording)) == "422 recording_withdrawn"
+      expect refusal(withdraw_recording(team.lead, recording, "Again.")) == "409 withdrawn"
+      series = team.lead.get("/recordings/{recording}/series")
+      expect series.json_at("channels.decel.4") == "3.000000"
+      power_loss()
+      start([])
+    }
+  })
+}
+
+test "only a lead withdraws a recording, which lifts its block and leaves the others alone" {
+  with_model(bench => {
+    (team, first) = (bench.team, bench.record())
+    good = bench.submit_against(first)
+    shown = team.lead.get("/recordings/{first}")
+    expect sign(team.lead, bench.model).status() == 201
+    second = bench.record([0.0, 2.0, 4.0, 4.0, 3.0])
+    _ = bench.submit_against(second)
+
+    for other in [team.modeler, team.specialist, team.reader, log_in("admin")] {
+      expect withdraw_recording(other, second).status() == 403
+      expect withdraw_recording(other, "unknown").status() == 403
+    }
+
+    for reason in ["", " ", "x".repeat(2_001)] {
+      expect withdraw_recording(team.lead, second, reason).status() == 400
+    }
+
+    expect withdraw_recording(anonymous(), second).status() == 401
+    expect withdraw_recording(team.lead, "unknown").status() == 404
+    expect bench.standing() == "awaiting_rulings"
+
+    expect withdraw_recording(team.lead, second, "x".repeat(2_000)).status() == 200
+    expect bench.standing() == "approved"
+    expect team.lead.get("/recordings/{first}").body == shown.body
+    expect bench.report(good.text_at("id")).body == good.body
+  })
+}
+
+test "a comparison that was withdrawn with its recording keeps its record, and takes no more" {
+  with_model(bench => {
+    (team, recording) = (bench.team, bench.record())
+    ids = List.filled_by(3, _ => bench.submit_against(recording, too_weak).text_at("id"))
+    (open, rejected, retracted) = (ids[0], ids[1], ids[2])
+    expect rule(team.specialist, rejected, 0, "reject").status() == 201
+    expect retract(team.modeler, retracted).status() == 200
+    expect withdraw_recording(team.lead, recording).status() == 200
+
+    expect ids.all(id => bench.status(id) == "withdrawn")
+    expect bench.report(rejected).text_at("stretches.0.ruling.verdict") == "reject"
+    expect bench.report(retracted).text_at("retracted.reason") == "Wrong file."
+    expect refusal(rule(team.specialist, open, 0, "accept")) == "409 withdrawn"
+    expect refusal(retract(team.modeler, open)) == "409 withdrawn"
+    expect refusal(withdraw(team.lead, open)) == "409 withdrawn"
+  })
+}
+
+test "a withdrawn recording is refused before its vehicle, its condition or the run is looked at" {
+  with_model(bench => {
+    team = bench.team
+    recording = record(team.modeler, dry_100, run_of(track), vehicle: "P2").text_at("id")
+    expect withdraw_recording(team.lead, recording).status() == 200
+
+    (wet, run) = (Condition { ..dry_100, surface: "wet" }, run_of([0.0]))
+    refused = submit(team.modeler, bench.model, recording, wet, run)
+    expect refusal(refused) == "422 recording_withdrawn"
+    expect submit(team.modeler, "unknown", recording, wet, run).status() == 404
+  })
+}
