@@ -55,6 +55,18 @@ fn answer(state: State, model: Str, study: Scope) -> Answer {
     }
   }
 
+  // Nor by one whose comparisons were all made with recordings that have been withdrawn.
+  claim every each in result.conditions {
+    if each.standing is :approved {
+      each.approval is some(id)
+        and state.approvals.row(id) is some(approval)
+        and any signed in approval.comparisons {
+          state.comparisons.row(signed) is some(comparison)
+            and state.recordings.row(comparison.recording)?.withdrawn is none
+        }
+    }
+  }
+
   entries = study.conditions().map(condition => entry(state, model, condition))
   Answer { covered: entries.all(each => each.standing is :approved), conditions: entries }
 }

@@ -6,7 +6,8 @@ import ./conditions { Condition }
 import ./main
 import ./scenes {
   Team, admin_settings, ask, dry_100, lone_admin, real_stop, register, revoke, rule, scope, sign,
-  stop_with_dropout, two_misses, withdraw, retract, usual_criteria,
+  stop_with_dropout, two_misses, withdraw, retract, usual_criteria, run_of, submit,
+  withdraw_recording,
 }
 
 with scenarios
@@ -19,9 +20,11 @@ type Age = Int where 0 <= it < 3  // 0 is the latest comparison.
 type Step =
   | good_run(Place)
   | run(Place, has_misses: Bool, has_gap: Bool)
+  | reuse_recording(Age, for_first_model: Bool)
   | accept_all(Age)
   | rule(Age, is_first: Bool, accepts: Bool)
   | withdraw(Age)
+  | withdraw_recording(Age)
   | retract(Age)
   | sign(Place)
   | sign_both_speeds
@@ -30,6 +33,7 @@ type Step =
 
 data PlainRun {
   id: Text,
+  recording: Text,
   place: (Int, Int),
   has_gap: Bool,
   verdicts: List<Bool?>,
@@ -44,6 +48,7 @@ data Plain {
   models: List<Text>,
   tolerance: Text = "1",
   runs: List<PlainRun> = [],
+  withdrawn_recordings: List<Text> = [],
   signatures: Map<(Int, Int), PlainSignature> = Map(),
 }
 
@@ -80,6 +85,8 @@ fn Plain.follow(edit self, team: Team, step: Step) {
   match step {
     :good_run(place) => @compare(team, places[place], has_misses: false, has_gap: false)
     :run(place, has_misses, has_gap) => @compare(team, places[place], has_misses, has_gap)
+    :reuse_recording(age, for_first_model) =>
+      @reuse_recording(team, age, if for_first_model { 0 } else { 1 })
     :accept_all(age) => for is_first in [true, false] {
       @rule_on(team, age, is_first, accepts: true)
     }
@@ -88,6 +95,7 @@ fn Plain.follow(edit self, team: Team, step: Step) {
       expect withdraw(team.lead, run.id).status() == if run.is_withdrawn { 409 } else { 200 }
       run.is_withdrawn = true
     }
+    :withdraw_recording(age) => @withdraw_recording(team, age)
     :retract(age) => if edit @runs.get(@runs.size - 1 - age) is some(run) {
       is_open = not run.is_withdrawn and not run.is_retracted
       expect retract(team.modeler, run.id).status() == if is_open { 200 } else { 409 }
@@ -117,7 +125,37 @@ fn Plain.compare(edit self, team: Team, place: (Int, Int), has_misses: Bool, has
     recorded: if has_gap { stop_with_dropout } else { real_stop },
   )
   verdicts = List.filled<Bool?>(if has_misses { 2 } else { 0 }, none)
-  @runs.push(PlainRun { id: report.text_at("id"), place, has_gap, verdicts, tolerance: @tolerance })
+  (id, recording) = (report.text_at("id"), report.text_at("recording"))
+  @runs.push(PlainRun { id, recording, place, has_gap, verdicts, tolerance: @tolerance })
+}
+
+// Submits a good run against an earlier run's recording.
+fn Plain.reuse_recording(edit self, team: Team, age: Age, model: Int) {
+  earlier = @runs.get(@runs.size - 1 - age) else return
+  condition = Condition { ..dry_100, speed_kmh: earlier.place.1 }
+  reply = submit(team.modeler, @models[model], earlier.recording, condition, run_of(real_stop))
+  is_open = not @withdrawn_recordings.has(earlier.recording)
+  expect reply.status() == if is_open { 201 } else { 422 }
+  if not is_open { return }
+
+  @runs.push(PlainRun {
+    id: reply.text_at("id"),
+    recording: earlier.recording,
+    place: (model, earlier.place.1),
+    has_gap: earlier.has_gap,
+    verdicts: [],
+    tolerance: @tolerance,
+  })
+}
+
+fn Plain.withdraw_recording(edit self, team: Team, age: Age) {
+  recording = copy @runs.get(@runs.size - 1 - age)?.recording else return
+  is_open = not @withdrawn_recordings.has(recording)
+  expect withdraw_recording(team.lead, recording).status() == if is_open { 200 } else { 409 }
+  @withdrawn_recordings.push(recording)
+  for edit run in @runs {
+    if run.recording == recording { run.is_withdrawn = true }
+  }
 }
 
 fn Plain.rule_on(edit self, team: Team, age: Age, is_first: Bool, accepts: Bool) {

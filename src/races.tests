@@ -7,7 +7,7 @@ import server/scenarios { Reply, TestClient, anonymous, as_user, set_disk_fault,
 import ./main
 import ./scenes {
   Team, admin_settings, dry_100, grant, hire, lone_admin, real_stop, record, register, revoke, rule,
-  run_of, sign, submit, two_misses, usual_criteria, withdraw, retract,
+  run_of, sign, submit, two_misses, usual_criteria, withdraw, retract, withdraw_recording,
 }
 
 with scenarios
@@ -195,6 +195,46 @@ test "criteria that are set again unchanged, or for another maneuver, refuse no 
       () => submit_misses(team, model, recording),
     )
     expect report.int_at("stretches.size") == 2
+  })
+}
+
+test "a run isn't saved if its recording was withdrawn while it was compared" {
+  with_server(() => {
+    team = lone_admin().as_team()
+    model = register(team.modeler).text_at("id")
+    recording = record(team.modeler, dry_100, run_of(real_stop)).text_at("id")
+
+    refused = overtaken(
+      () => withdraw_recording(team.lead, recording),
+      () => submit_misses(team, model, recording),
+    )
+    expect refused.status() == 422 and refused.text_at("error") == "recording_withdrawn"
+    expect team.lead.get("/models/{model}/comparisons").int_at("items.size") == 0
+  })
+}
+
+test "however a run and a signature race with a recording's withdrawal, nothing is covered" (
+  seed: sim.Seed,
+) {
+  with_server(() => {
+    team = lone_admin().as_team()
+    model = register(team.modeler).text_at("id")
+    recording = team.compare(model, dry_100, real_stop).text_at("recording")
+    replies = race(seed, 3, i => match i {
+      0 => submit(team.modeler, model, recording, dry_100, run_of(real_stop))
+      1 => sign(team.lead, model)
+      else => withdraw_recording(team.lead, recording)
+    })
+
+    listed = team.lead.get("/models/{model}/comparisons")
+    saved = listed.int_at("items.size")
+    for i in 0..saved { expect listed.text_at("items.{i}.status") == "withdrawn" }
+
+    approvals = team.lead.get("/models/{model}/approvals").int_at("items.size")
+    expect replies.map(reply => reply.status())
+      == [[422, 201][saved - 1], [409, 201][approvals], 200]
+    expect team.standing(model) == "no_accepted_comparison"
+      and sign(team.lead, model).status() == 409
   })
 }
 

@@ -2,15 +2,24 @@
 import error
 import json { Json }
 import server/http { Created, Later, Reply, Request, Response, SignedIn }
+import server/store
 import server/verbs { Verbs }
 import ./access { Stamp }
 import ./conditions { Condition }
+import ./evidence { Withdrawal }
 import ./pages { Page, Wanted }
 import ./series { Series, Upload, large_requests }
 import ./state { database }
 import ./units { Label }
 
-pub data Recording { vehicle: Label, condition: Condition, uploaded: Stamp }
+pub data Recording {
+  vehicle: Label,
+  condition: Condition,
+  uploaded: Stamp,
+  withdrawn: Withdrawal? = none,
+}
+
+pub type Recordings = store.Table<Text, Recording>
 
 pub fn add_routes(edit router: http.Router<Text>) {
   router.read("GET /recordings", list)

@@ -58,7 +58,10 @@ pub State is saved_state.Stored {
     proved require kept_criteria_by_specialist
 
     uploads_are_fixed = models.all_old_rows(before.models, _ => false)
-      and recordings.all_old_rows(before.recordings, _ => false)
+      and recordings.all_changes(before.recordings, (_, earlier, new) => {
+        was = earlier else return true
+        new == Recording { ..was, withdrawn: was.withdrawn else new?.withdrawn }
+      })
       and recorded_series.all_old_rows(before.recorded_series, _ => false)
       and simulated_series.all_old_rows(before.simulated_series, _ => false)
     kept_uploads_are_fixed =
@@ -70,8 +73,8 @@ pub State is saved_state.Stored {
       access.is_true_stamp(model.registered, before, tx, :submit)
     })
 
-    recorded_in_role = recordings.all_changes(before.recordings, (_, _, new) => {
-      recording = new else return true
+    recorded_in_role = recordings.all_changes(before.recordings, (_, earlier, new) => {
+      (none, some(recording)) = (earlier, new) else return true
       access.is_true_stamp(recording.uploaded, before, tx, :add_recording)
     })
 
@@ -84,11 +87,15 @@ pub State is saved_state.Stored {
     kept_uploaded_in_role = tx.keeps_rule("an upload needs its author's role", uploaded_in_role)
     proved require kept_uploaded_in_role
 
-    has_samples = recordings.all_changes(before.recordings, (id, _, _) => recorded_series.has(id))
-      and comparisons.all_changes(before.comparisons, (id, earlier, _) => {
-        earlier is not none or simulated_series.has(id)
-      })
+    recordings_have_samples = recordings.all_changes(before.recordings, (id, earlier, _) => {
+      earlier is not none or recorded_series.has(id)
+    })
 
+    comparisons_have_samples = comparisons.all_changes(before.comparisons, (id, earlier, _) => {
+      earlier is not none or simulated_series.has(id)
+    })
+
+    has_samples = recordings_have_samples and comparisons_have_samples
     kept_has_samples = tx.keeps_rule("a run is saved with its samples", has_samples)
     proved require kept_has_samples
 
@@ -135,6 +142,23 @@ pub State is saved_state.Stored {
     kept_withdrawn_by_lead = tx.keeps_rule("only a lead withdraws a comparison", withdrawn_by_lead)
     proved require kept_withdrawn_by_lead
 
+    recording_by_lead = recordings.all_changes(before.recordings, (_, earlier, new) => {
+      withdrawal = new?.withdrawn else return true
+      earlier?.withdrawn is not none or access.is_true_stamp(withdrawal.by, before, tx, :withdraw)
+    })
+
+    kept_recording_by_lead = tx.keeps_rule("only a lead withdraws a recording", recording_by_lead)
+    proved require kept_recording_by_lead
+
+    recording_stands = comparisons.all_changes(before.comparisons, (_, _, new) => {
+      comparison = new else return true
+      recordings.get(comparison.recording)?.withdrawn is none
+    })
+
+    kept_recording_stands =
+      tx.keeps_rule("a withdrawn recording gains no comparison and no decision", recording_stands)
+    proved require kept_recording_stands
+
     retracted_by_author = comparisons.all_changes(before.comparisons, (_, earlier, new) => {
       retraction = new?.retracted else return true
       earlier?.retracted is not none
@@ -167,6 +191,17 @@ pub State is saved_state.Stored {
     kept_signed_on_criteria =
       tx.keeps_rule("a signature stands only on the criteria in force", signed_on_criteria)
     proved require kept_signed_on_criteria
+
+    signed_on_recordings = approvals.all_changes(before.approvals, (_, earlier, new) => {
+      (none, some(approval)) = (earlier, new) else return true
+      approval.comparisons.all(id => {
+        comparisons.get(id) is some(named) and recordings.get(named.recording)?.withdrawn is none
+      })
+    })
+
+    kept_signed_on_recordings =
+      tx.keeps_rule("nothing is signed on a withdrawn recording", signed_on_recordings)
+    proved require kept_signed_on_recordings
 
     only_ended = approvals.all_changes(before.approvals, (_, earlier, new) => {
       was = earlier else return true

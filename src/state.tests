@@ -9,6 +9,7 @@ import ./criteria { Criteria }
 import ./evidence { Retraction, Ruling, Verdict, Withdrawal }
 import ./findings
 import ./scenes { two_misses, dry_100, real_stop, run_of, usual_criteria }
+import ./units { Reason }
 
 fn is_allowed(before: State, user_id: Str, make_edit: fn(edit State), rank: Int = 0) -> Bool {
   var after = copy before, tx = saved_state.fake_tx(user_id, Moment.epoch(), rank)
@@ -226,6 +227,41 @@ test "only a lead withdraws a comparison, and that's final" {
   expect may_save(state_with(unruled()), author, "c", withdrawn)
     == (author == "lead" and named == author)
   expect not may_save(state_with(withdrawn), author, "c", unruled())
+}
+
+fn withdraw_recording(edit state: State, by: Str = "lead", reason: Reason = "why") {
+  _ = state.recordings.update("r", recording => {
+    recording.withdrawn = Withdrawal { reason, by: stamp_of(by) }
+  })
+}
+
+test "only a lead withdraws a recording, under their own name" {
+  (author, named) = (each(Role.all).name, each(Role.all).name)
+  expect is_allowed(state_with(unruled()), author, state => withdraw_recording(edit state, named))
+    == (author == "lead" and named == author)
+}
+
+test "a recording's withdrawal is final, and changes nothing else about it" {
+  var before = state_with(unruled())
+  expect not is_allowed(before, "lead", state => {
+    withdraw_recording(edit state)
+    _ = state.recordings.update("r", recording => { recording.vehicle = "P2" })
+  })
+
+  withdraw_recording(edit before)
+  expect not is_allowed(before, "lead", state => withdraw_recording(edit state, reason: "another"))
+  expect not is_allowed(before, "lead", state => {
+    _ = state.recordings.update("r", recording => { recording.withdrawn = none })
+  })
+}
+
+test "a withdrawn recording gains no comparison, ruling or signature" {
+  var open = state_with(unruled()), accepted = state_with(ruled([:accept, :accept]))
+  withdraw_recording(edit open)
+  withdraw_recording(edit accepted)
+  expect not may_save(open, "modeler", "new", unruled())
+  expect not may_save(open, "specialist", "c", ruled([:accept]))
+  expect not may_sign(accepted, "lead", approval_by("lead"))
 }
 
 fn retracted(comparison: Comparison, by: Str = "modeler") -> Comparison {
