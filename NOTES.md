@@ -9,7 +9,7 @@
 3. Missing data never counts as agreement, and never moves the time 0 that a run is aligned on.
 4. A good run never hides a bad one: no study is covered at a condition where a comparison has a
    rejected stretch, or one that awaits its ruling, unless a lead has withdrawn it and said why.
-5. Only a specialist rules and only a lead signs, each under their own name.
+5. Only a specialist rules and only a lead signs or withdraws, each under their own name.
 6. What was uploaded, found, ruled or signed is never rewritten or lost.
 7. A comparison is saved only under the criteria that are then in force for its maneuver.
 8. A comparison is never accepted if its runs were triggered in opposite directions, or if the driver's
@@ -28,6 +28,8 @@
     uploaded, found, ruled or signed is lost by it.
 14. Nothing is signed, and no study is covered, on the strength of a retracted comparison.
 15. A new signature stands only on comparisons that were judged by the criteria in force when it's given.
+16. Nothing is signed, and no study is covered, on the strength of a withdrawn recording, even if an
+    upload races the withdrawal.
 
 ## Other rules
 - Saved comparisons are never worked out again, whatever changes in the program, and saved data always
@@ -52,6 +54,8 @@
 - The list of approvals is a history of signatures. Only the coverage route says what holds today.
 - Rulings, withdrawals and retractions are final. To undo a wrong ruling, a lead withdraws the
   comparison and the modeler submits it again.
+- Withdrawing a recording withdraws its retracted and rejected comparisons too, and so lifts their blocks.
+  It goes by id, so the same samples under another id, or uploaded again, are another recording.
 - A retracted comparison never counts for its model, but counts against it as it did before. Specialists
   can still rule on its stretches. Accepting them all lifts its block, and it stays `retracted`. So a
   wrong file that leaves the band can be retracted, but still needs a lead's withdrawal.

@@ -61,6 +61,7 @@ Anyone may join, and can see nothing until the admin grants them a role. Other t
 | `GET /members`, `PUT /members/:id/roles` | admin | `roles`, which replace the old ones |
 | `PUT /criteria/:maneuver` | specialist | `trigger`, `bands`, `min_duration_s`, `max_step_s`, and optionally `finish` |
 | `POST /recordings` | modeler, specialist | `vehicle`, `condition`, `series` |
+| `POST /recordings/:id/withdrawal` | lead | `reason` |
 | `POST /models` | modeler | `name`, `version`, `vehicle` |
 | `POST /models/:id/comparisons` | modeler | `recording`, `condition`, `series` |
 | `POST /comparisons/:id/stretches/:number/ruling` | specialist | `verdict` (`accept` or `reject`), `reason` |
@@ -121,6 +122,9 @@ take `?limit=`, and `?from=` with the last page's `next`. A failure has an `erro
   - Its summary and report gain `retracted`, with `reason` and `by`, and all of it can still be read. A
     lead can still withdraw it. Its status is then `withdrawn`, and both records are shown.
   - Retracting gets 409 `withdrawn` if it has been withdrawn, or else 409 `retracted` the second time.
+- **Withdrawing a recording** is for good too. It then shows `withdrawn`, with `reason` and `by`, and a
+  second withdrawal gets 409 `withdrawn`. Each comparison with it that wasn't yet withdrawn is withdrawn at
+  once, with that reason and name. A new one gets 422 `recording_withdrawn`. Everything can still be read.
 - **With over 2,000 stretches** in all, it's saved as `rejected` if any is of those two kinds. Its report
   then has `too_many_stretches: true`, and empty `stretches` and `channels`. If none is, it gets 422
   `too_many_stretches`.
@@ -143,7 +147,8 @@ also trust each route to pass on what it was sent, and to show what was found. T
 
 A comparison is judged once, by the criteria and the release of that day. So the first two lists hold
 for comparisons that this release makes, while approval and coverage count older ones as they were
-found. Below, a comparison's *channels* are the trigger's and the bands'.
+found. Below, a comparison's *channels* are the trigger's and the bands', and it's *withdrawn* if it or its
+recording is.
 
 **Proved of acceptance:**
 - A comparison is accepted exactly when no data is missing, each stretch has its own accepting ruling,
@@ -202,13 +207,14 @@ found. Below, a comparison's *channels* are the trigger's and the bands'.
 
 **Proved for every route, and also checked on every write:**
 - A signature needs an accepted comparison of its model and condition, and none that blocks it. It names
-  no comparison that had been retracted, or that was judged by other criteria than those in force.
+  no comparison that had been retracted or withdrawn, or that was judged by other criteria than those in force.
 - A new comparison has its recording's vehicle and condition, and the criteria that are in force.
+- A withdrawn recording gains no comparison, and none of its comparisons is ever changed.
 - Only the admin grants roles, only specialists set criteria or rule, and only leads sign, revoke or
   withdraw. An upload needs the role that Routes gives. All but a grant bear their author's own name.
 - Only the member who submitted a comparison retracts it, as a modeler and under their own name.
-- A run is saved with its samples. Uploads, findings, rulings, retractions and signatures are never
-  rewritten or removed.
+- A run is saved with its samples. Uploads, findings, rulings, retractions, withdrawals and signatures are
+  never rewritten or removed.
 
 **Only tested:**
 - Reading and writing JSON, and rounding each uploaded number and testing its range.

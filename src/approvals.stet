@@ -73,7 +73,7 @@ fn sign(caller: SignedIn<Text>, request: Request, id: Str, scope: Scope) -> Resp
     for condition in scope.conditions() {
       invariant every approval in supported { approval.is_sound(state, signed) }
 
-      match support.grounds(state.comparisons, state.standards, id, condition) {
+      match support.grounds(state.comparisons, state.recordings, state.standards, id, condition) {
         :signable(comparisons) =>
           supported.push(Approval { model: id, condition, comparisons, signed })
         :refused(reason) => unsupported.push(Unsupported { condition, reason })
@@ -126,8 +126,10 @@ spec fn is_kept(before: Approval?, after: Approval?, by: Stamp) -> Bool {
 spec fn Approval.is_sound(self, state: State, signed: Stamp) -> Bool {
   @signed == signed
     and (@ended?.by else signed) == signed
-    and support.grounds(state.comparisons, state.standards, @model, @condition) returns _
-    and support.grounds(state.comparisons, state.standards, @model, @condition)
+    and support.grounds(
+      state.comparisons, state.recordings, state.standards, @model, @condition,
+    ) returns _
+    and support.grounds(state.comparisons, state.recordings, state.standards, @model, @condition)
       == :signable(@comparisons)
 }
 

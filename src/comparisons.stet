@@ -30,25 +30,25 @@ fn create(caller: SignedIn<Text>, request: Request, id: Str, body: Later<Submiss
   access.permit(database.state(), caller.id, :submit)
   new = body.read()
   compared = compare(request, id, new) catch refusal {
-    // It may be a retry of one that was saved under earlier criteria. Only a write looks up its
-    // idempotency key, and then gives the first reply in place of this refusal.
+    // It may be a retry of one that was saved before the criteria changed or the recording was
+    // withdrawn. Only a write looks up its idempotency key, and then gives the first reply instead.
     return database.write(request, caller, (_, _) => fail refusal)
   }
 
   database.write(request, caller, (state, tx) => {
     submitted = access.stamp(state, tx, :submit)
 
-    // Models and recordings never change, but a proof only knows what this change has read.
+    // The recording may have been withdrawn while the runs were compared.
     check_fit(state, id, new)
 
-    // Criteria may have changed while the runs were compared.
+    // And the criteria may have changed.
     if criteria_for(state, new.condition) != compared.criteria {
       fail error.conflict("the criteria have just changed, so send it again", code: "try_again")
     }
 
     comparison_id = tx.new_id()
     comparison = save(edit state, comparison_id, id, new, compared, submitted)
-    Created(reports.report(comparison_id, comparison)).respond()
+    Created(reports.report(comparison_id, comparison, state.recordings)).respond()
   })
 }
 
@@ -97,6 +97,10 @@ fn check_fit(state: State, model_id: Str, new: Submission) {
   model = error.found(state.models.get(model_id))
   recording = state.recordings.get(new.recording)
     else fail error.new(422, "there's no such recording", code: "unknown_recording")
+  if recording.withdrawn is not none {
+    fail error.new(422, "the recording has been withdrawn", code: "recording_withdrawn")
+  }
+
   if recording.vehicle != model.vehicle {
     fail error.new(422, "the recording is of another vehicle", code: "other_vehicle")
   }
@@ -117,7 +121,11 @@ fn list(caller: SignedIn<Text>, request: Request, id: Str, wanted: Wanted) -> Pa
     access.permit(state, caller.id, :see_evidence)
     _ = error.found(state.models.get(id))
     rows = state.comparisons.all_with_key(it => it.model, id)
-    page = rows.page(wanted.from, wanted.limit, (key, row) => reports.summary(key, row))
+    page = rows.page(
+      wanted.from,
+      wanted.limit,
+      (key, row) => reports.summary(key, row, state.recordings),
+    )
     Page { items: page.items, next: page.next }
   })
 }
@@ -125,7 +133,7 @@ fn list(caller: SignedIn<Text>, request: Request, id: Str, wanted: Wanted) -> Pa
 fn show(caller: SignedIn<Text>, request: Request, id: Str) -> Report {
   database.read(request, state => {
     access.permit(state, caller.id, :see_evidence)
-    reports.report(id, error.found(state.comparisons.get(id)))
+    reports.report(id, error.found(state.comparisons.get(id)), state.recordings)
   })
 }
 

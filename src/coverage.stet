@@ -75,7 +75,7 @@ fn entry(state: State, model: Str, condition: Condition) -> Entry {
   claim (result.standing is :approved) == is_covered(state, model, condition)
   claim result.condition == condition and result.is_true(state, model)
 
-  accepted = match support.at(state.comparisons, model, condition) {
+  accepted = match support.at(state.comparisons, state.recordings, model, condition) {
     :accepted(ids) => ids
     :lacking(:no_accepted_comparison) => return Entry {
       condition,
@@ -96,24 +96,28 @@ fn entry(state: State, model: Str, condition: Condition) -> Entry {
 
 spec fn Entry.is_true(self, state: State, model: Str) -> Bool {
   (@approval is not none) == (@standing is :approved) and match @standing {
-    :approved => support.is_undisputed(state.comparisons, model, @condition)
+    :approved => support.is_undisputed(state.comparisons, state.recordings, model, @condition)
       and @approval is some(id)
       and is_in_force(state, id, model, @condition)
-    :not_signed => support.is_undisputed(state.comparisons, model, @condition)
-      and (any id: Text { support.backs(state.comparisons, id, model, @condition) })
+    :not_signed => support.is_undisputed(state.comparisons, state.recordings, model, @condition)
+      and (any id: Text {
+        support.backs(state.comparisons, state.recordings, id, model, @condition)
+      })
       and not is_covered(state, model, @condition)
-    :no_accepted_comparison =>
-      support.is_obstacle(:no_accepted_comparison, state.comparisons, model, @condition)
-    :rejected_comparison =>
-      support.is_obstacle(:rejected_comparison, state.comparisons, model, @condition)
+    :no_accepted_comparison => support.is_obstacle(
+      :no_accepted_comparison, state.comparisons, state.recordings, model, @condition,
+    )
+    :rejected_comparison => support.is_obstacle(
+      :rejected_comparison, state.comparisons, state.recordings, model, @condition,
+    )
     :awaiting_rulings =>
-      support.is_obstacle(:awaiting_rulings, state.comparisons, model, @condition)
+      support.is_obstacle(:awaiting_rulings, state.comparisons, state.recordings, model, @condition)
   }
 }
 
 // A signature is in force, and no comparison speaks against it.
 spec fn is_covered(state: State, model: Str, condition: Condition) -> Bool {
-  support.is_undisputed(state.comparisons, model, condition)
+  support.is_undisputed(state.comparisons, state.recordings, model, condition)
     and any id: Text { is_in_force(state, id, model, condition) }
 }
 
@@ -125,6 +129,6 @@ spec fn is_in_force(state: State, id: Str, model: Str, condition: Condition) -> 
     and approval.condition == condition
     and approval.ended is none
     and any signed in approval.comparisons {
-      support.backs(state.comparisons, signed, model, condition)
+      support.backs(state.comparisons, state.recordings, signed, model, condition)
     }
 }

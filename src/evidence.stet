@@ -6,13 +6,15 @@ import ./access { Stamp }
 import ./conditions { CaseKey, Condition }
 import ./criteria { Criteria }
 import ./findings { Findings }
+import ./recordings { Recordings }
 import ./units { Reason }
 
 pub type Verdict = accept | reject
 pub data Ruling { verdict: Verdict, reason: Reason, by: Stamp }
 pub Ruling is Json
 
-// A lead's decision that a comparison counts neither way, as when a sensor turns out to be faulty.
+// A lead's decision that a comparison or a recording counts neither way, as when a sensor turns out
+// to be faulty.
 pub data Withdrawal { reason: Reason, by: Stamp }
 
 // Its author's word that a comparison was sent by mistake. It no longer counts for the model, but
@@ -27,7 +29,7 @@ pub data Comparison {
   findings: Findings,
   submitted: Stamp,
   rulings: Map<Int, Ruling> = Map(),  // by position in `findings.items`
-  withdrawn: Withdrawal? = none,
+  withdrawn: Withdrawal? = none,      // only its own, so ask `withdrawal` whether it counts
   retracted: Retraction? = none,
 }
 
@@ -49,16 +51,27 @@ pub Status is Json
 // What a comparison's stretches and rulings come to, whether or not it still counts.
 pub type Outcome = accepted | awaiting_rulings | rejected | incomplete
 
-pub fn Comparison.status(self) -> Status {
-  spec stands = @withdrawn is none and @retracted is none
+// A comparison is withdrawn by itself or with its recording. If it's both, its own came first.
+pub fn Comparison.withdrawal(self, recordings: Recordings) -> Withdrawal? {
+  claim (result is not none) == @is_withdrawn(recordings)
+
+  if @withdrawn is not none { @withdrawn } else { recordings.get(@recording)?.withdrawn }
+}
+
+pub spec fn Comparison.is_withdrawn(self, recordings: Recordings) -> Bool {
+  @withdrawn is not none or recordings.row(@recording)?.withdrawn is not none
+}
+
+pub fn Comparison.status(self, recordings: Recordings) -> Status {
+  spec stands = not @is_withdrawn(recordings) and @retracted is none
 
   claim (result is :accepted) == (stands and @is_all_accepted())
   claim (result is :rejected | :awaiting_rulings) == (stands and @has_unaccepted_stretch())
   claim (result is :rejected) == (stands and @has_rejected_stretch())
-  claim (result is :withdrawn) == (@withdrawn is not none)
-  claim (result is :retracted) == (@withdrawn is none and @retracted is not none)
+  claim (result is :withdrawn) == @is_withdrawn(recordings)
+  claim (result is :retracted) == (not @is_withdrawn(recordings) and @retracted is not none)
 
-  if @withdrawn is not none { return :withdrawn }
+  if @withdrawal(recordings) is not none { return :withdrawn }
   if @retracted is not none { return :retracted }
   match @outcome() {
     :accepted => :accepted
@@ -111,7 +124,7 @@ pub spec fn Comparison.has_rejected_stretch(self) -> Bool {
   }
 }
 
-pub fn Comparison.rule(edit self, number: Int, ruling: Ruling) {
+pub fn Comparison.rule(edit self, number: Int, ruling: Ruling, recordings: Recordings) {
   // A ruling settles one stretch and no other.
   claim if succeeds { @rulings.get(number) == ruling }
   claim every other: Int {
@@ -119,7 +132,7 @@ pub fn Comparison.rule(edit self, number: Int, ruling: Ruling) {
   }
 
   item = error.found(@findings.items.get(number))
-  @check_not_withdrawn()
+  @check_not_withdrawn(recordings)
   if not item.stretch.kind.needs_ruling() {
     fail error.conflict("there's no data here to rule on", code: "no_data")
   }
@@ -131,15 +144,15 @@ pub fn Comparison.rule(edit self, number: Int, ruling: Ruling) {
   @rulings[number] = ruling
 }
 
-pub fn Comparison.withdraw(edit self, withdrawal: Withdrawal) {
-  @check_not_withdrawn()
+pub fn Comparison.withdraw(edit self, withdrawal: Withdrawal, recordings: Recordings) {
+  @check_not_withdrawn(recordings)
   @withdrawn = withdrawal
 }
 
-pub fn Comparison.retract(edit self, retraction: Retraction) {
+pub fn Comparison.retract(edit self, retraction: Retraction, recordings: Recordings) {
   claim succeeds
     == (retraction.by.member == @submitted.member
-      and old @withdrawn is none
+      and not (old self).is_withdrawn(recordings)
       and old @retracted is none)
   claim self == if succeeds { Comparison { ..old self, retracted: retraction } } else { old self }
 
@@ -147,7 +160,7 @@ pub fn Comparison.retract(edit self, retraction: Retraction) {
     fail error.forbidden("only the member who submitted it may retract it", code: "not_allowed")
   }
 
-  @check_not_withdrawn()
+  @check_not_withdrawn(recordings)
   if @retracted is not none {
     fail error.conflict("it has been retracted", code: "retracted")
   }
@@ -155,8 +168,8 @@ pub fn Comparison.retract(edit self, retraction: Retraction) {
   @retracted = retraction
 }
 
-fn Comparison.check_not_withdrawn(self) {
-  if @withdrawn is not none {
+fn Comparison.check_not_withdrawn(self, recordings: Recordings) {
+  if @withdrawal(recordings) is not none {
     fail error.conflict("it has been withdrawn", code: "withdrawn")
   }
 }

@@ -119,3 +119,21 @@ test "a withdrawn recording is refused before its vehicle, its condition or the 
     expect submit(team.modeler, "unknown", recording, wet, run).status() == 404
   })
 }
+
+// This runs many times, with a crash, a power loss, a full disk or a failed sync at each write.
+test "whatever fails, a withdrawal that was acknowledged is kept, and a retry gets its reply" {
+  set_time_limit(5m)
+  with_model(bench => {
+    recording = bench.record()
+    _ = bench.submit_against(recording)
+    expect sign(bench.team.lead, bench.model).status() == 201
+    keyed = bench.team.lead.with_header("idempotency-key", "withdrawal")
+
+    first = simulate(() => withdraw_recording(keyed, recording))
+    if first.end is :status(200) { expect bench.standing() == "no_accepted_comparison" }
+
+    retry = withdraw_recording(keyed, recording)
+    expect retry.status() == 200 and bench.standing() == "no_accepted_comparison"
+    if first.end is :status(200) { expect retry.body == first.body }
+  })
+}

@@ -1,10 +1,11 @@
-// What must never happen, proved from a comparison's two runs through to its status. Nothing calls
+// What must never happen, proved from a comparison's two runs through to its outcome. Nothing calls
 // these. They join up the other modules' claims, so a hole between two of those shows here.
 import ./averages { Averaging, takes_in }
 import ./conditions { Condition }
 import ./criteria { Band, Criteria, Finish, Trigger }
 import ./evidence { Comparison, Comparisons, Retraction }
 import ./findings { Findings, are_found_in, find_on_average, in_channel }
+import ./recordings { Recordings }
 import ./series { Series, Upload }
 import ./stretches { Pair, Stretch, agrees, is_out_by, is_recorded, is_simulated }
 import ./support
@@ -29,7 +30,7 @@ pub proof fn a_null_is_never_accepted(
     and time.units >= comparison.findings.recorded_onset
     and (comparison.criteria.finish is none
       or time.units <= comparison.findings.recorded_onset + comparison.findings.duration)
-  claim comparison.status() is not :accepted
+  claim comparison.outcome() is not :accepted
 
   found = comparison.findings
   times = recorded.times_s
@@ -98,7 +99,7 @@ pub proof fn the_input_is_never_missing(
   require recorded.has_trace(input, found.recorded_onset, pair.recorded)
   require simulated.has_trace(input, found.simulated_onset, pair.simulated)
   require pair.max_step == comparison.criteria.max_step_s.units and 0 <= at < found.duration
-  require comparison.status() is :accepted
+  require comparison.outcome() is :accepted
 
   claim is_recorded(pair, at) and is_simulated(pair, at)
 
@@ -118,7 +119,7 @@ pub proof fn nothing_is_accepted_unseen(
   at: Int,
 ) {
   require is_channel_of(comparison, recorded, simulated, channel, pair) and 0 <= at < pair.end
-  require comparison.status() is :accepted
+  require comparison.outcome() is :accepted
   claim is_recorded(pair, at) and is_simulated(pair, at)
   claim agrees(pair, at) or was_accepted(comparison, channel, at)
 
@@ -144,7 +145,7 @@ pub proof fn no_ruling_reaches_past_its_report(
 ) {
   require is_channel_of(comparison, recorded, simulated, channel, pair)
   require 0 <= moment <= pair.end and is_out_by(pair, moment, difference)
-  require comparison.status() is :accepted
+  require comparison.outcome() is :accepted
   claim was_shown_and_accepted(comparison, channel, moment, difference)
 
   a_known_excursion_always_counts(
@@ -299,7 +300,7 @@ pub proof fn an_unfinished_run_is_never_accepted(
 ) {
   require comparison.criteria.finish == finish
   require is_channel_of(comparison, recorded, simulated, finish.channel, pair)
-  require comparison.status() is :accepted
+  require comparison.outcome() is :accepted
   claim finishes_by(pair.recorded, finish, pair.end)
     and finishes_by(pair.simulated, finish, pair.end)
 
@@ -316,6 +317,7 @@ pub proof fn an_unfinished_run_is_never_accepted(
 pub proof fn a_retraction_never_hides_a_bad_run(
   before: Comparisons,
   after: Comparisons,
+  recordings: Recordings,
   id: Str,
   retraction: Retraction,
   model: Str,
@@ -324,8 +326,8 @@ pub proof fn a_retraction_never_hides_a_bad_run(
   require before.row(id) is some(was)
     and after.row(id) == Comparison { ..was, retracted: retraction }
   require every other: Text { other == id or after.row(other) == before.row(other) }
-  claim if support.at(before, model, condition) is :lacking(obstacle) {
-    support.at(after, model, condition) == :lacking(obstacle)
+  claim if support.at(before, recordings, model, condition) is :lacking(obstacle) {
+    support.at(after, recordings, model, condition) == :lacking(obstacle)
   }
 }
 

@@ -8,7 +8,7 @@ import ./conditions { Condition, Scope }
 import ./scenes {
   admin_settings, grant, hire, join, log_in, new_team, usual_criteria, dry_100, real_stop, record,
   Team, withdraw, revoke, ask, scope, sign, rule, stop_with_dropout, submit, two_misses, register,
-  run_of, retract,
+  run_of, retract, withdraw_recording,
 }
 
 with scenarios
@@ -649,6 +649,7 @@ fn set_up_team(name: Str) -> Customer {
   _ = sign(team.lead, model, wide)
   _ = ask(team.reader, model, wide)
   _ = withdraw(team.lead, team.compare(model, dry_100, two_misses).text_at("id"))
+  _ = withdraw_recording(team.lead, team.compare(model, dry_100, two_misses).text_at("recording"))
   _ = retract(team.modeler, team.compare(model, dry_100, real_stop).text_at("id"))
   _ = team.compare(model, Condition { ..dry_100, surface: "wet" }, two_misses)
 
@@ -667,6 +668,7 @@ fn set_up_team(name: Str) -> Customer {
     (team.specialist, "PUT /criteria/:maneuver"),
     (team.specialist, "POST /comparisons/:id/stretches/:number/ruling"),
     (team.lead, "POST /comparisons/:id/withdrawal"),
+    (team.lead, "POST /recordings/:id/withdrawal"),
     (team.lead, "POST /models/:id/approvals"),
     (team.lead, "POST /models/:id/revocations"),
   ] {

@@ -5,6 +5,7 @@ import ./access { Stamp }
 import ./conditions { Condition }
 import ./criteria { Band, Criteria }
 import ./evidence { Comparison, Retraction, Ruling, Status, Withdrawal }
+import ./recordings { Recordings }
 import ./stretches { Kind }
 import ./units { Fixed }
 
@@ -21,15 +22,15 @@ pub data Summary {
 
 pub Summary is Json
 
-pub fn summary(id: Str, comparison: Comparison) -> Summary {
+pub fn summary(id: Str, comparison: Comparison, recordings: Recordings) -> Summary {
   Summary {
     id,
     model: comparison.model,
     recording: comparison.recording,
     condition: comparison.condition,
-    status: comparison.status(),
+    status: comparison.status(recordings),
     submitted: comparison.submitted,
-    withdrawn: comparison.withdrawn,
+    withdrawn: comparison.withdrawal(recordings),
     retracted: comparison.retracted,
   }
 }
@@ -66,7 +67,7 @@ pub data Report {
 
 pub Report is Json
 
-pub fn report(id: Str, comparison: Comparison) -> Report {
+pub fn report(id: Str, comparison: Comparison, recordings: Recordings) -> Report {
   found = comparison.findings
 
   // With its stretches unlisted, all of a channel's time would seem to agree.
@@ -81,7 +82,7 @@ pub fn report(id: Str, comparison: Comparison) -> Report {
   })
 
   Report {
-    summary: format.Flat(summary(id, comparison)),
+    summary: format.Flat(summary(id, comparison, recordings)),
     criteria: comparison.criteria,
     recording_onset_s: Fixed.units(found.recorded_onset),
     simulation_onset_s: Fixed.units(found.simulated_onset),

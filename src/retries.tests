@@ -4,7 +4,7 @@ import server/scenarios { Reply, TestClient, power_loss, start }
 import ./main
 import ./scenes {
   Person, admin_settings, dry_100, grant, join, lone_admin, real_stop, record, register, revoke,
-  rule, run_of, sign, submit, two_misses, usual_criteria, withdraw, retract,
+  rule, run_of, sign, submit, two_misses, usual_criteria, withdraw, retract, withdraw_recording,
 }
 
 with scenarios
@@ -27,6 +27,7 @@ fn write_everything(by: TestClient, colleague: Person) -> List<Reply> {
   revoked = revoke(keyed(by, "revocation"), model)
   retracted = retract(keyed(by, "retraction"), comparison)
   withdrawn = withdraw(keyed(by, "withdrawal"), comparison)
+  recording_withdrawn = withdraw_recording(keyed(by, "recording-withdrawal"), recording)
   [
     granted,
     criteria,
@@ -39,6 +40,7 @@ fn write_everything(by: TestClient, colleague: Person) -> List<Reply> {
     revoked,
     retracted,
     withdrawn,
+    recording_withdrawn,
   ]
 }
 

@@ -28,8 +28,8 @@ fn rule(
   database.write(request, caller, (state, tx) => {
     ruling = Ruling { verdict: new.verdict, reason: new.reason, by: access.stamp(state, tx, :rule) }
     var comparison = error.found(state.comparisons.get(id))
-    comparison.rule(number, ruling)
-    comparison_status = comparison.status()
+    comparison.rule(number, ruling, state.recordings)
+    comparison_status = comparison.status(state.recordings)
     state.comparisons.put(id, comparison)
     Created(Ruled { ruling, comparison_status }).respond()
   })
@@ -42,9 +42,9 @@ fn withdraw(caller: SignedIn<Text>, request: Request, id: Str, new: NewWithdrawa
     withdrawal = Withdrawal { reason: new.reason, by: access.stamp(state, tx, :withdraw) }
     tx.allow_when_full()
     var comparison = error.found(state.comparisons.get(id))
-    comparison.withdraw(withdrawal)
+    comparison.withdraw(withdrawal, state.recordings)
     state.comparisons.put(id, comparison)
-    http.json_of(200, reports.summary(id, comparison))
+    http.json_of(200, reports.summary(id, comparison, state.recordings))
   })
 }
 
@@ -55,8 +55,8 @@ fn retract(caller: SignedIn<Text>, request: Request, id: Str, new: NewRetraction
     retraction = Retraction { reason: new.reason, by: access.stamp(state, tx, :retract) }
     tx.allow_when_full()
     var comparison = error.found(state.comparisons.get(id))
-    comparison.retract(retraction)
+    comparison.retract(retraction, state.recordings)
     state.comparisons.put(id, comparison)
-    http.json_of(200, reports.summary(id, comparison))
+    http.json_of(200, reports.summary(id, comparison, state.recordings))
   })
 }

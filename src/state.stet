@@ -174,7 +174,7 @@ pub State is saved_state.Stored {
       (none, some(approval)) = (earlier, new) else return true
       access.is_true_stamp(approval.signed, before, tx, :sign)
         and (approval.ended?.by else approval.signed) == approval.signed
-        and support.grounds(comparisons, standards, approval.model, approval.condition)
+        and support.grounds(comparisons, recordings, standards, approval.model, approval.condition)
           == :signable(approval.comparisons)
     })
 

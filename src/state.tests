@@ -156,7 +156,11 @@ test "findings are never changed or removed" {
 fn ruled(verdicts: [Verdict], by: Str = "specialist") -> Comparison {
   var comparison = unruled()
   for number, verdict in verdicts {
-    comparison.rule(number, Ruling { verdict, reason: "why", by: stamp_of(by) })
+    comparison.rule(
+      number,
+      Ruling { verdict, reason: "why", by: stamp_of(by) },
+      State {}.recordings,
+    )
   }
 
   comparison
