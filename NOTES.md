@@ -30,6 +30,7 @@
 15. A new signature stands only on comparisons that were judged by the criteria in force when it's given.
 16. Nothing is signed, and no study is covered, on the strength of a withdrawn recording, even if an
     upload races the withdrawal.
+17. Once a start has added an admin, no earlier admin is ever one again.
 
 ## Other rules
 - Saved comparisons are never worked out again, whatever changes in the program, and saved data always
@@ -85,4 +86,5 @@
 - A write that's retried under its idempotency key gets its first reply for a day, even if the
   criteria have changed. It gets 409 `already_done` if that reply was over 1 MiB or its author's roles
   have been set since, and a run that's uploaded again gets 403 if they've lost the role.
+- Data from an earlier release may have several admins. They all stay until a start adds a new one.
 - Taking away someone's role leaves their rulings and signatures in force.

@@ -11,6 +11,12 @@ vehicle model only for the conditions that its evidence covers. A *condition* is
 
 It listens on `HOST` and `PORT` (127.0.0.1:8080), and keeps its data in `DATA` (data/).
 
+**Passwords can't be changed,** and a new `ADMIN_PASSWORD` under an old name is ignored. The remedy for a
+leak of the admin's is to restart with a new password and an `ADMIN_NAME` that no member has. A start that
+adds an admin makes every earlier admin an ordinary member for good, and one that adds none changes nobody,
+so log in as the new admin to be sure. The old ones keep their sessions and the roles that they were
+granted. Clear those, and look in `GET /members` for any that they gave to others.
+
 The service is for a carmaker's own network, and everyone who can reach it is trusted not to overload
 it. Anyone may join, an upload is received before its sender's role is checked, and there's no storage
 quota.
@@ -234,4 +240,5 @@ recording is.
 - That a model's lists have only its own comparisons and approvals, and a maneuver shows its own criteria.
 - That each route that reads asks for the right role, and that no reply leaks a model to someone with
   no role, or samples and stretches to a reader.
+- That a new admin replaces every earlier one.
 - Surviving crashes, retries and races. Each race has about 300 runs, which isn't every order.

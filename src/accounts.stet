@@ -5,7 +5,7 @@ import json { Json }
 import server/http { Anyone, NoLimit, Request, Response, SignedIn, Staff }
 import server/members
 import server/verbs { Verbs }
-import ./access { Role }
+import ./access { Role, admin_rank }
 import ./pages
 import ./state { database }
 
@@ -20,6 +20,24 @@ pub fn add_routes(edit router: http.Router<Text>) {
     group.write("POST /join", join)
     group.write("POST /login", log_in)
   })
+}
+
+// A new admin replaces every earlier one in the same change, since a leaked password can't be
+// changed. They stay members, and keep the roles that they were granted.
+pub fn add_admin_from_env() {
+  members.add_admin_from_env_with(
+    "ADMIN_NAME",
+    "ADMIN_PASSWORD",
+    database,
+    admin_rank,
+    (draft, new) => {
+      for member in draft.tx.members.list().items {
+        if member.role >= admin_rank and member.id != new.id {
+          members.set_role(edit draft.tx, member.id, 0, members.allowed_by_app(), database)
+        }
+      }
+    },
+  )
 }
 
 // server/members limits the rate of these two itself.
