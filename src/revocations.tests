@@ -1,9 +1,9 @@
 // A revocation ends what it can, and says what it couldn't.
-import json
-import server/scenarios
-import ./benches { Bench, refusal, track, with_model }
-import ./conditions { Condition }
-import ./scenes { dry_100, revoke, scope, sign }
+import json { Json }
+import server/scenarios { Reply }
+import ./benches { Bench, refusal, track, track_criteria, with_model }
+import ./conditions { Condition, Scope }
+import ./scenes { ask, dry_100, revoke, scope, sign }
 
 with scenarios
 
@@ -25,5 +25,58 @@ test "a revocation lists a mistyped surface as not signed" {
     wet = revoke(bench.team.lead, bench.model, scope([100], ["wet"]))
     expect wet.status() == 200 and wet.json_at("not_signed") == "[]"
     expect refusal(revoke(bench.team.lead, bench.model, scope([100], ["wet"]))) == "409 not_signed"
+  })
+}
+
+// One of two things, or both in either order.
+type Choice = first | second | both | both_reversed
+
+fn Choice.of<T: Copy>(self, one: T, other: T) -> List<T> {
+  match self {
+    :first => [one]
+    :second => [other]
+    :both => [one, other]
+    :both_reversed => [other, one]
+  }
+}
+
+fn scope_of(speeds: Choice, surfaces: Choice, maneuvers: Choice) -> Text {
+  scope(speeds.of(60, 100), surfaces.of("dry", "wet"), maneuvers.of("braking", "steering"))
+}
+
+data Listed is Json { condition: Condition, standing: Text = "" }
+
+fn listed(reply: Reply, field: Str) -> List<Listed> {
+  json.decode<List<Listed>>(reply.json_at(field))
+}
+
+test "a revocation accounts for each condition of its scope once, in coverage's order" (
+  is_signed: [Bool; 8],
+  speeds: Choice,
+  surfaces: Choice,
+  maneuvers: Choice,
+) {
+  set_time_limit(5m)
+  with_model(bench => {
+    (team, model) = (bench.team, bench.model)
+    expect team.specialist.put("/criteria/steering", track_criteria()).status() == 200
+    for i, condition in json.decode<Scope>(scope_of(:both, :both, :both)).conditions() {
+      if is_signed[i] { bench.sign_for(condition) }
+    }
+
+    asked = scope_of(speeds, surfaces, maneuvers)
+    before = listed(ask(team.reader, model, asked), "conditions")
+    covered = before.filter(it => it.standing == "approved").map(it => copy it.condition)
+    others = before.filter(it => it.standing != "approved").map(it => copy it.condition)
+
+    reply = revoke(team.lead, model, asked)
+    if covered.is_empty() {
+      expect refusal(reply) == "409 not_signed"
+    } else {
+      expect listed(reply, "approvals").map(it => copy it.condition) == covered
+      expect reply.json_at("not_signed") == json.encode(others)
+    }
+
+    expect listed(ask(team.reader, model, asked), "conditions").all(it => it.standing != "approved")
   })
 }
