@@ -138,6 +138,9 @@ take `?limit=`, and `?from=` with the last page's `next`. A failure has an `erro
   with the bands in the same order. If nothing blocks a condition, but all of its accepted comparisons
   have other criteria, signing gets 409 `beyond_evidence` with the reason `outdated_criteria`. New
   criteria change no earlier signature, block, status or standing.
+- **A revocation** ends what it can. Its reply has those `approvals`, and in `not_signed` each other
+  condition of its scope, in the order that coverage lists them. Look there for a mistyped surface. If it
+  ends nothing, it gets 409 `not_signed`.
 - **A study is covered** if each of its conditions is `approved`. Otherwise a condition's `standing`
   is `not_signed`, `no_accepted_comparison`, `awaiting_rulings` or `rejected_comparison`.
 
@@ -227,8 +230,9 @@ recording is.
 - That a route passes on what it was sent: the right recording's samples, the model, comparison and stretch
   that were named, the verdict that was given.
 - That a report shows the status, stretches and figures that were found, and that its five times are right.
-- That a revocation ends every signature in its scope, and that the routes for a withdrawal and a
-  retraction save one.
+- That a revocation ends every signature in its scope, and lists the rest as `not_signed`.
+- That the routes for a withdrawal and a retraction save one, and that a comparison which is withdrawn
+  with its recording shows that reason and name.
 - That a valid request succeeds, and which refusal another gets. That includes runs that can't be
   compared, and `try_again` for criteria that change while a run is compared.
 - That "too many" means over 2,000 stretches in all.

@@ -135,15 +135,21 @@ spec fn Approval.is_sound(self, state: State, signed: Stamp) -> Bool {
 
 data Revocation is Json { scope: Scope, reason: Reason }
 
+// `not_signed` has the conditions that had nothing to end, so that a mistyped one shows.
+data Revoked is Json { approvals: List<ApprovalView>, not_signed: List<Condition> }
+
 fn revoke(caller: SignedIn<Text>, request: Request, id: Str, asked: Revocation) -> Response {
   database.write(request, caller, (state, tx) => {
     ending = Ending { reason: asked.reason, by: access.stamp(state, tx, :sign) }
     _ = error.found(state.models.get(id))
     tx.allow_when_full()
 
-    var approvals = List<ApprovalView>()
+    var approvals = List<ApprovalView>(), not_signed = List<Condition>()
     for condition in asked.scope.conditions() {
-      if end_current(edit state, id, condition, ending) is some(ended) { approvals.push(ended) }
+      match end_current(edit state, id, condition, ending) {
+        some(ended) => approvals.push(ended)
+        none => not_signed.push(condition)
+      }
     }
 
     // This is likely to be a typing mistake, and the lead mustn't think that it worked.
@@ -151,7 +157,7 @@ fn revoke(caller: SignedIn<Text>, request: Request, id: Str, asked: Revocation) 
       fail error.conflict("none of that is signed", code: "not_signed")
     }
 
-    http.json_of(200, Approvals { approvals })
+    http.json_of(200, Revoked { approvals, not_signed })
   })
 }
 
