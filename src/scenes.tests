@@ -63,6 +63,18 @@ pub fn run_of(decel: [F64?], start: F64 = 0.0) -> Upload {
   }
 }
 
+// Five seconds of braking, with `rate` samples in each, on a clock that begins at `start`.
+pub fn sampled_stop(rate: Int, start: F64) -> Upload {
+  times = List.filled_by(5 * rate + 1, i => F64(i) / F64(rate))
+  Upload {
+    times_s: times.map(t => start + t),
+    channels: Map.of_pairs([
+      ("pedal", times.map(t => some(min(1.0, 0.7 * t)))),
+      ("decel", times.map(t => some(min(8.0, 4.0 * t)))),
+    ]),
+  }
+}
+
 pub const real_stop: List<F64?> = [0.0, 2.0, 8.0, 8.0, 8.0, 3.0]
 
 pub fn record(by: TestClient, condition: Condition, series: Upload, vehicle: Str = "P1") -> Reply {
