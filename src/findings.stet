@@ -278,7 +278,7 @@ spec fn is_onset(at: Int, is_upward: Bool, series: Series, criteria: Criteria) -
 }
 
 // The window reaches the least duration, and both runs' finishes or else the recording's end. It
-// goes no farther.
+// goes no farther. A simulation that ends one or two microseconds before the recording ends it.
 spec fn Findings.has_whole_window(
   self,
   recorded: Series,
@@ -294,8 +294,13 @@ spec fn Findings.has_whole_window(
           and @duration == max(max(recorded_end, simulated_end), least)
       }
     }
-    none => recorded.times_s.last() is some(last)
-      and @duration == max(last.units - @recorded_onset, least)
+    none => {
+      (some(real), some(model)) =
+        (recorded.times_s.last(), simulated.times_s.last()) else return false
+      (recorded_end, simulated_end) = (real.units - @recorded_onset, model.units - @simulated_onset)
+      is_just_short = simulated_end == recorded_end - 1 or simulated_end == recorded_end - 2
+      @duration == max(if is_just_short { simulated_end } else { recorded_end }, least)
+    }
   }
 }
 

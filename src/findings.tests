@@ -1,6 +1,6 @@
 import json
 import ./criteria { Band }
-import ./scenes { real_stop, run_of, usual_criteria }
+import ./scenes { real_stop, run_of, sampled_stop, usual_criteria }
 import ./series { Upload }
 import ./units { Fixed }
 
@@ -33,6 +33,36 @@ test "runs on different clocks are aligned at the trigger" {
     duration: 4 * second,
     items: [],
   }
+}
+
+type Rate = Int where 1 <= it <= 1_024
+type Micros = Int where 0 <= it < 1_000_000
+
+test "a run agrees with itself at any rate, whatever the two clocks are" (
+  rate: Rate,
+  real: (i16, Micros),
+  model: (i16, Micros),
+) {
+  starts = [real, model].map(((seconds, micros)) => F64(seconds) + F64(micros) / 1e6)
+
+  // At 128 Hz, every other time is halfway between two microseconds.
+  for hertz in [rate, 128] {
+    expect compared(sampled_stop(hertz, starts[0]), sampled_stop(hertz, starts[1])).items == []
+  }
+}
+
+test "only with no finish does a simulation that's one or two microseconds short end the window" {
+  (short_by, spare, has_finish) = (each(-3..=4), each(-1..=4), each(false, true))
+  var simulated = run_of(real_stop), criteria = usual()
+  simulated.times_s[5] -= F64(short_by) / 1e6
+  criteria.max_step_s = 2
+  criteria.min_duration_s = Fixed.units(4 * second - spare)
+  if has_finish { criteria.finish = Finish { channel: "decel", threshold: 3 } }
+
+  found = compared(run_of(real_stop), simulated, criteria)
+  cut = if has_finish { min(short_by, 0) } else if short_by is 1 | 2 { short_by } else { 0 }
+  expect found.duration == 4 * second - min(cut, spare)
+  expect found.items.is_empty() == (found.duration <= 4 * second - max(short_by, 0))
 }
 
 test "a model that responds late isn't shifted until it fits" {

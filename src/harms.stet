@@ -274,6 +274,22 @@ pub proof fn averaging_hides_nothing(
   prove unaveraged(averaged.findings, channel) == stretches.find(pair)
 }
 
+// With no finish, whatever was simulated, the window lasts for the least duration, and leaves out
+// at most the recording's last two microseconds.
+pub proof fn no_simulation_cuts_the_window_short(
+  recorded: Series,
+  simulated: Series,
+  comparison: Comparison,
+) {
+  spec found = comparison.findings
+
+  require found.are_of(recorded, simulated, comparison.criteria)
+  require comparison.criteria.finish is none
+  claim found.duration >= comparison.criteria.min_duration_s.units
+  claim recorded.times_s.last() is some(last)
+    and found.recorded_onset + found.duration >= last.units - 2
+}
+
 // With a finish, whatever was simulated, the window has a recorded sample at which the recording
 // finishes, or else it runs past the recording's last row.
 pub proof fn no_simulation_ends_the_window_early(
