@@ -31,6 +31,7 @@
 16. Nothing is signed, and no study is covered, on the strength of a withdrawn recording, even if an
     upload races the withdrawal.
 17. Once a start has added an admin, no earlier admin is ever one again.
+18. No simulation shortens the window by more than two microseconds, or below `min_duration_s`.
 
 ## Other rules
 - Saved comparisons are never worked out again, whatever changes in the program, and saved data always
@@ -75,6 +76,8 @@
   it leaves again. So on a channel that starts near 0, a `finish` leaves only `min_duration_s` judged.
 - If the window ends between two samples of a run, the later one is still needed. If that's `null` or
   too far off, the window's last part is missing.
+- If a simulation ends the window a microsecond or two early, and the recording has a row at just that
+  time, its later rows aren't judged, even if they're `null`.
 - Runs aren't compared if either lacks a channel of the criteria, or its trigger is crossed before its
   first sample or never. Nor are they if the trigger channel has a gap anywhere up to the crossing,
   even a `null` in the first row. If the maneuver is known to start later, upload it without that part.

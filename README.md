@@ -88,7 +88,9 @@ take `?limit=`, and `?from=` with the last page's `next`. A failure has an `erro
 - **Alignment.** Each run's time 0 is where the trigger channel first reaches the threshold, in
   either direction. That channel may have no gap until then. Runs that reach it in opposite
   directions get 422 `other_direction`. The runs may have different clocks and sample rates.
-- **The window** is from there to the recording's end, and is at least `min_duration_s` long.
+- **The window** is from there to the recording's end, and is at least `min_duration_s` long. Rounding
+  can leave a simulation's last sample one or two microseconds before the recording's, and the window then
+  ends at the simulation's. With three or more, or with a `finish`, the missing time is `not_simulated`.
 - **A finish,** such as `"finish": {"channel": "speed", "threshold": 5}`, ends the window with the
   maneuver instead. A run finishes at its first sample after time 0 whose value in that channel is from
   minus to plus the threshold. With no such sample, it's taken to finish `max_step_s` after its last, so
@@ -164,7 +166,8 @@ recording is.
   and it isn't withdrawn or retracted and doesn't have too many stretches. A ruling settles one stretch.
 - In an accepted comparison, both runs have every channel, the driver's input included, for the whole
   window. Each moment is inside the band or in an accepted `outside_band` stretch.
-- A comparison is never accepted if its recording has a `null` in one of its channels, in the window.
+- A comparison is never accepted if its recording has a `null` in one of its channels, in the window. If the
+  window ends between two rows, that includes the later one.
 - With a `finish`, a comparison is never accepted unless each run has a sample in the window at which it
   finishes. No simulation can end the window before the recording finishes.
 - A moment of the window that's known to be outside the band blocks its condition, until its stretch is
@@ -179,8 +182,8 @@ recording is.
 - Each run's time 0 is where its trigger channel first reaches the threshold, rounded down to a
   microsecond. Runs aren't compared if that channel has a gap until then, or if they reach it in
   opposite directions.
-- The window runs to the recording's end, or with a `finish` to the later of the runs' finishes. It lasts
-  for `min_duration_s` if that's longer.
+- The window runs to the recording's end, or to the simulation's if that's one or two microseconds sooner.
+  With a `finish`, it runs to the later of the runs' finishes. It lasts for `min_duration_s` if that's longer.
 - In each channel, time that's in no stretch was recorded, was simulated and is inside the band, if there
   is one. Time is a `gap` just when the recording lacks it, and `not_simulated` just when only the
   simulation does.
@@ -235,6 +238,7 @@ recording is.
   with its recording shows that reason and name.
 - That a valid request succeeds, and which refusal another gets. That includes runs that can't be
   compared, and `try_again` for criteria that change while a run is compared.
+- That two microseconds are enough for a run to agree with itself on another clock.
 - That "too many" means over 2,000 stretches in all.
 - The order of a reply's conditions and of different channels' stretches, and so that adding an average
   changes no other stretch's number.

@@ -12,6 +12,9 @@ import ./traces { Line, Onset, Trace }
 // Far more than a specialist could rule on.
 const max_stretches = 2_000
 
+// In microseconds. Rounding two runs' times and onsets can put their ends this far apart.
+const rounding_slack = 2
+
 pub data Finding { channel: Text, stretch: Stretch }
 
 // Times are in microseconds. Each onset is on its own run's clock, and the rest count from there.
@@ -168,15 +171,16 @@ fn align(recorded: Series, simulated: Series, criteria: Criteria) -> Findings {
     fail error.new(422, "the runs were triggered in opposite directions", code: "other_direction")
   }
 
-  // Neither run can shorten what's compared by ending early.
+  // Neither run can shorten what's compared by ending early, beyond what rounding explains.
   end = if criteria.finish is some(finish) {
     max(
       finish_time(recorded, recorded_onset.at, finish, criteria.max_step_s.units),
       finish_time(simulated, simulated_onset.at, finish, criteria.max_step_s.units),
     )
   } else {
-    recorded_end = recorded.times_s.last() else panic("a series with an onset has times")
-    recorded_end.units - recorded_onset.at
+    recorded_end = end_time(recorded, recorded_onset.at)
+    simulated_end = end_time(simulated, simulated_onset.at)
+    if 0 < recorded_end - simulated_end <= rounding_slack { simulated_end } else { recorded_end }
   }
 
   Findings {
@@ -185,6 +189,11 @@ fn align(recorded: Series, simulated: Series, criteria: Criteria) -> Findings {
     duration: max(end, criteria.min_duration_s.units),
     items: [],
   }
+}
+
+fn end_time(series: Series, origin: Int) -> Int {
+  last = series.times_s.last() else panic("a series with an onset has times")
+  last.units - origin
 }
 
 fn finish_time(series: Series, origin: Int, finish: Finish, max_step: Int) -> Int {

@@ -12,8 +12,8 @@ import ./support
 import ./traces { Trace }
 
 // Whatever was simulated and however specialists rule, a comparison isn't accepted if its recording
-// was uploaded with a null in a compared channel, at the trigger or after it. With a finish, that's
-// up to the window's end.
+// was uploaded with a null in a compared channel, at the trigger or after it. That's up to the
+// window's end, or the next row if the window ends between two.
 pub proof fn a_null_is_never_accepted(
   upload: Upload,
   recorded: Series,
@@ -28,13 +28,13 @@ pub proof fn a_null_is_never_accepted(
   require upload.channels.get(channel) is some(sent) and sent.get(index) is some(none)
   require recorded.times_s.get(index) is some(time)
     and time.units >= comparison.findings.recorded_onset
-    and (comparison.criteria.finish is none
-      or time.units <= comparison.findings.recorded_onset + comparison.findings.duration)
+  require every earlier in recorded.times_s[..index] {
+    earlier.units < comparison.findings.recorded_onset + comparison.findings.duration
+  }
+
   claim comparison.outcome() is not :accepted
 
   found = comparison.findings
-  times = recorded.times_s
-  prove every i in index..times.size { times[index].units <= times[i].units }
   prove every pair: Pair {
     if found.is_pair(pair, recorded, simulated, comparison.criteria, channel)
         and are_found_in(
@@ -46,6 +46,7 @@ pub proof fn a_null_is_never_accepted(
     }
   } by {
     prove pair.recorded.samples[index].value is none
+    prove pair.recorded.samples[index].at <= pair.end or not is_recorded(pair, pair.end - 1)
     prove any stretch in in_channel(found.items, channel) { stretch.kind is :gap }
   }
 }
@@ -285,6 +286,7 @@ pub proof fn no_simulation_cuts_the_window_short(
 
   require found.are_of(recorded, simulated, comparison.criteria)
   require comparison.criteria.finish is none
+
   claim found.duration >= comparison.criteria.min_duration_s.units
   claim recorded.times_s.last() is some(last)
     and found.recorded_onset + found.duration >= last.units - 2
