@@ -13,6 +13,7 @@ data Saved is Json { id: Text }
 data Stretch is Json { number: Int, channel: Text }
 data Report is Json { id: Text, status: Text, too_many_stretches: Bool, stretches: List<Stretch> }
 data Answer is Json { covered: Bool, conditions: List<json.RawJson> }
+data Revoked is Json { not_signed: List<json.RawJson> }
 data Series is Json { times_s: List<F64>, channels: Map<Text, List<F64?>> }
 
 // Starts the server, and waits until it says that it's ready.
@@ -130,8 +131,17 @@ fn main() {
     }
   }
 
-  retraction = json.object().put("reason", "x".repeat(2_000)).finish()
-  _ = api.post_json<json.RawJson>("/comparisons/{report.id}/retraction", retraction)
+  longest_reason = json.object().put("reason", "x".repeat(2_000)).finish()
+  _ = api.post_json<json.RawJson>("/comparisons/{report.id}/retraction", longest_reason)
+  _ = api.post_json<json.RawJson>("/recordings/{recording}/withdrawal", longest_reason)
+  if api.get_json<Report>("/comparisons/{worst.id}").status != "withdrawn" {
+    panic("a comparison outlasts its recording")
+  }
+
+  revocation: Text = `{"reason": "new tires", "scope": ` + widest + "}"
+  revoked = api.post_json<Revoked>("/models/{model}/revocations", revocation)
+  if revoked.not_signed.size != 20_039 { panic("the widest revocation is misreported") }
+
   download = api.request("/comparisons/{report.id}/series", web.Request { max_body: 40 << 20 })
   if json.decode<Series>(download.body).times_s.size != samples { panic("the series is lost") }
   if exec.stop(server, :term, 10s) is not :exited(0) { panic("the server didn't stop cleanly") }
