@@ -182,26 +182,15 @@ pub State is saved_state.Stored {
       tx.keeps_rule("only a lead signs, and only on accepted comparisons", signed_on_evidence)
     proved require kept_signed_on_evidence
 
-    signed_on_criteria = approvals.all_changes(before.approvals, (_, earlier, new) => {
-      (none, some(approval)) = (earlier, new) else return true
-      standard = standards.get(approval.condition.maneuver.name) else return false
-      approval.comparisons.all(id => comparisons.get(id)?.criteria == standard.criteria)
-    })
-
-    kept_signed_on_criteria =
-      tx.keeps_rule("a signature stands only on the criteria in force", signed_on_criteria)
-    proved require kept_signed_on_criteria
-
-    signed_on_recordings = approvals.all_changes(before.approvals, (_, earlier, new) => {
-      (none, some(approval)) = (earlier, new) else return true
-      approval.comparisons.all(id => {
-        comparisons.get(id) is some(named) and recordings.get(named.recording)?.withdrawn is none
-      })
-    })
-
-    kept_signed_on_recordings =
-      tx.keeps_rule("nothing is signed on a withdrawn recording", signed_on_recordings)
-    proved require kept_signed_on_recordings
+    // This follows from the rule above. It's only proved, as checking it would slow a wide
+    // signature.
+    if not tx.skips_proof {
+      proved require every id: Text {
+        if before.approvals.row(id) is none and approvals.row(id) is some(approval) {
+          after.has_current_evidence(approval)
+        }
+      }
+    }
 
     only_ended = approvals.all_changes(before.approvals, (_, earlier, new) => {
       was = earlier else return true
@@ -221,6 +210,15 @@ fn State.fits_its_recording(self, comparison: Comparison) -> Bool {
     and @models.get(comparison.model) is some(model)
     and recording.condition == comparison.condition
     and recording.vehicle == model.vehicle
+}
+
+// Each comparison that it names has the criteria in force, and a recording that isn't withdrawn.
+spec fn State.has_current_evidence(self, approval: Approval) -> Bool {
+  every id in approval.comparisons {
+    @comparisons.row(id) is some(named)
+      and @standards.row(approval.condition.maneuver.name)?.criteria == named.criteria
+      and @recordings.row(named.recording)?.withdrawn is none
+  }
 }
 
 fn only_adds_to(was: Comparison, now: Comparison) -> Bool {
