@@ -198,6 +198,12 @@ pub proof fn an_excursion_always_counts(
 
   if comparison.findings.too_many_stretches { return }
   has_its_stretches(comparison, recorded, simulated, channel, pair)
+
+  // Without this step, the next one takes a long search.
+  prove any stretch in stretches.find(pair) {
+    stretch.kind is :outside_band and stretch.from <= at < stretch.to
+  }
+
   prove any stretch in in_channel(comparison.findings.items, channel) {
     stretch.kind is :outside_band and stretch.from <= at < stretch.to
   }
