@@ -166,8 +166,8 @@ recording is.
   and it isn't withdrawn or retracted and doesn't have too many stretches. A ruling settles one stretch.
 - In an accepted comparison, both runs have every channel, the driver's input included, for the whole
   window. Each moment is inside the band or in an accepted `outside_band` stretch.
-- A comparison is never accepted if its recording has a `null` in one of its channels, in the window. If the
-  window ends between two rows, that includes the later one.
+- A comparison is never accepted if its recording has a `null` in one of its channels, in the window. If
+  the window ends between two rows, that includes the later one.
 - With a `finish`, a comparison is never accepted unless each run has a sample in the window at which it
   finishes. No simulation can end the window before the recording finishes.
 - A moment of the window that's known to be outside the band blocks its condition, until its stretch is
@@ -182,8 +182,9 @@ recording is.
 - Each run's time 0 is where its trigger channel first reaches the threshold, rounded down to a
   microsecond. Runs aren't compared if that channel has a gap until then, or if they reach it in
   opposite directions.
-- The window runs to the recording's end, or to the simulation's if that's one or two microseconds sooner.
-  With a `finish`, it runs to the later of the runs' finishes. It lasts for `min_duration_s` if that's longer.
+- The window runs to the recording's end, or to the simulation's if that's one or two microseconds
+  sooner. With a `finish`, it runs to the later of the runs' finishes. Either way, it lasts for
+  `min_duration_s` if that's longer.
 - In each channel, time that's in no stretch was recorded, was simulated and is inside the band, if there
   is one. Time is a `gap` just when the recording lacks it, and `not_simulated` just when only the
   simulation does.
@@ -219,9 +220,10 @@ recording is.
 
 **Proved for every route, and also checked on every write:**
 - A signature needs an accepted comparison of its model and condition, and none that blocks it. It names
-  no comparison that had been retracted or withdrawn, or that was judged by other criteria than those in force.
+  no comparison that had been retracted or withdrawn, and only ones that were judged by the criteria in
+  force.
 - A new comparison has its recording's vehicle and condition, and the criteria that are in force.
-- A withdrawn recording gains no comparison, and none of its comparisons is ever changed.
+- A withdrawn recording gains no comparison, and its comparisons gain no ruling or retraction.
 - Only the admin grants roles, only specialists set criteria or rule, and only leads sign, revoke or
   withdraw. An upload needs the role that Routes gives. All but a grant bear their author's own name.
 - Only the member who submitted a comparison retracts it, as a modeler and under their own name.

@@ -14,8 +14,7 @@ import ./units { Reason }
 pub data Approval {
   model: Text,
   condition: Condition,
-  // those that were accepted when it was signed, under that day's criteria
-  comparisons: List<Text>,
+  comparisons: List<Text>,  // those that it was signed on, as `support.grounds` gave them
   signed: Stamp,
   ended: Ending? = none,
 }
