@@ -1,19 +1,20 @@
 // A doubtful run is submitted for a model that's already signed, and mustn't go unnoticed.
 import server/scenarios { Reply, power_loss, start }
+import ./criteria { Band }
 import ./main
-import ./scenes {
-  Team, admin_settings, dry_100, lone_admin, record, register, rule, run_of, sign, stretches_in,
-  submit, usual_criteria, withdraw, retract,
-}
 import ./series { Upload }
+import ./tests/helpers/runs { decel_band, dry_100, run_of, short_stop, usual_with_bands }
+import ./tests/helpers/scenes {
+  Team, admin_settings, lone_admin, record, register, retract, rule, set_criteria, sign,
+  stretches_in, submit, withdraw,
+}
 
 with scenarios
 
 const good_pedal: List<F64?> = [0.0, 0.5, 1.0, 1.0, 1.0]
-const good_decel: List<F64?> = [0.0, 2.0, 8.0, 8.0, 3.0]
 
 // The good run, but for what's given.
-fn run(pedal: [F64?] = good_pedal, decel: [F64?] = good_decel) -> Upload {
+fn run(pedal: [F64?] = good_pedal, decel: [F64?] = short_stop) -> Upload {
   var upload = run_of(decel)
   upload.channels["pedal"] = copy pedal
   upload
@@ -25,12 +26,11 @@ data Signed { team: Team, model: Text }
 fn with_signed_model(scene: fn(Signed), has_pedal_band: Bool = false) {
   scenarios.run(main.main, settings: admin_settings, () => {
     team = lone_admin().as_team()
-    var criteria = usual_criteria.replace(`"min_duration_s": 4`, `"min_duration_s": 3`)
     if has_pedal_band {
-      criteria = criteria.replace("}]", `}, {"channel": "pedal", "tolerance": 0.1}]`)
+      criteria = usual_with_bands([decel_band, Band { channel: "pedal", tolerance: 0.1 }])
+      expect set_criteria(team.specialist, criteria).status() == 200
     }
 
-    expect team.specialist.put("/criteria/braking", criteria).status() == 200
     signed = Signed { team, model: register(team.modeler).text_at("id") }
     expect signed.compare().text_at("status") == "accepted"
     expect sign(team.lead, signed.model).status() == 201

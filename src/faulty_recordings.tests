@@ -1,20 +1,20 @@
 // A lead withdraws a recording, and with it every comparison that was made with it.
 import server/scenarios { Reply, anonymous, power_loss, start }
-import ./benches { Bench, refusal, too_weak, track, with_model }
+import ./benches { Bench, refusal, with_model }
 import ./conditions { Condition }
-import ./scenes {
-  dry_100, log_in, record, register, retract, rule, run_of, sign, submit, withdraw,
-  withdraw_recording,
+import ./tests/helpers/runs { dry_100, run_of, short_stop, too_weak }
+import ./tests/helpers/scenes {
+  log_in, record, register, retract, rule, sign, submit, withdraw, withdraw_recording,
 }
 
 with scenarios
 
 // Returns the recording's id.
-fn Bench.record(self, decel: [F64?] = track) -> Text {
+fn Bench.record(self, decel: [F64?] = short_stop) -> Text {
   record(@team.modeler, dry_100, run_of(decel)).text_at("id")
 }
 
-fn Bench.submit_against(self, recording: Str, simulated: [F64?] = track) -> Reply {
+fn Bench.submit_against(self, recording: Str, simulated: [F64?] = short_stop) -> Reply {
   submit(@team.modeler, @model, recording, dry_100, run_of(simulated))
 }
 
@@ -110,7 +110,7 @@ test "a comparison that was withdrawn with its recording keeps its record, and t
 test "a withdrawn recording is refused before its vehicle, its condition or the run is looked at" {
   with_model(bench => {
     team = bench.team
-    recording = record(team.modeler, dry_100, run_of(track), vehicle: "P2").text_at("id")
+    recording = record(team.modeler, dry_100, run_of(short_stop), vehicle: "P2").text_at("id")
     expect withdraw_recording(team.lead, recording).status() == 200
 
     (wet, run) = (Condition { ..dry_100, surface: "wet" }, run_of([0.0]))

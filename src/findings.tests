@@ -1,14 +1,12 @@
 import json
 import ./criteria { Band }
-import ./scenes { real_stop, run_of, sampled_stop, usual_criteria }
 import ./series { Upload }
+import ./tests/helpers/runs { long_stop, run_of, sampled_stop, usual_criteria }
 import ./units { Fixed }
 
 const second = 1_000_000
 
-fn usual() -> Criteria { json.decode<Criteria>(usual_criteria) }
-
-fn compared(recorded: Upload, simulated: Upload, criteria: Criteria = usual()) -> Findings {
+fn compared(recorded: Upload, simulated: Upload, criteria: Criteria = usual_criteria) -> Findings {
   compare(Series(recorded), Series(simulated), criteria)
 }
 
@@ -26,7 +24,7 @@ fn in_both(kind: Kind, from: Int, to: Int) -> List<Finding> {
 }
 
 test "runs on different clocks are aligned at the trigger" {
-  found = compared(run_of(real_stop, start: 1_800_000_000.0), run_of(real_stop, start: -7.25))
+  found = compared(run_of(long_stop, start: 1_800_000_000.0), run_of(long_stop, start: -7.25))
   expect found == Findings {
     recorded_onset: 1_800_000_001 * second,
     simulated_onset: -6_250_000,
@@ -53,20 +51,20 @@ test "a run agrees with itself at any rate, whatever the two clocks are" (
 
 test "only with no finish does a simulation that's one or two microseconds short end the window" {
   (short_by, spare, has_finish) = (each(-3..=4), each(-1..=4), each(false, true))
-  var simulated = run_of(real_stop), criteria = usual()
+  var simulated = run_of(long_stop), criteria = usual_criteria
   simulated.times_s[5] -= F64(short_by) / 1e6
   criteria.max_step_s = 2
   criteria.min_duration_s = Fixed.units(4 * second - spare)
   if has_finish { criteria.finish = Finish { channel: "decel", threshold: 3 } }
 
-  found = compared(run_of(real_stop), simulated, criteria)
+  found = compared(run_of(long_stop), simulated, criteria)
   cut = if has_finish { min(short_by, 0) } else if short_by is 1 | 2 { short_by } else { 0 }
   expect found.duration == 4 * second - min(cut, spare)
   expect found.items.is_empty() == (found.duration <= 4 * second - max(short_by, 0))
 }
 
 test "a model that responds late isn't shifted until it fits" {
-  found = compared(run_of(real_stop), run_of([0.0, 0.0, 2.0, 8.0, 8.0, 8.0, 3.0]))
+  found = compared(run_of(long_stop), run_of([0.0, 0.0, 2.0, 8.0, 8.0, 8.0, 3.0]))
   expect found.items
     == [in_decel(:outside_band, 0, 2, -6_000_000), in_decel(:outside_band, 3, 4, 5_000_000)]
 }
@@ -75,7 +73,7 @@ test "a spike between two recorded samples is found" {
   simulated = json.decode<Upload>(
     `{"times_s": [0, 1, 2, 2.5, 3, 4, 5], "channels": {"pedal": [0, 0.5, 1, 1, 1, 1, 1], "decel": [0, 2, 8, 20, 8, 8, 3]}}`
   )
-  expect compared(run_of(real_stop), simulated).items == [in_decel(:outside_band, 1, 2, 12_000_000)]
+  expect compared(run_of(long_stop), simulated).items == [in_decel(:outside_band, 1, 2, 12_000_000)]
 }
 
 test "a stretch that's only just outside the band isn't reported as inside it" {
@@ -86,42 +84,46 @@ test "a stretch that's only just outside the band isn't reported as inside it" {
 }
 
 test "two runs that both stop early don't agree about the rest" {
-  found = compared(run_of(real_stop[..3]), run_of(real_stop[..3]))
+  criteria = Criteria { ..usual_criteria, min_duration_s: 4 }
+  found = compared(run_of(long_stop[..3]), run_of(long_stop[..3]), criteria)
   expect found.items == in_both(:gap, 1, 4)
   expect found.time_in("decel", :gap) == 3 * second and found.time_agreeing("decel") == second
 }
 
 test "samples that are left out make a gap, as nulls do" {
-  var sparse = run_of(real_stop)
+  var sparse = run_of(long_stop)
   _ = sparse.times_s.remove(3)
   for _, edit values in sparse.channels { _ = values.remove(3) }
-  expect compared(sparse, run_of(real_stop)).items == in_both(:gap, 1, 3)
+  expect compared(sparse, run_of(long_stop)).items == in_both(:gap, 1, 3)
 }
 
 test "all of a long recording has to be simulated" {
-  long = run_of(real_stop + [0.0, 0.0])
-  expect compared(long, run_of(real_stop)).items == in_both(:not_simulated, 4, 6)
-  expect compared(run_of(real_stop), long).items.is_empty()
+  long = run_of(long_stop + [0.0, 0.0])
+  expect compared(long, run_of(long_stop)).items == in_both(:not_simulated, 4, 6)
+  expect compared(run_of(long_stop), long).items.is_empty()
 }
 
 test "each channel has its own band and its own stretches" {
   bands = [Band { channel: "decel", tolerance: 1 }, Band { channel: "pedal", tolerance: 0.1 }]
   var simulated = run_of([0.0, 2.0, 8.0, 8.5, 8.0, 3.0])
   simulated.channels["pedal"] = [0.0, 0.5, 1.0, 1.5, 1.0, 1.0]
-  found =
-    compare(Series(run_of(real_stop)), Series(simulated), Criteria { ..usual(), bands: copy bands })
+  found = compare(Series(run_of(long_stop)), Series(simulated), Criteria {
+    ..usual_criteria,
+    bands: copy bands,
+  })
+
   expect found.items == [Finding { ..in_decel(:outside_band, 1, 3, 500_000), channel: "pedal" }]
   expect found.time_agreeing("decel") == 4 * second and found.time_agreeing("pedal") == 2 * second
 }
 
-fn refusal(recorded: Upload, simulated: Upload, criteria: Criteria = usual()) -> Text {
+fn refusal(recorded: Upload, simulated: Upload, criteria: Criteria = usual_criteria) -> Text {
   _ = compared(recorded, simulated, criteria) catch error.Error(e) { return copy e.client_code() }
   "none"
 }
 
 test "runs that can't be aligned or lack a channel aren't compared" {
-  var lost_onset = run_of(real_stop), no_decel = run_of(real_stop)
-  var early_gap = run_of([0.0] + real_stop)
+  var lost_onset = run_of(long_stop), no_decel = run_of(long_stop)
+  var early_gap = run_of([0.0] + long_stop)
   early_gap.channels["pedal"] = [none, 0.0, 0.5, 1.0, 1.0, 1.0, 1.0]
   lost_onset.channels["pedal"] = [0.0, none, 1.0, 1.0, 1.0, 1.0]
   _ = no_decel.channels.swap_remove("decel")
@@ -130,7 +132,7 @@ test "runs that can't be aligned or lack a channel aren't compared" {
     (early_gap, "no_onset"),
     (no_decel, "missing_channel"),
   ] {
-    expect refusal(bad, run_of(real_stop)) == code and refusal(run_of(real_stop), bad) == code
+    expect refusal(bad, run_of(long_stop)) == code and refusal(run_of(long_stop), bad) == code
   }
 }
 
@@ -141,7 +143,7 @@ test "runs are compared just when they first reach the threshold in the same dir
   model: [Input; 5],
 ) {
   runs = [real, model].map(inputs => {
-    var run = run_of(real_stop)
+    var run = run_of(long_stop)
     run.channels["pedal"] = [some(0.0)] + inputs.map(input => some(F64(input) / 4.0))
     run
   })
@@ -168,7 +170,7 @@ test "a missing channel or onset is refused first, and then the other direction"
     Band { channel: "decel", tolerance: 1 },
     Band { channel: "yaw", tolerance: 1 },
   ]
-  criteria = Criteria { ..usual(), bands }
+  criteria = Criteria { ..usual_criteria, bands }
   var flat = run_of(List.filled<F64?>(4_004, 0.0))
   flat.channels["yaw"] = List.filled<F64?>(4_004, 0.0)
 
@@ -187,7 +189,7 @@ test "a missing channel or onset is refused first, and then the other direction"
 
 test "the extremes of every range can be compared" {
   criteria = Criteria {
-    ..usual(),
+    ..usual_criteria,
     bands: [Band { channel: "decel", tolerance: 1_000_000_000 }],
     min_duration_s: 3_600,
     max_step_s: 3_600,
@@ -212,12 +214,12 @@ test "the limit on stretches is for all of the channels together" {
       List.filled_by<F64?>(2_004, i => if i % 2 == 0 { 5.0 } else { 0.0 })
   }
 
-  expect compared(flat, noisy, Criteria { ..usual(), bands }).too_many_stretches
+  expect compared(flat, noisy, Criteria { ..usual_criteria, bands }).too_many_stretches
 }
 
 test "one stretch outside the band is noticed wherever it lies among too many gaps" {
   bands: List<Band> = ["decel", "yaw"].map(channel => Band { channel, tolerance: 1 })
-  criteria = Criteria { ..usual(), bands }
+  criteria = Criteria { ..usual_criteria, bands }
   var flat = run_of(List.filled<F64?>(6_010, 0.0))
   flat.channels["yaw"] = List.filled<F64?>(6_010, 0.0)
 
@@ -272,7 +274,7 @@ fn plain_kind(real: Run, model: Run, channel: Int, tolerance: Int, at: Int) -> K
 test "findings match a plain version" (real: Run, model: Run, least: Few) {
   tolerances = [(2, 0), (0, 2), (1, 1)]
   criteria = Criteria {
-    ..usual(),
+    ..usual_criteria,
     bands: tolerances.map(((channel, tolerance)) => Band {
       channel: "c{channel}",
       tolerance: Fixed.units(tolerance * second),
@@ -320,8 +322,8 @@ test "a trigger channel with no band comes last, with the stretches of a band th
 ) {
   (recorded, simulated) = (real.with_lost_pedal(), model.with_lost_pedal())
   band = Band { channel: "c1", tolerance: 1 }
-  unbanded = Criteria { ..usual(), bands: [band] }
-  banded = Criteria { ..usual(), bands: [band, Band { channel: "pedal", tolerance: 4 }] }
+  unbanded = Criteria { ..usual_criteria, bands: [band] }
+  banded = Criteria { ..usual_criteria, bands: [band, Band { channel: "pedal", tolerance: 4 }] }
   expect compared(recorded, simulated, unbanded) == compared(recorded, simulated, banded)
 }
 
@@ -339,7 +341,7 @@ test "a finish ends the window as in a plain version, and the rest is judged as 
   least: Few,
 ) {
   criteria = Criteria {
-    ..usual(),
+    ..usual_criteria,
     bands: ["c0", "c1"].map(channel => Band { channel, tolerance: 1 }),
     min_duration_s: Fixed.units(least * second),
   }
@@ -367,11 +369,11 @@ test "averages come last in the bands' order, and change no other stretch" (real
   (recorded, simulated) = (real.with_lost_pedal(), model.with_lost_pedal())
   bands: List<Band> = [averaged("c2"), Band { channel: "c1", tolerance: 1 }, averaged("c0")]
   plain_bands = bands.map(band => Band { ..band, average: none })
-  without = compared(recorded, simulated, Criteria { ..usual(), bands: plain_bands })
-  found = compared(recorded, simulated, Criteria { ..usual(), bands })
+  without = compared(recorded, simulated, Criteria { ..usual_criteria, bands: plain_bands })
+  found = compared(recorded, simulated, Criteria { ..usual_criteria, bands })
 
   added = ["c2", "c0"].flat_map(channel => {
-    alone = compared(recorded, simulated, Criteria { ..usual(), bands: [averaged(channel)] })
+    alone = compared(recorded, simulated, Criteria { ..usual_criteria, bands: [averaged(channel)] })
     alone.items.filter(item => item.stretch.kind is :outside_average)
   })
 
@@ -379,8 +381,10 @@ test "averages come last in the bands' order, and change no other stretch" (real
 }
 
 test "each moment counts towards one of a channel's five figures" (real: Run, model: Run) {
-  found =
-    compared(real.upload(), model.upload(), Criteria { ..usual(), bands: [averaged("c0", 2)] })
+  found = compared(real.upload(), model.upload(), Criteria {
+    ..usual_criteria,
+    bands: [averaged("c0", 2)],
+  })
 
   // Here the kind only changes on a whole second. Averages are listed last, so others come first.
   kinds = List.filled_by(found.duration / second, at => {
@@ -396,7 +400,7 @@ test "each moment counts towards one of a channel's five figures" (real: Run, mo
 }
 
 test "a stretch outside an average counts towards the limit, and is noticed among too many gaps" {
-  criteria = Criteria { ..usual(), bands: [averaged("decel"), averaged("yaw")] }
+  criteria = Criteria { ..usual_criteria, bands: [averaged("decel"), averaged("yaw")] }
   var flat = run_of(List.filled<F64?>(6_020, 0.0))
   flat.channels["yaw"] = List.filled<F64?>(6_020, 0.0)
 

@@ -4,11 +4,14 @@ import json
 import server/scenarios { power_loss, start }
 import ./conditions { Condition }
 import ./main
-import ./scenes {
-  Team, admin_settings, ask, dry_100, lone_admin, real_stop, register, revoke, rule, scope, sign,
-  stop_with_dropout, two_misses, withdraw, retract, usual_criteria, run_of, submit,
-  withdraw_recording,
+import ./tests/helpers/runs {
+  dry_100, long_stop, run_of, stop_with_dropout, two_misses, usual_with_tolerance,
 }
+import ./tests/helpers/scenes {
+  Team, admin_settings, ask, lone_admin, register, retract, revoke, rule, scope, set_criteria, sign,
+  submit, withdraw, withdraw_recording,
+}
+import ./units { Magnitude }
 
 with scenarios
 
@@ -37,7 +40,7 @@ data PlainRun {
   place: (Int, Int),
   has_gap: Bool,
   verdicts: List<Bool?>,
-  tolerance: Text,
+  tolerance: Magnitude,
   is_withdrawn: Bool = false,
   is_retracted: Bool = false,
 }
@@ -46,7 +49,7 @@ data PlainSignature { id: Text, runs: List<Text> }
 
 data Plain {
   models: List<Text>,
-  tolerance: Text = "1",
+  tolerance: Magnitude = 1,
   runs: List<PlainRun> = [],
   withdrawn_recordings: List<Text> = [],
   signatures: Map<(Int, Int), PlainSignature> = Map(),
@@ -110,9 +113,8 @@ fn Plain.follow(edit self, team: Team, step: Step) {
         == if was_signed { 200 } else { 409 }
     }
     :switch_criteria => {
-      @tolerance = if @tolerance == "1" { "1.2" } else { "1" }  // Both find the same stretches.
-      criteria = usual_criteria.replace(`"tolerance": 1`, "\"tolerance\": {@tolerance}")
-      expect team.specialist.put("/criteria/braking", criteria).status() == 200
+      @tolerance = if @tolerance == 1 { 1.2 } else { 1 }  // Both find the same stretches.
+      expect set_criteria(team.specialist, usual_with_tolerance(@tolerance)).status() == 200
     }
   }
 }
@@ -121,8 +123,8 @@ fn Plain.compare(edit self, team: Team, place: (Int, Int), has_misses: Bool, has
   report = team.compare(
     @models[place.0],
     Condition { ..dry_100, speed_kmh: place.1 },
-    simulated: if has_misses { two_misses } else { real_stop },
-    recorded: if has_gap { stop_with_dropout } else { real_stop },
+    simulated: if has_misses { two_misses } else { long_stop },
+    recorded: if has_gap { stop_with_dropout } else { long_stop },
   )
   verdicts = List.filled<Bool?>(if has_misses { 2 } else { 0 }, none)
   (id, recording) = (report.text_at("id"), report.text_at("recording"))
@@ -133,7 +135,7 @@ fn Plain.compare(edit self, team: Team, place: (Int, Int), has_misses: Bool, has
 fn Plain.reuse_recording(edit self, team: Team, age: Age, model: Int) {
   earlier = @runs.get(@runs.size - 1 - age) else return
   condition = Condition { ..dry_100, speed_kmh: earlier.place.1 }
-  reply = submit(team.modeler, @models[model], earlier.recording, condition, run_of(real_stop))
+  reply = submit(team.modeler, @models[model], earlier.recording, condition, run_of(long_stop))
   is_open = not @withdrawn_recordings.has(earlier.recording)
   expect reply.status() == if is_open { 201 } else { 422 }
   if not is_open { return }

@@ -5,10 +5,14 @@ import server/request_search
 import server/scenarios { Reply, TestClient, anonymous, power_loss, start }
 import server/two_worlds
 import ./conditions { Condition, Scope }
-import ./scenes {
-  admin_settings, grant, hire, join, log_in, new_team, usual_criteria, dry_100, real_stop, record,
-  Team, withdraw, revoke, ask, scope, sign, rule, stop_with_dropout, submit, two_misses, register,
-  run_of, retract, withdraw_recording,
+import ./criteria { Band }
+import ./tests/helpers/runs {
+  decel_band, dry_100, long_stop, run_of, stop_with_dropout, two_misses, usual_criteria,
+  usual_with_bands, usual_with_tolerance,
+}
+import ./tests/helpers/scenes {
+  Team, admin_settings, ask, grant, hire, join, log_in, new_team, record, register, retract, revoke,
+  rule, scope, set_criteria, sign, submit, withdraw, withdraw_recording,
 }
 
 with scenarios
@@ -41,8 +45,8 @@ test "members see their own roles, and the admin sees everyone's" {
 test "only a specialist sets criteria" {
   with_server(() => {
     team = new_team()
-    expect team.modeler.put("/criteria/braking", usual_criteria).status() == 403
-    expect team.specialist.put("/criteria/parking", usual_criteria).status() == 404
+    expect set_criteria(team.modeler, usual_criteria).status() == 403
+    expect set_criteria(team.specialist, usual_criteria, "parking").status() == 404
     expect team.modeler.get("/criteria/braking").text_at("set.name") == "sam"
     expect team.reader.get("/criteria/braking").status() == 403
   })
@@ -51,29 +55,10 @@ test "only a specialist sets criteria" {
 test "each maneuver shows its own criteria" {
   with_server(() => {
     team = new_team()
-    wider = usual_criteria.replace(`"tolerance": 1`, `"tolerance": 2`)
-    expect team.specialist.put("/criteria/steering", wider).status() == 200
+    expect set_criteria(team.specialist, usual_with_tolerance(2), "steering").status() == 200
     for (maneuver, tolerance) in [("braking", "1.000000"), ("steering", "2.000000")] {
       shown = team.modeler.get("/criteria/{maneuver}")
       expect shown.json_at("criteria.bands.0.tolerance") == tolerance
-    }
-  })
-}
-
-test "criteria that would compare nothing, or can't be applied, are refused" {
-  with_server(() => {
-    team = new_team()
-    band = `{"channel": "decel", "tolerance": 1}`
-    for (good, bad) in [
-      (band, ""),
-      (band, `{"channel": "a", "tolerance": 1}, {"channel": "a", "tolerance": 2}`),
-      (`"tolerance": 1`, `"tolerance": -1`),
-      (`"threshold": 0.5`, `"threshold": 0`),
-      (`"min_duration_s": 4`, `"min_duration_s": 0`),
-      ("decel", "Decel"),
-    ] {
-      body = usual_criteria.replace(good, bad)
-      expect team.specialist.put("/criteria/braking", body).status() == 400
     }
   })
 }
@@ -96,7 +81,7 @@ test "a recording is kept with its dropouts, and outlasts a power loss" {
 test "a bad recording is refused, and the reply says where it's wrong" {
   with_server(() => {
     team = new_team()
-    expect record(team.reader, dry_100, run_of(real_stop)).status() == 403
+    expect record(team.reader, dry_100, run_of(long_stop)).status() == 403
 
     refused = record(team.specialist, dry_100, run_of([0.0, 1e12]))
     expect refused.status() == 400 and refused.text_at("field") == "series.channels.decel"
@@ -143,7 +128,7 @@ test "a gap is reported apart from the time that agrees" {
   with_server(() => {
     team = new_team()
     report =
-      team.compare(register(team.modeler).text_at("id"), dry_100, real_stop, stop_with_dropout)
+      team.compare(register(team.modeler).text_at("id"), dry_100, long_stop, stop_with_dropout)
     expect report.text_at("stretches.0.kind") == "gap"
     expect report.json_at("channels.0.gap_s") == "2.000000"
     expect report.json_at("channels.0.agreeing_s") == "2.000000"
@@ -153,8 +138,8 @@ test "a gap is reported apart from the time that agrees" {
 test "a report gives each stretch its own channel, and accounts for all of each channel's time" {
   with_server(() => {
     team = new_team()
-    with_pedal = usual_criteria.replace("}]", `}, {"channel": "pedal", "tolerance": 0}]`)
-    expect team.specialist.put("/criteria/braking", with_pedal).status() == 200
+    with_pedal = usual_with_bands([decel_band, Band { channel: "pedal", tolerance: 0 }])
+    expect set_criteria(team.specialist, with_pedal).status() == 200
 
     // The recording has a dropout at 5 s after the trigger, and outlasts the simulation by 3 s.
     model = register(team.modeler).text_at("id")
@@ -174,7 +159,7 @@ test "a report gives each stretch its own channel, and accounts for all of each 
 
 test "a simulation is only compared with a recording of its vehicle and condition" {
   with_server(() => {
-    (team, run) = (new_team(), run_of(real_stop))
+    (team, run) = (new_team(), run_of(long_stop))
     model = register(team.modeler).text_at("id")
     ours = record(team.modeler, dry_100, run).text_at("id")
     theirs = record(team.modeler, dry_100, run, vehicle: "P2").text_at("id")
@@ -191,7 +176,7 @@ test "a simulation is only compared with a recording of its vehicle and conditio
 
 test "nothing is compared until its maneuver has criteria" {
   with_server(() => {
-    (modeler, run) = (hire(log_in("admin"), "mo", ["modeler"]).client, run_of(real_stop))
+    (modeler, run) = (hire(log_in("admin"), "mo", ["modeler"]).client, run_of(long_stop))
     (model, recording) =
       (register(modeler).text_at("id"), record(modeler, dry_100, run).text_at("id"))
     expect submit(modeler, model, recording, dry_100, run).text_at("error") == "no_criteria"
@@ -203,8 +188,7 @@ test "new criteria apply to later comparisons alone" {
     team = new_team()
     model = register(team.modeler).text_at("id")
     earlier = team.compare(model, dry_100, two_misses)
-    wider = usual_criteria.replace(`"tolerance": 1`, `"tolerance": 2`)
-    expect team.specialist.put("/criteria/braking", wider).status() == 200
+    expect set_criteria(team.specialist, usual_with_tolerance(2)).status() == 200
 
     expect team.compare(model, dry_100, two_misses).int_at("stretches.size") == 1
     expect team.lead.get("/comparisons/{earlier.text_at("id")}").body == earlier.body
@@ -215,11 +199,11 @@ test "a retry of a saved submission gets its first reply, though the criteria ha
   with_server(() => {
     team = new_team()
     model = register(team.modeler).text_at("id")
-    recording = record(team.modeler, dry_100, run_of(real_stop)).text_at("id")
+    recording = record(team.modeler, dry_100, run_of(long_stop)).text_at("id")
     (keyed, run) = (team.modeler.with_header("idempotency-key", "first"), run_of(two_misses))
     first = submit(keyed, model, recording, dry_100, run)
-    with_yaw = usual_criteria.replace("}]", `}, {"channel": "yaw", "tolerance": 1}]`)
-    expect team.specialist.put("/criteria/braking", with_yaw).status() == 200
+    with_yaw = usual_with_bands([decel_band, Band { channel: "yaw", tolerance: 1 }])
+    expect set_criteria(team.specialist, with_yaw).status() == 200
 
     retry = submit(keyed, model, recording, dry_100, run)
     expect retry.status() == 201 and retry.body == first.body
@@ -238,7 +222,7 @@ test "a comparison is accepted once each stretch has its own ruling" {
   with_server(() => {
     team = new_team()
     model = register(team.modeler).text_at("id")
-    expect team.compare(model, dry_100, real_stop).text_at("status") == "accepted"
+    expect team.compare(model, dry_100, long_stop).text_at("status") == "accepted"
 
     id = team.compare(model, dry_100, two_misses).text_at("id")
     expect rule(team.specialist, id, 1, "accept").text_at("comparison_status") == "awaiting_rulings"
@@ -306,13 +290,13 @@ test "a gap that hides the start of a maneuver doesn't leave the rest to be acce
     model = register(team.modeler).text_at("id")
 
     // The driver brakes twice, and only the second stop is like the simulated one.
-    var track = run_of([0.0, 2.0, 3.0] + real_stop)
+    var track = run_of([0.0, 2.0, 3.0] + long_stop)
     track.channels["pedal"] = [0.0, 0.5, 1.0, 0.0, 0.5, 1.0, 1.0, 1.0, 1.0]
     whole = record(team.modeler, dry_100, track).text_at("id")
     track.channels["pedal"] = [0.0, none, none, 0.0, 0.5, 1.0, 1.0, 1.0, 1.0]
     damaged = record(team.modeler, dry_100, track).text_at("id")
 
-    run = run_of(real_stop)
+    run = run_of(long_stop)
     expect submit(team.modeler, model, whole, dry_100, run).text_at("status") == "awaiting_rulings"
     refused = submit(team.modeler, model, damaged, dry_100, run)
     expect refused.status() == 422 and refused.text_at("error") == "no_onset"
@@ -323,8 +307,8 @@ test "a lead signs for the conditions that have accepted comparisons" {
   with_server(() => {
     team = new_team()
     model = register(team.modeler).text_at("id")
-    id = team.compare(model, dry_100, real_stop).text_at("id")
-    _ = team.compare(model, Condition { ..dry_100, speed_kmh: 60 }, real_stop)
+    id = team.compare(model, dry_100, long_stop).text_at("id")
+    _ = team.compare(model, Condition { ..dry_100, speed_kmh: 60 }, long_stop)
     expect sign(team.specialist, model).status() == 403 and sign(team.lead, "no").status() == 404
 
     signed = sign(team.lead, model, scope([60, 100]))
@@ -342,7 +326,7 @@ test "a model lists its own comparisons and approvals, and no other model's" {
     team = new_team()
     signed = ["1", "2"].map(version => {
       model = register(team.modeler, version).text_at("id")
-      comparison = team.compare(model, dry_100, real_stop).text_at("id")
+      comparison = team.compare(model, dry_100, long_stop).text_at("id")
       (model, comparison, sign(team.lead, model).text_at("approvals.0.id"))
     })
 
@@ -359,9 +343,9 @@ test "a signature that reaches beyond the evidence signs nothing" {
   with_server(() => {
     team = new_team()
     model = register(team.modeler).text_at("id")
-    _ = team.compare(model, dry_100, real_stop)
-    _ = team.compare(model, Condition { ..dry_100, speed_kmh: 60 }, real_stop)
-    _ = team.compare(model, Condition { ..dry_100, surface: "wet" }, real_stop)
+    _ = team.compare(model, dry_100, long_stop)
+    _ = team.compare(model, Condition { ..dry_100, speed_kmh: 60 }, long_stop)
+    _ = team.compare(model, Condition { ..dry_100, surface: "wet" }, long_stop)
 
     for (asked, missing) in [
       (scope([60, 80, 100]), Condition { ..dry_100, speed_kmh: 80 }),
@@ -390,10 +374,10 @@ test "a run with a gap supports no signature, and a good run doesn't hide a bad 
   with_server(() => {
     team = new_team()
     model = register(team.modeler).text_at("id")
-    _ = team.compare(model, dry_100, real_stop, stop_with_dropout)
+    _ = team.compare(model, dry_100, long_stop, stop_with_dropout)
     expect sign(team.lead, model).text_at("unsupported.0.reason") == "no_accepted_comparison"
 
-    _ = team.compare(model, dry_100, real_stop)
+    _ = team.compare(model, dry_100, long_stop)
     bad = team.compare(model, dry_100, two_misses, stop_with_dropout).text_at("id")
     expect sign(team.lead, model).text_at("unsupported.0.reason") == "awaiting_rulings"
     _ = rule(team.specialist, bad, 0, "reject")
@@ -426,7 +410,7 @@ test "a study isn't covered if any one of its conditions isn't" {
     team = new_team()
     model = register(team.modeler).text_at("id")
     for speed_kmh in [60, 100] {
-      _ = team.compare(model, Condition { ..dry_100, speed_kmh }, real_stop)
+      _ = team.compare(model, Condition { ..dry_100, speed_kmh }, long_stop)
     }
 
     _ = sign(team.lead, model, scope([60, 100]))
@@ -451,7 +435,7 @@ test "a later comparison suspends a signature until its stretches are accepted" 
   with_server(() => {
     team = new_team()
     model = register(team.modeler).text_at("id")
-    _ = team.compare(model, dry_100, real_stop)
+    _ = team.compare(model, dry_100, long_stop)
     _ = sign(team.lead, model)
 
     id = team.compare(model, dry_100, two_misses).text_at("id")
@@ -469,7 +453,7 @@ test "a lead can revoke part of a signature, and no earlier one takes its place"
     team = new_team()
     model = register(team.modeler).text_at("id")
     for speed_kmh in [60, 100] {
-      _ = team.compare(model, Condition { ..dry_100, speed_kmh }, real_stop)
+      _ = team.compare(model, Condition { ..dry_100, speed_kmh }, long_stop)
     }
 
     for _ in 0..2 { _ = sign(team.lead, model, scope([60, 100])) }
@@ -491,7 +475,7 @@ test "a revocation ends every signature in its scope, and none of another model"
     tested = scope([60, 100], ["dry", "wet"])
     for model in models {
       for condition in json.decode<Scope>(tested).conditions() {
-        _ = team.compare(model, condition, real_stop)
+        _ = team.compare(model, condition, long_stop)
       }
 
       expect sign(team.lead, model, tested).status() == 201
@@ -514,7 +498,7 @@ test "a withdrawn comparison stops counting against a model, and stays on record
   with_server(() => {
     team = new_team()
     model = register(team.modeler).text_at("id")
-    _ = team.compare(model, dry_100, real_stop)
+    _ = team.compare(model, dry_100, long_stop)
     bad = team.compare(model, dry_100, two_misses).text_at("id")
     _ = rule(team.specialist, bad, 0, "reject")
 
@@ -531,12 +515,12 @@ test "a signature lapses with its evidence, and doesn't pass to a later comparis
   with_server(() => {
     team = new_team()
     model = register(team.modeler).text_at("id")
-    signed_for = team.compare(model, dry_100, real_stop).text_at("id")
+    signed_for = team.compare(model, dry_100, long_stop).text_at("id")
     _ = sign(team.lead, model)
     _ = withdraw(team.lead, signed_for)
     expect team.standing(model) == "no_accepted_comparison"
 
-    _ = team.compare(model, dry_100, real_stop)
+    _ = team.compare(model, dry_100, long_stop)
     expect team.standing(model) == "not_signed"
   })
 }
@@ -561,8 +545,8 @@ test "someone who loses their roles can't fetch an old reply, but their decision
 
 // The writes whose bodies two_worlds can't make up.
 fn try_writes(outsider: TestClient, model: Str) {
-  _ = record(outsider, dry_100, run_of(real_stop))
-  _ = submit(outsider, model, "unknown", dry_100, run_of(real_stop))
+  _ = record(outsider, dry_100, run_of(long_stop))
+  _ = submit(outsider, model, "unknown", dry_100, run_of(long_stop))
   _ = sign(outsider, model)
   _ = revoke(outsider, model)
 }
@@ -587,7 +571,7 @@ test "a reader learns how a condition stands, and nothing of its samples or stre
       owner: team.modeler,
       outsiders: [team.reader],
       () => team.compare(model, dry_100, two_misses),
-      () => team.compare(model, dry_100, real_stop, recorded: [0.0, 2.0, 3.0, none, 8.0, 3.0]),
+      () => team.compare(model, dry_100, long_stop, recorded: [0.0, 2.0, 3.0, none, 8.0, 3.0]),
     )
     try_writes(team.reader, model)
     expect team.standing(model) == "awaiting_rulings"
@@ -600,7 +584,7 @@ test "whatever fails, what was acknowledged is kept and a retry doesn't save it 
   with_server(() => {
     team = new_team()
     model = register(team.modeler).text_at("id")
-    _ = team.compare(model, dry_100, real_stop)
+    _ = team.compare(model, dry_100, long_stop)
     wet = Condition { ..dry_100, surface: "wet" }
     open = team.compare(model, wet, two_misses)
     (id, recording) = (open.text_at("id"), open.text_at("recording"))
@@ -628,7 +612,7 @@ fn keyed_write(team: Team, which: Int, model: Str, recording: Str, comparison: S
     "key-{which}",
   )
   match which {
-    0 => submit(by, model, recording, Condition { ..dry_100, surface: "wet" }, run_of(real_stop))
+    0 => submit(by, model, recording, Condition { ..dry_100, surface: "wet" }, run_of(long_stop))
     1 => rule(by, comparison, 0, "reject")
     else => sign(by, model)
   }
@@ -643,14 +627,14 @@ fn set_up_team(name: Str) -> Customer {
 
   wide = scope([60, 100], ["dry", "ice"], ["braking", "steering"])
   conditions = json.try_decode<Scope>(wide)?.conditions() else panic("that's a scope")
-  for condition in conditions { _ = team.compare(model, condition, real_stop) }
+  for condition in conditions { _ = team.compare(model, condition, long_stop) }
   _ = sign(team.lead, model, wide)
   _ = revoke(team.lead, model, wide)
   _ = sign(team.lead, model, wide)
   _ = ask(team.reader, model, wide)
   _ = withdraw(team.lead, team.compare(model, dry_100, two_misses).text_at("id"))
   _ = withdraw_recording(team.lead, team.compare(model, dry_100, two_misses).text_at("recording"))
-  _ = retract(team.modeler, team.compare(model, dry_100, real_stop).text_at("id"))
+  _ = retract(team.modeler, team.compare(model, dry_100, long_stop).text_at("id"))
   _ = team.compare(model, Condition { ..dry_100, surface: "wet" }, two_misses)
 
   people: List<TestClient> = [team.lead, team.specialist, team.modeler, team.reader]

@@ -1,16 +1,14 @@
 // A new signature stands only on comparisons that were judged by the criteria in force.
 import server/scenarios { Reply }
-import ./benches { Bench, refusal, too_weak, track_criteria, with_model }
-import ./scenes { sign, withdraw }
+import ./benches { Bench, refusal, with_model }
+import ./criteria { Average, Band, Criteria, Finish, Trigger }
+import ./tests/helpers/runs { decel_band, too_weak, usual_criteria, usual_with_tolerance }
+import ./tests/helpers/scenes { set_criteria, sign, withdraw }
 
 with scenarios
 
-fn Bench.set_criteria(self, criteria: Str) {
-  expect @team.specialist.put("/criteria/braking", criteria).status() == 200
-}
-
-fn Bench.set_tolerance(self, tolerance: Int) {
-  @set_criteria(track_criteria().replace(`"tolerance": 1`, "\"tolerance\": {tolerance}"))
+fn Bench.set_criteria(self, criteria: Criteria) {
+  expect set_criteria(@team.specialist, criteria).status() == 200
 }
 
 fn Bench.sign(self) -> Reply { sign(@team.lead, @model) }
@@ -24,9 +22,9 @@ fn Bench.objection(self) -> Text {
 
 test "a run that was accepted under a wider band can't be signed on, or named beside a good one" {
   with_model(bench => {
-    bench.set_tolerance(100)
+    bench.set_criteria(usual_with_tolerance(100))
     never_brakes = bench.submit([0.0, 0.0, 0.0, 0.0, 0.0])
-    bench.set_tolerance(1)
+    bench.set_criteria(usual_with_tolerance(1))
     expect bench.objection() == "outdated_criteria"
     expect bench.status(never_brakes) == "accepted" and bench.standing() == "not_signed"
 
@@ -43,51 +41,56 @@ test "new criteria refuse a new signature, and leave earlier signatures and bloc
   with_model(bench => {
     _ = bench.submit()
     expect bench.sign().status() == 201
-    bench.set_tolerance(2)
+    bench.set_criteria(usual_with_tolerance(2))
     expect bench.standing() == "approved"
     expect bench.objection() == "outdated_criteria" and bench.standing() == "approved"
 
-    bench.set_tolerance(1)
+    bench.set_criteria(usual_with_tolerance(1))
     expect bench.sign().status() == 201
     _ = bench.submit(too_weak)
-    bench.set_tolerance(2)
+    bench.set_criteria(usual_with_tolerance(2))
     expect bench.objection() == "awaiting_rulings"
   })
 }
 
 test "criteria that differ in any field, or in the order of their bands, are other criteria" {
   with_model(bench => {
-    decel = `{"channel": "decel", "tolerance": 1, "average": {"over_s": 2, "tolerance": 0.3}}`
-    pedal = `{"channel": "pedal", "tolerance": 4}`
-    finish = `, "finish": {"channel": "decel", "threshold": 3}`
-    judged_by =
-      track_criteria().replace(`{"channel": "decel", "tolerance": 1}]`, "{decel}, {pedal}]{finish}")
-    bench.set_criteria(judged_by)
+    average = Average { over_s: 2, tolerance: 0.3 }
+    (decel, pedal) = (Band { ..decel_band, average }, Band { channel: "pedal", tolerance: 4 })
+    finish = Finish { channel: "decel", threshold: 3 }
+    was = Criteria { ..usual_criteria, bands: [decel, pedal], finish }
+    bench.set_criteria(was)
     _ = bench.submit()
 
-    changes: List<(Text, Text)> = [
-      (`"pedal", "threshold"`, `"decel", "threshold"`),
-      (`"threshold": 0.5`, `"threshold": 0.500001`),
-      (`"min_duration_s": 3`, `"min_duration_s": 2`),
-      (`"max_step_s": 1`, `"max_step_s": 2`),
-      (`"pedal", "tolerance"`, `"yaw", "tolerance"`),
-      (`"tolerance": 4`, `"tolerance": 5`),
-      (`"over_s": 2`, `"over_s": 3`),
-      (`"tolerance": 0.3`, `"tolerance": 0.4`),
-      (`"decel", "threshold"`, `"pedal", "threshold"`),
-      (`"threshold": 3`, `"threshold": 4`),
-      (finish, ""),
-      (", {pedal}", ""),
-      ("{decel}, {pedal}", "{pedal}, {decel}"),
-    ]
-
-    for (was, now) in changes {
-      bench.set_criteria(judged_by.replace(was, now))
+    longer = Band { ..decel, average: Average { ..average, over_s: 3 } }
+    looser = Band { ..decel, average: Average { ..average, tolerance: 0.4 } }
+    for changed in [
+      Criteria { ..was, trigger: Trigger { ..was.trigger, channel: "decel" } },
+      Criteria { ..was, trigger: Trigger { ..was.trigger, threshold: 0.500001 } },
+      Criteria { ..was, min_duration_s: 2 },
+      Criteria { ..was, max_step_s: 2 },
+      Criteria { ..was, bands: [decel, Band { ..pedal, channel: "yaw" }] },
+      Criteria { ..was, bands: [decel, Band { ..pedal, tolerance: 5 }] },
+      Criteria { ..was, bands: [longer, pedal] },
+      Criteria { ..was, bands: [looser, pedal] },
+      Criteria { ..was, finish: Finish { ..finish, channel: "pedal" } },
+      Criteria { ..was, finish: Finish { ..finish, threshold: 4 } },
+      Criteria { ..was, finish: none },
+      Criteria { ..was, bands: [decel] },
+      Criteria { ..was, bands: [pedal, decel] },
+    ] {
+      bench.set_criteria(changed)
       expect bench.objection() == "outdated_criteria"
     }
 
     // The same number may be written another way.
-    bench.set_criteria(judged_by.replace("0.5", "0.500"))
+    respelled = """
+      \{"trigger": \{"channel": "pedal", "threshold": 0.500}, "min_duration_s": 3, "max_step_s": 1,
+       "bands": [\{"channel": "decel", "tolerance": 1, "average": \{"over_s": 2, "tolerance": 0.3}},
+                 \{"channel": "pedal", "tolerance": 4}],
+       "finish": \{"channel": "decel", "threshold": 3}}
+      """
+    expect bench.team.specialist.put("/criteria/braking", respelled).status() == 200
     expect bench.sign().status() == 201
   })
 }

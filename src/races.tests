@@ -3,11 +3,16 @@
 import random
 import sim
 import tasks
-import server/scenarios { Reply, TestClient, anonymous, as_user, set_disk_fault, wait }
+import server/scenarios { Reply, set_disk_fault, wait }
+import ./criteria { Average, Band, Criteria, Finish }
 import ./main
-import ./scenes {
-  Team, admin_settings, dry_100, grant, hire, lone_admin, real_stop, record, register, revoke, rule,
-  run_of, sign, submit, two_misses, usual_criteria, withdraw, retract, withdraw_recording,
+import ./tests/helpers/runs {
+  decel_band, dry_100, long_stop, run_of, two_misses, usual_criteria, usual_with_bands,
+  usual_with_tolerance,
+}
+import ./tests/helpers/scenes {
+  Team, admin_settings, grant, hire, lone_admin, record, register, retract, revoke, rule,
+  set_criteria, sign, submit, withdraw, withdraw_recording,
 }
 
 with scenarios
@@ -48,7 +53,7 @@ test "a signature that races with the withdrawal of its evidence covers nothing"
   with_server(() => {
     team = lone_admin().as_team()
     model = register(team.modeler).text_at("id")
-    id = team.compare(model, dry_100, real_stop).text_at("id")
+    id = team.compare(model, dry_100, long_stop).text_at("id")
     replies =
       race(seed, 2, i => if i == 0 { sign(team.lead, model) } else { withdraw(team.lead, id) })
 
@@ -62,7 +67,7 @@ test "a signature that races with the retraction of its evidence covers nothing"
   with_server(() => {
     team = lone_admin().as_team()
     model = register(team.modeler).text_at("id")
-    id = team.compare(model, dry_100, real_stop).text_at("id")
+    id = team.compare(model, dry_100, long_stop).text_at("id")
     replies =
       race(seed, 2, i => if i == 0 { sign(team.lead, model) } else { retract(team.modeler, id) })
 
@@ -77,7 +82,7 @@ test "when two retractions race with a withdrawal, just what was acknowledged is
 ) {
   with_server(() => {
     team = lone_admin().as_team()
-    id = team.compare(register(team.modeler).text_at("id"), dry_100, real_stop).text_at("id")
+    id = team.compare(register(team.modeler).text_at("id"), dry_100, long_stop).text_at("id")
     replies = race(seed, 3, i => if i == 0 {
       withdraw(team.lead, id)
     } else {
@@ -98,7 +103,7 @@ test "a signature that races with a bad run doesn't hide it" (seed: sim.Seed) {
   with_server(() => {
     team = lone_admin().as_team()
     model = register(team.modeler).text_at("id")
-    recording = team.compare(model, dry_100, real_stop).text_at("recording")
+    recording = team.compare(model, dry_100, long_stop).text_at("recording")
     replies = race(seed, 2, i => if i == 0 {
       sign(team.lead, model)
     } else {
@@ -116,7 +121,7 @@ test "one revocation is enough for two signatures that were given at once" (seed
   with_server(() => {
     team = lone_admin().as_team()
     model = register(team.modeler).text_at("id")
-    _ = team.compare(model, dry_100, real_stop)
+    _ = team.compare(model, dry_100, long_stop)
     replies = race(seed, 2, _ => sign(team.lead, model))
 
     expect replies.all(reply => reply.status() == 201)
@@ -130,10 +135,7 @@ fn submit_misses(team: Team, model: Str, recording: Str) -> Reply {
 }
 
 // After this, just one of the two misses is outside the band.
-fn widen_band(team: Team) -> Reply {
-  wider = usual_criteria.replace(`"tolerance": 1`, `"tolerance": 2`)
-  team.specialist.put("/criteria/braking", wider)
-}
+fn widen_band(team: Team) -> Reply { set_criteria(team.specialist, usual_with_tolerance(2)) }
 
 // Makes `call` while `change` is on its way to a slow disk. So the call reads the data as it was,
 // and is saved after the change.
@@ -153,7 +155,7 @@ test "a run that was compared while its criteria changed isn't saved, and can be
   with_server(() => {
     var team = lone_admin().as_team()
     model = register(team.modeler).text_at("id")
-    recording = record(team.modeler, dry_100, run_of(real_stop)).text_at("id")
+    recording = record(team.modeler, dry_100, run_of(long_stop)).text_at("id")
     team.modeler = team.modeler.with_header("idempotency-key", "same-both-times")
 
     refused = overtaken(() => widen_band(team), () => submit_misses(team, model, recording))
@@ -167,14 +169,14 @@ test "a new average or finish is a change of criteria too" {
   with_server(() => {
     team = lone_admin().as_team()
     model = register(team.modeler).text_at("id")
-    recording = record(team.modeler, dry_100, run_of(real_stop)).text_at("id")
-    ending = each(
-      `, "average": {"over_s": 2, "tolerance": 1}}]`,
-      `}], "finish": {"channel": "decel", "threshold": 3}`,
+    recording = record(team.modeler, dry_100, run_of(long_stop)).text_at("id")
+    criteria = each(
+      usual_with_bands([Band { ..decel_band, average: Average { over_s: 2, tolerance: 1 } }]),
+      Criteria { ..usual_criteria, finish: Finish { channel: "decel", threshold: 3 } },
     )
 
     refused = overtaken(
-      () => team.specialist.put("/criteria/braking", usual_criteria.replace("}]", ending)),
+      () => set_criteria(team.specialist, criteria),
       () => submit_misses(team, model, recording),
     )
 
@@ -186,12 +188,12 @@ test "criteria that are set again unchanged, or for another maneuver, refuse no 
   with_server(() => {
     team = lone_admin().as_team()
     model = register(team.modeler).text_at("id")
-    recording = record(team.modeler, dry_100, run_of(real_stop)).text_at("id")
+    recording = record(team.modeler, dry_100, run_of(long_stop)).text_at("id")
     (maneuver, channel) = each(("braking", "decel"), ("steering", "yaw"))
-    criteria = usual_criteria.replace("decel", channel)
+    criteria = usual_with_bands([Band { ..decel_band, channel }])
 
     report = overtaken(
-      () => team.specialist.put("/criteria/{maneuver}", criteria),
+      () => set_criteria(team.specialist, criteria, maneuver),
       () => submit_misses(team, model, recording),
     )
     expect report.int_at("stretches.size") == 2
@@ -202,7 +204,7 @@ test "a run isn't saved if its recording was withdrawn while it was compared" {
   with_server(() => {
     team = lone_admin().as_team()
     model = register(team.modeler).text_at("id")
-    recording = record(team.modeler, dry_100, run_of(real_stop)).text_at("id")
+    recording = record(team.modeler, dry_100, run_of(long_stop)).text_at("id")
 
     refused = overtaken(
       () => withdraw_recording(team.lead, recording),
@@ -219,9 +221,9 @@ test "however a run and a signature race with a recording's withdrawal, nothing 
   with_server(() => {
     team = lone_admin().as_team()
     model = register(team.modeler).text_at("id")
-    recording = team.compare(model, dry_100, real_stop).text_at("recording")
+    recording = team.compare(model, dry_100, long_stop).text_at("recording")
     replies = race(seed, 3, i => match i {
-      0 => submit(team.modeler, model, recording, dry_100, run_of(real_stop))
+      0 => submit(team.modeler, model, recording, dry_100, run_of(long_stop))
       1 => sign(team.lead, model)
       else => withdraw_recording(team.lead, recording)
     })
@@ -243,7 +245,7 @@ test "a run isn't saved if its modeler lost the role while it was compared" {
     admin = lone_admin()
     team = admin.as_team()
     model = register(team.modeler).text_at("id")
-    recording = record(team.modeler, dry_100, run_of(real_stop)).text_at("id")
+    recording = record(team.modeler, dry_100, run_of(long_stop)).text_at("id")
 
     refused = overtaken(
       () => grant(admin.client, admin, ["lead"]),
@@ -260,7 +262,7 @@ test "however a run races with new criteria, its stretches are those of the crit
   with_server(() => {
     team = lone_admin().as_team()
     model = register(team.modeler).text_at("id")
-    recording = record(team.modeler, dry_100, run_of(real_stop)).text_at("id")
+    recording = record(team.modeler, dry_100, run_of(long_stop)).text_at("id")
     replies = race(seed, 2, i => if i == 0 {
       widen_band(team)
     } else {

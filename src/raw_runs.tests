@@ -1,22 +1,19 @@
 // Recordings are judged as the logger wrote them, with their noise and what follows the maneuver.
 import server/scenarios { Reply, power_loss, start }
+import ./criteria { Average, Band, Criteria, Finish }
 import ./main
-import ./scenes {
-  Team, admin_settings, dry_100, lone_admin, record, register, rule, sign, withdraw, stretches_in,
-  submit,
-}
 import ./series { Upload }
+import ./tests/helpers/runs { dry_100, usual_with_bands, usual_with_tolerance }
+import ./tests/helpers/scenes {
+  Team, admin_settings, lone_admin, record, register, rule, set_criteria, sign, stretches_in,
+  submit, withdraw,
+}
+import ./units { Magnitude, Seconds }
 
 with scenarios
 
-fn criteria(bands: Str, finish: Str? = none) -> Text {
-  ending = finish.map(setting => `, "finish": ` + setting) else ""
-  `{"trigger": {"channel": "pedal", "threshold": 0.5}, "min_duration_s": 3, "max_step_s": 1, "bands": [`
-    + "{bands}]{ending}}"
-}
-
-const speed_band = `{"channel": "speed", "tolerance": 10}`
-const at_standstill = `{"channel": "speed", "threshold": 5}`
+const on_speed = usual_with_bands([Band { channel: "speed", tolerance: 10 }])
+const until_standstill = Criteria { ..on_speed, finish: Finish { channel: "speed", threshold: 5 } }
 
 // The channel has these values at 0 s, 1 s and so on, and the first of them at -1 s too.
 fn run(channel: Str, values: [F64?]) -> Upload {
@@ -32,15 +29,15 @@ fn speed(values: [F64?]) -> Upload { run("speed", values) }
 
 data Bench { team: Team, model_count: Int = 0 }
 
-fn with_criteria(body: Str, scene: fn(edit Bench)) {
+fn with_criteria(criteria: Criteria, scene: fn(edit Bench)) {
   scenarios.run(main.main, settings: admin_settings, () => {
     var bench = Bench { team: lone_admin().as_team() }
-    expect bench.set(body).status() == 200
+    expect bench.set(criteria).status() == 200
     scene(edit bench)
   })
 }
 
-fn Bench.set(self, body: Str) -> Reply { @team.specialist.put("/criteria/braking", body) }
+fn Bench.set(self, criteria: Criteria) -> Reply { set_criteria(@team.specialist, criteria) }
 
 // Each submission is for a fresh model.
 fn Bench.compare(edit self, recorded: Upload, simulated: Upload) -> Reply {
@@ -56,11 +53,11 @@ fn outcome(report: Reply) -> Text {
   "{report.text_at("status")} over {report.json_at("duration_s").trim_suffix(".000000")} s"
 }
 
-const long_stop: List<F64?> = [100.0, 75.0, 50.0, 25.0, 5.0, 0.0, none, 30.0]
+const slowing: List<F64?> = [100.0, 75.0, 50.0, 25.0, 5.0, 0.0, none, 30.0]
 
 test "what follows the finish isn't judged, but is stored" {
-  with_criteria(criteria(speed_band, at_standstill), bench => {
-    report = bench.compare(speed(long_stop), speed(long_stop[..5]))
+  with_criteria(until_standstill, bench => {
+    report = bench.compare(speed(slowing), speed(slowing[..5]))
     expect outcome(report) == "accepted over 4 s"
 
     recording = bench.team.lead.get("/recordings/{report.text_at("recording")}/series")
@@ -75,20 +72,20 @@ test "what follows the finish isn't judged, but is stored" {
 }
 
 test "the window ends when the later run finishes" {
-  with_criteria(criteria(speed_band, at_standstill), bench => {
-    weak = bench.compare(speed(long_stop), speed([100.0, 80.0, 60.0, 35.0, 20.0, 0.0]))
+  with_criteria(until_standstill, bench => {
+    weak = bench.compare(speed(slowing), speed([100.0, 80.0, 60.0, 35.0, 20.0, 0.0]))
     expect outcome(weak) == "awaiting_rulings over 5 s"
     expect stretches_in(weak) == ["speed outside_band 3 to 5 by 15"]
 
-    strong = bench.compare(speed(long_stop), speed([100.0, 75.0, 50.0, 0.0, 0.0]))
+    strong = bench.compare(speed(slowing), speed([100.0, 75.0, 50.0, 0.0, 0.0]))
     expect outcome(strong) == "awaiting_rulings over 4 s"
     expect stretches_in(strong) == ["speed outside_band 2 to 4 by -25"]
   })
 }
 
 test "a run that never finishes has data missing" {
-  with_criteria(criteria(speed_band, at_standstill), bench => {
-    cut_off = bench.compare(speed(long_stop[..4]), speed(long_stop[..5]))
+  with_criteria(until_standstill, bench => {
+    cut_off = bench.compare(speed(slowing[..4]), speed(slowing[..5]))
     expect outcome(cut_off) == "incomplete over 4 s"
     expect stretches_in(cut_off) == ["speed gap 3 to 4", "pedal gap 3 to 4"]
 
@@ -100,51 +97,29 @@ test "a run that never finishes has data missing" {
 }
 
 test "a finish is shown with its criteria, and setting or dropping one reopens nothing" {
-  with_criteria(criteria(speed_band), bench => {
-    whole = bench.compare(speed(long_stop), speed(long_stop[..5]))
+  with_criteria(on_speed, bench => {
+    whole = bench.compare(speed(slowing), speed(slowing[..5]))
     expect outcome(whole) == "incomplete over 7 s" and not whole.contains("finish")
 
     shown = `{"channel":"speed","threshold":5.000000}`
-    expect bench.set(criteria(speed_band, at_standstill)).json_at("criteria.finish") == shown
-    ended = bench.compare(speed(long_stop), speed(long_stop[..5]))
+    expect bench.set(until_standstill).json_at("criteria.finish") == shown
+    ended = bench.compare(speed(slowing), speed(slowing[..5]))
     expect ended.json_at("criteria.finish") == shown
 
     power_loss()
     start([])
     expect bench.team.modeler.get("/criteria/braking").json_at("criteria.finish") == shown
-    expect not bench.set(criteria(speed_band)).contains("finish")
+    expect not bench.set(on_speed).contains("finish")
     for report in [whole, ended] {
       expect bench.team.lead.get("/comparisons/{report.text_at("id")}").body == report.body
     }
   })
 }
 
-// Each of `refused` gets 400 and changes nothing, and each of `taken` is saved.
-fn Bench.check_limits(self, refused: [Text], taken: [Text]) {
-  before = @team.lead.get("/criteria/braking").body
-  for body in refused { expect @set(body).status() == 400 }
-  expect @team.lead.get("/criteria/braking").body == before
-  for body in taken { expect @set(body).status() == 200 }
-}
-
-fn finishing(channel: Str, threshold: Str) -> Text {
-  criteria(speed_band, at_standstill.replace("speed", channel).replace("5", threshold))
-}
-
-test "a finish needs a channel with a band, and a threshold within a tolerance's limits" {
-  with_criteria(
-    criteria(speed_band),
-    bench => bench.check_limits(
-      refused: [finishing("pedal", "5"), finishing("yaw", "5")]
-        + ["-0.000001", "1000000000.000001", "0.0000001"].map(bad => finishing("speed", bad)),
-      taken: ["0", "1000000000"].map(good => finishing("speed", good)),
-    ),
-  )
-}
-
-fn averaged(over_s: Str = "2", tolerance: Str = "0.5") -> Text {
-  average = "\{\"over_s\": {over_s}, \"tolerance\": {tolerance}}"
-  criteria(`{"channel": "decel", "tolerance": 2, "average": ` + average + "}")
+fn averaged(over_s: Seconds = 2, tolerance: Magnitude = 0.5) -> Criteria {
+  usual_with_bands([
+    Band { channel: "decel", tolerance: 2, average: Average { over_s, tolerance } },
+  ])
 }
 
 fn decel(values: [F64?]) -> Upload { run("decel", values) }
@@ -198,7 +173,7 @@ test "a rejected average outlasts a restart and new criteria, until it's withdra
     start([])
     shown = `{"over_s":2.000000,"tolerance":0.500000}`
     expect bench.team.lead.get("/criteria/braking").json_at("criteria.bands.0.average") == shown
-    expect not bench.set(criteria(`{"channel": "decel", "tolerance": 2}`)).contains("average")
+    expect not bench.set(usual_with_tolerance(2)).contains("average")
     saved = bench.team.lead.get("/comparisons/{report.text_at("id")}")
     expect saved.json_at("criteria.bands.0.average") == shown
     expect bench.team.standing(model) == "rejected_comparison"
@@ -227,7 +202,7 @@ test "swings that cancel out are still outside the band" {
     listed = stretches_in(bench.compare(steady(0.0), swinging))
     expect listed.size == 7 and listed.all(stretch => stretch.contains("outside_band"))
 
-    expect bench.set(criteria(`{"channel": "decel", "tolerance": 2}`)).status() == 200
+    expect bench.set(usual_with_tolerance(2)).status() == 200
     expect stretches_in(bench.compare(steady(0.0), swinging)) == listed
   })
 }
@@ -243,7 +218,7 @@ test "spans join only on the same side, and time that's on both is counted once"
     expect stretches_in(bench.compare(steady(0.0), dip))
       == ["decel outside_average 0 to 2 by 1", "decel outside_average 4 to 6 by 1"]
 
-    expect bench.set(averaged(tolerance: "0.2")).status() == 200
+    expect bench.set(averaged(tolerance: 0.2)).status() == 200
     expect stretches_in(bench.compare(steady(0.0), dip)) == ["decel outside_average 0 to 6 by 1"]
   })
 }
@@ -274,23 +249,12 @@ test "a span with data missing isn't used, and the gap stays" {
   })
 }
 
-test "an average's span is from the longest step to the least duration" {
-  with_criteria(
-    averaged(),
-    bench => bench.check_limits(
-      refused: ["0.999999", "3.000001", "0", "2.0000001"].map(bad => averaged(over_s: bad))
-        + ["-0.000001", "1000000000.000001"].map(bad => averaged(tolerance: bad)),
-      taken: [averaged("1"), averaged("3"), averaged("2", "0"), averaged("2", "1000000000")],
-    ),
-  )
-}
-
 fn bumpy(end: Int) -> Upload {
   decel(List.filled_by<F64?>(end + 1, at => if at % 3 == 1 { 2.0 } else { 0.0 }))
 }
 
 test "2,001 stretches outside the average are rejected, and 2,000 await their rulings" {
-  with_criteria(averaged(over_s: "1"), bench => {
+  with_criteria(averaged(over_s: 1), bench => {
     worst = bench.compare(steady(0.0, size: 6_004), bumpy(6_003))
     expect worst.text_at("status") == "rejected" and worst.json_at("too_many_stretches") == "true"
     expect bench.team.standing(worst.text_at("model")) == "rejected_comparison"

@@ -5,10 +5,11 @@ import server/saved_state_disk
 import server/scenarios { TestClient, power_loss, start }
 import ./access { admin_rank }
 import ./main
-import ./scenes {
-  Person, admin_settings, dry_100, grant, join, log_in, lone_admin, real_stop, register, sign,
-}
 import ./state { database }
+import ./tests/helpers/runs { dry_100, long_stop }
+import ./tests/helpers/scenes {
+  Person, admin_settings, grant, join, log_in, lone_admin, register, sign,
+}
 
 with scenarios
 
@@ -31,7 +32,7 @@ test "a replaced admin is an ordinary member for good, with their roles and thei
     (first, rita) = (lone_admin(), join("rita"))
     var team = first.as_team()
     model = register(team.modeler).text_at("id")
-    _ = team.compare(model, dry_100, real_stop)
+    _ = team.compare(model, dry_100, long_stop)
     expect sign(team.lead, model).status() == 201
 
     start_with_admin("admin2")

@@ -1,7 +1,8 @@
 // A modeler takes back a comparison that they sent by mistake.
 import server/scenarios { anonymous, power_loss, start }
-import ./benches { Bench, refusal, too_weak, track, with_model }
-import ./scenes { grant, hire, log_in, retract, rule, sign, stretches_in, withdraw }
+import ./benches { Bench, refusal, with_model }
+import ./tests/helpers/runs { short_stop, too_weak }
+import ./tests/helpers/scenes { grant, hire, log_in, retract, rule, sign, stretches_in, withdraw }
 
 with scenarios
 
@@ -63,7 +64,7 @@ test "a signature on two comparisons stands until both are retracted" {
 
 test "an export that was cut short can be retracted, and keeps its stretches" {
   with_model(bench => {
-    id = bench.submit(track[..4])
+    id = bench.submit(short_stop[..4])
     missing: List<Text> = ["decel not_simulated 2 to 3", "pedal not_simulated 2 to 3"]
     expect bench.status(id) == "incomplete" and stretches_in(bench.report(id)) == missing
     bench.retract(id)

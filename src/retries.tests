@@ -1,11 +1,14 @@
 // A write that's repeated under its idempotency key gets its first reply, whatever has happened
 // since. A refusal would tell its author that it wasn't saved.
 import server/scenarios { Reply, TestClient, power_loss, start }
+import ./criteria { Band, Criteria, Trigger }
 import ./main
-import ./scenes {
-  Person, admin_settings, dry_100, grant, join, lone_admin, real_stop, record, register, revoke,
-  rule, run_of, sign, submit, two_misses, usual_criteria, withdraw, retract, withdraw_recording,
+import ./tests/helpers/runs { dry_100, long_stop, run_of, two_misses, usual_criteria }
+import ./tests/helpers/scenes {
+  Person, admin_settings, grant, join, lone_admin, record, register, retract, revoke, rule,
+  set_criteria, sign, submit, withdraw, withdraw_recording,
 }
+import ./units { Fixed }
 
 with scenarios
 
@@ -15,9 +18,9 @@ fn keyed(by: TestClient, key: Str) -> TestClient { by.with_header("idempotency-k
 // new.
 fn write_everything(by: TestClient, colleague: Person) -> List<Reply> {
   granted = grant(keyed(by, "grant"), colleague, ["reader"])
-  criteria = keyed(by, "criteria").put("/criteria/braking", usual_criteria)
+  criteria = set_criteria(keyed(by, "criteria"), usual_criteria)
   registered = register(keyed(by, "model"))
-  recorded = record(keyed(by, "recording"), dry_100, run_of(real_stop))
+  recorded = record(keyed(by, "recording"), dry_100, run_of(long_stop))
   (model, recording) = (registered.text_at("id"), recorded.text_at("id"))
   submitted = submit(keyed(by, "submission"), model, recording, dry_100, run_of(two_misses))
   comparison = submitted.text_at("id")
@@ -48,12 +51,15 @@ type Channel = pedal | decel | yaw  // The runs have no yaw.
 type Half = Int where 1 <= it <= 4
 data Drawn { trigger: Channel, threshold: Half, band: Channel, tolerance: Half, max_step: Half }
 
-fn Drawn.criteria(self) -> Text {
-  """
-    \{"trigger": \{"channel": "{@trigger}", "threshold": {F64(@threshold) / 2.0}},
-     "bands": [\{"channel": "{@band}", "tolerance": {F64(@tolerance) / 2.0}}],
-     "min_duration_s": 4, "max_step_s": {F64(@max_step) / 2.0}}
-    """
+fn halves(count: Half) -> Fixed { Fixed.units(count * 500_000) }
+
+fn Drawn.criteria(self) -> Criteria {
+  Criteria {
+    trigger: Trigger { channel: @trigger.name, threshold: halves(@threshold) },
+    bands: [Band { channel: @band.name, tolerance: halves(@tolerance) }],
+    min_duration_s: 4,
+    max_step_s: halves(@max_step),
+  }
 }
 
 test "every retry gets its first reply, whatever the criteria have become" (
@@ -66,7 +72,7 @@ test "every retry gets its first reply, whatever the criteria have become" (
     first = write_everything(admin, colleague)
     expect first.all(reply => reply.status() is 200 | 201)
 
-    standard = admin.put("/criteria/braking", later.criteria())
+    standard = set_criteria(admin, later.criteria())
     expect standard.status() == 200
     if loses_power {
       power_loss()

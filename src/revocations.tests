@@ -1,14 +1,15 @@
 // A revocation ends what it can, and says what it couldn't.
 import json { Json }
 import server/scenarios { Reply }
-import ./benches { Bench, refusal, track, track_criteria, with_model }
+import ./benches { Bench, refusal, with_model }
 import ./conditions { Condition, Scope }
-import ./scenes { ask, dry_100, revoke, scope, sign }
+import ./tests/helpers/runs { dry_100, short_stop }
+import ./tests/helpers/scenes { ask, revoke, scope, sign }
 
 with scenarios
 
 fn Bench.sign_for(self, condition: Condition) {
-  _ = @team.compare(@model, condition, track, recorded: track)
+  _ = @team.compare(@model, condition, short_stop, recorded: short_stop)
   just_that = scope([condition.speed_kmh], [condition.surface], [condition.maneuver.name])
   expect sign(@team.lead, @model, just_that).status() == 201
 }
@@ -59,7 +60,6 @@ test "a revocation accounts for each condition of its scope once, in coverage's 
   set_time_limit(5m)
   with_model(bench => {
     (team, model) = (bench.team, bench.model)
-    expect team.specialist.put("/criteria/steering", track_criteria()).status() == 200
     for i, condition in json.decode<Scope>(scope_of(:both, :both, :both)).conditions() {
       if is_signed[i] { bench.sign_for(condition) }
     }

@@ -1,9 +1,10 @@
 // Each run's times and time 0 are rounded to a microsecond, so two that end together may seem not
 // to.
 import server/scenarios { Reply }
-import ./benches { Bench, track, with_model }
-import ./scenes { dry_100, record, run_of, sampled_stop, stretches_in, submit }
+import ./benches { Bench, with_model }
 import ./series { Upload }
+import ./tests/helpers/runs { dry_100, run_of, sampled_stop, short_stop }
+import ./tests/helpers/scenes { record, stretches_in, submit }
 
 with scenarios
 
@@ -24,7 +25,7 @@ test "a perfect run at 128 Hz is accepted" {
 }
 
 // Its last row is at `end`, and the others are a second apart.
-fn ending_at(end: F64, decel: [F64?] = track + [3.0]) -> Upload {
+fn ending_at(end: F64, decel: [F64?] = short_stop + [3.0]) -> Upload {
   var run = run_of(decel)
   run.times_s[decel.size - 1] = end
   run
@@ -43,7 +44,7 @@ test "a simulation may end two microseconds early, and not three" {
 
 test "a simulation that ends early doesn't hide a null in the recording's last row" {
   with_model(bench => {
-    report = bench.compare(ending_at(5.0, track + [none]), ending_at(4.999999))
+    report = bench.compare(ending_at(5.0, short_stop + [none]), ending_at(4.999999))
     expect outcome(report) == "incomplete over 3.999999 s"
     expect stretches_in(report) == ["decel gap 3 to 3.999999"]
   })
@@ -51,7 +52,7 @@ test "a simulation that ends early doesn't hide a null in the recording's last r
 
 test "a simulation that ends early doesn't shorten the least duration" {
   with_model(bench => {
-    report = bench.compare(run_of(track), ending_at(3.999999, track))
+    report = bench.compare(run_of(short_stop), ending_at(3.999999, short_stop))
     expect outcome(report) == "incomplete over 3.000000 s"
     expect stretches_in(report)
       == ["decel not_simulated 2.999999 to 3", "pedal not_simulated 2.999999 to 3"]

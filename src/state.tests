@@ -1,14 +1,12 @@
 // These tests break each rule in `State.rules` on purpose. The routes never do, so nothing else
 // would notice if a rule were weakened or removed.
-import json
 import server/members
 import ./access { Stamp }
 import ./approvals { Ending }
 import ./conditions { Condition }
-import ./criteria { Criteria }
 import ./evidence { Retraction, Ruling, Verdict, Withdrawal }
 import ./findings
-import ./scenes { two_misses, dry_100, real_stop, run_of, usual_criteria }
+import ./tests/helpers/runs { dry_100, long_stop, run_of, two_misses, usual_criteria }
 import ./units { Reason }
 
 fn is_allowed(before: State, user_id: Str, make_edit: fn(edit State), rank: Int = 0) -> Bool {
@@ -33,7 +31,7 @@ fn staffed() -> State {
 }
 
 fn standard_by(member: Str) -> Standard {
-  Standard { criteria: json.decode<Criteria>(usual_criteria), set: stamp_of(member) }
+  Standard { criteria: usual_criteria, set: stamp_of(member) }
 }
 
 test "only a specialist sets criteria, under their own name" {
@@ -47,7 +45,7 @@ test "a recording is never changed or removed" {
   var before = staffed()
   recording = Recording { vehicle: "P1", condition: dry_100, uploaded: stamp_of("modeler") }
   before.recordings.put("r", recording)
-  before.recorded_series.put("r", Series(run_of(real_stop)))
+  before.recorded_series.put("r", Series(run_of(long_stop)))
 
   other = Series(run_of([0.0, 0.0]))
   expect is_allowed(before, "modeler", state => state.recorded_series.put("new", other))
@@ -72,7 +70,7 @@ fn unruled() -> Comparison {
     recording: "r",
     condition: dry_100,
     criteria,
-    findings: findings.compare(Series(run_of(real_stop)), Series(run_of(two_misses)), criteria),
+    findings: findings.compare(Series(run_of(long_stop)), Series(run_of(two_misses)), criteria),
     submitted: stamp_of("modeler"),
   }
 }
@@ -107,7 +105,7 @@ test "each upload needs its role, and is under its author's name" {
 
   may_record = is_allowed(before, author, state => {
     state.recordings.put("new", Recording { vehicle: "P1", condition: dry_100, uploaded: stamp })
-    state.recorded_series.put("new", Series(run_of(real_stop)))
+    state.recorded_series.put("new", Series(run_of(long_stop)))
   })
 
   expect may_record == (author is "modeler" | "specialist" and named == author)
@@ -123,7 +121,7 @@ test "a run isn't saved without its samples" {
 test "a simulation's samples are never changed or removed" {
   var before = state_with(unruled())
   before.simulated_series.put("c", Series(run_of(two_misses)))
-  better = Series(run_of(real_stop))
+  better = Series(run_of(long_stop))
   expect not is_allowed(before, "modeler", state => state.simulated_series.put("c", better))
   expect not is_allowed(before, "modeler", state => state.simulated_series.remove("c"))
 }

@@ -1,8 +1,10 @@
 // Steps that the scenes share. A scene runs the real server on a simulated network, disk and clock.
 import json { Json }
 import server/scenarios { Reply, TestClient, anonymous, as_user }
-import ./conditions { Condition }
-import ./series { Upload }
+import /src/conditions { Condition }
+import /src/criteria { Criteria }
+import /src/series { Upload }
+import ./runs { long_stop, run_of, usual_criteria }
 
 pub const admin_settings: List<Text> = ["ADMIN_NAME=admin", "ADMIN_PASSWORD=admin password"]
 
@@ -29,11 +31,9 @@ pub fn hire(admin: TestClient, name: Str, roles: [Str]) -> Person {
   person
 }
 
-// Both maneuvers start when `pedal` reaches 0.5, and `decel` has to stay within 1 for four seconds.
-pub const usual_criteria = """
-  \{"trigger": \{"channel": "pedal", "threshold": 0.5}, "min_duration_s": 4, "max_step_s": 1,
-   "bands": [\{"channel": "decel", "tolerance": 1}]}
-  """
+pub fn set_criteria(by: TestClient, criteria: Criteria, maneuver: Str = "braking") -> Reply {
+  by.put("/criteria/{maneuver}", json.encode(criteria))
+}
 
 // One person in each role, with the usual criteria in place.
 pub fn new_team(prefix: Str = "") -> Team {
@@ -46,36 +46,11 @@ pub fn new_team(prefix: Str = "") -> Team {
   }
 
   for maneuver in ["braking", "steering"] {
-    expect team.specialist.put("/criteria/{maneuver}", usual_criteria).status() == 200
+    expect set_criteria(team.specialist, usual_criteria, maneuver).status() == 200
   }
 
   team
 }
-
-pub const dry_100 = Condition { maneuver: :braking, surface: "dry", speed_kmh: 100 }
-
-// A run with a sample each second, whose pedal reaches its threshold at the second one.
-pub fn run_of(decel: [F64?], start: F64 = 0.0) -> Upload {
-  pedal = List.filled_by<F64?>(decel.size, i => min(F64(i) / 2.0, 1.0))
-  Upload {
-    times_s: List.filled_by(decel.size, i => start + F64(i)),
-    channels: Map.of_pairs([("pedal", pedal), ("decel", copy decel)]),
-  }
-}
-
-// Five seconds of braking, with `rate` samples in each, on a clock that begins at `start`.
-pub fn sampled_stop(rate: Int, start: F64) -> Upload {
-  times = List.filled_by(5 * rate + 1, i => F64(i) / F64(rate))
-  Upload {
-    times_s: times.map(t => start + t),
-    channels: Map.of_pairs([
-      ("pedal", times.map(t => some(min(1.0, 0.7 * t)))),
-      ("decel", times.map(t => some(min(8.0, 4.0 * t)))),
-    ]),
-  }
-}
-
-pub const real_stop: List<F64?> = [0.0, 2.0, 8.0, 8.0, 8.0, 3.0]
 
 pub fn record(by: TestClient, condition: Condition, series: Upload, vehicle: Str = "P1") -> Reply {
   body = json.object().put("vehicle", vehicle).put("condition", condition).put("series", series)
@@ -88,11 +63,6 @@ pub fn register(by: TestClient, version: Str = "1") -> Reply {
     json.object().put("name", "sedan").put("version", version).put("vehicle", "P1").finish(),
   )
 }
-
-// Outside the band around 1 s after the trigger, and again at 4 s.
-pub const two_misses: List<F64?> = [0.0, 2.0, 5.0, 8.0, 8.0, 4.5]
-
-pub const stop_with_dropout: List<F64?> = [0.0, 2.0, 8.0, none, 8.0, 3.0]
 
 pub fn submit(
   by: TestClient,
@@ -111,7 +81,7 @@ pub fn Team.compare(
   model: Str,
   condition: Condition,
   simulated: [F64?],
-  recorded: [F64?] = real_stop,
+  recorded: [F64?] = long_stop,
 ) -> Reply {
   recording = record(@modeler, condition, run_of(recorded, start: 30.0)).text_at("id")
   reply = submit(@modeler, model, recording, condition, run_of(simulated))
@@ -177,7 +147,7 @@ pub fn retract(by: TestClient, comparison: Str, reason: Str = "Wrong file.") -> 
 pub fn lone_admin() -> Person {
   admin = enter("/login", "admin")
   expect grant(admin.client, admin, ["modeler", "specialist", "lead"]).status() == 200
-  expect admin.client.put("/criteria/braking", usual_criteria).status() == 200
+  expect set_criteria(admin.client, usual_criteria).status() == 200
   admin
 }
 
