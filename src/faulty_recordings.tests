@@ -1,34 +1,25 @@
 // A lead withdraws a recording, and with it every comparison that was made with it.
-import server/scenarios { Reply, anonymous, power_loss, start }
-import ./benches { Bench, refusal, with_model }
+import server/scenarios { anonymous, power_loss, start }
 import ./conditions { Condition }
+import ./tests/helpers/benches { Bench, with_bench }
 import ./tests/helpers/runs { dry_100, run_of, short_stop, too_weak }
 import ./tests/helpers/scenes {
-  log_in, record, register, retract, rule, sign, submit, withdraw, withdraw_recording,
+  log_in, record, refusal, retract, rule, submit, withdraw, withdraw_recording,
 }
 
 with scenarios
 
-// Returns the recording's id.
-fn Bench.record(self, decel: [F64?] = short_stop) -> Text {
-  record(@team.modeler, dry_100, run_of(decel)).text_at("id")
-}
-
-fn Bench.submit_against(self, recording: Str, simulated: [F64?] = short_stop) -> Reply {
-  submit(@team.modeler, @model, recording, dry_100, run_of(simulated))
-}
-
 test "a withdrawn recording supports no model and takes no comparison, and can still be read" {
-  with_model(a => {
+  with_bench(a => {
     (team, recording) = (a.team, a.record())
-    b = Bench { team, model: register(team.modeler, "2").text_at("id") }
+    b = Bench(team, version: "2")
     signed = [a, b].map(bench => {
-      id = bench.submit_against(recording).text_at("id")
-      expect sign(team.lead, bench.model).status() == 201
+      id = bench.submit(recording).text_at("id")
+      expect bench.sign().status() == 201
       (bench, id)
     })
 
-    third = a.submit_against(recording).text_at("id")
+    third = a.submit(recording).text_at("id")
     expect withdraw(team.lead, third, "Wrong file.").status() == 200
     expect not team.lead.get("/recordings/{recording}").contains("withdrawn")
 
@@ -40,17 +31,17 @@ test "a withdrawn recording supports no model and takes no comparison, and can s
       expect team.lead.get("/recordings/{recording}").body == reply.body
       expect team.lead.get("/recordings").json_at("items.0") == reply.body
       for (bench, id) in signed {
-        listed = team.lead.get("/models/{bench.model}/comparisons")
+        listed = bench.comparisons()
         expect bench.status(id) == "withdrawn" and listed.text_at("items.0.status") == "withdrawn"
         expect bench.report(id).json_at("withdrawn") == reply.json_at("withdrawn")
         expect listed.json_at("items.0.withdrawn") == reply.json_at("withdrawn")
         expect bench.standing() == "no_accepted_comparison"
-        expect refusal(sign(team.lead, bench.model)) == "409 beyond_evidence"
+        expect refusal(bench.sign()) == "409 beyond_evidence"
         expect team.lead.get("/comparisons/{id}/series").json_at("channels.decel.4") == "3.000000"
       }
 
       expect a.report(third).text_at("withdrawn.reason") == "Wrong file."
-      expect refusal(a.submit_against(recording)) == "422 recording_withdrawn"
+      expect refusal(a.submit(recording)) == "422 recording_withdrawn"
       expect refusal(withdraw_recording(team.lead, recording, "Again.")) == "409 withdrawn"
       series = team.lead.get("/recordings/{recording}/series")
       expect series.json_at("channels.decel.4") == "3.000000"
@@ -61,13 +52,13 @@ test "a withdrawn recording supports no model and takes no comparison, and can s
 }
 
 test "only a lead withdraws a recording, which lifts its block and leaves the others alone" {
-  with_model(bench => {
+  with_bench(bench => {
     (team, first) = (bench.team, bench.record())
-    good = bench.submit_against(first)
+    good = bench.submit(first)
     shown = team.lead.get("/recordings/{first}")
-    expect sign(team.lead, bench.model).status() == 201
-    second = bench.record([0.0, 2.0, 4.0, 4.0, 3.0])
-    _ = bench.submit_against(second)
+    expect bench.sign().status() == 201
+    second = bench.record(run_of([0.0, 2.0, 4.0, 4.0, 3.0]))
+    _ = bench.submit(second)
 
     for other in [team.modeler, team.specialist, team.reader, log_in("admin")] {
       expect withdraw_recording(other, second).status() == 403
@@ -90,9 +81,9 @@ test "only a lead withdraws a recording, which lifts its block and leaves the ot
 }
 
 test "a comparison that was withdrawn with its recording keeps its record, and takes no more" {
-  with_model(bench => {
+  with_bench(bench => {
     (team, recording) = (bench.team, bench.record())
-    ids = List.filled_by(3, _ => bench.submit_against(recording, too_weak).text_at("id"))
+    ids = List.filled_by(3, _ => bench.submit(recording, run_of(too_weak)).text_at("id"))
     (open, rejected, retracted) = (ids[0], ids[1], ids[2])
     expect rule(team.specialist, rejected, 0, "reject").status() == 201
     expect retract(team.modeler, retracted).status() == 200
@@ -108,13 +99,13 @@ test "a comparison that was withdrawn with its recording keeps its record, and t
 }
 
 test "a withdrawn recording is refused before its vehicle, its condition or the run is looked at" {
-  with_model(bench => {
+  with_bench(bench => {
     team = bench.team
     recording = record(team.modeler, dry_100, run_of(short_stop), vehicle: "P2").text_at("id")
     expect withdraw_recording(team.lead, recording).status() == 200
 
     (wet, run) = (Condition { ..dry_100, surface: "wet" }, run_of([0.0]))
-    refused = submit(team.modeler, bench.model, recording, wet, run)
+    refused = bench.submit(recording, run, at: wet)
     expect refusal(refused) == "422 recording_withdrawn"
     expect submit(team.modeler, "unknown", recording, wet, run).status() == 404
   })
@@ -123,10 +114,10 @@ test "a withdrawn recording is refused before its vehicle, its condition or the 
 // This runs many times, with a crash, a power loss, a full disk or a failed sync at each write.
 test "whatever fails, a withdrawal that was acknowledged is kept, and a retry gets its reply" {
   set_time_limit(5m)
-  with_model(bench => {
+  with_bench(bench => {
     recording = bench.record()
-    _ = bench.submit_against(recording)
-    expect sign(bench.team.lead, bench.model).status() == 201
+    _ = bench.submit(recording)
+    expect bench.sign().status() == 201
     keyed = bench.team.lead.with_header("idempotency-key", "withdrawal")
 
     first = simulate(() => withdraw_recording(keyed, recording))

@@ -3,13 +3,12 @@
 import json
 import server/scenarios { power_loss, start }
 import ./conditions { Condition }
-import ./main
 import ./tests/helpers/runs {
   dry_100, long_stop, run_of, stop_with_dropout, two_misses, usual_with_tolerance,
 }
 import ./tests/helpers/scenes {
-  Team, admin_settings, ask, lone_admin, register, retract, revoke, rule, scope, set_criteria, sign,
-  submit, withdraw, withdraw_recording,
+  Team, ask, lone_admin, register, retract, revoke, rule, scope, set_criteria, sign, submit,
+  with_server, withdraw, withdraw_recording,
 }
 import ./units { Magnitude }
 
@@ -202,7 +201,7 @@ fn Plain.check_coverage(self, team: Team) {
 
 test "coverage follows a plain version of the rules, whatever is done" (steps: [Step; 14]) {
   set_time_limit(5m)
-  scenarios.run(main.main, settings: admin_settings, () => {
+  with_server(() => {
     team = lone_admin().as_team()
     var plain = Plain {
       models: ["1", "2"].map(version => register(team.modeler, version).text_at("id")),

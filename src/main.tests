@@ -11,13 +11,11 @@ import ./tests/helpers/runs {
   usual_with_bands, usual_with_tolerance,
 }
 import ./tests/helpers/scenes {
-  Team, admin_settings, ask, grant, hire, join, log_in, new_team, record, register, retract, revoke,
-  rule, scope, set_criteria, sign, submit, withdraw, withdraw_recording,
+  Team, ask, grant, hire, join, log_in, new_team, record, register, retract, revoke, rule, scope,
+  set_criteria, sign, submit, with_server, withdraw, withdraw_recording,
 }
 
 with scenarios
-
-fn with_server(scene: fn()) { scenarios.run(main, settings: admin_settings, scene) }
 
 test "only the admin grants roles" {
   with_server(() => {

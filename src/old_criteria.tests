@@ -1,17 +1,11 @@
 // A new signature stands only on comparisons that were judged by the criteria in force.
-import server/scenarios { Reply }
-import ./benches { Bench, refusal, with_model }
+import server/scenarios
 import ./criteria { Average, Band, Criteria, Finish, Trigger }
+import ./tests/helpers/benches { Bench, with_bench }
 import ./tests/helpers/runs { decel_band, too_weak, usual_criteria, usual_with_tolerance }
-import ./tests/helpers/scenes { set_criteria, sign, withdraw }
+import ./tests/helpers/scenes { refusal, withdraw }
 
 with scenarios
-
-fn Bench.set_criteria(self, criteria: Criteria) {
-  expect set_criteria(@team.specialist, criteria).status() == 200
-}
-
-fn Bench.sign(self) -> Reply { sign(@team.lead, @model) }
 
 // Tries to sign, and returns the reason that it's refused for.
 fn Bench.objection(self) -> Text {
@@ -21,14 +15,14 @@ fn Bench.objection(self) -> Text {
 }
 
 test "a run that was accepted under a wider band can't be signed on, or named beside a good one" {
-  with_model(bench => {
+  with_bench(bench => {
     bench.set_criteria(usual_with_tolerance(100))
-    never_brakes = bench.submit([0.0, 0.0, 0.0, 0.0, 0.0])
+    never_brakes = bench.compare(simulated: [0.0, 0.0, 0.0, 0.0, 0.0]).text_at("id")
     bench.set_criteria(usual_with_tolerance(1))
     expect bench.objection() == "outdated_criteria"
     expect bench.status(never_brakes) == "accepted" and bench.standing() == "not_signed"
 
-    matching = bench.submit()
+    matching = bench.compare().text_at("id")
     signed = bench.sign()
     expect signed.status() == 201
     expect signed.json_at("approvals.0.comparisons") == "[\"{matching}\"]"
@@ -38,29 +32,28 @@ test "a run that was accepted under a wider band can't be signed on, or named be
 }
 
 test "new criteria refuse a new signature, and leave earlier signatures and blocks alone" {
-  with_model(bench => {
-    _ = bench.submit()
-    expect bench.sign().status() == 201
+  with_bench(bench => {
+    _ = bench.approve()
     bench.set_criteria(usual_with_tolerance(2))
     expect bench.standing() == "approved"
     expect bench.objection() == "outdated_criteria" and bench.standing() == "approved"
 
     bench.set_criteria(usual_with_tolerance(1))
     expect bench.sign().status() == 201
-    _ = bench.submit(too_weak)
+    _ = bench.compare(simulated: too_weak)
     bench.set_criteria(usual_with_tolerance(2))
     expect bench.objection() == "awaiting_rulings"
   })
 }
 
 test "criteria that differ in any field, or in the order of their bands, are other criteria" {
-  with_model(bench => {
+  with_bench(bench => {
     average = Average { over_s: 2, tolerance: 0.3 }
     (decel, pedal) = (Band { ..decel_band, average }, Band { channel: "pedal", tolerance: 4 })
     finish = Finish { channel: "decel", threshold: 3 }
     was = Criteria { ..usual_criteria, bands: [decel, pedal], finish }
     bench.set_criteria(was)
-    _ = bench.submit()
+    _ = bench.compare()
 
     longer = Band { ..decel, average: Average { ..average, over_s: 3 } }
     looser = Band { ..decel, average: Average { ..average, tolerance: 0.4 } }

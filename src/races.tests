@@ -5,19 +5,16 @@ import sim
 import tasks
 import server/scenarios { Reply, set_disk_fault, wait }
 import ./criteria { Average, Band, Criteria, Finish }
-import ./main
 import ./tests/helpers/runs {
   decel_band, dry_100, long_stop, run_of, two_misses, usual_criteria, usual_with_bands,
   usual_with_tolerance,
 }
 import ./tests/helpers/scenes {
-  Team, admin_settings, grant, hire, lone_admin, record, register, retract, revoke, rule,
-  set_criteria, sign, submit, withdraw, withdraw_recording,
+  Team, grant, hire, lone_admin, record, register, retract, revoke, rule, set_criteria, sign,
+  submit, with_server, withdraw, withdraw_recording,
 }
 
 with scenarios
-
-fn with_server(scene: fn()) { scenarios.run(main.main, settings: admin_settings, scene) }
 
 // Makes the calls together, with the server's tasks in many orders. The seed staggers their starts
 // by about as long as a write takes, so that each seed's orders are new ones.

@@ -8,12 +8,10 @@ import ./main
 import ./state { database }
 import ./tests/helpers/runs { dry_100, long_stop }
 import ./tests/helpers/scenes {
-  Person, admin_settings, grant, join, log_in, lone_admin, register, sign,
+  Person, admin_settings, grant, join, log_in, lone_admin, register, sign, with_server,
 }
 
 with scenarios
-
-fn with_server(scene: fn()) { scenarios.run(main.main, settings: admin_settings, scene) }
 
 // An empty name is no name.
 fn start_with_admin(name: Str) {

@@ -1,8 +1,10 @@
 // A modeler takes back a comparison that they sent by mistake.
 import server/scenarios { anonymous, power_loss, start }
-import ./benches { Bench, refusal, with_model }
+import ./tests/helpers/benches { Bench, with_bench }
 import ./tests/helpers/runs { short_stop, too_weak }
-import ./tests/helpers/scenes { grant, hire, log_in, retract, rule, sign, stretches_in, withdraw }
+import ./tests/helpers/scenes {
+  Person, grant, hire, log_in, refusal, retract, rule, stretches_in, withdraw,
+}
 
 with scenarios
 
@@ -12,8 +14,8 @@ fn Bench.retract(self, id: Str) {
 }
 
 test "a retracted comparison can't be signed on, and stays on record through a restart" {
-  with_model(bench => {
-    (team, id) = (bench.team, bench.submit())
+  with_bench(bench => {
+    (team, id) = (bench.team, bench.compare().text_at("id"))
     expect bench.status(id) == "accepted" and not bench.report(id).contains("retracted")
 
     summary = retract(team.modeler, id)
@@ -21,11 +23,11 @@ test "a retracted comparison can't be signed on, and stays on record through a r
     expect summary.text_at("retracted.reason") == "Wrong file."
     expect summary.text_at("retracted.by.name") == "mo"
     for _ in 0..2 {
-      expect refusal(sign(team.lead, bench.model)) == "409 beyond_evidence"
+      expect refusal(bench.sign()) == "409 beyond_evidence"
       expect bench.standing() == "no_accepted_comparison"
       expect bench.status(id) == "retracted"
       expect bench.report(id).json_at("retracted") == summary.json_at("retracted")
-      expect team.lead.get("/models/{bench.model}/comparisons").json_at("items.0") == summary.body
+      expect bench.comparisons().json_at("items.0") == summary.body
       expect team.lead.get("/comparisons/{id}/series").json_at("channels.decel.4") == "3.000000"
       power_loss()
       start([])
@@ -34,9 +36,9 @@ test "a retracted comparison can't be signed on, and stays on record through a r
 }
 
 test "a signature lapses with a retraction, and a new one names only the later comparison" {
-  with_model(bench => {
-    (team, first) = (bench.team, bench.submit())
-    signed = sign(team.lead, bench.model)
+  with_bench(bench => {
+    (team, first) = (bench.team, bench.compare().text_at("id"))
+    signed = bench.sign()
     expect bench.standing() == "approved"
 
     bench.retract(first)
@@ -44,17 +46,17 @@ test "a signature lapses with a retraction, and a new one names only the later c
     expect team.reader.get("/models/{bench.model}/approvals").json_at("items")
       == signed.json_at("approvals")
 
-    second = bench.submit()
+    second = bench.compare().text_at("id")
     expect bench.standing() == "not_signed"
-    expect sign(team.lead, bench.model).json_at("approvals.0.comparisons") == "[\"{second}\"]"
+    expect bench.sign().json_at("approvals.0.comparisons") == "[\"{second}\"]"
     expect bench.standing() == "approved"
   })
 }
 
 test "a signature on two comparisons stands until both are retracted" {
-  with_model(bench => {
-    (first, second) = (bench.submit(), bench.submit())
-    expect sign(bench.team.lead, bench.model).status() == 201
+  with_bench(bench => {
+    (first, second) = (bench.compare().text_at("id"), bench.compare().text_at("id"))
+    expect bench.sign().status() == 201
     bench.retract(first)
     expect bench.standing() == "approved"
     bench.retract(second)
@@ -63,8 +65,8 @@ test "a signature on two comparisons stands until both are retracted" {
 }
 
 test "an export that was cut short can be retracted, and keeps its stretches" {
-  with_model(bench => {
-    id = bench.submit(short_stop[..4])
+  with_bench(bench => {
+    id = bench.compare(simulated: short_stop[..4]).text_at("id")
     missing: List<Text> = ["decel not_simulated 2 to 3", "pedal not_simulated 2 to 3"]
     expect bench.status(id) == "incomplete" and stretches_in(bench.report(id)) == missing
     bench.retract(id)
@@ -73,8 +75,8 @@ test "an export that was cut short can be retracted, and keeps its stretches" {
 }
 
 test "a comparison that a specialist accepted can be retracted, and keeps its ruling" {
-  with_model(bench => {
-    id = bench.submit(too_weak)
+  with_bench(bench => {
+    id = bench.compare(simulated: too_weak).text_at("id")
     expect stretches_in(bench.report(id)) == ["decel outside_band 0 to 2 by -1.5"]
     ruled = rule(bench.team.specialist, id, 0, "accept")
     expect ruled.text_at("comparison_status") == "accepted"
@@ -86,8 +88,8 @@ test "a comparison that a specialist accepted can be retracted, and keeps its ru
 }
 
 test "a retraction needs a reason, and the comparison's author while they're a modeler" {
-  with_model(bench => {
-    (team, id, admin) = (bench.team, bench.submit(), log_in("admin"))
+  with_bench(bench => {
+    (team, id, admin) = (bench.team, bench.compare().text_at("id"), log_in("admin"))
     (before, colleague) = (bench.report(id), hire(admin, "max", ["modeler"]).client)
     for other in [colleague, team.specialist, team.lead, team.reader, admin] {
       expect retract(other, id).status() == 403
@@ -101,7 +103,7 @@ test "a retraction needs a reason, and the comparison's author while they're a m
     expect retract(team.modeler, "unknown").status() == 404
     expect retract(team.lead, "unknown").status() == 403
 
-    author = scenes.Person { id: before.text_at("submitted.member"), client: team.modeler }
+    author = Person { id: before.text_at("submitted.member"), client: team.modeler }
     expect grant(admin, author, ["reader"]).status() == 200
     expect retract(team.modeler, id).status() == 403
     expect bench.status(id) == "accepted" and bench.report(id).body == before.body
@@ -113,8 +115,8 @@ test "a retraction needs a reason, and the comparison's author while they're a m
 }
 
 test "a retraction is final, and a lead can still withdraw the comparison" {
-  with_model(bench => {
-    (team, id) = (bench.team, bench.submit())
+  with_bench(bench => {
+    (team, id) = (bench.team, bench.compare().text_at("id"))
     keyed = team.modeler.with_header("idempotency-key", "retraction")
     (first, retry) = (retract(keyed, id), retract(keyed, id))
     expect first.status() == 200 and retry.status() == 200 and retry.body == first.body
@@ -126,7 +128,7 @@ test "a retraction is final, and a lead can still withdraw the comparison" {
     expect report.json_at("retracted") == first.json_at("retracted")
     expect refusal(retract(team.modeler, id)) == "409 withdrawn"
 
-    other = bench.submit()
+    other = bench.compare().text_at("id")
     expect withdraw(team.lead, other).status() == 200
     expect refusal(retract(team.modeler, other)) == "409 withdrawn"
     expect not bench.report(other).contains("retracted")
@@ -134,45 +136,42 @@ test "a retraction is final, and a lead can still withdraw the comparison" {
 }
 
 test "a retracted run that left the band blocks until it's accepted or withdrawn" {
-  with_model(bench => {
-    (team, good) = (bench.team, bench.submit())
-    expect sign(team.lead, bench.model).status() == 201
-    bad = bench.submit(too_weak)
+  with_bench(bench => {
+    (team, good) = (bench.team, bench.approve().text_at("id"))
+    bad = bench.compare(simulated: too_weak).text_at("id")
     bench.retract(bad)
     expect bench.standing() == "awaiting_rulings"
-    expect sign(team.lead, bench.model).text_at("unsupported.0.reason") == "awaiting_rulings"
+    expect bench.sign().text_at("unsupported.0.reason") == "awaiting_rulings"
 
     verdict = each("accept", "reject")
-    expect rule(team.specialist, bad, 0, verdict).text_at("comparison_status") == "retracted"
+    expect bench.rule(bad, 0, verdict) == "retracted"
     if verdict == "reject" {
       expect bench.standing() == "rejected_comparison"
       expect withdraw(team.lead, bad).status() == 200
     }
 
     expect bench.standing() == "approved"
-    expect sign(team.lead, bench.model).json_at("approvals.0.comparisons") == "[\"{good}\"]"
+    expect bench.sign().json_at("approvals.0.comparisons") == "[\"{good}\"]"
   })
 }
 
 test "a modeler can't undo a rejection by retracting the run" {
-  with_model(bench => {
-    (team, _) = (bench.team, bench.submit())
-    expect sign(team.lead, bench.model).status() == 201
-    bad = bench.submit(too_weak)
+  with_bench(bench => {
+    (team, _) = (bench.team, bench.approve())
+    bad = bench.compare(simulated: too_weak).text_at("id")
     expect rule(team.specialist, bad, 0, "reject").status() == 201
 
     bench.retract(bad)
     expect bench.standing() == "rejected_comparison"
-    expect refusal(sign(team.lead, bench.model)) == "409 beyond_evidence"
+    expect refusal(bench.sign()) == "409 beyond_evidence"
   })
 }
 
 // This runs many times, with a crash, a power loss, a full disk or a failed sync at each write.
 test "whatever fails, a retraction that was acknowledged is kept, and a retry gets its reply" {
   set_time_limit(5m)
-  with_model(bench => {
-    id = bench.submit()
-    expect sign(bench.team.lead, bench.model).status() == 201
+  with_bench(bench => {
+    id = bench.approve().text_at("id")
     keyed = bench.team.modeler.with_header("idempotency-key", "retraction")
 
     first = simulate(() => retract(keyed, id))

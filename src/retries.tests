@@ -2,11 +2,10 @@
 // since. A refusal would tell its author that it wasn't saved.
 import server/scenarios { Reply, TestClient, power_loss, start }
 import ./criteria { Band, Criteria, Trigger }
-import ./main
 import ./tests/helpers/runs { dry_100, long_stop, run_of, two_misses, usual_criteria }
 import ./tests/helpers/scenes {
-  Person, admin_settings, grant, join, lone_admin, record, register, retract, revoke, rule,
-  set_criteria, sign, submit, withdraw, withdraw_recording,
+  Person, grant, join, lone_admin, record, register, retract, revoke, rule, set_criteria, sign,
+  submit, with_server, withdraw, withdraw_recording,
 }
 import ./units { Fixed }
 
@@ -67,7 +66,7 @@ test "every retry gets its first reply, whatever the criteria have become" (
   loses_power: Bool,
 ) {
   set_time_limit(5m)
-  scenarios.run(main.main, settings: admin_settings, () => {
+  with_server(() => {
     (admin, colleague) = (lone_admin().client, join("rita"))
     first = write_everything(admin, colleague)
     expect first.all(reply => reply.status() is 200 | 201)

@@ -1,22 +1,16 @@
 // A revocation ends what it can, and says what it couldn't.
 import json { Json }
 import server/scenarios { Reply }
-import ./benches { Bench, refusal, with_model }
 import ./conditions { Condition, Scope }
-import ./tests/helpers/runs { dry_100, short_stop }
-import ./tests/helpers/scenes { ask, revoke, scope, sign }
+import ./tests/helpers/benches { with_bench }
+import ./tests/helpers/runs { dry_100 }
+import ./tests/helpers/scenes { ask, refusal, revoke, scope }
 
 with scenarios
 
-fn Bench.sign_for(self, condition: Condition) {
-  _ = @team.compare(@model, condition, short_stop, recorded: short_stop)
-  just_that = scope([condition.speed_kmh], [condition.surface], [condition.maneuver.name])
-  expect sign(@team.lead, @model, just_that).status() == 201
-}
-
 test "a revocation lists a mistyped surface as not signed" {
-  with_model(bench => {
-    for surface in ["dry", "wet"] { bench.sign_for(Condition { ..dry_100, surface }) }
+  with_bench(bench => {
+    for surface in ["dry", "wet"] { _ = bench.approve(Condition { ..dry_100, surface }) }
 
     typo = revoke(bench.team.lead, bench.model, scope([100], ["dry", "wett"]))
     expect typo.status() == 200 and typo.int_at("approvals.size") == 1
@@ -58,10 +52,10 @@ test "a revocation accounts for each condition of its scope once, in coverage's 
   maneuvers: Choice,
 ) {
   set_time_limit(5m)
-  with_model(bench => {
+  with_bench(bench => {
     (team, model) = (bench.team, bench.model)
     for i, condition in json.decode<Scope>(scope_of(:both, :both, :both)).conditions() {
-      if is_signed[i] { bench.sign_for(condition) }
+      if is_signed[i] { _ = bench.approve(condition) }
     }
 
     asked = scope_of(speeds, surfaces, maneuvers)

@@ -1,7 +1,6 @@
 // Setting a maneuver's criteria, and what a change to them does to comparisons.
 import server/scenarios
-import /src/main
-import ./helpers/scenes { admin_settings, new_team }
+import ./helpers/scenes { new_team, with_server }
 
 with scenarios
 
@@ -33,7 +32,7 @@ fn averaging(over_s: Str = "2", tolerance: Str = "0.5") -> Text {
 
 // Each of `refused` gets 400 and changes nothing, and each of `taken` is saved.
 fn check_limits(refused: [Text], taken: [Text]) {
-  scenarios.run(main.main, settings: admin_settings, () => {
+  with_server(() => {
     specialist = new_team().specialist
     before = specialist.get("/criteria/braking").body
     for bad in refused {

@@ -24,6 +24,10 @@ pub fn usual_with_tolerance(tolerance: Magnitude) -> Criteria {
   usual_with_bands([Band { ..decel_band, tolerance }])
 }
 
+// The driver's input has to match too.
+pub const with_pedal_band =
+  usual_with_bands([decel_band, Band { channel: "pedal", tolerance: 0.1 }])
+
 // README.md's recording, which lasts for 3 s after the trigger, and its simulation.
 pub const short_stop: List<F64?> = [0.0, 2.0, 8.0, 8.0, 3.0]
 pub const too_weak: List<F64?> = [0.0, 2.0, 6.5, 8.0, 3.0]
@@ -42,6 +46,12 @@ pub fn run_of(decel: [F64?], start: F64 = 0.0) -> Upload {
     times_s: List.filled_by(decel.size, i => start + F64(i)),
     channels: Map.of_pairs([("pedal", pedal), ("decel", copy decel)]),
   }
+}
+
+pub fn run_with_pedal(pedal: [F64?], decel: [F64?] = short_stop) -> Upload {
+  var run = run_of(decel)
+  run.channels["pedal"] = copy pedal
+  run
 }
 
 // Five seconds of braking, with `rate` samples in each, on a clock that begins at `start`.

@@ -3,10 +3,13 @@ import json { Json }
 import server/scenarios { Reply, TestClient, anonymous, as_user }
 import /src/conditions { Condition }
 import /src/criteria { Criteria }
+import /src/main
 import /src/series { Upload }
 import ./runs { long_stop, run_of, usual_criteria }
 
 pub const admin_settings: List<Text> = ["ADMIN_NAME=admin", "ADMIN_PASSWORD=admin password"]
+
+pub fn with_server(scene: fn()) { scenarios.run(main.main, settings: admin_settings, scene) }
 
 pub data Person { id: Text, client: TestClient }
 
@@ -97,6 +100,13 @@ pub fn stretches_in(report: Reply) -> List<Text> {
     "{it.channel} {it.kind} {it.from_s} to {it.to_s}{worst}"
   })
 }
+
+// A report's status, and how long its window is.
+pub fn outcome(report: Reply) -> Text {
+  "{report.text_at("status")} over {report.json_at("duration_s").trim_suffix(".000000")} s"
+}
+
+pub fn refusal(reply: Reply) -> Text { "{reply.status()} {reply.text_at("error")}" }
 
 pub fn rule(by: TestClient, comparison: Str, number: Int, verdict: Str) -> Reply {
   body = json.object().put("verdict", verdict).put("reason", "looked at the plot").finish()
