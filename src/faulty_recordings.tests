@@ -4,7 +4,7 @@ import ./conditions { Condition }
 import ./tests/helpers/benches { Bench, with_bench }
 import ./tests/helpers/runs { dry_100, run_of, short_stop, too_weak }
 import ./tests/helpers/scenes {
-  log_in, record, refusal, retract, rule, submit, withdraw, withdraw_recording,
+  keyed, log_in, record, refusal, retract, rule, submit, withdraw, withdraw_recording,
 }
 
 with scenarios
@@ -118,12 +118,12 @@ test "whatever fails, a withdrawal that was acknowledged is kept, and a retry ge
     recording = bench.record()
     _ = bench.submit(recording)
     expect bench.sign().status() == 201
-    keyed = bench.team.lead.with_header("idempotency-key", "withdrawal")
+    with_key = keyed(bench.team.lead, "withdrawal")
 
-    first = simulate(() => withdraw_recording(keyed, recording))
+    first = simulate(() => withdraw_recording(with_key, recording))
     if first.end is :status(200) { expect bench.standing() == "no_accepted_comparison" }
 
-    retry = withdraw_recording(keyed, recording)
+    retry = withdraw_recording(with_key, recording)
     expect retry.status() == 200 and bench.standing() == "no_accepted_comparison"
     if first.end is :status(200) { expect retry.body == first.body }
   })

@@ -3,6 +3,7 @@
 import json
 import server/scenarios { power_loss, start }
 import ./conditions { Condition }
+import ./tests/helpers/benches { Bench }
 import ./tests/helpers/runs {
   dry_100, long_stop, run_of, stop_with_dropout, two_misses, usual_with_tolerance,
 }
@@ -119,11 +120,10 @@ fn Plain.follow(edit self, team: Team, step: Step) {
 }
 
 fn Plain.compare(edit self, team: Team, place: (Int, Int), has_misses: Bool, has_gap: Bool) {
-  report = team.compare(
-    @models[place.0],
-    Condition { ..dry_100, speed_kmh: place.1 },
-    simulated: if has_misses { two_misses } else { long_stop },
+  report = Bench { team, model: @models[place.0] }.compare(
     recorded: if has_gap { stop_with_dropout } else { long_stop },
+    simulated: if has_misses { two_misses } else { long_stop },
+    at: Condition { ..dry_100, speed_kmh: place.1 },
   )
   verdicts = List.filled<Bool?>(if has_misses { 2 } else { 0 }, none)
   (id, recording) = (report.text_at("id"), report.text_at("recording"))

@@ -6,9 +6,9 @@ import server/scenarios { TestClient, power_loss, start }
 import ./access { admin_rank }
 import ./main
 import ./state { database }
-import ./tests/helpers/runs { dry_100, long_stop }
+import ./tests/helpers/benches { Bench }
 import ./tests/helpers/scenes {
-  Person, admin_settings, grant, join, log_in, lone_admin, register, sign, with_server,
+  Person, admin_settings, grant, join, keyed, log_in, lone_admin, sign, with_server,
 }
 
 with scenarios
@@ -28,36 +28,34 @@ fn is_admin(client: TestClient, colleague: Person) -> Bool {
 test "a replaced admin is an ordinary member for good, with their roles and their signatures" {
   with_server(() => {
     (first, rita) = (lone_admin(), join("rita"))
-    var team = first.as_team()
-    model = register(team.modeler).text_at("id")
-    _ = team.compare(model, dry_100, long_stop)
-    expect sign(team.lead, model).status() == 201
+    var bench = Bench(first.as_team())
+    _ = bench.approve()
 
     start_with_admin("admin2")
     expect not is_admin(first.client, rita) and not is_admin(log_in("admin"), rita)
     expect first.client.get("/me").json_at("roles") == `["modeler","specialist","lead"]`
-    expect team.standing(model) == "approved" and sign(first.client, model).status() == 201
+    expect bench.standing() == "approved" and sign(first.client, bench.model).status() == 201
 
     second = log_in("admin2")
     expect is_admin(second, rita) and grant(second, first, []).status() == 200
     expect grant(first.client, first, ["lead"]).status() == 403
-    expect sign(first.client, model).status() == 403
+    expect sign(first.client, bench.model).status() == 403
 
-    team.reader = rita.client
+    bench.team.reader = rita.client
     for name in ["admin", "", "rita"] {
       start_with_admin(name)
       expect is_admin(second, rita) and not is_admin(first.client, rita)
-      expect not is_admin(rita.client, rita) and team.standing(model) == "approved"
+      expect not is_admin(rita.client, rita) and bench.standing() == "approved"
     }
   })
 }
 
 test "a replaced admin can't fetch an old grant's reply" {
   with_server(() => {
-    (keyed, rita) = (log_in("admin").with_header("idempotency-key", "grant"), join("rita"))
-    expect grant(keyed, rita, ["lead"]).status() == 200
+    (with_key, rita) = (keyed(log_in("admin"), "grant"), join("rita"))
+    expect grant(with_key, rita, ["lead"]).status() == 200
     start_with_admin("admin2")
-    expect grant(keyed, rita, ["lead"]).status() == 403
+    expect grant(with_key, rita, ["lead"]).status() == 403
   })
 }
 

@@ -3,7 +3,7 @@ import server/scenarios { anonymous, power_loss, start }
 import ./tests/helpers/benches { Bench, with_bench }
 import ./tests/helpers/runs { short_stop, too_weak }
 import ./tests/helpers/scenes {
-  Person, grant, hire, log_in, refusal, retract, rule, stretches_in, withdraw,
+  Person, grant, hire, keyed, log_in, refusal, retract, rule, stretches_in, withdraw,
 }
 
 with scenarios
@@ -117,8 +117,8 @@ test "a retraction needs a reason, and the comparison's author while they're a m
 test "a retraction is final, and a lead can still withdraw the comparison" {
   with_bench(bench => {
     (team, id) = (bench.team, bench.compare().text_at("id"))
-    keyed = team.modeler.with_header("idempotency-key", "retraction")
-    (first, retry) = (retract(keyed, id), retract(keyed, id))
+    with_key = keyed(team.modeler, "retraction")
+    (first, retry) = (retract(with_key, id), retract(with_key, id))
     expect first.status() == 200 and retry.status() == 200 and retry.body == first.body
     expect refusal(retract(team.modeler, id, "Another reason.")) == "409 retracted"
 
@@ -172,12 +172,12 @@ test "whatever fails, a retraction that was acknowledged is kept, and a retry ge
   set_time_limit(5m)
   with_bench(bench => {
     id = bench.approve().text_at("id")
-    keyed = bench.team.modeler.with_header("idempotency-key", "retraction")
+    with_key = keyed(bench.team.modeler, "retraction")
 
-    first = simulate(() => retract(keyed, id))
+    first = simulate(() => retract(with_key, id))
     if first.end is :status(200) { expect bench.status(id) == "retracted" }
 
-    retry = retract(keyed, id)
+    retry = retract(with_key, id)
     expect retry.status() == 200 and bench.standing() == "no_accepted_comparison"
     if first.end is :status(200) { expect retry.body == first.body }
   })

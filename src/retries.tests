@@ -4,14 +4,12 @@ import server/scenarios { Reply, TestClient, power_loss, start }
 import ./criteria { Band, Criteria, Trigger }
 import ./tests/helpers/runs { dry_100, long_stop, run_of, two_misses, usual_criteria }
 import ./tests/helpers/scenes {
-  Person, grant, join, lone_admin, record, register, retract, revoke, rule, set_criteria, sign,
-  submit, with_server, withdraw, withdraw_recording,
+  Person, grant, join, keyed, lone_admin, record, register, retract, revoke, rule, set_criteria,
+  sign, submit, with_server, withdraw, withdraw_recording,
 }
 import ./units { Fixed }
 
 with scenarios
-
-fn keyed(by: TestClient, key: Str) -> TestClient { by.with_header("idempotency-key", key) }
 
 // Uses every route that saves something. By the end, most of these would be refused if they were
 // new.

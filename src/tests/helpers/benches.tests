@@ -6,7 +6,8 @@ import /src/criteria { Criteria }
 import /src/series { Upload }
 import ./runs { dry_100, run_of, short_stop }
 import ./scenes {
-  Team, new_team, record, register, rule, scope, set_criteria, sign, submit, with_server,
+  Team, ask, lone_admin, new_team, record, register, rule, scope, set_criteria, sign, submit,
+  with_server,
 }
 
 pub data Bench { team: Team, model: Text }
@@ -16,6 +17,10 @@ pub fn Bench.new(team: Team, version: Str = "1") -> Bench {
 }
 
 pub fn with_bench(scene: fn(Bench)) { with_server(() => scene(Bench(new_team()))) }
+
+// The admin takes every role. That's for a race, since the shorter a scene is, the more orders of
+// its tasks are tried.
+pub fn with_lone_admin(scene: fn(Bench)) { with_server(() => scene(Bench(lone_admin().as_team()))) }
 
 pub fn Bench.set_criteria(self, criteria: Criteria) {
   expect set_criteria(@team.specialist, criteria).status() == 200
@@ -82,4 +87,9 @@ pub fn Bench.comparisons(self) -> Reply { @team.lead.get("/models/{@model}/compa
 
 pub fn Bench.approvals(self) -> Reply { @team.lead.get("/models/{@model}/approvals") }
 
-pub fn Bench.standing(self) -> Text { @team.standing(@model) }
+pub fn Bench.standing(self) -> Text {
+  answer = ask(@team.reader, @model)
+  standing = answer.text_at("conditions.0.standing")
+  expect answer.json_at("covered") == "{standing == "approved"}"
+  standing
+}

@@ -5,7 +5,7 @@ import /src/conditions { Condition }
 import /src/criteria { Criteria }
 import /src/main
 import /src/series { Upload }
-import ./runs { long_stop, run_of, usual_criteria }
+import ./runs { usual_criteria }
 
 pub const admin_settings: List<Text> = ["ADMIN_NAME=admin", "ADMIN_PASSWORD=admin password"]
 
@@ -21,6 +21,8 @@ fn enter(path: Str, name: Str) -> Person {
 pub fn join(name: Str) -> Person { enter("/join", name) }
 
 pub fn log_in(name: Str) -> TestClient { enter("/login", name).client }
+
+pub fn keyed(by: TestClient, key: Str) -> TestClient { by.with_header("idempotency-key", key) }
 
 pub fn grant(by: TestClient, person: Person, roles: [Str]) -> Reply {
   by.put("/members/{person.id}/roles", json.object().put("roles", roles).finish())
@@ -78,20 +80,6 @@ pub fn submit(
   by.post("/models/{model}/comparisons", body.finish())
 }
 
-// Uploads a recording and a simulation of it, and returns the comparison's report.
-pub fn Team.compare(
-  self,
-  model: Str,
-  condition: Condition,
-  simulated: [F64?],
-  recorded: [F64?] = long_stop,
-) -> Reply {
-  recording = record(@modeler, condition, run_of(recorded, start: 30.0)).text_at("id")
-  reply = submit(@modeler, model, recording, condition, run_of(simulated))
-  expect reply.status() == 201
-  reply
-}
-
 data Listed is Json { channel: Text, kind: Text, from_s: F64, to_s: F64, worst_difference: F64? }
 
 pub fn stretches_in(report: Reply) -> List<Text> {
@@ -127,14 +115,6 @@ pub fn sign(by: TestClient, model: Str, conditions: Str = scope([100])) -> Reply
 
 pub fn ask(by: TestClient, model: Str, study: Str = scope([100])) -> Reply {
   by.post("/models/{model}/coverage", study)
-}
-
-// How the model stands for braking from 100 km/h on a dry road.
-pub fn Team.standing(self, model: Str) -> Text {
-  answer = ask(@reader, model)
-  standing = answer.text_at("conditions.0.standing")
-  expect answer.json_at("covered") == "{standing == "approved"}"
-  standing
 }
 
 pub fn revoke(by: TestClient, model: Str, conditions: Str = scope([100])) -> Reply {
