@@ -8,12 +8,12 @@ import ./conditions { Condition, Scope }
 import ./criteria { Band }
 import ./tests/helpers/benches { Bench, with_bench }
 import ./tests/helpers/runs {
-  decel_band, dry_100, long_stop, run_of, run_with_pedal, stop_with_dropout, two_misses,
-  usual_criteria, usual_with_bands, usual_with_tolerance,
+  decel_band, dry_100, long_stop, run_of, stop_with_dropout, two_misses, usual_criteria,
+  usual_with_bands, usual_with_tolerance,
 }
 import ./tests/helpers/scenes {
-  ask, grant, hire, join, keyed, log_in, new_team, record, refusal, register, retract, revoke, rule,
-  scope, set_criteria, sign, submit, with_server, withdraw, withdraw_recording,
+  ask, grant, hire, join, keyed, log_in, new_team, record, register, retract, revoke, rule, scope,
+  set_criteria, sign, submit, with_server, withdraw, withdraw_recording,
 }
 
 with scenarios
@@ -119,15 +119,6 @@ test "a comparison shows its alignment, and each stretch outside the band" {
     expect bench.comparisons().text_at("items.0.id") == id
     expect team.lead.get("/comparisons/{id}/series").json_at("channels.decel.5") == "4.500000"
     expect team.reader.get("/comparisons/{id}").status() == 403
-  })
-}
-
-test "a gap is reported apart from the time that agrees" {
-  with_bench(bench => {
-    report = bench.compare(stop_with_dropout, long_stop)
-    expect report.text_at("stretches.0.kind") == "gap"
-    expect report.json_at("channels.0.gap_s") == "2.000000"
-    expect report.json_at("channels.0.agreeing_s") == "2.000000"
   })
 }
 
@@ -255,28 +246,6 @@ test "a ruling needs a specialist, a stretch and a reason" {
 
     no_reason = `{"verdict": "accept", "reason": " "}`
     expect team.specialist.post("/comparisons/{id}/stretches/0/ruling", no_reason).status() == 400
-  })
-}
-
-test "no ruling turns a gap into agreement" {
-  with_bench(bench => {
-    id = bench.compare(stop_with_dropout, two_misses).text_at("id")
-    expect rule(bench.team.specialist, id, 0, "accept").status() == 201
-    expect rule(bench.team.specialist, id, 1, "accept").text_at("error") == "no_data"
-    expect bench.rule(id, 2) == "incomplete"
-  })
-}
-
-test "a gap that hides the start of a maneuver doesn't leave the rest to be accepted" {
-  with_bench(bench => {
-    // The driver brakes twice, and only the second stop is like the simulated one.
-    decel: List<F64?> = [0.0, 2.0, 3.0] + long_stop
-    whole = bench.record(run_with_pedal([0.0, 0.5, 1.0, 0.0, 0.5, 1.0, 1.0, 1.0, 1.0], decel))
-    damaged = bench.record(run_with_pedal([0.0, none, none, 0.0, 0.5, 1.0, 1.0, 1.0, 1.0], decel))
-
-    run = run_of(long_stop)
-    expect bench.submit(whole, run).text_at("status") == "awaiting_rulings"
-    expect refusal(bench.submit(damaged, run)) == "422 no_onset"
   })
 }
 

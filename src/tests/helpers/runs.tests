@@ -1,8 +1,8 @@
 // The criteria and the runs that tests start from.
 import /src/conditions { Condition }
-import /src/criteria { Band, Criteria, Trigger }
+import /src/criteria { Average, Band, Criteria, Trigger }
 import /src/series { Upload }
-import /src/units { Magnitude }
+import /src/units { Magnitude, Seconds }
 
 pub const dry_100 = Condition { maneuver: :braking, surface: "dry", speed_kmh: 100 }
 
@@ -22,6 +22,13 @@ pub fn usual_with_bands(bands: [Band]) -> Criteria {
 
 pub fn usual_with_tolerance(tolerance: Magnitude) -> Criteria {
   usual_with_bands([Band { ..decel_band, tolerance }])
+}
+
+// The band is wide enough for noise, at 2.
+pub fn usual_with_average(over_s: Seconds = 2, tolerance: Magnitude = 0.5) -> Criteria {
+  usual_with_bands([
+    Band { channel: "decel", tolerance: 2, average: Average { over_s, tolerance } },
+  ])
 }
 
 // The driver's input has to match too.
@@ -52,6 +59,22 @@ pub fn run_with_pedal(pedal: [F64?], decel: [F64?] = short_stop) -> Upload {
   var run = run_of(decel)
   run.channels["pedal"] = copy pedal
   run
+}
+
+// The channel has these values at 0 s, 1 s and so on, and the first of them at -1 s too.
+pub fn run_from_trigger(channel: Str, values: [F64?]) -> Upload {
+  rows = [values[0]] + values
+  pedal = List.filled_by<F64?>(rows.size, i => min(F64(i) / 2.0, 1.0))
+  Upload {
+    times_s: List.filled_by(rows.size, i => F64(i - 1)),
+    channels: Map.of_pairs([("pedal", pedal), (copy channel, rows)]),
+  }
+}
+
+pub fn decel_from_trigger(values: [F64?]) -> Upload { run_from_trigger("decel", values) }
+
+pub fn steady(value: F64, size: Int = 7) -> Upload {
+  decel_from_trigger(List.filled<F64?>(size, value))
 }
 
 // Five seconds of braking, with `rate` samples in each, on a clock that begins at `start`.
