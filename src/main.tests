@@ -7,13 +7,11 @@ import server/two_worlds
 import ./conditions { Condition, Scope }
 import ./criteria { Band }
 import ./tests/helpers/benches { Bench, with_bench }
-import ./tests/helpers/runs {
-  decel_band, dry_100, long_stop, run_of, stop_with_dropout, two_misses, usual_criteria,
-  usual_with_bands, usual_with_tolerance,
-}
+import ./tests/helpers/races { overtaken }
+import ./tests/helpers/runs { decel_band, dry_100, long_stop, run_of, two_misses, usual_with_bands }
 import ./tests/helpers/scenes {
-  ask, grant, hire, join, keyed, log_in, new_team, record, register, retract, revoke, rule, scope,
-  set_criteria, sign, submit, with_server, withdraw, withdraw_recording,
+  ask, grant, hire, join, keyed, log_in, lone_admin, new_team, record, register, retract, revoke,
+  rule, scope, sign, submit, with_server, withdraw, withdraw_recording,
 }
 
 with scenarios
@@ -38,27 +36,6 @@ test "members see their own roles, and the admin sees everyone's" {
 
     next = admin.get("/members?limit=1").text_at("next")
     expect admin.get("/members?from={next}").text_at("items.0.name") == "ann"
-  })
-}
-
-test "only a specialist sets criteria" {
-  with_server(() => {
-    team = new_team()
-    expect set_criteria(team.modeler, usual_criteria).status() == 403
-    expect set_criteria(team.specialist, usual_criteria, "parking").status() == 404
-    expect team.modeler.get("/criteria/braking").text_at("set.name") == "sam"
-    expect team.reader.get("/criteria/braking").status() == 403
-  })
-}
-
-test "each maneuver shows its own criteria" {
-  with_server(() => {
-    team = new_team()
-    expect set_criteria(team.specialist, usual_with_tolerance(2), "steering").status() == 200
-    for (maneuver, tolerance) in [("braking", "1.000000"), ("steering", "2.000000")] {
-      shown = team.modeler.get("/criteria/{maneuver}")
-      expect shown.json_at("criteria.bands.0.tolerance") == tolerance
-    }
   })
 }
 
@@ -167,16 +144,6 @@ test "nothing is compared until its maneuver has criteria" {
   })
 }
 
-test "new criteria apply to later comparisons alone" {
-  with_bench(bench => {
-    earlier = bench.compare(long_stop, two_misses)
-    bench.set_criteria(usual_with_tolerance(2))
-
-    expect bench.compare(long_stop, two_misses).int_at("stretches.size") == 1
-    expect bench.report(earlier.text_at("id")).body == earlier.body
-  })
-}
-
 test "a retry of a saved submission gets its first reply, though the criteria have gained a channel" {
   with_bench(bench => {
     team = bench.team
@@ -198,75 +165,6 @@ test "a retry of a saved submission gets its first reply, though the criteria ha
   })
 }
 
-test "a comparison is accepted once each stretch has its own ruling" {
-  with_bench(bench => {
-    expect bench.compare().text_at("status") == "accepted"
-
-    id = bench.compare(long_stop, two_misses).text_at("id")
-    expect bench.rule(id, 1) == "awaiting_rulings"
-    expect rule(bench.team.specialist, id, 1, "accept").text_at("error") == "already_ruled"
-    expect bench.rule(id, 0) == "accepted"
-    expect bench.team.modeler.get("/comparisons/{id}").text_at("stretches.0.ruling.by.name")
-      == "sam"
-  })
-}
-
-test "accepting a stretch above the band doesn't accept the one below it that follows" {
-  with_bench(bench => {
-    report = bench.compare(long_stop, [0.0, 2.0, 11.0, 5.1, 8.0, 3.0])
-    id = report.text_at("id")
-
-    expect bench.rule(id, 0) == "awaiting_rulings"
-    expect bench.sign().status() == 409
-    expect report.json_at("stretches.0.worst_difference") == "3.000000"
-    expect report.json_at("stretches.1.worst_difference") == "-2.900000"
-  })
-}
-
-test "one rejection rejects the comparison for good" {
-  with_bench(bench => {
-    id = bench.compare(long_stop, two_misses).text_at("id")
-    expect bench.rule(id, 1, "reject") == "rejected"
-    expect rule(bench.team.specialist, id, 1, "accept").status() == 409
-    expect bench.rule(id, 0) == "rejected"
-  })
-}
-
-test "a ruling needs a specialist, a stretch and a reason" {
-  with_bench(bench => {
-    team = bench.team
-    id = bench.compare(long_stop, two_misses).text_at("id")
-    for other in [team.modeler, team.lead, team.reader] {
-      expect rule(other, id, 0, "accept").status() == 403
-    }
-
-    for number in [-1, 2] {
-      expect rule(team.specialist, id, number, "accept").status() == 404
-    }
-
-    no_reason = `{"verdict": "accept", "reason": " "}`
-    expect team.specialist.post("/comparisons/{id}/stretches/0/ruling", no_reason).status() == 400
-  })
-}
-
-test "a lead signs for the conditions that have accepted comparisons" {
-  with_bench(bench => {
-    team = bench.team
-    id = bench.compare().text_at("id")
-    _ = bench.compare(at: Condition { ..dry_100, speed_kmh: 60 })
-    expect sign(team.specialist, bench.model).status() == 403
-    expect sign(team.lead, "no").status() == 404
-
-    signed = bench.sign(scope([60, 100]))
-    expect signed.status() == 201 and signed.text_at("approvals.1.comparisons.0") == id
-    expect bench.sign().status() == 201
-
-    listed = team.reader.get("/models/{bench.model}/approvals")
-    expect listed.int_at("items.size") == 3 and listed.text_at("items.2.signed.name") == "lee"
-    expect listed.text_at("items.1.ended.reason") == "signed again"
-  })
-}
-
 test "a model lists its own comparisons and approvals, and no other model's" {
   with_bench(first => {
     signed = [first, Bench(first.team, version: "2")].map(bench => {
@@ -281,168 +179,18 @@ test "a model lists its own comparisons and approvals, and no other model's" {
   })
 }
 
-test "a signature that reaches beyond the evidence signs nothing" {
-  with_bench(bench => {
-    _ = bench.compare()
-    _ = bench.compare(at: Condition { ..dry_100, speed_kmh: 60 })
-    _ = bench.compare(at: Condition { ..dry_100, surface: "wet" })
+test "a run isn't saved if its modeler lost the role while it was compared" {
+  with_server(() => {
+    admin = lone_admin()
+    bench = Bench(admin.as_team())
+    recording = bench.record(run_of(long_stop))
 
-    for (asked, missing) in [
-      (scope([60, 80, 100]), Condition { ..dry_100, speed_kmh: 80 }),
-      (scope([100, 101]), Condition { ..dry_100, speed_kmh: 101 }),
-      (scope([60, 100], ["dry", "wet"]), Condition { ..dry_100, surface: "wet", speed_kmh: 60 }),
-      (
-        scope([100], maneuvers: ["braking", "steering"]),
-        Condition { ..dry_100, maneuver: :steering },
-      ),
-    ] {
-      refused = bench.sign(asked)
-      expect refused.status() == 409 and refused.int_at("unsupported.size") == 1
-      expect refused.json_at("unsupported.0.condition") == json.encode(missing)
-    }
-
-    for bad in [scope([]), scope([100, 100]), scope([100], [])] {
-      expect bench.sign(bad).status() == 400
-    }
-
-    expect Bench(bench.team, version: "2").sign().status() == 409
-    expect bench.approvals().int_at("items.size") == 0
-  })
-}
-
-test "a run with a gap supports no signature, and a good run doesn't hide a bad one" {
-  with_bench(bench => {
-    _ = bench.compare(stop_with_dropout, long_stop)
-    expect bench.sign().text_at("unsupported.0.reason") == "no_accepted_comparison"
-
-    _ = bench.compare()
-    bad = bench.compare(stop_with_dropout, two_misses).text_at("id")
-    expect bench.sign().text_at("unsupported.0.reason") == "awaiting_rulings"
-    _ = bench.rule(bad, 0, "reject")
-    expect bench.sign().text_at("unsupported.0.reason") == "rejected_comparison"
-  })
-}
-
-test "a study is covered once every stretch is accepted and a lead has signed" {
-  with_bench(bench => {
-    expect bench.standing() == "no_accepted_comparison"
-
-    id = bench.compare(long_stop, two_misses).text_at("id")
-    for number in 0..2 {
-      expect bench.standing() == "awaiting_rulings"
-      _ = bench.rule(id, number)
-    }
-
-    expect bench.standing() == "not_signed"
-    approval = bench.sign().text_at("approvals.0.id")
-    expect bench.standing() == "approved"
-    expect ask(bench.team.reader, bench.model).text_at("conditions.0.approval") == approval
-    expect Bench(bench.team, version: "2").standing() == "no_accepted_comparison"
-  })
-}
-
-test "a study isn't covered if any one of its conditions isn't" {
-  with_bench(bench => {
-    team = bench.team
-    for speed_kmh in [60, 100] { _ = bench.compare(at: Condition { ..dry_100, speed_kmh }) }
-
-    _ = bench.sign(scope([60, 100]))
-    expect ask(team.reader, bench.model, scope([100, 60])).json_at("covered") == "true"
-    for study in [
-      scope([60, 80]),
-      scope([100], ["dry", "ice"]),
-      scope([100], maneuvers: ["braking", "steering"]),
-    ] {
-      answer = ask(team.reader, bench.model, study)
-      expect answer.json_at("covered") == "false"
-      expect answer.text_at("conditions.0.standing") == "approved"
-      expect answer.text_at("conditions.1.standing") == "no_accepted_comparison"
-    }
-
-    expect ask(team.reader, bench.model, scope([])).status() == 400
-    expect ask(team.reader, "no").status() == 404
-  })
-}
-
-test "a later comparison suspends a signature until its stretches are accepted" {
-  with_bench(bench => {
-    _ = bench.approve()
-
-    id = bench.compare(long_stop, two_misses).text_at("id")
-    _ = bench.rule(id, 0)
-    expect bench.standing() == "awaiting_rulings"
-
-    (verdict, standing) = each(("accept", "approved"), ("reject", "rejected_comparison"))
-    _ = bench.rule(id, 1, verdict)
-    expect bench.standing() == standing
-  })
-}
-
-test "a lead can revoke part of a signature, and no earlier one takes its place" {
-  with_bench(bench => {
-    team = bench.team
-    for speed_kmh in [60, 100] { _ = bench.compare(at: Condition { ..dry_100, speed_kmh }) }
-
-    for _ in 0..2 { _ = bench.sign(scope([60, 100])) }
-    expect revoke(team.specialist, bench.model).status() == 403
-    expect revoke(team.lead, bench.model).text_at("approvals.0.ended.reason") == "new tires"
-    expect bench.standing() == "not_signed"
-    expect ask(team.reader, bench.model, scope([60])).json_at("covered") == "true"
-    expect revoke(team.lead, bench.model).text_at("error") == "not_signed"
-
-    _ = bench.sign()
-    expect bench.standing() == "approved"
-  })
-}
-
-test "a revocation ends every signature in its scope, and none of another model" {
-  with_bench(first => {
-    (team, second) = (first.team, Bench(first.team, version: "2"))
-    tested = scope([60, 100], ["dry", "wet"])
-    for bench in [first, second] {
-      for condition in json.decode<Scope>(tested).conditions() { _ = bench.compare(at: condition) }
-
-      expect bench.sign(tested).status() == 201
-    }
-
-    // Some of these conditions were never signed.
-    wider = scope([30, 60, 80, 100], ["ice", "dry", "wet"], ["steering", "braking"])
-    expect revoke(team.lead, first.model, wider).int_at("approvals.size") == 4
-
-    answer = ask(team.reader, first.model, tested)
-    for i in 0..4 {
-      expect answer.text_at("conditions.{i}.standing") == "not_signed"
-    }
-
-    expect ask(team.reader, second.model, tested).json_at("covered") == "true"
-  })
-}
-
-test "a withdrawn comparison stops counting against a model, and stays on record" {
-  with_bench(bench => {
-    team = bench.team
-    _ = bench.compare()
-    bad = bench.compare(long_stop, two_misses).text_at("id")
-    _ = bench.rule(bad, 0, "reject")
-
-    expect withdraw(team.modeler, bad).status() == 403
-    expect withdraw(team.lead, bad).text_at("status") == "withdrawn"
-    expect withdraw(team.lead, bad).status() == 409
-    expect rule(team.specialist, bad, 1, "accept").text_at("error") == "withdrawn"
-    expect bench.sign().status() == 201
-    expect bench.report(bad).text_at("stretches.0.ruling.verdict") == "reject"
-  })
-}
-
-test "a signature lapses with its evidence, and doesn't pass to a later comparison" {
-  with_bench(bench => {
-    signed_for = bench.compare().text_at("id")
-    _ = bench.sign()
-    _ = withdraw(bench.team.lead, signed_for)
-    expect bench.standing() == "no_accepted_comparison"
-
-    _ = bench.compare()
-    expect bench.standing() == "not_signed"
+    refused = overtaken(
+      () => grant(admin.client, admin, ["lead"]),
+      () => bench.submit(recording, run_of(two_misses)),
+    )
+    expect refused.status() == 403
+    expect bench.comparisons().int_at("items.size") == 0
   })
 }
 

@@ -1,8 +1,10 @@
 // A modeler takes back a comparison that they sent by mistake.
+import sim
 import server/scenarios { anonymous, power_loss, start }
-import ./tests/helpers/benches { Bench, with_bench }
-import ./tests/helpers/runs { short_stop, too_weak }
-import ./tests/helpers/scenes {
+import ./helpers/benches { Bench, with_bench, with_lone_admin }
+import ./helpers/races { race }
+import ./helpers/runs { short_stop, too_weak }
+import ./helpers/scenes {
   Person, grant, hire, keyed, log_in, refusal, retract, rule, stretches_in, withdraw,
 }
 
@@ -180,5 +182,38 @@ test "whatever fails, a retraction that was acknowledged is kept, and a retry ge
     retry = retract(with_key, id)
     expect retry.status() == 200 and bench.standing() == "no_accepted_comparison"
     if first.end is :status(200) { expect retry.body == first.body }
+  })
+}
+
+test "a signature that races with the retraction of its evidence covers nothing" (seed: sim.Seed) {
+  with_lone_admin(bench => {
+    id = bench.compare().text_at("id")
+    replies =
+      race(seed, 2, i => if i == 0 { bench.sign() } else { retract(bench.team.modeler, id) })
+
+    approvals = bench.approvals().int_at("items.size")
+    expect replies[0].status() == [409, 201][approvals] and replies[1].status() == 200
+    expect bench.standing() == "no_accepted_comparison"
+  })
+}
+
+test "when two retractions race with a withdrawal, just what was acknowledged is kept" (
+  seed: sim.Seed,
+) {
+  with_lone_admin(bench => {
+    id = bench.compare().text_at("id")
+    replies = race(seed, 3, i => if i == 0 {
+      withdraw(bench.team.lead, id)
+    } else {
+      retract(bench.team.modeler, id, "reason {i}")
+    })
+
+    report = bench.report(id)
+    expect replies[0].status() == 200 and report.text_at("status") == "withdrawn"
+    expect replies.count(reply => reply.status() == 409)
+      == if report.contains("retracted") { 1 } else { 2 }
+    for i in 1..3 {
+      expect (replies[i].status() == 200) == report.contains("reason {i}")
+    }
   })
 }

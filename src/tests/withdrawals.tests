@@ -1,13 +1,54 @@
-// A lead withdraws a recording, and with it every comparison that was made with it.
+// A lead withdraws a comparison, or a recording and every comparison that was made with it.
+import sim
 import server/scenarios { anonymous, power_loss, start }
-import ./conditions { Condition }
-import ./tests/helpers/benches { Bench, with_bench }
-import ./tests/helpers/runs { dry_100, run_of, short_stop, too_weak }
-import ./tests/helpers/scenes {
+import /src/conditions { Condition }
+import ./helpers/benches { Bench, with_bench, with_lone_admin }
+import ./helpers/races { overtaken, race }
+import ./helpers/runs { dry_100, long_stop, run_of, short_stop, too_weak, two_misses }
+import ./helpers/scenes {
   keyed, log_in, record, refusal, retract, rule, submit, withdraw, withdraw_recording,
 }
 
 with scenarios
+
+test "a withdrawn comparison stops counting against a model, and stays on record" {
+  with_bench(bench => {
+    team = bench.team
+    _ = bench.compare()
+    bad = bench.compare(long_stop, two_misses).text_at("id")
+    _ = bench.rule(bad, 0, "reject")
+
+    expect withdraw(team.modeler, bad).status() == 403
+    expect withdraw(team.lead, bad).text_at("status") == "withdrawn"
+    expect withdraw(team.lead, bad).status() == 409
+    expect rule(team.specialist, bad, 1, "accept").text_at("error") == "withdrawn"
+    expect bench.sign().status() == 201
+    expect bench.report(bad).text_at("stretches.0.ruling.verdict") == "reject"
+  })
+}
+
+test "a signature lapses with its evidence, and doesn't pass to a later comparison" {
+  with_bench(bench => {
+    signed_for = bench.compare().text_at("id")
+    _ = bench.sign()
+    _ = withdraw(bench.team.lead, signed_for)
+    expect bench.standing() == "no_accepted_comparison"
+
+    _ = bench.compare()
+    expect bench.standing() == "not_signed"
+  })
+}
+
+test "a signature that races with the withdrawal of its evidence covers nothing" (seed: sim.Seed) {
+  with_lone_admin(bench => {
+    id = bench.compare().text_at("id")
+    replies = race(seed, 2, i => if i == 0 { bench.sign() } else { withdraw(bench.team.lead, id) })
+
+    approvals = bench.approvals().int_at("items.size")
+    expect replies[0].status() == [409, 201][approvals] and replies[1].status() == 200
+    expect bench.standing() == "no_accepted_comparison"
+  })
+}
 
 test "a withdrawn recording supports no model and takes no comparison, and can still be read" {
   with_bench(a => {
@@ -126,5 +167,40 @@ test "whatever fails, a withdrawal that was acknowledged is kept, and a retry ge
     retry = withdraw_recording(with_key, recording)
     expect retry.status() == 200 and bench.standing() == "no_accepted_comparison"
     if first.end is :status(200) { expect retry.body == first.body }
+  })
+}
+
+test "a run isn't saved if its recording was withdrawn while it was compared" {
+  with_lone_admin(bench => {
+    recording = bench.record(run_of(long_stop))
+
+    refused = overtaken(
+      () => withdraw_recording(bench.team.lead, recording),
+      () => bench.submit(recording, run_of(two_misses)),
+    )
+    expect refused.status() == 422 and refused.text_at("error") == "recording_withdrawn"
+    expect bench.comparisons().int_at("items.size") == 0
+  })
+}
+
+test "however a run and a signature race with a recording's withdrawal, nothing is covered" (
+  seed: sim.Seed,
+) {
+  with_lone_admin(bench => {
+    recording = bench.compare().text_at("recording")
+    replies = race(seed, 3, i => match i {
+      0 => bench.submit(recording)
+      1 => bench.sign()
+      else => withdraw_recording(bench.team.lead, recording)
+    })
+
+    listed = bench.comparisons()
+    saved = listed.int_at("items.size")
+    for i in 0..saved { expect listed.text_at("items.{i}.status") == "withdrawn" }
+
+    approvals = bench.approvals().int_at("items.size")
+    expect replies.map(reply => reply.status())
+      == [[422, 201][saved - 1], [409, 201][approvals], 200]
+    expect bench.standing() == "no_accepted_comparison" and bench.sign().status() == 409
   })
 }

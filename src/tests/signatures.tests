@@ -1,11 +1,78 @@
-// A new signature stands only on comparisons that were judged by the criteria in force.
+// A lead signs only where there are accepted comparisons, judged by the criteria in force.
+import json
+import sim
 import server/scenarios
-import ./criteria { Average, Band, Criteria, Finish, Trigger }
-import ./tests/helpers/benches { Bench, with_bench }
-import ./tests/helpers/runs { decel_band, too_weak, usual_criteria, usual_with_tolerance }
-import ./tests/helpers/scenes { refusal, withdraw }
+import /src/conditions { Condition }
+import /src/criteria { Average, Band, Criteria, Finish, Trigger }
+import ./helpers/benches { Bench, with_bench, with_lone_admin }
+import ./helpers/races { race }
+import ./helpers/runs {
+  decel_band, dry_100, long_stop, run_of, stop_with_dropout, too_weak, two_misses, usual_criteria,
+  usual_with_tolerance,
+}
+import ./helpers/scenes { refusal, scope, sign, withdraw }
 
 with scenarios
+
+test "a lead signs for the conditions that have accepted comparisons" {
+  with_bench(bench => {
+    team = bench.team
+    id = bench.compare().text_at("id")
+    _ = bench.compare(at: Condition { ..dry_100, speed_kmh: 60 })
+    expect sign(team.specialist, bench.model).status() == 403
+    expect sign(team.lead, "no").status() == 404
+
+    signed = bench.sign(scope([60, 100]))
+    expect signed.status() == 201 and signed.text_at("approvals.1.comparisons.0") == id
+    expect bench.sign().status() == 201
+
+    listed = team.reader.get("/models/{bench.model}/approvals")
+    expect listed.int_at("items.size") == 3 and listed.text_at("items.2.signed.name") == "lee"
+    expect listed.text_at("items.1.ended.reason") == "signed again"
+  })
+}
+
+test "a signature that reaches beyond the evidence signs nothing" {
+  with_bench(bench => {
+    _ = bench.compare()
+    _ = bench.compare(at: Condition { ..dry_100, speed_kmh: 60 })
+    _ = bench.compare(at: Condition { ..dry_100, surface: "wet" })
+
+    for (asked, missing) in [
+      (scope([60, 80, 100]), Condition { ..dry_100, speed_kmh: 80 }),
+      (scope([100, 101]), Condition { ..dry_100, speed_kmh: 101 }),
+      (scope([60, 100], ["dry", "wet"]), Condition { ..dry_100, surface: "wet", speed_kmh: 60 }),
+      (
+        scope([100], maneuvers: ["braking", "steering"]),
+        Condition { ..dry_100, maneuver: :steering },
+      ),
+    ] {
+      refused = bench.sign(asked)
+      expect refused.status() == 409 and refused.int_at("unsupported.size") == 1
+      expect refused.json_at("unsupported.0.condition") == json.encode(missing)
+    }
+
+    for bad in [scope([]), scope([100, 100]), scope([100], [])] {
+      expect bench.sign(bad).status() == 400
+    }
+
+    expect Bench(bench.team, version: "2").sign().status() == 409
+    expect bench.approvals().int_at("items.size") == 0
+  })
+}
+
+test "a run with a gap supports no signature, and a good run doesn't hide a bad one" {
+  with_bench(bench => {
+    _ = bench.compare(stop_with_dropout, long_stop)
+    expect bench.sign().text_at("unsupported.0.reason") == "no_accepted_comparison"
+
+    _ = bench.compare()
+    bad = bench.compare(stop_with_dropout, two_misses).text_at("id")
+    expect bench.sign().text_at("unsupported.0.reason") == "awaiting_rulings"
+    _ = bench.rule(bad, 0, "reject")
+    expect bench.sign().text_at("unsupported.0.reason") == "rejected_comparison"
+  })
+}
 
 // Tries to sign, and returns the reason that it's refused for.
 fn Bench.objection(self) -> Text {
@@ -85,5 +152,21 @@ test "criteria that differ in any field, or in the order of their bands, are oth
       """
     expect bench.team.specialist.put("/criteria/braking", respelled).status() == 200
     expect bench.sign().status() == 201
+  })
+}
+
+test "a signature that races with a bad run doesn't hide it" (seed: sim.Seed) {
+  with_lone_admin(bench => {
+    recording = bench.compare(long_stop, long_stop).text_at("recording")
+    replies = race(seed, 2, i => if i == 0 {
+      bench.sign()
+    } else {
+      bench.submit(recording, run_of(two_misses))
+    })
+
+    (signed, submitted) = (replies[0], replies[1])
+    approvals = bench.approvals().int_at("items.size")
+    expect signed.status() == [409, 201][approvals] and submitted.status() == 201
+    expect bench.standing() == "awaiting_rulings"
   })
 }
