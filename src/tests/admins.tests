@@ -3,11 +3,11 @@ import server/members
 import server/saved_state
 import server/saved_state_disk
 import server/scenarios { TestClient, power_loss, start }
-import ./access { admin_rank }
-import ./main
-import ./state { database }
-import ./tests/helpers/benches { Bench }
-import ./tests/helpers/scenes {
+import /src/access { admin_rank }
+import /src/main
+import /src/state { database }
+import ./helpers/benches { Bench }
+import ./helpers/scenes {
   Person, admin_settings, grant, join, keyed, log_in, lone_admin, sign, with_server,
 }
 

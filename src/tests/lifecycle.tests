@@ -2,16 +2,16 @@
 // what is never saved. This says that what should be saved is, under the model that was named.
 import json
 import server/scenarios { power_loss, start }
-import ./conditions { Condition }
-import ./tests/helpers/benches { Bench }
-import ./tests/helpers/runs {
+import /src/conditions { Condition }
+import /src/units { Magnitude }
+import ./helpers/benches { Bench }
+import ./helpers/runs {
   dry_100, long_stop, run_of, stop_with_dropout, two_misses, usual_with_tolerance,
 }
-import ./tests/helpers/scenes {
+import ./helpers/scenes {
   Team, ask, lone_admin, register, retract, revoke, rule, scope, set_criteria, sign, submit,
   with_server, withdraw, withdraw_recording,
 }
-import ./units { Magnitude }
 
 with scenarios
 

@@ -1,13 +1,18 @@
 // A write that's repeated under its idempotency key gets its first reply, whatever has happened
 // since. A refusal would tell its author that it wasn't saved.
+import tasks
 import server/scenarios { Reply, TestClient, power_loss, start }
-import ./criteria { Band, Criteria, Trigger }
-import ./tests/helpers/runs { dry_100, long_stop, run_of, two_misses, usual_criteria }
-import ./tests/helpers/scenes {
+import /src/conditions { Condition }
+import /src/criteria { Band, Criteria, Trigger }
+import /src/units { Fixed }
+import ./helpers/benches { Bench, with_bench }
+import ./helpers/runs {
+  decel_band, dry_100, long_stop, run_of, two_misses, usual_criteria, usual_with_bands,
+}
+import ./helpers/scenes {
   Person, grant, join, keyed, lone_admin, record, register, retract, revoke, rule, set_criteria,
   sign, submit, with_server, withdraw, withdraw_recording,
 }
-import ./units { Fixed }
 
 with scenarios
 
@@ -81,5 +86,63 @@ test "every retry gets its first reply, whatever the criteria have become" (
     }
 
     expect admin.get("/criteria/braking").body == standard.body
+  })
+}
+
+test "a retry of a saved submission gets its first reply, though the criteria have gained a channel" {
+  with_bench(bench => {
+    team = bench.team
+    recording = bench.record(run_of(long_stop))
+    (with_key, run) = (keyed(team.modeler, "first"), run_of(two_misses))
+    first = submit(with_key, bench.model, recording, dry_100, run)
+    bench.set_criteria(usual_with_bands([decel_band, Band { channel: "yaw", tolerance: 1 }]))
+
+    retry = submit(with_key, bench.model, recording, dry_100, run)
+    expect retry.status() == 201 and retry.body == first.body
+
+    // A new submission is still refused, with or without a key.
+    for by in [team.modeler, keyed(team.modeler, "second")] {
+      refused = submit(by, bench.model, recording, dry_100, run)
+      expect refused.status() == 422 and refused.text_at("field") == "series.channels.yaw"
+    }
+
+    expect bench.comparisons().int_at("items.size") == 1
+  })
+}
+
+// A submission, a ruling or a signature, each with its own idempotency key.
+fn keyed_write(bench: Bench, which: Int, recording: Str, comparison: Str) -> Reply {
+  (team, model) = (bench.team, bench.model)
+  by = keyed([team.modeler, team.specialist, team.lead][which], "key-{which}")
+  match which {
+    0 => submit(by, model, recording, Condition { ..dry_100, surface: "wet" }, run_of(long_stop))
+    1 => rule(by, comparison, 0, "reject")
+    else => sign(by, model)
+  }
+}
+
+// This runs many times, with a crash, a power loss, a full disk or a failed sync at each write.
+test "whatever fails, what was acknowledged is kept and a retry doesn't save it twice" {
+  set_time_limit(5m)
+  with_bench(bench => {
+    team = bench.team
+    _ = bench.compare()
+    wet = Condition { ..dry_100, surface: "wet" }
+    open = bench.compare(long_stop, two_misses, at: wet)
+    (id, recording) = (open.text_at("id"), open.text_at("recording"))
+
+    replies = simulate(() => tasks.map_index(3, i => keyed_write(bench, i, recording, id)))
+    for i, reply in replies {
+      retry = keyed_write(bench, i, recording, id)
+      expect retry.status() == 201
+      if reply.end is :status(201) { expect retry.body == reply.body }
+    }
+
+    comparisons = bench.comparisons()
+    expect comparisons.int_at("items.size") == 3
+    expect team.lead.get("/comparisons/{comparisons.text_at("items.2.id")}/series").status() == 200
+    expect bench.status(id) == "rejected"
+    expect bench.approvals().int_at("items.size") == 1
+    expect bench.standing() == "approved"
   })
 }
