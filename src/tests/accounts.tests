@@ -1,5 +1,5 @@
 // Joining, logging in and out, and being granted roles.
-import server/scenarios { anonymous }
+import server/scenarios { anonymous, power_loss, start }
 import ./helpers/benches { Bench, with_bench }
 import ./helpers/races { overtaken }
 import ./helpers/runs { long_stop, run_of, two_misses }
@@ -29,6 +29,19 @@ test "members see their own roles, and the admin sees everyone's" {
 
     next = admin.get("/members?limit=1").text_at("next")
     expect admin.get("/members?from={next}").text_at("items.0.name") == "ann"
+  })
+}
+
+test "logging out ends just that session, for good" {
+  with_server(() => {
+    _ = hire(log_in("admin"), "lee", ["lead"])
+    (first, second) = (log_in("lee"), log_in("lee"))
+    expect first.post("/logout", "").status() == 204
+    for _ in 0..2 {
+      expect first.get("/me").status() == 401 and second.get("/me").status() == 200
+      power_loss()
+      start([])
+    }
   })
 }
 

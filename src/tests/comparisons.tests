@@ -71,3 +71,22 @@ test "nothing is compared until its maneuver has criteria" {
     expect submit(modeler, model, recording, dry_100, run).text_at("error") == "no_criteria"
   })
 }
+
+test "a model's comparisons are listed in the order of submission, up to 200 at a time" {
+  with_bench(bench => {
+    ids = List.filled_by(3, _ => bench.compare().text_at("id"))
+    (lead, path) = (bench.team.lead, "/models/{bench.model}/comparisons")
+
+    first = lead.get("{path}?limit=2")
+    expect first.int_at("items.size") == 2
+    expect first.text_at("items.0.id") == ids[0] and first.text_at("items.1.id") == ids[1]
+
+    last = lead.get("{path}?limit=2&from={first.text_at("next")}")
+    expect last.int_at("items.size") == 1 and last.text_at("items.0.id") == ids[2]
+    expect last.json_at("next") == "null"
+
+    for (limit, status) in [(200, 200), (0, 400), (201, 400)] {
+      expect lead.get("{path}?limit={limit}").status() == status
+    }
+  })
+}

@@ -33,3 +33,15 @@ test "a model lists its own comparisons and approvals, and no other model's" {
     }
   })
 }
+
+test "names that look alike are different models" {
+  with_bench(bench => {
+    _ = bench.approve()
+    for name in ["Sedan", "sedan "] {
+      registered = register(bench.team.modeler, name: name)
+      expect registered.status() == 201
+      other = Bench { ..bench, model: registered.text_at("id") }
+      expect other.standing() == "no_accepted_comparison" and bench.standing() == "approved"
+    }
+  })
+}

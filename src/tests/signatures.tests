@@ -113,6 +113,42 @@ test "new criteria refuse a new signature, and leave earlier signatures and bloc
   })
 }
 
+test "signing again under new criteria drops the earlier comparison for good" {
+  with_bench(bench => {
+    earlier = bench.approve().text_at("id")
+    bench.set_criteria(usual_with_tolerance(2))
+    later = bench.compare().text_at("id")
+
+    signed = bench.sign()
+    expect signed.status() == 201 and signed.json_at("approvals.0.comparisons") == "[\"{later}\"]"
+    expect bench.approvals().text_at("items.0.ended.reason") == "signed again"
+
+    expect withdraw(bench.team.lead, later).status() == 200
+    expect bench.status(earlier) == "accepted" and bench.standing() == "not_signed"
+  })
+}
+
+test "a refused signature gives each condition its own reason, in the scope's order" {
+  with_bench(bench => {
+    _ = bench.compare(at: Condition { ..dry_100, speed_kmh: 60 })
+    bench.set_criteria(usual_with_tolerance(1.2))
+    _ = bench.compare(simulated: too_weak, at: Condition { ..dry_100, speed_kmh: 80 })
+    _ = bench.compare()
+
+    speeds = [120, 100, 80, 60]
+    refused = bench.sign(scope(speeds))
+    expect refusal(refused) == "409 beyond_evidence"
+    reasons = List.filled_by(refused.int_at("unsupported.size"), i => {
+      speed = refused.int_at("unsupported.{i}.condition.speed_kmh")
+      "{speed} {refused.text_at("unsupported.{i}.reason")}"
+    })
+
+    expect reasons == ["120 no_accepted_comparison", "80 awaiting_rulings", "60 outdated_criteria"]
+    expect speeds.map(speed => bench.standing(speed))
+      == ["no_accepted_comparison", "not_signed", "awaiting_rulings", "not_signed"]
+  })
+}
+
 test "criteria that differ in any field, or in the order of their bands, are other criteria" {
   with_bench(bench => {
     average = Average { over_s: 2, tolerance: 0.3 }

@@ -91,6 +91,21 @@ test "a simulation that ends early doesn't hide a null in the recording's last r
   })
 }
 
+test "a null after a row at the window's very end isn't judged, unless the simulation reaches it"
+    with scenarios {
+  with_bench(bench => {
+    var recorded = run_of(short_stop + [3.0, none])
+    recorded.times_s = [0.0, 1.0, 2.0, 3.0, 4.0, 4.999999, 5.0]
+
+    early = bench.compare_runs(recorded, ending_at(4.999999))
+    expect outcome(early) == "accepted over 3.999999 s" and stretches_in(early) == []
+
+    whole = bench.compare_runs(recorded, ending_at(5.0))
+    expect outcome(whole) == "incomplete over 4 s"
+    expect stretches_in(whole) == ["decel gap 3.999999 to 4"]
+  })
+}
+
 test "a simulation that ends early doesn't shorten the least duration" with scenarios {
   with_bench(bench => {
     report = bench.compare_runs(run_of(short_stop), ending_at(3.999999, short_stop))

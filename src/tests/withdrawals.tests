@@ -92,6 +92,22 @@ test "a withdrawn recording supports no model and takes no comparison, and can s
   })
 }
 
+test "a signature stands until its last recording is withdrawn, and doesn't pass to a copy of one" {
+  with_bench(bench => {
+    (first, second) = (bench.record(), bench.record())
+    for recording in [first, second] { expect bench.submit(recording).status() == 201 }
+    expect bench.sign().status() == 201
+
+    expect withdraw_recording(bench.team.lead, first).status() == 200
+    expect bench.standing() == "approved"
+    expect withdraw_recording(bench.team.lead, second).status() == 200
+    expect bench.standing() == "no_accepted_comparison"
+
+    expect bench.submit(bench.record()).text_at("status") == "accepted"
+    expect bench.standing() == "not_signed"
+  })
+}
+
 test "only a lead withdraws a recording, which lifts its block and leaves the others alone" {
   with_bench(bench => {
     (team, first) = (bench.team, bench.record())

@@ -87,8 +87,8 @@ pub fn Bench.comparisons(self) -> Reply { @team.lead.get("/models/{@model}/compa
 
 pub fn Bench.approvals(self) -> Reply { @team.lead.get("/models/{@model}/approvals") }
 
-pub fn Bench.standing(self) -> Text {
-  answer = ask(@team.reader, @model)
+pub fn Bench.standing(self, speed_kmh: Int = 100) -> Text {
+  answer = ask(@team.reader, @model, scope([speed_kmh]))
   standing = answer.text_at("conditions.0.standing")
   expect answer.json_at("covered") == "{standing == "approved"}"
   standing

@@ -62,10 +62,10 @@ pub fn record(by: TestClient, condition: Condition, series: Upload, vehicle: Str
   by.post("/recordings", body.finish())
 }
 
-pub fn register(by: TestClient, version: Str = "1") -> Reply {
+pub fn register(by: TestClient, version: Str = "1", name: Str = "sedan") -> Reply {
   by.post(
     "/models",
-    json.object().put("name", "sedan").put("version", version).put("vehicle", "P1").finish(),
+    json.object().put("name", name).put("version", version).put("vehicle", "P1").finish(),
   )
 }
 
