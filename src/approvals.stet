@@ -8,13 +8,12 @@ import ./access { Stamp }
 import ./conditions { CaseKey, Condition, Scope }
 import ./pages { Page, Wanted }
 import ./state { State, database }
-import ./support { Objection }
 import ./units { Reason }
 
 pub data Approval {
   model: Text,
   condition: Condition,
-  comparisons: List<Text>,  // those that it was signed on, as `support.grounds` gave them
+  comparisons: List<Text>,  // those that it was signed on, from `Case.grounds_for_new_signature`
   signed: Stamp,
   ended: Ending? = none,
 }
@@ -55,7 +54,7 @@ fn Approval.view(self, id: Str) -> ApprovalView {
 }
 
 data Approvals is Json { approvals: List<ApprovalView> }
-data Unsupported { condition: Condition, reason: Objection }
+data Unsupported { condition: Condition, reason: Str }
 
 data Refusal is Json {
   error: Text = "beyond_evidence",
@@ -72,10 +71,10 @@ fn sign(caller: SignedIn<Text>, request: Request, id: Str, scope: Scope) -> Resp
     for condition in scope.conditions() {
       invariant every approval in supported { approval.is_sound(state, signed) }
 
-      match support.grounds(state.comparisons, state.recordings, state.standards, id, condition) {
+      match state.case(id, condition).grounds_for_new_signature(state.standards) {
         :signable(comparisons) =>
           supported.push(Approval { model: id, condition, comparisons, signed })
-        :refused(reason) => unsupported.push(Unsupported { condition, reason })
+        :refused(objection) => unsupported.push(Unsupported { condition, reason: objection.name() })
       }
     }
 
@@ -123,13 +122,11 @@ spec fn is_kept(before: Approval?, after: Approval?, by: Stamp) -> Bool {
 
 // It has this signature's stamp alone, and names the comparisons that can be signed on now.
 spec fn Approval.is_sound(self, state: State, signed: Stamp) -> Bool {
+  case = state.case(@model, @condition)
   @signed == signed
     and (@ended?.by else signed) == signed
-    and support.grounds(
-      state.comparisons, state.recordings, state.standards, @model, @condition,
-    ) returns _
-    and support.grounds(state.comparisons, state.recordings, state.standards, @model, @condition)
-      == :signable(@comparisons)
+    and case.grounds_for_new_signature(state.standards) returns _
+    and case.grounds_for_new_signature(state.standards) == :signable(@comparisons)
 }
 
 data Revocation is Json { scope: Scope, reason: Reason }

@@ -1,13 +1,14 @@
 // Answers whether a planned study is covered. That's worked out afresh each time, since evidence
 // that arrives after a signature can count against it.
 import error
+import format
 import json { Json }
 import server/http { Request, SignedIn }
 import server/verbs { Verbs }
 import ./access
 import ./conditions { Condition, Scope }
 import ./state { State, database }
-import ./support
+import ./support { Obstacle }
 
 pub fn add_routes(edit router: http.Router<Text>) { router.read("POST /models/:id/coverage", ask) }
 
@@ -19,12 +20,20 @@ fn ask(caller: SignedIn<Text>, request: Request, id: Str, study: Scope) -> Answe
   })
 }
 
-type Standing =
-  | approved
-  | not_signed
-  | no_accepted_comparison
-  | rejected_comparison
-  | awaiting_rulings
+type Standing = approved | not_signed | lacking(Obstacle)
+
+// It's sent as one word, and never read.
+Standing is Json {
+  fn put_to(self, edit out: json.Out, _: format.Levels) {
+    out.put_text(match self {
+      :approved => "approved"
+      :not_signed => "not_signed"
+      :lacking(obstacle) => obstacle.name
+    })
+  }
+
+  fn get_from<I: format.Reader of json.In>(edit _input: I, _: format.Levels) -> Standing? { none }
+}
 
 // `approval` is the one in force, and is only given if the condition is `approved`.
 data Entry { condition: Condition, standing: Standing, approval: Text? = none }
@@ -46,7 +55,8 @@ fn answer(state: State, model: Str, study: Scope) -> Answer {
 
   claim every each in result.conditions { each.is_true(state, model) }
 
-  // No condition is approved by a signature whose comparisons have all been retracted.
+  // The last two claims follow from `Case.is_backed_by`, and are said without it to catch a slip
+  // there. No condition is approved by a signature whose comparisons have all been retracted.
   claim every each in result.conditions {
     if each.standing is :approved {
       each.approval is some(id)
@@ -75,14 +85,9 @@ fn entry(state: State, model: Str, condition: Condition) -> Entry {
   claim (result.standing is :approved) == is_covered(state, model, condition)
   claim result.condition == condition and result.is_true(state, model)
 
-  accepted = match support.at(state.comparisons, state.recordings, model, condition) {
+  accepted = match state.case(model, condition).support_for_coverage() {
     :accepted(ids) => ids
-    :lacking(:no_accepted_comparison) => return Entry {
-      condition,
-      standing: :no_accepted_comparison,
-    }
-    :lacking(:rejected_comparison) => return Entry { condition, standing: :rejected_comparison }
-    :lacking(:awaiting_rulings) => return Entry { condition, standing: :awaiting_rulings }
+    :lacking(obstacle) => return Entry { condition, standing: :lacking(obstacle) }
   }
 
   // A signature stands on the comparisons that it was given for, and not on later ones.
@@ -95,29 +100,19 @@ fn entry(state: State, model: Str, condition: Condition) -> Entry {
 }
 
 spec fn Entry.is_true(self, state: State, model: Str) -> Bool {
+  case = state.case(model, @condition)
   (@approval is not none) == (@standing is :approved) and match @standing {
-    :approved => support.is_undisputed(state.comparisons, state.recordings, model, @condition)
-      and @approval is some(id)
-      and is_in_force(state, id, model, @condition)
-    :not_signed => support.is_undisputed(state.comparisons, state.recordings, model, @condition)
-      and (any id: Text {
-        support.backs(state.comparisons, state.recordings, id, model, @condition)
-      })
-      and not is_covered(state, model, @condition)
-    :no_accepted_comparison => support.is_obstacle(
-      :no_accepted_comparison, state.comparisons, state.recordings, model, @condition,
-    )
-    :rejected_comparison => support.is_obstacle(
-      :rejected_comparison, state.comparisons, state.recordings, model, @condition,
-    )
-    :awaiting_rulings =>
-      support.is_obstacle(:awaiting_rulings, state.comparisons, state.recordings, model, @condition)
+    :approved =>
+      case.is_undisputed() and @approval is some(id) and is_in_force(state, id, model, @condition)
+    :not_signed =>
+      case.is_undisputed() and case.is_backed() and not is_covered(state, model, @condition)
+    :lacking(obstacle) => case.has_obstacle(obstacle)
   }
 }
 
 // A signature is in force, and no comparison speaks against it.
 spec fn is_covered(state: State, model: Str, condition: Condition) -> Bool {
-  support.is_undisputed(state.comparisons, state.recordings, model, condition)
+  state.case(model, condition).is_undisputed()
     and any id: Text { is_in_force(state, id, model, condition) }
 }
 
@@ -128,7 +123,5 @@ spec fn is_in_force(state: State, id: Str, model: Str, condition: Condition) -> 
     and approval.model == model
     and approval.condition == condition
     and approval.ended is none
-    and any signed in approval.comparisons {
-      support.backs(state.comparisons, state.recordings, signed, model, condition)
-    }
+    and any signed in approval.comparisons { state.case(model, condition).is_backed_by(signed) }
 }

@@ -1,14 +1,12 @@
 // What must never happen, proved from a comparison's two runs through to its outcome. Nothing calls
 // these. They join up the other modules' claims, so a hole between two of those shows here.
 import ./averages { Averaging, takes_in }
-import ./conditions { Condition }
 import ./criteria { Band, Criteria, Finish, Trigger }
 import ./evidence { Comparison, Comparisons, Retraction }
 import ./findings { Findings, are_found_in, find_on_average, in_channel }
-import ./recordings { Recordings }
 import ./series { Series, Upload }
 import ./stretches { Pair, Stretch, agrees, is_out_by, is_recorded, is_simulated }
-import ./support
+import ./support { Case }
 import ./traces { Trace }
 
 // Whatever was simulated and however specialists rule, a comparison isn't accepted if its recording
@@ -339,19 +337,19 @@ pub proof fn an_unfinished_run_is_never_accepted(
 // A modeler gains nothing by retracting. A condition that lacked support still lacks it, and one
 // that a bad run blocked is blocked for the same reason.
 pub proof fn a_retraction_never_hides_a_bad_run(
-  before: Comparisons,
+  before: Case,
   after: Comparisons,
-  recordings: Recordings,
   id: Str,
   retraction: Retraction,
-  model: Str,
-  condition: Condition,
 ) {
-  require before.row(id) is some(was)
+  require before.comparisons.row(id) is some(was)
     and after.row(id) == Comparison { ..was, retracted: retraction }
-  require every other: Text { other == id or after.row(other) == before.row(other) }
-  claim if support.at(before, recordings, model, condition) is :lacking(obstacle) {
-    support.at(after, recordings, model, condition) == :lacking(obstacle)
+  require every other: Text {
+    other == id or after.row(other) == before.comparisons.row(other)
+  }
+
+  claim if before.support_for_coverage() is :lacking(obstacle) {
+    Case { ..before, comparisons: after }.support_for_coverage() == :lacking(obstacle)
   }
 }
 

@@ -3,12 +3,13 @@ import server/saved_state { Tx }
 import server/store
 import ./access { Role }
 import ./approvals { Approval, ApprovalIndexes }
+import ./conditions { Condition }
 import ./criteria { Standard }
 import ./evidence { Comparison, ComparisonIndexes }
 import ./models { Model, ModelIndexes }
 import ./recordings { Recording }
 import ./series { Series }
-import ./support
+import ./support { Case }
 
 pub type State {
   pub roles: store.Table<Text, List<Role>> = store.Table(),    // by member
@@ -24,6 +25,10 @@ pub type State {
 }
 
 pub State is store.Tables
+
+pub fn State.case(self, model: Str, condition: Condition) -> Case {
+  Case { comparisons: @comparisons, recordings: @recordings, model, condition }
+}
 
 pub const database = saved_state.Database<State>.new()
 
@@ -174,7 +179,7 @@ pub State is saved_state.Stored {
       (none, some(approval)) = (earlier, new) else return true
       access.is_true_stamp(approval.signed, before, tx, :sign)
         and (approval.ended?.by else approval.signed) == approval.signed
-        and support.grounds(comparisons, recordings, standards, approval.model, approval.condition)
+        and after.case(approval.model, approval.condition).grounds_for_new_signature(standards)
           == :signable(approval.comparisons)
     })
 

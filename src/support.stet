@@ -1,64 +1,61 @@
-// Whether a model's comparisons support it at one condition.
-import json { Json }
+// Whether a model's comparisons support it at one condition. Coverage and a new signature both ask,
+// and a new signature needs more.
 import ./conditions { Condition }
 import ./criteria { Standards }
-import ./evidence { Comparisons }
+import ./evidence { Comparison, Comparisons }
 import ./recordings { Recordings }
 
+// A model at one condition, with the tables that its evidence is in.
+pub data Case {
+  comparisons: read Comparisons,
+  recordings: read Recordings,
+  model: Str,
+  condition: read Condition,
+}
+
+// Why the evidence doesn't support a case. A standing and a refused signature both give its name.
 pub type Obstacle = no_accepted_comparison | rejected_comparison | awaiting_rulings
 
 // `accepted` has the ids of the accepted comparisons.
 pub type Support = accepted(List<Text>) | lacking(Obstacle)
 
-pub fn at(all: Comparisons, recordings: Recordings, model: Str, condition: Condition) -> Support {
+// What keeps an earlier signature up. It doesn't matter which criteria a comparison was judged by.
+pub fn Case.support_for_coverage(self) -> Support {
   claim match result {
-    :accepted(ids) => not ids.is_empty()
-      and (every id in ids { backs(all, recordings, id, model, condition) })
-      and (every id: Text {
-        ids.has(id) or not backs(all, recordings, id, model, condition)
-      })
-      and is_undisputed(all, recordings, model, condition)
-    :lacking(_) => not is_undisputed(all, recordings, model, condition)
-      or every id: Text { not backs(all, recordings, id, model, condition) }
+    :accepted(ids) => @is_undisputed()
+      and not ids.is_empty()
+      and every id: Text { ids.has(id) == @is_backed_by(id) }
+    :lacking(obstacle) => @has_obstacle(obstacle)
   }
 
-  claim if result is :lacking(obstacle) { is_obstacle(obstacle, all, recordings, model, condition) }
-
-  // A signature names only these, so it never names a retracted comparison.
+  // A signature names only these, so it never names a retracted comparison. That follows from
+  // `is_backed_by`, and is said without it to catch a slip there.
   claim if result is :accepted(ids) {
-    every id in ids { is_unretracted(all, id) }
+    every id in ids { is_unretracted(@comparisons, id) }
   }
 
-  ids = all.all_with_key(it => it.case, condition.key(model)).keys()
+  ids = @comparisons.all_with_key(it => it.case, @condition.key(@model)).keys()
 
   // The index misses no comparison that backs the model,
-  prove every id: Text {
-    ids.has(id) or not backs(all, recordings, id, model, condition)
-  }
+  prove every id: Text { ids.has(id) or not @is_backed_by(id) }
 
   // and none that disputes it.
-  prove every id: Text {
-    ids.has(id) or not disputes(all, recordings, id, model, condition)
-  }
+  prove every id: Text { ids.has(id) or not @is_disputed_by(id) }
 
   var accepted = List<Text>(), is_waiting = false
   for done, id in ids {
     // `accepted` has each comparison so far that backs the model,
-    invariant every i in 0..done {
-      accepted.has(ids[i]) or not backs(all, recordings, ids[i], model, condition)
-    }
+    invariant every i in 0..done { accepted.has(ids[i]) or not @is_backed_by(ids[i]) }
 
     // and no other.
-    invariant every each in accepted { backs(all, recordings, each, model, condition) }
+    invariant every each in accepted { @is_backed_by(each) }
 
-    invariant is_waiting
-      or every i in 0..done { not disputes(all, recordings, ids[i], model, condition) }
+    invariant is_waiting or every i in 0..done { not @is_disputed_by(ids[i]) }
+    invariant every i in 0..done { not @is_rejected_by(ids[i]) }
+    invariant not (is_waiting and @is_undisputed())
 
-    invariant every i in 0..done { not rejects(all, recordings, ids[i], model, condition) }
-    invariant not (is_waiting and is_undisputed(all, recordings, model, condition))
-
-    comparison = all.get(id) else panic("an index lists stored rows")
-    if comparison.withdrawal(recordings) is not none { continue }
+    comparison = @comparisons.get(id) else panic("an index lists stored rows")
+    if comparison.withdrawal(@recordings) is not none { continue }
     match comparison.outcome() {
       :accepted => if comparison.retracted is none { accepted.push(id) }
       :awaiting_rulings => is_waiting = true
@@ -72,130 +69,93 @@ pub fn at(all: Comparisons, recordings: Recordings, model: Str, condition: Condi
 }
 
 // Why a condition can't be signed.
-pub type Objection =
-  | no_accepted_comparison
-  | rejected_comparison
-  | awaiting_rulings
-  | outdated_criteria
+pub type Objection = lacking(Obstacle) | outdated_criteria
 
-pub Objection is Json
+pub fn Objection.name(self) -> Str {
+  match self {
+    :lacking(obstacle) => obstacle.name
+    :outdated_criteria => "outdated_criteria"
+  }
+}
 
 // `signable` has the ids of the comparisons that a new signature names.
 pub type Grounds = signable(List<Text>) | refused(Objection)
 
-// Support that was gained under other criteria keeps an earlier signature up, but earns no new one.
-pub fn grounds(
-  all: Comparisons,
-  recordings: Recordings,
-  standards: Standards,
-  model: Str,
-  condition: Condition,
-) -> Grounds {
+// Support that was gained under other criteria earns no new signature.
+pub fn Case.grounds_for_new_signature(self, standards: Standards) -> Grounds {
   claim match result {
-    :signable(ids) => is_undisputed(all, recordings, model, condition)
+    :signable(ids) => @is_undisputed()
       and not ids.is_empty()
-      and every id: Text {
-        ids.has(id)
-          == (backs(all, recordings, id, model, condition) and is_up_to_date(all, standards, id))
-      }
-    :refused(:outdated_criteria) => is_undisputed(all, recordings, model, condition)
-      and (any id: Text { backs(all, recordings, id, model, condition) })
-      and every id: Text {
-        not (backs(all, recordings, id, model, condition) and is_up_to_date(all, standards, id))
-      }
-    :refused(:no_accepted_comparison) =>
-      is_obstacle(:no_accepted_comparison, all, recordings, model, condition)
-    :refused(:rejected_comparison) =>
-      is_obstacle(:rejected_comparison, all, recordings, model, condition)
-    :refused(:awaiting_rulings) => is_obstacle(:awaiting_rulings, all, recordings, model, condition)
+      and every id: Text { ids.has(id) == @is_signable_on(id, standards) }
+    :refused(:outdated_criteria) => @is_undisputed()
+      and @is_backed()
+      and every id: Text { not @is_signable_on(id, standards) }
+    :refused(:lacking(obstacle)) => @has_obstacle(obstacle)
   }
 
-  accepted = match at(all, recordings, model, condition) {
+  accepted = match @support_for_coverage() {
     :accepted(ids) => ids
-    :lacking(:no_accepted_comparison) => return :refused(:no_accepted_comparison)
-    :lacking(:rejected_comparison) => return :refused(:rejected_comparison)
-    :lacking(:awaiting_rulings) => return :refused(:awaiting_rulings)
+    :lacking(obstacle) => return :refused(:lacking(obstacle))
   }
 
-  standard = standards.get(condition.maneuver.name) else return :refused(:outdated_criteria)
-  current = accepted.filter(id => all.get(id)?.criteria == standard.criteria)
+  standard = standards.get(@condition.maneuver.name) else return :refused(:outdated_criteria)
+  current = accepted.filter(id => @comparisons.get(id)?.criteria == standard.criteria)
   if current.is_empty() { :refused(:outdated_criteria) } else { :signable(current) }
 }
 
-// It was judged by the criteria that are now in force for its maneuver.
-spec fn is_up_to_date(all: Comparisons, standards: Standards, id: Str) -> Bool {
-  all.row(id) is some(comparison)
-    and standards.row(comparison.condition.maneuver.name)?.criteria == comparison.criteria
+// The terms of the claims. An `id` is a comparison's.
+
+// It's of this model and condition, and hasn't been withdrawn.
+spec fn Case.counts(self, comparison: Comparison) -> Bool {
+  comparison.model == @model
+    and comparison.condition == @condition
+    and not comparison.is_withdrawn(@recordings)
 }
 
-pub spec fn is_unretracted(all: Comparisons, id: Str) -> Bool {
-  all.row(id) is some(comparison) and comparison.retracted is none
-}
-
-pub spec fn backs(
-  all: Comparisons,
-  recordings: Recordings,
-  id: Str,
-  model: Str,
-  condition: Condition,
-) -> Bool {
-  all.row(id) is some(comparison)
-    and comparison.model == model
-    and comparison.condition == condition
-    and not comparison.is_withdrawn(recordings)
+pub spec fn Case.is_backed_by(self, id: Str) -> Bool {
+  @comparisons.row(id) is some(comparison)
+    and @counts(comparison)
     and comparison.retracted is none
     and comparison.is_all_accepted()
 }
 
+pub spec fn Case.is_backed(self) -> Bool {
+  any id: Text { @is_backed_by(id) }
+}
+
+// It backs the model, and was judged by the criteria that are now in force for its maneuver.
+spec fn Case.is_signable_on(self, id: Str, standards: Standards) -> Bool {
+  @is_backed_by(id)
+    and @comparisons.row(id) is some(comparison)
+    and standards.row(comparison.condition.maneuver.name)?.criteria == comparison.criteria
+}
+
 // A retracted comparison can still dispute its model.
-spec fn disputes(
-  all: Comparisons,
-  recordings: Recordings,
-  id: Str,
-  model: Str,
-  condition: Condition,
-) -> Bool {
-  all.row(id) is some(comparison)
-    and comparison.model == model
-    and comparison.condition == condition
-    and not comparison.is_withdrawn(recordings)
+spec fn Case.is_disputed_by(self, id: Str) -> Bool {
+  @comparisons.row(id) is some(comparison)
+    and @counts(comparison)
     and comparison.has_unaccepted_stretch()
 }
 
-pub spec fn is_undisputed(
-  all: Comparisons,
-  recordings: Recordings,
-  model: Str,
-  condition: Condition,
-) -> Bool {
-  every id: Text { not disputes(all, recordings, id, model, condition) }
+pub spec fn Case.is_undisputed(self) -> Bool {
+  every id: Text { not @is_disputed_by(id) }
 }
 
-spec fn rejects(
-  all: Comparisons,
-  recordings: Recordings,
-  id: Str,
-  model: Str,
-  condition: Condition,
-) -> Bool {
-  disputes(all, recordings, id, model, condition)
-    and all.row(id) is some(comparison)
+spec fn Case.is_rejected_by(self, id: Str) -> Bool {
+  @is_disputed_by(id)
+    and @comparisons.row(id) is some(comparison)
     and comparison.has_rejected_stretch()
 }
 
 // Whether this is the reason to give. A rejection comes first, and then a missing ruling.
-pub spec fn is_obstacle(
-  obstacle: Obstacle,
-  all: Comparisons,
-  recordings: Recordings,
-  model: Str,
-  condition: Condition,
-) -> Bool {
+pub spec fn Case.has_obstacle(self, obstacle: Obstacle) -> Bool {
   match obstacle {
-    :rejected_comparison => any id: Text { rejects(all, recordings, id, model, condition) }
-    :awaiting_rulings => not is_undisputed(all, recordings, model, condition)
-      and every id: Text { not rejects(all, recordings, id, model, condition) }
-    :no_accepted_comparison => is_undisputed(all, recordings, model, condition)
-      and every id: Text { not backs(all, recordings, id, model, condition) }
+    :rejected_comparison => any id: Text { @is_rejected_by(id) }
+    :awaiting_rulings => not @is_undisputed() and every id: Text { not @is_rejected_by(id) }
+    :no_accepted_comparison => @is_undisputed() and not @is_backed()
   }
+}
+
+pub spec fn is_unretracted(comparisons: Comparisons, id: Str) -> Bool {
+  comparisons.row(id) is some(comparison) and comparison.retracted is none
 }
