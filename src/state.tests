@@ -3,7 +3,6 @@
 import server/members
 import ./access { Stamp }
 import ./approvals { Ending }
-import ./conditions { Condition }
 import ./evidence { Retraction, Ruling, Verdict, Withdrawal }
 import ./findings
 import ./tests/helpers/runs { dry_100, long_stop, run_of, two_misses, usual_criteria }
