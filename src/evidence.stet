@@ -8,18 +8,11 @@ import ./criteria { Criteria }
 import ./findings { Findings }
 import ./recordings { Recordings }
 import ./units { Reason }
+import ./withdrawals { Retraction, Withdrawal, check_not_withdrawn }
 
 pub type Verdict = accept | reject
 pub data Ruling { verdict: Verdict, reason: Reason, by: Stamp }
 pub Ruling is Json
-
-// A lead's decision that a comparison or a recording counts neither way, as when a sensor turns out
-// to be faulty.
-pub data Withdrawal { reason: Reason, by: Stamp }
-
-// Its author's word that a comparison was sent by mistake. It no longer counts for the model, but
-// still counts against it, or a modeler could hide a bad run.
-pub data Retraction { reason: Reason, by: Stamp }
 
 pub data Comparison {
   model: Text,
@@ -28,10 +21,13 @@ pub data Comparison {
   criteria: Criteria,  // as they were when it was submitted
   findings: Findings,
   submitted: Stamp,
-  rulings: Map<Int, Ruling> = Map(),  // by position in `findings.items`
-  withdrawn: Withdrawal? = none,      // only its own, so ask `withdrawal` whether it counts
+  rulings: Map<Int, Ruling> = Map(),   // by position in `findings.items`
+  own_withdrawal: Withdrawal? = none,  // `withdrawal` also finds its recording's
   retracted: Retraction? = none,
 }
+
+// Saved rows have the field's earlier name.
+pub Comparison is store.Row { own_withdrawal as "withdrawn" }
 
 pub type Comparisons = store.Table<Text, Comparison, store.InMemory, ComparisonIndexes>
 
@@ -51,15 +47,17 @@ pub Status is Json
 // What a comparison's stretches and rulings come to, whether or not it still counts.
 pub type Outcome = accepted | awaiting_rulings | rejected | incomplete
 
-// A comparison is withdrawn by itself or with its recording. If it's both, its own came first.
+// Ask this to learn whether a comparison is withdrawn, which it may be by itself or with its
+// recording. If it's both, its own came first.
 pub fn Comparison.withdrawal(self, recordings: Recordings) -> Withdrawal? {
   claim (result is not none) == @is_withdrawn(recordings)
 
-  if @withdrawn is not none { @withdrawn } else { recordings.get(@recording)?.withdrawn }
+  if @own_withdrawal is not none { @own_withdrawal } else { recordings.get(@recording)?.withdrawn }
 }
 
+// The same question, as claims put it.
 pub spec fn Comparison.is_withdrawn(self, recordings: Recordings) -> Bool {
-  @withdrawn is not none or recordings.row(@recording)?.withdrawn is not none
+  @own_withdrawal is not none or recordings.row(@recording)?.withdrawn is not none
 }
 
 pub fn Comparison.status(self, recordings: Recordings) -> Status {
@@ -132,7 +130,7 @@ pub fn Comparison.rule(edit self, number: Int, ruling: Ruling, recordings: Recor
   }
 
   item = error.found(@findings.items.get(number))
-  @check_not_withdrawn(recordings)
+  check_not_withdrawn(@withdrawal(recordings))
   if not item.stretch.kind.needs_ruling() {
     fail error.conflict("there's no data here to rule on", code: "no_data")
   }
@@ -145,8 +143,8 @@ pub fn Comparison.rule(edit self, number: Int, ruling: Ruling, recordings: Recor
 }
 
 pub fn Comparison.withdraw(edit self, withdrawal: Withdrawal, recordings: Recordings) {
-  @check_not_withdrawn(recordings)
-  @withdrawn = withdrawal
+  check_not_withdrawn(@withdrawal(recordings))
+  @own_withdrawal = withdrawal
 }
 
 pub fn Comparison.retract(edit self, retraction: Retraction, recordings: Recordings) {
@@ -160,16 +158,10 @@ pub fn Comparison.retract(edit self, retraction: Retraction, recordings: Recordi
     fail error.forbidden("only the member who submitted it may retract it", code: "not_allowed")
   }
 
-  @check_not_withdrawn(recordings)
+  check_not_withdrawn(@withdrawal(recordings))
   if @retracted is not none {
     fail error.conflict("it has been retracted", code: "retracted")
   }
 
   @retracted = retraction
-}
-
-fn Comparison.check_not_withdrawn(self, recordings: Recordings) {
-  if @withdrawal(recordings) is not none {
-    fail error.conflict("it has been withdrawn", code: "withdrawn")
-  }
 }

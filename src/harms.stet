@@ -2,12 +2,13 @@
 // these. They join up the other modules' claims, so a hole between two of those shows here.
 import ./averages { Averaging, takes_in }
 import ./criteria { Band, Criteria, Finish, Trigger }
-import ./evidence { Comparison, Comparisons, Retraction }
+import ./evidence { Comparison, Comparisons }
 import ./findings { Findings, are_found_in, find_on_average, in_channel }
 import ./series { Series, Upload }
 import ./stretches { Pair, Stretch, agrees, is_out_by, is_recorded, is_simulated }
 import ./support { Case }
 import ./traces { Trace }
+import ./withdrawals { Retraction }
 
 // Whatever was simulated and however specialists rule, a comparison isn't accepted if its recording
 // was uploaded with a null in a compared channel, at the trigger or after it. That's up to the

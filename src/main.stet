@@ -21,6 +21,7 @@ import ./models
 import ./recordings
 import ./rulings
 import ./state { database }
+import ./withdrawals
 
 fn add_routes(edit router: http.Router<Text>) {
   accounts.add_routes(edit router)
@@ -29,6 +30,7 @@ fn add_routes(edit router: http.Router<Text>) {
   recordings.add_routes(edit router)
   comparisons.add_routes(edit router)
   rulings.add_routes(edit router)
+  withdrawals.add_routes(edit router)
   approvals.add_routes(edit router)
   coverage.add_routes(edit router)
   router.health("/healthz", () => true)

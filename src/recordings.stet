@@ -6,11 +6,11 @@ import server/store
 import server/verbs { Verbs }
 import ./access { Stamp }
 import ./conditions { Condition }
-import ./evidence { Withdrawal }
 import ./pages { Page, Wanted }
 import ./series { Series, Upload, large_requests }
 import ./state { database }
-import ./units { Label, Reason }
+import ./units { Label }
+import ./withdrawals { Withdrawal }
 
 pub data Recording {
   vehicle: Label,
@@ -24,14 +24,13 @@ pub type Recordings = store.Table<Text, Recording>
 pub fn add_routes(edit router: http.Router<Text>) {
   router.read("GET /recordings", list)
   router.read("GET /recordings/:id", show)
-  router.write("POST /recordings/:id/withdrawal", withdraw)
   router.with(large_requests, group => {
     group.write("POST /recordings", create)
     group.read("GET /recordings/:id/series", show_series)
   })
 }
 
-data RecordingView is Json {
+pub data RecordingView {
   id: Text,
   vehicle: Text,
   condition: Condition,
@@ -39,7 +38,9 @@ data RecordingView is Json {
   withdrawn: Withdrawal?,
 }
 
-fn Recording.view(self, id: Str) -> RecordingView {
+pub RecordingView is Json
+
+pub fn Recording.view(self, id: Str) -> RecordingView {
   RecordingView {
     id,
     vehicle: @vehicle,
@@ -64,25 +65,6 @@ fn create(caller: SignedIn<Text>, request: Request, body: Later<NewRecording>) -
     state.recordings.insert(id, recording)
     state.recorded_series.insert(id, samples)
     Created(recording.view(id)).respond()
-  })
-}
-
-data NewWithdrawal is Json { reason: Reason }
-
-// Its comparisons are withdrawn with it, since `Comparison.withdrawal` looks here. They aren't
-// rewritten, as there may be more of them than one change can save.
-fn withdraw(caller: SignedIn<Text>, request: Request, id: Str, new: NewWithdrawal) -> Response {
-  database.write(request, caller, (state, tx) => {
-    withdrawal = Withdrawal { reason: new.reason, by: access.stamp(state, tx, :withdraw) }
-    tx.allow_when_full()
-    var recording = error.found(state.recordings.get(id))
-    if recording.withdrawn is not none {
-      fail error.conflict("it has been withdrawn", code: "withdrawn")
-    }
-
-    recording.withdrawn = withdrawal
-    state.recordings.put(id, recording)
-    http.json_of(200, recording.view(id))
   })
 }
 

@@ -4,10 +4,11 @@ import json { Json }
 import ./access { Stamp }
 import ./conditions { Condition }
 import ./criteria { Band, Criteria }
-import ./evidence { Comparison, Retraction, Ruling, Status, Withdrawal }
+import ./evidence { Comparison, Ruling, Status }
 import ./recordings { Recordings }
 import ./stretches { Kind }
 import ./units { Fixed }
+import ./withdrawals { Retraction, Withdrawal }
 
 pub data Summary {
   id: Text,

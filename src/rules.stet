@@ -4,9 +4,10 @@
 import server/saved_state { Tx }
 import ./access
 import ./approvals { Approval }
-import ./evidence { Comparison, Withdrawal }
+import ./evidence { Comparison }
 import ./recordings { Recording }
 import ./state { State }
+import ./withdrawals { Withdrawal }
 
 // Roles and criteria.
 
@@ -118,7 +119,7 @@ fn only_adds_to(was: Comparison, now: Comparison) -> Bool {
   grown = Comparison {
     ..was,
     rulings: now.rulings,
-    withdrawn: was.withdrawn else now.withdrawn,
+    own_withdrawal: was.own_withdrawal else now.own_withdrawal,
     retracted: was.retracted else now.retracted,
   }
 
@@ -136,7 +137,7 @@ pub inline fn only_a_specialist_rules(before: State, after: State, tx: Tx) -> Bo
 
 pub inline fn only_a_lead_withdraws_comparisons(before: State, after: State, tx: Tx) -> Bool {
   after.comparisons.all_changes(before.comparisons, (_, earlier, new) => {
-    only_a_lead_withdraws(earlier?.withdrawn, new?.withdrawn, before, tx)
+    only_a_lead_withdraws(earlier?.own_withdrawal, new?.own_withdrawal, before, tx)
   })
 }
 

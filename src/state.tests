@@ -3,10 +3,11 @@
 import server/members
 import ./access { Stamp }
 import ./approvals { Ending }
-import ./evidence { Retraction, Ruling, Verdict, Withdrawal }
+import ./evidence { Ruling, Verdict }
 import ./findings
 import ./tests/helpers/runs { dry_100, long_stop, run_of, two_misses, usual_criteria }
 import ./units { Reason }
+import ./withdrawals { Retraction, Withdrawal }
 
 fn is_allowed(before: State, user_id: Str, make_edit: fn(edit State), rank: Int = 0) -> Bool {
   var after = copy before, tx = saved_state.fake_tx(user_id, Moment.epoch(), rank)
@@ -222,7 +223,7 @@ test "only a lead withdraws a comparison, and that's final" {
   (author, named) = (each(Role.all).name, each(Role.all).name)
   withdrawn = Comparison {
     ..unruled(),
-    withdrawn: Withdrawal { reason: "why", by: stamp_of(named) },
+    own_withdrawal: Withdrawal { reason: "why", by: stamp_of(named) },
   }
 
   expect may_save(state_with(unruled()), author, "c", withdrawn)
