@@ -1,5 +1,6 @@
 // Finds the stretches in which two runs differ too much on average. It uses the units of
 // traces.stet.
+import ./lines { rounds_to, unscaled }
 import ./stretches { Stretch }
 import ./traces { Line, Trace }
 
@@ -165,7 +166,7 @@ fn mean_from(averaging: Averaging, totals: [Total], from: Int) -> Int? {
   prove head == averaging.line(first) and tail == averaging.line(last)
   prove first <= last and averaging.lies_on(from, first, last)
   prove head.from == from or tail.to == to
-  mean = stretches.unscaled(area, 2 * scale * averaging.over)
+  mean = unscaled(area, 2 * scale * averaging.over)
   prove every other: Int {
     averaging.has_mean_on(from, first, last, other) == (other == mean)
   } by {
@@ -223,7 +224,7 @@ spec fn Averaging.has_mean_on(self, from: Int, first: Int, last: Int, mean: Int)
   area = @twice_area(first, last + 1) * head.width() * tail.width()
     - trapezoid(head, head.from, from) * tail.width()
     - trapezoid(tail, from + @over, tail.to) * head.width()
-  stretches.rounds_to(area, 2 * @over * head.width() * tail.width(), mean)
+  rounds_to(area, 2 * @over * head.width() * tail.width(), mean)
 }
 
 spec fn trapezoid(line: Line, from: Int, to: Int) -> Int {
@@ -361,7 +362,7 @@ proof fn one_line_is_cut(
       - trapezoid(tail, to, tail.to)
 
   claim averaging.has_mean_on(from, first, last, mean)
-    == stretches.rounds_to(area, 2 * scale * averaging.over, mean)
+    == rounds_to(area, 2 * scale * averaging.over, mean)
 
   if head.from == from and scale == tail.width() {
     same_fraction(area, 2 * scale * averaging.over, head.width(), mean)
@@ -372,11 +373,10 @@ proof fn one_line_is_cut(
 
 proof fn same_fraction(scaled: Int, scale: Int, factor: Int, rounded: Int) {
   require factor > 0
-  claim stretches.rounds_to(scaled * factor, scale * factor, rounded)
-    == stretches.rounds_to(scaled, scale, rounded)
+  claim rounds_to(scaled * factor, scale * factor, rounded) == rounds_to(scaled, scale, rounded)
 }
 
 proof fn rounds_one_way(scaled: Int, scale: Int, rounded: Int, other: Int) {
-  require scale > 0 and stretches.rounds_to(scaled, scale, rounded)
-  claim stretches.rounds_to(scaled, scale, other) == (other == rounded)
+  require scale > 0 and rounds_to(scaled, scale, rounded)
+  claim rounds_to(scaled, scale, other) == (other == rounded)
 }

@@ -1,6 +1,10 @@
 // Finds the stretches of time in which a simulated channel can't be said to agree with a recorded
 // one. Both are already aligned, and use the units of traces.stet.
 import json { Json }
+import ./lines {
+  apart, cross_at, differ_by, ends_decide, includes, is_in_band, is_straight, is_within, meet_at,
+  rounding_hides_nothing, rounds_to, same_difference, scaled_difference, unscaled,
+}
 import ./traces { Line, Sample, Trace }
 
 // If both traces are missing, it's a `gap`, since a new simulation wouldn't mend it.
@@ -311,22 +315,6 @@ fn excursion(recorded: Line, simulated: Line, from: Int, to: Int, tolerance: Int
   Finding { kind: :outside_band, worst: unscaled(at_start, scale), swing }
 }
 
-// Rounds away from 0, so that a difference is never understated and always has a side.
-pub fn unscaled(difference: i128, scale: i128) -> Int {
-  require scale > 0
-  claim result.sign() == difference.sign()
-  claim 0 <= difference <= result * scale or result * scale <= difference <= 0
-  claim rounds_to(difference, scale, result)
-
-  Int(difference.div_round(scale, :up) else panic("a line has a length"))
-}
-
-fn scaled_difference(recorded: Line, simulated: Line, at: Int) -> i128 {
-  claim result == apart(recorded, simulated, at)
-
-  simulated.scaled_value(at) * recorded.length() - recorded.scaled_value(at) * simulated.length()
-}
-
 // Lengthens the last stretch if this step continues it, and otherwise starts a new one.
 fn add(edit found: List<Stretch>, from: Int, to: Int, finding: Finding) {
   if edit found.last() is some(last)
@@ -456,15 +444,6 @@ spec fn Finding.worst_at(self, moment: Int) -> Int {
   if @swing is some(swing) and moment > swing.at { swing.worst } else { @worst else 0 }
 }
 
-spec fn includes(worst: Int, difference: Int) -> Bool {
-  0 < difference <= worst or worst <= difference < 0
-}
-
-spec fn is_within(recorded: Line, simulated: Line, at: Int, worst: Int) -> Bool {
-  limit = worst * (recorded.width() * simulated.width())
-  0 <= apart(recorded, simulated, at) <= limit or limit <= apart(recorded, simulated, at) <= 0
-}
-
 // Both traces have a value at this moment, and they're outside the band by a difference that rounds
 // up to this one or more.
 pub spec fn is_out_by(pair: Pair, moment: Int, difference: Int) -> Bool {
@@ -480,18 +459,6 @@ pub spec fn is_out_by(pair: Pair, moment: Int, difference: Int) -> Bool {
 spec fn Pair.has_values(self, moment: Int, recorded: Line, simulated: Line) -> Bool {
   @recorded.has_value(moment, recorded, @max_step)
     and @simulated.has_value(moment, simulated, @max_step)
-}
-
-spec fn differ_by(recorded: Line, simulated: Line, at: Int, difference: Int) -> Bool {
-  scale = recorded.width() * simulated.width()
-  (difference > 0 and apart(recorded, simulated, at) > (difference - 1) * scale)
-    or (difference < 0 and apart(recorded, simulated, at) < (difference + 1) * scale)
-}
-
-// The fraction `scaled / scale`, rounded away from 0, is `rounded`.
-pub spec fn rounds_to(scaled: Int, scale: Int, rounded: Int) -> Bool {
-  if rounded > 0 { return (rounded - 1) * scale < scaled <= rounded * scale }
-  if rounded < 0 { rounded * scale <= scaled < (rounded + 1) * scale } else { scaled == 0 }
 }
 
 spec fn is_in_order(found: [Stretch], end: Int) -> Bool {
@@ -517,11 +484,6 @@ spec fn is_crossing(pair: Pair, at: Int) -> Bool {
         and cross_at(recorded, simulated, at)
     }
   }
-}
-
-spec fn cross_at(recorded: Line, simulated: Line, at: Int) -> Bool {
-  (now, next) = (apart(recorded, simulated, at), apart(recorded, simulated, at + 1))
-  now <= 0 < next or next < 0 <= now
 }
 
 // Either trace has a sample at this moment, or the window starts or ends.
@@ -631,53 +593,6 @@ spec fn Pair.is_too_far(self, difference: Int) -> Bool {
   @tolerance is some(tolerance) and difference.abs() > tolerance
 }
 
-// A line's value at a time is `height / width`. This compares two such fractions.
-spec fn is_in_band(recorded: Line, simulated: Line, at: Int, tolerance: Int) -> Bool {
-  limit = tolerance * recorded.width() * simulated.width()
-  -limit <= apart(recorded, simulated, at) <= limit
-}
-
-spec fn apart(recorded: Line, simulated: Line, at: Int) -> Int {
-  simulated.height(at) * recorded.width() - recorded.height(at) * simulated.width()
-}
-
-proof fn ends_decide(recorded: Line, simulated: Line, from: Int, at: Int, to: Int, tolerance: Int) {
-  require from <= at <= to
-  require is_in_band(recorded, simulated, from, tolerance)
-  require is_in_band(recorded, simulated, to, tolerance)
-  claim is_in_band(recorded, simulated, at, tolerance)
-
-  is_straight(recorded, simulated, from, at, to)
-}
-
-proof fn is_straight(recorded: Line, simulated: Line, from: Int, at: Int, to: Int) {
-  require from <= at <= to
-  claim apart(recorded, simulated, from)
-      <= apart(recorded, simulated, at)
-      <= apart(recorded, simulated, to)
-    or apart(recorded, simulated, from)
-      >= apart(recorded, simulated, at)
-      >= apart(recorded, simulated, to)
-
-  slope = apart(recorded, simulated, 1) - apart(recorded, simulated, 0)
-  prove apart(recorded, simulated, at) == apart(recorded, simulated, from) + slope * (at - from)
-  prove apart(recorded, simulated, to) == apart(recorded, simulated, at) + slope * (to - at)
-}
-
-proof fn rounding_hides_nothing(
-  recorded: Line,
-  simulated: Line,
-  at: Int,
-  tolerance: Int,
-  worst: Int,
-  difference: Int,
-) {
-  require recorded.width() > 0 and simulated.width() > 0
-  require difference.abs() > tolerance and differ_by(recorded, simulated, at, difference)
-  claim not is_in_band(recorded, simulated, at, tolerance)
-  claim if is_within(recorded, simulated, at, worst) { includes(worst, difference) }
-}
-
 // Several lines may meet at a sample, and it doesn't matter which of them are compared.
 proof fn any_lines_will_do(pair: Pair, recorded: Line, simulated: Line, at: Int, difference: Int) {
   require pair.has_values(at, recorded, simulated) and is_out_by(pair, at, difference)
@@ -715,25 +630,6 @@ proof fn one_value(trace: Trace, line: Line, other: Line, at: Int, max_step: Int
 
 spec fn ends_in(line: Line, at: Int, value: Int) -> Bool {
   (line.from == at and line.first == value) or (line.to == at and line.last == value)
-}
-
-spec fn meet_at(line: Line, other: Line, at: Int) -> Bool {
-  line.width() > 0 and other.width() > 0 and apart(line, other, at) == 0
-}
-
-proof fn same_difference(line: Line, other: Line, third: Line, at: Int, difference: Int) {
-  require meet_at(line, other, at) and differ_by(other, third, at, difference)
-  claim differ_by(line, third, at, difference)
-
-  limit = (difference - difference.sign()) * third.width()
-  same_side(apart(line, third, at), line.width(), apart(other, third, at), other.width(), limit)
-}
-
-// Two equal fractions are on the same side of any limit.
-proof fn same_side(a: Int, a_width: Int, b: Int, b_width: Int, limit: Int) {
-  require a_width > 0 and b_width > 0 and a * b_width == b * a_width
-  claim (a > limit * a_width) == (b > limit * b_width)
-  claim (a < limit * a_width) == (b < limit * b_width)
 }
 
 // Between two neighboring samples, no line but theirs spans a time.

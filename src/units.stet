@@ -3,7 +3,7 @@
 // Its `units` are what traces.stet counts in.
 pub type Fixed = Decimal(6)
 
-// These ranges keep the exact arithmetic in stretches.stet within an i128.
+// These ranges keep the exact arithmetic in lines.stet within an i128.
 pub const max_value = 1_000_000_000
 pub type Magnitude = Fixed where 0 <= it.units <= max_value * 1_000_000, "must be 0 to 1000000000"
 pub type Seconds = Fixed where 0 < it <= 3_600
