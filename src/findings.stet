@@ -5,8 +5,10 @@
 import error
 import ./averages { Averaging }
 import ./criteria { Average, Criteria, Finish }
+import ./differences { difference_of }
+import ./pairs { Pair }
 import ./series { Series }
-import ./stretches { Kind, Pair, Stretch }
+import ./stretches { Kind, Stretch }
 import ./traces { Line, Onset, Trace }
 
 // Far more than a specialist could rule on.
@@ -137,7 +139,7 @@ pub fn find_on_average(pair: Pair, setting: Average?) -> List<Stretch> {
 
   average = setting else return []
   averages.find(Averaging {
-    difference: stretches.difference_of(pair),
+    difference: difference_of(pair),
     over: average.over_s.units,
     tolerance: average.tolerance.units,
     max_step: pair.max_step,
@@ -383,8 +385,8 @@ pub spec fn Findings.is_pair(
 
 // It's the difference between the pair's traces, with this average's span and tolerance.
 spec fn is_averaging(averaging: Averaging, pair: Pair, average: Average) -> Bool {
-  stretches.difference_of(pair) returns _
-    and averaging.difference == stretches.difference_of(pair)
+  difference_of(pair) returns _
+    and averaging.difference == difference_of(pair)
     and averaging.over == average.over_s.units
     and averaging.tolerance == average.tolerance.units
     and averaging.max_step == pair.max_step

@@ -2,10 +2,12 @@
 // these. They join up the other modules' claims, so a hole between two of those shows here.
 import ./averages { Averaging, takes_in }
 import ./criteria { Band, Criteria, Finish, Trigger }
+import ./differences { difference_of }
 import ./evidence { Comparison, Comparisons }
 import ./findings { Findings, are_found_in, find_on_average, in_channel }
+import ./pairs { Pair, agrees, is_out_by, is_recorded, is_simulated }
 import ./series { Series, Upload }
-import ./stretches { Pair, Stretch, agrees, is_out_by, is_recorded, is_simulated }
+import ./stretches { Stretch }
 import ./support { Case }
 import ./traces { Trace }
 import ./withdrawals { Retraction }
@@ -231,8 +233,7 @@ pub proof fn an_out_span_always_counts(
   require averaging.over == band.average?.over_s.units
     and averaging.tolerance == band.average?.tolerance.units
   require averaging.max_step == pair.max_step
-  require stretches.difference_of(pair) returns _
-    and averaging.difference == stretches.difference_of(pair)
+  require difference_of(pair) returns _ and averaging.difference == difference_of(pair)
   require averaging.is_out(span)
   claim comparison.outcome() is :awaiting_rulings | :rejected
     or any number, item in comparison.findings.items {

@@ -2,10 +2,14 @@
 // one. Both are already aligned, and use the units of traces.stet.
 import json { Json }
 import ./lines {
-  apart, cross_at, differ_by, ends_decide, includes, is_in_band, is_straight, is_within, meet_at,
-  rounding_hides_nothing, rounds_to, same_difference, scaled_difference, unscaled,
+  apart, cross_at, ends_decide, includes, is_in_band, is_straight, is_within,
+  rounding_hides_nothing, scaled_difference, unscaled,
 }
-import ./traces { Line, Sample, Trace }
+import ./pairs {
+  Pair, agrees, any_lines_will_do, is_crossing, is_edge, is_out_by, is_outside_at, is_recorded,
+  is_simulated, no_line_ends_in_dropout, only_line, starts_in_band,
+}
+import ./traces { Line }
 
 // If both traces are missing, it's a `gap`, since a new simulation wouldn't mend it.
 // `outside_average` stretches are found by averages.stet.
@@ -18,10 +22,6 @@ pub fn Kind.needs_ruling(self) -> Bool { self is :outside_band | :outside_averag
 // `worst` is the simulated value less the recorded one where they differ most, rounded away from 0.
 // For `outside_average` it's a mean, and where data is missing it's unknown.
 pub data Stretch { kind: Kind, from: Int, to: Int, worst: Int? = none }
-
-// Two aligned traces, and how closely they have to match from time 0 to `end`. With no
-// tolerance, they only have to be there.
-pub data Pair { recorded: Trace, simulated: Trace, end: Int, tolerance: Int?, max_step: Int }
 
 pub fn find(pair: Pair) -> List<Stretch> {
   require pair.end >= 0
@@ -333,54 +333,6 @@ fn add(edit found: List<Stretch>, from: Int, to: Int, finding: Finding) {
   found.push(Stretch { kind: finding.kind, from, to, worst: finding.worst })
 }
 
-// The simulated value less the recorded one, rounded away from 0, at the window's ends and at both
-// traces' sample times within it. It has a gap wherever either trace has one.
-pub fn difference_of(pair: Pair) -> Trace {
-  require pair.end >= 0
-  claim every at: Int {
-    is_sampled(result, at) == (0 <= at <= pair.end and is_edge(pair, at))
-  }
-
-  claim every point in result.samples { is_difference(pair, point) }
-  claim every at in 0..pair.end {
-    is_spanned(result, at, pair.max_step) == (is_recorded(pair, at) and is_simulated(pair, at))
-  }
-
-  var samples: List<Sample> = [Sample { at: 0, value: difference_at(pair, 0) }], at = 0
-  while at < pair.end {
-    invariant 0 <= at <= pair.end and samples.first()?.at == 0 and samples.last()?.at == at
-    invariant every point in samples {
-      0 <= point.at <= at and is_edge(pair, point.at) and is_difference(pair, point)
-    }
-
-    invariant every i in 1..samples.size { are_neighbors(pair, samples[i - 1].at, samples[i].at) }
-    invariant every moment in 0..=at {
-      not is_edge(pair, moment) or any point in samples { point.at == moment }
-    }
-
-    at = min(pair.recorded.next_time(at, pair.end), pair.simulated.next_time(at, pair.end))
-    samples.push(Sample { at, value: difference_at(pair, at) })
-  }
-
-  difference = Trace { samples }
-  prove every moment in 0..pair.end {
-    is_spanned(difference, moment, pair.max_step)
-      == (is_recorded(pair, moment) and is_simulated(pair, moment))
-  } by {
-    same_gaps(pair, difference, moment)
-  }
-
-  difference
-}
-
-fn difference_at(pair: Pair, at: Int) -> Int? {
-  claim is_difference(pair, Sample { at, value: result })
-
-  recorded = try pair.recorded.line_through(at, pair.max_step)
-  simulated = try pair.simulated.line_through(at, pair.max_step)
-  unscaled(scaled_difference(recorded, simulated, at), recorded.length() * simulated.length())
-}
-
 // The terms of the claims. In most, `at` stands for the microsecond from `at` to `at + 1`.
 
 // What `find` claims, of the part of the window that it has been through.
@@ -404,18 +356,6 @@ spec fn is_listed(found: [Stretch], at: Int) -> Bool {
 
 spec fn is_listed_as_gap(found: [Stretch], at: Int) -> Bool {
   any stretch in found { stretch.kind is :gap and stretch.from <= at < stretch.to }
-}
-
-spec fn spans(trace: Trace, line: Line, at: Int, max_step: Int) -> Bool {
-  line.from <= at < line.to and any index: Int { trace.has_line(index, line, max_step) }
-}
-
-pub spec fn is_recorded(pair: Pair, at: Int) -> Bool {
-  any line: Line { spans(pair.recorded, line, at, pair.max_step) }
-}
-
-pub spec fn is_simulated(pair: Pair, at: Int) -> Bool {
-  any line: Line { spans(pair.simulated, line, at, pair.max_step) }
 }
 
 // The only kind of stretch that it may be in.
@@ -444,23 +384,6 @@ spec fn Finding.worst_at(self, moment: Int) -> Int {
   if @swing is some(swing) and moment > swing.at { swing.worst } else { @worst else 0 }
 }
 
-// Both traces have a value at this moment, and they're outside the band by a difference that rounds
-// up to this one or more.
-pub spec fn is_out_by(pair: Pair, moment: Int, difference: Int) -> Bool {
-  opaque
-  pair.is_too_far(difference) and any recorded: Line {
-    any simulated: Line {
-      pair.has_values(moment, recorded, simulated)
-        and differ_by(recorded, simulated, moment, difference)
-    }
-  }
-}
-
-spec fn Pair.has_values(self, moment: Int, recorded: Line, simulated: Line) -> Bool {
-  @recorded.has_value(moment, recorded, @max_step)
-    and @simulated.has_value(moment, simulated, @max_step)
-}
-
 spec fn is_in_order(found: [Stretch], end: Int) -> Bool {
   (every stretch in found {
     0 <= stretch.from <= stretch.to <= end and has_length(stretch)
@@ -474,60 +397,6 @@ spec fn has_length(stretch: Stretch) -> Bool {
 }
 
 spec fn may_cut(pair: Pair, at: Int) -> Bool { is_edge(pair, at) or is_crossing(pair, at) }
-
-spec fn is_crossing(pair: Pair, at: Int) -> Bool {
-  opaque
-  any recorded: Line {
-    any simulated: Line {
-      spans(pair.recorded, recorded, at, pair.max_step)
-        and spans(pair.simulated, simulated, at, pair.max_step)
-        and cross_at(recorded, simulated, at)
-    }
-  }
-}
-
-// Either trace has a sample at this moment, or the window starts or ends.
-spec fn is_edge(pair: Pair, at: Int) -> Bool {
-  at == 0 or at == pair.end or is_sampled(pair.recorded, at) or is_sampled(pair.simulated, at)
-}
-
-spec fn are_neighbors(pair: Pair, from: Int, to: Int) -> Bool {
-  from < to and is_unsampled(pair.recorded, from, to) and is_unsampled(pair.simulated, from, to)
-}
-
-spec fn is_unsampled(trace: Trace, from: Int, to: Int) -> Bool {
-  every sample in trace.samples { sample.at <= from or to <= sample.at }
-}
-
-spec fn is_difference(pair: Pair, point: Sample) -> Bool {
-  opaque
-  match point.value {
-    some(difference) => any recorded: Line {
-      any simulated: Line {
-        pair.has_values(point.at, recorded, simulated)
-          and rounds_to(
-            apart(recorded, simulated, point.at),
-            recorded.width() * simulated.width(),
-            difference,
-          )
-      }
-    }
-    none => not (is_known(pair.recorded, point.at, pair.max_step)
-      and is_known(pair.simulated, point.at, pair.max_step))
-  }
-}
-
-spec fn is_known(trace: Trace, moment: Int, max_step: Int) -> Bool {
-  any line: Line { trace.has_value(moment, line, max_step) }
-}
-
-spec fn is_spanned(trace: Trace, at: Int, max_step: Int) -> Bool {
-  any line: Line { spans(trace, line, at, max_step) }
-}
-
-spec fn is_sampled(trace: Trace, at: Int) -> Bool {
-  any sample in trace.samples { sample.at == at }
-}
 
 spec fn leaves_band(pair: Pair, stretch: Stretch) -> Bool {
   (any at in stretch.from..max(stretch.to, stretch.from + 1) {
@@ -544,15 +413,6 @@ spec fn stands_alone(pair: Pair, moment: Int) -> Bool {
     and (moment == pair.end or kind_at(pair, moment) is not :outside_band)
 }
 
-spec fn is_outside_at(pair: Pair, moment: Int) -> Bool {
-  opaque
-  any recorded: Line {
-    any simulated: Line {
-      pair.has_values(moment, recorded, simulated) and not pair.allows(recorded, simulated, moment)
-    }
-  }
-}
-
 spec fn stays_out(pair: Pair, stretch: Stretch) -> Bool {
   every at in stretch.from + 1..stretch.to { not (is_edge(pair, at) and starts_in_band(pair, at)) }
 }
@@ -562,149 +422,4 @@ spec fn are_separate(pair: Pair, earlier: Stretch, later: Stretch) -> Bool {
     or earlier.kind != later.kind
     or earlier.worst?.sign() != later.worst?.sign()
     or starts_in_band(pair, later.from)
-}
-
-spec fn starts_in_band(pair: Pair, at: Int) -> Bool {
-  any recorded: Line {
-    any simulated: Line {
-      spans(pair.recorded, recorded, at, pair.max_step)
-        and spans(pair.simulated, simulated, at, pair.max_step)
-        and pair.allows(recorded, simulated, at)
-    }
-  }
-}
-
-pub spec fn agrees(pair: Pair, at: Int) -> Bool {
-  any recorded: Line {
-    any simulated: Line {
-      spans(pair.recorded, recorded, at, pair.max_step)
-        and spans(pair.simulated, simulated, at, pair.max_step)
-        and pair.allows(recorded, simulated, at)
-        and pair.allows(recorded, simulated, at + 1)
-    }
-  }
-}
-
-spec fn Pair.allows(self, recorded: Line, simulated: Line, at: Int) -> Bool {
-  if @tolerance is some(tolerance) { is_in_band(recorded, simulated, at, tolerance) } else { true }
-}
-
-spec fn Pair.is_too_far(self, difference: Int) -> Bool {
-  @tolerance is some(tolerance) and difference.abs() > tolerance
-}
-
-// Several lines may meet at a sample, and it doesn't matter which of them are compared.
-proof fn any_lines_will_do(pair: Pair, recorded: Line, simulated: Line, at: Int, difference: Int) {
-  require pair.has_values(at, recorded, simulated) and is_out_by(pair, at, difference)
-  claim differ_by(recorded, simulated, at, difference)
-
-  prove every other_recorded: Line {
-    every other_simulated: Line {
-      if pair.has_values(at, other_recorded, other_simulated)
-          and differ_by(other_recorded, other_simulated, at, difference) {
-        differ_by(recorded, simulated, at, difference)
-      }
-    }
-  } by {
-    // Swapping one line at a time leaves the difference as it was.
-    one_value(pair.recorded, recorded, other_recorded, at, pair.max_step)
-    one_value(pair.simulated, simulated, other_simulated, at, pair.max_step)
-
-    // The recorded line is swapped first, and then the simulated one.
-    same_difference(recorded, other_recorded, other_simulated, at, difference)
-    same_difference(simulated, other_simulated, recorded, at, -difference)
-  }
-}
-
-proof fn one_value(trace: Trace, line: Line, other: Line, at: Int, max_step: Int) {
-  require trace.has_value(at, line, max_step) and trace.has_value(at, other, max_step)
-  claim meet_at(line, other, at)
-
-  prove line == other or any sample in trace.samples {
-    sample.at == at
-      and sample.value is some(value)
-      and ends_in(line, at, value)
-      and ends_in(other, at, value)
-  }
-}
-
-spec fn ends_in(line: Line, at: Int, value: Int) -> Bool {
-  (line.from == at and line.first == value) or (line.to == at and line.last == value)
-}
-
-// Between two neighboring samples, no line but theirs spans a time.
-proof fn only_line(trace: Trace, next: Int, from: Int, to: Int, max_step: Int) {
-  require 0 <= next <= trace.samples.size
-  require next == 0 or trace.samples[next - 1].at <= from
-  require next == trace.samples.size or to <= trace.samples[next].at
-  claim every at in from..to {
-    every line: Line {
-      spans(trace, line, at, max_step) == trace.has_line(next, line, max_step)
-    }
-  }
-
-  claim every at in from + 1..to { not is_sampled(trace, at) }
-  claim every at in from + 1..to {
-    every line: Line {
-      if trace.has_value(at, line, max_step) { trace.has_line(next, line, max_step) }
-    }
-  }
-}
-
-proof fn no_line_ends_in_dropout(pair: Pair, sample: Sample) {
-  claim if pair.recorded.samples.has(sample) and sample.value is none {
-    not is_recorded(pair, sample.at - 1)
-  }
-}
-
-proof fn same_gaps(pair: Pair, difference: Trace, at: Int) {
-  spec points = difference.samples
-
-  require 0 <= at < pair.end and points.first()?.at == 0 and points.last()?.at == pair.end
-  require every point in points { is_difference(pair, point) }
-  require every i in 1..points.size { are_neighbors(pair, points[i - 1].at, points[i].at) }
-
-  claim is_spanned(difference, at, pair.max_step)
-    == (is_recorded(pair, at) and is_simulated(pair, at))
-
-  next = points.find_where(point => point.at > at) else return
-  (from, to) = (points[next - 1].at, points[next].at)
-  only_line(difference, next, from, to, pair.max_step)
-  ends_decide_gap(pair.recorded, from, at, to, pair.max_step)
-  ends_decide_gap(pair.simulated, from, at, to, pair.max_step)
-  line = Line { from, to, first: points[next - 1].value else 0, last: points[next].value else 0 }
-  prove spans(difference, line, at, pair.max_step)
-    == (is_recorded(pair, at) and is_simulated(pair, at))
-}
-
-// With no sample between two moments, a trace has all of that time just if it has both of them.
-proof fn ends_decide_gap(trace: Trace, from: Int, at: Int, to: Int, max_step: Int) {
-  require from <= at < to and is_unsampled(trace, from, to)
-  claim if is_spanned(trace, at, max_step) {
-    is_known(trace, from, max_step) and is_known(trace, to, max_step) and to - from <= max_step
-  }
-
-  claim if is_known(trace, from, max_step)
-      and is_known(trace, to, max_step)
-      and to - from <= max_step {
-    is_spanned(trace, at, max_step)
-  }
-
-  next = trace.samples.find_where(sample => sample.at > from) else trace.samples.size
-  only_line(trace, next, from, to, max_step)
-  if 1 <= next < trace.samples.size {
-    (earlier, later) = (trace.samples[next - 1], trace.samples[next])
-    line = Line {
-      from: earlier.at,
-      to: later.at,
-      first: earlier.value else 0,
-      last: later.value else 0,
-    }
-
-    prove if is_known(trace, from, max_step)
-        and is_known(trace, to, max_step)
-        and to - from <= max_step {
-      spans(trace, line, at, max_step)
-    }
-  }
 }

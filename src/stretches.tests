@@ -1,4 +1,7 @@
-import ./traces { Sample }
+import ./tests/helpers/plain_traces {
+  Drawn, End, drawn_trace, plain_difference, plain_kind, plain_values,
+}
+import ./traces { Sample, Trace }
 
 // A sample every 10 µs from time 0.
 fn trace_of(values: [Int?]) -> Trace {
@@ -58,45 +61,6 @@ test "a trace that ends early leaves the rest unmatched" {
 }
 
 // A plain version, which looks at every microsecond.
-
-type Wait = Int where 1 <= it <= 5
-type Level = Int where -4 <= it <= 4
-data Drawn { wait: Wait, level: Level, is_lost: (Bool, Bool, Bool) }
-
-fn drawn_trace(drawn: [Drawn]) -> Trace {
-  var samples = List<Sample>(), at = -3
-  for each_one in drawn {
-    at += each_one.wait
-    value: Int? = if each_one.is_lost == (true, true, true) { none } else { each_one.level }
-    samples.push(Sample { at, value })
-  }
-
-  Trace { samples }
-}
-
-// The values at `at` and `at + 1`, in twelfths, which is exact for steps of up to 4.
-fn plain_values(trace: Trace, at: Int) -> (Int, Int)? {
-  earlier = try trace.samples.last_where(sample => sample.at <= at)
-  later = try trace.samples.first_where(sample => sample.at > at)
-  (low, high, wait) = (try earlier.value, try later.value, later.at - earlier.at)
-  if wait > 4 { return none }
-  rise = 12 * (high - low) / wait
-  start = 12 * low + rise * (at - earlier.at)
-  (start, start + rise)
-}
-
-// In twelfths. A trace has a value at each sample that isn't lost, and between two with no gap.
-fn plain_value(trace: Trace, moment: Int) -> Int? {
-  if trace.samples.first_where(sample => sample.at == moment) is some(sample) {
-    return 12 * (try sample.value)
-  }
-
-  (try plain_values(trace, moment)).0
-}
-
-fn plain_difference(pair: Pair, moment: Int) -> Int? {
-  (try plain_value(pair.simulated, moment)) - (try plain_value(pair.recorded, moment))
-}
 
 test "stretches match a plain version" (recorded: List<Drawn>, simulated: List<Drawn>) {
   pair = Pair {
@@ -215,19 +179,12 @@ fn plain_excursions(moments: [Int], start: Int, limit: Int) -> List<Stretch> {
   all
 }
 
-fn plain_kind(pair: Pair, at: Int) -> Kind {
-  if plain_values(pair.recorded, at) is none { return :gap }
-  if plain_values(pair.simulated, at) is none { :not_simulated } else { :outside_band }
-}
-
 // The differences at both ends of a microsecond, if both traces have it.
 fn plain_differences(pair: Pair, at: Int) -> List<Int> {
   real = plain_values(pair.recorded, at) else return []
   model = plain_values(pair.simulated, at) else return []
   [model.0 - real.0, model.1 - real.1]
 }
-
-type End = Int where 0 <= it <= 40
 
 test "each stretch starts and ends where a plain version's does" (
   recorded: [Drawn; 12],
@@ -270,41 +227,4 @@ test "a moment where one trace ends and the other resumes is compared" {
     Stretch { kind: :outside_band, from: 20, to: 20, worst: 9 },
     Stretch { kind: :gap, from: 20, to: 40 },
   ]
-}
-
-test "a difference is rounded away from 0 at each point, and is missing where a trace is" {
-  samples: List<Sample> = [Sample { at: -5, value: 0 }, Sample { at: 25, value: 0 }]
-  recorded = Trace { samples: [Sample { at: -1, value: 1 }, Sample { at: 29, value: -1 }] }
-  pair = Pair { recorded, simulated: Trace { samples }, end: 27, tolerance: 2, max_step: 30 }
-  expect difference_of(pair).samples
-    == [Sample { at: 0, value: -1 }, Sample { at: 25, value: 1 }, Sample { at: 27, value: none }]
-}
-
-test "a difference has a plain version's points, values and gaps" (
-  recorded: [Drawn; 12],
-  simulated: [Drawn; 12],
-  end: End,
-) {
-  pair = Pair {
-    recorded: drawn_trace(recorded),
-    simulated: drawn_trace(simulated),
-    end,
-    tolerance: 2,
-    max_step: 4,
-  }
-
-  sampled = (pair.recorded.samples + pair.simulated.samples).map(sample => sample.at)
-  points = List.filled_by(end + 1, at => at).filter(at => at == 0 or at == end or sampled.has(at))
-  difference = difference_of(pair)
-  expect difference.samples.map(sample => sample.at) == points
-  for sample in difference.samples {
-    twelfths = plain_difference(pair, sample.at)
-    expect sample.value == twelfths.map(it => it.sign() * it.abs().ceil_div(12))
-  }
-
-  for i in 1..points.size {
-    for at in points[i - 1]..points[i] {
-      expect (difference.line_to(i, 4) is not none) == (plain_kind(pair, at) is :outside_band)
-    }
-  }
 }
