@@ -84,13 +84,13 @@ pub fn find(pair: Pair) -> List<Stretch> {
     step = step_from(pair, from)
     if not was_compared and not step.is_compared() { add_lone_moment(edit found, pair, from) }
     prove are_right_until(pair, found, from)
-    if step.finding is some(finding) {
-      add(edit found, from, finding.swing?.at else step.to, finding)
+    if step.mismatch is some(mismatch) {
+      add(edit found, from, mismatch.swing?.at else step.to, mismatch)
 
       // Without this step, the invariant takes a long search.
       prove every i in 1..found.size { are_separate(pair, found[i - 1], found[i]) }
-      if finding.swing is some(swing) {
-        add(edit found, swing.at, step.to, Finding { kind: :outside_band, worst: swing.worst })
+      if mismatch.swing is some(swing) {
+        add(edit found, swing.at, step.to, Mismatch { kind: :outside_band, worst: swing.worst })
       }
     }
 
@@ -116,9 +116,10 @@ pub fn find(pair: Pair) -> List<Stretch> {
   found
 }
 
+// How the traces fail to agree during one step, which `add` turns into a stretch or a part of one.
 // `follows_agreement` says that the step starts inside the band. It then begins a stretch of its
 // own, even if one has just ended, so that two excursions never share a ruling.
-data Finding {
+data Mismatch {
   kind: Kind,
   worst: Int? = none,
   follows_agreement: Bool = false,
@@ -129,32 +130,32 @@ data Finding {
 data Swing { at: Int, worst: Int }
 
 // The time up to the next sample of either trace. Both are straight during it.
-data Step { to: Int, finding: Finding? }
+data Step { to: Int, mismatch: Mismatch? }
 
 // Whether both traces have it.
-fn Step.is_compared(self) -> Bool { (@finding?.kind else :outside_band) is :outside_band }
+fn Step.is_compared(self) -> Bool { (@mismatch?.kind else :outside_band) is :outside_band }
 
 fn step_from(pair: Pair, from: Int) -> Step {
   require 0 <= from < pair.end
   claim from < result.to <= pair.end
-  claim if result.finding is none {
+  claim if result.mismatch is none {
     every at in from..result.to { agrees(pair, at) }
   }
 
   claim every at in from..result.to {
-    kind_at(pair, at) == (result.finding?.kind else :outside_band)
+    kind_at(pair, at) == (result.mismatch?.kind else :outside_band)
   }
 
   claim is_edge(pair, result.to) and every at in from + 1..result.to { not is_edge(pair, at) }
-  claim if result.finding is some(finding) {
-    finding.follows_agreement == starts_in_band(pair, from)
+  claim if result.mismatch is some(mismatch) {
+    mismatch.follows_agreement == starts_in_band(pair, from)
   }
 
-  claim result.finding is none or not agrees(pair, from) or not agrees(pair, result.to - 1)
-  claim if result.finding is some(finding) and finding.swing is some(swing) {
+  claim result.mismatch is none or not agrees(pair, from) or not agrees(pair, result.to - 1)
+  claim if result.mismatch is some(mismatch) and mismatch.swing is some(swing) {
     from <= swing.at < result.to
-      and finding.kind is :outside_band
-      and finding.worst?.sign() != swing.worst.sign()
+      and mismatch.kind is :outside_band
+      and mismatch.worst?.sign() != swing.worst.sign()
       and is_crossing(pair, swing.at)
       and not agrees(pair, from)
       and not agrees(pair, result.to - 1)
@@ -164,7 +165,7 @@ fn step_from(pair: Pair, from: Int) -> Step {
     every difference: Int {
       if is_out_by(pair, moment, difference)
           and (result.is_compared() or from < moment < result.to) {
-        result.finding is some(finding) and includes(finding.worst_at(moment), difference)
+        result.mismatch is some(mismatch) and includes(mismatch.worst_at(moment), difference)
       }
     }
   }
@@ -178,15 +179,15 @@ fn step_from(pair: Pair, from: Int) -> Step {
   proof only_line(pair.recorded, next_recorded, from, to, pair.max_step)
   proof only_line(pair.simulated, next_simulated, from, to, pair.max_step)
   recorded = pair.recorded.line_to(next_recorded, pair.max_step)
-    else return Step { to, finding: Finding { kind: :gap } }
+    else return Step { to, mismatch: Mismatch { kind: :gap } }
   simulated = pair.simulated.line_to(next_simulated, pair.max_step)
-    else return Step { to, finding: Finding { kind: :not_simulated } }
-  tolerance = pair.tolerance else return Step { to, finding: none }
-  finding = excursion(recorded, simulated, from, to, tolerance)
+    else return Step { to, mismatch: Mismatch { kind: :not_simulated } }
+  tolerance = pair.tolerance else return Step { to, mismatch: none }
+  mismatch = excursion(recorded, simulated, from, to, tolerance)
   prove every moment in from..=to {
     every difference: Int {
       if is_out_by(pair, moment, difference) {
-        includes(finding?.worst_at(moment) else 0, difference)
+        includes(mismatch?.worst_at(moment) else 0, difference)
       }
     }
   } by {
@@ -196,12 +197,12 @@ fn step_from(pair: Pair, from: Int) -> Step {
       simulated,
       moment,
       tolerance,
-      finding?.worst_at(moment) else 0,
+      mismatch?.worst_at(moment) else 0,
       difference,
     )
   }
 
-  Step { to, finding }
+  Step { to, mismatch }
 }
 
 // No compared step reaches this moment, so it needs a stretch of its own if it's outside the band.
@@ -242,21 +243,21 @@ fn lone_excursion(pair: Pair, at: Int) -> Stretch? {
 }
 
 // Two lines are farthest apart at one end of a step, so only the ends need testing.
-fn excursion(recorded: Line, simulated: Line, from: Int, to: Int, tolerance: Int) -> Finding? {
+fn excursion(recorded: Line, simulated: Line, from: Int, to: Int, tolerance: Int) -> Mismatch? {
   require recorded.from <= from < to <= recorded.to, simulated.from <= from < to <= simulated.to
   claim if result is none {
     every at in from..=to { is_in_band(recorded, simulated, at, tolerance) }
   }
 
-  claim if result is some(finding) {
-    finding.kind is :outside_band
-      and finding.follows_agreement == is_in_band(recorded, simulated, from, tolerance)
-      and not (finding.follows_agreement and is_in_band(recorded, simulated, to, tolerance))
+  claim if result is some(mismatch) {
+    mismatch.kind is :outside_band
+      and mismatch.follows_agreement == is_in_band(recorded, simulated, from, tolerance)
+      and not (mismatch.follows_agreement and is_in_band(recorded, simulated, to, tolerance))
   }
 
-  claim if result is some(finding) and finding.swing is some(swing) {
+  claim if result is some(mismatch) and mismatch.swing is some(swing) {
     from <= swing.at < to
-      and finding.worst?.sign() != swing.worst.sign()
+      and mismatch.worst?.sign() != swing.worst.sign()
       and cross_at(recorded, simulated, swing.at)
       and not is_in_band(recorded, simulated, from, tolerance)
       and not is_in_band(recorded, simulated, to, tolerance)
@@ -264,7 +265,7 @@ fn excursion(recorded: Line, simulated: Line, from: Int, to: Int, tolerance: Int
 
   claim every at in from..=to {
     is_in_band(recorded, simulated, at, tolerance)
-      or (result is some(finding) and is_within(recorded, simulated, at, finding.worst_at(at)))
+      or (result is some(mismatch) and is_within(recorded, simulated, at, mismatch.worst_at(at)))
   } by {
     is_straight(recorded, simulated, from, at, to)
   }
@@ -285,7 +286,7 @@ fn excursion(recorded: Line, simulated: Line, from: Int, to: Int, tolerance: Int
 
   if starts_inside or ends_inside or not (at_start < 0 < at_end or at_end < 0 < at_start) {
     worst = unscaled(if at_start.abs() >= at_end.abs() { at_start } else { at_end }, scale)
-    return Finding { kind: :outside_band, worst, follows_agreement: starts_inside }
+    return Mismatch { kind: :outside_band, worst, follows_agreement: starts_inside }
   }
 
   // It's above the band at one end and below it at the other, so it's cut where the lines cross.
@@ -312,25 +313,25 @@ fn excursion(recorded: Line, simulated: Line, from: Int, to: Int, tolerance: Int
   }
 
   swing = Swing { at: crossing, worst: unscaled(at_end, scale) }
-  Finding { kind: :outside_band, worst: unscaled(at_start, scale), swing }
+  Mismatch { kind: :outside_band, worst: unscaled(at_start, scale), swing }
 }
 
 // Lengthens the last stretch if this step continues it, and otherwise starts a new one.
-fn add(edit found: List<Stretch>, from: Int, to: Int, finding: Finding) {
+fn add(edit found: List<Stretch>, from: Int, to: Int, mismatch: Mismatch) {
   if edit found.last() is some(last)
       and last.to == from
-      and last.kind == finding.kind
-      and last.worst?.sign() == finding.worst?.sign()
-      and not finding.follows_agreement {
+      and last.kind == mismatch.kind
+      and last.worst?.sign() == mismatch.worst?.sign()
+      and not mismatch.follows_agreement {
     last.to = to
-    if finding.worst is some(new) and last.worst is some(known) and new.abs() > known.abs() {
+    if mismatch.worst is some(new) and last.worst is some(known) and new.abs() > known.abs() {
       last.worst = new
     }
 
     return
   }
 
-  found.push(Stretch { kind: finding.kind, from, to, worst: finding.worst })
+  found.push(Stretch { kind: mismatch.kind, from, to, worst: mismatch.worst })
 }
 
 // The terms of the claims. In most, `at` stands for the microsecond from `at` to `at + 1`.
@@ -380,7 +381,7 @@ pub spec fn Stretch.shows(self, moment: Int, difference: Int) -> Bool {
   @kind is :outside_band and @from <= moment <= @to and includes(@worst else 0, difference)
 }
 
-spec fn Finding.worst_at(self, moment: Int) -> Int {
+spec fn Mismatch.worst_at(self, moment: Int) -> Int {
   if @swing is some(swing) and moment > swing.at { swing.worst } else { @worst else 0 }
 }
 
