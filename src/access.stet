@@ -6,6 +6,7 @@ import ./state { State }
 
 // The admin is the account library's staff, and has none of the roles below unless granted them.
 pub const admin_rank = 1
+pub const member_rank = 0  // everyone else
 
 // A reader is someone from another team, who asks what is covered.
 pub type Role = modeler | specialist | lead | reader

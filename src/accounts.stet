@@ -5,7 +5,7 @@ import json { Json }
 import server/http { Anyone, NoLimit, Request, Response, SignedIn, Staff }
 import server/members
 import server/verbs { Verbs }
-import ./access { Role, admin_rank }
+import ./access { Role, admin_rank, member_rank }
 import ./pages
 import ./state { database }
 
@@ -22,9 +22,10 @@ pub fn add_routes(edit router: http.Router<Text>) {
   })
 }
 
-// A new admin replaces every earlier one in the same change, since a leaked password can't be
-// changed. They stay members, and keep the roles that they were granted.
-pub fn add_admin_from_env() {
+// If ADMIN_NAME is new, this adds that admin and demotes every earlier one in the same change,
+// since a leaked password can't be changed. They stay members, and keep the roles that they were
+// granted.
+pub fn replace_admins_from_env() {
   members.add_admin_from_env_with(
     "ADMIN_NAME",
     "ADMIN_PASSWORD",
@@ -33,7 +34,13 @@ pub fn add_admin_from_env() {
     (draft, new) => {
       for member in draft.tx.members.list().items {
         if member.role >= admin_rank and member.id != new.id {
-          members.set_role(edit draft.tx, member.id, 0, members.allowed_by_app(), database)
+          members.set_role(
+            edit draft.tx,
+            member.id,
+            member_rank,
+            members.allowed_by_app(),
+            database,
+          )
         }
       }
     },

@@ -36,7 +36,8 @@ test "the extremes of every range can be averaged" {
     == [Stretch { kind: :outside_average, from: 0, to: end, worst: most }]
 }
 
-// A plain version, from the ticket's words, which adds up each span a microsecond at a time.
+// A plain version, from README.md's description of an average, which adds up each span a
+// microsecond at a time.
 
 type Wait = Int where 1 <= it <= 5
 type Level = Int where -4 <= it <= 4

@@ -130,7 +130,9 @@ pub proof fn nothing_is_accepted_unseen(
   // Without these steps, the last claim takes a long search.
   prove is_recorded(pair, at) and is_simulated(pair, at)
   if not agrees(pair, at) and not was_accepted(comparison, channel, at) {
-    an_excursion_always_counts(recorded, simulated, comparison, channel, pair, at)
+    a_compared_microsecond_outside_the_band_counts(
+      recorded, simulated, comparison, channel, pair, at,
+    )
   }
 }
 
@@ -150,14 +152,14 @@ pub proof fn no_ruling_reaches_past_its_report(
   require comparison.outcome() is :accepted
   claim was_shown_and_accepted(comparison, channel, moment, difference)
 
-  a_known_excursion_always_counts(
+  a_moment_outside_the_band_counts_even_between_gaps(
     recorded, simulated, comparison, channel, pair, moment, difference,
   )
 }
 
 // A moment that's known to be outside the band counts against the model until it's accepted or the
 // comparison is withdrawn, however many there are and whatever is missing around it.
-pub proof fn a_known_excursion_always_counts(
+pub proof fn a_moment_outside_the_band_counts_even_between_gaps(
   recorded: Series,
   simulated: Series,
   comparison: Comparison,
@@ -182,9 +184,9 @@ pub proof fn a_known_excursion_always_counts(
   }
 }
 
-// A microsecond that's outside the band counts against the model until it's accepted or the
-// comparison is withdrawn, whatever gaps there are elsewhere.
-pub proof fn an_excursion_always_counts(
+// A microsecond that both runs have, and that's outside the band, counts against the model until
+// it's accepted or the comparison is withdrawn, whatever gaps there are elsewhere.
+pub proof fn a_compared_microsecond_outside_the_band_counts(
   recorded: Series,
   simulated: Series,
   comparison: Comparison,
@@ -283,7 +285,7 @@ pub proof fn averaging_hides_nothing(
 
 // With no finish, whatever was simulated, the window lasts for the least duration, and leaves out
 // at most the recording's last two microseconds.
-pub proof fn no_simulation_cuts_the_window_short(
+pub proof fn with_no_finish_the_window_reaches_the_recordings_end(
   recorded: Series,
   simulated: Series,
   comparison: Comparison,
@@ -300,7 +302,7 @@ pub proof fn no_simulation_cuts_the_window_short(
 
 // With a finish, whatever was simulated, the window has a recorded sample at which the recording
 // finishes, or else it runs past the recording's last row.
-pub proof fn no_simulation_ends_the_window_early(
+pub proof fn with_a_finish_the_window_reaches_the_recordings_finish(
   recorded: Series,
   simulated: Series,
   comparison: Comparison,
@@ -333,7 +335,9 @@ pub proof fn an_unfinished_run_is_never_accepted(
   // Both runs have the window's last microsecond, so it doesn't run past either one's last row.
   prove any sample in pair.recorded.samples { sample.at >= pair.end }
   prove any sample in pair.simulated.samples { sample.at >= pair.end }
-  no_simulation_ends_the_window_early(recorded, simulated, comparison, finish, pair)
+  with_a_finish_the_window_reaches_the_recordings_finish(
+    recorded, simulated, comparison, finish, pair,
+  )
 }
 
 // A modeler gains nothing by retracting. A condition that lacked support still lacks it, and one

@@ -53,7 +53,7 @@ fn main() {
   // Check the settings first, since opening the data may upgrade it, and that can't be undone.
   http_config.validate(host)
   with saved_state.Store = saved_state_disk.open(database) {
-    accounts.add_admin_from_env()
+    accounts.replace_admins_from_env()
     cores.each(config.core_count(port), _ => {
       http.serve(
         host,

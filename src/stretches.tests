@@ -115,7 +115,7 @@ fn plain_worst(twelfths: [Int]) -> Int? {
   largest.sign() * largest.abs().ceil_div(12)
 }
 
-// The stretches, from NOTES.md's words: each microsecond that doesn't agree is in a stretch,
+// The stretches, from README.md and NOTES.md: each microsecond that doesn't agree is in a stretch,
 // which reaches both ways until its kind or its side changes, or a sample is inside the band.
 fn plain_stretches(pair: Pair) -> List<Stretch> {
   limit = pair.tolerance.map(tolerance => 12 * tolerance) else Int.max_value()

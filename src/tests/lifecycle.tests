@@ -1,5 +1,5 @@
-// Takes generated steps on both the server and a plain version of NOTES.md's rules. The proofs say
-// what is never saved. This says that what should be saved is, under the model that was named.
+// Takes generated steps on both the server and a plain version of the documented rules. The proofs
+// say what is never saved. This says that what should be saved is, under the model that was named.
 import json
 import server/scenarios { power_loss, start }
 import /src/conditions { Condition }
