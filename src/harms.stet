@@ -207,6 +207,7 @@ pub proof fn a_compared_microsecond_outside_the_band_counts(
     stretch.kind is :outside_band and stretch.from <= at < stretch.to
   }
 
+  // That stretch is among its channel's, and so among the comparison's.
   prove any stretch in in_channel(comparison.findings.items, channel) {
     stretch.kind is :outside_band and stretch.from <= at < stretch.to
   }

@@ -32,6 +32,7 @@ pub fn Series.new(upload: Upload) -> Series {
 
   var times_s = List<Fixed>()
   for index, seconds in upload.times_s {
+    // No time has been skipped.
     invariant times_s.size == index
 
     // Each time so far is the one that was sent in its place.
