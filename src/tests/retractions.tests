@@ -3,7 +3,7 @@ import sim
 import server/scenarios { anonymous, power_loss, start }
 import ./helpers/benches { Bench, with_bench, with_lone_admin }
 import ./helpers/races { race }
-import ./helpers/runs { short_stop, too_weak }
+import ./helpers/runs { short_stop, too_weak, usual_criteria }
 import ./helpers/scenes {
   Person, grant, hire, keyed, log_in, refusal, retract, rule, stretches_in, withdraw,
 }
@@ -173,6 +173,10 @@ test "a modeler can't undo a rejection by retracting the run" {
 test "whatever fails, a retraction that was acknowledged is kept, and a retry gets its reply" {
   set_time_limit(5m)
   with_bench(bench => {
+    // Which faults can hit a write depends on what was saved before it, so this tries two
+    // histories.
+    if each(false, true) { bench.set_criteria(usual_criteria) }
+
     id = bench.approve().text_at("id")
     with_key = keyed(bench.team.modeler, "retraction")
 

@@ -4,7 +4,9 @@ import server/scenarios { anonymous, power_loss, start }
 import /src/conditions { Condition }
 import ./helpers/benches { Bench, with_bench, with_lone_admin }
 import ./helpers/races { overtaken, race }
-import ./helpers/runs { dry_100, long_stop, run_of, short_stop, too_weak, two_misses }
+import ./helpers/runs {
+  dry_100, long_stop, run_of, short_stop, too_weak, two_misses, usual_criteria,
+}
 import ./helpers/scenes {
   keyed, log_in, record, refusal, retract, rule, submit, withdraw, withdraw_recording,
 }
@@ -172,6 +174,10 @@ test "a withdrawn recording is refused before its vehicle, its condition or the 
 test "whatever fails, a withdrawal that was acknowledged is kept, and a retry gets its reply" {
   set_time_limit(5m)
   with_bench(bench => {
+    // Which faults can hit a write depends on what was saved before it, so this tries two
+    // histories.
+    if each(false, true) { bench.set_criteria(usual_criteria) }
+
     recording = bench.record()
     _ = bench.submit(recording)
     expect bench.sign().status() == 201
